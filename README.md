@@ -1,0 +1,2 @@
+# outlines
+Draws a snug outline around each group of items that are already placed. SPEC.md describes it.
