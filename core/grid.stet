@@ -1,0 +1,85 @@
+// The grid on which everything is decided. Its nodes are one step apart, and a step is the
+// caller's resolution. All of core/ measures in steps.
+import ./plane { Bounds, Vec, vec }
+
+pub data Node { x: Int, y: Int }
+
+pub fn Node.position(self) -> Vec { vec(F64(@x), F64(@y)) }
+
+// A rectangle of nodes, including those on its border.
+pub data Block { left: Int, top: Int, right: Int, bottom: Int }
+
+// The nodes at the corners of the cells that a box lies in. An outline that has all of them on one
+// side has the whole box on that side, since it only enters cells whose corners disagree.
+pub fn Block.around(box: Bounds) -> Block {
+  Block {
+    left: whole(box.low.x.floor()),
+    top: whole(box.low.y.floor()),
+    right: whole(box.high.x.ceil()),
+    bottom: whole(box.high.y.ceil()),
+  }
+}
+
+fn whole(x: F64) -> Int {
+  x.to_int() else panic("coordinates are checked as they come in")
+}
+
+pub fn Block.bounds(self) -> Bounds {
+  Bounds { low: vec(F64(@left), F64(@top)), high: vec(F64(@right), F64(@bottom)) }
+}
+
+pub fn Block.width(self) -> Int { @right - @left + 1 }
+
+pub fn Block.height(self) -> Int { @bottom - @top + 1 }
+
+pub fn Block.middle(self) -> Node {
+  Node { x: (@left + @right).floor_div(2), y: (@top + @bottom).floor_div(2) }
+}
+
+pub fn Block.has(self, node: Node) -> Bool {
+  @left <= node.x <= @right and @top <= node.y <= @bottom
+}
+
+pub fn Block.meets(self, other: Block) -> Bool {
+  claim every node: Node {
+    if @has(node) and other.has(node) { result }
+  }
+
+  @left <= other.right and other.left <= @right and @top <= other.bottom and other.top <= @bottom
+}
+
+pub fn Block.covers(self, other: Block) -> Bool {
+  claim every node: Node {
+    if result and other.has(node) { @has(node) }
+  }
+
+  @left <= other.left and other.right <= @right and @top <= other.top and other.bottom <= @bottom
+}
+
+// A line between two columns or two rows of nodes, named by the one that comes after it.
+pub type Cut = column(Int) | row(Int)
+
+// The cut across the middle of the longer side.
+pub fn Block.halving(self) -> Cut {
+  if @width() >= @height() { :column(@middle().x + 1) } else { :row(@middle().y + 1) }
+}
+
+pub fn Block.is_divided_by(self, cut: Cut) -> Bool {
+  match cut {
+    :column(x) => @left < x <= @right
+    :row(y) => @top < y <= @bottom
+  }
+}
+
+pub fn Block.split(self, cut: Cut) -> (Block, Block) {
+  require @is_divided_by(cut)
+
+  // No node is lost, gained or put in both parts.
+  claim every node: Node { @has(node) == (result.0.has(node) or result.1.has(node)) }
+  claim not result.0.meets(result.1)
+
+  match cut {
+    :column(x) => (Block { ..self, right: x - 1 }, Block { ..self, left: x })
+    :row(y) => (Block { ..self, bottom: y - 1 }, Block { ..self, top: y })
+  }
+}

@@ -1,0 +1,77 @@
+// Points, upright boxes and line segments. As on a screen, y grows downward.
+import vectors
+
+pub type Vec = vectors.Vec2<F64>
+
+pub fn vec(x: F64, y: F64) -> Vec { vectors.vec2(x, y) }
+
+// An upright box, including its border. It may have no width or no height.
+pub data Bounds { low: Vec, high: Vec }
+
+pub fn Bounds.grown(self, by: F64) -> Bounds {
+  Bounds { low: @low - vec(by, by), high: @high + vec(by, by) }
+}
+
+pub fn Bounds.union(self, other: Bounds) -> Bounds {
+  Bounds { low: @low.min(other.low), high: @high.max(other.high) }
+}
+
+pub fn Bounds.size(self) -> Vec { @high - @low }
+
+pub fn Bounds.center(self) -> Vec { (@low + @high) / 2 }
+
+pub fn Bounds.meets(self, other: Bounds) -> Bool {
+  @low.x <= other.high.x
+    and other.low.x <= @high.x
+    and @low.y <= other.high.y
+    and other.low.y <= @high.y
+}
+
+pub fn Bounds.covers(self, other: Bounds) -> Bool {
+  @low.x <= other.low.x
+    and other.high.x <= @high.x
+    and @low.y <= other.low.y
+    and other.high.y <= @high.y
+}
+
+// The point of the box that's nearest to `point`.
+pub fn Bounds.nearest(self, point: Vec) -> Vec { point.max(@low).min(@high) }
+
+pub fn Bounds.distance(self, point: Vec) -> F64 { (point - @nearest(point)).length() }
+
+pub data Segment { from: Vec, to: Vec }
+
+pub fn Segment.length(self) -> F64 { (@to - @from).length() }
+
+pub fn Segment.bounds(self) -> Bounds { Bounds { low: @from.min(@to), high: @from.max(@to) } }
+
+// The point of the segment that's nearest to `point`.
+pub fn Segment.nearest(self, point: Vec) -> Vec {
+  along = @to - @from
+  progress = (point - @from).dot(along)
+  if progress <= 0.0 { return @from }
+  if progress >= along.length_squared() { return @to }
+  @from + along * (progress / along.length_squared())
+}
+
+pub fn Segment.distance(self, point: Vec) -> F64 { (point - @nearest(point)).length() }
+
+pub fn Segment.meets(self, box: Bounds) -> Bool {
+  if not @bounds().meets(box) { return false }
+
+  // They're now only apart if the whole box is on one side of the segment's line.
+  along = @to - @from
+  half = box.size() / 2
+  along.cross(box.center() - @from).abs() <= along.x.abs() * half.y + along.y.abs() * half.x
+}
+
+// The shortest distance between the segment and the box.
+pub fn Segment.gap(self, box: Bounds) -> F64 {
+  if @meets(box) { return 0.0 }
+  var gap = min(box.distance(@from), box.distance(@to))
+  for corner in [box.low, box.high, vec(box.low.x, box.high.y), vec(box.high.x, box.low.y)] {
+    gap = min(gap, @distance(corner))
+  }
+
+  gap
+}
