@@ -28,6 +28,8 @@ fn BoxTree.add_branch(edit self, first: Int, end: Int) {
   axis = bounds.size().dominant_axis()
   @entries[first..end].sort_by(entry => entry.bounds.center().component(axis))
   middle = (first + end) / 2
+
+  // allow(may-not-terminate): each call has half the entries of its caller.
   @add_branch(first, middle)
   @add_branch(middle, end)
   @branches[at].next = @branches.size

@@ -1,0 +1,135 @@
+// Traces the edge of a set of nodes, by marching squares.
+//
+// Each point of a ring is on a grid line of its own, strictly between a node that's inside and one
+// that's outside. Wherever along those lines the points are, no ring crosses itself or another, and
+// no node changes sides. The package's promises about its outlines all rest on that.
+import ./grid { Block, Node }
+import ./plane { Vec, vec }
+
+pub table Heading | dx: Int | dy: Int {
+  up              | 0       | -1
+  right           | 1       | 0
+  down            | 0       | 1
+  left            | -1      | 0
+}
+
+table clockwise(heading: Heading) -> Heading {
+  :up    => :right
+  :right => :down
+  :down  => :left
+  :left  => :up
+}
+
+table anticlockwise(heading: Heading) -> Heading {
+  :up    => :left
+  :left  => :down
+  :down  => :right
+  :right => :up
+}
+
+pub fn Heading.unit(self) -> Vec { vec(F64(@dx), F64(@dy)) }
+
+fn step(node: Node, heading: Heading) -> Node {
+  Node { x: node.x + heading.dx, y: node.y + heading.dy }
+}
+
+// The grid line from a node that's inside to its neighbor that's outside.
+pub data Exit { node: Node, heading: Heading }
+
+// How far along an exit the outline is, in thousandths. It keeps a tenth of a step from both nodes.
+pub type Offset = Int where 100 <= it <= 900
+
+pub fn nearest_offset(fraction: F64) -> Offset {
+  (fraction * 1000.0).round().to_int_clamped(100, 900)
+}
+
+pub data Crossing { exit: Exit, offset: Offset }
+
+pub fn Crossing.position(self) -> Vec {
+  @exit.node.position() + @exit.heading.unit() * (F64(@offset) / 1000.0)
+}
+
+// A closed line with the inside on its right, so it runs clockwise around a region and
+// anticlockwise around a hole.
+pub type Ring = List<Crossing>
+
+// Collects a region's exits a tile at a time, so that only the tiles along its edge cost anything.
+pub type Tracer { offsets: Map<Exit, Offset> = Map() }
+
+pub fn Tracer.new() -> Tracer { Tracer {} }
+
+// Adds the exits on the lines that lead right and down from a tile's nodes. `depth` is positive
+// inside the region, and must give the same answer for a node whichever tile asks.
+pub fn Tracer.add_tile(edit self, tile: Block, depth: fn(Node) -> F64) {
+  stride = tile.width() + 1
+  var depths = List<F64>()
+  for y in tile.top..=tile.bottom + 1 {
+    for x in tile.left..=tile.right + 1 { depths.push(depth(Node { x, y })) }
+  }
+
+  for row in 0..tile.height() {
+    for column in 0..tile.width() {
+      node = Node { x: tile.left + column, y: tile.top + row }
+      at = row * stride + column
+      @add_line(node, :right, depths[at], depths[at + 1])
+      @add_line(node, :down, depths[at], depths[at + stride])
+    }
+  }
+}
+
+inline fn Tracer.add_line(edit self, node: Node, heading: Heading, here: F64, there: F64) {
+  if here > 0.0 and there <= 0.0 {
+    @offsets[Exit { node, heading }] = nearest_offset(here / (here - there))
+  } else if there > 0.0 and here <= 0.0 {
+    back = Exit { node: step(node, heading), heading: clockwise(clockwise(heading)) }
+    @offsets[back] = nearest_offset(there / (there - here))
+  }
+}
+
+// The exit that follows this one along the edge. Nodes that touch at a corner count as joined.
+fn Exit.next(self, is_exit: fn(Exit) -> Bool) -> Exit {
+  forward = clockwise(@heading)
+  ahead = step(@node, forward)
+  left_turn = Exit { node: step(ahead, @heading), heading: anticlockwise(@heading) }
+  straight = Exit { node: ahead, heading: @heading }
+  if is_exit(left_turn) {
+    left_turn
+  } else if is_exit(straight) {
+    straight
+  } else {
+    Exit { node: @node, heading: forward }
+  }
+}
+
+// Joins the exits into rings. The tiles must have covered the region's whole edge.
+pub fn Tracer.rings(self) -> List<Ring> {
+  var rings = List<Ring>(), traced = Set<Exit>()
+  for start, _ in @offsets {
+    var ring = List<Crossing>(), exit = start
+    while not traced.has(exit) {
+      traced.add(exit)
+      offset = @offsets.get(exit) else panic("the tiles cover the whole edge, and agree")
+      ring.push(Crossing { exit, offset })
+      exit = exit.next(candidate => @offsets.has(candidate))
+    }
+
+    if not ring.is_empty() { rings.push(ring) }
+  }
+
+  rings
+}
+
+spec fn is_exit_of(region: Set<Node>, exit: Exit) -> Bool {
+  region.has(exit.node) and not region.has(step(exit.node, exit.heading))
+}
+
+// For any region, the edge never stops, and two parts of it never merge. So it falls into closed
+// rings that share no exit.
+pub proof fn the_edge_never_stops_or_merges(region: Set<Node>, a: Exit, b: Exit) {
+  require is_exit_of(region, a), is_exit_of(region, b)
+
+  claim is_exit_of(region, a.next(exit => is_exit_of(region, exit)))
+  claim if a != b {
+    a.next(exit => is_exit_of(region, exit)) != b.next(exit => is_exit_of(region, exit))
+  }
+}
