@@ -1,5 +1,5 @@
 // Traces a picture in which # is inside, using tiles of a given size.
-pub fn trace_picture(rows: [Str], tile_size: Int = 3) -> List<Ring> {
+fn trace_picture(rows: [Str], tile_size: Int = 3) -> List<Ring> {
   var tracer = Tracer()
   for top in -1..rows.size by tile_size {
     for left in -1..rows[0].size by tile_size {

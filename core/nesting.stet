@@ -1,0 +1,92 @@
+// Works out which rings lie inside which, and keeps those that a group needs.
+import ./contour { Ring }
+import ./grid { Node }
+
+// A connected part of a group's region. `members` are positions in the list of member nodes.
+pub data Island { edge: Ring, holes: List<Ring>, members: List<Int> }
+
+// Where a ring crosses a row of nodes. `place` is the row, and then twice the x.
+type Passage { place: (Int, Int), ring: Int }
+
+// A face is the area just inside a ring, and has that ring's number. The outside of all is none.
+type Nesting {
+  passages: List<Passage>,
+  face_after: List<Int?>,
+  parents: List<Int?>,
+  is_hole: List<Bool>,
+  outermost_first: List<Int>,
+}
+
+// Reads the rows from left to right. Each passage enters a ring, or leaves the latest one entered.
+fn Nesting.new(rings: [Ring]) -> Nesting {
+  var passages = List<Passage>()
+  for ring, crossings in rings {
+    for crossing in crossings {
+      exit = crossing.exit
+      if exit.heading.dx != 0 {
+        passages.push(Passage { place: (exit.node.y, 2 * exit.node.x + exit.heading.dx), ring })
+      }
+    }
+  }
+
+  passages.sort_by(passage => passage.place)
+
+  var parents = List<Int?>.filled(rings.size, none), is_hole = List.filled(rings.size, false)
+  var face_after = List<Int?>(), entered = Set<Int>(), face: Int? = none
+  for passage in passages {
+    if face == passage.ring {
+      face = parents[passage.ring]
+    } else {
+      entered.add(passage.ring)
+      parents[passage.ring] = face
+      is_hole[passage.ring] = face is some(parent) and not is_hole[parent]
+      face = passage.ring
+    }
+
+    face_after.push(face)
+  }
+
+  Nesting { passages, face_after, parents, is_hole, outermost_first: entered.keys() }
+}
+
+fn Nesting.face_of(self, node: Node) -> Int? {
+  passed = @passages.partition_point(passage => passage.place < (node.y, 2 * node.x))
+  if passed == 0 { none } else { @face_after[passed - 1] }
+}
+
+// Sorts rings into islands, in the order of their first members. It drops any island that has no
+// member, and fills any hole that has no outsider. Each member's node must be in the region.
+pub fn islands(rings: [Ring], members: [Node], outsiders: [Node]) -> List<Island> {
+  nesting = Nesting(rings)
+  homes = members.map(node => nesting.face_of(node) else panic("a member is in the region"))
+  var is_needed = List.filled(rings.size, false)
+  for face in homes { is_needed[face] = true }
+  for node in outsiders {
+    if nesting.face_of(node) is some(face) and nesting.is_hole[face] { is_needed[face] = true }
+  }
+
+  // For each face, the ring around the island that it ends up part of, if it does.
+  var owners = List<Int?>.filled(rings.size, none), holes = List.filled(rings.size, List<Ring>())
+  for ring in nesting.outermost_first {
+    surrounding = if nesting.parents[ring] is some(parent) { owners[parent] } else { none }
+    if not is_needed[ring] {
+      owners[ring] = surrounding
+    } else if not nesting.is_hole[ring] {
+      owners[ring] = surrounding else ring
+    } else if surrounding is some(owner) {
+      holes[owner].push(rings[ring])
+    }
+  }
+
+  var members_by_owner = Map<Int, List<Int>>()
+  for member, face in homes {
+    owner = owners[face] else panic("a member's face is part of an island")
+    members_by_owner.get_or_insert(owner, []).push(member)
+  }
+
+  members_by_owner.map((owner, held) => Island {
+    edge: rings[owner],
+    holes: holes[owner],
+    members: held,
+  })
+}
