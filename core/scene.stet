@@ -1,0 +1,72 @@
+// The items, and what each of them is to one group.
+import ./box_tree { BoxTree }
+import ./grid { Block }
+import ./plane { Bounds, Segment }
+
+pub data Item { box: Bounds, block: Block }
+
+// The tree holds the items' blocks.
+pub type Board { pub readonly items: List<Item>, pub readonly tree: BoxTree }
+
+pub fn Board.new(boxes: [Bounds]) -> Board {
+  items = boxes.map(box => Item { box, block: Block.around(box) })
+  Board { items, tree: BoxTree(items.map(item => item.block.bounds())) }
+}
+
+// A backdrop is an outsider that wholly covers a member, as a frame does. It can't be left outside,
+// and avoiding it would cut that member off. Every other outsider is an obstacle.
+type Role = member | backdrop | obstacle
+
+// The board as one group sees it.
+pub type Scene {
+  pub readonly board: read Board,
+  pub readonly members: List<Int>,
+  roles: List<Role>,
+}
+
+// `members` are positions in the board's items. Their order and any repeats make no difference.
+pub fn Scene.new(board: read Board, members: [Int]) -> Scene {
+  distinct = Set.of(members).keys().sorted()
+  var roles = List.filled(board.items.size, Role.obstacle)
+  for member in distinct {
+    box = board.items[member].box
+    for id in board.tree.meeting(box) {
+      if board.items[id].box.covers(box) { roles[id] = :backdrop }
+    }
+  }
+
+  for member in distinct { roles[member] = :member }
+  Scene { board, members: distinct, roles }
+}
+
+pub fn Scene.member_items(self) -> List<Item> { @members.map(id => @board.items[id]) }
+
+// The obstacles whose blocks meet an area.
+pub fn Scene.obstacles_in(self, area: Bounds) -> List<Item> {
+  var obstacles = List<Item>()
+  @board.tree.each(
+    box => box.meets(area),
+    (id, _) => {
+      if @roles[id] == :obstacle { obstacles.push(@board.items[id]) }
+    },
+  )
+
+  obstacles
+}
+
+// Visits the block of each obstacle that's within `reach` of a segment along either axis.
+pub fn Scene.each_obstacle_along(self, segment: Segment, reach: F64, visit: fn(Bounds)) {
+  @board.tree.each_along(segment, reach, (id, box) => if @roles[id] == :obstacle { visit(box) })
+}
+
+// The outsiders that share a node with a member, in order. Only these can end up enclosed.
+pub fn Scene.crowding_outsiders(self) -> List<Int> {
+  var crowding = Set<Int>()
+  for member in @member_items() {
+    for id in @board.tree.meeting(member.block.bounds()) {
+      if @roles[id] != :member { crowding.add(id) }
+    }
+  }
+
+  crowding.keys().sorted()
+}
