@@ -1,6 +1,6 @@
 // The items, and what each of them is to one group.
 import ./box_tree { BoxTree }
-import ./grid { Block }
+import ./grid { Block, Node }
 import ./plane { Bounds, Segment }
 
 pub data Item { box: Bounds, block: Block }
@@ -40,6 +40,16 @@ pub fn Scene.new(board: read Board, members: [Int]) -> Scene {
 }
 
 pub fn Scene.member_items(self) -> List<Item> { @members.map(id => @board.items[id]) }
+
+// A node in the middle of each obstacle.
+pub fn Scene.obstacle_nodes(self) -> List<Node> {
+  var nodes = List<Node>()
+  for id, item in @board.items {
+    if @roles[id] == :obstacle { nodes.push(item.block.middle()) }
+  }
+
+  nodes
+}
 
 // The obstacles whose blocks meet an area.
 pub fn Scene.obstacles_in(self, area: Bounds) -> List<Item> {

@@ -1,0 +1,43 @@
+// What's refused, and odd input that isn't.
+import outlines { Group, Options, Rect, draw }
+import ./judge { draw_and_judge, rect }
+
+const card = Rect { x: 0.0, y: 0.0, width: 10.0, height: 10.0 }
+
+test "a margin and a resolution must be positive numbers" {
+  bad = each(0.0, -1.0, F64.nan(), F64.infinity(), 1e-300, 1e300)
+  expect draw([card], [], bad) fails :bad_margin
+  expect draw([card], [], 5.0, Options { resolution: bad }) fails :bad_resolution
+}
+
+test "a bad item is named" {
+  bad = each(
+    Rect { ..card, width: -1.0 },
+    Rect { ..card, height: F64.nan() },
+    Rect { ..card, x: F64.infinity() },
+  )
+  expect draw([card, bad], [], 5.0) fails :bad_item(1)
+  expect draw([Rect { ..card, x: 1.7e308, width: 1.7e308 }], [], 6.0) fails :item_too_far(0)
+  expect draw([Rect { ..card, y: -1.1e9 }], [], 6.0) fails :item_too_far(0)
+}
+
+test "a member that doesn't exist is named" {
+  member = each(-1, 1)
+  _ = draw([card], [Group { members: [0] }, Group { members: [0, member] }], 5.0) catch problem {
+    expect "{problem}" == "group 1 names item {member}, which doesn't exist"
+    return
+  }
+
+  panic("it was accepted")
+}
+
+test "nothing to draw is no problem" {
+  expect draw([], [], 5.0).is_empty()
+  expect draw([card], [Group { members: [] }], 5.0)[0].pieces.is_empty()
+}
+
+test "the rules hold at the edge of the allowed range" {
+  far = each(999_999_900, -999_999_990)
+  items = [rect(far, far, 10, 10), rect(far + 12, far, 5, 30), rect(far + 30, far + 5, 0, 0)]
+  expect draw_and_judge(items, [[0, 2]], 6.0, 1.0)[0].enclosed.is_empty()
+}

@@ -1,0 +1,20 @@
+import ./judge { draw_and_judge, rect }
+
+test "an outsider two steps from a member is left outside" {
+  outline = draw_and_judge([rect(0, 0, 21, 21), rect(25, 5, 10, 10)], [[0]], 12.0, 2.0)[0]
+  expect outline.enclosed.is_empty()
+}
+
+test "an outsider that overlaps a member is listed" {
+  drawn =
+    draw_and_judge([rect(0, 0, 20, 20), rect(15, 5, 20, 10), rect(5, 5, 2, 2)], [[0]], 6.0, 1.0)
+  expect drawn[0].enclosed == [1, 2]
+}
+
+test "an outsider that's ringed by members gets a hole, and an empty yard doesn't" {
+  walls = [rect(0, 0, 60, 5), rect(0, 55, 60, 5), rect(0, 0, 5, 60), rect(55, 0, 5, 60)]
+  ringed = draw_and_judge(walls + [rect(25, 25, 10, 10)], [[0, 1, 2, 3]], 4.0, 1.0)[0]
+  expect ringed.enclosed.is_empty() and ringed.pieces.map(piece => piece.holes.size) == [1]
+  empty = draw_and_judge(walls, [[0, 1, 2, 3]], 4.0, 1.0)[0]
+  expect empty.pieces.map(piece => piece.holes.size) == [0]
+}
