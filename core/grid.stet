@@ -32,6 +32,8 @@ pub fn Block.width(self) -> Int { @right - @left + 1 }
 
 pub fn Block.height(self) -> Int { @bottom - @top + 1 }
 
+pub fn Block.longer_side(self) -> Int { max(@width(), @height()) }
+
 pub fn Block.middle(self) -> Node {
   Node { x: (@left + @right).floor_div(2), y: (@top + @bottom).floor_div(2) }
 }
