@@ -8,6 +8,7 @@ pub module
 
 import ./core/border { Border }
 import ./core/contour { Ring }
+import ./core/links
 import ./core/nesting
 import ./core/plane { Bounds, Vec, vec }
 import ./core/region { Shape }
@@ -98,7 +99,10 @@ fn in_steps(items: [Rect], item: Int, step: F64) -> Bounds fails Problem {
 
 fn outline_of(scene: Scene, margin: F64, step: F64) -> Outline {
   members = scene.member_items()
+  legs = links.link_members(scene, 2.0 * margin).flat_map(link => plane.legs(link.path))
   shapes = members.map(item => Shape { core: :member(item), radius: margin })
+    + legs.map(leg => Shape { core: :leg(leg), radius: margin / 2.0 })
+
   islands = nesting.islands(
     region.trace_region(scene, shapes, margin),
     members.map(item => item.block.middle()),

@@ -75,3 +75,24 @@ pub fn Segment.gap(self, box: Bounds) -> F64 {
 
   gap
 }
+
+// The length of the part of the segment that's in the box.
+pub fn Segment.length_within(self, box: Bounds) -> F64 {
+  if not @meets(box) { return 0.0 }
+  var enter = 0.0, leave = 1.0
+  for axis in 0..2 {
+    along = (@to - @from).component(axis)
+    if along == 0.0 { continue }
+    at_low = (box.low - @from).component(axis) / along
+    at_high = (box.high - @from).component(axis) / along
+    enter = max(enter, min(at_low, at_high))
+    leave = min(leave, max(at_low, at_high))
+  }
+
+  (leave - enter) * @length()
+}
+
+// The segments of an open path.
+pub fn legs(path: [Vec]) -> List<Segment> {
+  List.filled_by(max(path.size - 1, 0), i => Segment { from: path[i], to: path[i + 1] })
+}

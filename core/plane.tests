@@ -20,3 +20,9 @@ test "a segment's gap to a box is that of its nearest point" (a: Spot, b: Spot, 
   // The samples are less than 0.05 apart.
   expect sampled - 0.025 <= segment.gap(box) <= sampled + 1e-9
 }
+
+test "only the part of a segment that's in a box is measured" {
+  segment = Segment { from: vec(0.0, 0.0), to: vec(12.0, 16.0) }
+  expect segment.length_within(Bounds { low: vec(3.0, -9.0), high: vec(99.0, 8.0) }) == 5.0
+  expect segment.length_within(Bounds { low: vec(9.0, 0.0), high: vec(99.0, 8.0) }) == 0.0
+}

@@ -11,18 +11,24 @@ const share_of_gap = 0.42
 // The region is sampled in tiles of at most this many nodes across.
 const tile_size = 12
 
-// What the region grows from.
-pub type Core = member(Item)
+// Every point is within this distance of a node. So the nodes this near a route form an unbroken
+// chain, and keeping them in the region keeps the route's ends in one piece.
+pub const thread_radius = 0.75
+
+// What the region grows from: a member, or one leg of a route.
+pub type Core = member(Item) | leg(Segment)
 
 fn Core.nearest(self, point: Vec) -> Vec {
   match self {
     :member(item) => item.box.nearest(point)
+    :leg(leg) => leg.nearest(point)
   }
 }
 
 pub fn Core.bounds(self) -> Bounds {
   match self {
     :member(item) => item.box
+    :leg(leg) => leg.bounds()
   }
 }
 
@@ -30,6 +36,7 @@ pub fn Core.bounds(self) -> Bounds {
 fn Core.is_near(self, area: Bounds, reach: F64) -> Bool {
   match self {
     :member(item) => item.box.meets(area.grown(reach))
+    :leg(leg) => leg.meets(area.grown(reach))
   }
 }
 
@@ -110,7 +117,11 @@ fn settle(node: Node, soft_depth: F64, shapes: [read Shape], obstacles: [Item]) 
     return if soft_depth < -barely { soft_depth } else { -barely }
   }
 
-  soft_depth
+  if soft_depth > barely { return soft_depth }
+  point = node.position()
+  is_on_route =
+    shapes.any(shape => shape.core is :leg(leg) and leg.distance(point) <= thread_radius)
+  if is_on_route { barely } else { soft_depth }
 }
 
 // Traces the region around some shapes, which keeps clear of the scene's obstacles.

@@ -125,6 +125,10 @@ fn judge(items: [Rect], members: [Int], outline: Outline, resolution: F64) {
     }
   }
 
+  if pieces.size > 1 {
+    expect not has_route_between(items, members, pieces, resolution)
+  }
+
   for id, item in items {
     if outline.enclosed.has(id) {
       expect not members.has(id)
@@ -134,6 +138,60 @@ fn judge(items: [Rect], members: [Int], outline: Outline, resolution: F64) {
       expect pieces.all(piece => place_of(item, piece) == :outside)
     }
   }
+}
+
+// Floods the grid from each piece, to see if it reaches another. A node is clear if it's a whole
+// step from every outsider that doesn't cover a member, or less than a step from a member.
+fn has_route_between(items: [Rect], members: [Int], pieces: [Piece], resolution: F64) -> Bool {
+  var is_clear = Map<(Int, Int), Bool>(), bounds = items[0]
+  for id, item in items {
+    (x, y) = (min(bounds.x, item.x), min(bounds.y, item.y))
+    width = max(bounds.x + bounds.width, item.x + item.width) - x
+    bounds = Rect { x, y, width, height: max(bounds.y + bounds.height, item.y + item.height) - y }
+    if members.has(id) or members.any(member => covers(item, items[member])) { continue }
+    for node in nodes_near(item, resolution) { is_clear[node] = false }
+  }
+
+  for id in members {
+    for node in nodes_near(items[id], resolution) { is_clear[node] = true }
+  }
+
+  var flooded_by = Map<(Int, Int), Int>()
+  for i, piece in pieces {
+    var pending = piece.members.flat_map(id => nodes_near(items[id], resolution))
+    while pending.pop() is some((x, y)) {
+      spot = Rect { x: F64(x) * resolution, y: F64(y) * resolution, width: 0.0, height: 0.0 }
+      if is_clear.get((x, y)) == false or gap(spot, bounds) > 3.0 * resolution { continue }
+      if flooded_by.get((x, y)) is some(earlier) {
+        if earlier != i { return true }
+        continue
+      }
+
+      flooded_by[(x, y)] = i
+      pending.extend([(x - 1, y), (x + 1, y), (x, y - 1), (x, y + 1)])
+    }
+  }
+
+  false
+}
+
+fn covers(a: Rect, b: Rect) -> Bool {
+  a.x <= b.x and a.y <= b.y and a.x + a.width >= b.x + b.width and a.y + a.height >= b.y + b.height
+}
+
+// The nodes that are less than a step from an item, both across and down.
+fn nodes_near(item: Rect, step: F64) -> List<(Int, Int)> {
+  var nodes = List<(Int, Int)>()
+  for x in (item.x / step).to_int_clamped() - 2
+      ..((item.x + item.width) / step).to_int_clamped() + 3 {
+    for y in (item.y / step).to_int_clamped() - 2
+        ..((item.y + item.height) / step).to_int_clamped() + 3 {
+      spot = Rect { x: F64(x) * step, y: F64(y) * step, width: 0.0, height: 0.0 }
+      if gap(spot, item) < step { nodes.push((x, y)) }
+    }
+  }
+
+  nodes
 }
 
 fn ring(corners: [(Int, Int)]) -> List<Point> {

@@ -1,0 +1,145 @@
+// Links a group's members by a tree of short routes that avoid its obstacles.
+//
+// A search spreads from all the members at once. Where two fronts meet, their members are linked,
+// unless they already are. That gives a minimum spanning tree (Mehlhorn's method).
+import graph { UnionFind }
+import ./box_tree { BoxTree }
+import ./grid { Block }
+import ./plane { Segment, Vec }
+import ./rooms { Plan }
+import ./scene { Scene }
+
+// `from` and `to` are positions in the list of members. The path starts and ends in their blocks.
+pub data Link { from: Int, to: Int, path: List<Vec> }
+
+// `berth` is how far from obstacles a route would like to stay.
+pub fn link_members(scene: Scene, berth: F64) -> List<Link> {
+  members = scene.member_items().map(item => item.block)
+  tree = BoxTree(members.map(block => block.bounds()))
+  nearby = tree.bounds() else return []
+  var forest = Forest { sets: UnionFind(), tree_count: members.size, links: [] }
+
+  // Members whose nodes are next to each other need no route.
+  for position, block in members {
+    for other in tree.meeting(block.bounds().grown(1.0)) { _ = forest.join(position, other) }
+  }
+
+  // The whole board is only searched for members that can't be linked nearby.
+  everything = scene.board.tree.bounds() else panic("the members are on the board")
+  detour = max(3.0 * berth + 2.0, nearby.size().max_abs_component() / 4.0)
+  for area in [nearby.grown(detour), everything.grown(detour)] {
+    if forest.tree_count == 1 { break }
+    block = Block.around(area)
+    obstacles = scene.obstacles_in(block.bounds()).map(item => item.block)
+    plan = Plan(block, members, obstacles, fine: (2.0 * berth).to_int_clamped(low: 4))
+    forest.grow(plan, plan.doors.map(door => slowness_at(scene, door.at, berth)))
+  }
+
+  forest.links
+}
+
+// What an obstacle at some distance adds to the cost of each step of a route.
+pub fn crowding(distance: F64, berth: F64) -> F64 {
+  if distance >= berth { 0.0 } else { 1.5 * (1.0 - distance / berth).powi(2) }
+}
+
+fn slowness_at(scene: Scene, point: Vec, berth: F64) -> F64 {
+  var slowness = 1.0
+  scene.each_obstacle_along(Segment { from: point, to: point }, berth, obstacle => {
+    slowness += crowding(obstacle.distance(point), berth)
+  })
+
+  slowness
+}
+
+type Forest { sets: UnionFind, tree_count: Int, links: List<Link> }
+
+// Returns false if the members were already in one tree.
+fn Forest.join(edit self, a: Int, b: Int) -> Bool {
+  is_new = @sets.union(a, b)
+  if is_new { @tree_count -= 1 }
+  is_new
+}
+
+// The best known way from any member to a door, whose last part crosses `room` from `previous`.
+type Arrival { cost: F64, member: Int, room: Int, previous: Int? }
+
+// A front reaches a door, or two fronts meet in a room between two of its doors.
+type Happening = reach(Int) | meet(Meeting)
+type Meeting { room: Int, doors: (Int, Int) }
+type Event { cost: F64, what: Happening }
+
+fn is_sooner(a: Event, b: Event) -> Bool { a.cost < b.cost }
+
+// Adds links until there's one tree, or no more can be found. `slowness` has a factor for each
+// door.
+fn Forest.grow(edit self, plan: Plan, slowness: [F64]) {
+  var arrivals = List<Arrival?>.filled(plan.doors.size, none), events = Heap<Event>()
+  var is_settled = List.filled(plan.doors.size, false)
+  for room, doors in plan.doors_of {
+    member = plan.rooms[room].member else continue
+    for door in doors {
+      arrivals[door] = Arrival { cost: 0.0, member, room, previous: none }
+      events.push(Event { cost: 0.0, what: :reach(door) }, is_sooner)
+    }
+  }
+
+  while @tree_count > 1 and events.pop(is_sooner) is some(event) {
+    door = match event.what {
+      :reach(reached) => reached
+      :meet(meeting) => {
+        @link(plan, arrivals, meeting)
+        continue
+      }
+    }
+
+    if is_settled[door] { continue }
+    is_settled[door] = true
+    here = arrival_at(arrivals, door)
+    for room in [plan.doors[door].rooms.0, plan.doors[door].rooms.1] {
+      if plan.rooms[room].member is not none { continue }
+      for next in plan.doors_of[room] {
+        length = (plan.doors[next].at - plan.doors[door].at).length()
+        cost = here.cost + length * (slowness[door] + slowness[next]) / 2.0
+        if is_settled[next] {
+          there = arrival_at(arrivals, next)
+          if @sets.find(there.member) == @sets.find(here.member) { continue }
+          meeting = Meeting { room, doors: (door, next) }
+          events.push(Event { cost: (cost + there.cost) / 2.0, what: :meet(meeting) }, is_sooner)
+        } else if cost < (arrivals[next]?.cost else F64.infinity()) {
+          arrivals[next] = Arrival { cost, member: here.member, room, previous: door }
+          events.push(Event { cost, what: :reach(next) }, is_sooner)
+        }
+      }
+    }
+  }
+}
+
+fn arrival_at(arrivals: [Arrival?], door: Int) -> Arrival {
+  arrivals[door] else panic("the search has reached this door")
+}
+
+fn Forest.link(edit self, plan: Plan, arrivals: [Arrival?], meeting: Meeting) {
+  (first, second) = meeting.doors
+  (from, to) = (arrival_at(arrivals, first).member, arrival_at(arrivals, second).member)
+  if not @join(from, to) { return }
+  across = [beside(plan, first, meeting.room), beside(plan, second, meeting.room)]
+  path = trail(plan, arrivals, first).reversed() + across + trail(plan, arrivals, second)
+  @links.push(Link { from, to, path })
+}
+
+// The way back from a door to its member. Each leg stays in a room, or steps through a door.
+fn trail(plan: Plan, arrivals: [Arrival?], start: Int) -> List<Vec> {
+  var path = List<Vec>(), door = start
+  loop {
+    arrival = arrival_at(arrivals, door)
+    path.push(beside(plan, door, arrival.room))
+    door = arrival.previous else return path
+    path.push(beside(plan, door, arrival.room))
+  }
+}
+
+// The point just inside a room at one of its doors.
+fn beside(plan: Plan, door: Int, room: Int) -> Vec {
+  plan.rooms[room].block.bounds().nearest(plan.doors[door].at)
+}
