@@ -36,6 +36,25 @@ pub data Piece { edge: List<Point>, holes: List<List<Point>>, members: List<Int>
 // than two steps of the resolution from a member, both across and down.
 pub data Outline { pieces: List<Piece>, enclosed: List<Int> }
 
+// All the pieces and their holes, for the `d` of an SVG path or for a canvas's Path2D.
+pub fn Outline.svg_path(self) -> Text {
+  var path = ""
+  for piece in @pieces {
+    add_ring(edit path, piece.edge)
+    for hole in piece.holes { add_ring(edit path, hole) }
+  }
+
+  path
+}
+
+fn add_ring(edit path: Text, ring: [Point]) {
+  for i, point in ring {
+    path.add("{if i == 0 { "M" } else { "L" }}{point.x} {point.y}")
+  }
+
+  path.add("Z")
+}
+
 // Positions count from 0, in the lists that `draw` was given.
 pub type Problem =
   | bad_margin
