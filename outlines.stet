@@ -8,10 +8,10 @@ pub module
 
 import ./core/border { Border }
 import ./core/contour { Ring }
-import ./core/links
 import ./core/nesting
 import ./core/plane { Bounds, Vec, vec }
 import ./core/region { Shape }
+import ./core/routes
 import ./core/scene { Board, Scene }
 
 pub data Point { x: F64, y: F64 }
@@ -118,7 +118,7 @@ fn in_steps(items: [Rect], item: Int, step: F64) -> Bounds fails Problem {
 
 fn outline_of(scene: Scene, margin: F64, step: F64) -> Outline {
   members = scene.member_items()
-  legs = links.link_members(scene, 2.0 * margin).flat_map(link => plane.legs(link.path))
+  legs = routes.routes_of(scene, 2.0 * margin).flat_map(route => plane.legs(route))
   shapes = members.map(item => Shape { core: :member(item), radius: margin })
     + legs.map(leg => Shape { core: :leg(leg), radius: margin / 2.0 })
 

@@ -1,0 +1,120 @@
+// Turns a link's zigzag through the rooms into a route that's taut, and curves around obstacles.
+//
+// A change is only made if its new legs are clear of obstacles, so a route never stops being one.
+import ./links { Link, crowding }
+import ./plane { Bounds, Segment, Vec, vec }
+import ./region { thread_radius }
+import ./scene { Scene }
+
+// How many failed shortcuts in a row end the search for a longer one.
+const patience = 6
+
+type Terrain { scene: read Scene, berth: F64 }
+
+// The routes that link a group's members. `berth` is how far from obstacles they'd like to stay.
+pub fn routes_of(scene: Scene, berth: F64) -> List<List<Vec>> {
+  links.link_members(scene, berth).map(link => route_of(link, scene, berth))
+}
+
+// A route runs from the spine of one member to the spine of the other.
+fn route_of(link: Link, scene: Scene, berth: F64) -> List<Vec> {
+  terrain = Terrain { scene, berth }
+  start = spine(scene.board.items[scene.members[link.from]].box)
+  end = spine(scene.board.items[scene.members[link.to]].box)
+  var path =
+    [start.nearest(link.path[0])] + link.path + [end.nearest(link.path[link.path.size - 1])]
+  for _ in 0..3 {
+    path = terrain.with_shortcuts(path)
+    terrain.relax(edit path, start, end)
+  }
+
+  for _ in 0..3 { path = terrain.with_corners_cut(path) }
+  path
+}
+
+// The line along the middle of a box, which for a square is just its center.
+fn spine(box: Bounds) -> Bounds { box.grown(-min(box.size().x, box.size().y) / 2.0) }
+
+// A leg's length, plus something for the bend that it adds and for each obstacle that it runs close
+// to. It's infinite if the leg isn't clear.
+fn Terrain.cost(self, from: Vec, to: Vec) -> F64 {
+  leg = Segment { from, to }
+  var cost = leg.length() + @berth / 8.0
+  @scene.each_obstacle_along(leg, max(@berth, 1.0), obstacle => {
+    gap = leg.gap(obstacle)
+    cost += if gap <= thread_radius {
+      F64.infinity()
+    } else {
+      crowding(gap, @berth) * leg.length_within(obstacle.grown(@berth))
+    }
+  })
+
+  cost
+}
+
+fn Terrain.with_shortcuts(self, path: [Vec]) -> List<Vec> {
+  costs = plane.legs(path).map(leg => @cost(leg.from, leg.to))
+  var shorter: List<Vec> = [path[0]], at = 0
+  while at < costs.size {
+    var farthest = at + 1, long_way = costs[at]
+    for next in at + 2..path.size {
+      if next > farthest + patience { break }
+      long_way += costs[next - 1]
+      if @cost(path[at], path[next]) < long_way { farthest = next }
+    }
+
+    shorter.push(path[farthest])
+    at = farthest
+  }
+
+  shorter
+}
+
+// Moves each point to wherever its legs cost less, in ever smaller strides. The two ends slide
+// within `start` and `end`.
+fn Terrain.relax(self, edit path: List<Vec>, start: Bounds, end: Bounds) {
+  for i in 0..path.size {
+    var cost = @cost_around(path, i, path[i])
+    var stride =
+      Segment { from: path[max(i - 1, 0)], to: path[min(i + 1, path.size - 1)] }.length() / 4.0
+    while stride > @berth / 32.0 {
+      for direction in [vec(1.0, 0.0), vec(0.0, 1.0), vec(-1.0, 0.0), vec(0.0, -1.0)] {
+        var moved = path[i] + direction * stride
+        if i == 0 { moved = start.nearest(moved) }
+        if i == path.size - 1 { moved = end.nearest(moved) }
+        new_cost = @cost_around(path, i, moved)
+        if new_cost < cost { (path[i], cost) = (moved, new_cost) }
+      }
+
+      stride /= 1.5
+    }
+  }
+}
+
+// The cost of the legs that meet at a path's point, if that point were moved.
+fn Terrain.cost_around(self, path: [Vec], i: Int, moved: Vec) -> F64 {
+  before = if i > 0 { @cost(path[i - 1], moved) } else { 0.0 }
+  after = if i < path.size - 1 { @cost(moved, path[i + 1]) } else { 0.0 }
+  before + after
+}
+
+// Replaces each noticeable corner with two gentler ones, as in Chaikin's method.
+fn Terrain.with_corners_cut(self, path: [Vec]) -> List<Vec> {
+  var rounder: List<Vec> = [path[0]]
+  for i in 1..path.size - 1 {
+    (back, on) = (path[i - 1] - path[i], path[i + 1] - path[i])
+    is_noticeable = back.normalize_or_zero().dot(on.normalize_or_zero()) > -0.995
+    size = min(min(back.length(), on.length()) * 0.3, @berth)
+    (from, to) =
+      (path[i] + back.normalize_or_zero() * size, path[i] + on.normalize_or_zero() * size)
+    if is_noticeable
+        and @cost(from, to) < @cost(from, path[i]) + @cost(path[i], to) + @berth / 2.0 {
+      rounder.extend([from, to])
+    } else {
+      rounder.push(path[i])
+    }
+  }
+
+  rounder.push(path[path.size - 1])
+  rounder
+}
