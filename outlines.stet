@@ -7,12 +7,12 @@
 pub module
 
 import ./core/border { Border }
-import ./core/contour { Ring }
 import ./core/nesting
 import ./core/plane { Bounds, Vec, vec }
 import ./core/region { Shape }
 import ./core/routes
 import ./core/scene { Board, Scene }
+import ./core/smoothing { polygon_of }
 
 pub data Point { x: F64, y: F64 }
 
@@ -128,14 +128,20 @@ fn outline_of(scene: Scene, margin: F64, step: F64) -> Outline {
     scene.obstacle_nodes(),
   )
 
-  pieces = islands.map(island => Piece {
-    edge: points(polygon(island.edge), step),
-    holes: island.holes.map(hole => points(polygon(hole), step)),
-    members: island.members.map(position => scene.members[position]),
-  })
+  var pieces = List<Piece>(), polygons = List<List<Vec>>()
+  for island in islands {
+    edge = polygon_of(island.edge)
+    holes = island.holes.map(hole => polygon_of(hole))
+    pieces.push(Piece {
+      edge: points(edge, step),
+      holes: holes.map(hole => points(hole, step)),
+      members: island.members.map(position => scene.members[position]),
+    })
 
-  border =
-    Border(islands.flat_map(island => ([island.edge] + island.holes).map(ring => polygon(ring))))
+    polygons.append([edge] + holes)
+  }
+
+  border = Border(polygons)
   enclosed = scene.crowding_outsiders().filter(id => {
     box = scene.board.items[id].box
     border.touches(box.grown(rounding)) or border.surrounds(box.low)
@@ -143,8 +149,6 @@ fn outline_of(scene: Scene, margin: F64, step: F64) -> Outline {
 
   Outline { pieces, enclosed }
 }
-
-fn polygon(ring: Ring) -> List<Vec> { ring.map(crossing => crossing.position()) }
 
 fn points(polygon: [Vec], step: F64) -> List<Point> {
   polygon.map(corner => Point { x: corner.x * step, y: corner.y * step })
