@@ -36,11 +36,11 @@ fn step(node: Node, heading: Heading) -> Node {
 // The grid line from a node that's inside to its neighbor that's outside.
 pub data Exit { node: Node, heading: Heading }
 
-// How far along an exit the outline is, in thousandths. It keeps a tenth of a step from both nodes.
-pub type Offset = Int where 100 <= it <= 900
+// How far along an exit the outline is, in thousandths. It never reaches either node.
+pub type Offset = Int where 20 <= it <= 980
 
 pub fn nearest_offset(fraction: F64) -> Offset {
-  (fraction * 1000.0).round().to_int_clamped(100, 900)
+  (fraction * 1000.0).round().to_int_clamped(20, 980)
 }
 
 pub data Crossing { exit: Exit, offset: Offset }

@@ -24,7 +24,7 @@ test "corners join, and a hole has a ring of its own" {
 }
 
 test nearest_offset {
-  0.0  => 100
+  0.0  => 20
   0.25 => 250
-  1.0  => 900
+  1.0  => 980
 }

@@ -50,19 +50,26 @@ fn Shape.radius_within(self, room: F64) -> F64 {
   @radius * squeeze
 }
 
-// How far a point is beyond one shape's edge, and which way that edge faces.
-type Surface { excess: F64, facing: Vec }
+// A shape as it is near some point, which is `excess` beyond its edge.
+type Surface { core: Core, radius: F64, excess: F64 }
 
-// `fillet` sets how widely the corners between shapes are filled in. Obstacles that are farther
-// than `sight` from a node make no difference to it.
+// How far a point is beyond the edge, and which way the edge faces there.
+fn Surface.measure(self, point: Vec) -> (F64, Vec) {
+  away = point - @core.nearest(point)
+  distance = away.length()
+  (distance - @radius, if distance > 0.0 { away / distance } else { away })
+}
+
+// `fillet` is the radius to which the corners between shapes are rounded. Obstacles that are
+// farther than `sight` from a node make no difference to it.
 type Field { fillet: F64, sight: F64 }
 
 // Beyond this from its core, a shape has no part in the edge. Two steps are spare, for the nodes
 // just outside the edge.
-fn Field.influence(self, shape: Shape) -> F64 { shape.radius + 1.25 * @fillet + 2.0 }
+fn Field.influence(self, shape: Shape) -> F64 { shape.radius + 2.0 * @fillet + 2.0 }
 
 // No node of the region is this far from every core.
-fn Field.extent(self, shape: Shape) -> F64 { shape.radius + 0.25 * @fillet + 2.0 }
+fn Field.extent(self, shape: Shape) -> F64 { shape.radius + @fillet + 2.0 }
 
 // About how far inside the soft region a point is. `surfaces` is scratch space.
 fn Field.soft_depth(
@@ -77,26 +84,56 @@ fn Field.soft_depth(
 
   surfaces.clear()
   for shape in shapes {
-    away = point - shape.core.nearest(point)
-    distance = away.length()
+    distance = (point - shape.core.nearest(point)).length()
     if distance < @influence(shape) {
-      excess = distance - shape.radius_within(distance + clearance)
-      surfaces.push(Surface { excess, facing: if distance > 0.0 { away / distance } else { away } })
+      radius = shape.radius_within(distance + clearance)
+      surfaces.push(Surface { core: shape.core, radius, excess: distance - radius })
     }
   }
 
   nearest = surfaces.min_by(surface => surface.excess) else return -1.0
+  fillet = min(@fillet, clearance / 2.0)
   var depth = -nearest.excess
-  for other in surfaces {
-    // Edges that face the same way aren't blended, or the outline would bulge where they meet.
-    blend = min(@fillet, clearance) * (1.0 - nearest.facing.dot(other.facing)) / 2.0
-    overlap = blend - (other.excess - nearest.excess)
-    if overlap > 0.0 {
-      depth = max(depth, overlap * overlap / (4.0 * blend) - nearest.excess)
+  if -1.5 < nearest.excess < fillet and surfaces.size > 1 {
+    for other in surfaces {
+      depth = max(depth, depth_in_corner(point, nearest, other, fillet))
     }
   }
 
   depth
+}
+
+// Rolls a disc along the outside of two shapes, and returns how far a point is from its reach.
+// That rounds their corners and closes their slits, and adds nothing where the edge is straight.
+fn depth_in_corner(point: Vec, a: Surface, b: Surface, radius: F64) -> F64 {
+  resting_on_a = point + a.measure(point).1 * (radius - a.excess)
+  if b.measure(resting_on_a).0 > radius - 0.01 { return -a.excess }
+
+  // Newton's method finds where the disc touches both.
+  var center = point
+  facing = a.measure(point).1
+  if facing.dot(b.measure(point).1) < -0.999 {
+    // Between parallel edges it has no slope to follow, so it starts toward the nearer opening.
+    along = facing.perpendicular() * radius
+    is_ahead = a.measure(point + along).0 + b.measure(point + along).0
+      > a.measure(point - along).0 + b.measure(point - along).0
+
+    center += if is_ahead { along } else { -along }
+  }
+
+  for _ in 0..4 {
+    (from_a, facing_a) = a.measure(center)
+    (from_b, facing_b) = b.measure(center)
+    sin = facing_a.cross(facing_b)
+    if sin.abs() < 1e-6 {
+      return if facing_a.dot(facing_b) < 0.0 { radius } else { -a.excess }
+    }
+
+    move = (facing_a * (radius - from_b) - facing_b * (radius - from_a)).perpendicular() / sin
+    center += move * (radius / max(move.length(), radius))
+  }
+
+  (center - point).length() - radius
 }
 
 // Overrules the soft depth where a promise depends on the node. Positive means inside.
@@ -127,7 +164,7 @@ fn settle(node: Node, soft_depth: F64, shapes: [read Shape], obstacles: [Item]) 
 // Traces the region around some shapes, which keeps clear of the scene's obstacles.
 pub fn trace_region(scene: Scene, shapes: [Shape], margin: F64) -> List<Ring> {
   widest = shapes.map(shape => shape.radius).max() else return []
-  field = Field { fillet: 2.0 * margin, sight: max(1.25 * widest / share_of_gap, 2.0 * margin) }
+  field = Field { fillet: margin, sight: max(1.25 * widest / share_of_gap, 2.0 * margin) }
   var bounds = shapes[0].core.bounds()
   for shape in shapes {
     bounds = bounds.union(shape.core.bounds().grown(field.extent(shape)))

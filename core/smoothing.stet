@@ -2,9 +2,9 @@
 import ./contour { Crossing, Ring, nearest_offset }
 import ./plane { Segment, Vec }
 
-// A ring keeps over 0.07 steps from every item and from its own other parts, since its offsets stay
-// a tenth of a step from the nodes. Moving it by this much leaves it clear of both.
-const tolerance = 0.02
+// A ring's offsets stay 0.02 steps from the nodes, so it's over 0.014 from the items that it keeps
+// in or out, and twice that from its own other parts. Moving it by this much leaves it clear.
+const tolerance = 0.01
 
 pub fn polygon_of(ring: Ring) -> List<Vec> {
   // Each pass that pulls is followed by one that pushes, so curves don't shrink (Taubin's method).
