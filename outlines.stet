@@ -7,6 +7,7 @@
 pub module
 
 import ./core/border { Border }
+import ./core/layers
 import ./core/nesting
 import ./core/plane { Bounds, Vec, vec }
 import ./core/region { Shape }
@@ -26,6 +27,9 @@ pub data Options {
   // The step of the grid on which outlines are traced. It's a sixth of the margin unless you give
   // it. A finer one gets through narrower gaps, and takes longer.
   resolution: F64? = none,
+
+  // The space between outlines that run together. It's a third of the margin unless you give it.
+  spacing: F64? = none,
 }
 
 // One connected part of a group's outline. The last point of a ring joins its first. `edge` runs
@@ -59,6 +63,7 @@ fn add_ring(edit path: Text, ring: [Point]) {
 pub type Problem =
   | bad_margin
   | bad_resolution
+  | bad_spacing
   | bad_item(Int)
   | item_too_far(Int)
   | no_such_item(UnknownMember)
@@ -70,6 +75,7 @@ pub Problem is Shown {
     match self {
       :bad_margin => "the margin must be from 1e-100 to 1e100"
       :bad_resolution => "the resolution must be finite, and at least a billionth of the margin"
+      :bad_spacing => "the spacing must be from 0 to a billion steps of the resolution"
       :bad_item(item) => "item {item} has a negative size, or a number that isn't finite"
       :item_too_far(item) => "item {item} is over a billion steps of the resolution from the origin"
       :no_such_item(at) => "group {at.group} names item {at.member}, which doesn't exist"
@@ -96,6 +102,8 @@ pub fn draw(
   if not is_length(margin) { fail :bad_margin }
   step = options.resolution else margin / 6.0
   if not (margin / max_steps <= step <= 1e100) { fail :bad_resolution }
+  spacing = options.spacing else margin / 3.0
+  if not (0.0 <= spacing <= max_steps * step) { fail :bad_spacing }
   board = Board(List.filled_by(items.size, item => in_steps(items, item, step)))
   for position, group in groups {
     if group.members.first_where(member => not (0 <= member < items.size)) is some(member) {
@@ -103,7 +111,10 @@ pub fn draw(
     }
   }
 
-  groups.map(group => outline_of(Scene(board, group.members), margin / step, step))
+  scenes = groups.map(group => Scene(board, group.members))
+  reach = margin / step
+  shapes = layers.shapes_of(scenes, routes.routes_of(scenes, 2.0 * reach), reach, spacing / step)
+  List.filled_by(groups.size, group => outline_of(scenes[group], shapes[group], reach, step))
 }
 
 fn in_steps(items: [Rect], item: Int, step: F64) -> Bounds fails Problem {
@@ -116,15 +127,10 @@ fn in_steps(items: [Rect], item: Int, step: F64) -> Bounds fails Problem {
   box
 }
 
-fn outline_of(scene: Scene, margin: F64, step: F64) -> Outline {
-  members = scene.member_items()
-  legs = routes.routes_of(scene, 2.0 * margin).flat_map(route => plane.legs(route))
-  shapes = members.map(item => Shape { core: :member(item), radius: margin })
-    + legs.map(leg => Shape { core: :leg(leg), radius: margin / 2.0 })
-
+fn outline_of(scene: Scene, shapes: [Shape], margin: F64, step: F64) -> Outline {
   islands = nesting.islands(
     region.trace_region(scene, shapes, margin),
-    members.map(item => item.block.middle()),
+    scene.member_items().map(item => item.block.middle()),
     scene.obstacle_nodes(),
   )
 

@@ -33,19 +33,20 @@ pub fn Core.bounds(self) -> Bounds {
 }
 
 // Whether the core comes within `reach` of an area, measured along either axis.
-fn Core.is_near(self, area: Bounds, reach: F64) -> Bool {
+pub fn Core.is_near(self, area: Bounds, reach: F64) -> Bool {
   match self {
     :member(item) => item.box.meets(area.grown(reach))
     :leg(leg) => leg.meets(area.grown(reach))
   }
 }
 
-// `radius` is how far the region reaches from the core, where there's room.
-pub data Shape { core: Core, radius: F64 }
+// `radius` is how far the region reaches from the core, where there's room. `outermost` is the
+// largest radius of any group that runs with it.
+pub data Shape { core: Core, radius: F64, outermost: F64 }
 
 // The radius where `room` separates the core from an outsider. It eases in, to leave no corner.
 fn Shape.radius_within(self, room: F64) -> F64 {
-  fit = share_of_gap * room / @radius
+  fit = share_of_gap * room / @outermost
   squeeze = if fit >= 1.25 { 1.0 } else if fit <= 0.75 { fit } else { 1.0 - (1.25 - fit).powi(2) }
   @radius * squeeze
 }
@@ -163,8 +164,8 @@ fn settle(node: Node, soft_depth: F64, shapes: [read Shape], obstacles: [Item]) 
 
 // Traces the region around some shapes, which keeps clear of the scene's obstacles.
 pub fn trace_region(scene: Scene, shapes: [Shape], margin: F64) -> List<Ring> {
-  widest = shapes.map(shape => shape.radius).max() else return []
-  field = Field { fillet: margin, sight: max(1.25 * widest / share_of_gap, 2.0 * margin) }
+  widest = shapes.map(shape => shape.outermost).max() else return []
+  field = Field { fillet: margin, sight: 1.25 * widest / share_of_gap }
   var bounds = shapes[0].core.bounds()
   for shape in shapes {
     bounds = bounds.union(shape.core.bounds().grown(field.extent(shape)))

@@ -11,24 +11,43 @@ const patience = 6
 
 type Terrain { scene: read Scene, berth: F64 }
 
-// The routes that link a group's members. `berth` is how far from obstacles they'd like to stay.
-pub fn routes_of(scene: Scene, berth: F64) -> List<List<Vec>> {
-  links.link_members(scene, berth).map(link => route_of(link, scene, berth))
+// The routes that link each group's members. `berth` is how far from obstacles they'd like to stay.
+pub fn routes_of(scenes: [Scene], berth: F64) -> List<List<List<Vec>>> {
+  var routes = List<List<List<Vec>>>(), earlier = Map<(Int, Int), List<Vec>>()
+  for scene in scenes {
+    terrain = Terrain { scene, berth }
+    routes.push(links.link_members(scene, berth).map(link => {
+      (from, to) = (scene.members[link.from], scene.members[link.to])
+      pair = (min(from, to), max(from, to))
+      own = terrain.route_of(link)
+
+      // Groups that link the same two items share a route if it suits both, so that their outlines
+      // nest instead of weaving across each other.
+      if earlier.get(pair) is some(shared)
+          and terrain.total_cost(shared) < 1.2 * terrain.total_cost(own) {
+        return shared
+      }
+
+      earlier[pair] = own
+      own
+    }))
+  }
+
+  routes
 }
 
 // A route runs from the spine of one member to the spine of the other.
-fn route_of(link: Link, scene: Scene, berth: F64) -> List<Vec> {
-  terrain = Terrain { scene, berth }
-  start = spine(scene.board.items[scene.members[link.from]].box)
-  end = spine(scene.board.items[scene.members[link.to]].box)
+fn Terrain.route_of(self, link: Link) -> List<Vec> {
+  start = spine(@scene.board.items[@scene.members[link.from]].box)
+  end = spine(@scene.board.items[@scene.members[link.to]].box)
   var path =
     [start.nearest(link.path[0])] + link.path + [end.nearest(link.path[link.path.size - 1])]
   for _ in 0..3 {
-    path = terrain.with_shortcuts(path)
-    terrain.relax(edit path, start, end)
+    path = @with_shortcuts(path)
+    @relax(edit path, start, end)
   }
 
-  for _ in 0..3 { path = terrain.with_corners_cut(path) }
+  for _ in 0..3 { path = @with_corners_cut(path) }
   path
 }
 
@@ -50,6 +69,10 @@ fn Terrain.cost(self, from: Vec, to: Vec) -> F64 {
   })
 
   cost
+}
+
+fn Terrain.total_cost(self, path: [Vec]) -> F64 {
+  plane.legs(path).map(leg => @cost(leg.from, leg.to)).sum()
 }
 
 fn Terrain.with_shortcuts(self, path: [Vec]) -> List<Vec> {

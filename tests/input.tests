@@ -10,6 +10,12 @@ test "a margin and a resolution must be positive numbers" {
   expect draw([card], [], 5.0, Options { resolution: bad }) fails :bad_resolution
 }
 
+test "a spacing can be 0, but no less" {
+  expect draw([card], [], 5.0, Options { spacing: 0.0 }).is_empty()
+  bad = each(-1.0, F64.nan(), F64.infinity())
+  expect draw([card], [], 5.0, Options { spacing: bad }) fails :bad_spacing
+}
+
 test "a bad item is named" {
   bad = each(
     Rect { ..card, width: -1.0 },

@@ -194,6 +194,18 @@ fn nodes_near(item: Rect, step: F64) -> List<(Int, Int)> {
   nodes
 }
 
+// The distance from a point to the nearest of a ring's sides.
+pub fn distance_to(ring: [Point], p: Point) -> F64 {
+  var least = F64.infinity()
+  for side in sides(ring) {
+    (dx, dy) = (side.b.x - side.a.x, side.b.y - side.a.y)
+    along = (((p.x - side.a.x) * dx + (p.y - side.a.y) * dy) / (dx * dx + dy * dy)).clamp(0.0, 1.0)
+    least = min(least, (side.a.x + along * dx - p.x).hypot(side.a.y + along * dy - p.y))
+  }
+
+  least
+}
+
 fn ring(corners: [(Int, Int)]) -> List<Point> {
   corners.map(((x, y)) => Point { x: F64(x), y: F64(y) })
 }

@@ -1,0 +1,154 @@
+// Offsets outlines where groups run together, by giving their shapes different radii.
+//
+// Each member and each route is a strand. A strand is one layer outside any of an earlier group
+// that it runs with, so a group only widens where it has to. Smaller groups come first, which puts
+// a subgroup inside the group that contains it.
+import ./box_tree { BoxTree }
+import ./plane { Bounds, Segment, Vec, vec }
+import ./region { Core, Shape }
+import ./scene { Scene }
+
+type Strand { group: Int, cores: List<Core> }
+
+// One core of a strand.
+type Part { strand: Int, group: Int, core: Core }
+
+// The shapes of each group, given each one's scene and routes.
+pub fn shapes_of(
+  scenes: [Scene],
+  routes: [List<List<Vec>>],
+  margin: F64,
+  spacing: F64,
+) -> List<List<Shape>> {
+  strands = strands_of(scenes, routes)
+  var parts = List<Part>()
+  for id, strand in strands {
+    for core in strand.cores { parts.push(Part { strand: id, group: strand.group, core }) }
+  }
+
+  tree = BoxTree(parts.map(part => part.core.bounds()))
+  beneath = strands.map(strand => strands_beneath(strand, scenes, parts, tree, margin))
+  layers = layers_of(beneath)
+  tops = tops_of(beneath, layers)
+
+  var shapes = List.filled(scenes.size, List<Shape>())
+  for part in parts {
+    base = if part.core is :member(_) { margin } else { margin / 2.0 }
+    shapes[part.group].push(Shape {
+      core: part.core,
+      radius: base + spacing * F64(layers[part.strand]),
+      outermost: base + spacing * F64(tops[part.strand]),
+    })
+  }
+
+  shapes
+}
+
+// A group's place in the order from the inside out.
+fn rank(scenes: [Scene], group: Int) -> (Int, Int) { (scenes[group].members.size, group) }
+
+fn strands_of(scenes: [Scene], routes: [List<List<Vec>>]) -> List<Strand> {
+  var strands = List<Strand>()
+  for group in List.filled_by(scenes.size, group => group).sorted_by(group => rank(scenes, group)) {
+    for item in scenes[group].member_items() {
+      strands.push(Strand { group, cores: [:member(item)] })
+    }
+
+    for route in routes[group] {
+      strands.push(Strand { group, cores: plane.legs(route).map(leg => Core.leg(leg)) })
+    }
+  }
+
+  strands
+}
+
+// The strands of earlier groups that a strand runs with.
+fn strands_beneath(
+  strand: Strand,
+  scenes: [Scene],
+  parts: [Part],
+  tree: BoxTree,
+  margin: F64,
+) -> List<Int> {
+  var shared_lengths = Map<Int, F64>()
+  for core in strand.cores {
+    tree.each(
+      box => core.is_near(box, margin),
+      (id, _) => {
+        other = parts[id]
+        if rank(scenes, other.group) < rank(scenes, strand.group) {
+          shared_lengths.get_or_insert(other.strand, 0.0) += shared_length(core, other.core, margin)
+        }
+      },
+    )
+  }
+
+  shared_lengths.filter_map((id, length) => if length > margin { id } else { none })
+}
+
+// For how far the outlines of two cores would run together, without an offset.
+fn shared_length(a: Core, b: Core, margin: F64) -> F64 {
+  match (a, b) {
+    (:member(one), :member(other)) => {
+      is_stacked = lines(one.box, other.box, margin) or lines(other.box, one.box, margin)
+      if is_stacked { F64.infinity() } else { 0.0 }
+    }
+    (:leg(one), :leg(other)) => length_alongside(one, other, margin)
+    else => 0.0
+  }
+}
+
+// Whether one box lies in another, and near its side. A box lines itself.
+fn lines(inner: Bounds, outer: Bounds, margin: F64) -> Bool {
+  outer.covers(inner) and not outer.covers(inner.grown(margin))
+}
+
+// How much of one leg is within `width` of another. Legs that just cross don't count.
+fn length_alongside(leg: Segment, other: Segment, width: F64) -> F64 {
+  along = (leg.to - leg.from).normalize_or_zero()
+  if along.dot((other.to - other.from).normalize_or_zero()).abs() < 0.9 { return 0.0 }
+  (from, to) = (other.from - leg.from, other.to - leg.from)
+  turned = Segment {
+    from: vec(along.dot(from), along.cross(from)),
+    to: vec(along.dot(to), along.cross(to)),
+  }
+
+  turned.length_within(Bounds { low: vec(0.0, -width), high: vec(leg.length(), width) })
+}
+
+// `beneath` lists, for each strand, the earlier ones that it runs with.
+fn layers_of(beneath: [List<Int>]) -> List<Int> {
+  require every i, lower in beneath {
+    every j in lower { 0 <= j < i }
+  }
+
+  // Strands that run together never share a layer, and one that runs alone isn't widened.
+  claim result.size == beneath.size
+  claim every i, lower in beneath {
+    every j in lower { result[j] < result[i] }
+  }
+
+  claim every i, lower in beneath {
+    if lower.is_empty() { result[i] == 0 }
+  }
+
+  var layers = List<Int>()
+  for lower in beneath {
+    var layer = 0
+    for j in lower { layer = max(layer, layers[j] + 1) }
+    layers.push(layer)
+  }
+
+  layers
+}
+
+// For each strand, the highest layer that's stacked on it. Where room is short, a stack is scaled
+// down to fit that one, which keeps its layers in order.
+fn tops_of(beneath: [List<Int>], layers: [Int]) -> List<Int> {
+  var tops = copy layers
+  for i, lower in reverse beneath {
+    for j in lower { tops[j] = max(tops[j], tops[i]) }
+  }
+
+  tops
+}

@@ -1,0 +1,63 @@
+// Groups that run together. The margin is 12, so the spacing is 4.
+import outlines { Outline, Point, Rect }
+import random
+import ./judge { distance_to, draw_and_judge, is_untangled, rect }
+
+fn edge(outline: Outline) -> List<Point> { outline.pieces[0].edge }
+
+// The least distance between two outlines, which mustn't cross.
+fn separation(a: Outline, b: Outline) -> F64 {
+  expect is_untangled([edge(a), edge(b)])
+  distances = edge(a).map(p => distance_to(edge(b), p)) + edge(b).map(p => distance_to(edge(a), p))
+  distances.min() else panic("an edge has points")
+}
+
+fn leftmost(outline: Outline) -> F64 {
+  edge(outline).map(p => p.x).min() else panic("an edge has points")
+}
+
+test "groups with the same members nest, a spacing apart all the way around" (seed: u32) {
+  set_time_limit(120s)
+  var rng = random.new(seed)
+  items = List.filled_by(3, _ => rect(rng.below(160), rng.below(160), rng.below(50), rng.below(50)))
+  drawn = draw_and_judge(items, [[0, 1, 2], [2, 1, 0]], 12.0, 2.0)
+  expect separation(drawn[0], drawn[1]) > 3.0
+}
+
+test "a subgroup is inside its group, which only widens where they're together" {
+  items = [rect(0, 0, 40, 30), rect(150, 0, 40, 30), rect(300, 50, 40, 30)]
+  drawn = draw_and_judge(items, [[0, 1, 2], [1, 2]], 12.0, 2.0)
+  expect separation(drawn[0], drawn[1]) > 3.5
+  expect leftmost(drawn[0]).is_near(-12.0, 0.3) and leftmost(drawn[1]).is_near(138.0, 0.3)
+}
+
+test "each of many groups on one item has a layer of its own" {
+  drawn = draw_and_judge([rect(0, 0, 40, 30)], List.filled(5, [0]), 12.0, 2.0)
+  for i, outline in drawn { expect leftmost(outline).is_near(-12.0 - 4.0 * F64(i), 0.3) }
+}
+
+test "items in the same place count as shared" {
+  drawn = draw_and_judge([rect(0, 0, 40, 30), rect(0, 0, 40, 30)], [[0], [1]], 12.0, 2.0)
+  expect separation(drawn[0], drawn[1]) > 3.5
+}
+
+test "layers stay apart when they're squeezed through a gap" {
+  items = [
+    rect(0, 0, 30, 30),
+    rect(240, 0, 30, 30),
+    rect(110, -300, 40, 300),
+    rect(110, 30, 40, 300),
+  ]
+  drawn = draw_and_judge(items, [[0, 1], [0, 1]], 12.0, 1.0)
+  expect separation(drawn[0], drawn[1]) > 2.0
+}
+
+test "neighbors in different groups keep apart" {
+  drawn = draw_and_judge(
+    [rect(0, 0, 40, 30), rect(40 + each(10, 24, 30), 0, 40, 30)],
+    [[0], [1]],
+    12.0,
+    2.0,
+  )
+  expect separation(drawn[0], drawn[1]) > 1.4
+}
