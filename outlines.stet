@@ -7,6 +7,7 @@
 pub module
 
 import ./core/border { Border }
+import ./core/bundles
 import ./core/layers
 import ./core/nesting
 import ./core/plane { Bounds, Vec, vec }
@@ -14,6 +15,7 @@ import ./core/region { Shape }
 import ./core/routes
 import ./core/scene { Board, Scene }
 import ./core/smoothing { polygon_of }
+import ./core/terrain { Terrain }
 
 pub data Point { x: F64, y: F64 }
 
@@ -113,7 +115,9 @@ pub fn draw(
 
   scenes = groups.map(group => Scene(board, group.members))
   reach = margin / step
-  shapes = layers.shapes_of(scenes, routes.routes_of(scenes, 2.0 * reach), reach, spacing / step)
+  terrains = scenes.map(scene => Terrain { scene, berth: 2.0 * reach })
+  paths = bundles.bundled(terrains, routes.routes_of(terrains))
+  shapes = layers.shapes_of(scenes, paths, reach, spacing / step)
   List.filled_by(groups.size, group => outline_of(scenes[group], shapes[group], reach, step))
 }
 

@@ -105,8 +105,8 @@ fn lines(inner: Bounds, outer: Bounds, margin: F64) -> Bool {
 
 // How much of one leg is within `width` of another. Legs that just cross don't count.
 fn length_alongside(leg: Segment, other: Segment, width: F64) -> F64 {
-  along = (leg.to - leg.from).normalize_or_zero()
-  if along.dot((other.to - other.from).normalize_or_zero()).abs() < 0.9 { return 0.0 }
+  if not leg.is_aligned_with(other) { return 0.0 }
+  along = leg.direction()
   (from, to) = (other.from - leg.from, other.to - leg.from)
   turned = Segment {
     from: vec(along.dot(from), along.cross(from)),

@@ -5,15 +5,15 @@
 import graph { UnionFind }
 import ./box_tree { BoxTree }
 import ./grid { Block }
-import ./plane { Segment, Vec }
+import ./plane { Vec }
 import ./rooms { Plan }
-import ./scene { Scene }
+import ./terrain { Terrain }
 
 // `from` and `to` are positions in the list of members. The path starts and ends in their blocks.
 pub data Link { from: Int, to: Int, path: List<Vec> }
 
-// `berth` is how far from obstacles a route would like to stay.
-pub fn link_members(scene: Scene, berth: F64) -> List<Link> {
+pub fn link_members(terrain: Terrain) -> List<Link> {
+  scene = terrain.scene
   members = scene.member_items().map(item => item.block)
   tree = BoxTree(members.map(block => block.bounds()))
   nearby = tree.bounds() else return []
@@ -26,30 +26,16 @@ pub fn link_members(scene: Scene, berth: F64) -> List<Link> {
 
   // The whole board is only searched for members that can't be linked nearby.
   everything = scene.board.tree.bounds() else panic("the members are on the board")
-  detour = max(3.0 * berth + 2.0, nearby.size().max_abs_component() / 4.0)
+  detour = max(3.0 * terrain.berth + 2.0, nearby.size().max_abs_component() / 4.0)
   for area in [nearby.grown(detour), everything.grown(detour)] {
     if forest.tree_count == 1 { break }
     block = Block.around(area)
     obstacles = scene.obstacles_in(block.bounds()).map(item => item.block)
-    plan = Plan(block, members, obstacles, fine: (2.0 * berth).to_int_clamped(low: 4))
-    forest.grow(plan, plan.doors.map(door => slowness_at(scene, door.at, berth)))
+    plan = Plan(block, members, obstacles, fine: (2.0 * terrain.berth).to_int_clamped(low: 4))
+    forest.grow(plan, plan.doors.map(door => terrain.slowness(door.at)))
   }
 
   forest.links
-}
-
-// What an obstacle at some distance adds to the cost of each step of a route.
-pub fn crowding(distance: F64, berth: F64) -> F64 {
-  if distance >= berth { 0.0 } else { 1.5 * (1.0 - distance / berth).powi(2) }
-}
-
-fn slowness_at(scene: Scene, point: Vec, berth: F64) -> F64 {
-  var slowness = 1.0
-  scene.each_obstacle_along(Segment { from: point, to: point }, berth, obstacle => {
-    slowness += crowding(obstacle.distance(point), berth)
-  })
-
-  slowness
 }
 
 type Forest { sets: UnionFind, tree_count: Int, links: List<Link> }

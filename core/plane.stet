@@ -43,6 +43,13 @@ pub data Segment { from: Vec, to: Vec }
 
 pub fn Segment.length(self) -> F64 { (@to - @from).length() }
 
+pub fn Segment.direction(self) -> Vec { (@to - @from).normalize_or_zero() }
+
+// Whether two segments are within about 25 degrees of parallel.
+pub fn Segment.is_aligned_with(self, other: Segment) -> Bool {
+  @direction().dot(other.direction()).abs() >= 0.9
+}
+
 pub fn Segment.bounds(self) -> Bounds { Bounds { low: @from.min(@to), high: @from.max(@to) } }
 
 // The point of the segment that's nearest to `point`.
@@ -95,4 +102,30 @@ pub fn Segment.length_within(self, box: Bounds) -> F64 {
 // The segments of an open path.
 pub fn legs(path: [Vec]) -> List<Segment> {
   List.filled_by(max(path.size - 1, 0), i => Segment { from: path[i], to: path[i + 1] })
+}
+
+// Drops those points of a path that it can lose without moving by more than `tolerance` (Douglas
+// and Peucker's method). It keeps both ends.
+pub fn thinned(path: [Vec], tolerance: F64) -> List<Vec> {
+  require path.size >= 2
+
+  var kept: List<Vec> = [path[0]], first = 0, ends: List<Int> = [path.size - 1]
+  while ends.last() is some(last) {
+    chord = Segment { from: path[first], to: path[last] }
+    var farthest = first, distance = tolerance
+    for i in first + 1..last {
+      here = chord.distance(path[i])
+      if here > distance { (farthest, distance) = (i, here) }
+    }
+
+    if farthest > first {
+      ends.push(farthest)
+    } else {
+      kept.push(path[last])
+      first = last
+      _ = ends.pop()
+    }
+  }
+
+  kept
 }

@@ -1,25 +1,21 @@
 // Turns a link's zigzag through the rooms into a route that's taut, and curves around obstacles.
 //
 // A change is only made if its new legs are clear of obstacles, so a route never stops being one.
-import ./links { Link, crowding }
+import ./links { Link }
 import ./plane { Bounds, Segment, Vec, vec }
-import ./region { thread_radius }
-import ./scene { Scene }
+import ./terrain { Terrain }
 
 // How many failed shortcuts in a row end the search for a longer one.
 const patience = 6
 
-type Terrain { scene: read Scene, berth: F64 }
-
-// The routes that link each group's members. `berth` is how far from obstacles they'd like to stay.
-pub fn routes_of(scenes: [Scene], berth: F64) -> List<List<List<Vec>>> {
+// The routes that link each group's members.
+pub fn routes_of(terrains: [Terrain]) -> List<List<List<Vec>>> {
   var routes = List<List<List<Vec>>>(), earlier = Map<(Int, Int), List<Vec>>()
-  for scene in scenes {
-    terrain = Terrain { scene, berth }
-    routes.push(links.link_members(scene, berth).map(link => {
-      (from, to) = (scene.members[link.from], scene.members[link.to])
+  for terrain in terrains {
+    routes.push(links.link_members(terrain).map(link => {
+      (from, to) = (terrain.scene.members[link.from], terrain.scene.members[link.to])
       pair = (min(from, to), max(from, to))
-      own = terrain.route_of(link)
+      own = route_of(terrain, link)
 
       // Groups that link the same two items share a route if it suits both, so that their outlines
       // nest instead of weaving across each other.
@@ -37,53 +33,32 @@ pub fn routes_of(scenes: [Scene], berth: F64) -> List<List<List<Vec>>> {
 }
 
 // A route runs from the spine of one member to the spine of the other.
-fn Terrain.route_of(self, link: Link) -> List<Vec> {
-  start = spine(@scene.board.items[@scene.members[link.from]].box)
-  end = spine(@scene.board.items[@scene.members[link.to]].box)
+fn route_of(terrain: Terrain, link: Link) -> List<Vec> {
+  start = spine(terrain.scene.board.items[terrain.scene.members[link.from]].box)
+  end = spine(terrain.scene.board.items[terrain.scene.members[link.to]].box)
   var path =
     [start.nearest(link.path[0])] + link.path + [end.nearest(link.path[link.path.size - 1])]
   for _ in 0..3 {
-    path = @with_shortcuts(path)
-    @relax(edit path, start, end)
+    path = with_shortcuts(terrain, path)
+    relax(terrain, edit path, start, end)
   }
 
-  for _ in 0..3 { path = @with_corners_cut(path) }
+  for _ in 0..3 { path = with_corners_cut(terrain, path) }
   path
 }
 
 // The line along the middle of a box, which for a square is just its center.
 fn spine(box: Bounds) -> Bounds { box.grown(-min(box.size().x, box.size().y) / 2.0) }
 
-// A leg's length, plus something for the bend that it adds and for each obstacle that it runs close
-// to. It's infinite if the leg isn't clear.
-fn Terrain.cost(self, from: Vec, to: Vec) -> F64 {
-  leg = Segment { from, to }
-  var cost = leg.length() + @berth / 8.0
-  @scene.each_obstacle_along(leg, max(@berth, 1.0), obstacle => {
-    gap = leg.gap(obstacle)
-    cost += if gap <= thread_radius {
-      F64.infinity()
-    } else {
-      crowding(gap, @berth) * leg.length_within(obstacle.grown(@berth))
-    }
-  })
-
-  cost
-}
-
-fn Terrain.total_cost(self, path: [Vec]) -> F64 {
-  plane.legs(path).map(leg => @cost(leg.from, leg.to)).sum()
-}
-
-fn Terrain.with_shortcuts(self, path: [Vec]) -> List<Vec> {
-  costs = plane.legs(path).map(leg => @cost(leg.from, leg.to))
+fn with_shortcuts(terrain: Terrain, path: [Vec]) -> List<Vec> {
+  costs = plane.legs(path).map(leg => terrain.cost(leg.from, leg.to))
   var shorter: List<Vec> = [path[0]], at = 0
   while at < costs.size {
     var farthest = at + 1, long_way = costs[at]
     for next in at + 2..path.size {
       if next > farthest + patience { break }
       long_way += costs[next - 1]
-      if @cost(path[at], path[next]) < long_way { farthest = next }
+      if terrain.cost(path[at], path[next]) < long_way { farthest = next }
     }
 
     shorter.push(path[farthest])
@@ -95,17 +70,17 @@ fn Terrain.with_shortcuts(self, path: [Vec]) -> List<Vec> {
 
 // Moves each point to wherever its legs cost less, in ever smaller strides. The two ends slide
 // within `start` and `end`.
-fn Terrain.relax(self, edit path: List<Vec>, start: Bounds, end: Bounds) {
+fn relax(terrain: Terrain, edit path: List<Vec>, start: Bounds, end: Bounds) {
   for i in 0..path.size {
-    var cost = @cost_around(path, i, path[i])
+    var cost = cost_around(terrain, path, i, path[i])
     var stride =
       Segment { from: path[max(i - 1, 0)], to: path[min(i + 1, path.size - 1)] }.length() / 4.0
-    while stride > @berth / 32.0 {
+    while stride > terrain.berth / 32.0 {
       for direction in [vec(1.0, 0.0), vec(0.0, 1.0), vec(-1.0, 0.0), vec(0.0, -1.0)] {
         var moved = path[i] + direction * stride
         if i == 0 { moved = start.nearest(moved) }
         if i == path.size - 1 { moved = end.nearest(moved) }
-        new_cost = @cost_around(path, i, moved)
+        new_cost = cost_around(terrain, path, i, moved)
         if new_cost < cost { (path[i], cost) = (moved, new_cost) }
       }
 
@@ -115,23 +90,24 @@ fn Terrain.relax(self, edit path: List<Vec>, start: Bounds, end: Bounds) {
 }
 
 // The cost of the legs that meet at a path's point, if that point were moved.
-fn Terrain.cost_around(self, path: [Vec], i: Int, moved: Vec) -> F64 {
-  before = if i > 0 { @cost(path[i - 1], moved) } else { 0.0 }
-  after = if i < path.size - 1 { @cost(moved, path[i + 1]) } else { 0.0 }
+fn cost_around(terrain: Terrain, path: [Vec], i: Int, moved: Vec) -> F64 {
+  before = if i > 0 { terrain.cost(path[i - 1], moved) } else { 0.0 }
+  after = if i < path.size - 1 { terrain.cost(moved, path[i + 1]) } else { 0.0 }
   before + after
 }
 
 // Replaces each noticeable corner with two gentler ones, as in Chaikin's method.
-fn Terrain.with_corners_cut(self, path: [Vec]) -> List<Vec> {
+fn with_corners_cut(terrain: Terrain, path: [Vec]) -> List<Vec> {
   var rounder: List<Vec> = [path[0]]
   for i in 1..path.size - 1 {
     (back, on) = (path[i - 1] - path[i], path[i + 1] - path[i])
     is_noticeable = back.normalize_or_zero().dot(on.normalize_or_zero()) > -0.995
-    size = min(min(back.length(), on.length()) * 0.3, @berth)
+    size = min(min(back.length(), on.length()) * 0.3, terrain.berth)
     (from, to) =
       (path[i] + back.normalize_or_zero() * size, path[i] + on.normalize_or_zero() * size)
     if is_noticeable
-        and @cost(from, to) < @cost(from, path[i]) + @cost(path[i], to) + @berth / 2.0 {
+        and terrain.cost(from, to)
+          < terrain.cost(from, path[i]) + terrain.cost(path[i], to) + terrain.berth / 2.0 {
       rounder.extend([from, to])
     } else {
       rounder.push(path[i])

@@ -1,9 +1,10 @@
-import ./scene { Board }
+import ./scene { Board, Scene }
 
 // The route between the first two boxes, which are each a left, top, right and bottom.
 fn route_among(boxes: [[F64; 4]]) -> List<Vec> {
   board = Board(boxes.map(box => Bounds { low: vec(box[0], box[1]), high: vec(box[2], box[3]) }))
-  routes_of([Scene(board, [0, 1])], 12.0)[0][0]
+  scene = Scene(board, [0, 1])
+  routes_of([Terrain { scene, berth: 12.0 }])[0][0]
 }
 
 test "in the open, a route is one straight leg between the centers" {

@@ -1,6 +1,6 @@
 // Turns a traced ring into a smooth polygon with few corners, without changing what it encloses.
 import ./contour { Crossing, Ring, nearest_offset }
-import ./plane { Segment, Vec }
+import ./plane { Vec }
 
 // A ring's offsets stay 0.02 steps from the nodes, so it's over 0.014 from the items that it keeps
 // in or out, and twice that from its own other parts. Moving it by this much leaves it clear.
@@ -31,28 +31,10 @@ fn slid(ring: Ring, strength: F64) -> Ring {
   moved
 }
 
-// Drops the points that hardly change the polygon (Douglas and Peucker's method).
+// Starting from an outermost point puts the one corner that's always kept where there's a bend.
 fn thinned(points: [Vec]) -> List<Vec> {
-  // Starting from an outermost point puts the one corner that's always kept where there's a bend.
   start = points.find_min_by(point => point.x + point.y) else return []
-  path = points[start..] + points[..start + 1]
-  var kept: List<Vec> = [], first = 0, ends: List<Int> = [points.size]
-  while ends.last() is some(last) {
-    chord = Segment { from: path[first], to: path[last] }
-    var farthest = first, distance = 0.0
-    for i in first + 1..last {
-      here = chord.distance(path[i])
-      if here > distance { (farthest, distance) = (i, here) }
-    }
-
-    if distance > tolerance {
-      ends.push(farthest)
-    } else {
-      kept.push(path[first])
-      first = last
-      _ = ends.pop()
-    }
-  }
-
+  var kept = plane.thinned(points[start..] + points[..start + 1], tolerance)
+  _ = kept.pop()
   kept
 }

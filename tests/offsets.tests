@@ -52,6 +52,24 @@ test "layers stay apart when they're squeezed through a gap" {
   expect separation(drawn[0], drawn[1]) > 2.0
 }
 
+test "routes of unrelated groups are offset in a corridor that they share" {
+  ends: List<Rect> = [
+    rect(0, -80, 30, 30),
+    rect(500, -80, 30, 30),
+    rect(0, 110, 30, 30),
+    rect(500, 110, 30, 30),
+  ]
+  width = each(30, 44, 50, 60)
+  walls = [rect(110, -900, 300, 900), rect(110, width, 300, 900)]
+  drawn = draw_and_judge(ends + walls, [[0, 1], [2, 3]], 12.0, 2.0)
+  for x in 160..360 by 20 {
+    for y in 0..width {
+      spot = Point { x: F64(x), y: F64(y) }
+      expect distance_to(edge(drawn[0]), spot) + distance_to(edge(drawn[1]), spot) > 2.0
+    }
+  }
+}
+
 test "neighbors in different groups keep apart" {
   drawn = draw_and_judge(
     [rect(0, 0, 40, 30), rect(40 + each(10, 24, 30), 0, 40, 30)],

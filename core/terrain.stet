@@ -1,0 +1,43 @@
+// What it costs one group's routes to go from place to place.
+import ./plane { Segment, Vec }
+import ./region { thread_radius }
+import ./scene { Scene }
+
+// `berth` is how far from obstacles a route would like to stay.
+pub data Terrain { scene: read Scene, berth: F64 }
+
+// What an obstacle at some distance adds to the cost of each step.
+fn Terrain.crowding(self, distance: F64) -> F64 {
+  if distance >= @berth { 0.0 } else { 1.5 * (1.0 - distance / @berth).powi(2) }
+}
+
+// The cost of a step at some point, which is 1 in the open.
+pub fn Terrain.slowness(self, point: Vec) -> F64 {
+  var slowness = 1.0
+  @scene.each_obstacle_along(Segment { from: point, to: point }, @berth, obstacle => {
+    slowness += @crowding(obstacle.distance(point))
+  })
+
+  slowness
+}
+
+// A leg's length, plus something for the bend that it adds and for each obstacle that it runs close
+// to. It's infinite if the leg isn't clear.
+pub fn Terrain.cost(self, from: Vec, to: Vec) -> F64 {
+  leg = Segment { from, to }
+  var cost = leg.length() + @berth / 8.0
+  @scene.each_obstacle_along(leg, max(@berth, 1.0), obstacle => {
+    gap = leg.gap(obstacle)
+    cost += if gap <= thread_radius {
+      F64.infinity()
+    } else {
+      @crowding(gap) * leg.length_within(obstacle.grown(@berth))
+    }
+  })
+
+  cost
+}
+
+pub fn Terrain.total_cost(self, path: [Vec]) -> F64 {
+  plane.legs(path).map(leg => @cost(leg.from, leg.to)).sum()
+}
