@@ -6,7 +6,7 @@
 import ./box_tree { BoxTree }
 import ./plane { Bounds, Segment, Vec, vec }
 import ./region { Core, Shape }
-import ./scene { Scene }
+import ./scene { Item, Scene }
 
 type Strand { group: Int, cores: List<Core> }
 
@@ -34,14 +34,32 @@ pub fn shapes_of(
   var shapes = List.filled(scenes.size, List<Shape>())
   for part in parts {
     base = if part.core is :member(_) { margin } else { margin / 2.0 }
-    shapes[part.group].push(Shape {
-      core: part.core,
-      radius: base + spacing * F64(layers[part.strand]),
-      outermost: base + spacing * F64(tops[part.strand]),
-    })
+    radius = base + spacing * F64(layers[part.strand])
+    outermost = base + spacing * F64(tops[part.strand])
+    passing = match part.core {
+      :member(item) => legs_passing(item, region.ample_room(outermost), scenes, parts, tree)
+      :leg(_) => []
+    }
+
+    shapes[part.group].push(Shape { core: part.core, radius, outermost, passing })
   }
 
   shapes
+}
+
+// The legs that are near an item, of the groups that are avoiding it.
+fn legs_passing(
+  item: Item,
+  reach: F64,
+  scenes: [Scene],
+  parts: [Part],
+  tree: BoxTree,
+) -> List<Segment> {
+  area = item.box.grown(reach)
+  tree.meeting(area).filter_map(id => {
+    :leg(leg) = parts[id].core else return none
+    if leg.meets(area) and scenes[parts[id].group].is_obstacle(item) { leg } else { none }
+  })
 }
 
 // A group's place in the order from the inside out.

@@ -41,8 +41,12 @@ pub fn Core.is_near(self, area: Bounds, reach: F64) -> Bool {
 }
 
 // `radius` is how far the region reaches from the core, where there's room. `outermost` is the
-// largest radius of any group that runs with it.
-pub data Shape { core: Core, radius: F64, outermost: F64 }
+// largest radius of any group that runs with it. `passing` has the legs of other groups' routes
+// that go by, which it leaves room for as it does for an obstacle.
+pub data Shape { core: Core, radius: F64, outermost: F64, passing: List<Segment> = [] }
+
+// With this much room, a shape that has some outermost radius isn't squeezed.
+pub fn ample_room(outermost: F64) -> F64 { 1.25 * outermost / share_of_gap }
 
 // The radius where `room` separates the core from an outsider. It eases in, to leave no corner.
 fn Shape.radius_within(self, room: F64) -> F64 {
@@ -87,7 +91,9 @@ fn Field.soft_depth(
   for shape in shapes {
     distance = (point - shape.core.nearest(point)).length()
     if distance < @influence(shape) {
-      radius = shape.radius_within(distance + clearance)
+      var beyond = clearance
+      for leg in shape.passing { beyond = min(beyond, leg.distance(point)) }
+      radius = shape.radius_within(distance + beyond)
       surfaces.push(Surface { core: shape.core, radius, excess: distance - radius })
     }
   }
@@ -165,7 +171,7 @@ fn settle(node: Node, soft_depth: F64, shapes: [read Shape], obstacles: [Item]) 
 // Traces the region around some shapes, which keeps clear of the scene's obstacles.
 pub fn trace_region(scene: Scene, shapes: [Shape], margin: F64) -> List<Ring> {
   widest = shapes.map(shape => shape.outermost).max() else return []
-  field = Field { fillet: margin, sight: 1.25 * widest / share_of_gap }
+  field = Field { fillet: margin, sight: ample_room(widest) }
   var bounds = shapes[0].core.bounds()
   for shape in shapes {
     bounds = bounds.union(shape.core.bounds().grown(field.extent(shape)))

@@ -3,13 +3,14 @@ import ./box_tree { BoxTree }
 import ./grid { Block, Node }
 import ./plane { Bounds, Segment }
 
-pub data Item { box: Bounds, block: Block }
+pub data Item { id: Int, box: Bounds, block: Block }
 
 // The tree holds the items' blocks.
 pub type Board { pub readonly items: List<Item>, pub readonly tree: BoxTree }
 
 pub fn Board.new(boxes: [Bounds]) -> Board {
-  items = boxes.map(box => Item { box, block: Block.around(box) })
+  items =
+    List.filled_by(boxes.size, id => Item { id, box: boxes[id], block: Block.around(boxes[id]) })
   Board { items, tree: BoxTree(items.map(item => item.block.bounds())) }
 }
 
@@ -40,6 +41,8 @@ pub fn Scene.new(board: read Board, members: [Int]) -> Scene {
 }
 
 pub fn Scene.member_items(self) -> List<Item> { @members.map(id => @board.items[id]) }
+
+pub fn Scene.is_obstacle(self, item: Item) -> Bool { @roles[item.id] == :obstacle }
 
 // A node in the middle of each obstacle.
 pub fn Scene.obstacle_nodes(self) -> List<Node> {

@@ -79,3 +79,15 @@ test "neighbors in different groups keep apart" {
   )
   expect separation(drawn[0], drawn[1]) > 1.4
 }
+
+test "a member's outline makes room for another group's route" {
+  width = each(24, 36, 48)
+  items = [
+    rect(0, 0, 30, 30),
+    rect(300, 0, 30, 30),
+    rect(110, -300, 100, 300),
+    rect(110, width, 100, 300),
+  ]
+  drawn = draw_and_judge(items, [[0, 1], [2]], 12.0, 2.0)
+  expect separation(drawn[0], drawn[1]) > 1.5
+}
