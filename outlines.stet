@@ -8,22 +8,27 @@ pub module
 
 import ./core/border { Border }
 import ./core/bundles
+import ./core/labels { Labeler }
 import ./core/layers
-import ./core/nesting
 import ./core/plane { Bounds, Vec, vec }
-import ./core/region { Shape }
 import ./core/routes
 import ./core/scene { Board, Scene }
-import ./core/smoothing { polygon_of }
 import ./core/terrain { Terrain }
+import ./core/tracing { Patch }
 
 pub data Point { x: F64, y: F64 }
 
 // `x` and `y` are the top left corner. A rectangle with no width or height is a line or a point.
 pub data Rect { x: F64, y: F64, width: F64, height: F64 }
 
-// `members` are positions in the list of items.
-pub data Group { members: List<Int> }
+pub data Group {
+  // Positions in the list of items.
+  members: List<Int>,
+
+  // The room that the group's name needs. It's four margins wide and one high unless you give it.
+  label_width: F64? = none,
+  label_height: F64? = none,
+}
 
 pub data Options {
   // The step of the grid on which outlines are traced. It's a sixth of the margin unless you give
@@ -34,9 +39,12 @@ pub data Options {
   spacing: F64? = none,
 }
 
+// A place for a group's name. `at` is on the piece's edge, and `box` is just outside it there.
+pub data Label { at: Point, box: Rect }
+
 // One connected part of a group's outline. The last point of a ring joins its first. `edge` runs
 // clockwise and `holes` anticlockwise, so either fill rule works.
-pub data Piece { edge: List<Point>, holes: List<List<Point>>, members: List<Int> }
+pub data Piece { edge: List<Point>, holes: List<List<Point>>, members: List<Int>, label: Label }
 
 // `enclosed` lists the outsiders that are wholly or partly inside, in order. Each of them is less
 // than two steps of the resolution from a member, both across and down.
@@ -69,6 +77,7 @@ pub type Problem =
   | bad_item(Int)
   | item_too_far(Int)
   | no_such_item(UnknownMember)
+  | bad_label_size(Int)
 
 pub data UnknownMember { group: Int, member: Int }
 
@@ -76,22 +85,19 @@ pub Problem is Shown {
   fn text(self) -> Text {
     match self {
       :bad_margin => "the margin must be from 1e-100 to 1e100"
-      :bad_resolution => "the resolution must be finite, and at least a billionth of the margin"
+      :bad_resolution => "the resolution must be from a billionth to a billion times the margin"
       :bad_spacing => "the spacing must be from 0 to a billion steps of the resolution"
       :bad_item(item) => "item {item} has a negative size, or a number that isn't finite"
       :item_too_far(item) => "item {item} is over a billion steps of the resolution from the origin"
       :no_such_item(at) => "group {at.group} names item {at.member}, which doesn't exist"
+      :bad_label_size(group) => "group {group}'s label must be from 0 to a billion steps in size"
     }
   }
 }
 
-// Within this many steps of the origin, a float is exact to well under `rounding`. Farther out,
-// rounding could carry an outline across an item's side.
+// Within this many steps of the origin, a float is exact to under a millionth of a step. Farther
+// out, rounding could carry an outline across an item's side.
 const max_steps = 1e9
-const rounding = 1e-6
-
-// Whether any number of steps of this length, up to the most, is an ordinary float.
-fn is_length(length: F64) -> Bool { 1e-100 <= length <= 1e100 }
 
 // Returns an outline for each group, in the same order. A group with no members has no pieces.
 // `margin` is the space between a member and its outline, where there's room for it.
@@ -101,12 +107,9 @@ pub fn draw(
   margin: F64,
   options: Options = Options {},
 ) -> List<Outline> fails Problem {
-  if not is_length(margin) { fail :bad_margin }
-  step = options.resolution else margin / 6.0
-  if not (margin / max_steps <= step <= 1e100) { fail :bad_resolution }
-  spacing = options.spacing else margin / 3.0
-  if not (0.0 <= spacing <= max_steps * step) { fail :bad_spacing }
-  board = Board(List.filled_by(items.size, item => in_steps(items, item, step)))
+  scale = Scale(margin, options)
+  board = Board(List.filled_by(items.size, item => in_steps(items, item, scale.step)))
+  label_sizes = List.filled_by(groups.size, group => label_size(groups, group, scale))
   for position, group in groups {
     if group.members.first_where(member => not (0 <= member < items.size)) is some(member) {
       fail :no_such_item(UnknownMember { group: position, member })
@@ -114,11 +117,30 @@ pub fn draw(
   }
 
   scenes = groups.map(group => Scene(board, group.members))
-  reach = margin / step
-  terrains = scenes.map(scene => Terrain { scene, berth: 2.0 * reach })
+  terrains = scenes.map(scene => Terrain { scene, berth: 2.0 * scale.margin })
   paths = bundles.bundled(terrains, routes.routes_of(terrains))
-  shapes = layers.shapes_of(scenes, paths, reach, spacing / step)
-  List.filled_by(groups.size, group => outline_of(scenes[group], shapes[group], reach, step))
+  shapes = layers.shapes_of(scenes, paths, scale.margin, scale.spacing)
+  patches = List.filled_by(groups.size, i => tracing.patches_of(scenes[i], shapes[i], scale.margin))
+
+  borders = Border(patches.flat_map(each => tracing.polygons(each)))
+  var labeler = Labeler(board.tree, borders, scale.margin)
+  List.filled_by(groups.size, i => Outline {
+    pieces: patches[i].map(patch => scale.piece(patch, labeler.place(patch.edge, label_sizes[i]))),
+    enclosed: tracing.enclosed(scenes[i], patches[i]),
+  })
+}
+
+// `step` is the resolution in the caller's units, and the other lengths are in steps.
+type Scale { step: F64, margin: F64, spacing: F64 }
+
+fn Scale.new(margin: F64, options: Options) -> Scale fails Problem {
+  // In this range, no length overflows or loses precision on its way to or from steps.
+  if not (1e-100 <= margin <= 1e100) { fail :bad_margin }
+  step = options.resolution else margin / 6.0
+  if not (1.0 / max_steps <= step / margin <= max_steps) { fail :bad_resolution }
+  spacing = (options.spacing else margin / 3.0) / step
+  if not (0.0 <= spacing <= max_steps) { fail :bad_spacing }
+  Scale { step, margin: margin / step, spacing }
 }
 
 fn in_steps(items: [Rect], item: Int, step: F64) -> Bounds fails Problem {
@@ -131,35 +153,24 @@ fn in_steps(items: [Rect], item: Int, step: F64) -> Bounds fails Problem {
   box
 }
 
-fn outline_of(scene: Scene, shapes: [Shape], margin: F64, step: F64) -> Outline {
-  islands = nesting.islands(
-    region.trace_region(scene, shapes, margin),
-    scene.member_items().map(item => item.block.middle()),
-    scene.obstacle_nodes(),
-  )
-
-  var pieces = List<Piece>(), polygons = List<List<Vec>>()
-  for island in islands {
-    edge = polygon_of(island.edge)
-    holes = island.holes.map(hole => polygon_of(hole))
-    pieces.push(Piece {
-      edge: points(edge, step),
-      holes: holes.map(hole => points(hole, step)),
-      members: island.members.map(position => scene.members[position]),
-    })
-
-    polygons.append([edge] + holes)
-  }
-
-  border = Border(polygons)
-  enclosed = scene.crowding_outsiders().filter(id => {
-    box = scene.board.items[id].box
-    border.touches(box.grown(rounding)) or border.surrounds(box.low)
-  })
-
-  Outline { pieces, enclosed }
+fn label_size(groups: [Group], group: Int, scale: Scale) -> Vec fails Problem {
+  width = groups[group].label_width.map(given => given / scale.step) else (4.0 * scale.margin)
+  height = groups[group].label_height.map(given => given / scale.step) else scale.margin
+  if not (0.0 <= width <= max_steps and 0.0 <= height <= max_steps) { fail :bad_label_size(group) }
+  vec(width, height)
 }
 
-fn points(polygon: [Vec], step: F64) -> List<Point> {
-  polygon.map(corner => Point { x: corner.x * step, y: corner.y * step })
+fn Scale.point(self, at: Vec) -> Point { Point { x: at.x * @step, y: at.y * @step } }
+
+fn Scale.piece(self, patch: Patch, spot: labels.Spot) -> Piece {
+  (corner, size) = (@point(spot.box.low), @point(spot.box.size()))
+  Piece {
+    edge: patch.edge.map(at => @point(at)),
+    holes: patch.holes.map(hole => hole.map(at => @point(at))),
+    members: patch.members,
+    label: Label {
+      at: @point(spot.at),
+      box: Rect { x: corner.x, y: corner.y, width: size.x, height: size.y },
+    },
+  }
 }

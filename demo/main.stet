@@ -33,7 +33,11 @@ const corners: List<(Int, Int)> = [
 
 fn whiteboard() -> Html {
   notes = corners.map(((x, y)) => Rect { x: F64(x), y: F64(y), width: 70.0, height: 46.0 })
-  groups = teams.map(team => Group { members: team.notes })
+  groups = teams.map(team => Group {
+    members: team.notes,
+    label_width: 7.5 * F64(team.name.char_count()),
+    label_height: 14.0,
+  })
 
   var shapes = List<Html>()
   for i, outline in outlines.draw(notes, groups, margin: 12.0) {
@@ -41,6 +45,15 @@ fn whiteboard() -> Html {
     shapes.push("""
       <path d="{outline.svg_path()}" fill="{color}" fill-opacity="0.12" stroke="{color}"/>
       """)
+
+    for piece in outline.pieces {
+      box = piece.label.box
+      shapes.push("""
+        <text x="{box.x + box.width / 2.0}" y="{box.y + box.height / 2.0}" fill="{color}"
+          font-family="monospace" font-size="12" text-anchor="middle"
+          dominant-baseline="central">{teams[i].name}</text>
+        """)
+    }
   }
 
   for note in notes {

@@ -37,6 +37,13 @@ test "a member that doesn't exist is named" {
   panic("it was accepted")
 }
 
+test "a bad label size is named" {
+  bad = each(-1.0, F64.nan(), F64.infinity())
+  good = Group { members: [0], label_width: 0.0, label_height: 0.0 }
+  expect draw([card], [good, Group { ..good, label_width: bad }], 5.0) fails :bad_label_size(1)
+  expect draw([card], [Group { ..good, label_height: bad }], 5.0) fails :bad_label_size(0)
+}
+
 test "nothing to draw is no problem" {
   expect draw([], [], 5.0).is_empty()
   expect draw([card], [Group { members: [] }], 5.0)[0].pieces.is_empty()

@@ -120,6 +120,7 @@ fn judge(items: [Rect], members: [Int], outline: Outline, resolution: F64) {
   expect pieces.flat_map(piece => piece.members).sorted() == Set.of(members).keys().sorted()
   for piece in pieces {
     expect not piece.members.is_empty()
+    expect distance_to(piece.edge, piece.label.at) < resolution * 1e-5
     for id in members {
       expect place_of(items[id], piece) == if piece.members.has(id) { :inside } else { :outside }
     }

@@ -1,0 +1,23 @@
+import outlines { Group, Rect, draw }
+import ./judge { draw_and_judge, gap, place_of, rect }
+
+test "a label is centered above its outline, at the size that was asked for" {
+  group = Group { members: [0], label_width: 50.0, label_height: 14.0 }
+  label = draw([rect(0, 0, 100, 40)], [group], 12.0)[0].pieces[0].label
+  expect label.at.x.is_near(50.0, 3.0) and label.at.y.is_near(-12.0, 0.1)
+  expect label.box.width.is_near(50.0, 1e-9) and label.box.height.is_near(14.0, 1e-9)
+  expect label.box.x.is_near(label.at.x - 25.0, 0.5) and label.box.y.is_near(-29.0, 0.1)
+}
+
+test "a label keeps off items and outlines where it can" {
+  items = [rect(0, 0, 100, 40), rect(-50, -60, 200, 40), rect(-90, 0, 60, 40)]
+  piece = draw_and_judge(items, [[0]], 12.0, 2.0)[0].pieces[0]
+  expect items.all(item => gap(item, piece.label.box) > 0.0)
+  expect place_of(piece.label.box, piece) == :outside
+}
+
+test "the labels of groups on the same item don't overlap" {
+  drawn = draw_and_judge([rect(0, 0, 100, 40)], List.filled(4, [0]), 12.0, 2.0)
+  boxes: List<Rect> = drawn.map(outline => outline.pieces[0].label.box)
+  for i, box in boxes { expect boxes[..i].all(earlier => gap(box, earlier) > 0.0) }
+}
