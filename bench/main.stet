@@ -20,16 +20,29 @@ fn time(name: Str, items: [Rect], groups: [Group], options: Options = Options {}
   start = Clock.monotonic()
   pieces = outlines.draw(items, groups, 12.0, options).flat_map(outline => outline.pieces)
   elapsed = (Clock.monotonic() - start).ms()
-  Console.print("{name}: {elapsed} ms, {pieces.size} pieces, {pieces.sum(piece => piece.edge.size)} points")
+  Console.print(
+    "{name}: {elapsed} ms, {pieces.size} pieces, {pieces.sum(piece => piece.edge.size)} points"
+  )
 }
 
 fn main() {
   time("100 cards, 6 groups of 8", scattered_cards(100), random_groups(6, 8, 100))
-  time("the same, 8 times finer", scattered_cards(100), random_groups(6, 8, 100), Options { resolution: 0.25 })
+  time("the same, 8 times finer", scattered_cards(100), random_groups(6, 8, 100), Options {
+    resolution: 0.25,
+  })
+
   time("1,000 cards, 20 groups of 20", scattered_cards(1000), random_groups(20, 20, 1000))
   time("10,000 cards, 50 groups of 50", scattered_cards(10_000), random_groups(50, 50, 10_000))
   time("10,000 cards, one group of 5,000", scattered_cards(10_000), random_groups(1, 5000, 10_000))
   time("100 cards, 100 groups of 8", scattered_cards(100), random_groups(100, 8, 100))
-  time("2 cards, a million apart", [card(0, 0), card(800_000, 600_000)], [Group { members: [0, 1] }])
-  time("a pile of 1,000 cards", List.filled_by(1000, i => card(i * 7 % 200, i * 13 % 190)), random_groups(3, 300, 1000))
+  time(
+    "2 cards, a million apart",
+    [card(0, 0), card(800_000, 600_000)],
+    [Group { members: [0, 1] }],
+  )
+  time(
+    "a pile of 1,000 cards",
+    List.filled_by(1000, i => card(i * 7 % 200, i * 13 % 190)),
+    random_groups(3, 300, 1000),
+  )
 }

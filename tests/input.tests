@@ -54,3 +54,8 @@ test "the rules hold at the edge of the allowed range" {
   items = [rect(far, far, 10, 10), rect(far + 12, far, 5, 30), rect(far + 30, far + 5, 0, 0)]
   expect draw_and_judge(items, [[0, 2]], 6.0, 1.0)[0].enclosed.is_empty()
 }
+
+test "the rules hold when the resolution dwarfs the margin and the items" {
+  items = [rect(0, 0, 10, 10), rect(20, 0, 10, 10), rect(900, 900, 5, 5), rect(400, 400, 5, 5)]
+  _ = draw_and_judge(items, [[0, 2], [0]], 1e-3, each(100.0, 1e6))
+}

@@ -1,7 +1,7 @@
 // The rules, on boards that are made at random.
-import outlines { Rect }
+import outlines { Group, Rect }
 import random
-import ./judge { draw_and_judge }
+import ./judge { draw_and_judge, rect }
 
 // Coordinates are in quarters, so that sides often touch each other and the grid's lines. Among the
 // cards are points, lines and long walls.
@@ -33,4 +33,45 @@ test "any board keeps the rules" (seed: u64) {
   margin = [0.1, 2.0, 3.3, 6.0][rng.below(4)]
   resolution = [1.0, 1.0, 2.0, 3.0][rng.below(4)]
   _ = draw_and_judge(items, random_groups(edit rng, items.size), margin, resolution)
+}
+
+test "a board whose numbers aren't round keeps the rules" (seed: u64) {
+  set_time_limit(120s)
+  var rng = random.new(seed)
+  origin = [0.0, -1e4, 1e8][rng.below(3)]
+  items = List.filled_by(2 + rng.below(30), _ => Rect {
+    x: origin + 40.0 * rng.float(),
+    y: origin + 40.0 * rng.float(),
+    width: 12.0 * rng.float(),
+    height: 12.0 * rng.float(),
+  })
+
+  groups = random_groups(edit rng, items.size)
+  _ = draw_and_judge(items, groups, 0.01 + 6.0 * rng.float(), 0.5 + rng.float())
+}
+
+// Half the tiles are members, so there are many holes, islands and contacts at corners.
+test "a tightly tiled board keeps the rules" (seed: u64) {
+  set_time_limit(120s)
+  var rng = random.new(seed)
+  (pitch, gap) = (5 + rng.below(3), rng.below(4))
+  items = List.filled_by(49, i => rect(i % 7 * pitch, i / 7 * pitch, pitch - gap, pitch - gap))
+  members = List.filled_by(49, id => id).filter(_ => rng.below(2) == 0)
+  _ = draw_and_judge(items, [members], [0.5, 3.0][rng.below(2)], 1.0)
+}
+
+test "the unit of length makes no difference" {
+  unit = each(2.0.powi(-330), 2.0.powi(320))
+  items = [rect(0, 0, 30, 20), rect(120, 10, 30, 20), rect(60, 0, 20, 50)]
+  scaled = items.map(r => Rect {
+    x: r.x * unit,
+    y: r.y * unit,
+    width: r.width * unit,
+    height: r.height * unit,
+  })
+
+  groups = [Group { members: [0, 1] }]
+  expected = outlines.draw(items, groups, 6.0)[0].pieces[0].edge.map(p => (p.x * unit, p.y * unit))
+  expect outlines.draw(scaled, groups, 6.0 * unit)[0].pieces[0].edge.map(p => (p.x, p.y))
+    == expected
 }
