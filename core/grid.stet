@@ -12,6 +12,14 @@ pub data Block { left: Int, top: Int, right: Int, bottom: Int }
 // The nodes at the corners of the cells that a box lies in. An outline that has all of them on one
 // side has the whole box on that side, since it only enters cells whose corners disagree.
 pub fn Block.around(box: Bounds) -> Block {
+  claim if is_exact(box.low) {
+    F64(result.left) <= box.low.x and F64(result.top) <= box.low.y
+  }
+
+  claim if is_exact(box.high) {
+    F64(result.right) >= box.high.x and F64(result.bottom) >= box.high.y
+  }
+
   Block {
     left: whole(box.low.x.floor()),
     top: whole(box.low.y.floor()),
@@ -19,6 +27,9 @@ pub fn Block.around(box: Bounds) -> Block {
     bottom: whole(box.high.y.ceil()),
   }
 }
+
+// Whether a point is near enough to the origin that the nodes around it are exact as floats.
+spec fn is_exact(point: Vec) -> Bool { point.x.abs() <= 1e12 and point.y.abs() <= 1e12 }
 
 fn whole(x: F64) -> Int {
   x.to_int() else panic("coordinates are checked as they come in")

@@ -163,9 +163,30 @@ fn layers_of(beneath: [List<Int>]) -> List<Int> {
 // For each strand, the highest layer that's stacked on it. Where room is short, a stack is scaled
 // down to fit that one, which keeps its layers in order.
 fn tops_of(beneath: [List<Int>], layers: [Int]) -> List<Int> {
+  require layers.size == beneath.size
+  require every i, lower in beneath {
+    every j in lower { 0 <= j < i }
+  }
+
+  // A strand is scaled down at least as much as any that's stacked on it.
+  claim result.size == layers.size and every i in 0..layers.size { result[i] >= layers[i] }
+  claim every i, lower in beneath {
+    every j in lower { result[j] >= result[i] }
+  }
+
   var tops = copy layers
   for i, lower in reverse beneath {
-    for j in lower { tops[j] = max(tops[j], tops[i]) }
+    invariant every k in i..beneath.size {
+      every j in beneath[k] { tops[j] >= tops[k] }
+    }
+
+    spec before = tops
+    for at, j in lower {
+      invariant every k in 0..tops.size { tops[k] >= before[k] and (k < i or tops[k] == before[k]) }
+      invariant every done in 0..at { tops[lower[done]] >= tops[i] }
+
+      tops[j] = max(tops[j], tops[i])
+    }
   }
 
   tops
