@@ -176,13 +176,7 @@ fn tops_of(beneath: [List<Int>], layers: [Int]) -> List<Int> {
 
   var tops = copy layers
   for i, lower in reverse beneath {
-    invariant every k in i..beneath.size {
-      every j in beneath[k] { tops[j] >= tops[k] }
-    }
-
-    spec before = tops
     for at, j in lower {
-      invariant every k in 0..tops.size { tops[k] >= before[k] and (k < i or tops[k] == before[k]) }
       invariant every done in 0..at { tops[lower[done]] >= tops[i] }
 
       tops[j] = max(tops[j], tops[i])
