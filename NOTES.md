@@ -12,3 +12,14 @@
 5. An outline is closed, and never crosses or touches itself.
 6. Groups that share an item don't hide each other's outlines around it, where there's room.
 7. Each piece has a spot for its name, and that spot is on its outline.
+
+## Other rules
+- The grid is fixed to the origin, so moving a whole board by part of a step can change which narrow gaps are passable.
+- Near an outsider, or another group's route, an outline takes about two fifths of the gap at most, instead of its margin. Against an outsider that overlaps a member, it hugs the member.
+- A route is one margin wide, and tries to stay two margins from outsiders. It takes a detour to avoid a narrow gap, if the detour isn't long.
+- Where groups share an item or a route, the group with fewer members is inside, and the earlier one wins a tie. The outer one widens only around that item, or along that whole route.
+- Where room is short, offsets shrink in proportion. They can vanish in a gap of a few steps, or if the margin is under a step.
+- Outlines of different groups may cross. A subgroup can take a route that leaves its parent's outline.
+- A space that a group surrounds is filled in, unless there's an outsider in it.
+- A label prefers the highest stretch of edge that faces up and has a clear box. If there's no clear box, it takes the least cluttered, avoiding other labels most, then items, then lines. Earlier groups choose first.
+- Repeating a member, or listing members in another order, changes nothing.
