@@ -1,8 +1,7 @@
 # Notes
 
 ## Open questions about the spec
-- **May an outline have holes?** The spec only says "closed outlines". Here it may, since an outsider that's ringed by members could otherwise not be left outside.
-- **Is an outsider that a member sits on an obstacle?** A frame or a map area under a member would cut that member off from every route. Here an outsider that wholly covers a member is listed as enclosed, and that group's routes and margin ignore it.
+None.
 
 ## Rules that must always hold
 1. Every member of my group lies wholly inside its outline.
@@ -14,6 +13,8 @@
 7. Each piece has a spot for its name, and that spot is on its outline.
 
 ## Other rules
+- An outline may have holes, so that an outsider that's ringed by members is still left outside.
+- An outsider that wholly covers a member, as a frame does, is listed as enclosed. It doesn't block that group's routes or narrow its margin.
 - The grid is fixed to the origin, so moving a whole board by part of a step can change which narrow gaps are passable.
 - Near an outsider, or another group's route, an outline takes about two fifths of the gap at most, instead of its margin. Against an outsider that overlaps a member, it hugs the member.
 - A route is one margin wide, and tries to stay two margins from outsiders. It takes a detour to avoid a narrow gap, if the detour isn't long.
