@@ -11,6 +11,8 @@ None.
 5. An outline is closed, and never crosses or touches itself.
 6. Groups that share an item don't hide each other's outlines around it, where there's room.
 7. Each piece has a spot for its name, and that spot is on its outline.
+8. On a grid of cards whose gaps are eight steps or more, a lone group's outline stays at least a sixth of the gap from the middle of each side of every outsider.
+9. Two groups that run through such a gap together show two separate lines on each side.
 
 ## Other rules
 - An outline may have holes, so that an outsider that's ringed by members is still left outside.

@@ -1,6 +1,7 @@
 // Routes that run along the gaps between cards.
-import outlines { Outline, Point, Rect }
-import ./judge { distance_to, draw_and_judge }
+import outlines { Point, Rect }
+import random
+import ./judge { distance_to, draw_and_judge, rect }
 
 // Cards in rows, with the same gap across and down.
 data Grid {
@@ -121,4 +122,124 @@ test "a route keeps a sixth of the gap from a card when the gaps are wide" {
   cards = Grid { gap: 200.0 }.cards()
   members: List<Int> = each([2, 10], [0, 8])
   expect least_clearance(cards, members, rings_of(cards, [members])[0]) >= 200.0 / 6.0
+}
+
+// Any grid whose gaps are from eight steps of 2 up to `widest`.
+fn random_grid(edit rng: random.Rng, smallest_card: F64, widest: F64) -> Grid {
+  largest_card = [30.0, 80.0, 200.0][rng.below(3)]
+  Grid {
+    columns: 2 + rng.below(5),
+    rows: 2 + rng.below(4),
+    width: (smallest_card + (largest_card - smallest_card) * rng.float()).round(),
+    height: (smallest_card + (largest_card - smallest_card) * rng.float()).round(),
+    gap: [16.0, 16.0 + F64(rng.below(9)), 16.0 + (widest - 16.0) * rng.float()][rng.below(3)],
+    origin: Point { x: [0.0, 99.0 * rng.float()][rng.below(2)], y: -F64(rng.below(99)) },
+  }
+}
+
+// Two groups of a few cards each. They're alike, so that their routes often run together.
+fn similar_groups(edit rng: random.Rng, grid: Grid) -> List<List<Int>> {
+  count = grid.columns * grid.rows
+  first = List.filled_by(2 + rng.below(2), _ => rng.below(count))
+  moves = [0, 0, 1, -1, grid.columns, -grid.columns]
+  [first, first.map(member => (member + moves[rng.below(6)]).floor_mod(count))]
+}
+
+test "on any grid, a lone group keeps a sixth of the gap from every outsider" (seed: u64) {
+  set_time_limit(120s)
+  var rng = random.new(seed)
+  grid = Grid { ..random_grid(edit rng, 0.0, 250.0), rows: 1 + rng.below(5) }
+  cards = grid.cards()
+  members = List.filled_by(2 + rng.below(4), _ => rng.below(cards.size))
+  margin = [1.0, 6.0, 12.0, 12.0, 24.0, 60.0][rng.below(6)]
+
+  // A frame around the whole grid changes nothing.
+  frames = List.filled(rng.below(2), rect(-500, -500, 4000, 4000))
+  [piece] = draw_and_judge(cards + frames, [members], margin, 2.0)[0].pieces
+    else panic("the group is one piece")
+
+  expect least_clearance(cards, members, piece.holes + [piece.edge]) >= grid.gap / 6.0
+}
+
+test "on any grid, a group that runs with another keeps its distance too" (seed: u64) {
+  set_time_limit(120s)
+  var rng = random.new(seed)
+  grid = random_grid(edit rng, 20.0, 48.0)
+  groups = similar_groups(edit rng, grid)
+  for i, rings in rings_of(grid.cards(), groups) {
+    expect least_clearance(grid.cards(), groups[i], rings) >= grid.gap / 6.0
+  }
+}
+
+// The least distance between two groups' lines, halfway along each gap between outsiders to both.
+fn least_offset(grid: Grid, groups: [List<Int>], drawn: [List<List<Point>>]) -> F64 {
+  var least = F64.infinity()
+  for id, card in grid.cards() {
+    is_last = (id % grid.columns == grid.columns - 1, id / grid.columns == grid.rows - 1)
+    if not (is_last.0 or groups.any(group => group.has(id) or group.has(id + 1))) {
+      least = min(least, offset_beside(card, grid.gap, drawn[0], drawn[1]))
+    }
+
+    if not (is_last.1 or groups.any(group => group.has(id) or group.has(id + grid.columns))) {
+      (a, b) = (flipped_rings(drawn[0]), flipped_rings(drawn[1]))
+      least = min(least, offset_beside(flipped(card), grid.gap, a, b))
+    }
+  }
+
+  least
+}
+
+fn offset_beside(card: Rect, gap: F64, a: [List<Point>], b: [List<Point>]) -> F64 {
+  (y, side) = (card.y + card.height / 2.0, card.x + card.width)
+  lines = lines_at(a, y).filter(x => side < x < side + gap)
+  lines.flat_map(x => lines_at(b, y).map(other => (x - other).abs())).min() else F64.infinity()
+}
+
+// In a gap that's much wider than it's long, routes can cross without running together.
+test "on any grid, two groups in one gap have separate lines" (seed: u64) {
+  set_time_limit(120s)
+  var rng = random.new(seed)
+  grid = Grid { ..random_grid(edit rng, 30.0, 30.0), columns: 6, rows: 6 }
+  for _ in 0..4 {
+    groups = similar_groups(edit rng, grid)
+    expect least_offset(grid, groups, rings_of(grid.cards(), groups)) >= 1.0
+  }
+}
+
+test "off a grid, a route keeps near the middle of a gap of up to four margins" (seed: u64) {
+  set_time_limit(120s)
+  var rng = random.new(seed)
+  gap = 16.0 + 32.0 * rng.float()
+
+  // Two walls of different lengths leave one way between the members, which may be off to a side.
+  side = 9.0 * rng.float()
+  walls: List<Rect> = [
+    Rect { x: side - 2000.0, y: -F64(rng.below(40)), width: 2000.0, height: 100.0 },
+    Rect {
+      x: side + gap,
+      y: -F64(rng.below(40)),
+      width: 2000.0,
+      height: 70.0 + F64(rng.below(90)),
+    },
+  ]
+
+  members: List<Rect> = [
+    rect(rng.below(400) - 200, -110, 40, 30),
+    rect(rng.below(400) - 200, 200, 40, 30),
+  ]
+
+  rings = if rng.below(2) == 0 {
+    rings_of(members + walls, [[0, 1]])[0]
+  } else {
+    flipped_rings(rings_of((members + walls).map(item => flipped(item)), [[0, 1]])[0])
+  }
+
+  [left, right] = lines_at(rings, 1.0 + 28.0 * rng.float()) else panic("one route crosses the line")
+  expect ((left + right) / 2.0).is_near(side + gap / 2.0, gap / 20.0)
+}
+
+test "between columns that stand far apart, a route keeps a sixth of their gap" {
+  gap = each(70, 120, 200)
+  cards = List.filled_by(15, i => rect(i % 3 * (80 + gap), i / 3 * 80, 80, 60))
+  expect clearance_at(cards, rings_of(cards, [[1, 13]])[0], 190.0) >= F64(gap) / 6.0
 }
