@@ -1,7 +1,8 @@
 # Notes
 
 ## Open questions about the spec
-None.
+- **Should a route keep to the very middle of a wide gap?** Here it doesn't past four margins, since that would pull routes far out of their way on a sparse board. It still keeps rule 8.
+- **Which gap does rule 8 mean, if rows and columns have different ones?** Here it's the smaller one all around a card, and also a gap's own width for a route that runs along it.
 
 ## Rules that must always hold
 1. Every member of my group lies wholly inside its outline.
@@ -20,6 +21,8 @@ None.
 - The grid is fixed to the origin, so moving a whole board by part of a step can change which narrow gaps are passable.
 - Near an outsider, or another group's route, an outline takes about two fifths of the gap at most, instead of its margin. Against an outsider that overlaps a member, it hugs the member.
 - A route is one margin wide, and tries to stay two margins from outsiders. It takes a detour to avoid a narrow gap, if the detour isn't long.
+- In a gap of up to four margins, a route keeps to the middle, if the gap is a few steps wide or more. In a wider gap on a grid, it stays two margins from the side, or as much more as rule 8 needs. Any other wide gap counts as open space.
+- A card is on a grid if it spans the same rows or columns as its nearest neighbor, to within a step. So a single row is a grid too.
 - Where groups share an item or a route, the group with fewer members is inside, and the earlier one wins a tie. The outer one widens only around that item, or along that whole route.
 - Where room is short, offsets shrink in proportion. They can vanish in a gap of a few steps, or if the margin is under a step.
 - Outlines of different groups may cross. A subgroup can take a route that leaves its parent's outline.

@@ -69,3 +69,28 @@ pub fn BoxTree.meeting(self, area: Bounds) -> List<Int> {
 pub fn BoxTree.each_along(self, segment: Segment, reach: F64, visit: fn(Int, Bounds)) {
   @each(box => segment.meets(box.grown(reach)), visit)
 }
+
+// The id with the least finite `distance`, if there is one. `at_least` is given a larger box, and
+// mustn't return more than the distance of any id in it.
+pub fn BoxTree.nearest(self, at_least: fn(Bounds) -> F64, distance: fn(Int) -> F64) -> Int? {
+  root = try @bounds()
+  var best: Int? = none, least = F64.infinity(), pending: List<(Int, F64)> = [(0, at_least(root))]
+  while pending.pop() is some((at, bound)) {
+    if bound >= least { continue }
+    branch = @branches[at]
+    if branch.end - branch.first <= leaf_size {
+      for entry in @entries[branch.first..branch.end] {
+        here = distance(entry.id)
+        if here < least { (best, least) = (entry.id, here) }
+      }
+    } else {
+      // Trying the nearer child first usually rules out the other.
+      (first, second) = (at + 1, @branches[at + 1].next)
+      a = (first, at_least(@branches[first].bounds))
+      b = (second, at_least(@branches[second].bounds))
+      pending.extend(if a.1 < b.1 { [b, a] } else { [a, b] })
+    }
+  }
+
+  best
+}

@@ -3,6 +3,7 @@
 // Layers offset outlines by their widths, which only works around a common center line. Two routes
 // that were one spacing apart would have an edge in the same place.
 import ./box_tree { BoxTree }
+import ./centering { centered }
 import ./plane { Segment, Vec, vec }
 import ./terrain { Terrain }
 
@@ -32,7 +33,7 @@ pub fn bundled(terrains: [Terrain], routes: [List<List<Vec>>]) -> List<List<List
       }
 
       guides = neighbors.keys().flat_map(((other, position)) => plane.legs(done[other][position]))
-      if guides.is_empty() { path } else { drawn_onto(guides, path, terrain) }
+      if guides.is_empty() { path } else { centered(terrain, drawn_onto(guides, path, terrain)) }
     })
 
     done.push(paths)

@@ -39,6 +39,14 @@ pub fn Bounds.nearest(self, point: Vec) -> Vec { point.max(@low).min(@high) }
 
 pub fn Bounds.distance(self, point: Vec) -> F64 { (point - @nearest(point)).length() }
 
+// The space between two boxes, across and down. Either is 0 where they overlap that way.
+pub fn Bounds.separation(self, other: Bounds) -> Vec {
+  (other.low - @high).max(@low - other.high).max(vec(0.0, 0.0))
+}
+
+// The shortest distance between two boxes.
+pub fn Bounds.gap(self, other: Bounds) -> F64 { @separation(other).length() }
+
 pub data Segment { from: Vec, to: Vec }
 
 pub fn Segment.length(self) -> F64 { (@to - @from).length() }

@@ -1,6 +1,7 @@
 // Turns a link's zigzag through the rooms into a route that's taut, and curves around obstacles.
 //
 // A change is only made if its new legs are clear of obstacles, so a route never stops being one.
+import ./centering { centered }
 import ./links { Link }
 import ./plane { Bounds, Segment, Vec, vec }
 import ./terrain { Terrain }
@@ -21,7 +22,8 @@ pub fn routes_of(terrains: [Terrain]) -> List<List<List<Vec>>> {
       // nest instead of weaving across each other.
       if earlier.get(pair) is some(shared)
           and terrain.total_cost(shared) < 1.2 * terrain.total_cost(own) {
-        return shared
+        // It may run close to an item that's only an obstacle to this group.
+        return centered(terrain, shared)
       }
 
       earlier[pair] = own
@@ -43,8 +45,10 @@ fn route_of(terrain: Terrain, link: Link) -> List<Vec> {
     relax(terrain, edit path, start, end)
   }
 
+  // Centering bends a route least while its legs are long. Cutting corners then undoes a little.
+  path = centered(terrain, path)
   for _ in 0..3 { path = with_corners_cut(terrain, path) }
-  path
+  centered(terrain, path)
 }
 
 // The line along the middle of a box, which for a square is just its center.

@@ -14,6 +14,19 @@ pub fn Board.new(boxes: [Bounds]) -> Board {
   Board { items, tree: BoxTree(items.map(item => item.block.bounds())) }
 }
 
+// The item that's nearest to a box, of those that meet `area` and pass `is_wanted`.
+pub fn Board.nearest(self, to: Bounds, area: Bounds, is_wanted: fn(Item) -> Bool) -> Item? {
+  id = try @tree.nearest(
+    box => if box.meets(area) { box.gap(to) } else { F64.infinity() },
+    id => {
+      item = @items[id]
+      if item.box.meets(area) and is_wanted(item) { item.box.gap(to) } else { F64.infinity() }
+    },
+  )
+
+  @items[id]
+}
+
 // A backdrop is an outsider that wholly covers a member, as a frame does. It can't be left outside,
 // and avoiding it would cut that member off. Every other outsider is an obstacle.
 type Role = member | backdrop | obstacle
@@ -43,6 +56,8 @@ pub fn Scene.new(board: read Board, members: [Int]) -> Scene {
 pub fn Scene.member_items(self) -> List<Item> { @members.map(id => @board.items[id]) }
 
 pub fn Scene.is_obstacle(self, item: Item) -> Bool { @roles[item.id] == :obstacle }
+
+pub fn Scene.is_backdrop(self, item: Item) -> Bool { @roles[item.id] == :backdrop }
 
 // A node in the middle of each obstacle.
 pub fn Scene.obstacle_nodes(self) -> List<Node> {

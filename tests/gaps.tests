@@ -243,3 +243,25 @@ test "between columns that stand far apart, a route keeps a sixth of their gap" 
   cards = List.filled_by(15, i => rect(i % 3 * (80 + gap), i / 3 * 80, 80, 60))
   expect clearance_at(cards, rings_of(cards, [[1, 13]])[0], 190.0) >= F64(gap) / 6.0
 }
+
+test "off a grid, a route isn't drawn out into a wide space" {
+  items = [rect(0, 0, 40, 40), rect(0, 600, 40, 40), rect(-90, 290, 70, 50), rect(400, 250, 60, 90)]
+  [left, right] =
+    lines_at(rings_of(items, [[0, 1]])[0], 315.0) else panic("one route crosses the line")
+  expect left.is_near(14.0, 0.1) and right.is_near(26.0, 0.1)
+}
+
+test "a long, straight route across a large grid keeps its distance from every card" {
+  set_time_limit(120s)
+  grid = Grid {
+    columns: 91,
+    rows: 28,
+    width: 27.03,
+    height: 23.24,
+    gap: 239.53,
+    origin: Point { x: 19.37, y: -64.62 },
+  }
+
+  rings = rings_of(grid.cards(), [[294, 2142]], margin: 1.0)[0]
+  expect least_clearance(grid.cards(), [294, 2142], rings) >= grid.gap / 6.0
+}
