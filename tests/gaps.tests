@@ -265,3 +265,9 @@ test "a long, straight route across a large grid keeps its distance from every c
   rings = rings_of(grid.cards(), [[294, 2142]], margin: 1.0)[0]
   expect least_clearance(grid.cards(), [294, 2142], rings) >= grid.gap / 6.0
 }
+
+test "two groups have separate lines in a gap that's shorter than the margin" {
+  grid = Grid { columns: 5, rows: 6, width: 30.0, height: 30.0, gap: 18.0 }
+  groups: List<List<Int>> = [[19, 22], [17, 24]]
+  expect least_offset(grid, groups, rings_of(grid.cards(), groups, margin: 60.0)) >= 1.0
+}
