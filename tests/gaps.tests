@@ -271,3 +271,17 @@ test "two groups have separate lines in a gap that's shorter than the margin" {
   groups: List<List<Int>> = [[19, 22], [17, 24]]
   expect least_offset(grid, groups, rings_of(grid.cards(), groups, margin: 60.0)) >= 1.0
 }
+
+test "with any margin, two groups that swap sides in one gap have separate lines" (seed: u64) {
+  set_time_limit(120s)
+  var rng = random.new(seed)
+  grid = Grid { ..random_grid(edit rng, 30.0, 24.0), columns: 7, rows: 7 }
+  groups: List<List<Int>> = if rng.below(2) == 0 {
+    [[23, 32], [30, 25]]
+  } else {
+    [[17, 32], [18, 31]]
+  }
+
+  margin = 12.0 + 78.0 * rng.float()
+  expect least_offset(grid, groups, rings_of(grid.cards(), groups, margin)) >= 1.0
+}
