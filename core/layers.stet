@@ -8,6 +8,9 @@ import ./plane { Bounds, Segment, Vec, vec }
 import ./region { Core, Shape }
 import ./scene { Item, Scene }
 
+// Routes that stay within this many steps of each other, for as many, always run together.
+const narrow = 6.0
+
 type Strand { group: Int, cores: List<Core> }
 
 // One core of a strand.
@@ -111,7 +114,11 @@ fn shared_length(a: Core, b: Core, margin: F64) -> F64 {
       is_stacked = lines(one.box, other.box, margin) or lines(other.box, one.box, margin)
       if is_stacked { F64.infinity() } else { 0.0 }
     }
-    (:leg(one), :leg(other)) => length_alongside(one, other, margin)
+    (:leg(one), :leg(other)) => {
+      // A narrow gap squeezes outlines whatever their margin, so a short run along one counts too.
+      near = min(margin, narrow)
+      max(length_alongside(one, other, margin), length_alongside(one, other, near) / near * margin)
+    }
     else => 0.0
   }
 }
