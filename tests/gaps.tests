@@ -234,8 +234,13 @@ test "off a grid, a route keeps near the middle of a gap of up to four margins" 
     flipped_rings(rings_of((members + walls).map(item => flipped(item)), [[0, 1]])[0])
   }
 
-  [left, right] = lines_at(rings, 1.0 + 28.0 * rng.float()) else panic("one route crosses the line")
-  expect ((left + right) / 2.0).is_near(side + gap / 2.0, gap / 20.0)
+  y = 1.0 + 28.0 * rng.float()
+  [left, right] = lines_at(rings, y) else panic("one route crosses the line")
+
+  // Just inside either mouth, a route may still be curving in.
+  depth = walls.map(wall => min(y - wall.y, wall.y + wall.height - y)).min() else panic("no walls")
+  slack = if depth < gap / 4.0 { gap / 8.0 } else { gap / 20.0 }
+  expect ((left + right) / 2.0).is_near(side + gap / 2.0, slack)
 }
 
 test "between columns that stand far apart, a route keeps a sixth of their gap" {
