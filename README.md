@@ -51,19 +51,22 @@ There's an `Outline` for each group, in order.
 | `enclosed` | The outsiders that are wholly or partly inside. Only one that's less than two steps from a member, both across and down, can be, so try a finer resolution unless they touch. |
 | `svg_path()` | All the pieces and holes, for an SVG path or a canvas's `Path2D`. |
 
+A route keeps to the middle of a gap of up to four margins. On a grid of cards whose gaps are eight steps or more, a lone group's outline stays at least a sixth of the gap from the middle of each side of every outsider, and two groups that run through one gap each show their own lines.
+
 ## Speed
 Time and memory grow with the outlines' length in steps, and not with the board's area. Halving the step takes up to four times as long, and nothing limits the work, so bound the coordinates and the resolution if they come from strangers. These times are from bench/main.stet, on one core, with each group scattered over the whole board.
 
 | Board | Time |
 |-|-|
 | 100 cards, 6 groups of 8 | 45 ms |
-| 1,000 cards, 20 groups of 20 | 1 s |
-| 10,000 cards, 50 groups of 50 | 19 s |
+| 1,000 cards, 20 groups of 20 | 1.1 s |
+| 10,000 cards, 50 groups of 50 | 20 s |
 | 100 cards, 100 groups of 8 | 11 s |
+| A grid of 900 cards, 20 groups of 20 | 1.4 s |
 | 2 cards, 500,000 steps apart | 1.5 s |
 
 ## What's proved, and what's tested
-The promises about a finished outline are **tested, not proved**. A judge that shares no code with the package checks them on random boards: members are inside, outsiders are outside or rightly listed, no ring crosses or touches itself or another of its group, each label's spot is on its edge, and a flood fill finds no way between two pieces. Offsets, smoothness and the choice of a label's spot are tested on simpler scenes.
+The promises about a finished outline are **tested, not proved**. A judge that shares no code with the package checks them on random boards: members are inside, outsiders are outside or rightly listed, no ring crosses or touches itself or another of its group, each label's spot is on its edge, and a flood fill finds no way between two pieces. The distance that routes keep in a gap, and two groups' offset there, are tested on random grids and corridors. Other offsets, smoothness and the choice of a label's spot are tested on simpler scenes.
 
 These steps along the way are proved, for calls that return:
 - An item's block of grid nodes reaches at least to its sides.

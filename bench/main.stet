@@ -11,6 +11,11 @@ fn scattered_cards(count: Int) -> List<Rect> {
   List.filled_by(count, _ => card(rng.below(side), rng.below(side)))
 }
 
+// Cards in a square grid, with gaps of 20.
+fn grid_of_cards(side: Int) -> List<Rect> {
+  List.filled_by(side * side, i => card(i % side * 80, i / side * 60))
+}
+
 fn random_groups(count: Int, size: Int, item_count: Int) -> List<Group> {
   var rng = random.new(2)
   List.filled_by(count, _ => Group { members: List.filled_by(size, _ => rng.below(item_count)) })
@@ -35,6 +40,8 @@ fn main() {
   time("10,000 cards, 50 groups of 50", scattered_cards(10_000), random_groups(50, 50, 10_000))
   time("10,000 cards, one group of 5,000", scattered_cards(10_000), random_groups(1, 5000, 10_000))
   time("100 cards, 100 groups of 8", scattered_cards(100), random_groups(100, 8, 100))
+  time("a grid of 100 cards, 6 groups of 8", grid_of_cards(10), random_groups(6, 8, 100))
+  time("a grid of 900 cards, 20 groups of 20", grid_of_cards(30), random_groups(20, 20, 900))
   time(
     "2 cards, a million apart",
     [card(0, 0), card(800_000, 600_000)],
