@@ -51,7 +51,7 @@ There's an `Outline` for each group, in order.
 | `enclosed` | The outsiders that are wholly or partly inside. Only one that's less than two steps from a member, both across and down, can be, so try a finer resolution unless they touch. |
 | `svg_path()` | All the pieces and holes, for an SVG path or a canvas's `Path2D`. |
 
-A route keeps to the middle of a gap of up to four margins. On a grid of cards whose gaps are eight steps or more, a lone group's outline stays at least a sixth of the gap from the middle of each side of every outsider, and two groups that run through one gap each show their own lines.
+A route keeps to the middle of a gap of up to four margins. On a grid of cards whose gaps are eight steps or more, a lone group's outline stays at least a sixth of the gap from the middle of each side of every outsider, and two groups whose routes run along one gap each show their own lines.
 
 ## Speed
 Time and memory grow with the outlines' length in steps, and not with the board's area. Halving the step takes up to four times as long, and nothing limits the work, so bound the coordinates and the resolution if they come from strangers. These times are from bench/main.stet, on one core, with each group scattered over the whole board.
