@@ -1,6 +1,6 @@
 // Judges a drawing by the rules in NOTES.md, with plain geometry that shares no code with the
 // package.
-import outlines { Group, Options, Outline, Piece, Point, Rect }
+import outlines { Group, Label, Options, Outline, Piece, Point, Rect }
 
 pub fn rect(x: Int, y: Int, width: Int, height: Int) -> Rect {
   Rect { x: F64(x), y: F64(y), width: F64(width), height: F64(height) }
@@ -100,29 +100,69 @@ fn doubles_back(first: Side, second: Side) -> Bool {
   turn(first, second.b) == 0.0 and onward < 0.0
 }
 
-// Draws some groups, and expects each outline to keep the rules.
+// Draws groups that have the default labels, and expects each outline to keep the rules.
 pub fn draw_and_judge(
   items: [Rect],
   groups: [List<Int>],
   margin: F64,
   resolution: F64,
+  spacing: F64? = none,
 ) -> List<Outline> {
-  drawn =
-    outlines.draw(items, groups.map(members => Group { members }), margin, Options { resolution })
+  options = Options { resolution, spacing }
+  draw_and_judge_groups(items, groups.map(members => Group { members }), margin, options)
+}
+
+pub fn draw_and_judge_groups(
+  items: [Rect],
+  groups: [Group],
+  margin: F64,
+  options: Options,
+) -> List<Outline> {
+  drawn = outlines.draw(items, groups, margin, options)
   expect drawn.size == groups.size
-  for i, outline in drawn { judge(items, groups[i], outline, resolution) }
+  resolution = options.resolution else (margin / 6.0)
+  for i, outline in drawn {
+    judge(items, groups[i].members, outline, resolution)
+    for piece in outline.pieces { judge_label(piece, groups[i], margin, resolution * 1e-5) }
+  }
+
   drawn
+}
+
+// A label's box has the size that was asked for, and stands just outside the edge at its spot.
+fn judge_label(piece: Piece, group: Group, margin: F64, rounding: F64) {
+  Label { at, box } = piece.label
+  expect distance_to(piece.edge, at) < rounding
+  expect box.width.is_near(group.label_width else (4.0 * margin), rounding)
+  expect box.height.is_near(group.label_height else margin, rounding)
+  expect 0.24 * margin - rounding <= distance_to_rect(box, at) <= 0.25 * margin + rounding
+
+  center = Point { x: box.x + box.width / 2.0, y: box.y + box.height / 2.0 }
+  expect sides(piece.edge).any(side => side.distance(at) < rounding and turn(side, center) < 0.0)
+  expect place_of(box, piece) != :inside
+}
+
+fn is_rising(ids: [Int]) -> Bool {
+  every i in 1..ids.size { ids[i - 1] < ids[i] }
 }
 
 fn judge(items: [Rect], members: [Int], outline: Outline, resolution: F64) {
   pieces = outline.pieces
   expect is_untangled(pieces.flat_map(piece => piece.holes + [piece.edge]))
   expect pieces.flat_map(piece => piece.members).sorted() == Set.of(members).keys().sorted()
+  expect is_rising(outline.enclosed) and outline.enclosed.all(id => 0 <= id < items.size)
   for piece in pieces {
     expect not piece.members.is_empty()
-    expect distance_to(piece.edge, piece.label.at) < resolution * 1e-5
     for id in members {
       expect place_of(items[id], piece) == if piece.members.has(id) { :inside } else { :outside }
+    }
+
+    // A hole is only left for an outsider.
+    for hole in piece.holes {
+      filled = Piece { ..piece, edge: hole.reversed(), holes: [] }
+      expect any id, item in items {
+        not members.has(id) and place_of(item, filled, resolution) != :outside
+      }
     }
   }
 
@@ -195,16 +235,22 @@ fn nodes_near(item: Rect, step: F64) -> List<(Int, Int)> {
   nodes
 }
 
+fn Side.distance(self, p: Point) -> F64 {
+  (dx, dy) = (@b.x - @a.x, @b.y - @a.y)
+  along = (((p.x - @a.x) * dx + (p.y - @a.y) * dy) / (dx * dx + dy * dy)).clamp(0.0, 1.0)
+  (@a.x + along * dx - p.x).hypot(@a.y + along * dy - p.y)
+}
+
 // The distance from a point to the nearest of a ring's sides.
 pub fn distance_to(ring: [Point], p: Point) -> F64 {
   var least = F64.infinity()
-  for side in sides(ring) {
-    (dx, dy) = (side.b.x - side.a.x, side.b.y - side.a.y)
-    along = (((p.x - side.a.x) * dx + (p.y - side.a.y) * dy) / (dx * dx + dy * dy)).clamp(0.0, 1.0)
-    least = min(least, (side.a.x + along * dx - p.x).hypot(side.a.y + along * dy - p.y))
-  }
-
+  for side in sides(ring) { least = min(least, side.distance(p)) }
   least
+}
+
+pub fn distance_to_rect(box: Rect, p: Point) -> F64 {
+  across = max(max(box.x - p.x, p.x - box.x - box.width), 0.0)
+  across.hypot(max(max(box.y - p.y, p.y - box.y - box.height), 0.0))
 }
 
 fn ring(corners: [(Int, Int)]) -> List<Point> {

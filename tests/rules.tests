@@ -1,7 +1,7 @@
 // The rules, on boards that are made at random.
-import outlines { Group, Rect }
+import outlines { Group, Options, Rect }
 import random
-import ./judge { draw_and_judge, rect }
+import ./judge { draw_and_judge, draw_and_judge_groups, rect }
 
 // Coordinates are in quarters, so that sides often touch each other and the grid's lines. Among the
 // cards are points, lines and long walls.
@@ -48,6 +48,21 @@ test "a board whose numbers aren't round keeps the rules" (seed: u64) {
 
   groups = random_groups(edit rng, items.size)
   _ = draw_and_judge(items, groups, 0.01 + 6.0 * rng.float(), 0.5 + rng.float())
+}
+
+test "a board keeps the rules with any spacing, and labels of any size" (seed: u64) {
+  set_time_limit(120s)
+  var rng = random.new(seed)
+  items = List.filled_by(1 + rng.below(24), _ => random_item(edit rng, 60))
+  sizes: List<F64?> = [none, 0.0, 0.3, 5.0, 90.0]
+  groups = random_groups(edit rng, items.size).map(members => Group {
+    members,
+    label_width: sizes[rng.below(5)],
+    label_height: sizes[rng.below(5)],
+  })
+
+  options = Options { spacing: [0.0, 0.2, 3.0, 15.0][rng.below(4)] }
+  _ = draw_and_judge_groups(items, groups, 4.0 + 8.0 * rng.float(), options)
 }
 
 // Half the tiles are members, so there are many holes, islands and contacts at corners.
