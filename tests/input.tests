@@ -1,5 +1,5 @@
 // What's refused, and odd input that isn't.
-import outlines { Group, Options, Rect, draw }
+import outlines { Group, Options, Problem, Rect, draw }
 import ./judge { draw_and_judge, rect }
 
 const card = Rect { x: 0.0, y: 0.0, width: 10.0, height: 10.0 }
@@ -58,4 +58,13 @@ test "the rules hold at the edge of the allowed range" {
 test "the rules hold when the resolution dwarfs the margin and the items" {
   items = [rect(0, 0, 10, 10), rect(20, 0, 10, 10), rect(900, 900, 5, 5), rect(400, 400, 5, 5)]
   _ = draw_and_judge(items, [[0, 2], [0]], 1e-3, each(100.0, 1e6))
+}
+
+test "each problem has a message that says where it is" {
+  expect "{Problem.bad_margin}" == "the margin must be from 1e-100 to 1e100"
+  expect "{Problem.bad_resolution}".starts_with("the resolution must be ")
+  expect "{Problem.bad_spacing}".starts_with("the spacing must be ")
+  expect "{Problem.bad_item(3)}".starts_with("item 3 has a negative size")
+  expect "{Problem.item_too_far(4)}".starts_with("item 4 is over a billion steps")
+  expect "{Problem.bad_label_size(5)}".starts_with("group 5's label must be ")
 }

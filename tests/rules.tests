@@ -90,3 +90,30 @@ test "the unit of length makes no difference" {
   expect outlines.draw(scaled, groups, 6.0 * unit)[0].pieces[0].edge.map(p => (p.x, p.y))
     == expected
 }
+
+test "repeating members, or listing them in another order, changes nothing" (seed: u64) {
+  set_time_limit(120s)
+  var rng = random.new(seed)
+  items = List.filled_by(1 + rng.below(16), _ => random_item(edit rng, 60))
+  groups = random_groups(edit rng, items.size).map(members => Set.of(members).keys().sorted())
+
+  // Repeats can make a small group's list the longest, which mustn't make it the outer one.
+  jumbled = groups.map(members => {
+    var listed = members.flat_map(member => List.filled(1 + rng.below(3), member))
+    rng.shuffle(edit listed)
+    Group { members: listed }
+  })
+
+  expect outlines.draw(items, jumbled, 6.0)
+    == outlines.draw(items, groups.map(members => Group { members }), 6.0)
+}
+
+test "the defaults are the documented shares of the margin" (seed: u64) {
+  set_time_limit(120s)
+  var rng = random.new(seed)
+  items = List.filled_by(1 + rng.below(8), _ => random_item(edit rng, 60))
+  groups = random_groups(edit rng, items.size).map(members => Group { members })
+  spelled_out = groups.map(group => Group { ..group, label_width: 48.0, label_height: 12.0 })
+  expect outlines.draw(items, groups, 12.0)
+    == outlines.draw(items, spelled_out, 12.0, Options { resolution: 2.0, spacing: 4.0 })
+}
