@@ -18,8 +18,8 @@ type Candidate { spot: Spot, rank: (Bool, F64) }
 
 // Picks the least cluttered spot for a label of some size along a clockwise edge.
 pub fn Labeler.place(edit self, edge: [Vec], size: Vec) -> Spot {
-  candidates =
-    border.sides(edge).flat_map(side => @candidates_on(side, size)).sorted_by(each => each.rank)
+  sides = border.sides(edge)
+  candidates = sides.flat_map(side => @candidates_on(side, size)).sorted_by(each => each.rank)
   var area = candidates[0].spot.box
   for candidate in candidates { area = area.union(candidate.spot.box) }
   labels = BoxTree(@placed.filter(box => box.meets(area)))
@@ -30,7 +30,12 @@ pub fn Labeler.place(edit self, edge: [Vec], size: Vec) -> Spot {
     box = candidate.spot.box
     clutter =
       8 * labels.meeting(box).size + 2 * @items.meeting(box).size + Int(@outlines.touches(box))
-    if clutter < least { (best, least) = (candidate.spot, clutter) }
+
+    // A box can reach across a narrow slit, and end up inside the outline that it names.
+    if clutter < least and not border.holds(sides, box) {
+      (best, least) = (candidate.spot, clutter)
+    }
+
     if least == 0 { break }
   }
 

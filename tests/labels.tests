@@ -1,5 +1,5 @@
-import outlines { Group, Rect, draw }
-import ./judge { draw_and_judge, gap, place_of, rect }
+import outlines { Group, Options, Rect, draw }
+import ./judge { draw_and_judge, draw_and_judge_groups, gap, place_of, rect }
 
 test "a label is centered above its outline, at the size that was asked for" {
   group = Group { members: [0], label_width: 50.0, label_height: 14.0 }
@@ -20,4 +20,12 @@ test "the labels of groups on the same item don't overlap" {
   drawn = draw_and_judge([rect(0, 0, 100, 40)], List.filled(4, [0]), 12.0, 2.0)
   boxes: List<Rect> = drawn.map(outline => outline.pieces[0].label.box)
   for i, box in boxes { expect boxes[..i].all(earlier => gap(box, earlier) > 0.0) }
+}
+
+// The frame clutters the top edge. The next highest stretch is in the slit around the line.
+test "a small label doesn't reach across a slit into its own outline" {
+  items = [rect(0, 0, 30, 10), rect(0, 21, 30, 10), rect(-14, 11, 46, 0), rect(-40, -40, 140, 38)]
+  group = Group { members: [0, 1], label_width: 0.0, label_height: 0.0 }
+  piece = draw_and_judge_groups(items, [group], 24.0, Options { resolution: 1.0 })[0].pieces[0]
+  expect place_of(piece.label.box, piece) == :outside
 }
