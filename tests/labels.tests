@@ -1,5 +1,6 @@
-import outlines { Group, Options, Rect, draw }
-import ./judge { draw_and_judge, draw_and_judge_groups, gap, place_of, rect }
+import outlines { Group, Options, Piece, Rect, draw }
+import random
+import ./judge { draw_and_judge, draw_and_judge_groups, gap, place_of, rect, sides }
 
 test "a label is centered above its outline, at the size that was asked for" {
   group = Group { members: [0], label_width: 50.0, label_height: 14.0 }
@@ -28,4 +29,44 @@ test "a small label doesn't reach across a slit into its own outline" {
   group = Group { members: [0, 1], label_width: 0.0, label_height: 0.0 }
   piece = draw_and_judge_groups(items, [group], 24.0, Options { resolution: 1.0 })[0].pieces[0]
   expect place_of(piece.label.box, piece) == :outside
+}
+
+// Whether a box is over `slack` from everything that's taken, and from every piece's lines.
+fn is_clear(box: Rect, taken: [Rect], pieces: [Piece], slack: F64) -> Bool {
+  taken.all(other => gap(box, other) > slack)
+    and pieces.all(piece => place_of(box, piece, slack) != :across)
+}
+
+test "a label is clear and no lower than any clear box on a level top" (seed: u64) {
+  set_time_limit(120s)
+  var rng = random.new(seed)
+  items = List.filled_by(2 + rng.below(14), _ => rect(rng.below(300), rng.below(200), 60, 30))
+  groups = List.filled_by(1 + rng.below(4), _ => List.filled_by(2, _ => rng.below(items.size)))
+  pieces = draw_and_judge(items, groups, 12.0, 2.0).flat_map(outline => outline.pieces)
+  var taken = copy items
+  for piece in pieces {
+    for side in sides(piece.edge) {
+      // The edge runs clockwise, so a side that runs to the right faces up.
+      if side.a.y != side.b.y or side.a.x > side.b.x { continue }
+      middle = (side.a.x + side.b.x) / 2.0
+      box = Rect { x: middle - 24.0, y: side.a.y - 15.0, width: 48.0, height: 12.0 }
+      if not is_clear(box, taken, pieces, 2.01) { continue }
+
+      // A long side has a bonus of up to two margins.
+      expect is_clear(piece.label.box, taken, pieces, 0.0)
+      expect piece.label.box.y < piece.label.at.y - 12.0 and piece.label.at.y <= side.a.y + 24.01
+    }
+
+    taken.push(piece.label.box)
+  }
+}
+
+test "with no clear box, a label covers an item rather than another label" {
+  // A frame covers all but the top edge, and the first group's wide label takes all of that.
+  (card, frame) = (rect(0, 0, 60, 40), rect(-500, -8, 1000, 500))
+  group = Group { members: [0], label_width: 200.0, label_height: 8.0 }
+  drawn = draw_and_judge_groups([card, frame], [group, group], 12.0, Options { spacing: 1.0 })
+  (first, second) = (drawn[0].pieces[0].label.box, drawn[1].pieces[0].label.box)
+  expect gap(first, frame) > 0.0
+  expect gap(second, first) > 0.0 and gap(second, frame) < 0.0
 }
