@@ -1,7 +1,7 @@
 // Routes that run along the gaps between cards.
 import outlines { Point, Rect }
 import random
-import ./judge { distance_to, draw_and_judge, rect }
+import ./judge { distance_to, draw_and_judge, lines_at, rect }
 
 // Cards in rows, with the same gap across and down.
 data Grid {
@@ -41,17 +41,6 @@ fn rings_of(
 
 fn flipped_rings(rings: [List<Point>]) -> List<List<Point>> {
   rings.map(ring => ring.map(p => Point { x: p.y, y: p.x }))
-}
-
-// Where some rings cross the line at `y`, from left to right.
-fn lines_at(rings: [List<Point>], y: F64) -> List<F64> {
-  rings
-    .flat_map(ring => judge.sides(ring))
-    .filter_map(side => {
-      (a, b) = (side.a, side.b)
-      if (a.y > y) != (b.y > y) { a.x + (b.x - a.x) * (y - a.y) / (b.y - a.y) } else { none }
-    })
-    .sorted()
 }
 
 // How near the one route that crosses the line at `y` comes to a card there.

@@ -253,6 +253,17 @@ pub fn distance_to_rect(box: Rect, p: Point) -> F64 {
   across.hypot(max(max(box.y - p.y, p.y - box.y - box.height), 0.0))
 }
 
+// Where some rings cross the line at `y`, from left to right.
+pub fn lines_at(rings: [List<Point>], y: F64) -> List<F64> {
+  rings
+    .flat_map(ring => sides(ring))
+    .filter_map(side => {
+      (a, b) = (side.a, side.b)
+      if (a.y > y) != (b.y > y) { a.x + (b.x - a.x) * (y - a.y) / (b.y - a.y) } else { none }
+    })
+    .sorted()
+}
+
 fn ring(corners: [(Int, Int)]) -> List<Point> {
   corners.map(((x, y)) => Point { x: F64(x), y: F64(y) })
 }

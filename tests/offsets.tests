@@ -1,7 +1,7 @@
-// Groups that run together. The margin is 12, so the spacing is 4.
+// Groups that run together. The margin is 12, so the spacing is 4 unless a test sets it.
 import outlines { Outline, Point, Rect }
 import random
-import ./judge { distance_to, draw_and_judge, is_untangled, rect }
+import ./judge { distance_to, draw_and_judge, is_untangled, lines_at, rect }
 
 fn edge(outline: Outline) -> List<Point> { outline.pieces[0].edge }
 
@@ -34,6 +34,24 @@ test "a subgroup is inside its group, which only widens where they're together" 
 test "each of many groups on one item has a layer of its own" {
   drawn = draw_and_judge([rect(0, 0, 40, 30)], List.filled(5, [0]), 12.0, 2.0)
   for i, outline in drawn { expect leftmost(outline).is_near(-12.0 - 4.0 * F64(i), 0.3) }
+}
+
+test "layers around an item and along a route are the given spacing apart" {
+  spacing = each(0.0, 1.5, 7.0, 30.0)
+  items = [rect(0, 0, 40, 40), rect(0, 600, 40, 40)]
+  drawn = draw_and_judge(items, List.filled(3, [0, 1]), 12.0, each(1.0, 2.0, 3.0), spacing)
+  for i, outline in drawn {
+    offset = spacing * F64(i)
+    expect leftmost(outline).is_near(-12.0 - offset, 0.3)
+    [left, right] = lines_at([edge(outline)], 320.0) else panic("one route crosses the line")
+    expect left.is_near(14.0 - offset, 0.1) and right.is_near(26.0 + offset, 0.1)
+  }
+}
+
+test "the spacing makes no difference to a lone group" {
+  items = [rect(0, 0, 40, 30), rect(150, 20, 40, 30), rect(70, 0, 40, 40)]
+  expect draw_and_judge(items, [[0, 1]], 12.0, 2.0, each(0.0, 30.0))
+    == draw_and_judge(items, [[0, 1]], 12.0, 2.0)
 }
 
 test "items in the same place count as shared" {
