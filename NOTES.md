@@ -2,7 +2,7 @@
 
 ## Open questions about the spec
 - **Should a route keep to the very middle of a wide gap?** Here it doesn't past four margins, since that would pull routes far out of their way on a sparse board. It still keeps rule 8.
-- **Which gap does rule 8 mean, if rows and columns have different ones?** Here it's the smaller one all around a card, and also a gap's own width for a route that runs along it.
+- **Which gap does rule 8 mean, if rows and columns have different ones?** Here it's the smaller one all around a card, and also a gap's own width for a route that runs along it. A route doesn't count as doing that if it's shorter than the gap is wide, or if the card beside it is under half that long. It would have to swing far out of its way, so it may only keep a sixth of the smaller gap.
 - **When do two groups run through a gap together, for rule 9?** Here it's when both their routes run along it. Lines can still meet where routes cross or part in a wide gap, or where a margin that's longer than a card reaches into the gap from a member.
 
 ## Rules that must always hold

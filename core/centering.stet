@@ -10,7 +10,8 @@ import ./terrain { Terrain }
 // A route that has this much of its due is left alone, so that it needs few bends.
 const near_enough = 0.95
 
-// `sight` is how far it looks for items. It's over a route's length, and so over any grid's gap.
+// `sight` is how far it looks for items. It's over a route's length, and so over the smaller of a
+// grid's two gaps.
 type Surveyor { terrain: Terrain, sight: F64 }
 
 // Returns a route with the same ends. A push is only made if its new legs are clear of obstacles,

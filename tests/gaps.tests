@@ -1,22 +1,25 @@
 // Routes that run along the gaps between cards.
 import outlines { Point, Rect }
 import random
-import ./judge { distance_to, draw_and_judge, lines_at, rect }
+import ./judge { distance_to, distance_to_rect, draw_and_judge, lines_at, rect }
 
-// Cards in rows, with the same gap across and down.
+// Cards in rows. `gap` is between columns, and between rows too unless `row_gap` is given.
 data Grid {
   columns: Int = 4,
   rows: Int = 3,
   width: F64 = 80.0,
   height: F64 = 60.0,
   gap: F64 = 20.0,
+  row_gap: F64? = none,
   origin: Point = Point { x: 0.0, y: 0.0 },
 }
+
+fn Grid.gap_down(self) -> F64 { @row_gap else @gap }
 
 fn Grid.cards(self) -> List<Rect> {
   List.filled_by(@columns * @rows, i => Rect {
     x: @origin.x + F64(i % @columns) * (@width + @gap),
-    y: @origin.y + F64(i / @columns) * (@height + @gap),
+    y: @origin.y + F64(i / @columns) * (@height + @gap_down()),
     width: @width,
     height: @height,
   })
@@ -150,6 +153,59 @@ test "on any grid, a lone group keeps a sixth of the gap from every outsider" (s
   expect least_clearance(cards, members, piece.holes + [piece.edge]) >= grid.gap / 6.0
 }
 
+fn random_step(edit rng: random.Rng) -> F64 {
+  [0.1, 0.5, 1.0, 3.0, 7.0, 0.3 + 6.0 * rng.float()][rng.below(6)]
+}
+
+// A grid whose two gaps are chosen separately, from eight steps up.
+fn uneven_grid(edit rng: random.Rng, step: F64) -> Grid {
+  gaps = List.filled_by(2, _ => step * (8.0 + [0.0, 4.0, 32.0, 117.0][rng.below(4)] * rng.float()))
+  largest_card = step * [15.0, 40.0, 100.0][rng.below(3)]
+  Grid {
+    columns: 1 + rng.below(6),
+    rows: 2 + rng.below(4),
+    width: largest_card * rng.float(),
+    height: largest_card * rng.float(),
+    gap: gaps[0],
+    row_gap: gaps[1],
+    origin: Point { x: 99.0 * rng.float(), y: -99.0 * rng.float() },
+  }
+}
+
+test "at any resolution, a lone group keeps a sixth of the smaller of two gaps" (seed: u64) {
+  set_time_limit(120s)
+  var rng = random.new(seed)
+  step = random_step(edit rng)
+  grid = uneven_grid(edit rng, step)
+  cards = grid.cards()
+  members = List.filled_by(2 + rng.below(4), _ => rng.below(cards.size))
+  rings = rings_of(cards, [members], step * (0.5 + 30.0 * rng.float().powi(2)), step)[0]
+  expect least_clearance(cards, members, rings) >= min(grid.gap, grid.gap_down()) / 6.0
+}
+
+// Each card is at least half as long as the gap is wide, so the route really runs along it.
+test "at any resolution, a route down a column keeps a sixth of that gap's own width" (seed: u64) {
+  set_time_limit(120s)
+  var rng = random.new(seed)
+  step = random_step(edit rng)
+  any_grid = uneven_grid(edit rng, step)
+  grid = Grid { ..any_grid, columns: 3, rows: 5, height: any_grid.height + any_grid.gap / 2.0 }
+  (cards, margin) = (grid.cards(), step * (0.5 + 30.0 * rng.float().powi(2)))
+  rings = if rng.below(2) == 0 {
+    rings_of(cards, [[1, 13]], margin, step)[0]
+  } else {
+    flipped_rings(rings_of(cards.map(card => flipped(card)), [[1, 13]], margin, step)[0])
+  }
+
+  // A long margin can reach this row from a member, so there may be more lines than the route's.
+  y = cards[7].y + grid.height / 2.0
+  spots = lines_at(rings, y).map(x => Point { x, y })
+  expect spots.size >= 2
+  for card in cards[6..9] {
+    expect spots.all(spot => distance_to_rect(card, spot) >= grid.gap / 6.0)
+  }
+}
+
 test "on any grid, a group that runs with another keeps its distance too" (seed: u64) {
   set_time_limit(120s)
   var rng = random.new(seed)
@@ -171,7 +227,7 @@ fn least_offset(grid: Grid, groups: [List<Int>], drawn: [List<List<Point>>]) -> 
 
     if not (is_last.1 or groups.any(group => group.has(id) or group.has(id + grid.columns))) {
       (a, b) = (flipped_rings(drawn[0]), flipped_rings(drawn[1]))
-      least = min(least, offset_beside(flipped(card), grid.gap, a, b))
+      least = min(least, offset_beside(flipped(card), grid.gap_down(), a, b))
     }
   }
 
