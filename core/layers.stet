@@ -34,20 +34,56 @@ pub fn shapes_of(
   layers = layers_of(beneath)
   tops = tops_of(beneath, layers)
 
+  var outer_groups = List.filled(strands.size, List<Int>())
+  for id, lower in beneath {
+    for inner in lower { outer_groups[inner].push(strands[id].group) }
+  }
+
   var shapes = List.filled(scenes.size, List<Shape>())
   for part in parts {
     base = if part.core is :member(_) { margin } else { margin / 2.0 }
     radius = base + spacing * F64(layers[part.strand])
     outermost = base + spacing * F64(tops[part.strand])
-    passing = match part.core {
-      :member(item) => legs_passing(item, region.ample_room(outermost), scenes, parts, tree)
-      :leg(_) => []
+    var shape = Shape { core: part.core, radius, outermost }
+    if part.core is :member(item) {
+      reach = region.ample_room(outermost)
+      shape.passing = legs_passing(item, reach, scenes, parts, tree)
+      shape.avoided =
+        boxes_avoided(item, reach, scenes, part.group, outer_groups[part.strand], margin)
     }
 
-    shapes[part.group].push(Shape { core: part.core, radius, outermost, passing })
+    shapes[part.group].push(shape)
   }
 
   shapes
+}
+
+// What's near an item that an outer group avoids, and its own group doesn't. Unless the inner line
+// draws back from these too, the outer one can be squeezed right onto it.
+fn boxes_avoided(
+  item: Item,
+  reach: F64,
+  scenes: [Scene],
+  group: Int,
+  outer_groups: [Int],
+  margin: F64,
+) -> List<Bounds> {
+  if outer_groups.is_empty() { return [] }
+  scene = scenes[group]
+  scene.board.tree.meeting(item.box.grown(reach)).filter_map(id => {
+    other = scene.board.items[id]
+    if scene.is_obstacle(other) { return none }
+
+    // Any nearer, a frame squeezes the outer line well inside the inner, and a member's outline
+    // merges with the item's.
+    is_apart = other.box.gap(item.box)
+      > if scene.is_backdrop(other) { margin } else { 4.0 * margin }
+    if is_apart and outer_groups.any(outer => scenes[outer].is_obstacle(other)) {
+      other.box
+    } else {
+      none
+    }
+  })
 }
 
 // The legs that are near an item, of the groups that are avoiding it.

@@ -42,8 +42,15 @@ pub fn Core.is_near(self, area: Bounds, reach: F64) -> Bool {
 
 // `radius` is how far the region reaches from the core, where there's room. `outermost` is the
 // largest radius of any group that runs with it. `passing` has the legs of other groups' routes
-// that go by, which it leaves room for as it does for an obstacle.
-pub data Shape { core: Core, radius: F64, outermost: F64, passing: List<Segment> = [] }
+// that go by, and `avoided` has the items that squeeze a layer outside it. It leaves room for both
+// as it does for an obstacle.
+pub data Shape {
+  core: Core,
+  radius: F64,
+  outermost: F64,
+  passing: List<Segment> = [],
+  avoided: List<Bounds> = [],
+}
 
 // With this much room, a shape that has some outermost radius isn't squeezed.
 pub fn ample_room(outermost: F64) -> F64 { 1.25 * outermost / share_of_gap }
@@ -93,6 +100,7 @@ fn Field.soft_depth(
     if distance < @influence(shape) {
       var beyond = clearance
       for leg in shape.passing { beyond = min(beyond, leg.distance(point)) }
+      for box in shape.avoided { beyond = min(beyond, box.distance(point)) }
       radius = shape.radius_within(distance + beyond)
       surfaces.push(Surface { core: shape.core, radius, excess: distance - radius })
     }

@@ -1,7 +1,9 @@
 // Routes that run along the gaps between cards.
 import outlines { Point, Rect }
 import random
-import ./judge { distance_to, distance_to_rect, draw_and_judge, lines_at, rect }
+import ./judge {
+  distance_to, distance_to_rect, draw_and_judge, flipped, flipped_rings, lines_at, rect,
+}
 
 // Cards in rows. `gap` is between columns, and between rows too unless `row_gap` is given.
 data Grid {
@@ -25,10 +27,6 @@ fn Grid.cards(self) -> List<Rect> {
   })
 }
 
-fn flipped(card: Rect) -> Rect {
-  Rect { x: card.y, y: card.x, width: card.height, height: card.width }
-}
-
 // The rings of each group, which has to be one piece that encloses nothing.
 fn rings_of(
   cards: [Rect],
@@ -40,10 +38,6 @@ fn rings_of(
     expect outline.pieces.size == 1 and outline.enclosed.is_empty()
     outline.pieces[0].holes + [outline.pieces[0].edge]
   })
-}
-
-fn flipped_rings(rings: [List<Point>]) -> List<List<Point>> {
-  rings.map(ring => ring.map(p => Point { x: p.y, y: p.x }))
 }
 
 // How near the one route that crosses the line at `y` comes to a card there.

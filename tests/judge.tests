@@ -264,6 +264,15 @@ pub fn lines_at(rings: [List<Point>], y: F64) -> List<F64> {
     .sorted()
 }
 
+// The same with x and y swapped, so that what measures across can also measure down.
+pub fn flipped(card: Rect) -> Rect {
+  Rect { x: card.y, y: card.x, width: card.height, height: card.width }
+}
+
+pub fn flipped_rings(rings: [List<Point>]) -> List<List<Point>> {
+  rings.map(ring => ring.map(p => Point { x: p.y, y: p.x }))
+}
+
 fn ring(corners: [(Int, Int)]) -> List<Point> {
   corners.map(((x, y)) => Point { x: F64(x), y: F64(y) })
 }

@@ -1,0 +1,118 @@
+// Rule 6: groups that share an item don't hide each other around it. The first item is the shared
+// one, the margin is 12 and a step is 2.
+import outlines { Outline, Point, Rect }
+import random
+import ./judge { draw_and_judge, flipped, flipped_rings, lines_at, rect }
+
+// Walks along each side of an item, a unit at a time. For each place, this has how far out each
+// group's first line is.
+fn reaches_around(item: Rect, drawn: [Outline]) -> List<List<List<F64>>> {
+  rings = drawn.map(outline => outline.pieces.flat_map(piece => piece.holes + [piece.edge]))
+  reaches_across(item, rings)
+    + reaches_across(flipped(item), rings.map(each => flipped_rings(each)))
+}
+
+fn reaches_across(item: Rect, groups: [List<List<Point>>]) -> List<List<List<F64>>> {
+  rows = List.filled_by(item.height.to_int_clamped(), i => {
+    groups.map(rings => lines_at(rings, item.y + F64(i)))
+  })
+
+  [
+    rows.map(row => row.map(lines => least_positive(lines.map(x => item.x - x)))),
+    rows.map(row => row.map(lines => least_positive(lines.map(x => x - item.x - item.width)))),
+  ]
+}
+
+fn least_positive(numbers: [F64]) -> F64 {
+  numbers.filter(number => number > 0.0).min() else panic("the item is inside the outline")
+}
+
+// The longest stretch beside an item over which two lines are within a tenth of a step. Lines may
+// cross, so it needn't be 0. Those that are over four margins out are following a route.
+fn longest_hidden(item: Rect, drawn: [Outline]) -> Int {
+  var longest = 0
+  for side in reaches_around(item, drawn) {
+    for b in 0..drawn.size {
+      for a in 0..b {
+        var length = 0
+        for reach in side {
+          length = if reach[a] < 48.0 and reach[a].is_near(reach[b], 0.2) { length + 1 } else { 0 }
+          longest = max(longest, length)
+        }
+      }
+    }
+  }
+
+  longest
+}
+
+// A card, and after it a neighbor on each side that's from `nearest` to 90 away.
+fn card_with_neighbors(edit rng: random.Rng, nearest: F64) -> List<Rect> {
+  card = Rect {
+    x: 9.0 * rng.float(),
+    y: 9.0 * rng.float(),
+    width: 40.0 + 80.0 * rng.float(),
+    height: 40.0 + 80.0 * rng.float(),
+  }
+
+  beside = List.filled_by(4, side => {
+    from = if side < 2 { card } else { flipped(card) }
+    gap = nearest + ([nearest, 40.0, 90.0][rng.below(3)] - nearest) * rng.float()
+    (width, height) = (120.0 * rng.float(), 120.0 * rng.float())
+    x = if side % 2 == 0 { from.x - gap - width } else { from.x + from.width + gap }
+    item = Rect { x, y: from.y - height + (from.height + height) * rng.float(), width, height }
+    if side < 2 { item } else { flipped(item) }
+  })
+
+  [card] + beside
+}
+
+test "among outsiders, layers keep their order and shrink in proportion" (seed: u64) {
+  set_time_limit(120s)
+  var rng = random.new(seed)
+  nearest = 16.0 + 24.0 * rng.float().powi(2)
+  items = card_with_neighbors(edit rng, nearest)
+  (count, spacing) = (2 + rng.below(3), 4.0 + 6.0 * rng.float())
+  drawn = draw_and_judge(items, List.filled(count, [0]), 12.0, 2.0, spacing)
+
+  // The outermost takes about two fifths of a gap. The grid may cost an offset a quarter of itself.
+  offset = spacing * min(1.0, 0.4 * nearest / (12.0 + spacing * F64(count - 1)))
+  for side in reaches_around(items[0], drawn) {
+    for reach in side {
+      for i in 1..count { expect reach[i] - reach[i - 1] > 0.75 * offset }
+    }
+  }
+}
+
+test "whatever a shared item's neighbors are to each group, no line hides another" (seed: u64) {
+  set_time_limit(120s)
+  var rng = random.new(seed)
+  var items = card_with_neighbors(edit rng, 16.0)
+  groups = List.filled_by(2 + rng.below(3), _ => {
+    neighbor = 1 + rng.below(4)
+    angle = 6.3 * rng.float()
+    Rect { x, y, width, height } = items[neighbor]
+    far = Rect { x: 400.0 * angle.cos(), y: 400.0 * angle.sin(), width: 40.0, height: 30.0 }
+    framed = Rect { x: x + width / 2.0, y: y + height / 2.0, width: 0.0, height: 0.0 }
+    items.extend([far, framed])
+    [0] + [items.size - 2, items.size - 1, neighbor].filter(_ => rng.below(5) < 2)
+  })
+
+  expect longest_hidden(items[0], draw_and_judge(items, groups, 12.0, 2.0, 4.0 + 4.0 * rng.float()))
+    <= 12
+}
+
+test "a frame that only the outer group avoids doesn't push its line onto the inner one's" {
+  gap = each(-9.0, 2.0, 12.0, 12.5, 20.0, 28.0, 28.5, 29.0, 40.0)
+  frame = Rect { x: 100.0 + gap, y: -50.0, width: 300.0, height: 400.0 }
+  items = [rect(0, 0, 100, 200), frame, rect(280, 300, 30, 30)]
+  drawn = draw_and_judge(items + [rect(-200, 0, 30, 30)], [[0, 2], [0, 3]], 12.0, 2.0)
+  expect longest_hidden(items[0], drawn) <= 2
+}
+
+test "nor does a member of the inner group, when the spacing is wide" {
+  gap = each(60..=75)
+  items = [rect(0, 0, 100, 200), rect(100 + gap, -50, 100, 300), rect(-300, 0, 30, 30)]
+  drawn = draw_and_judge(items, [[0], [0, 1], [0, 2]], 12.0, 2.0, 16.0)
+  expect longest_hidden(items[0], drawn) <= 2
+}
