@@ -4,6 +4,7 @@
 - **Should a route keep to the very middle of a wide gap?** Here it doesn't past four margins, since that would pull routes far out of their way on a sparse board. It still keeps rule 8.
 - **Which gap does rule 8 mean, if rows and columns have different ones?** Here it's the smaller one all around a card, and also a gap's own width for a route that runs along it. A route doesn't count as doing that if it's shorter than the gap is wide, or if the card beside it is under half that long. It would have to swing far out of its way, so it may only keep a sixth of the smaller gap.
 - **When do two groups run through a gap together, for rule 9?** Here it's when both their routes run along it. Lines can still meet where routes cross or part in a wide gap, or where a margin that's longer than a card reaches into the gap from a member.
+- **How many groups does rule 9 cover, and how far apart are separate lines?** Here it's up to four groups, or eight that link the same two items. In a gap of eight steps, two groups' lines are half a step apart or more. Others that run with them anywhere along the route take a share of that, so eight groups' lines are about an eighth of a step apart. A crowded board needs a finer resolution.
 
 ## Rules that must always hold
 1. Every member of my group lies wholly inside its outline.
@@ -26,7 +27,7 @@
 - A card is on a grid if it spans the same rows or columns as its nearest neighbor, to within a step. So a single row is a grid too.
 - Where groups share an item or a route, the group with fewer members is inside, and the earlier one wins a tie. The outer one widens only around that item, or along that whole route.
 - Routes run together if they stay within a margin of each other for over a margin, or within six steps for over six steps.
-- Where room is short, offsets shrink in proportion. They can vanish in a gap of a few steps, or if the margin is under a step.
+- Where room is short, offsets shrink in proportion, until the innermost line is about a step from its member or route. The others then share what's left. Offsets can vanish in a gap of a few steps, or if the margin is under a step.
 - Outlines of different groups may cross. A subgroup can take a route that leaves its parent's outline.
 - A space that a group surrounds is filled in, unless there's an outsider in it.
 - A label prefers the highest stretch of edge that faces up and has a clear box. If there's no clear box, it takes the least cluttered, avoiding other labels most, then items, then lines. Earlier groups choose first.

@@ -44,7 +44,7 @@ pub fn shapes_of(
     base = if part.core is :member(_) { margin } else { margin / 2.0 }
     radius = base + spacing * F64(layers[part.strand])
     outermost = base + spacing * F64(tops[part.strand])
-    var shape = Shape { core: part.core, radius, outermost }
+    var shape = Shape { core: part.core, radius, innermost: base, outermost }
     if part.core is :member(item) {
       reach = region.ample_room(outermost)
       shape.passing = legs_passing(item, reach, scenes, parts, tree)

@@ -40,13 +40,19 @@ pub fn Core.is_near(self, area: Bounds, reach: F64) -> Bool {
   }
 }
 
-// `radius` is how far the region reaches from the core, where there's room. `outermost` is the
-// largest radius of any group that runs with it. `passing` has the legs of other groups' routes
-// that go by, and `avoided` has the items that squeeze a layer outside it. It leaves room for both
-// as it does for an obstacle.
+// Nodes up to this far from the core may be kept in the region, whatever its radius.
+fn Core.least_radius(self) -> F64 {
+  if self is :member(_) { 1.0 } else { thread_radius }
+}
+
+// `radius` is how far the region reaches from the core, where there's room. `innermost` and
+// `outermost` are the radii of the first and last layers of its stack. `passing` has the legs of
+// other groups' routes that go by, and `avoided` has the items that squeeze a layer outside it. It
+// leaves room for both as it does for an obstacle.
 pub data Shape {
   core: Core,
   radius: F64,
+  innermost: F64,
   outermost: F64,
   passing: List<Segment> = [],
   avoided: List<Bounds> = [],
@@ -59,7 +65,13 @@ pub fn ample_room(outermost: F64) -> F64 { 1.25 * outermost / share_of_gap }
 fn Shape.radius_within(self, room: F64) -> F64 {
   fit = share_of_gap * room / @outermost
   squeeze = if fit >= 1.25 { 1.0 } else if fit <= 0.75 { fit } else { 1.0 - (1.25 - fit).powi(2) }
-  @radius * squeeze
+
+  // Layers that shrank below the least radius would all be drawn in one place. So the innermost
+  // stops there, and the others share what's left.
+  outer = @outermost * squeeze
+  inner = min(min(@core.least_radius(), @innermost), 0.8 * outer)
+  if @innermost * squeeze >= inner { return @radius * squeeze }
+  inner + (outer - inner) * (@radius - @innermost) / (@outermost - @innermost)
 }
 
 // A shape as it is near some point, which is `excess` beyond its edge.

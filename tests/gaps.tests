@@ -123,12 +123,14 @@ fn random_grid(edit rng: random.Rng, smallest_card: F64, widest: F64) -> Grid {
   }
 }
 
-// Two groups of a few cards each. They're alike, so that their routes often run together.
-fn similar_groups(edit rng: random.Rng, grid: Grid) -> List<List<Int>> {
+// Groups of a few cards each. They're alike, so that their routes often run together.
+fn similar_groups(edit rng: random.Rng, grid: Grid, group_count: Int = 2) -> List<List<Int>> {
   count = grid.columns * grid.rows
   first = List.filled_by(2 + rng.below(2), _ => rng.below(count))
   moves = [0, 0, 1, -1, grid.columns, -grid.columns]
-  [first, first.map(member => (member + moves[rng.below(6)]).floor_mod(count))]
+  [first] + List.filled_by(group_count - 1, _ => {
+    first.map(member => (member + moves[rng.below(6)]).floor_mod(count))
+  })
 }
 
 test "on any grid, a lone group keeps a sixth of the gap from every outsider" (seed: u64) {
@@ -328,4 +330,63 @@ test "with any margin, two groups that swap sides in one gap have separate lines
 
   margin = 12.0 + 78.0 * rng.float()
   expect least_offset(grid, groups, rings_of(grid.cards(), groups, margin)) >= 1.0
+}
+
+// Two long walls, from y = 0 to 100, with a gap between them that starts at x = `side`.
+fn walls_around(gap: F64, side: F64) -> List<Rect> {
+  [
+    Rect { x: side - 3000.0, y: 0.0, width: 3000.0, height: 100.0 },
+    Rect { x: side + gap, y: 0.0, width: 3000.0, height: 100.0 },
+  ]
+}
+
+// Expects the groups' lines to nest in order where they cross `y`, and returns their least offset.
+fn nested_offset(drawn: [List<List<Point>>], y: F64) -> F64 {
+  var least = F64.infinity()
+  for i in 1..drawn.size {
+    [inner_left, inner_right] = lines_at(drawn[i - 1], y) else panic("one route crosses the line")
+    [outer_left, outer_right] = lines_at(drawn[i], y) else panic("one route crosses the line")
+    least = min(least, min(inner_left - outer_left, outer_right - inner_right))
+  }
+
+  least
+}
+
+test "up to eight groups on one route each have their own line on each side of a gap" (seed: u64) {
+  set_time_limit(120s)
+  var rng = random.new(seed)
+  (count, step) = (3 + rng.below(6), [1.0, 2.0, 3.0][rng.below(3)])
+  gap = step * (8.0 + [0.0, 2.0, 12.0][rng.below(3)] * rng.float())
+  members = [rect(rng.below(99) - 70, -190, 40, 30), rect(rng.below(99) - 70, 260, 40, 30)]
+  items = members + walls_around(gap, 9.0 * rng.float())
+  drawn = rings_of(items, List.filled(count, [0, 1]), 12.0, step)
+
+  // The lines share what's left of two fifths of half the gap, once the innermost has a step.
+  // Each offset is at least half its share, since a line is only drawn to a few hundredths of a
+  // step.
+  room = min(0.2 * gap - step, 0.2 * gap * F64(count - 1) / (F64(count) + 0.5))
+  expect nested_offset(drawn, 25.0 + 50.0 * rng.float()) > min(room / F64(count - 1), 4.0) / 2.0
+}
+
+test "two groups have separate lines in a gap, though others run with them elsewhere" {
+  members = [rect(-12, -700, 40, 30), rect(-12, 200, 40, 30), rect(40, -200, 40, 30)]
+  items = members + walls_around(16.0, each(0.0, 0.5, 1.0, 1.5))
+  drawn = rings_of(items, List.filled_by(each(5, 6, 8), i => [0, if i < 2 { 1 } else { 2 }]))
+  expect nested_offset(drawn[..2], 50.0) > 0.2
+}
+
+test "on any grid, three or four groups in one gap have separate lines" (seed: u64) {
+  set_time_limit(120s)
+  var rng = random.new(seed)
+  any_grid = random_grid(edit rng, 30.0, 30.0)
+  grid = Grid { ..any_grid, columns: 6, rows: 6, row_gap: 16.0 + 14.0 * rng.float() }
+  groups = similar_groups(edit rng, grid, 3 + rng.below(2))
+  drawn = rings_of(grid.cards(), groups)
+  for b in 1..groups.size {
+    for a in 0..b {
+      // The offsets share 1.6 in the narrowest gap, and either route may be 0.4 from its middle.
+      offset = least_offset(grid, [groups[a], groups[b]], [drawn[a], drawn[b]])
+      expect offset >= 1.6 / F64(groups.size - 1) - 0.4
+    }
+  }
 }
