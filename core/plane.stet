@@ -62,6 +62,11 @@ pub fn Segment.bounds(self) -> Bounds { Bounds { low: @from.min(@to), high: @fro
 
 // The point of the segment that's nearest to `point`.
 pub fn Segment.nearest(self, point: Vec) -> Vec {
+  // It's never off the segment, so `distance` can't make a far point seem near.
+  claim identical(result, @from) or identical(result, @to) or any fraction: F64 {
+    not (fraction < 0.0 or fraction > 1.0) and identical(result, @from + (@to - @from) * fraction)
+  }
+
   along = @to - @from
   progress = (point - @from).dot(along)
   if progress <= 0.0 { return @from }
@@ -112,28 +117,70 @@ pub fn legs(path: [Vec]) -> List<Segment> {
   List.filled_by(max(path.size - 1, 0), i => Segment { from: path[i], to: path[i + 1] })
 }
 
-// Drops those points of a path that it can lose without moving by more than `tolerance` (Douglas
-// and Peucker's method). It keeps both ends.
+// Drops those points of a path that it can lose without moving by more than `tolerance`. It keeps
+// both ends.
 pub fn thinned(path: [Vec], tolerance: F64) -> List<Vec> {
+  needed_points(path, tolerance).map(i => path[i])
+}
+
+// Whether no point of a path between two others is over `tolerance` from the line that joins them.
+pub spec fn can_skip(path: [Vec], first: Int, last: Int, tolerance: F64) -> Bool {
+  0 <= first < last < path.size and every i in first + 1..last {
+    not (Segment { from: path[first], to: path[last] }.distance(path[i]) > tolerance)
+  }
+}
+
+// The positions of the points that a path has to keep, in order (Douglas and Peucker's method).
+pub fn needed_points(path: [Vec], tolerance: F64) -> List<Int> {
   require path.size >= 2
 
-  var kept: List<Vec> = [path[0]], first = 0, ends: List<Int> = [path.size - 1]
+  claim result.size >= 2 and result[0] == 0 and result[result.size - 1] == path.size - 1
+  claim every i in result { 0 <= i < path.size }
+  claim every k in 1..result.size { can_skip(path, result[k - 1], result[k], tolerance) }
+
+  var kept: List<Int> = [0], first = 0, ends: List<Int> = [path.size - 1]
   while ends.last() is some(last) {
-    chord = Segment { from: path[first], to: path[last] }
-    var farthest = first, distance = tolerance
-    for i in first + 1..last {
-      here = chord.distance(path[i])
-      if here > distance { (farthest, distance) = (i, here) }
+    invariant kept.size >= 1 and kept[0] == 0 and kept[kept.size - 1] == first and first >= 0
+    invariant if ends.is_empty() { first == path.size - 1 } else { ends[0] == path.size - 1 }
+    invariant every i in kept { 0 <= i < path.size }
+    invariant every end in ends { first < end < path.size }
+    invariant every b in 0..ends.size {
+      every a in 0..b { ends[a] > ends[b] }
     }
 
-    if farthest > first {
+    invariant every k in 1..kept.size { can_skip(path, kept[k - 1], kept[k], tolerance) }
+
+    if farthest_between(path, first, last, tolerance) is some(farthest) {
       ends.push(farthest)
     } else {
-      kept.push(path[last])
+      kept.push(last)
       first = last
       _ = ends.pop()
     }
   }
 
   kept
+}
+
+// The point between two others that's farthest from the line that joins them, if it's too far.
+fn farthest_between(path: [Vec], first: Int, last: Int, tolerance: F64) -> Int? {
+  require 0 <= first < last < path.size
+
+  claim if result is some(i) { first < i < last } else { can_skip(path, first, last, tolerance) }
+
+  chord = Segment { from: path[first], to: path[last] }
+  var farthest: Int? = none, distance = tolerance
+  for i in first + 1..last {
+    invariant if farthest is some(found) {
+      first < found < last
+    } else {
+      identical(distance, tolerance)
+        and every j in first + 1..i { not (chord.distance(path[j]) > tolerance) }
+    }
+
+    here = chord.distance(path[i])
+    if here > distance { (farthest, distance) = (i, here) }
+  }
+
+  farthest
 }
