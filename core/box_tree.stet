@@ -9,30 +9,114 @@ type Entry { bounds: Bounds, id: Int }
 type Branch { bounds: Bounds, first: Int, end: Int, next: Int }
 
 // A box's id is its position in the list that the tree was made from.
-pub type BoxTree { entries: List<Entry>, branches: List<Branch> }
+pub type BoxTree {
+  entries: List<Entry>,
+  branches: List<Branch>,
+  pub readonly boxes: ProofOnly<List<Bounds>>,
+}
+  claim are_entries_of(@entries, @boxes)
+  claim start_of(@branches, 0, @entries.size) == 0
+  claim every at in 0..@branches.size {
+    is_linked(@branches, at, @entries.size) and is_around(@branches[at], @entries)
+  }
 
-pub fn BoxTree.new(boxes: [Bounds]) -> BoxTree {
-  entries = List.filled_by(boxes.size, id => Entry { bounds: boxes[id], id })
-  var tree = BoxTree { entries, branches: [] }
-  if not boxes.is_empty() { tree.add_branch(0, boxes.size) }
-  tree
+// Whether every box has an entry, and every entry is one of the boxes.
+spec fn are_entries_of(entries: [Entry], boxes: [Bounds]) -> Bool {
+  (every entry in entries {
+    0 <= entry.id < boxes.size and identical(entry.bounds, boxes[entry.id])
+  })
+    and every id in 0..boxes.size {
+      any entry in entries { entry.id == id }
+    }
 }
 
-fn BoxTree.add_branch(edit self, first: Int, end: Int) {
-  var bounds = @entries[first].bounds
-  for entry in @entries[first..end] { bounds = bounds.union(entry.bounds) }
-  at = @branches.size
-  @branches.push(Branch { bounds, first, end, next: at + 1 })
+// The first entry of a branch, or `end` once there are no more branches.
+spec fn start_of(branches: [Branch], at: Int, end: Int) -> Int {
+  if 0 <= at < branches.size { branches[at].first } else { end }
+}
+
+// Whether a search misses no entry when it skips this branch, or steps to the one that follows it.
+spec fn is_linked(branches: [Branch], at: Int, end: Int) -> Bool {
+  require 0 <= at < branches.size
+
+  branch = branches[at]
+  is_leaf = branch.end - branch.first <= leaf_size
+  0 <= branch.first < branch.end <= end
+    and at < branch.next <= branches.size
+    and start_of(branches, branch.next, end) == branch.end
+    and start_of(branches, at + 1, end) == if is_leaf { branch.end } else { branch.first }
+}
+
+spec fn is_around(branch: Branch, entries: [Entry]) -> Bool {
+  0 <= branch.first
+    and branch.end <= entries.size
+    and every i in branch.first..branch.end { branch.bounds.is_around(entries[i].bounds) }
+}
+
+pub fn BoxTree.new(boxes: [Bounds]) -> BoxTree {
+  claim identical(result.boxes, boxes)
+
+  var entries = List.filled_by(boxes.size, id => Entry { bounds: boxes[id], id })
+  var branches = List<Branch>()
+  spec unsorted = entries
+  prove every id in 0..boxes.size { unsorted[id].id == id }
+  if not boxes.is_empty() { add_branch(edit branches, edit entries, 0, boxes.size) }
+  BoxTree { entries, branches, boxes: proof_only(boxes) }
+}
+
+// Whether the entries from `first` to `end` have only been reordered, and the rest are untouched.
+spec fn is_reordered(now: [Entry], was: [Entry], first: Int, end: Int) -> Bool {
+  0 <= first <= end <= was.size
+    and now.size == was.size
+    and (every i in 0..was.size { first <= i < end or identical(now[i], was[i]) })
+    and is_permutation(now[first..end], was[first..end])
+}
+
+proof fn reorders_wider(now: [Entry], was: [Entry], first: Int, end: Int, from: Int, to: Int) {
+  require is_reordered(now, was, first, end), 0 <= from <= first, end <= to <= was.size
+
+  claim is_reordered(now, was, from, to)
+
+  prove identical(now[from..to], was[from..first] + now[first..end] + was[end..to])
+  prove identical(was[from..to], was[from..first] + was[first..end] + was[end..to])
+}
+
+fn add_branch(edit branches: List<Branch>, edit entries: List<Entry>, first: Int, end: Int) {
+  require 0 <= first < end <= entries.size
+
+  claim is_reordered(entries, old entries, first, end)
+  claim branches.size > (old branches).size and branches[(old branches).size].first == first
+  claim every at in 0..(old branches).size { identical(branches[at], (old branches)[at]) }
+  claim every at in (old branches).size..branches.size {
+    first <= branches[at].first
+      and is_linked(branches, at, end)
+      and is_around(branches[at], entries)
+  }
+
+  var bounds = entries[first].bounds
+  for i in first..end {
+    invariant every done in first..i { bounds.is_around(entries[done].bounds) }
+
+    bounds = bounds.union(entries[i].bounds)
+  }
+
+  at = branches.size
+  branches.push(Branch { bounds, first, end, next: at + 1 })
   if end - first <= leaf_size { return }
 
   axis = bounds.size().dominant_axis()
-  @entries[first..end].sort_by(entry => entry.bounds.center().component(axis))
+  entries[first..end].sort_by(entry => entry.bounds.center().component(axis))
   middle = (first + end) / 2
 
+  spec sorted = entries
+
   // allow(may-not-terminate): each call has half the entries of its caller.
-  @add_branch(first, middle)
-  @add_branch(middle, end)
-  @branches[at].next = @branches.size
+  add_branch(edit branches, edit entries, first, middle)
+  spec halfway = entries
+  add_branch(edit branches, edit entries, middle, end)
+  proof reorders_wider(halfway, sorted, first, middle, first, end)
+  proof reorders_wider(entries, halfway, middle, end, first, end)
+  branches[at].next = branches.size
 }
 
 // The box around all the boxes, if there are any.
@@ -60,8 +144,40 @@ pub fn BoxTree.each(self, is_near: fn(Bounds) -> Bool, visit: fn(Int, Bounds)) {
 
 // The ids of the boxes that overlap or touch `area`, in no particular order.
 pub fn BoxTree.meeting(self, area: Bounds) -> List<Int> {
-  var ids = List<Int>()
-  @each(box => box.meets(area), (id, _) => ids.push(id))
+  claim every id in result { 0 <= id < @boxes.size and @boxes[id].meets(area) }
+  claim every id in 0..@boxes.size {
+    if @boxes[id].meets(area) { result.has(id) }
+  }
+
+  // This is the same walk as `each` makes, written out so that the proof can follow it.
+  var ids = List<Int>(), at = 0
+  while at < @branches.size {
+    invariant 0 <= at and 0 <= start_of(@branches, at, @entries.size) <= @entries.size
+    invariant every id in ids { 0 <= id < @boxes.size and @boxes[id].meets(area) }
+    invariant every i in 0..start_of(@branches, at, @entries.size) {
+      if @entries[i].bounds.meets(area) { ids.has(@entries[i].id) }
+    }
+
+    branch = @branches[at]
+    if not branch.bounds.meets(area) {
+      at = branch.next
+      continue
+    }
+
+    if branch.end - branch.first <= leaf_size {
+      for i in branch.first..branch.end {
+        invariant every id in ids { 0 <= id < @boxes.size and @boxes[id].meets(area) }
+        invariant every done in 0..i {
+          if @entries[done].bounds.meets(area) { ids.has(@entries[done].id) }
+        }
+
+        if @entries[i].bounds.meets(area) { ids.push(@entries[i].id) }
+      }
+    }
+
+    at += 1
+  }
+
   ids
 }
 

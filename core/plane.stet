@@ -12,8 +12,21 @@ pub fn Bounds.grown(self, by: F64) -> Bounds {
   Bounds { low: @low - vec(by, by), high: @high + vec(by, by) }
 }
 
+// Like `covers`, but it says nothing of a side that isn't a number. Such a box meets nothing.
+pub spec fn Bounds.is_around(self, other: Bounds) -> Bool {
+  (other.low.x.is_nan() or @low.x <= other.low.x)
+    and (other.low.y.is_nan() or @low.y <= other.low.y)
+    and (other.high.x.is_nan() or other.high.x <= @high.x)
+    and (other.high.y.is_nan() or other.high.y <= @high.y)
+}
+
 pub fn Bounds.union(self, other: Bounds) -> Bounds {
-  Bounds { low: @low.min(other.low), high: @high.max(other.high) }
+  claim result.is_around(self) and result.is_around(other)
+
+  Bounds {
+    low: vec(@low.x.min_ignoring_nan(other.low.x), @low.y.min_ignoring_nan(other.low.y)),
+    high: vec(@high.x.max_ignoring_nan(other.high.x), @high.y.max_ignoring_nan(other.high.y)),
+  }
 }
 
 pub fn Bounds.size(self) -> Vec { @high - @low }

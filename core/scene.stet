@@ -71,15 +71,8 @@ pub fn Scene.obstacle_nodes(self) -> List<Node> {
 
 // The obstacles whose blocks meet an area.
 pub fn Scene.obstacles_in(self, area: Bounds) -> List<Item> {
-  var obstacles = List<Item>()
-  @board.tree.each(
-    box => box.meets(area),
-    (id, _) => {
-      if @roles[id] == :obstacle { obstacles.push(@board.items[id]) }
-    },
-  )
-
-  obstacles
+  @board.tree.meeting(area)
+    .filter_map(id => if @roles[id] == :obstacle { @board.items[id] } else { none })
 }
 
 // Visits the block of each obstacle that's within `reach` of a segment along either axis.
