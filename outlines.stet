@@ -6,13 +6,16 @@
 
 pub module
 
+part proofs/outlines
+
 import ./core/border { Border }
 import ./core/bundles
+import ./core/grid
 import ./core/labels { Labeler }
 import ./core/layers
 import ./core/plane { Bounds, Vec, vec }
 import ./core/routes
-import ./core/scene { Board, Scene }
+import ./core/scene { Board, Item, Scene, is_rising }
 import ./core/terrain { Terrain }
 import ./core/tracing { Patch }
 
@@ -107,8 +110,20 @@ pub fn draw(
   margin: F64,
   options: Options = Options {},
 ) -> List<Outline> fails Problem {
+  spec step = options.resolution else (margin / 6.0)
+
+  claim if succeeds { result.size == groups.size }
+
+  // Rule 3. Only an outsider that's within two steps of a member is listed, once and in order.
+  claim if succeeds {
+    every i, outline in result {
+      is_rising(outline.enclosed)
+        and every id in outline.enclosed { is_too_close(items, groups[i].members, id, step) }
+    }
+  }
+
   scale = Scale(margin, options)
-  board = Board(List.filled_by(items.size, item => in_steps(items, item, scale.step)))
+  board = board_of(items, scale.step)
   label_sizes = List.filled_by(groups.size, group => label_size(groups, group, scale))
   for position, group in groups {
     if group.members.first_where(member => not (0 <= member < items.size)) is some(member) {
@@ -117,6 +132,7 @@ pub fn draw(
   }
 
   scenes = groups.map(group => Scene(board, group.members))
+  prove every i, scene in scenes { is_scene_of(scene, items, groups[i].members, step) }
   terrains = scenes.map(scene => Terrain { scene, berth: 2.0 * scale.margin })
   paths = bundles.bundled(terrains, routes.routes_of(terrains))
   shapes = layers.shapes_of(scenes, paths, scale.margin, scale.spacing)
@@ -124,10 +140,38 @@ pub fn draw(
 
   borders = Border(patches.flat_map(each => tracing.polygons(each)))
   var labeler = Labeler(board.tree, borders, scale.margin)
-  List.filled_by(groups.size, i => Outline {
-    pieces: patches[i].map(patch => scale.piece(patch, labeler.place(patch.edge, label_sizes[i]))),
-    enclosed: tracing.enclosed(scenes[i], patches[i]),
-  })
+  var drawn = List<Outline>()
+  for i, scene in scenes {
+    invariant drawn.size == i
+    invariant every done, outline in drawn {
+      is_rising(outline.enclosed)
+        and every id in outline.enclosed { is_too_close(items, groups[done].members, id, step) }
+    }
+
+    pieces = patches[i].map(patch => scale.piece(patch, labeler.place(patch.edge, label_sizes[i])))
+    enclosed = tracing.enclosed(scene, patches[i])
+    prove every id in enclosed { is_too_close(items, groups[i].members, id, step) } by {
+      crowding_is_too_close(scene, items, groups[i].members, id, step)
+    }
+
+    drawn.push(Outline { pieces, enclosed })
+  }
+
+  drawn
+}
+
+// Whether an item is an outsider that's within two steps of a member, both across and down.
+spec fn is_too_close(items: [Rect], members: [Int], id: Int, step: F64) -> Bool {
+  0 <= id < items.size and not members.has(id) and any member in members {
+    0 <= member < items.size
+      and is_within_reach(items[id], items[member], step)
+      and is_within_reach(items[member], items[id], step)
+  }
+}
+
+// Whether `a` starts no more than two steps after `b` ends, both across and down.
+spec fn is_within_reach(a: Rect, b: Rect, step: F64) -> Bool {
+  a.x / step - (b.x + b.width) / step <= 2.0 and a.y / step - (b.y + b.height) / step <= 2.0
 }
 
 // `step` is the resolution in the caller's units, and the other lengths are in steps.
@@ -143,13 +187,26 @@ fn Scale.new(margin: F64, options: Options) -> Scale fails Problem {
   Scale { step, margin: margin / step, spacing }
 }
 
+fn board_of(items: [Rect], step: F64) -> Board fails Problem {
+  claim if succeeds {
+    result.items.size == items.size
+      and every id, item in items { is_scaled(result.items[id].box, item, step) }
+  }
+
+  Board(List.filled_by(items.size, item => in_steps(items, item, step)))
+}
+
 fn in_steps(items: [Rect], item: Int, step: F64) -> Bounds fails Problem {
+  claim if succeeds {
+    grid.is_in_range(result) and is_scaled(result, items[item], step)
+  }
+
   Rect { x, y, width, height } = items[item]
   if not [x, y, width, height].all(number => number.is_finite()) { fail :bad_item(item) }
   if width < 0.0 or height < 0.0 { fail :bad_item(item) }
   box = Bounds { low: vec(x, y) / step, high: vec(x + width, y + height) / step }
   farthest = max(box.low.max_abs_component(), box.high.max_abs_component())
-  if farthest > max_steps { fail :item_too_far(item) }
+  if not (farthest <= max_steps) { fail :item_too_far(item) }
   box
 }
 

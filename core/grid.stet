@@ -20,6 +20,8 @@ pub fn Block.around(box: Bounds) -> Block {
     F64(result.right) >= box.high.x and F64(result.bottom) >= box.high.y
   }
 
+  claim if is_in_range(box) { result.fits(box) }
+
   Block {
     left: whole(box.low.x.floor()),
     top: whole(box.low.y.floor()),
@@ -31,7 +33,28 @@ pub fn Block.around(box: Bounds) -> Block {
 // Whether a point is near enough to the origin that the nodes around it are exact as floats.
 spec fn is_exact(point: Vec) -> Bool { point.x.abs() <= 1e12 and point.y.abs() <= 1e12 }
 
+pub spec fn is_in_range(box: Bounds) -> Bool { is_exact(box.low) and is_exact(box.high) }
+
+// Whether a block reaches to a box's sides, and no more than a step beyond them.
+pub spec fn Block.fits(self, box: Bounds) -> Bool {
+  is_in_range(box)
+    and @is_within(2_000_000_000_000)
+    and F64(@left) == box.low.x.floor()
+    and F64(@top) == box.low.y.floor()
+    and F64(@right) == box.high.x.ceil()
+    and F64(@bottom) == box.high.y.ceil()
+}
+
+pub spec fn Block.is_within(self, limit: Int) -> Bool {
+  -limit <= @left <= limit
+    and -limit <= @top <= limit
+    and -limit <= @right <= limit
+    and -limit <= @bottom <= limit
+}
+
 fn whole(x: F64) -> Int {
+  claim if x.abs() <= 1.1e12 { -2_000_000_000_000 <= result <= 2_000_000_000_000 }
+
   x.to_int() else panic("coordinates are checked as they come in")
 }
 

@@ -1,17 +1,32 @@
 // The items, and what each of them is to one group.
 import ./box_tree { BoxTree }
-import ./grid { Block, Node }
+import ./grid { Block, Node, is_in_range }
 import ./plane { Bounds, Segment }
 
 pub data Item { id: Int, box: Bounds, block: Block }
 
 // The tree holds the items' blocks.
 pub type Board { pub readonly items: List<Item>, pub readonly tree: BoxTree }
+  claim @tree.boxes.size == @items.size
+  claim every id, item in @items {
+    item.id == id and item.block.fits(item.box) and identical(@tree.boxes[id], item.block.bounds())
+  }
 
 pub fn Board.new(boxes: [Bounds]) -> Board {
+  proved require every box in boxes { is_in_range(box) }
+
+  claim result.items.size == boxes.size
+  claim every id, box in boxes { identical(result.items[id].box, box) }
+
   items =
     List.filled_by(boxes.size, id => Item { id, box: boxes[id], block: Block.around(boxes[id]) })
   Board { items, tree: BoxTree(items.map(item => item.block.bounds())) }
+}
+
+pub spec fn Board.do_blocks_meet(self, a: Int, b: Int) -> Bool {
+  require 0 <= a < @items.size, 0 <= b < @items.size
+
+  @items[a].block.bounds().meets(@items[b].block.bounds())
 }
 
 // The item that's nearest to a box, of those that meet `area` and pass `is_wanted`.
@@ -37,9 +52,21 @@ pub type Scene {
   pub readonly members: List<Int>,
   roles: List<Role>,
 }
+  claim @roles.size == @board.items.size
+  claim is_rising(@members) and every id in @members { 0 <= id < @roles.size }
+  claim every id, role in @roles { (role == :member) == @members.has(id) }
+
+pub spec fn is_rising(ids: [Int]) -> Bool {
+  every j in 0..ids.size {
+    every i in 0..j { ids[i] < ids[j] }
+  }
+}
 
 // `members` are positions in the board's items. Their order and any repeats make no difference.
 pub fn Scene.new(board: read Board, members: [Int]) -> Scene {
+  claim identical(result.board, board)
+  claim every id: Int { result.members.has(id) == members.has(id) }
+
   distinct = Set.of(members).keys().sorted()
   var roles = List.filled(board.items.size, Role.obstacle)
   for member in distinct {
@@ -80,13 +107,32 @@ pub fn Scene.each_obstacle_along(self, segment: Segment, reach: F64, visit: fn(B
   @board.tree.each_along(segment, reach, (id, box) => if @roles[id] == :obstacle { visit(box) })
 }
 
+// Whether an item is an outsider whose block meets a member's.
+pub spec fn Scene.is_crowding(self, id: Int) -> Bool {
+  0 <= id < @board.items.size and not @members.has(id) and any member in @members {
+    @board.items[id].block.bounds().meets(@board.items[member].block.bounds())
+  }
+}
+
 // The outsiders that share a node with a member, in order. Only these can end up enclosed.
 pub fn Scene.crowding_outsiders(self) -> List<Int> {
+  claim is_rising(result)
+  claim every id in result { @is_crowding(id) }
+  claim every id in 0..@board.items.size {
+    if @is_crowding(id) { result.has(id) }
+  }
+
   var crowding = Set<Int>()
-  for member in @member_items() {
-    for id in @board.tree.meeting(member.block.bounds()) {
-      if @roles[id] != :member { crowding.add(id) }
+  for at, member in @members {
+    invariant every id in crowding { @is_crowding(id) }
+    invariant every id in 0..@board.items.size {
+      every done in 0..at {
+        if @board.do_blocks_meet(id, @members[done]) and not @members.has(id) { crowding.has(id) }
+      }
     }
+
+    near = @board.tree.meeting(@board.items[member].block.bounds())
+    crowding.extend(near.filter(id => @roles[id] != :member))
   }
 
   crowding.keys().sorted()

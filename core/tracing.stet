@@ -3,7 +3,7 @@ import ./border { Border }
 import ./nesting
 import ./plane { Vec }
 import ./region { Shape }
-import ./scene { Scene }
+import ./scene { Scene, is_rising }
 import ./smoothing { polygon_of }
 
 // An outsider this near an outline counts as touching it, since scaling back to the caller's units
@@ -33,6 +33,8 @@ pub fn polygons(patches: [Patch]) -> List<List<Vec>> {
 
 // The outsiders that are wholly or partly inside the patches.
 pub fn enclosed(scene: Scene, patches: [Patch]) -> List<Int> {
+  claim is_rising(result) and every id in result { scene.is_crowding(id) }
+
   crowding = scene.crowding_outsiders()
   if crowding.is_empty() { return [] }
   border = Border(polygons(patches))
