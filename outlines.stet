@@ -13,6 +13,7 @@ import ./core/bundles
 import ./core/grid
 import ./core/labels { Labeler }
 import ./core/layers
+import ./core/nesting { is_partition }
 import ./core/plane { Bounds, Vec, vec }
 import ./core/routes
 import ./core/scene { Board, Item, Scene, is_rising }
@@ -122,6 +123,13 @@ pub fn draw(
     }
   }
 
+  // Each member is listed in exactly one piece. Every piece has a member, and lists nothing else.
+  claim if succeeds {
+    every i, outline in result {
+      is_partition(outline.pieces.map(piece => piece.members), groups[i].members)
+    }
+  }
+
   scale = Scale(margin, options)
   board = board_of(items, scale.step)
   label_sizes = List.filled_by(groups.size, group => label_size(groups, group, scale))
@@ -148,7 +156,11 @@ pub fn draw(
         and every id in outline.enclosed { is_too_close(items, groups[done].members, id, step) }
     }
 
-    pieces = patches[i].map(patch => scale.piece(patch, labeler.place(patch.edge, label_sizes[i])))
+    invariant every done, outline in drawn {
+      is_partition(outline.pieces.map(piece => piece.members), groups[done].members)
+    }
+
+    pieces = scale.pieces(patches[i], label_sizes[i], edit labeler)
     enclosed = tracing.enclosed(scene, patches[i])
     prove every id in enclosed { is_too_close(items, groups[i].members, id, step) } by {
       crowding_is_too_close(scene, items, groups[i].members, id, step)
@@ -218,6 +230,20 @@ fn label_size(groups: [Group], group: Int, scale: Scale) -> Vec fails Problem {
 }
 
 fn Scale.point(self, at: Vec) -> Point { Point { x: at.x * @step, y: at.y * @step } }
+
+fn Scale.pieces(self, patches: [Patch], size: Vec, edit labeler: Labeler) -> List<Piece> {
+  claim result.map(piece => piece.members) == patches.map(patch => patch.members)
+
+  var pieces = List<Piece>()
+  for at, patch in patches {
+    invariant pieces.size == at
+    invariant every done, piece in pieces { piece.members == patches[done].members }
+
+    pieces.push(@piece(patch, labeler.place(patch.edge, size)))
+  }
+
+  pieces
+}
 
 fn Scale.piece(self, patch: Patch, spot: labels.Spot) -> Piece {
   (corner, size) = (@point(spot.box.low), @point(spot.box.size()))

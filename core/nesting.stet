@@ -57,6 +57,8 @@ fn Nesting.face_of(self, node: Node) -> Int? {
 // Sorts rings into islands, in the order of their first members. It drops any island that has no
 // member, and fills any hole that has no outsider. Each member's node must be in the region.
 pub fn islands(rings: [Ring], members: [Node], outsiders: [Node]) -> List<Island> {
+  claim is_partition(result.map(island => island.members), range_list(0, members.size))
+
   nesting = Nesting(rings)
   homes = members.map(node => nesting.face_of(node) else panic("a member is in the region"))
   var is_needed = List.filled(rings.size, false)
@@ -78,15 +80,42 @@ pub fn islands(rings: [Ring], members: [Node], outsiders: [Node]) -> List<Island
     }
   }
 
-  var members_by_owner = Map<Int, List<Int>>()
-  for member, face in homes {
-    owner = owners[face] else panic("a member's face is part of an island")
-    members_by_owner.get_or_insert(owner, []).push(member)
+  owner_of = homes.map(face => owners[face] else panic("a member's face is part of an island"))
+  positions_by_value(owner_of)
+    .map(((owner, held)) => Island { edge: rings[owner], holes: holes[owner], members: held })
+}
+
+// Whether each of `whole` is in exactly one of the parts, which hold nothing else and aren't empty.
+pub spec fn is_partition(parts: [List<Int>], whole: [Int]) -> Bool {
+  (every part in parts {
+    not part.is_empty() and every id in part { whole.has(id) }
+  })
+    and (every id in whole {
+      any part in parts { part.has(id) }
+    })
+    and every b in 0..parts.size {
+      every a in 0..b {
+        every id in parts[a] { not parts[b].has(id) }
+      }
+    }
+}
+
+// Each different value, in the order that they first come, with the positions that it's at.
+fn positions_by_value(values: [Int]) -> List<(Int, List<Int>)> {
+  claim is_partition(result.map(each => each.1), range_list(0, values.size))
+
+  var found = Map<Int, List<Int>>()
+  for at, value in values {
+    invariant every key, held in found {
+      not held.is_empty() and every i in held { 0 <= i < at and values[i] == key }
+    }
+
+    invariant every i in 0..at { found.get(values[i]) is some(held) and held.has(i) }
+
+    found.get_or_insert(value, []).push(at)
   }
 
-  members_by_owner.map((owner, held) => Island {
-    edge: rings[owner],
-    holes: holes[owner],
-    members: held,
-  })
+  spec all = range_list(0, values.size)
+  prove every i in 0..values.size { all[i] == i and all.has(i) }
+  found.map((value, held) => (value, held))
 }

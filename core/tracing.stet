@@ -14,6 +14,8 @@ const rounding = 1e-6
 pub data Patch { edge: List<Vec>, holes: List<List<Vec>>, members: List<Int> }
 
 pub fn patches_of(scene: Scene, shapes: [Shape], margin: F64) -> List<Patch> {
+  claim nesting.is_partition(result.map(patch => patch.members), scene.members)
+
   islands = nesting.islands(
     region.trace_region(scene, shapes, margin),
     scene.member_items().map(item => item.block.middle()),
