@@ -130,6 +130,13 @@ pub fn draw(
     }
   }
 
+  // Rule 7. Each piece's label has its spot on one of the sides of that piece's edge.
+  claim if succeeds {
+    every outline in result {
+      every piece in outline.pieces { has_label_on_edge(piece, step) }
+    }
+  }
+
   scale = Scale(margin, options)
   board = board_of(items, scale.step)
   label_sizes = List.filled_by(groups.size, group => label_size(groups, group, scale))
@@ -160,6 +167,10 @@ pub fn draw(
       is_partition(outline.pieces.map(piece => piece.members), groups[done].members)
     }
 
+    invariant every outline in drawn {
+      every piece in outline.pieces { has_label_on_edge(piece, step) }
+    }
+
     pieces = scale.pieces(patches[i], label_sizes[i], edit labeler)
     enclosed = tracing.enclosed(scene, patches[i])
     prove every id in enclosed { is_too_close(items, groups[i].members, id, step) } by {
@@ -184,6 +195,22 @@ spec fn is_too_close(items: [Rect], members: [Int], id: Int, step: F64) -> Bool 
 // Whether `a` starts no more than two steps after `b` ends, both across and down.
 spec fn is_within_reach(a: Rect, b: Rect, step: F64) -> Bool {
   a.x / step - (b.x + b.width) / step <= 2.0 and a.y / step - (b.y + b.height) / step <= 2.0
+}
+
+// Whether a label's spot was on its piece's edge, before both were scaled from steps.
+spec fn has_label_on_edge(piece: Piece, step: F64) -> Bool {
+  any edge: List<Vec> {
+    any at: Vec {
+      labels.is_on(at, edge)
+        and is_scaled_from(piece.label.at, at, step)
+        and edge.size == piece.edge.size
+        and every i, corner in piece.edge { is_scaled_from(corner, edge[i], step) }
+    }
+  }
+}
+
+spec fn is_scaled_from(point: Point, steps: Vec, step: F64) -> Bool {
+  identical(point.x, steps.x * step) and identical(point.y, steps.y * step)
 }
 
 // `step` is the resolution in the caller's units, and the other lengths are in steps.
@@ -233,11 +260,13 @@ fn Scale.point(self, at: Vec) -> Point { Point { x: at.x * @step, y: at.y * @ste
 
 fn Scale.pieces(self, patches: [Patch], size: Vec, edit labeler: Labeler) -> List<Piece> {
   claim result.map(piece => piece.members) == patches.map(patch => patch.members)
+  claim every piece in result { has_label_on_edge(piece, @step) }
 
   var pieces = List<Piece>()
   for at, patch in patches {
     invariant pieces.size == at
     invariant every done, piece in pieces { piece.members == patches[done].members }
+    invariant every piece in pieces { has_label_on_edge(piece, @step) }
 
     pieces.push(@piece(patch, labeler.place(patch.edge, size)))
   }
@@ -246,6 +275,9 @@ fn Scale.pieces(self, patches: [Patch], size: Vec, edit labeler: Labeler) -> Lis
 }
 
 fn Scale.piece(self, patch: Patch, spot: labels.Spot) -> Piece {
+  claim result.members == patch.members
+  claim if labels.is_on(spot.at, patch.edge) { has_label_on_edge(result, @step) }
+
   (corner, size) = (@point(spot.box.low), @point(spot.box.size()))
   Piece {
     edge: patch.edge.map(at => @point(at)),
