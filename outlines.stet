@@ -113,6 +113,8 @@ pub fn draw(
 ) -> List<Outline> fails Problem {
   spec step = options.resolution else (margin / 6.0)
 
+  // It only refuses what a `Problem` describes, and otherwise draws every group.
+  claim succeeds == is_drawable(items, groups, margin, options)
   claim if succeeds { result.size == groups.size }
 
   // Rule 3. Only an outsider that's within two steps of a member is listed, once and in order.
@@ -183,6 +185,38 @@ pub fn draw(
   drawn
 }
 
+spec fn is_drawable(items: [Rect], groups: [Group], margin: F64, options: Options) -> Bool {
+  step = options.resolution else (margin / 6.0)
+  1e-100 <= margin <= 1e100
+    and 1e-9 <= step / margin <= 1e9
+    and 0.0 <= (options.spacing else (margin / 3.0)) / step <= 1e9
+    and (every item in items { is_usable(item, step) })
+    and (every group in groups { has_usable_label(group, margin / step, step) })
+    and every group in groups {
+      every member in group.members { 0 <= member < items.size }
+    }
+}
+
+spec fn is_usable(item: Rect, step: F64) -> Bool {
+  Rect { x, y, width, height } = item
+  x.is_finite()
+    and y.is_finite()
+    and width.is_finite()
+    and height.is_finite()
+    and width >= 0.0
+    and height >= 0.0
+    and (x / step).abs() <= 1e9
+    and (y / step).abs() <= 1e9
+    and ((x + width) / step).abs() <= 1e9
+    and ((y + height) / step).abs() <= 1e9
+}
+
+spec fn has_usable_label(group: Group, margin_in_steps: F64, step: F64) -> Bool {
+  width = if group.label_width is some(given) { given / step } else { 4.0 * margin_in_steps }
+  height = if group.label_height is some(given) { given / step } else { margin_in_steps }
+  0.0 <= width <= 1e9 and 0.0 <= height <= 1e9
+}
+
 // Whether an item is an outsider that's within two steps of a member, both across and down.
 spec fn is_too_close(items: [Rect], members: [Int], id: Int, step: F64) -> Bool {
   0 <= id < items.size and not members.has(id) and any member in members {
@@ -227,6 +261,7 @@ fn Scale.new(margin: F64, options: Options) -> Scale fails Problem {
 }
 
 fn board_of(items: [Rect], step: F64) -> Board fails Problem {
+  claim succeeds == every item in items { is_usable(item, step) }
   claim if succeeds {
     result.items.size == items.size
       and every id, item in items { is_scaled(result.items[id].box, item, step) }
@@ -236,6 +271,7 @@ fn board_of(items: [Rect], step: F64) -> Board fails Problem {
 }
 
 fn in_steps(items: [Rect], item: Int, step: F64) -> Bounds fails Problem {
+  claim succeeds == is_usable(items[item], step)
   claim if succeeds {
     grid.is_in_range(result) and is_scaled(result, items[item], step)
   }
@@ -250,6 +286,8 @@ fn in_steps(items: [Rect], item: Int, step: F64) -> Bounds fails Problem {
 }
 
 fn label_size(groups: [Group], group: Int, scale: Scale) -> Vec fails Problem {
+  claim succeeds == has_usable_label(groups[group], scale.margin, scale.step)
+
   width = groups[group].label_width.map(given => given / scale.step) else (4.0 * scale.margin)
   height = groups[group].label_height.map(given => given / scale.step) else scale.margin
   if not (0.0 <= width <= max_steps and 0.0 <= height <= max_steps) { fail :bad_label_size(group) }
