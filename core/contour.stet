@@ -4,6 +4,7 @@
 // that's outside. Wherever along those lines the points are, no ring crosses itself or another, and
 // no node changes sides. The package's promises about its outlines all rest on that.
 import ./grid { Block, Node }
+import ./pins { Pins }
 import ./plane { Vec, vec }
 
 pub table Heading | dx: Int | dy: Int {
@@ -36,6 +37,19 @@ fn step(node: Node, heading: Heading) -> Node {
 // The grid line from a node that's inside to its neighbor that's outside.
 pub data Exit { node: Node, heading: Heading }
 
+// Whether both of an exit's nodes are in a block.
+pub spec fn Exit.is_within(self, block: Block) -> Bool {
+  block.has_point(@node.x, @node.y)
+    and block.has_point(@node.x + @heading.dx, @node.y + @heading.dy)
+}
+
+// Whether an exit is in a block, and leaves its two nodes on the sides that they're pinned to.
+pub spec fn Exit.obeys(self, pins: Pins, block: Block) -> Bool {
+  @is_within(block)
+    and pins.allow(@node.x, @node.y, 1.0)
+    and pins.allow(@node.x + @heading.dx, @node.y + @heading.dy, -1.0)
+}
+
 // How far along an exit the outline is, in thousandths. It never reaches either node.
 pub type Offset = Int where 20 <= it <= 980
 
@@ -58,22 +72,66 @@ pub type Tracer { offsets: Map<Exit, Offset> = Map() }
 
 pub fn Tracer.new() -> Tracer { Tracer {} }
 
+pub spec fn Tracer.has(self, exit: Exit) -> Bool { @offsets.has(exit) }
+
+// The nodes that a tile needs the depths of: its own, and the next column and row.
+pub fn sampled_by(tile: Block) -> Block {
+  Block { ..tile, right: tile.right + 1, bottom: tile.bottom + 1 }
+}
+
 // Adds the exits on the lines that lead right and down from a tile's nodes. `depth` is positive
-// inside the region, and must give the same answer for a node whichever tile asks.
-pub fn Tracer.add_tile(edit self, tile: Block, depth: fn(Node) -> F64) {
-  stride = tile.width() + 1
+// inside the region, except where `pins` overrule it. They must give the same answer for a node
+// whichever tile asks.
+pub fn Tracer.add_tile(edit self, tile: Block, depth: fn(Node) -> F64, pins: Pins = Pins {}) {
+  require tile.left <= tile.right, tile.top <= tile.bottom
+
+  claim every exit: Exit {
+    if @has(exit) { (old self).has(exit) or exit.obeys(pins, sampled_by(tile)) }
+  }
+
+  sampled = sampled_by(tile)
+  stride = sampled.width()
   var depths = List<F64>()
-  for y in tile.top..=tile.bottom + 1 {
-    for x in tile.left..=tile.right + 1 { depths.push(depth(Node { x, y })) }
+  for row in 0..sampled.height() {
+    invariant depths.size == row * stride
+    invariant are_allowed(depths, sampled, pins)
+
+    for column in 0..stride {
+      invariant depths.size == row * stride + column
+      invariant are_allowed(depths, sampled, pins)
+
+      prove depths.size % stride == column and depths.size / stride == row
+      node = Node { x: tile.left + column, y: tile.top + row }
+      depths.push(pins.settle(node, depth(node)))
+    }
   }
 
   for row in 0..tile.height() {
+    invariant every exit: Exit {
+      if @has(exit) { (old self).has(exit) or exit.obeys(pins, sampled) }
+    }
+
     for column in 0..tile.width() {
+      invariant every exit: Exit {
+        if @has(exit) { (old self).has(exit) or exit.obeys(pins, sampled) }
+      }
+
       node = Node { x: tile.left + column, y: tile.top + row }
       at = row * stride + column
+      prove at % stride == column and at / stride == row
+      prove (at + 1) % stride == column + 1 and (at + 1) / stride == row
+      prove (at + stride) % stride == column and (at + stride) / stride == row + 1
       @add_line(node, :right, depths[at], depths[at + 1])
       @add_line(node, :down, depths[at], depths[at + stride])
     }
+  }
+}
+
+// Whether the depths of a block's nodes, a row at a time, are all on the sides that are pinned.
+spec fn are_allowed(depths: [F64], block: Block, pins: Pins) -> Bool {
+  width = block.right - block.left + 1
+  width <= 0 or every at, depth in depths {
+    pins.allow(block.left + at % width, block.top + at / width, depth)
   }
 }
 
@@ -103,6 +161,10 @@ fn Exit.next(self, is_exit: fn(Exit) -> Bool) -> Exit {
 
 // Joins the exits into rings. The tiles must have covered the region's whole edge.
 pub fn Tracer.rings(self) -> List<Ring> {
+  claim every ring in result {
+    every crossing in ring { @has(crossing.exit) }
+  }
+
   var rings = List<Ring>(), traced = Set<Exit>()
   for start, _ in @offsets {
     var ring = List<Crossing>(), exit = start

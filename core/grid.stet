@@ -76,6 +76,10 @@ pub fn Block.has(self, node: Node) -> Bool {
   @left <= node.x <= @right and @top <= node.y <= @bottom
 }
 
+pub spec fn Block.has_point(self, x: Int, y: Int) -> Bool {
+  @left <= x <= @right and @top <= y <= @bottom
+}
+
 pub fn Block.meets(self, other: Block) -> Bool {
   claim every node: Node {
     if @has(node) and other.has(node) { result }
@@ -118,4 +122,30 @@ pub fn Block.split(self, cut: Cut) -> (Block, Block) {
     :column(x) => (Block { ..self, right: x - 1 }, Block { ..self, left: x })
     :row(y) => (Block { ..self, bottom: y - 1 }, Block { ..self, top: y })
   }
+}
+
+// Blocks that share a node still meet once they're turned into floats.
+pub proof fn sharing_blocks_meet(a: Block, b: Block, x: Int, y: Int) {
+  require a.is_within(2_000_000_000_000), a.has_point(x, y), b.has_point(x, y)
+
+  claim a.bounds().meets(b.bounds()) and b.bounds().meets(a.bounds())
+
+  keeps_order(a.left, b.right)
+  keeps_order(a.top, b.bottom)
+  keeps_order(a.right, b.left)
+  keeps_order(a.bottom, b.top)
+}
+
+// A number that's exact as a float stays in order with any other.
+proof fn keeps_order(exact: Int, other: Int) {
+  require -2_000_000_000_000 <= exact <= 2_000_000_000_000
+  require Int.min_value() <= other <= Int.max_value()
+
+  claim if exact <= other { F64(exact) <= F64(other) }
+  claim if other <= exact { F64(other) <= F64(exact) }
+
+  prove if other > 3_000_000_000_000 { F64(other) >= 2.5e12 }
+  prove if other < -3_000_000_000_000 { F64(other) <= -2.5e12 }
+  prove if -3_000_000_000_000 <= other <= exact { F64(other) <= F64(exact) }
+  prove if exact <= other <= 3_000_000_000_000 { F64(exact) <= F64(other) }
 }

@@ -1,6 +1,7 @@
 // Grows a soft region around a group's shapes, and traces its edge.
-import ./contour { Ring, Tracer }
+import ./contour { Exit, Ring, Tracer }
 import ./grid { Block, Node }
+import ./pins { Pins, barely }
 import ./plane { Bounds, Segment, Vec, vec }
 import ./scene { Item, Scene }
 
@@ -163,33 +164,21 @@ fn depth_in_corner(point: Vec, a: Surface, b: Surface, radius: F64) -> F64 {
   (center - point).length() - radius
 }
 
-// Overrules the soft depth where a promise depends on the node. Positive means inside.
-fn settle(node: Node, soft_depth: F64, shapes: [read Shape], obstacles: [Item]) -> F64 {
-  spec is_members = any shape in shapes { shape.core is :member(item) and item.block.has(node) }
-
-  claim if is_members { result > 0.0 }
-  claim every obstacle in obstacles {
-    if obstacle.block.has(node) and not is_members { result <= 0.0 }
-  }
-
-  barely = 0.01
-  if shapes.any(shape => shape.core is :member(item) and item.block.has(node)) {
-    return if soft_depth > barely { soft_depth } else { barely }
-  }
-
-  if obstacles.any(obstacle => obstacle.block.has(node)) {
-    return if soft_depth < -barely { soft_depth } else { -barely }
-  }
-
+// Keeps a node inside if it's on a route and is no obstacle's, however thin the soft region is.
+fn threaded(node: Node, soft_depth: F64, shapes: [read Shape], pins: Pins) -> F64 {
   if soft_depth > barely { return soft_depth }
   point = node.position()
   is_on_route =
     shapes.any(shape => shape.core is :leg(leg) and leg.distance(point) <= thread_radius)
-  if is_on_route { barely } else { soft_depth }
+  if is_on_route and not pins.outside.any(block => block.has(node)) { barely } else { soft_depth }
 }
 
 // Traces the region around some shapes, which keeps clear of the scene's obstacles.
 pub fn trace_region(scene: Scene, shapes: [Shape], margin: F64) -> List<Ring> {
+  claim every ring in result {
+    every crossing in ring { scene.allows(crossing.exit) }
+  }
+
   widest = shapes.map(shape => shape.outermost).max() else return []
   field = Field { fillet: margin, sight: ample_room(widest) }
   var bounds = shapes[0].core.bounds()
@@ -210,7 +199,11 @@ fn Field.trace_block(
   scene: Scene,
   edit tracer: Tracer,
 ) {
-  sampled = Block { ..block, right: block.right + 1, bottom: block.bottom + 1 }
+  claim every exit: Exit {
+    if tracer.has(exit) { (old tracer).has(exit) or scene.allows(exit) }
+  }
+
+  sampled = contour.sampled_by(block)
   area = sampled.bounds()
   shapes = candidates.filter(shape => shape.core.is_near(area, @influence(shape) + 1.0))
   if not shapes.any(shape => shape.core.is_near(area, @extent(shape))) { return }
@@ -227,7 +220,8 @@ fn Field.trace_block(
 
   obstacles = scene.obstacles_in(area.grown(@sight + 1.0))
   var surfaces = List<Surface>()
+  pins = scene.pins_in(sampled)
   tracer.add_tile(block, node => {
-    settle(node, @soft_depth(node.position(), shapes, obstacles, edit surfaces), shapes, obstacles)
-  })
+    threaded(node, @soft_depth(node.position(), shapes, obstacles, edit surfaces), shapes, pins)
+  }, pins)
 }

@@ -1,6 +1,8 @@
 // The items, and what each of them is to one group.
 import ./box_tree { BoxTree }
+import ./contour { Exit }
 import ./grid { Block, Node, is_in_range }
+import ./pins { Pins }
 import ./plane { Bounds, Segment }
 
 pub data Item { id: Int, box: Bounds, block: Block }
@@ -55,6 +57,11 @@ pub type Scene {
   claim @roles.size == @board.items.size
   claim is_rising(@members) and every id in @members { 0 <= id < @roles.size }
   claim every id, role in @roles { (role == :member) == @members.has(id) }
+  claim every id, role in @roles {
+    if role == :backdrop {
+      any member in @members { @board.do_blocks_meet(id, member) }
+    }
+  }
 
 pub spec fn is_rising(ids: [Int]) -> Bool {
   every j in 0..ids.size {
@@ -70,8 +77,8 @@ pub fn Scene.new(board: read Board, members: [Int]) -> Scene {
   distinct = Set.of(members).keys().sorted()
   var roles = List.filled(board.items.size, Role.obstacle)
   for member in distinct {
-    box = board.items[member].box
-    for id in board.tree.meeting(box) {
+    Item { box, block, .. } = board.items[member]
+    for id in board.tree.meeting(block.bounds()) {
       if board.items[id].box.covers(box) { roles[id] = :backdrop }
     }
   }
@@ -100,6 +107,63 @@ pub fn Scene.obstacle_nodes(self) -> List<Node> {
 pub fn Scene.obstacles_in(self, area: Bounds) -> List<Item> {
   @board.tree.meeting(area)
     .filter_map(id => if @roles[id] == :obstacle { @board.items[id] } else { none })
+}
+
+// Whether an outline has to stay off an item. That's a member, or an outsider that crowds none.
+pub spec fn Scene.must_stay_off(self, id: Int) -> Bool {
+  0 <= id < @board.items.size and not @is_crowding(id)
+}
+
+// Whether an exit lies outside the block of every item that an outline has to stay off.
+pub spec fn Scene.allows(self, exit: Exit) -> Bool {
+  every id, item in @board.items {
+    if @must_stay_off(id) { not exit.is_within(item.block) }
+  }
+}
+
+// The members and obstacles that have nodes in a block.
+pub fn Scene.pins_in(self, block: Block) -> Pins {
+  claim every exit: Exit {
+    if exit.obeys(result, block) { @allows(exit) }
+  }
+
+  near = @board.tree.meeting(block.bounds())
+  pins = Pins { inside: @blocks_of(near, :member), outside: @blocks_of(near, :obstacle) }
+  prove every exit: Exit {
+    if exit.obeys(pins, block) { @allows(exit) }
+  } by {
+    prove every id, item in @board.items {
+      if @must_stay_off(id) { not exit.is_within(item.block) }
+    } by {
+      if exit.is_within(item.block) {
+        grid.sharing_blocks_meet(item.block, block, exit.node.x, exit.node.y)
+        prove near.has(id)
+        prove every member in @members {
+          if @board.items[member].block.has_point(exit.node.x, exit.node.y) {
+            @board.do_blocks_meet(id, member)
+          }
+        } by {
+          grid.sharing_blocks_meet(item.block, @board.items[member].block, exit.node.x, exit.node.y)
+        }
+      }
+    }
+  }
+
+  pins
+}
+
+fn Scene.blocks_of(self, ids: [Int], role: Role) -> List<Block> {
+  proved require every id in ids { 0 <= id < @roles.size }
+
+  claim every id in ids {
+    if @roles[id] == role { result.has(@board.items[id].block) }
+  }
+
+  claim every block in result {
+    any id in ids { @roles[id] == role and @board.items[id].block == block }
+  }
+
+  ids.filter_map(id => if @roles[id] == role { @board.items[id].block } else { none })
 }
 
 // Visits the block of each obstacle that's within `reach` of a segment along either axis.
