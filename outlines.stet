@@ -117,6 +117,14 @@ pub fn draw(
   claim succeeds == is_drawable(items, groups, margin, options)
   claim if succeeds { result.size == groups.size }
 
+  // Part of rules 1 and 2. No corner of an edge or a hole touches a member, or an outsider that's
+  // over two steps from every member. Which side of the outline each item is on is only tested.
+  claim if succeeds {
+    every i, outline in result {
+      every piece in outline.pieces { has_clear_corners(piece, items, groups[i].members, step) }
+    }
+  }
+
   // Rule 3. Only an outsider that's within two steps of a member is listed, once and in order.
   claim if succeeds {
     every i, outline in result {
@@ -173,7 +181,17 @@ pub fn draw(
       every piece in outline.pieces { has_label_on_edge(piece, step) }
     }
 
+    invariant every done, outline in drawn {
+      every piece in outline.pieces { has_clear_corners(piece, items, groups[done].members, step) }
+    }
+
     pieces = scale.pieces(patches[i], label_sizes[i], edit labeler)
+    prove every at, piece in pieces {
+      has_clear_corners(piece, items, groups[i].members, step)
+    } by {
+      scaled_patch_is_clear(piece, patches[i][at], scene, items, groups[i].members, step)
+    }
+
     enclosed = tracing.enclosed(scene, patches[i])
     prove every id in enclosed { is_too_close(items, groups[i].members, id, step) } by {
       crowding_is_too_close(scene, items, groups[i].members, id, step)
@@ -231,16 +249,41 @@ spec fn is_within_reach(a: Rect, b: Rect, step: F64) -> Bool {
   a.x / step - (b.x + b.width) / step <= 2.0 and a.y / step - (b.y + b.height) / step <= 2.0
 }
 
+spec fn has_clear_corners(piece: Piece, items: [Rect], members: [Int], step: F64) -> Bool {
+  (every corner in piece.edge { is_clear(corner, items, members, step) })
+    and every hole in piece.holes {
+      every corner in hole { is_clear(corner, items, members, step) }
+    }
+}
+
+// Whether a point, before it was scaled from steps, touched no item but outsiders that are too
+// close.
+spec fn is_clear(point: Point, items: [Rect], members: [Int], step: F64) -> Bool {
+  any at: Vec {
+    is_scaled_from(point, at, step) and every id, item in items {
+      is_too_close(items, members, id, step) or not touches(at, item, step)
+    }
+  }
+}
+
+spec fn touches(at: Vec, item: Rect, step: F64) -> Bool {
+  item.x / step <= at.x <= (item.x + item.width) / step
+    and item.y / step <= at.y <= (item.y + item.height) / step
+}
+
 // Whether a label's spot was on its piece's edge, before both were scaled from steps.
 spec fn has_label_on_edge(piece: Piece, step: F64) -> Bool {
   any edge: List<Vec> {
     any at: Vec {
       labels.is_on(at, edge)
         and is_scaled_from(piece.label.at, at, step)
-        and edge.size == piece.edge.size
-        and every i, corner in piece.edge { is_scaled_from(corner, edge[i], step) }
+        and is_scaled_ring(piece.edge, edge, step)
     }
   }
+}
+
+spec fn is_scaled_ring(ring: [Point], steps: [Vec], step: F64) -> Bool {
+  ring.size == steps.size and every i, corner in ring { is_scaled_from(corner, steps[i], step) }
 }
 
 spec fn is_scaled_from(point: Point, steps: Vec, step: F64) -> Bool {
@@ -299,12 +342,15 @@ fn Scale.point(self, at: Vec) -> Point { Point { x: at.x * @step, y: at.y * @ste
 fn Scale.pieces(self, patches: [Patch], size: Vec, edit labeler: Labeler) -> List<Piece> {
   claim result.map(piece => piece.members) == patches.map(patch => patch.members)
   claim every piece in result { has_label_on_edge(piece, @step) }
+  claim result.size == patches.size
+    and every i, piece in result { is_scaled_patch(piece, patches[i], @step) }
 
   var pieces = List<Piece>()
   for at, patch in patches {
     invariant pieces.size == at
     invariant every done, piece in pieces { piece.members == patches[done].members }
     invariant every piece in pieces { has_label_on_edge(piece, @step) }
+    invariant every done, piece in pieces { is_scaled_patch(piece, patches[done], @step) }
 
     pieces.push(@piece(patch, labeler.place(patch.edge, size)))
   }
@@ -313,7 +359,7 @@ fn Scale.pieces(self, patches: [Patch], size: Vec, edit labeler: Labeler) -> Lis
 }
 
 fn Scale.piece(self, patch: Patch, spot: labels.Spot) -> Piece {
-  claim result.members == patch.members
+  claim result.members == patch.members and is_scaled_patch(result, patch, @step)
   claim if labels.is_on(spot.at, patch.edge) { has_label_on_edge(result, @step) }
 
   (corner, size) = (@point(spot.box.low), @point(spot.box.size()))

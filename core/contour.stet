@@ -5,7 +5,7 @@
 // no node changes sides. The package's promises about its outlines all rest on that.
 import ./grid { Block, Node }
 import ./pins { Pins }
-import ./plane { Vec, vec }
+import ./plane { Bounds, Vec, vec }
 
 pub table Heading | dx: Int | dy: Int {
   up              | 0       | -1
@@ -61,6 +61,49 @@ pub data Crossing { exit: Exit, offset: Offset }
 
 pub fn Crossing.position(self) -> Vec {
   @exit.node.position() + @exit.heading.unit() * (F64(@offset) / 1000.0)
+}
+
+// A point of a ring only touches a box if the nodes on both sides of it are in the box's block.
+pub proof fn is_in_box_only_between_its_nodes(crossing: Crossing, box: Bounds, block: Block) {
+  require block.fits(box), box.has(crossing.position())
+
+  claim crossing.exit.is_within(block)
+
+  spec fraction = F64(crossing.offset) / 1000.0
+  prove 0.0199 <= fraction <= 0.9801
+  spec exit = crossing.exit
+  stays_between(
+    exit.node.x, exit.heading.dx, fraction, box.low.x, box.high.x, block.left, block.right,
+  )
+  stays_between(
+    exit.node.y, exit.heading.dy, fraction, box.low.y, box.high.y, block.top, block.bottom,
+  )
+}
+
+// The same along one axis, where `move` is -1, 0 or 1.
+proof fn stays_between(
+  node: Int,
+  move: Int,
+  fraction: F64,
+  low: F64,
+  high: F64,
+  first: Int,
+  last: Int,
+) {
+  require Int.min_value() <= node <= Int.max_value(), -1 <= move <= 1, 0.0199 <= fraction <= 0.9801
+  require low.abs() <= 1e12, high.abs() <= 1e12
+  require -2_000_000_000_000 <= first <= 2_000_000_000_000,
+    -2_000_000_000_000 <= last <= 2_000_000_000_000
+  require F64(first) == low.floor(), F64(last) == high.ceil()
+  require low <= F64(node) + F64(move) * fraction <= high
+
+  claim first <= node <= last and first <= node + move <= last
+
+  prove F64(node).abs() <= 1.5e12
+  prove -2_000_000_000_000 <= node <= 2_000_000_000_000
+  prove F64(first) <= low and high <= F64(last)
+  prove first <= node <= last by { cases move }
+  prove first <= node + move <= last by { cases move }
 }
 
 // A closed line with the inside on its right, so it runs clockwise around a region and

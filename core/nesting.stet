@@ -58,6 +58,9 @@ fn Nesting.face_of(self, node: Node) -> Int? {
 // member, and fills any hole that has no outsider. Each member's node must be in the region.
 pub fn islands(rings: [Ring], members: [Node], outsiders: [Node]) -> List<Island> {
   claim is_partition(result.map(island => island.members), range_list(0, members.size))
+  claim every island in result {
+    rings.has(island.edge) and every hole in island.holes { rings.has(hole) }
+  }
 
   nesting = Nesting(rings)
   homes = members.map(node => nesting.face_of(node) else panic("a member is in the region"))
@@ -70,6 +73,10 @@ pub fn islands(rings: [Ring], members: [Node], outsiders: [Node]) -> List<Island
   // For each face, the ring around the island that it ends up part of, if it does.
   var owners = List<Int?>.filled(rings.size, none), holes = List.filled(rings.size, List<Ring>())
   for ring in nesting.outermost_first {
+    invariant every kept in holes {
+      every hole in kept { rings.has(hole) }
+    }
+
     surrounding = if nesting.parents[ring] is some(parent) { owners[parent] } else { none }
     if not is_needed[ring] {
       owners[ring] = surrounding

@@ -33,6 +33,10 @@ pub fn Bounds.size(self) -> Vec { @high - @low }
 
 pub fn Bounds.center(self) -> Vec { (@low + @high) / 2 }
 
+pub spec fn Bounds.has(self, point: Vec) -> Bool {
+  @low.x <= point.x <= @high.x and @low.y <= point.y <= @high.y
+}
+
 pub fn Bounds.meets(self, other: Bounds) -> Bool {
   @low.x <= other.high.x
     and other.low.x <= @high.x

@@ -3,7 +3,7 @@ import ./box_tree { BoxTree }
 import ./contour { Exit }
 import ./grid { Block, Node, is_in_range }
 import ./pins { Pins }
-import ./plane { Bounds, Segment }
+import ./plane { Bounds, Segment, Vec }
 
 pub data Item { id: Int, box: Bounds, block: Block }
 
@@ -118,6 +118,13 @@ pub spec fn Scene.must_stay_off(self, id: Int) -> Bool {
 pub spec fn Scene.allows(self, exit: Exit) -> Bool {
   every id, item in @board.items {
     if @must_stay_off(id) { not exit.is_within(item.block) }
+  }
+}
+
+// Whether a point touches no item that an outline has to stay off.
+pub spec fn Scene.is_clear_at(self, point: Vec) -> Bool {
+  every id, item in @board.items {
+    if @must_stay_off(id) { not item.box.has(point) }
   }
 }
 

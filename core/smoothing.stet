@@ -12,8 +12,19 @@ pub proof fn thinning_never_reaches_a_node(offset: Offset) {
   claim F64(min(offset, 1000 - offset)) / 1000.0 * 0.7071 > tolerance
 }
 
+// Whether a point is somewhere along one of the grid lines that a ring crosses.
+pub spec fn is_on_exit_of(ring: Ring, point: Vec) -> Bool {
+  any moved: Crossing {
+    identical(point, moved.position()) and any crossing in ring { crossing.exit == moved.exit }
+  }
+}
+
 pub fn polygon_of(ring: Ring) -> List<Vec> {
-  thinned(smoothed(ring).map(crossing => crossing.position()))
+  claim every corner in result { is_on_exit_of(ring, corner) }
+
+  points = smoothed(ring).map(crossing => crossing.position())
+  prove every point in points { is_on_exit_of(ring, point) }
+  thinned(points)
 }
 
 fn smoothed(ring: Ring) -> Ring {
@@ -66,6 +77,10 @@ spec fn follows(polygon: [Vec], ring: [Vec], start: Int, kept: [Int]) -> Bool {
 fn thinned(points: [Vec]) -> List<Vec> {
   claim any start: Int {
     any kept: List<Int> { follows(result, points, start, kept) }
+  }
+
+  claim every corner in result {
+    any point in points { identical(corner, point) }
   }
 
   start = points.find_min_by(point => point.x + point.y) else panic("a ring has points")

@@ -1,5 +1,6 @@
 // Turns a group's shapes into polygons, and finds the outsiders that they couldn't leave out.
 import ./border { Border }
+import ./contour { Crossing, Ring }
 import ./nesting
 import ./plane { Vec }
 import ./region { Shape }
@@ -13,8 +14,15 @@ const rounding = 1e-6
 // One connected part of a group's outline. `members` are the items' ids.
 pub data Patch { edge: List<Vec>, holes: List<List<Vec>>, members: List<Int> }
 
+pub spec fn Patch.has_clear_corners(self, scene: Scene) -> Bool {
+  (every corner in @edge { scene.is_clear_at(corner) }) and every hole in @holes {
+    every corner in hole { scene.is_clear_at(corner) }
+  }
+}
+
 pub fn patches_of(scene: Scene, shapes: [Shape], margin: F64) -> List<Patch> {
   claim nesting.is_partition(result.map(patch => patch.members), scene.members)
+  claim every patch in result { patch.has_clear_corners(scene) }
 
   islands = nesting.islands(
     region.trace_region(scene, shapes, margin),
@@ -22,11 +30,37 @@ pub fn patches_of(scene: Scene, shapes: [Shape], margin: F64) -> List<Patch> {
     scene.obstacle_nodes(),
   )
 
+  prove every island in islands {
+    is_allowed(scene, island.edge) and every hole in island.holes { is_allowed(scene, hole) }
+  }
+
   islands.map(island => Patch {
     edge: polygon_of(island.edge),
     holes: island.holes.map(hole => polygon_of(hole)),
     members: island.members.map(position => scene.members[position]),
   })
+}
+
+spec fn is_allowed(scene: Scene, ring: Ring) -> Bool {
+  every crossing in ring { scene.allows(crossing.exit) }
+}
+
+proof fn allowed_ring_is_clear(scene: Scene, ring: Ring, point: Vec) {
+  about is_allowed(scene, ring), smoothing.is_on_exit_of(ring, point)
+
+  claim if is_allowed(scene, ring) and smoothing.is_on_exit_of(ring, point) {
+    scene.is_clear_at(point)
+  }
+
+  prove every crossing: Crossing {
+    if scene.allows(crossing.exit) { scene.is_clear_at(crossing.position()) }
+  } by {
+    prove every id, item in scene.board.items {
+      if item.box.has(crossing.position()) { crossing.exit.is_within(item.block) }
+    } by {
+      contour.is_in_box_only_between_its_nodes(crossing, item.box, item.block)
+    }
+  }
 }
 
 pub fn polygons(patches: [Patch]) -> List<List<Vec>> {

@@ -52,3 +52,57 @@ proof fn meeting_blocks_are_near(a: Item, b: Item, a_given: Rect, b_given: Rect,
 
   prove a.box.low.x - b.box.high.x <= 2.0 and a.box.low.y - b.box.high.y <= 2.0
 }
+
+spec fn is_scaled_patch(piece: Piece, patch: Patch, step: F64) -> Bool {
+  is_scaled_ring(piece.edge, patch.edge, step)
+    and piece.holes.size == patch.holes.size
+    and every i, hole in piece.holes { is_scaled_ring(hole, patch.holes[i], step) }
+}
+
+proof fn scaled_patch_is_clear(
+  piece: Piece,
+  patch: Patch,
+  scene: Scene,
+  items: [Rect],
+  members: [Int],
+  step: F64,
+) {
+  require is_scene_of(scene, items, members, step)
+  require is_scaled_patch(piece, patch, step), patch.has_clear_corners(scene)
+
+  claim has_clear_corners(piece, items, members, step)
+
+  scaled_ring_is_clear(piece.edge, patch.edge, scene, items, members, step)
+  prove every i, hole in piece.holes {
+    every corner in hole { is_clear(corner, items, members, step) }
+  } by {
+    scaled_ring_is_clear(hole, patch.holes[i], scene, items, members, step)
+  }
+}
+
+proof fn scaled_ring_is_clear(
+  ring: [Point],
+  steps: [Vec],
+  scene: Scene,
+  items: [Rect],
+  members: [Int],
+  step: F64,
+) {
+  require is_scene_of(scene, items, members, step)
+  require is_scaled_ring(ring, steps, step), every at in steps { scene.is_clear_at(at) }
+
+  claim every corner in ring { is_clear(corner, items, members, step) }
+
+  prove every id in 0..items.size {
+    if scene.is_crowding(id) { is_too_close(items, members, id, step) }
+  } by {
+    crowding_is_too_close(scene, items, members, id, step)
+  }
+
+  prove every i, corner in ring { is_clear(corner, items, members, step) } by {
+    prove is_scaled_from(corner, steps[i], step) and scene.is_clear_at(steps[i])
+    prove every id, item in items {
+      is_too_close(items, members, id, step) or not touches(steps[i], item, step)
+    }
+  }
+}
