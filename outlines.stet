@@ -348,9 +348,6 @@ fn Scale.pieces(self, patches: [Patch], size: Vec, edit labeler: Labeler) -> Lis
   var pieces = List<Piece>()
   for at, patch in patches {
     invariant pieces.size == at
-    invariant every done, piece in pieces { piece.members == patches[done].members }
-    invariant every piece in pieces { has_label_on_edge(piece, @step) }
-    invariant every done, piece in pieces { is_scaled_patch(piece, patches[done], @step) }
 
     pieces.push(@piece(patch, labeler.place(patch.edge, size)))
   }

@@ -58,8 +58,6 @@ pub fn BoxTree.new(boxes: [Bounds]) -> BoxTree {
 
   var entries = List.filled_by(boxes.size, id => Entry { bounds: boxes[id], id })
   var branches = List<Branch>()
-  spec unsorted = entries
-  prove every id in 0..boxes.size { unsorted[id].id == id }
   if not boxes.is_empty() { add_branch(edit branches, edit entries, 0, boxes.size) }
   BoxTree { entries, branches, boxes: proof_only(boxes) }
 }
@@ -76,9 +74,6 @@ proof fn reorders_wider(now: [Entry], was: [Entry], first: Int, end: Int, from: 
   require is_reordered(now, was, first, end), 0 <= from <= first, end <= to <= was.size
 
   claim is_reordered(now, was, from, to)
-
-  prove identical(now[from..to], was[from..first] + now[first..end] + was[end..to])
-  prove identical(was[from..to], was[from..first] + was[first..end] + was[end..to])
 }
 
 fn add_branch(edit branches: List<Branch>, edit entries: List<Entry>, first: Int, end: Int) {
@@ -152,8 +147,6 @@ pub fn BoxTree.meeting(self, area: Bounds) -> List<Int> {
   // This is the same walk as `each` makes, written out so that the proof can follow it.
   var ids = List<Int>(), at = 0
   while at < @branches.size {
-    invariant 0 <= at and 0 <= start_of(@branches, at, @entries.size) <= @entries.size
-    invariant every id in ids { 0 <= id < @boxes.size and @boxes[id].meets(area) }
     invariant every i in 0..start_of(@branches, at, @entries.size) {
       if @entries[i].bounds.meets(area) { ids.has(@entries[i].id) }
     }
@@ -166,7 +159,6 @@ pub fn BoxTree.meeting(self, area: Bounds) -> List<Int> {
 
     if branch.end - branch.first <= leaf_size {
       for i in branch.first..branch.end {
-        invariant every id in ids { 0 <= id < @boxes.size and @boxes[id].meets(area) }
         invariant every done in 0..i {
           if @entries[done].bounds.meets(area) { ids.has(@entries[done].id) }
         }

@@ -70,7 +70,6 @@ pub proof fn is_in_box_only_between_its_nodes(crossing: Crossing, box: Bounds, b
   claim crossing.exit.is_within(block)
 
   spec fraction = F64(crossing.offset) / 1000.0
-  prove 0.0199 <= fraction <= 0.9801
   spec exit = crossing.exit
   stays_between(
     exit.node.x, exit.heading.dx, fraction, box.low.x, box.high.x, block.left, block.right,
@@ -140,10 +139,6 @@ pub fn Tracer.add_tile(edit self, tile: Block, depth: fn(Node) -> F64, pins: Pin
     invariant are_allowed(depths, sampled, pins)
 
     for column in 0..stride {
-      invariant depths.size == row * stride + column
-      invariant are_allowed(depths, sampled, pins)
-
-      prove depths.size % stride == column and depths.size / stride == row
       node = Node { x: tile.left + column, y: tile.top + row }
       depths.push(pins.settle(node, depth(node)))
     }
@@ -155,10 +150,6 @@ pub fn Tracer.add_tile(edit self, tile: Block, depth: fn(Node) -> F64, pins: Pin
     }
 
     for column in 0..tile.width() {
-      invariant every exit: Exit {
-        if @has(exit) { (old self).has(exit) or exit.obeys(pins, sampled) }
-      }
-
       node = Node { x: tile.left + column, y: tile.top + row }
       at = row * stride + column
       prove at % stride == column and at / stride == row

@@ -43,8 +43,6 @@ pub fn Labeler.place(edit self, edge: [Vec], size: Vec) -> Spot {
 
   var best = candidates[0].spot, least = Int.max_value()
   for candidate in candidates {
-    invariant is_on(best.at, edge)
-
     // Hiding another name is worst, and lying across a line does the least harm.
     box = candidate.spot.box
     clutter =

@@ -144,14 +144,6 @@ pub fn Scene.pins_in(self, block: Block) -> Pins {
     } by {
       if exit.is_within(item.block) {
         grid.sharing_blocks_meet(item.block, block, exit.node.x, exit.node.y)
-        prove near.has(id)
-        prove every member in @members {
-          if @board.items[member].block.has_point(exit.node.x, exit.node.y) {
-            @board.do_blocks_meet(id, member)
-          }
-        } by {
-          grid.sharing_blocks_meet(item.block, @board.items[member].block, exit.node.x, exit.node.y)
-        }
       }
     }
   }

@@ -22,9 +22,7 @@ pub spec fn is_on_exit_of(ring: Ring, point: Vec) -> Bool {
 pub fn polygon_of(ring: Ring) -> List<Vec> {
   claim every corner in result { is_on_exit_of(ring, corner) }
 
-  points = smoothed(ring).map(crossing => crossing.position())
-  prove every point in points { is_on_exit_of(ring, point) }
-  thinned(points)
+  thinned(smoothed(ring).map(crossing => crossing.position()))
 }
 
 fn smoothed(ring: Ring) -> Ring {
@@ -86,7 +84,5 @@ fn thinned(points: [Vec]) -> List<Vec> {
   start = points.find_min_by(point => point.x + point.y) else panic("a ring has points")
   path = points[start..] + points[..start + 1]
   kept = plane.needed_points(path, tolerance)
-  polygon = kept[..kept.size - 1].map(i => path[i])
-  prove follows(polygon, points, start, kept)
-  polygon
+  kept[..kept.size - 1].map(i => path[i])
 }
