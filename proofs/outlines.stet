@@ -1,6 +1,44 @@
 // Why the claims on `draw` follow from those in core/, which measures in steps.
 part of outlines
 
+// All that `draw` claims of one outline.
+spec fn keeps_promises(outline: Outline, items: [Rect], members: [Int], step: F64) -> Bool {
+  (every piece in outline.pieces { has_clear_corners(piece, items, members, step) })
+    and is_rising(outline.enclosed)
+    and (every id in outline.enclosed { is_too_close(items, members, id, step) })
+    and is_partition(outline.pieces.map(piece => piece.members), members)
+    and every piece in outline.pieces { has_label_on_edge(piece, step) }
+}
+
+proof fn scaling_keeps_promises(
+  outline: Outline,
+  patches: [Patch],
+  scene: Scene,
+  items: [Rect],
+  members: [Int],
+  step: F64,
+) {
+  require is_scene_of(scene, items, members, step)
+  require is_partition(outline.pieces.map(piece => piece.members), scene.members)
+  require is_rising(outline.enclosed), every id in outline.enclosed { scene.is_crowding(id) }
+  require outline.pieces.size == patches.size
+  require every i, piece in outline.pieces {
+    is_scaled_patch(piece, patches[i], step)
+      and patches[i].has_clear_corners(scene)
+      and has_label_on_edge(piece, step)
+  }
+
+  claim keeps_promises(outline, items, members, step)
+
+  prove every i, piece in outline.pieces { has_clear_corners(piece, items, members, step) } by {
+    scaled_patch_is_clear(piece, patches[i], scene, items, members, step)
+  }
+
+  prove every id in outline.enclosed { is_too_close(items, members, id, step) } by {
+    crowding_is_too_close(scene, items, members, id, step)
+  }
+}
+
 // Whether a box is an item's, measured in steps.
 spec fn is_scaled(box: Bounds, item: Rect, step: F64) -> Bool {
   box.low.x == item.x / step
