@@ -390,3 +390,28 @@ test "on any grid, three or four groups in one gap have separate lines" (seed: u
     }
   }
 }
+
+test "cards that are out of line by under a step still count as a grid" (seed: u64) {
+  var rng = random.new(seed)
+  cards = Grid { gap: 200.0 }.cards()
+    .map(card => Rect { ..card, x: card.x + 1.9 * rng.float(), y: card.y + 1.9 * rng.float() })
+
+  expect least_clearance(cards, [2, 10], rings_of(cards, [[2, 10]])[0]) >= 198.0 / 6.0
+}
+
+test "routes that cross at a shallow angle nest while they're together" {
+  ends = [
+    rect(-35, 0, 10, 10),
+    rect(25, 2000, 10, 10),
+    rect(25, 0, 10, 10),
+    rect(-35, 2000, 10, 10),
+  ]
+  drawn = rings_of(ends, [[0, 1], [2, 3]])
+  for y in 900..1100 by 10 { expect nested_offset(drawn, F64(y)) > 3.0 }
+}
+
+test "groups that link the same two items pass an outsider on the same side" {
+  third = rect(each(-400, 0, 400), each(-500, 900), 40, 40)
+  items = [rect(0, 0, 40, 40), rect(0, 400, 40, 40), rect(each(-20..=-18), 180, 78, 80), third]
+  expect nested_offset(rings_of(items, [[0, 1], [0, 1, 3]]), 220.0) > 3.0
+}

@@ -70,3 +70,11 @@ test "with no clear box, a label covers an item rather than another label" {
   expect gap(first, frame) > 0.0
   expect gap(second, first) > 0.0 and gap(second, frame) < 0.0
 }
+
+test "with no clear box, a label lies across a line rather than over an item" {
+  // A frame covers all but the top edge, and the outline of a wide banner runs just above that.
+  items = [rect(0, 0, 60, 40), rect(-500, -12, 1000, 500), rect(-200, -72, 460, 40)]
+  drawn = draw_and_judge(items, [[0], [2]], 12.0, 2.0)
+  box = drawn[0].pieces[0].label.box
+  expect items.all(item => gap(item, box) > 0.0) and place_of(box, drawn[1].pieces[0]) == :across
+}

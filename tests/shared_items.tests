@@ -116,3 +116,10 @@ test "nor does a member of the inner group, when the spacing is wide" {
   drawn = draw_and_judge(items, [[0], [0, 1], [0, 2]], 12.0, 2.0, 16.0)
   expect longest_hidden(items[0], drawn) <= 2
 }
+
+test "ten groups on one item each have a line, eight steps from an outsider" {
+  card = Rect { x: each(0.0, 0.1, 1.0, 1.9), y: 0.0, width: 60.0, height: 40.0 }
+  outsider = Rect { x: card.x + 76.0, y: -50.0, width: 40.0, height: 140.0 }
+  expect longest_hidden(card, draw_and_judge([card, outsider], List.filled(10, [0]), 12.0, 2.0))
+    == 0
+}
