@@ -66,12 +66,33 @@ Time and memory grow with the outlines' length in steps, and not with the board'
 | 2 cards, 500,000 steps apart | 1.5 s |
 
 ## What's proved, and what's tested
-The promises about a finished outline are **tested, not proved**. A judge that shares no code with the package checks them on random boards: members are inside, outsiders are outside or rightly listed, no ring crosses or touches itself or another of its group, each label's spot is on its edge, and a flood fill finds no way between two pieces. The distance that routes keep in a gap, and two groups' offset there, are tested on random grids and corridors. Other offsets, smoothness and the choice of a label's spot are tested on simpler scenes.
+The numbers are those of the rules in NOTES.md.
 
-These steps along the way are proved, for calls that return:
-- An item's block of grid nodes reaches at least to its sides.
-- Given the items near a node, the node is put inside if it's a member's, and otherwise outside if it's an obstacle's. Finding those items is only tested.
+### Proved of `draw`
+These hold for every call that ends. That it ends, without a panic, is only tested. Distances are measured in steps, so scaling back to your unit can round them a little.
+- It refuses exactly the input that a `Problem` describes, and otherwise returns an outline for each group. Which problem it names is only tested.
+- **Rule 3.** An item in `enclosed` is an outsider that's within two steps of a member, both across and down. The list is in order, with no repeats.
+- **Rule 7.** Each piece's `label.at` is on that piece's edge. The label's box is only tested.
+- **Part of rules 1 and 2.** No corner of an edge or a hole touches a member, or an outsider that's over two steps from every member. The proof stops at the corners: that the lines between them are clear too, that members are inside and outsiders outside, and that `enclosed` misses nothing are only tested.
+- Each member is listed in exactly one piece, and a piece lists members only, and at least one. That it's the piece around that member is only tested.
+
+### Proved of the steps along the way
+- An item's block of grid nodes reaches to its sides, and no more than a step beyond.
+- A search for the boxes that meet an area finds all of them and no others. Searches along a route, or for the nearest item, are only tested.
+- A traced ring never passes between two nodes of a member, or of an outsider that's over two steps from every member.
 - Following the edge of any set of nodes never comes to a dead end, and two parts of the edge never merge.
-- Smoothing only slides each point along its own grid line. Dropping needless points afterward is only tested.
+- Smoothing only slides each point along its own grid line.
+- Dropping needless points keeps the rest in order, once around the ring, and each dropped point is within a hundredth of a step of the side that replaces it. That's less than 0.7 of a point's least distance from a node. That such a small move can't carry a line across an item or a ring is only tested, on rings that are as tight as they can be.
 - Splitting the space for routes loses no node. Given the items near a part, it's only called open if no obstacle meets it, and only called blocked if an obstacle covers it and no member meets it. The search through those parts is only tested.
 - Members and routes that were found to run together get different layers, and one that runs with nothing earlier gets the innermost. Finding them is only tested.
+
+### Only tested
+| Rules | How |
+|-|-|
+| 1, 2, 4 and 5 | A judge that shares no code with the package checks them on random boards. Members are inside, outsiders are outside or rightly listed, a flood fill finds no way between two pieces, and no ring crosses or touches itself or another of its group. It also checks that each hole has an outsider, and each label's box has its size and stands just outside the edge. |
+| 6 | Lines are measured along a shared item's sides, with two to four groups, and random neighbors eight steps away or more. Those may be outsiders, members or frames. |
+| 8 | Random grids, at many resolutions and margins, and with different gaps across and down. |
+| 9 | Two to four groups on random grids, and up to eight on one route through a gap. |
+| The rest | The order of members, repeats, the defaults and a label's choice of spot are tested on random boards. The `spacing` and smoothness are tested on simple scenes. |
+
+No finished outline is checked at run time.
