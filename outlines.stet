@@ -169,7 +169,6 @@ pub fn draw(
   var labeler = Labeler(board.tree, borders, scale.margin)
   var drawn = List<Outline>()
   for i, scene in scenes {
-    invariant drawn.size == i
     invariant every done, earlier in drawn {
       keeps_promises(earlier, items, groups[done].members, step)
     }
@@ -242,11 +241,7 @@ fn Scale.pieces(self, patches: [Patch], size: Vec, edit labeler: Labeler) -> Lis
     and every i, piece in result { is_scaled_patch(piece, patches[i], @step) }
 
   var pieces = List<Piece>()
-  for at, patch in patches {
-    invariant pieces.size == at
-
-    pieces.push(@piece(patch, labeler.place(patch.edge, size)))
-  }
+  for patch in patches { pieces.push(@piece(patch, labeler.place(patch.edge, size))) }
 
   pieces
 }
