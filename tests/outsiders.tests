@@ -1,4 +1,4 @@
-import ./judge { draw_and_judge, rect }
+import ./judge { distance_to_rect, draw_and_judge, rect }
 
 test "an outsider two steps from a member is left outside" {
   outline = draw_and_judge([rect(0, 0, 21, 21), rect(25, 5, 10, 10)], [[0]], 12.0, 2.0)[0]
@@ -17,4 +17,12 @@ test "an outsider that's ringed by members gets a hole, and an empty yard doesn'
   expect ringed.enclosed.is_empty() and ringed.pieces.map(piece => piece.holes.size) == [1]
   empty = draw_and_judge(walls, [[0, 1, 2, 3]], 4.0, 1.0)[0]
   expect empty.pieces.map(piece => piece.holes.size) == [0]
+}
+
+test "a frame keeps its margin, though the cards in it are outsiders" {
+  (frame, padding) = (rect(0, 0, 200, 100), each(0, 4, 8))
+  cards = [rect(padding, padding, 60, 40), rect(140 - padding, 60 - padding, 60, 40)]
+  outline = draw_and_judge([frame] + cards, [[0]], 12.0, 2.0)[0]
+  expect outline.enclosed == [1, 2]
+  expect outline.pieces[0].edge.all(point => distance_to_rect(frame, point).is_near(12.0, 0.3))
 }

@@ -123,3 +123,9 @@ test "ten groups on one item each have a line, eight steps from an outsider" {
   expect longest_hidden(card, draw_and_judge([card, outsider], List.filled(10, [0]), 12.0, 2.0))
     == 0
 }
+
+test "a card in a shared frame doesn't pull the outer line onto the inner one" {
+  card = Rect { x: each(4.6, 12.0), y: 40.0, width: 60.0, height: 120.0 }
+  items = [rect(0, 0, 200, 200), card, rect(400, 80, 40, 40)]
+  expect longest_hidden(items[0], draw_and_judge(items, [[0, 1], [0, 2]], 12.0, 2.0)) <= 2
+}
