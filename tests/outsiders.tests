@@ -1,3 +1,5 @@
+import outlines { Rect }
+import random
 import ./judge { distance_to_rect, draw_and_judge, rect }
 
 test "an outsider two steps from a member is left outside" {
@@ -25,4 +27,31 @@ test "a frame keeps its margin, though the cards in it are outsiders" {
   outline = draw_and_judge([frame] + cards, [[0]], 12.0, 2.0)[0]
   expect outline.enclosed == [1, 2]
   expect outline.pieces[0].edge.all(point => distance_to_rect(frame, point).is_near(12.0, 0.3))
+}
+
+// A rectangle that lies in another, and often touches its sides.
+fn random_part_of(frame: Rect, edit rng: random.Rng) -> Rect {
+  insets = List.filled_by(4, _ => F64([0, 0, 1, 3, 8][rng.below(5)]) / 16.0)
+  Rect {
+    x: frame.x + insets[0] * frame.width,
+    y: frame.y + insets[1] * frame.height,
+    width: (1.0 - insets[0] - insets[2]) * frame.width,
+    height: (1.0 - insets[1] - insets[3]) * frame.height,
+  }
+}
+
+test "outsiders that lie wholly in members are listed, and move no line" (seed: u64) {
+  set_time_limit(120s)
+  var rng = random.new(seed)
+  frames = List.filled_by(1 + rng.below(4), _ => {
+    rect(rng.below(400), rng.below(400), rng.below(120), rng.below(120))
+  })
+
+  cards = frames.flat_map(frame => List.filled_by(3, _ => random_part_of(frame, edit rng)))
+  groups = List.filled(1 + rng.below(3), List.filled_by(frames.size, id => id))
+  empty = draw_and_judge(frames, groups, 12.0, 2.0)
+  for i, outline in draw_and_judge(frames + cards, groups, 12.0, 2.0) {
+    expect outline.enclosed.size == cards.size
+    expect outline.pieces.map(piece => piece.edge) == empty[i].pieces.map(piece => piece.edge)
+  }
 }
