@@ -20,8 +20,9 @@
 ## Other rules
 - An outline may have holes, so that an outsider that's ringed by members is still left outside.
 - An outsider that wholly covers a member, as a frame does, is listed as enclosed. It doesn't block that group's routes. It only narrows its margin around a nearby item that's shared with an outer group, which has to avoid it.
+- An outsider that lies wholly in one member, as a card in a frame does, is listed as enclosed too, and the outline doesn't draw back from it.
 - The grid is fixed to the origin, so moving a whole board by part of a step can change which narrow gaps are passable.
-- Near an outsider, or another group's route, an outline takes about two fifths of the gap at most, instead of its margin. Against an outsider that overlaps a member, it hugs the member.
+- Near an outsider, or another group's route, an outline takes about two fifths of the gap at most, instead of its margin. Against an outsider that partly overlaps a member, it hugs the member.
 - A route is one margin wide, and tries to stay two margins from outsiders. It takes a detour to avoid a narrow gap, if the detour isn't long.
 - In a gap of up to four margins, a route keeps to the middle, if the gap is a few steps wide or more. In a wider gap on a grid, it stays two margins from the side, or as much more as rule 8 needs. Any other wide gap counts as open space.
 - A card is on a grid if it spans the same rows or columns as its nearest neighbor, to within a step. So a single row is a grid too.

@@ -96,8 +96,7 @@ fn Surveyor.due(self, near: Item, spot: Bounds, outward: Vec) -> F64 {
 
   // This is a line straight out from a side, or a box out from a corner.
   beyond = Segment { from: spot.low, to: spot.low + outward * @sight }.bounds()
-  far = scene.board.nearest(spot, beyond, item => not scene.is_backdrop(item))
-    else return all_around
+  far = scene.board.nearest(spot, beyond, item => not scene.is_nested(item)) else return all_around
 
   gap = near.box.gap(far.box)
   is_beside = outward.x == 0.0 or outward.y == 0.0
@@ -118,7 +117,7 @@ fn Surveyor.due(self, near: Item, spot: Bounds, outward: Vec) -> F64 {
 fn Surveyor.grid_gap(self, item: Item) -> F64? {
   scene = @terrain.scene
   next = try scene.board.nearest(item.box, item.box.grown(@sight), other => {
-    other.id != item.id and not scene.is_backdrop(other)
+    other.id != item.id and not scene.is_nested(other)
   })
 
   if are_lined_up(item.box, next.box) { item.box.gap(next.box) } else { none }

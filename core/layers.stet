@@ -76,8 +76,7 @@ fn boxes_avoided(
 
     // Any nearer, a frame squeezes the outer line well inside the inner, and a member's outline
     // merges with the item's.
-    is_apart = other.box.gap(item.box)
-      > if scene.is_backdrop(other) { margin } else { 4.0 * margin }
+    is_apart = other.box.gap(item.box) > if scene.is_nested(other) { margin } else { 4.0 * margin }
     if is_apart and outer_groups.any(outer => scenes[outer].is_obstacle(other)) {
       other.box
     } else {

@@ -44,9 +44,10 @@ pub fn Board.nearest(self, to: Bounds, area: Bounds, is_wanted: fn(Item) -> Bool
   @items[id]
 }
 
-// A backdrop is an outsider that wholly covers a member, as a frame does. It can't be left outside,
-// and avoiding it would cut that member off. Every other outsider is an obstacle.
-type Role = member | backdrop | obstacle
+// An outsider is nested if it wholly covers a member, as a frame does, or lies wholly in one. It
+// can't be left outside, and avoiding it would cut that member off or take its margin. Every other
+// outsider is an obstacle.
+type Role = member | nested | obstacle
 
 // The board as one group sees it.
 pub type Scene {
@@ -58,7 +59,7 @@ pub type Scene {
   claim is_rising(@members) and every id in @members { 0 <= id < @roles.size }
   claim every id, role in @roles { (role == :member) == @members.has(id) }
   claim every id, role in @roles {
-    if role == :backdrop {
+    if role == :nested {
       any member in @members { @board.do_blocks_meet(id, member) }
     }
   }
@@ -79,7 +80,8 @@ pub fn Scene.new(board: read Board, members: [Int]) -> Scene {
   for member in distinct {
     Item { box, block, .. } = board.items[member]
     for id in board.tree.meeting(block.bounds()) {
-      if board.items[id].box.covers(box) { roles[id] = :backdrop }
+      other = board.items[id].box
+      if other.covers(box) or box.covers(other) { roles[id] = :nested }
     }
   }
 
@@ -91,7 +93,7 @@ pub fn Scene.member_items(self) -> List<Item> { @members.map(id => @board.items[
 
 pub fn Scene.is_obstacle(self, item: Item) -> Bool { @roles[item.id] == :obstacle }
 
-pub fn Scene.is_backdrop(self, item: Item) -> Bool { @roles[item.id] == :backdrop }
+pub fn Scene.is_nested(self, item: Item) -> Bool { @roles[item.id] == :nested }
 
 // A node in the middle of each obstacle.
 pub fn Scene.obstacle_nodes(self) -> List<Node> {
