@@ -129,3 +129,8 @@ test "a card in a shared frame doesn't pull the outer line onto the inner one" {
   items = [rect(0, 0, 200, 200), card, rect(400, 80, 40, 40)]
   expect longest_hidden(items[0], draw_and_judge(items, [[0, 1], [0, 2]], 12.0, 2.0)) <= 2
 }
+
+test "a shared card's line doesn't land on that of a frame around it" {
+  items = [rect(4, 4, 100, 100), rect(0, 0, 200, 200), rect(400, 0, 40, 40), rect(400, 150, 40, 40)]
+  expect longest_hidden(items[0], draw_and_judge(items, [[0, 1], [0, 2, 3]], 12.0, 2.0)) <= 2
+}
