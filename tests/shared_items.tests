@@ -28,15 +28,20 @@ fn least_positive(numbers: [F64]) -> F64 {
 }
 
 // The longest stretch beside an item over which two lines are within a tenth of a step. Lines may
-// cross, so it needn't be 0. Those that are over four margins out are following a route.
-fn longest_hidden(item: Rect, drawn: [Outline]) -> Int {
+// cross, so it needn't be 0. Those that are over `farthest` out are following a route.
+fn longest_hidden(item: Rect, drawn: [Outline], farthest: F64 = 48.0) -> Int {
   var longest = 0
   for side in reaches_around(item, drawn) {
     for b in 0..drawn.size {
       for a in 0..b {
         var length = 0
         for reach in side {
-          length = if reach[a] < 48.0 and reach[a].is_near(reach[b], 0.2) { length + 1 } else { 0 }
+          length = if reach[a] < farthest and reach[a].is_near(reach[b], 0.2) {
+            length + 1
+          } else {
+            0
+          }
+
           longest = max(longest, length)
         }
       }
@@ -133,4 +138,35 @@ test "a card in a shared frame doesn't pull the outer line onto the inner one" {
 test "a shared card's line doesn't land on that of a frame around it" {
   items = [rect(4, 4, 100, 100), rect(0, 0, 200, 200), rect(400, 0, 40, 40), rect(400, 150, 40, 40)]
   expect longest_hidden(items[0], draw_and_judge(items, [[0, 1], [0, 2, 3]], 12.0, 2.0)) <= 2
+}
+
+// A card, and after it frames that each hold the one before. Their paddings are often a whole
+// number of spacings.
+fn card_in_frames(edit rng: random.Rng, spacing: F64) -> List<Rect> {
+  var items: List<Rect> = [rect(rng.below(9), rng.below(9), 60, 40)]
+  for i in 0..1 + rng.below(3) {
+    pads = List.filled_by(4, _ => spacing * [F64(rng.below(6)), 6.0 * rng.float()][rng.below(2)])
+    Rect { x, y, width, height } = items[i]
+    items.push(Rect {
+      x: x - pads[0],
+      y: y - pads[1],
+      width: width + pads[0] + pads[2],
+      height: height + pads[1] + pads[3],
+    })
+  }
+
+  items
+}
+
+test "whichever of a card and its frames each group has, no line hides another" (seed: u64) {
+  set_time_limit(120s)
+  var rng = random.new(seed)
+  spacing = [4.0, 6.0, 12.0][rng.below(3)]
+  items = card_in_frames(edit rng, spacing)
+  groups = List.filled_by(2 + rng.below(5), _ => {
+    List.filled_by(1 + rng.below(3), _ => [0, rng.below(items.size)][rng.below(2)])
+  })
+
+  drawn = draw_and_judge(items, groups, 12.0, 2.0, spacing)
+  expect longest_hidden(items[0], drawn, farthest: F64.infinity()) == 0
 }
