@@ -27,6 +27,7 @@
 - In a gap of up to four margins, a route keeps to the middle, if the gap is a few steps wide or more. In a wider gap on a grid, it stays two margins from the side, or as much more as rule 8 needs. Any other wide gap counts as open space.
 - A card is on a grid if it spans the same rows or columns as its nearest neighbor, to within a step. So a single row is a grid too.
 - Where groups share an item or a route, the group with fewer members is inside, and the earlier one wins a tie. The outer one widens only around that item, or along that whole route.
+- Where one group's member lies in another's, as a card does in a frame, the frame's line is the outer one, whichever group has fewer members.
 - Routes run together if they stay within a margin of each other for over a margin, or within six steps for over six steps.
 - Where room is short, offsets shrink in proportion, until the innermost line is about a step from its member or route. The others then share what's left. Offsets can vanish in a gap of a few steps, or if the margin is under a step.
 - Outlines of different groups may cross. A subgroup can take a route that leaves its parent's outline.

@@ -1,8 +1,8 @@
 // Offsets outlines where groups run together, by giving their shapes different radii.
 //
-// Each member and each route is a strand. A strand is one layer outside any of an earlier group
-// that it runs with, so a group only widens where it has to. Smaller groups come first, which puts
-// a subgroup inside the group that contains it.
+// Each member and each route is a strand. A strand is one layer outside any earlier one of another
+// group that it runs with, so a group only widens where it has to. Smaller groups come first, which
+// puts a subgroup inside the group that contains it.
 import ./box_tree { BoxTree }
 import ./plane { Bounds, Segment, Vec, vec }
 import ./region { Core, Shape }
@@ -30,8 +30,12 @@ pub fn shapes_of(
   }
 
   tree = BoxTree(parts.map(part => part.core.bounds()))
-  beneath = strands.map(strand => strands_beneath(strand, scenes, parts, tree, margin))
-  layers = layers_of(beneath)
+  var stacks = Stacks {}
+  for id, strand in strands {
+    stacks.add(strands_beneath(id, strand, stacks.layers, parts, tree, margin, spacing))
+  }
+
+  Stacks { beneath, layers } = stacks
   tops = tops_of(beneath, layers)
 
   var outer_groups = List.filled(strands.size, List<Int>())
@@ -106,7 +110,7 @@ fn rank(scenes: [Scene], group: Int) -> (Int, Int) { (scenes[group].members.size
 fn strands_of(scenes: [Scene], routes: [List<List<Vec>>]) -> List<Strand> {
   var strands = List<Strand>()
   for group in List.filled_by(scenes.size, group => group).sorted_by(group => rank(scenes, group)) {
-    for item in scenes[group].member_items() {
+    for item in scenes[group].uncovered_members() {
       strands.push(Strand { group, cores: [:member(item)] })
     }
 
@@ -115,16 +119,23 @@ fn strands_of(scenes: [Scene], routes: [List<List<Vec>>]) -> List<Strand> {
     }
   }
 
+  // A card comes before a frame around it, or widening the card's line could put it on the frame's.
+  strands.sort_by(strand => {
+    if strand.cores[0] is :member(item) { item.box.size().x + item.box.size().y } else { 0.0 }
+  })
+
   strands
 }
 
-// The strands of earlier groups that a strand runs with.
+// The earlier strands of other groups that the one at some position runs with. `layers` has theirs.
 fn strands_beneath(
+  position: Int,
   strand: Strand,
-  scenes: [Scene],
+  layers: [Int],
   parts: [Part],
   tree: BoxTree,
   margin: F64,
+  spacing: F64,
 ) -> List<Int> {
   var shared_lengths = Map<Int, F64>()
   for core in strand.cores {
@@ -132,8 +143,10 @@ fn strands_beneath(
       box => core.is_near(box, margin),
       (id, _) => {
         other = parts[id]
-        if rank(scenes, other.group) < rank(scenes, strand.group) {
-          shared_lengths.get_or_insert(other.strand, 0.0) += shared_length(core, other.core, margin)
+        if other.strand < position and other.group != strand.group {
+          inset = max(margin, spacing * F64(layers[other.strand] + 1))
+          length = shared_length(core, other.core, margin, inset)
+          shared_lengths.get_or_insert(other.strand, 0.0) += length
         }
       },
     )
@@ -142,11 +155,12 @@ fn strands_beneath(
   shared_lengths.filter_map((id, length) => if length > margin { id } else { none })
 }
 
-// For how far the outlines of two cores would run together, without an offset.
-fn shared_length(a: Core, b: Core, margin: F64) -> F64 {
+// For how far the outlines of two cores would run together, without an offset. A member that's at
+// least `inset` inside another is clear of it.
+fn shared_length(a: Core, b: Core, margin: F64, inset: F64) -> F64 {
   match (a, b) {
     (:member(one), :member(other)) => {
-      is_stacked = lines(one.box, other.box, margin) or lines(other.box, one.box, margin)
+      is_stacked = lines(one.box, other.box, inset) or lines(other.box, one.box, inset)
       if is_stacked { F64.infinity() } else { 0.0 }
     }
     (:leg(one), :leg(other)) => {
@@ -159,8 +173,8 @@ fn shared_length(a: Core, b: Core, margin: F64) -> F64 {
 }
 
 // Whether one box lies in another, and near its side. A box lines itself.
-fn lines(inner: Bounds, outer: Bounds, margin: F64) -> Bool {
-  outer.covers(inner) and not outer.covers(inner.grown(margin))
+fn lines(inner: Bounds, outer: Bounds, inset: F64) -> Bool {
+  outer.covers(inner) and not outer.covers(inner.grown(inset))
 }
 
 // How much of one leg is within `width` of another. Legs that just cross don't count.
@@ -176,30 +190,26 @@ fn length_alongside(leg: Segment, other: Segment, width: F64) -> F64 {
   turned.length_within(Bounds { low: vec(0.0, -width), high: vec(leg.length(), width) })
 }
 
-// `beneath` lists, for each strand, the earlier ones that it runs with.
-fn layers_of(beneath: [List<Int>]) -> List<Int> {
-  require every i, lower in beneath {
-    every j in lower { 0 <= j < i }
-  }
-
+// For each strand so far, the earlier ones that it runs with, and its layer.
+type Stacks { beneath: List<List<Int>> = [], layers: List<Int> = [] }
   // Strands that run together never share a layer, and one that runs alone isn't widened.
-  claim result.size == beneath.size
-  claim every i, lower in beneath {
-    every j in lower { result[j] < result[i] }
+  claim @layers.size == @beneath.size
+  claim every i, lower in @beneath {
+    every j in lower { 0 <= j < i and @layers[j] < @layers[i] }
+  }
+  claim every i, lower in @beneath {
+    if lower.is_empty() { @layers[i] == 0 }
   }
 
-  claim every i, lower in beneath {
-    if lower.is_empty() { result[i] == 0 }
-  }
+fn Stacks.add(edit self, take lower: List<Int>) {
+  require every j in lower { 0 <= j < @layers.size }
 
-  var layers = List<Int>()
-  for lower in beneath {
-    var layer = 0
-    for j in lower { layer = max(layer, layers[j] + 1) }
-    layers.push(layer)
-  }
+  claim @beneath == old @beneath + [old lower]
 
-  layers
+  var layer = 0
+  for j in lower { layer = max(layer, @layers[j] + 1) }
+  @layers.push(layer)
+  @beneath.push(lower)
 }
 
 // For each strand, the highest layer that's stacked on it. Where room is short, a stack is scaled

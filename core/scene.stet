@@ -91,6 +91,14 @@ pub fn Scene.new(board: read Board, members: [Int]) -> Scene {
 
 pub fn Scene.member_items(self) -> List<Item> { @members.map(id => @board.items[id]) }
 
+// The members that no other member covers. Of several in the very same place, that's the first.
+pub fn Scene.uncovered_members(self) -> List<Item> {
+  @member_items().filter(item => not @board.tree.meeting(item.box).any(id => {
+    other = @board.items[id].box
+    @roles[id] == :member and other.covers(item.box) and (other != item.box or id < item.id)
+  }))
+}
+
 pub fn Scene.is_obstacle(self, item: Item) -> Bool { @roles[item.id] == :obstacle }
 
 pub fn Scene.is_nested(self, item: Item) -> Bool { @roles[item.id] == :nested }

@@ -140,6 +140,13 @@ test "a shared card's line doesn't land on that of a frame around it" {
   expect longest_hidden(items[0], draw_and_judge(items, [[0, 1], [0, 2, 3]], 12.0, 2.0)) <= 2
 }
 
+test "a frame's line isn't widened for a card that its own groups all have" {
+  items = [rect(0, 0, 200, 200), rect(each(0, 4, 50), 4, 100, 100), rect(0, 0, 200, 200)]
+  for i, outline in draw_and_judge(items, List.filled(3, [0, 1, 2]), 12.0, 2.0) {
+    expect lines_at([outline.pieces[0].edge], 50.0)[0].is_near(-12.0 - 4.0 * F64(i), 0.3)
+  }
+}
+
 // A card, and after it frames that each hold the one before. Their paddings are often a whole
 // number of spacings.
 fn card_in_frames(edit rng: random.Rng, spacing: F64) -> List<Rect> {
