@@ -55,3 +55,16 @@ test "outsiders that lie wholly in members are listed, and move no line" (seed: 
     expect outline.pieces.map(piece => piece.edge) == empty[i].pieces.map(piece => piece.edge)
   }
 }
+
+// As floats, 0.1 + 60.2 is a little more than -19.7 + 80.
+test "a card that's flush with its frame is in it, however their sides round" {
+  items: List<Rect> = [
+    Rect { x: 0.1, y: 0.0, width: 60.2, height: 40.0 },
+    Rect { x: -19.7, y: -20.0, width: 80.0, height: 90.0 },
+  ]
+
+  expect items[0].x + items[0].width > items[1].x + items[1].width
+  member = each(0, 1)
+  edge = draw_and_judge(items, [[member]], 12.0, 2.0)[0].pieces[0].edge
+  expect edge.all(point => distance_to_rect(items[member], point).is_near(12.0, 0.3))
+}
