@@ -2,7 +2,7 @@
 // one, the margin is 12 and a step is 2.
 import outlines { Outline, Point, Rect }
 import random
-import ./judge { draw_and_judge, flipped, flipped_rings, lines_at, rect }
+import ./judge { distance_to, draw_and_judge, flipped, flipped_rings, lines_at, rect }
 
 // Walks along each side of an item, a unit at a time. For each place, this has how far out each
 // group's first line is.
@@ -176,4 +176,25 @@ test "whichever of a card and its frames each group has, no line hides another" 
 
   drawn = draw_and_judge(items, groups, 12.0, 2.0, spacing)
   expect longest_hidden(items[0], drawn, farthest: F64.infinity()) == 0
+}
+
+// No padding is a whole number of these margins or spacings, where either layer would be right.
+test "lines around a card and its frames are in the same places in any unit" (seed: u64) {
+  set_time_limit(120s)
+  var rng = random.new(seed)
+  (items, unit) = (card_in_frames(edit rng, 4.0), 0.1 + rng.float())
+  scaled = items.map(item => Rect {
+    x: item.x * unit,
+    y: item.y * unit,
+    width: item.width * unit,
+    height: item.height * unit,
+  })
+
+  groups = List.filled_by(1 + rng.below(3), _ => List.filled_by(2, _ => rng.below(items.size)))
+  expected = draw_and_judge(items, groups, 13.0, 2.0, 4.5)
+  for i, outline in draw_and_judge(scaled, groups, 13.0 * unit, 2.0 * unit, 4.5 * unit) {
+    for p in outline.pieces[0].edge {
+      expect distance_to(expected[i].pieces[0].edge, Point { x: p.x / unit, y: p.y / unit }) < 0.3
+    }
+  }
 }
