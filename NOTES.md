@@ -20,7 +20,7 @@
 ## Other rules
 - An outline may have holes, so that an outsider that's ringed by members is still left outside.
 - An outsider that wholly covers a member, as a frame does, is listed as enclosed. It doesn't block that group's routes. It only narrows its margin around a nearby item that's shared with an outer group, which has to avoid it.
-- An outsider that lies wholly in one member, as a card in a frame does, is listed as enclosed too, and the outline doesn't draw back from it.
+- An outsider that lies wholly in one member, as a card in a frame does, is listed as enclosed too, and the outline doesn't draw back from it. For both, sides that are within a millionth of a step count as flush.
 - The grid is fixed to the origin, so moving a whole board by part of a step can change which narrow gaps are passable.
 - Near an outsider, or another group's route, an outline takes about two fifths of the gap at most, instead of its margin. Against an outsider that partly overlaps a member, it hugs the member.
 - A route is one margin wide, and tries to stay two margins from outsiders. It takes a detour to avoid a narrow gap, if the detour isn't long.

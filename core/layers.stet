@@ -121,7 +121,7 @@ fn strands_of(scenes: [Scene], routes: [List<List<Vec>>]) -> List<Strand> {
 
   // A card comes before a frame around it, or widening the card's line could put it on the frame's.
   strands.sort_by(strand => {
-    if strand.cores[0] is :member(item) { item.box.size().x + item.box.size().y } else { 0.0 }
+    if strand.cores[0] is :member(item) { item.box.girth() } else { 0.0 }
   })
 
   strands
@@ -174,7 +174,7 @@ fn shared_length(a: Core, b: Core, margin: F64, inset: F64) -> F64 {
 
 // Whether one box lies in another, and near its side. A box lines itself.
 fn lines(inner: Bounds, outer: Bounds, inset: F64) -> Bool {
-  outer.covers(inner) and not outer.covers(inner.grown(inset))
+  outer.holds(inner) and not outer.covers(inner.grown(inset))
 }
 
 // How much of one leg is within `width` of another. Legs that just cross don't count.

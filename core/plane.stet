@@ -5,6 +5,9 @@ pub type Vec = vectors.Vec2<F64>
 
 pub fn vec(x: F64, y: F64) -> Vec { vectors.vec2(x, y) }
 
+// How far a side or a corner can move, in steps, on its way from or to the caller's units.
+pub const rounding = 1e-6
+
 // An upright box, including its border. It may have no width or no height.
 pub data Bounds { low: Vec, high: Vec }
 
@@ -31,6 +34,9 @@ pub fn Bounds.union(self, other: Bounds) -> Bounds {
 
 pub fn Bounds.size(self) -> Vec { @high - @low }
 
+// The width plus the height, which is greater for a box than for any other that it covers.
+pub fn Bounds.girth(self) -> F64 { @size().x + @size().y }
+
 pub fn Bounds.center(self) -> Vec { (@low + @high) / 2 }
 
 pub spec fn Bounds.has(self, point: Vec) -> Bool {
@@ -50,6 +56,9 @@ pub fn Bounds.covers(self, other: Bounds) -> Bool {
     and @low.y <= other.low.y
     and other.high.y <= @high.y
 }
+
+// Like `covers`, but sides that were flush before they were rounded still count as flush.
+pub fn Bounds.holds(self, other: Bounds) -> Bool { @grown(rounding).covers(other) }
 
 // The point of the box that's nearest to `point`.
 pub fn Bounds.nearest(self, point: Vec) -> Vec { point.max(@low).min(@high) }

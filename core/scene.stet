@@ -81,7 +81,7 @@ pub fn Scene.new(board: read Board, members: [Int]) -> Scene {
     Item { box, block, .. } = board.items[member]
     for id in board.tree.meeting(block.bounds()) {
       other = board.items[id].box
-      if other.covers(box) or box.covers(other) { roles[id] = :nested }
+      if other.holds(box) or box.holds(other) { roles[id] = :nested }
     }
   }
 
@@ -95,7 +95,9 @@ pub fn Scene.member_items(self) -> List<Item> { @members.map(id => @board.items[
 pub fn Scene.uncovered_members(self) -> List<Item> {
   @member_items().filter(item => not @board.tree.meeting(item.box).any(id => {
     other = @board.items[id].box
-    @roles[id] == :member and other.covers(item.box) and (other != item.box or id < item.id)
+    @roles[id] == :member
+      and other.holds(item.box)
+      and (other.girth(), -id) > (item.box.girth(), -item.id)
   }))
 }
 

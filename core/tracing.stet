@@ -2,14 +2,10 @@
 import ./border { Border }
 import ./contour { Crossing, Ring }
 import ./nesting
-import ./plane { Vec }
+import ./plane { Vec, rounding }
 import ./region { Shape }
 import ./scene { Scene, is_rising }
 import ./smoothing { polygon_of }
-
-// An outsider this near an outline counts as touching it, since scaling back to the caller's units
-// rounds a little.
-const rounding = 1e-6
 
 // One connected part of a group's outline. `members` are the items' ids.
 pub data Patch { edge: List<Vec>, holes: List<List<Vec>>, members: List<Int> }
@@ -75,6 +71,7 @@ pub fn enclosed(scene: Scene, patches: [Patch]) -> List<Int> {
   if crowding.is_empty() { return [] }
   border = Border(polygons(patches))
   crowding.filter(id => {
+    // One that's all but touching counts too, since the outline still has to be scaled back.
     box = scene.board.items[id].box
     border.touches(box.grown(rounding)) or border.surrounds(box.low)
   })
