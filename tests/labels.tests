@@ -78,3 +78,10 @@ test "with no clear box, a label lies across a line rather than over an item" {
   box = drawn[0].pieces[0].label.box
   expect items.all(item => gap(item, box) > 0.0) and place_of(box, drawn[1].pieces[0]) == :across
 }
+
+test "a label covers five items rather than another label" {
+  items = [rect(0, 0, 60, 40)] + List.filled_by(5, i => rect(-500 - i, -8, 1000, 500))
+  group = Group { members: [0], label_width: 200.0, label_height: 8.0 }
+  drawn = draw_and_judge_groups(items, [group, group], 12.0, Options { spacing: 1.0 })
+  expect gap(drawn[0].pieces[0].label.box, drawn[1].pieces[0].label.box) > 0.0
+}
