@@ -85,3 +85,28 @@ test "a label covers five items rather than another label" {
   drawn = draw_and_judge_groups(items, [group, group], 12.0, Options { spacing: 1.0 })
   expect gap(drawn[0].pieces[0].label.box, drawn[1].pieces[0].label.box) > 0.0
 }
+
+test "however many pins there are, a label covers no other if a level side has room" (seed: u64) {
+  set_time_limit(120s)
+  var rng = random.new(seed)
+  cards = List.filled_by(2 + rng.below(3), i => rect(150 * i, rng.below(40), 60, 30))
+  pins = List.filled_by(rng.below(1500), _ => rect(rng.below(700) - 100, rng.below(200) - 70, 0, 0))
+  groups = List.filled_by(2 + rng.below(4), _ => Group {
+    members: [rng.below(cards.size)],
+    label_width: 120.0,
+    label_height: 12.0,
+  })
+
+  pieces = draw(cards + pins, groups, 12.0).map(outline => outline.pieces[0])
+  for i, piece in pieces {
+    taken = pieces[..i].map(earlier => earlier.label.box)
+    for side in sides(piece.edge) {
+      if side.a.y != side.b.y { continue }
+
+      // The edge runs clockwise, so a side that runs to the right faces up.
+      y = if side.a.x < side.b.x { side.a.y - 15.0 } else { side.a.y + 3.0 }
+      box = Rect { x: (side.a.x + side.b.x) / 2.0 - 60.0, y, width: 120.0, height: 12.0 }
+      if is_clear(box, taken, [], 0.01) { expect is_clear(piece.label.box, taken, [], 0.0) }
+    }
+  }
+}
