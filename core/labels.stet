@@ -41,19 +41,18 @@ pub fn Labeler.place(edit self, edge: [Vec], size: Vec) -> Spot {
   for candidate in candidates { area = area.union(candidate.spot.box) }
   labels = BoxTree(@placed.filter(box => box.meets(area)))
 
-  var best = candidates[0].spot, least = Int.max_value()
+  var best = candidates[0].spot, least = (Int.max_value(), 0, false)
   for candidate in candidates {
     // Hiding another name is worst, and lying across a line does the least harm.
     box = candidate.spot.box
-    clutter =
-      8 * labels.meeting(box).size + 2 * @items.meeting(box).size + Int(@outlines.touches(box))
+    clutter = (labels.meeting(box).size, @items.meeting(box).size, @outlines.touches(box))
 
     // A box can reach across a narrow slit, and end up inside the outline that it names.
     if clutter < least and not border.holds(sides, box) {
       (best, least) = (candidate.spot, clutter)
     }
 
-    if least == 0 { break }
+    if least == (0, 0, false) { break }
   }
 
   @placed.push(best.box)
