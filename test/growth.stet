@@ -1,0 +1,55 @@
+// Checks that the time to draw grows no faster than README.md says. Each check compares two times
+// on this machine, and has three tries, so that a busy moment doesn't fail it.
+import outlines { Group, Options, Rect }
+
+data Drawing { items: List<Rect>, groups: List<Group>, margin: F64 = 12.0 }
+
+fn rect(x: Int, y: Int, width: Int, height: Int) -> Rect {
+  Rect { x: F64(x), y: F64(y), width: F64(width), height: F64(height) }
+}
+
+fn Drawing.seconds(self) -> F64 {
+  start = Clock.monotonic()
+  _ = outlines.draw(@items, @groups, @margin, Options { resolution: 2.0 })
+  (Clock.monotonic() - start).float_seconds()
+}
+
+// Whether a whole takes under three times as long as the time that its parts lead one to expect.
+fn is_in_proportion(
+  name: Str,
+  whole: Drawing,
+  expected_seconds: fn() -> F64 fails outlines.Problem,
+) -> Bool {
+  for _ in 0..3 {
+    ratio = whole.seconds() / expected_seconds()
+    Console.print("{name}: {ratio.to_fixed(1)} times as long as expected")
+    if ratio < 3.0 { return true }
+  }
+
+  false
+}
+
+// Copies of a small drawing, side by side, each with groups of its own.
+fn Drawing.repeated(self, count: Int) -> Drawing {
+  var items = List<Rect>(), groups = List<Group>()
+  for i in 0..count {
+    groups.extend(@groups.map(group => Group { members: group.members.map(id => items.size + id) }))
+    items.extend(@items.map(item => Rect { ..item, x: item.x + 500.0 * F64(i) }))
+  }
+
+  Drawing { ..self, items, groups }
+}
+
+// Items that are far from every group should only cost the time that it takes to index them.
+fn ignores_distant_items(name: Str, small: Drawing, copies: Int) -> Bool {
+  near = small.repeated(copies)
+  distant = List.filled_by(100_000, i => rect(i % 300 * 80, 9000 + i / 300 * 60, 60, 40))
+  far = Drawing { items: distant, groups: [] }
+  whole = Drawing { ..near, items: near.items + distant }
+  is_in_proportion(name, whole, () => near.seconds() + far.seconds())
+}
+
+fn main() -> u8 {
+  pin = Drawing { items: [rect(0, 0, 0, 0)], groups: [Group { members: [0] }] }
+  if ignores_distant_items("lone pins", pin, 4000) { 0 } else { 1 }
+}
