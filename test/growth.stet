@@ -49,7 +49,30 @@ fn ignores_distant_items(name: Str, small: Drawing, copies: Int) -> Bool {
   is_in_proportion(name, whole, () => near.seconds() + far.seconds())
 }
 
+// A small drawing for each way that a group can need to look at its surroundings.
+fn small_drawings() -> List<(Text, Drawing, Int)> {
+  (one, two) = (Group { members: [0] }, Group { members: [0, 1] })
+  pair: List<Rect> = [rect(0, 0, 10, 10), rect(60, 0, 10, 10)]
+  yard: List<Rect> = [
+    rect(-20, -20, 50, 2),
+    rect(-20, 28, 50, 2),
+    rect(-20, -20, 2, 50),
+    rect(28, -20, 2, 50),
+  ]
+  [
+    ("lone pins", Drawing { items: [rect(0, 0, 0, 0)], groups: [one] }, 4000),
+    ("shared routes", Drawing { items: pair, groups: [two, two] }, 500),
+    ("holes", Drawing { items: pair + yard, groups: [Group { members: [2, 3, 4, 5] }] }, 1000),
+    ("walled-in members", Drawing { items: pair + yard, groups: [two] }, 40),
+    ("detours", Drawing { items: pair + [rect(33, -150, 4, 300)], groups: [two] }, 40),
+  ]
+}
+
 fn main() -> u8 {
-  pin = Drawing { items: [rect(0, 0, 0, 0)], groups: [Group { members: [0] }] }
-  if ignores_distant_items("lone pins", pin, 4000) { 0 } else { 1 }
+  var has_passed = true
+  for (name, small, copies) in small_drawings() {
+    if not ignores_distant_items(name, small, copies) { has_passed = false }
+  }
+
+  if has_passed { 0 } else { 1 }
 }
