@@ -109,6 +109,19 @@ proof fn stays_between(
 // anticlockwise around a hole.
 pub type Ring = List<Crossing>
 
+// The box around some rings, if there are any.
+pub fn bounds_of(rings: [Ring]) -> Bounds? {
+  start = (try rings.first())[0].position()
+  var bounds = Bounds { low: start, high: start }
+  for ring in rings {
+    for crossing in ring {
+      bounds = bounds.union(Bounds { low: crossing.position(), high: crossing.position() })
+    }
+  }
+
+  bounds
+}
+
 // Collects a region's exits a tile at a time, so that only the tiles along its edge cost anything.
 pub type Tracer { offsets: Map<Exit, Offset> = Map() }
 

@@ -1,7 +1,7 @@
 // The items, and what each of them is to one group.
 import ./box_tree { BoxTree }
 import ./contour { Exit }
-import ./grid { Block, Node, is_in_range }
+import ./grid { Block, is_in_range }
 import ./pins { Pins }
 import ./plane { Bounds, Segment, Vec }
 
@@ -49,20 +49,22 @@ pub fn Board.nearest(self, to: Bounds, area: Bounds, is_wanted: fn(Item) -> Bool
 // outsider is an obstacle.
 type Role = member | nested | obstacle
 
-// The board as one group sees it.
+// The board as one group sees it. `roles` leaves out the obstacles, so that its size depends on the
+// group and not on the board.
 pub type Scene {
   pub readonly board: read Board,
   pub readonly members: List<Int>,
-  roles: List<Role>,
+  roles: Map<Int, Role>,
 }
-  claim @roles.size == @board.items.size
-  claim is_rising(@members) and every id in @members { 0 <= id < @roles.size }
-  claim every id, role in @roles { (role == :member) == @members.has(id) }
-  claim every id, role in @roles {
-    if role == :nested {
+  claim is_rising(@members) and every id in @members { 0 <= id < @board.items.size }
+  claim every id: Int { (@roles.get(id) == :member) == @members.has(id) }
+  claim every id in 0..@board.items.size {
+    if @roles.get(id) == :nested {
       any member in @members { @board.do_blocks_meet(id, member) }
     }
   }
+
+fn Scene.role(self, id: Int) -> Role { @roles.get(id) else :obstacle }
 
 pub spec fn is_rising(ids: [Int]) -> Bool {
   every j in 0..ids.size {
@@ -76,7 +78,7 @@ pub fn Scene.new(board: read Board, members: [Int]) -> Scene {
   claim every id: Int { result.members.has(id) == members.has(id) }
 
   distinct = Set.of(members).keys().sorted()
-  var roles = List.filled(board.items.size, Role.obstacle)
+  var roles = Map<Int, Role>()
   for member in distinct {
     Item { box, block, .. } = board.items[member]
     for id in board.tree.meeting(block.bounds()) {
@@ -95,30 +97,20 @@ pub fn Scene.member_items(self) -> List<Item> { @members.map(id => @board.items[
 pub fn Scene.uncovered_members(self) -> List<Item> {
   @member_items().filter(item => not @board.tree.meeting(item.box).any(id => {
     other = @board.items[id].box
-    @roles[id] == :member
+    @role(id) == :member
       and other.holds(item.box)
       and (other.girth(), -id) > (item.box.girth(), -item.id)
   }))
 }
 
-pub fn Scene.is_obstacle(self, item: Item) -> Bool { @roles[item.id] == :obstacle }
+pub fn Scene.is_obstacle(self, item: Item) -> Bool { @role(item.id) == :obstacle }
 
-pub fn Scene.is_nested(self, item: Item) -> Bool { @roles[item.id] == :nested }
-
-// A node in the middle of each obstacle.
-pub fn Scene.obstacle_nodes(self) -> List<Node> {
-  var nodes = List<Node>()
-  for id, item in @board.items {
-    if @roles[id] == :obstacle { nodes.push(item.block.middle()) }
-  }
-
-  nodes
-}
+pub fn Scene.is_nested(self, item: Item) -> Bool { @role(item.id) == :nested }
 
 // The obstacles whose blocks meet an area.
 pub fn Scene.obstacles_in(self, area: Bounds) -> List<Item> {
   @board.tree.meeting(area)
-    .filter_map(id => if @roles[id] == :obstacle { @board.items[id] } else { none })
+    .filter_map(id => if @role(id) == :obstacle { @board.items[id] } else { none })
 }
 
 // Whether an outline has to stay off an item. That's a member, or an outsider that crowds none.
@@ -164,22 +156,22 @@ pub fn Scene.pins_in(self, block: Block) -> Pins {
 }
 
 fn Scene.blocks_of(self, ids: [Int], role: Role) -> List<Block> {
-  proved require every id in ids { 0 <= id < @roles.size }
+  proved require every id in ids { 0 <= id < @board.items.size }
 
   claim every id in ids {
-    if @roles[id] == role { result.has(@board.items[id].block) }
+    if @role(id) == role { result.has(@board.items[id].block) }
   }
 
   claim every block in result {
-    any id in ids { @roles[id] == role and @board.items[id].block == block }
+    any id in ids { @role(id) == role and @board.items[id].block == block }
   }
 
-  ids.filter_map(id => if @roles[id] == role { @board.items[id].block } else { none })
+  ids.filter_map(id => if @role(id) == role { @board.items[id].block } else { none })
 }
 
 // Visits the block of each obstacle that's within `reach` of a segment along either axis.
 pub fn Scene.each_obstacle_along(self, segment: Segment, reach: F64, visit: fn(Bounds)) {
-  @board.tree.each_along(segment, reach, (id, box) => if @roles[id] == :obstacle { visit(box) })
+  @board.tree.each_along(segment, reach, (id, box) => if @role(id) == :obstacle { visit(box) })
 }
 
 // Whether an item is an outsider whose block meets a member's.
@@ -207,7 +199,7 @@ pub fn Scene.crowding_outsiders(self) -> List<Int> {
     }
 
     near = @board.tree.meeting(@board.items[member].block.bounds())
-    crowding.extend(near.filter(id => @roles[id] != :member))
+    crowding.extend(near.filter(id => @role(id) != :member))
   }
 
   crowding.keys().sorted()

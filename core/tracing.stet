@@ -20,10 +20,12 @@ pub fn patches_of(scene: Scene, shapes: [Shape], margin: F64) -> List<Patch> {
   claim nesting.is_partition(result.map(patch => patch.members), scene.members)
   claim every patch in result { patch.has_clear_corners(scene) }
 
+  rings = region.trace_region(scene, shapes, margin)
+  obstacles = if contour.bounds_of(rings) is some(area) { scene.obstacles_in(area) } else { [] }
   islands = nesting.islands(
-    region.trace_region(scene, shapes, margin),
+    rings,
     scene.member_items().map(item => item.block.middle()),
-    scene.obstacle_nodes(),
+    obstacles.map(item => item.block.middle()),
   )
 
   prove every island in islands {
