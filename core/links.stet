@@ -24,15 +24,16 @@ pub fn link_members(terrain: Terrain) -> List<Link> {
     for other in tree.meeting(block.bounds().grown(1.0)) { _ = forest.join(position, other) }
   }
 
-  // The whole board is only searched for members that can't be linked nearby.
-  everything = scene.board.tree.bounds() else panic("the members are on the board")
-  detour = max(3.0 * terrain.berth + 2.0, nearby.size().max_abs_component() / 4.0)
-  for area in [nearby.grown(detour), everything.grown(detour)] {
-    if forest.tree_count == 1 { break }
-    block = Block.around(area)
-    obstacles = scene.obstacles_in(block.bounds()).map(item => item.block)
-    plan = Plan(block, members, obstacles, fine: (2.0 * terrain.berth).to_int_clamped(low: 4))
-    forest.grow(plan, plan.doors.map(door => terrain.slowness(door.at)))
+  // A wider search can only help if two trees both reach the edge of this one. Once that edge is
+  // beyond all the obstacles, it links any that do, so the widening comes to an end.
+  var detour = max(3.0 * terrain.berth + 2.0, nearby.size().max_abs_component() / 4.0)
+  while forest.tree_count > 1 {
+    area = Block.around(nearby.grown(detour))
+    obstacles = scene.obstacles_in(area.bounds()).map(item => item.block)
+    plan = Plan(area, members, obstacles, fine: (2.0 * terrain.berth).to_int_clamped(low: 4))
+    arrivals = forest.grow(plan, plan.doors.map(door => terrain.slowness(door.at)))
+    if forest.count_at_edge(area, plan, arrivals) < 2 { break }
+    detour *= 2.0
   }
 
   forest.links
@@ -57,9 +58,9 @@ type Event { cost: F64, what: Happening }
 
 fn is_sooner(a: Event, b: Event) -> Bool { a.cost < b.cost }
 
-// Adds links until there's one tree, or no more can be found. `slowness` has a factor for each
-// door.
-fn Forest.grow(edit self, plan: Plan, slowness: [F64]) {
+// Adds links until there's one tree, or no more can be found, and returns how it reached each door.
+// `slowness` has a factor for each door.
+fn Forest.grow(edit self, plan: Plan, slowness: [F64]) -> List<Arrival?> {
   var arrivals = List<Arrival?>.filled(plan.doors.size, none), events = Heap<Event>()
   var is_settled = List.filled(plan.doors.size, false)
   for room, doors in plan.doors_of {
@@ -99,6 +100,21 @@ fn Forest.grow(edit self, plan: Plan, slowness: [F64]) {
       }
     }
   }
+
+  arrivals
+}
+
+// How many trees a search took to a room on the edge of its area.
+fn Forest.count_at_edge(edit self, area: Block, plan: Plan, arrivals: [Arrival?]) -> Int {
+  var trees = Set<Int>()
+  for id, room in plan.rooms {
+    if area.bounds().covers(room.block.bounds().grown(1.0)) { continue }
+    for door in plan.doors_of[id] {
+      if arrivals[door] is some(arrival) { trees.add(@sets.find(arrival.member)) }
+    }
+  }
+
+  trees.size
 }
 
 fn arrival_at(arrivals: [Arrival?], door: Int) -> Arrival {

@@ -1,5 +1,6 @@
-import outlines { Rect }
-import ./judge { draw_and_judge, rect }
+import outlines { Group, Rect }
+import random
+import ./judge { draw_and_judge, flipped, rect }
 
 // The members of each piece, when the first two items are a group.
 fn pieces_of(items: [Rect], margin: F64 = 6.0) -> List<List<Int>> {
@@ -31,6 +32,22 @@ test "a member that's walled in is a piece of its own" {
 
 test "a route goes around a wall that's far longer than the group" {
   expect pieces_of([rect(0, 0, 10, 10), rect(40, 0, 10, 10), rect(24, -900, 2, 1800)]) == [[0, 1]]
+}
+
+test "routes go around walls of any length, though another member is walled in" (seed: u64) {
+  set_time_limit(120s)
+  var rng = random.new(seed)
+  reaches = List.filled_by(4, _ => [5, 60, 400][rng.below(3)] + rng.below(40))
+  walls = [
+    rect(80, -reaches[0], 2, reaches[0] + reaches[1]),
+    rect(110, -reaches[2], 2, reaches[2] + reaches[3]),
+  ]
+
+  items = cell_with_slit(5.0, 0.0) + [rect(92, 0, 5, 5), rect(130, 0, 5, 5)] + walls
+  is_flipped = rng.below(2) == 0
+  board = items.map(item => if is_flipped { flipped(item) } else { item })
+  pieces = outlines.draw(board, [Group { members: [0, 1, 7, 8] }], 3.0)[0].pieces
+  expect pieces.map(piece => piece.members) == [[0], [1, 7, 8]]
 }
 
 test "a route finds the way through a maze" {
