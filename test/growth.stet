@@ -68,8 +68,20 @@ fn small_drawings() -> List<(Text, Drawing, Int)> {
   ]
 }
 
+// An outline that's sixteen times as long should take sixteen times as long.
+fn grows_with_length(name: Str, of_length: fn(Int) -> Drawing, short: Int) -> Bool {
+  part = of_length(short)
+  is_in_proportion(name, of_length(16 * short), () => 16.0 * part.seconds())
+}
+
+// Two cards that are some number of strides apart.
+fn link(across: Int, down: Int, strides: Int, margin: F64) -> Drawing {
+  items: List<Rect> = [rect(0, 0, 9, 9), rect(across * strides, down * strides, 9, 9)]
+  Drawing { items, groups: [Group { members: [0, 1] }], margin }
+}
+
 fn main() -> u8 {
-  var has_passed = true
+  var has_passed = grows_with_length("a thin route", strides => link(2, 1, strides, 2.0), 10_000)
   for (name, small, copies) in small_drawings() {
     if not ignores_distant_items(name, small, copies) { has_passed = false }
   }
