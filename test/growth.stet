@@ -68,10 +68,11 @@ fn small_drawings() -> List<(Text, Drawing, Int)> {
   ]
 }
 
-// An outline that's sixteen times as long should take sixteen times as long.
+// An outline that's sixteen times as long should take sixteen times as long, and up to half as much
+// again now that it doesn't fit in the processor's caches.
 fn grows_with_length(name: Str, of_length: fn(Int) -> Drawing, short: Int) -> Bool {
   part = of_length(short)
-  is_in_proportion(name, of_length(16 * short), () => 16.0 * part.seconds())
+  is_in_proportion(name, of_length(16 * short), () => 24.0 * part.seconds())
 }
 
 // Two cards that are some number of strides apart.
@@ -80,8 +81,23 @@ fn link(across: Int, down: Int, strides: Int, margin: F64) -> Drawing {
   Drawing { items, groups: [Group { members: [0, 1] }], margin }
 }
 
+// One group of cards in a row, whose outline has a notch between each two.
+fn row(count: Int) -> Drawing {
+  items = List.filled_by(count, i => rect(16 * i, 0, 8, 8))
+  Drawing { items, groups: [Group { members: List.filled_by(count, id => id) }], margin: 4.0 }
+}
+
 fn main() -> u8 {
-  var has_passed = grows_with_length("a thin route", strides => link(2, 1, strides, 2.0), 10_000)
+  var has_passed = grows_with_length("a row of cards", count => row(count), 1000)
+  for (across, down) in [(2, 0), (2, 1), (2, 2), (1, 3)] {
+    for margin in [0.5, 2.0] {
+      name = "a route of slope {down}/{across} and margin {margin}"
+      if not grows_with_length(name, strides => link(across, down, strides, margin), 10_000) {
+        has_passed = false
+      }
+    }
+  }
+
   for (name, small, copies) in small_drawings() {
     if not ignores_distant_items(name, small, copies) { has_passed = false }
   }
