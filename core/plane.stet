@@ -164,6 +164,9 @@ pub fn needed_points(path: [Vec], tolerance: F64) -> List<Int> {
   claim every i in result { 0 <= i < path.size }
   claim every k in 1..result.size { can_skip(path, result[k - 1], result[k], tolerance) }
 
+  // On a long, wavy path the farthest point can be near one end each time, which takes quadratic
+  // time. Once that's plainly happening, long stretches are split in the middle instead.
+  var allowance = 64 * path.size
   var kept: List<Int> = [0], first = 0, ends: List<Int> = [path.size - 1]
   while ends.last() is some(last) {
     invariant kept.size >= 1 and kept[0] == 0 and kept[kept.size - 1] == first and first >= 0
@@ -177,7 +180,8 @@ pub fn needed_points(path: [Vec], tolerance: F64) -> List<Int> {
     invariant every k in 1..kept.size { can_skip(path, kept[k - 1], kept[k], tolerance) }
 
     if farthest_between(path, first, last, tolerance) is some(farthest) {
-      ends.push(farthest)
+      allowance -= last - first
+      ends.push(if allowance < 0 and last - first > 256 { (first + last) / 2 } else { farthest })
     } else {
       kept.push(last)
       first = last

@@ -26,3 +26,10 @@ test "only the part of a segment that's in a box is measured" {
   expect segment.length_within(Bounds { low: vec(3.0, -9.0), high: vec(99.0, 8.0) }) == 5.0
   expect segment.length_within(Bounds { low: vec(9.0, 0.0), high: vec(99.0, 8.0) }) == 0.0
 }
+
+test "a long zigzag keeps its corners, and few other points" {
+  path = List.filled_by(20_001, i => vec(F64(i), F64((i % 20 - 10).abs())))
+  kept = Set.of(needed_points(path, 0.01))
+  expect List.filled_by(2001, i => 10 * i).all(corner => kept.has(corner))
+  expect kept.size < 2200
+}
