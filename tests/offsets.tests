@@ -109,3 +109,16 @@ test "a member's outline makes room for another group's route" {
   drawn = draw_and_judge(items, [[0, 1], [2]], 12.0, 2.0)
   expect separation(drawn[0], drawn[1]) > 1.5
 }
+
+// The least distance between any two groups' lines, where they cross the line at `y`.
+fn least_offset_at(drawn: [Outline], y: F64) -> F64 {
+  lines = lines_at(drawn.map(outline => edge(outline)), y)
+  expect lines.size == 2 * drawn.size
+  List.filled_by(lines.size - 1, i => lines[i + 1] - lines[i]).min() else panic("there are lines")
+}
+
+test "two pairs of groups on routes side by side have eight separate lines" {
+  pins = [rect(0, 0, 0, 0), rect(0, 1000, 0, 0), rect(20, 200, 0, 0), rect(20, 1200, 0, 0)]
+  drawn = draw_and_judge(pins, [[0, 1], [0, 1], [2, 3], [2, 3]], 12.0, 2.0)
+  expect least_offset_at(drawn, 600.0) > 1.0
+}
