@@ -122,3 +122,12 @@ test "two pairs of groups on routes side by side have eight separate lines" {
   drawn = draw_and_judge(pins, [[0, 1], [0, 1], [2, 3], [2, 3]], 12.0, 2.0)
   expect least_offset_at(drawn, 600.0) > 1.0
 }
+
+test "however far apart two shared routes run, every group has its own lines" (seed: u64) {
+  set_time_limit(120s)
+  var rng = random.new(seed)
+  (apart, spacing) = (2 * rng.below(30), [4.0, 8.0, 12.0][rng.below(3)])
+  pins = [rect(0, 0, 0, 0), rect(0, 900, 0, 0), rect(apart, 200, 0, 0), rect(apart, 1100, 0, 0)]
+  groups = List<List<Int>>.filled(1 + rng.below(3), [0, 1]) + List.filled(1 + rng.below(3), [2, 3])
+  expect least_offset_at(draw_and_judge(pins, groups, 12.0, 2.0, spacing), 550.0) > 1.0
+}
