@@ -29,6 +29,7 @@
 - Where groups share an item or a route, the group with fewer members is inside, and the earlier one wins a tie. The outer one widens only around that item, or along that whole route.
 - Where one group's member lies in another's, as a card does in a frame, the frame's line is the outer one, whichever group has fewer members.
 - Routes run together if they stay within a margin of each other for over a margin, or within six steps for over six steps.
+- Routes that run side by side but farther apart leave room for each other, as they do for an outsider.
 - Where room is short, offsets shrink in proportion, until the innermost line is about a step from its member or route. The others then share what's left. Offsets can vanish in a gap of a few steps, or if the margin is under a step.
 - Outlines of different groups may cross. A subgroup can take a route that leaves its parent's outline.
 - A space that a group surrounds is filled in, unless there's an outsider in it.

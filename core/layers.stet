@@ -49,11 +49,14 @@ pub fn shapes_of(
     radius = base + spacing * F64(layers[part.strand])
     outermost = base + spacing * F64(tops[part.strand])
     var shape = Shape { core: part.core, radius, innermost: base, outermost }
-    if part.core is :member(item) {
-      reach = region.ample_room(outermost)
-      shape.passing = legs_passing(item, reach, scenes, parts, tree)
-      shape.avoided =
-        boxes_avoided(item, reach, scenes, part.group, outer_groups[part.strand], margin)
+    reach = region.ample_room(outermost)
+    match part.core {
+      :member(item) => {
+        shape.passing = legs_passing(item, reach, scenes, parts, tree)
+        shape.avoided =
+          boxes_avoided(item, reach, scenes, part.group, outer_groups[part.strand], margin)
+      }
+      :leg(leg) => shape.passing = legs_beside(leg, reach, parts, tree, margin)
     }
 
     shapes[part.group].push(shape)
@@ -102,6 +105,27 @@ fn legs_passing(
     :leg(leg) = parts[id].core else return none
     if leg.meets(area) and scenes[parts[id].group].is_obstacle(item) { leg } else { none }
   })
+}
+
+// The legs that run alongside one, but too far off to nest with it. Without room for these, the
+// layers of two stacks can widen onto each other. It goes by place alone, and not by group, so that
+// all the layers of a stack draw back together.
+fn legs_beside(
+  leg: Segment,
+  reach: F64,
+  parts: [Part],
+  tree: BoxTree,
+  margin: F64,
+) -> List<Segment> {
+  var beside = List<Segment>()
+  tree.each_along(leg, reach, (id, _) => {
+    :leg(other) = parts[id].core else return
+    if length_alongside(leg, other, reach) > 0.0 and length_alongside(leg, other, margin) == 0.0 {
+      beside.push(other)
+    }
+  })
+
+  beside
 }
 
 // A group's place in the order from the inside out.

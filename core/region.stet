@@ -48,7 +48,7 @@ fn Core.least_radius(self) -> F64 {
 
 // `radius` is how far the region reaches from the core, where there's room. `innermost` and
 // `outermost` are the radii of the first and last layers of its stack. `passing` has the legs of
-// other groups' routes that go by, and `avoided` has the items that squeeze a layer outside it. It
+// other routes that go by, and `avoided` has the items that squeeze a layer outside it. It
 // leaves room for both as it does for an obstacle.
 pub data Shape {
   core: Core,
@@ -73,6 +73,15 @@ fn Shape.radius_within(self, room: F64) -> F64 {
   inner = min(min(@core.least_radius(), @innermost), 0.8 * outer)
   if @innermost * squeeze >= inner { return @radius * squeeze }
   inner + (outer - inner) * (@radius - @innermost) / (@outermost - @innermost)
+}
+
+// The shape without the passing legs that aren't the nearest to any point of an area. It has the
+// same radius there, and is quicker to ask.
+fn Shape.seen_from(self, area: Bounds) -> Shape {
+  center = area.center()
+  nearest = @passing.map(leg => leg.distance(center)).min() else return self
+  farthest = nearest + area.size().length() + 1.0
+  Shape { ..self, passing: @passing.filter(leg => leg.distance(center) <= farthest) }
 }
 
 // A shape as it is near some point, which is `excess` beyond its edge.
@@ -100,7 +109,7 @@ fn Field.extent(self, shape: Shape) -> F64 { shape.radius + @fillet + 2.0 }
 fn Field.soft_depth(
   self,
   point: Vec,
-  shapes: [read Shape],
+  shapes: [Shape],
   obstacles: [Item],
   edit surfaces: List<Surface>,
 ) -> F64 {
@@ -165,7 +174,7 @@ fn depth_in_corner(point: Vec, a: Surface, b: Surface, radius: F64) -> F64 {
 }
 
 // Keeps a node inside if it's on a route and is no obstacle's, however thin the soft region is.
-fn threaded(node: Node, soft_depth: F64, shapes: [read Shape], pins: Pins) -> F64 {
+fn threaded(node: Node, soft_depth: F64, shapes: [Shape], pins: Pins) -> F64 {
   if soft_depth > barely { return soft_depth }
   point = node.position()
   is_on_route =
@@ -187,25 +196,22 @@ pub fn trace_region(scene: Scene, shapes: [Shape], margin: F64) -> List<Ring> {
   }
 
   var tracer = Tracer()
-  field.trace_block(Block.around(bounds), shapes.map(shape => shape), scene, edit tracer)
+  field.trace_block(Block.around(bounds), shapes, scene, edit tracer)
   tracer.rings()
 }
 
 // Halves a block until it's a tile, skipping the parts that are all outside or all inside.
-fn Field.trace_block(
-  self,
-  block: Block,
-  candidates: [read Shape],
-  scene: Scene,
-  edit tracer: Tracer,
-) {
+fn Field.trace_block(self, block: Block, candidates: [Shape], scene: Scene, edit tracer: Tracer) {
   claim every exit: Exit {
     if tracer.has(exit) { (old tracer).has(exit) or scene.allows(exit) }
   }
 
   sampled = contour.sampled_by(block)
   area = sampled.bounds()
-  shapes = candidates.filter(shape => shape.core.is_near(area, @influence(shape) + 1.0))
+  shapes = candidates.filter_map(shape => {
+    if shape.core.is_near(area, @influence(shape) + 1.0) { shape.seen_from(area) } else { none }
+  })
+
   if not shapes.any(shape => shape.core.is_near(area, @extent(shape))) { return }
   if shapes.any(shape => shape.core is :member(item) and item.block.covers(sampled)) { return }
 

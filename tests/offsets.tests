@@ -129,5 +129,14 @@ test "however far apart two shared routes run, every group has its own lines" (s
   (apart, spacing) = (2 * rng.below(30), [4.0, 8.0, 12.0][rng.below(3)])
   pins = [rect(0, 0, 0, 0), rect(0, 900, 0, 0), rect(apart, 200, 0, 0), rect(apart, 1100, 0, 0)]
   groups = List<List<Int>>.filled(1 + rng.below(3), [0, 1]) + List.filled(1 + rng.below(3), [2, 3])
-  expect least_offset_at(draw_and_judge(pins, groups, 12.0, 2.0, spacing), 550.0) > 1.0
+  drawn = draw_and_judge(pins, groups, 12.0, 2.0, spacing)
+
+  // Lines have to cross where routes meet or part, but they mustn't stay together.
+  for b in 1..drawn.size {
+    for a in 0..b {
+      offsets =
+        List.filled_by(21, i => least_offset_at([drawn[a], drawn[b]], 350.0 + 20.0 * F64(i)))
+      for i in 2..offsets.size { expect offsets[i - 2..i + 1].any(offset => offset > 1.0) }
+    }
+  }
 }
