@@ -33,8 +33,8 @@ fn box_of(side: Side) -> Rect {
 // The wider of the gaps across and down. It's 0 if they touch, and negative if they overlap.
 pub fn gap(a: Rect, b: Rect) -> F64 {
   max(
-    max(a.x - b.x - b.width, b.x - a.x - a.width),
-    max(a.y - b.y - b.height, b.y - a.y - a.height),
+    max(a.x - (b.x + b.width), b.x - (a.x + a.width)),
+    max(a.y - (b.y + b.height), b.y - (a.y + a.height)),
   )
 }
 

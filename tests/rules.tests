@@ -65,6 +65,25 @@ test "a board keeps the rules with any spacing, and labels of any size" (seed: u
   _ = draw_and_judge_groups(items, groups, 4.0 + 8.0 * rng.float(), options)
 }
 
+// Sides are often flush, or a rounding error apart, and groups are often walled in.
+test "a heap of points, lines and small cards keeps the rules" (seed: u64) {
+  set_time_limit(120s)
+  var rng = random.new(seed)
+  (side, largest) = ([4, 10, 30, 80][rng.below(4)], [1, 3, 8, 30][rng.below(4)])
+  unit = [1.0, 0.5, 0.1, 1.0 / 3.0, 2.0][rng.below(5)]
+  origin = [0.0, -7.0, 1e6, 4.9e8][rng.below(4)]
+  items = List.filled_by(1 + rng.below([5, 20, 90][rng.below(3)]), _ => Rect {
+    x: origin + unit * F64(rng.below(side)),
+    y: origin + unit * F64(rng.below(side)),
+    width: unit * F64(rng.below(largest) * rng.below(3)),
+    height: unit * F64(rng.below(largest) * rng.below(3)),
+  })
+
+  margin = [1e-4, 0.5, 0.75, 1.0, 2.0, 6.0, 15.0][rng.below(7)]
+  (resolution, spacing) = ([1.0, 0.5][rng.below(2)], [0.0, 1e-300, 1.0, 9.0][rng.below(4)])
+  _ = draw_and_judge(items, random_groups(edit rng, items.size), margin, resolution, spacing)
+}
+
 // Half the tiles are members, so there are many holes, islands and contacts at corners.
 test "a tightly tiled board keeps the rules" (seed: u64) {
   set_time_limit(120s)
