@@ -44,7 +44,7 @@ There's an `Outline` for each group, in order.
 
 | | |
 |-|-|
-| `pieces` | Usually one. A gap of three steps between outsiders always lets a route through, so a group only splits where it's walled off. |
+| `pieces` | Usually one. A gap of three steps between outsiders, across or down, always lets a route through, so a group only splits where it's walled off. Between two corners, that can take 4.3 steps on the slant. |
 | `piece.edge`, `piece.holes` | Closed polygons that never cross. A hole leaves out an outsider that the group surrounds. |
 | `piece.members` | The members that are in this piece. |
 | `piece.label` | `at` is a spot on the edge, and `box` is room for the name just outside it. |

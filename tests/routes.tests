@@ -26,6 +26,19 @@ test "a gap of three steps always lets a route through" {
   expect pieces_of(cell_with_slit(each(5.0, 5.01, 5.5, 5.99), 3.0)) == [[0, 1]]
 }
 
+test "a gap between two corners lets a route through if it's three steps across or down" {
+  corner = each(0.0, 0.01, 0.5, 0.99)
+  (across, down) = each((3.0, 0.0), (3.0, 1.5), (3.0, 3.0), (1.5, 3.0), (0.0, 3.0))
+  walls: List<Rect> = [
+    Rect { x: -2.0, y: -2.0, width: 32.0 + corner, height: 2.0 + corner },
+    Rect { x: 30.0 + corner + across, y: corner + down, width: 4.0, height: 40.0 },
+    rect(-2, -2, 2, 44),
+    rect(-2, 40, 42, 2),
+  ]
+
+  expect pieces_of([rect(10, 10, 5, 5), rect(60, -30, 5, 5)] + walls) == [[0, 1]]
+}
+
 test "a member that's walled in is a piece of its own" {
   expect pieces_of(cell_with_slit(5.0, each(0.0, 1.9))) == [[0], [1]]
 }
