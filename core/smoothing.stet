@@ -59,14 +59,14 @@ spec fn opened_at(ring: [Vec], start: Int) -> [Vec] {
 }
 
 // Whether a polygon goes once around a ring, by way of the points at `kept`, and skips only points
-// that are within the tolerance of the side that replaces them.
+// that are within a hundredth of a step of the side that replaces them.
 spec fn follows(polygon: [Vec], ring: [Vec], start: Int, kept: [Int]) -> Bool {
   0 <= start < ring.size
     and kept.size == polygon.size + 1
     and kept[0] == 0
     and kept[polygon.size] == ring.size
     and every k in 0..polygon.size {
-      plane.can_skip(opened_at(ring, start), kept[k], kept[k + 1], tolerance)
+      plane.can_skip(opened_at(ring, start), kept[k], kept[k + 1], 0.01)
         and identical(polygon[k], opened_at(ring, start)[kept[k]])
     }
 }
