@@ -1,6 +1,10 @@
 # Notes
 
 ## Open questions about the spec
+- **Is there "room", for rule 6, where items partly overlap?** Here there isn't. A line draws back from such an outsider, even along a side that the outsider doesn't cross, so it can hide another. With a margin of 12, a shared card has two lines in one place where a card of just the inner group overlaps it from 4.6 below its top. Two level cards that overlap, in different groups, have both lines on their common top. The alternative is to keep the margin and offset the lines there, which encloses more of each outsider.
+- **Should an outsider that's enclosed anyway still block a route?** Here it does, unless it wholly covers a member. So a card that straddles two adjoining frames is walled in, and is a piece of its own. The alternative is one piece, with a route across a frame.
+- **Should a subgroup's route stay inside its parent's outline?** Here each group takes its own shortest routes, so two members can be linked directly while the parent goes by way of a third. Keeping inside would make the subgroup's route longer.
+- **Should `draw` refuse a board that would take too long?** Here nothing limits the work, so one huge item or a very fine resolution can use up the memory. The alternative is an option that limits the outlines' length in steps.
 - **Should a route keep to the very middle of a wide gap?** Here it doesn't past four margins, since that would pull routes far out of their way on a sparse board. It still keeps rule 8.
 - **Which gap does rule 8 mean, if rows and columns have different ones?** Here it's the smaller one all around a card, and also a gap's own width for a route that runs along it. A route doesn't count as doing that if it's shorter than the gap is wide, or if the card beside it is under half that long. It would have to swing far out of its way, so it may only keep a sixth of the smaller gap.
 - **When do two groups run through a gap together, for rule 9?** Here it's when both their routes run along it. Lines can still meet where routes cross or part in a wide gap, or where a margin that's longer than a card reaches into the gap from a member.

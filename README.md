@@ -54,16 +54,18 @@ There's an `Outline` for each group, in order.
 A route keeps to the middle of a gap of up to four margins. On a grid of cards whose gaps are eight steps or more, a lone group's outline stays at least a sixth of the gap from the middle of each side of every outsider, and two groups whose routes run along one gap each show their own lines.
 
 ## Speed
-Time and memory grow with the outlines' length in steps, and not with the board's area. Halving the step takes up to four times as long, and nothing limits the work, so bound the coordinates and the resolution if they come from strangers. These times are from bench/main.stet, on one core, with each group scattered over the whole board.
+Time and memory grow with the outlines' length in steps, and not with the board's area or with the items that are far from a group. Halving the step takes up to four times as long, and nothing limits the work, so bound the coordinates and the resolution if they come from strangers. Time also grows with the square of the number of items in one pile, of groups on one item and, once there are tens of thousands, of pieces or of items in a row that one route passes.
+
+These times are from bench/main.stet, on one core, with each group scattered over the whole board.
 
 | Board | Time |
 |-|-|
 | 100 cards, 6 groups of 8 | 45 ms |
 | 1,000 cards, 20 groups of 20 | 1.1 s |
 | 10,000 cards, 50 groups of 50 | 20 s |
-| 100 cards, 100 groups of 8 | 11 s |
+| 100 cards, 100 groups of 8 | 9 s |
 | A grid of 900 cards, 20 groups of 20 | 1.4 s |
-| 2 cards, 500,000 steps apart | 1.5 s |
+| 2 cards, 500,000 steps apart | 1.3 s |
 
 ## What's proved, and what's tested
 The numbers are those of the rules in NOTES.md.
@@ -78,21 +80,22 @@ These hold for every call that ends. That it ends, without a panic, is only test
 
 ### Proved of the steps along the way
 - An item's block of grid nodes reaches to its sides, and no more than a step beyond.
-- A search for the boxes that meet an area finds all of them and no others. Searches along a route, or for the nearest item, are only tested.
+- A search for the boxes that meet an area finds all of them and no others. Searches along a route, for the nearest item or for the doors between parts of the space use other code, which is only tested.
 - A traced ring never passes between two nodes of a member, or of an outsider that's over two steps from every member.
 - Following the edge of any set of nodes never comes to a dead end, and two parts of the edge never merge.
 - Smoothing only slides each point along its own grid line.
 - Dropping needless points keeps the rest in order, once around the ring, and each dropped point is within a hundredth of a step of the side that replaces it. That's less than 0.7 of a point's least distance from a node. That such a small move can't carry a line across an item or a ring is only tested, on rings that are as tight as they can be.
-- Splitting the space for routes loses no node. Given the items near a part, it's only called open if no obstacle meets it, and only called blocked if an obstacle covers it and no member meets it. The search through those parts is only tested.
-- Members and routes that were found to run together get different layers, and one that runs with nothing earlier gets the innermost. Finding them is only tested.
+- Each cut that splits the space for routes loses no node. Given the items near a part, it's only called open if no obstacle meets it, and only called blocked if an obstacle covers it and no member meets it. That all the parts are kept, and the search through them, are only tested.
+- Members and routes that were found to run together get different layers, and one that runs with nothing earlier gets the innermost. Finding them, and turning layers into lines, are only tested.
 
 ### Only tested
 | Rules | How |
 |-|-|
 | 1, 2, 4 and 5 | A judge that shares no code with the package checks them on random boards. Members are inside, outsiders are outside or rightly listed, a flood fill finds no way between two pieces, and no ring crosses or touches itself or another of its group. It also checks that each hole has an outsider, and each label's box has its size and stands just outside the edge. |
-| 6 | Lines are measured along a shared item's sides, with two to four groups, and random neighbors eight steps away or more. Those may be outsiders, members or frames. |
+| 6 | Lines are measured along a shared item's sides, with two to four groups, and random neighbors eight steps away or more. Those may be outsiders, members or frames. Also with up to six groups on a card in nested frames. Items that partly overlap aren't covered. |
 | 8 | Random grids, at many resolutions and margins, and with different gaps across and down. |
-| 9 | Two to four groups on random grids, and up to eight on one route through a gap. |
+| 9 | Two to four groups on random grids, and up to eight on one route through a gap. Also two shared routes side by side, at any distance. |
 | The rest | The order of members, repeats, the defaults and a label's choice of spot are tested on random boards. The `spacing` and smoothness are tested on simple scenes. |
+| Speed | test/growth.stet times long outlines against short ones, and boards with and without 100,000 distant items. |
 
 No finished outline is checked at run time.
