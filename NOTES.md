@@ -1,41 +1,36 @@
 # Notes
 
-## Open questions about the spec
-- **Is there "room", for rule 6, where items partly overlap?** Here there isn't. A line draws back from such an outsider, even along a side that the outsider doesn't cross, so it can hide another. With a margin of 12, a shared card has two lines in one place where a card of just the inner group overlaps it from 4.6 below its top. Two level cards that overlap, in different groups, have both lines on their common top. The alternative is to keep the margin and offset the lines there, which encloses more of each outsider.
-- **Should an outsider that's enclosed anyway still block a route?** Here it does, unless it wholly covers a member. So a card that straddles two adjoining frames is walled in, and is a piece of its own. The alternative is one piece, with a route across a frame.
-- **Should a subgroup's route stay inside its parent's outline?** Here each group takes its own shortest routes, so two members can be linked directly while the parent goes by way of a third. Keeping inside would make the subgroup's route longer.
-- **Should `draw` refuse a board that would take too long?** Here nothing limits the work, so one huge item or a very fine resolution can use up the memory. The alternative is an option that limits the outlines' length in steps.
-- **Should a route keep to the very middle of a wide gap?** Here it doesn't past four margins, since that would pull routes far out of their way on a sparse board. It still keeps rule 8.
-- **Which gap does rule 8 mean, if rows and columns have different ones?** Here it's the smaller one all around a card, and also a gap's own width for a route that runs along it. A route doesn't count as doing that if it's shorter than the gap is wide, or if the card beside it is under half that long. It would have to swing far out of its way, so it may only keep a sixth of the smaller gap.
-- **When do two groups run through a gap together, for rule 9?** Here it's when both their routes run along it. Lines can still meet where routes cross or part in a wide gap, or where a margin that's longer than a card reaches into the gap from a member.
-- **How many groups does rule 9 cover, and how far apart are separate lines?** Here it's up to four groups, or eight that link the same two items. In a gap of eight steps, two groups' lines are half a step apart or more. Others that run with them anywhere along the route take a share of that, so eight groups' lines are about an eighth of a step apart. A crowded board needs a finer resolution.
-
 ## Rules that must always hold
 1. Every member of my group lies wholly inside its outline.
 2. An item that isn't in my group is wholly outside its outline, or else I'm told that it's enclosed.
 3. An item is only enclosed if it's too close to a member to be told apart at my resolution.
 4. My group is in one piece, unless outsiders leave no way through.
 5. An outline is closed, and never crosses or touches itself.
-6. Groups that share an item don't hide each other's outlines around it, where there's room.
+6. Groups that share an item don't hide each other's outlines around it, where there's room. There's none where items partly overlap.
 7. Each piece has a spot for its name, and that spot is on its outline.
-8. On a grid of cards whose gaps are eight steps or more, a lone group's outline stays at least a sixth of the gap from the middle of each side of every outsider.
-9. Two groups that run through such a gap together show two separate lines on each side.
+8. On a grid of cards whose gaps are eight steps or more, a lone group's outline stays at least a sixth of the gap from the middle of each side of every outsider. If rows and columns have different gaps, the smaller holds all around a card, and a gap's own width holds for a route that runs along it.
+9. Two groups whose routes both run along such a gap show two separate lines on each side. That covers up to four groups, or eight that link the same two items.
 
 ## Other rules
 - An outline may have holes, so that an outsider that's ringed by members is still left outside.
 - An outsider that wholly covers a member, as a frame does, is listed as enclosed. It doesn't block that group's routes. It only narrows its margin around a nearby item that's shared with an outer group, which has to avoid it.
 - An outsider that lies wholly in one member, as a card in a frame does, is listed as enclosed too, and the outline doesn't draw back from it. For both, sides that are within a millionth of a step count as flush.
+- An outsider that only partly covers a member still blocks a route. So a card that straddles two adjoining frames is walled in, and is a piece of its own.
 - The grid is fixed to the origin, so moving a whole board by part of a step can change which narrow gaps are passable.
-- Near an outsider, or another group's route, an outline takes about two fifths of the gap at most, instead of its margin. Against an outsider that partly overlaps a member, it hugs the member.
+- Near an outsider, or another group's route, an outline takes about two fifths of the gap at most, instead of its margin. Against an outsider that partly overlaps a member, it hugs the member, even along a side that the outsider doesn't cross, and even if that hides another line.
 - A route is one margin wide, and tries to stay two margins from outsiders. It takes a detour to avoid a narrow gap, if the detour isn't long.
 - In a gap of up to four margins, a route keeps to the middle, if the gap is a few steps wide or more. In a wider gap on a grid, it stays two margins from the side, or as much more as rule 8 needs. Any other wide gap counts as open space.
+- For rule 8, a route doesn't run along a gap if it's shorter than the gap is wide, or if the card beside it is under half that long. It may then keep only a sixth of the smaller gap.
+- For rule 9, lines may meet where routes cross or part, or where a margin that's longer than a card reaches into the gap from a member.
+- In a gap of eight steps, two groups' lines are half a step apart or more. Others that run with them anywhere along the route take a share of that, so eight groups' lines are about an eighth of a step apart.
 - A card is on a grid if it spans the same rows or columns as its nearest neighbor, to within a step. So a single row is a grid too.
 - Where groups share an item or a route, the group with fewer members is inside, and the earlier one wins a tie. The outer one widens only around that item, or along that whole route.
 - Where one group's member lies in another's, as a card does in a frame, the frame's line is the outer one, whichever group has fewer members.
 - Routes run together if they stay within a margin of each other for over a margin, or within six steps for over six steps.
 - Routes that run side by side but farther apart leave room for each other, as they do for an outsider.
 - Where room is short, offsets shrink in proportion, until the innermost line is about a step from its member or route. The others then share what's left. Offsets can vanish in a gap of a few steps, or if the margin is under a step.
-- Outlines of different groups may cross. A subgroup can take a route that leaves its parent's outline.
+- Outlines of different groups may cross. Each group takes its own routes, so a subgroup's may leave the larger group's outline.
 - A space that a group surrounds is filled in, unless there's an outsider in it.
 - A label prefers the highest stretch of edge that faces up and has a clear box. If there's no clear box, it takes the least cluttered, avoiding other labels most, then items, then lines. Earlier groups choose first.
 - Repeating a member, or listing members in another order, changes nothing.
+- Nothing limits the work, so one huge item or a very fine resolution can use up the memory.

@@ -37,6 +37,8 @@ Lengths are in any one unit, and y grows downward.
 | `Options { resolution }` | The step of the grid that outlines are traced on. The default is a sixth of the margin. |
 | `Options { spacing }` | The offset between outlines that run together. The default is a third of the margin. |
 
+Leave lanes and other backdrops out of `items` if cards may straddle them. An outsider that only partly covers a member blocks its routes, so such a card can end up as a piece of its own.
+
 `draw` fails with a `Problem` that names what's wrong, such as a negative size, a member that doesn't exist, or an item over a billion steps from the origin, where floats are too coarse.
 
 ## What you get
@@ -51,7 +53,9 @@ There's an `Outline` for each group, in order.
 | `enclosed` | The outsiders that are wholly or partly inside. Only one that's less than two steps from a member, both across and down, can be, so try a finer resolution unless they touch. |
 | `svg_path()` | All the pieces and holes, for an SVG path or a canvas's `Path2D`. |
 
-A route keeps to the middle of a gap of up to four margins. On a grid of cards whose gaps are eight steps or more, a lone group's outline stays at least a sixth of the gap from the middle of each side of every outsider, and two groups whose routes run along one gap each show their own lines.
+A route keeps to the middle of a gap of up to four margins. On a grid of cards whose gaps are eight steps or more, a lone group's outline stays at least a sixth of the gap from the middle of each side of every outsider, and two groups whose routes run along one gap each show their own lines. That covers up to four groups, or eight that link the same two items, and lines may still meet where routes cross or part.
+
+Where items partly overlap, a line hugs its member, and may hide another. Each group takes its own routes, so a subgroup's may leave the larger group's outline.
 
 ## Speed
 Time and memory grow with the outlines' length in steps, and not with the board's area or with the items that are far from a group. Halving the step takes up to four times as long, and nothing limits the work, so bound the coordinates and the resolution if they come from strangers. Time also grows with the square of the number of items in one pile, of groups on one item and, once there are tens of thousands, of pieces or of items in a row that one route passes.
