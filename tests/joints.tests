@@ -1,7 +1,11 @@
 // The joints between a group's members and routes are rounded. The margin is 12 unless a test says
 // otherwise.
 import outlines { Group, Options, Point, Rect }
-import ./judge { draw_and_judge_groups, lines_at, flipped_rings, rect, sides }
+import random
+import ./judge {
+  distance_to, distance_to_rect, gap, is_untangled, draw_and_judge_groups, lines_at, flipped_rings,
+  rect, sides,
+}
 
 const margin = 12.0
 
@@ -77,4 +81,126 @@ test "the neck between two nearby cards has no keyholes" {
   edge = edges([card(0, 0), card(122, 38)], [[0, 1]], each(none, 1.0))[0]
   expect sharpest(edge) <= 30.0
   expect_span(edge, 30.0, -12.0, 72.0)
+}
+
+test "diagonal neighbors have no sharp corner" {
+  expect sharpest(edges([card(0, 0), each(card(100, 80), card(88, 86))], [[0, 1]])[0]) <= 30.0
+}
+
+test "a second card anywhere nearby leaves no sharp bend" {
+  set_time_limit(120s)
+  x = 2 * each(40..=70)
+  for y in 0..=110 by 2 {
+    expect sharpest(edges([card(0, 0), card(x, y)], [[0, 1]])[0]) <= 30.0
+  }
+}
+
+// Two rings around the same items that don't meet are nested, and the outer one reaches farther.
+fn expect_smooth_and_nested(inner: List<Point>, outer: List<Point>) {
+  expect sharpest(inner) <= 30.0 and sharpest(outer) <= 30.0
+  expect is_untangled([inner, outer]) and inner.all(point => distance_to(outer, point) >= 3.0)
+  expect outer.all(point => distance_to(inner, point) >= 3.0)
+  expect outer.any(point => inner.all(other => point.x < other.x))
+}
+
+test "two groups that share two nearby cards are both smooth" {
+  drawn = edges([card(0, 0), card(132, 32)], [[0, 1], [0, 1]])
+  expect_smooth_and_nested(drawn[0], drawn[1])
+}
+
+// Two items of any shape, from points to frames. Most are near enough for their fillets to meet,
+// and some overlap. Whole numbers make gaps that are exactly as wide as a fillet.
+fn random_pair(edit rng: random.Rng) -> List<Rect> {
+  sizes = List.filled_by(4, _ => [0.0, 10.0, 40.0, 120.0, 120.0, 400.0][rng.below(6)] * rng.float())
+  corner = List.filled_by(2, axis => {
+    (first, second) = (sizes[axis], sizes[2 + axis])
+    match rng.below(5) {
+      0 => first + 70.0 * rng.float()
+      1 => -second - 70.0 * rng.float()
+      2 => first + 38.0 + 20.0 * rng.float()
+      else => (first + second + 140.0) * rng.float() - second - 70.0
+    }
+  })
+
+  (x, y, unit) = (2.0 * rng.float(), 2.0 * rng.float(), [1.0, 0.001][rng.below(2)])
+  [[x, y, sizes[0], sizes[1]], [x + corner[0], y + corner[1], sizes[2], sizes[3]]].map(numbers => {
+    rounded = numbers.map(number => (number / unit).round() * unit)
+    Rect { x: rounded[0], y: rounded[1], width: rounded[2], height: rounded[3] }
+  })
+}
+
+test "any two members have a smooth, snug outline, and so does a second group" (seed: u64) {
+  set_time_limit(120s)
+  var rng = random.new(seed)
+  items = random_pair(edit rng)
+  resolution = [2.0, 2.0, 1.0, 0.5 + 1.5 * rng.float()][rng.below(4)]
+  lone = edges(items, [[0, 1]], resolution)[0]
+  expect sharpest(lone) <= 30.0
+
+  // The edge is never nearer than the margin. Away from the joint, it's no farther either.
+  for point in lone {
+    expect items.all(item => distance_to_rect(item, point) > margin - 0.3)
+  }
+
+  for (dx, dy) in [(1.0, 0.0), (-1.0, 0.0), (0.0, 1.0), (0.0, -1.0)] {
+    farthest = lone.max_by(point => dx * point.x + dy * point.y) else panic("a ring has points")
+    expect items.any(item => distance_to_rect(item, farthest).is_near(margin, 0.3))
+  }
+
+  shared = edges(items, [[0, 1], [0, 1]], resolution)
+  expect_smooth_and_nested(shared[0], shared[1])
+}
+
+test "a route between level cards is one margin wide" {
+  expect_span(edges([card(0, 0), card(280, 0)], [[0, 1]])[0], 180.0, 24.0, 36.0)
+}
+
+test "a slanting route is one margin wide, but for its ends" {
+  angle = F64(each(0..24) * 15 + 4).to_radians()
+  pins = [0.0, 200.0].map(along => {
+    Rect { x: along * angle.cos(), y: along * angle.sin(), width: 0.0, height: 0.0 }
+  })
+
+  edge = edges(pins, [[0, 1]])[0]
+  for along in 18..=182 by 4 {
+    middle = Point { x: F64(along) * angle.cos(), y: F64(along) * angle.sin() }
+    expect distance_to(edge, middle).is_near(margin / 2.0, 0.2)
+  }
+}
+
+test "three cards that are close together have no sharp bend" {
+  expect sharpest(edges([card(0, 4), card(94, 0), card(80, 114)], [[0, 1, 2]])[0]) <= 30.0
+}
+
+test "two routes that leave one card have a rounded joint" {
+  items = [(70, 172), (79, 226), (73, 43), (415, 156)].map(((x, y)) => rect(x, y, 70, 46))
+  for bend in bends(edges(items, [[1, 2, 3]])[0]) {
+    expect bend.degrees <= 30.0 or distance_to_rect(items[0], bend.at) <= 24.0
+  }
+}
+
+// The disc that rounds joints is 24 across, so it only just fits, or just fails to fit, between the
+// margins of the first two cards. The other two link them the long way around.
+test "the mouth of a bay has no spikes, whatever its width" {
+  (across, down) = each((1.0, 0.0), (0.96, 0.28), (0.8, 0.6))
+  width = 36.0 + F64(each(0..=28)) / 2.0
+  facing = Rect { ..card(0, 0), x: 80.0 + across * width, y: 60.0 + down * width }
+  items = [card(0, 0), facing, rect(0, -70, 280, 60), rect(220, 0, 60, 150)]
+  expect sharpest(edges(items, [[0, 1, 2, 3]])[0]) <= 30.0
+}
+
+test "hardly any board of ten cards has a sharp bend" {
+  set_time_limit(120s)
+  var rng = random.new(7), sharp_count = 0
+  for _ in 0..400 {
+    var items = List<Rect>()
+    while items.size < 10 {
+      next = card(rng.below(521), rng.below(521))
+      if items.all(item => gap(item, next) > 8.0) { items.push(next) }
+    }
+
+    if sharpest(edges(items, [List.filled_by(10, id => id)])[0]) > 45.0 { sharp_count += 1 }
+  }
+
+  expect sharp_count <= 400 / 50
 }
