@@ -1,5 +1,6 @@
 // Grows a soft region around a group's shapes, and traces its edge.
 import ./contour { Exit, Ring, Tracer }
+import ./fillets { Surface }
 import ./grid { Block, Node }
 import ./pins { Pins, barely }
 import ./plane { Bounds, Segment, Vec, vec }
@@ -19,12 +20,14 @@ pub const thread_radius = 0.75
 // What the region grows from: a member, or one leg of a route.
 pub type Core = member(Item) | leg(Segment)
 
-fn Core.nearest(self, point: Vec) -> Vec {
+pub fn Core.nearest(self, point: Vec) -> Vec {
   match self {
     :member(item) => item.box.nearest(point)
     :leg(leg) => leg.nearest(point)
   }
 }
+
+pub fn Core.distance(self, point: Vec) -> F64 { (point - @nearest(point)).length() }
 
 pub fn Core.bounds(self) -> Bounds {
   match self {
@@ -65,7 +68,8 @@ pub fn ample_room(outermost: F64) -> F64 { 1.25 * outermost / share_of_gap }
 // The radius where `room` separates the core from an outsider. It eases in, to leave no corner.
 fn Shape.radius_within(self, room: F64) -> F64 {
   fit = share_of_gap * room / @outermost
-  squeeze = if fit >= 1.25 { 1.0 } else if fit <= 0.75 { fit } else { 1.0 - (1.25 - fit).powi(2) }
+  if fit >= 1.25 { return @radius }
+  squeeze = if fit <= 0.75 { fit } else { 1.0 - (1.25 - fit).powi(2) }
 
   // Layers that shrank below the least radius would all be drawn in one place. So the innermost
   // stops there, and the others share what's left.
@@ -73,6 +77,15 @@ fn Shape.radius_within(self, room: F64) -> F64 {
   inner = min(min(@core.least_radius(), @innermost), 0.8 * outer)
   if @innermost * squeeze >= inner { return @radius * squeeze }
   inner + (outer - inner) * (@radius - @innermost) / (@outermost - @innermost)
+}
+
+// The radius near a point that's `distance` from the core, and `clearance` from any obstacle.
+inline fn Shape.radius_at(self, point: Vec, distance: F64, clearance: F64) -> F64 {
+  if distance >= ample_room(@outermost) { return @radius }
+  var beyond = clearance
+  for leg in @passing { beyond = min(beyond, leg.distance(point)) }
+  for box in @avoided { beyond = min(beyond, box.distance(point)) }
+  @radius_within(distance + beyond)
 }
 
 // The shape without the passing legs that aren't the nearest to any point of an area. It has the
@@ -84,23 +97,12 @@ fn Shape.seen_from(self, area: Bounds) -> Shape {
   Shape { ..self, passing: @passing.filter(leg => leg.distance(center) <= farthest) }
 }
 
-// A shape as it is near some point, which is `excess` beyond its edge.
-type Surface { core: Core, radius: F64, excess: F64 }
-
-// How far a point is beyond the edge, and which way the edge faces there.
-fn Surface.measure(self, point: Vec) -> (F64, Vec) {
-  away = point - @core.nearest(point)
-  distance = away.length()
-  (distance - @radius, if distance > 0.0 { away / distance } else { away })
-}
-
 // `fillet` is the radius to which the corners between shapes are rounded. Obstacles that are
 // farther than `sight` from a node make no difference to it.
 type Field { fillet: F64, sight: F64 }
 
-// Beyond this from its core, a shape has no part in the edge. Two steps are spare, for the nodes
-// just outside the edge.
-fn Field.influence(self, shape: Shape) -> F64 { shape.radius + 2.0 * @fillet + 2.0 }
+// Beyond this from its core, a shape has no part in the edge.
+fn Field.influence(self, shape: Shape) -> F64 { shape.radius + fillets.reach(@fillet) }
 
 // No node of the region is this far from every core.
 fn Field.extent(self, shape: Shape) -> F64 { shape.radius + @fillet + 2.0 }
@@ -115,67 +117,27 @@ fn Field.soft_depth(
 ) -> F64 {
   var clearance = @sight
   for obstacle in obstacles { clearance = min(clearance, obstacle.box.distance(point)) }
+  fillet = min(@fillet, clearance / 2.0)
 
   surfaces.clear()
   for shape in shapes {
-    distance = (point - shape.core.nearest(point)).length()
-    if distance < @influence(shape) {
-      var beyond = clearance
-      for leg in shape.passing { beyond = min(beyond, leg.distance(point)) }
-      for box in shape.avoided { beyond = min(beyond, box.distance(point)) }
-      radius = shape.radius_within(distance + beyond)
+    distance = shape.core.distance(point)
+    if distance < shape.radius + fillets.reach(fillet) {
+      radius = shape.radius_at(point, distance, clearance)
+
+      // This far inside one shape, the others make no difference to the edge.
+      if radius - distance >= fillets.band { return radius - distance }
       surfaces.push(Surface { core: shape.core, radius, excess: distance - radius })
     }
   }
 
-  nearest = surfaces.min_by(surface => surface.excess) else return -1.0
-  fillet = min(@fillet, clearance / 2.0)
-  var depth = -nearest.excess
-  if -1.5 < nearest.excess < fillet and surfaces.size > 1 {
-    for other in surfaces {
-      depth = max(depth, depth_in_corner(point, nearest, other, fillet))
-    }
-  }
-
-  depth
-}
-
-// Rolls a disc along the outside of two shapes, and returns how far a point is from its reach.
-// That rounds their corners and closes their slits, and adds nothing where the edge is straight.
-fn depth_in_corner(point: Vec, a: Surface, b: Surface, radius: F64) -> F64 {
-  resting_on_a = point + a.measure(point).1 * (radius - a.excess)
-  if b.measure(resting_on_a).0 > radius - 0.01 { return -a.excess }
-
-  // Newton's method finds where the disc touches both.
-  var center = point
-  facing = a.measure(point).1
-  if facing.dot(b.measure(point).1) < -0.999 {
-    // Between parallel edges it has no slope to follow, so it starts toward the nearer opening.
-    along = facing.perpendicular() * radius
-    is_ahead = a.measure(point + along).0 + b.measure(point + along).0
-      > a.measure(point - along).0 + b.measure(point - along).0
-
-    center += if is_ahead { along } else { -along }
-  }
-
-  for _ in 0..4 {
-    (from_a, facing_a) = a.measure(center)
-    (from_b, facing_b) = b.measure(center)
-    sin = facing_a.cross(facing_b)
-    if sin.abs() < 1e-6 {
-      return if facing_a.dot(facing_b) < 0.0 { radius } else { -a.excess }
-    }
-
-    move = (facing_a * (radius - from_b) - facing_b * (radius - from_a)).perpendicular() / sin
-    center += move * (radius / max(move.length(), radius))
-  }
-
-  (center - point).length() - radius
+  fillets.depth(point, surfaces, fillet)
 }
 
 // Keeps a node inside if it's on a route and is no obstacle's, however thin the soft region is.
 fn threaded(node: Node, soft_depth: F64, shapes: [Shape], pins: Pins) -> F64 {
-  if soft_depth > barely { return soft_depth }
+  // A node that's a step outside the soft region is too far from any route.
+  if soft_depth > barely or soft_depth <= -1.0 { return soft_depth }
   point = node.position()
   is_on_route =
     shapes.any(shape => shape.core is :leg(leg) and leg.distance(point) <= thread_radius)

@@ -1,0 +1,174 @@
+// Rounds the joints between a group's shapes, by rolling a disc around the outside of them all.
+// Whatever the disc can't reach is filled in. That rounds corners and closes slits, and adds
+// nothing where the edge is straight or curves away.
+import ./plane { Vec, vec }
+import ./region { Core }
+
+// A node that's over this far from the edge has no neighbor on the other side, so its depth needn't
+// be exact.
+pub const band = 1.5
+
+// The disc may overlap a shape by this much, which allows for rounding. It isn't a round number, so
+// that no likely gap is on the very limit, where some nodes would find it open and others shut.
+const slack = 1.0 / 8192.0
+
+// A shape as it is near some point, which is `excess` beyond its edge.
+pub data Surface { core: Core, radius: F64, excess: F64 }
+
+// How far a point is beyond the edge.
+fn Surface.distance(self, point: Vec) -> F64 { @core.distance(point) - @radius }
+
+// A shape whose edge is farther than this from a point has no part in its depth. It can't touch a
+// disc that's near the point, or one that meets that disc from the other side of a gap.
+pub fn reach(fillet: F64) -> F64 { 3.0 * fillet + 2.0 }
+
+// About how far inside some surfaces a point is, once their joints are rounded to a radius of
+// `fillet`.
+pub fn depth(point: Vec, surfaces: [Surface], fillet: F64) -> F64 {
+  nearest = surfaces.min_by(surface => surface.excess) else return -1.0
+  unrounded = -nearest.excess
+  is_near_edge = -fillet < unrounded < min(band, nearest.radius)
+  if not is_near_edge or surfaces.size == 1 { return unrounded }
+
+  // Along most of the edge, nothing stops the disc from resting on the nearest shape.
+  disc = Disc { radius: fillet, surfaces }
+  outward = (point - nearest.core.nearest(point)).normalize_or_zero()
+  if disc.fits(point + outward * (fillet + unrounded)) { return unrounded }
+
+  // In a gap that stays open, the edge can be half as far again from a disc's center as its rim is.
+  center = disc.nearest_fit(point, 1.5 * fillet + band) else return band
+  rounded = (center - point).length() - fillet
+  if rounded > -band and disc.is_met_from_beyond(center) { unrounded } else { rounded }
+}
+
+// A disc that has to stay outside some surfaces.
+type Disc { radius: F64, surfaces: [Surface] }
+
+fn Disc.clears(self, surface: Surface, center: Vec) -> Bool {
+  not is_within(center, surface.core.nearest(center), surface.radius + @radius - slack)
+}
+
+fn Disc.fits(self, center: Vec) -> Bool { @surfaces.all(surface => @clears(surface, center)) }
+
+fn is_within(a: Vec, b: Vec, limit: F64) -> Bool {
+  limit > 0.0 and (a - b).length_squared() < limit * limit
+}
+
+// The nearest center at which the disc fits, if there's one within `limit` of a point. Unless it's
+// the point itself, it's the nearest spot on one track, or where two cross.
+fn Disc.nearest_fit(self, point: Vec, limit: F64) -> Vec? {
+  var met = List<Surface>(), tracks = List<Track>(), centers = List<Vec>(), best = point
+
+  // Most shapes never get in the way, so each pass adds just the one that's most in the way of the
+  // best center so far. That clears all the shapes that were met, so none is added twice.
+  while @surfaces.min_by(surface => surface.distance(best)) is some(blocker)
+      and not @clears(blocker, best) {
+    met.push(blocker)
+    earlier = tracks.size
+    blocker.each_track(@radius, track => {
+      if not is_within(track.nearest(point), point, limit) { return }
+      centers.push(track.nearest(point))
+      for other in tracks[..earlier] {
+        track.each_crossing(other, at => if is_within(at, point, limit) { centers.push(at) })
+      }
+
+      tracks.push(track)
+    })
+
+    centers.retain(center => met.all(surface => @clears(surface, center)))
+    best = try centers.min_by(center => (center - point).length_squared())
+  }
+
+  best
+}
+
+// Whether the disc is stuck in a gap, and one that came from the other side would get within a
+// quarter of a radius of it. Filling between them would leave two spikes or a thread, so such a gap
+// stays open.
+fn Disc.is_met_from_beyond(self, center: Vec) -> Bool {
+  var ahead = vec(0.0, 0.0)
+  for surface in @surfaces {
+    if surface.distance(center) < @radius + slack {
+      ahead += (surface.core.nearest(center) - center).normalize_or_zero()
+    }
+  }
+
+  // The search stops just short of this disc's own center.
+  beyond = center + ahead.normalize_or_zero() * (1.3 * @radius)
+  other = @nearest_fit(beyond, 1.25 * @radius) else return false
+  is_within(other, center, 2.25 * @radius)
+}
+
+// What the disc's center follows, as it rolls along a side or around a corner.
+type Track = line(Line) | circle(Circle)
+
+// `normal` has a length of 1.
+type Line { through: Vec, normal: Vec }
+type Circle { center: Vec, radius: F64 }
+
+// Visits whole lines and circles. Their spare parts do no harm, since each center is tested.
+fn Surface.each_track(self, disc_radius: F64, visit: fn(Track)) {
+  offset = @radius + disc_radius
+  each_corner(@core, (corner, normal) => {
+    visit(:circle(Circle { center: corner, radius: offset }))
+    visit(:line(Line { through: corner + normal * offset, normal }))
+  })
+}
+
+// Visits each corner of a core, with the way that the side after it faces.
+fn each_corner(core: Core, visit: fn(Vec, Vec)) {
+  match core {
+    :member(item) => {
+      (low, high) = (item.box.low, item.box.high)
+      visit(low, vec(0.0, -1.0))
+      visit(vec(high.x, low.y), vec(1.0, 0.0))
+      visit(high, vec(0.0, 1.0))
+      visit(vec(low.x, high.y), vec(-1.0, 0.0))
+    }
+    :leg(leg) => {
+      normal = leg.direction().perpendicular()
+      visit(leg.from, normal)
+      visit(leg.to, -normal)
+    }
+  }
+}
+
+fn Track.nearest(self, point: Vec) -> Vec {
+  match self {
+    :line(line) => line.nearest(point)
+    :circle(circle) => circle.center + (point - circle.center).normalize_or_zero() * circle.radius
+  }
+}
+
+fn Line.nearest(self, point: Vec) -> Vec { point + @normal * @normal.dot(@through - point) }
+
+fn Track.each_crossing(self, other: Track, visit: fn(Vec)) {
+  match (self, other) {
+    (:line(a), :line(b)) => {
+      along = a.normal.perpendicular()
+      slope = b.normal.dot(along)
+      if slope != 0.0 {
+        visit(a.through + along * (b.normal.dot(b.through - a.through) / slope))
+      }
+    }
+    (:line(line), :circle(circle)) | (:circle(circle), :line(line)) => circle.each_on(line, visit)
+    (:circle(a), :circle(b)) => {
+      // Two circles cross on a line that's square to the one between their centers.
+      apart = (b.center - a.center).length()
+      if apart == 0.0 { return }
+      normal = (b.center - a.center) / apart
+      along = (apart + (a.radius - b.radius) * (a.radius + b.radius) / apart) / 2.0
+      a.each_on(Line { through: a.center + normal * along, normal }, visit)
+    }
+  }
+}
+
+// Visits the points where a line crosses the circle.
+fn Circle.each_on(self, line: Line, visit: fn(Vec)) {
+  middle = line.nearest(@center)
+  half_squared = @radius * @radius - (middle - @center).length_squared()
+  if half_squared < 0.0 { return }
+  half = line.normal.perpendicular() * half_squared.sqrt()
+  visit(middle + half)
+  visit(middle - half)
+}
