@@ -151,6 +151,18 @@ test "any two members have a smooth, snug outline, and so does a second group" (
   expect_smooth_and_nested(shared[0], shared[1])
 }
 
+// A gap of 48 leaves the first group's margins exactly a fillet's disc apart, and 56 the second's.
+test "a slit is either round at its end or shut, however nearly a fillet fits in it" {
+  set_time_limit(120s)
+  (fitting, top) = (each(48.0, 56.0), each(0, 11))
+  for power in 0..50 {
+    x = 80.0 + fitting - 1.5.powi(-power)
+    for edge in edges([card(0, 0), Rect { ..card(0, top), x }], [[0, 1], [0, 1]]) {
+      expect sharpest(edge) <= 30.0
+    }
+  }
+}
+
 test "a route between level cards is one margin wide" {
   expect_span(edges([card(0, 0), card(280, 0)], [[0, 1]])[0], 180.0, 24.0, 36.0)
 }
