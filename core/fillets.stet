@@ -8,9 +8,10 @@ import ./region { Core }
 // be exact.
 pub const band = 1.5
 
-// The disc may overlap a shape by this much, which allows for rounding. It isn't a round number, so
-// that no likely gap is on the very limit, where some nodes would find it open and others shut.
-const slack = 1.0 / 8192.0
+// The disc may overlap the shapes by this much in all, to allow for rounding. If each shape had its
+// own allowance, a slit could be open along its middle and shut at its sides. It isn't a round
+// number, so that no likely gap is on the very limit.
+const slack = 1.0 / 8191.0
 
 // A shape as it is near some point, which is `excess` beyond its edge.
 pub data Surface { core: Core, radius: F64, excess: F64 }
@@ -33,7 +34,7 @@ pub fn depth(point: Vec, surfaces: [Surface], fillet: F64) -> F64 {
   // Along most of the edge, nothing stops the disc from resting on the nearest shape.
   disc = Disc { radius: fillet, surfaces }
   outward = (point - nearest.core.nearest(point)).normalize_or_zero()
-  if disc.fits(point + outward * (fillet + unrounded)) { return unrounded }
+  if disc.overlap(surfaces, point + outward * (fillet + unrounded)) <= slack { return unrounded }
 
   // In a gap that stays open, the edge can be half as far again from a disc's center as its rim is.
   center = disc.nearest_fit(point, 1.5 * fillet + band) else return band
@@ -44,25 +45,34 @@ pub fn depth(point: Vec, surfaces: [Surface], fillet: F64) -> F64 {
 // A disc that has to stay outside some surfaces.
 type Disc { radius: F64, surfaces: [Surface] }
 
-fn Disc.clears(self, surface: Surface, center: Vec) -> Bool {
-  not is_within(center, surface.core.nearest(center), surface.radius + @radius - slack)
+// How far the disc reaches into some surfaces, in all.
+fn Disc.overlap(self, some_surfaces: [Surface], center: Vec) -> F64 {
+  var overlap = 0.0
+  for surface in some_surfaces {
+    if is_within(center, surface.core.nearest(center), surface.radius + @radius) {
+      overlap += @radius - surface.distance(center)
+    }
+  }
+
+  overlap
 }
 
-fn Disc.fits(self, center: Vec) -> Bool { @surfaces.all(surface => @clears(surface, center)) }
-
-fn is_within(a: Vec, b: Vec, limit: F64) -> Bool {
-  limit > 0.0 and (a - b).length_squared() < limit * limit
-}
+fn is_within(a: Vec, b: Vec, limit: F64) -> Bool { (a - b).length_squared() < limit * limit }
 
 // The nearest center at which the disc fits, if there's one within `limit` of a point. Unless it's
 // the point itself, it's the nearest spot on one track, or where two cross.
 fn Disc.nearest_fit(self, point: Vec, limit: F64) -> Vec? {
-  var met = List<Surface>(), tracks = List<Track>(), centers = List<Vec>(), best = point
+  var met = List<Surface>()
+  var unmet = @surfaces.filter(each => each.distance(point) < limit + @radius)
+  var tracks = List<Track>(), centers = List<Vec>(), best = point
 
   // Most shapes never get in the way, so each pass adds just the one that's most in the way of the
-  // best center so far. That clears all the shapes that were met, so none is added twice.
-  while @surfaces.min_by(surface => surface.distance(best)) is some(blocker)
-      and not @clears(blocker, best) {
+  // best center so far.
+  while @overlap(met, best) + @overlap(unmet, best) > slack {
+    worst = unmet.find_min_by(surface => surface.distance(best))
+      else panic("every center clears the shapes that were met")
+
+    blocker = unmet.swap_remove(worst)
     met.push(blocker)
     earlier = tracks.size
     blocker.each_track(@radius, track => {
@@ -75,7 +85,7 @@ fn Disc.nearest_fit(self, point: Vec, limit: F64) -> Vec? {
       tracks.push(track)
     })
 
-    centers.retain(center => met.all(surface => @clears(surface, center)))
+    centers.retain(center => @overlap(met, center) <= slack)
     best = try centers.min_by(center => (center - point).length_squared())
   }
 
@@ -93,8 +103,9 @@ fn Disc.is_met_from_beyond(self, center: Vec) -> Bool {
     }
   }
 
-  // The search stops just short of this disc's own center.
-  beyond = center + ahead.normalize_or_zero() * (1.3 * @radius)
+  // Between parallel sides, nothing is ahead. Otherwise the search stops just short of `center`.
+  direction = ahead.normalize() else return false
+  beyond = center + direction * (1.3 * @radius)
   other = @nearest_fit(beyond, 1.25 * @radius) else return false
   is_within(other, center, 2.25 * @radius)
 }

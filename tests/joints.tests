@@ -155,11 +155,14 @@ test "any two members have a smooth, snug outline, and so does a second group" (
 test "a slit is either round at its end or shut, however nearly a fillet fits in it" {
   set_time_limit(120s)
   (fitting, top) = (each(48.0, 56.0), each(0, 11))
+
+  // With both cards moved in by half, a column of nodes is in the very middle.
+  share = each(0.0, 0.5)
   for power in 0..50 {
-    x = 80.0 + fitting - 1.5.powi(-power)
-    for edge in edges([card(0, 0), Rect { ..card(0, top), x }], [[0, 1], [0, 1]]) {
-      expect sharpest(edge) <= 30.0
-    }
+    short = 1.5.powi(-power)
+    left = Rect { ..card(0, 0), x: share * short }
+    right = Rect { ..card(0, top), x: left.x + 80.0 + fitting - short }
+    for edge in edges([left, right], [[0, 1], [0, 1]]) { expect sharpest(edge) <= 30.0 }
   }
 }
 
