@@ -119,28 +119,27 @@ type Circle { center: Vec, radius: F64 }
 
 // Visits whole lines and circles. Their spare parts do no harm, since each center is tested.
 fn Surface.each_track(self, disc_radius: F64, visit: fn(Track)) {
-  offset = @radius + disc_radius
-  each_corner(@core, (corner, normal) => {
+  (offset, corners) = (@radius + disc_radius, corners_of(@core))
+  if corners[0] == corners[2] {
+    visit(:circle(Circle { center: corners[0], radius: offset }))
+  }
+
+  for i, corner in corners {
+    normal = (corner - corners[(i + 1) % 4]).perpendicular().normalize() else continue
     visit(:circle(Circle { center: corner, radius: offset }))
     visit(:line(Line { through: corner + normal * offset, normal }))
-  })
+  }
 }
 
-// Visits each corner of a core, with the way that the side after it faces.
-fn each_corner(core: Core, visit: fn(Vec, Vec)) {
+// The corners in clockwise order. A leg counts as a box with no width. Only a point has its first
+// and third in one place, and it has no sides.
+fn corners_of(core: Core) -> [Vec; 4] {
   match core {
     :member(item) => {
       (low, high) = (item.box.low, item.box.high)
-      visit(low, vec(0.0, -1.0))
-      visit(vec(high.x, low.y), vec(1.0, 0.0))
-      visit(high, vec(0.0, 1.0))
-      visit(vec(low.x, high.y), vec(-1.0, 0.0))
+      [low, vec(high.x, low.y), high, vec(low.x, high.y)]
     }
-    :leg(leg) => {
-      normal = leg.direction().perpendicular()
-      visit(leg.from, normal)
-      visit(leg.to, -normal)
-    }
+    :leg(leg) => [leg.from, leg.to, leg.to, leg.from]
   }
 }
 

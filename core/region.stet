@@ -119,8 +119,9 @@ fn Field.soft_depth(
   for obstacle in obstacles { clearance = min(clearance, obstacle.box.distance(point)) }
   fillet = min(@fillet, clearance / 2.0)
 
+  // Members come last, and it's mostly they that have nodes deep inside.
   surfaces.clear()
-  for shape in shapes {
+  for shape in reverse shapes {
     distance = shape.core.distance(point)
     if distance < shape.radius + fillets.reach(fillet) {
       radius = shape.radius_at(point, distance, clearance)
