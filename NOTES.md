@@ -10,8 +10,12 @@
 7. Each piece has a spot for its name, and that spot is on its outline.
 8. On a grid of cards whose gaps are eight steps or more, a lone group's outline stays at least a sixth of the gap from the middle of each side of every outsider. If rows and columns have different gaps, the smaller holds all around a card, and a gap's own width holds for a route that runs along it.
 9. Two groups whose routes both run along such a gap show two separate lines on each side. That covers up to four groups, or eight that link the same two items.
+10. When my group's two members are the only items on the board, its outline nowhere bends by more than 30 degrees, whatever their sizes and places, at the default resolution or a finer one. A bend is the turn between the chords to a spot from a sixth of the margin before it, and from it to as far after.
+11. The same goes for both outlines when two groups share those two members, at the default spacing.
 
 ## Other rules
+- A joint's radius is the margin, or half its distance from an outsider if that's less. A slit or a pocket that's too narrow for that curve is filled in. A mouth that's only a little too narrow stays open, if there's room behind it.
+- Of boards with ten scattered cards in one group, at most 1 in 50 has a bend over 45 degrees.
 - An outline may have holes, so that an outsider that's ringed by members is still left outside.
 - An outsider that wholly covers a member, as a frame does, is listed as enclosed. It doesn't block that group's routes. It only narrows its margin around a nearby item that's shared with an outer group, which has to avoid it.
 - An outsider that lies wholly in one member, as a card in a frame does, is listed as enclosed too, and the outline doesn't draw back from it. For both, sides that are within a millionth of a step count as flush.

@@ -53,6 +53,11 @@ There's an `Outline` for each group, in order.
 | `enclosed` | The outsiders that are wholly or partly inside. Only one that's less than two steps from a member, both across and down, can be, so try a finer resolution unless they touch. |
 | `svg_path()` | All the pieces and holes, for an SVG path or a canvas's `Path2D`. |
 
+Where members and routes meet, the joint is rounded to a radius of one margin. With just two members on the board, neither one group's outline nor two groups' bends by more than 30 degrees, measured over a sixth of the margin on each side of a spot. That's at the default spacing, and the default resolution or a finer one. On fuller boards, these places can still be sharp:
+- The mouth of a bay that's just under two margins wide, where three or more members or routes make its sides. About 1 in 20,000 boards of ten scattered cards has one.
+- A joint within about three margins of an outsider, since keeping that out comes first.
+- A joint that's squeezed to make room for another group, as where its route passes between two members.
+
 A route keeps to the middle of a gap of up to four margins. On a grid of cards whose gaps are eight steps or more, a lone group's outline stays at least a sixth of the gap from the middle of each side of every outsider, and two groups whose routes run along one gap each show their own lines. That covers up to four groups, or eight that link the same two items, and lines may still meet where routes cross or part.
 
 Where items partly overlap, a line hugs its member, and may hide another. Each group takes its own routes, so a subgroup's may leave the larger group's outline.
@@ -99,7 +104,8 @@ These hold for every call that ends. That it ends, without a panic, is only test
 | 6 | Lines are measured along a shared item's sides, with two to four groups, and random neighbors eight steps away or more. Those may be outsiders, members or frames. Also with up to six groups on a card in nested frames. Items that partly overlap aren't covered. |
 | 8 | Random grids, at many resolutions and margins, and with different gaps across and down. |
 | 9 | Two to four groups on random grids, and up to eight on one route through a gap. Also two shared routes side by side, at any distance. |
-| The rest | The order of members, repeats, the defaults and a label's choice of spot are tested on random boards. The `spacing` and smoothness are tested on simple scenes. |
+| 10 and 11 | Random pairs of any size from points to frames, a card at 1,736 places near another, and slits that a joint's curve only just fits. Margins and routes are checked for their widths too. Larger groups are tested on bays and on 400 boards of ten cards. |
+| The rest | The order of members, repeats, the defaults and a label's choice of spot are tested on random boards. The `spacing` is tested on simple scenes. |
 | Speed | test/growth.stet times long outlines against short ones, and boards with and without 100,000 distant items. |
 
 No finished outline is checked at run time.
