@@ -12,6 +12,8 @@
 9. Two groups whose routes both run along such a gap show two separate lines on each side. That covers up to four groups, or eight that link the same two items.
 10. When my group's two members are the only items on the board, its outline nowhere bends by more than 30 degrees, whatever their sizes and places, at the default resolution or a finer one. A bend is the turn between the chords to a spot from a sixth of the margin before it, and from it to as far after.
 11. The same goes for both outlines when two groups share those two members, at the default spacing.
+12. No part of a child's outline is outside its parent's, on any board and with any options. Where there's no room, the lines may coincide, to within a tenth of a step.
+13. An outsider is never enclosed just to fit a child or a name.
 
 ## Other rules
 - A joint's radius is the margin, or half its distance from an outsider if that's less. A slit or a pocket that's too narrow for that curve is filled in. A mouth that's only a little too narrow stays open, if there's room behind it.
@@ -28,13 +30,23 @@
 - For rule 9, lines may meet where routes cross or part, or where a margin that's longer than a card reaches into the gap from a member.
 - In a gap of eight steps, two groups' lines are half a step apart or more. Others that run with them anywhere along the route take a share of that, so eight groups' lines are about an eighth of a step apart.
 - A card is on a grid if it spans the same rows or columns as its nearest neighbor, to within a step. So a single row is a grid too.
-- Where groups share an item or a route, the group with fewer members is inside, and the earlier one wins a tie. The outer one widens only around that item, or along that whole route.
+- Where groups share an item or a route, the group with fewer members is inside, and the earlier one wins a tie. But a child is always inside its parent. The outer one widens only around that item, or along that whole route.
 - Where one group's member lies in another's, as a card does in a frame, the frame's line is the outer one, whichever group has fewer members.
 - Routes run together if they stay within a margin of each other for over a margin, or within six steps for over six steps.
 - Routes that run side by side but farther apart leave room for each other, as they do for an outsider.
 - Where room is short, offsets shrink in proportion, until the innermost line is about a step from its member or route. The others then share what's left. Offsets can vanish in a gap of a few steps, or if the margin is under a step.
-- Outlines of different groups may cross. Each group takes its own routes, so a subgroup's may leave the larger group's outline.
+- Outlines of different groups may cross, unless one is the other's ancestor. So siblings may cross, and a subgroup that gives no parent may leave the larger group's outline.
 - A space that a group surrounds is filled in, unless there's an outsider in it.
 - A label prefers the highest stretch of edge that faces up and has a clear box. If there's no clear box, it takes the least cluttered, avoiding other labels most, then items, then lines. Earlier groups choose first.
 - Repeating a member, or listing members in another order, changes nothing.
 - Nothing limits the work, so one huge item or a very fine resolution can use up the memory.
+
+## Other rules for families
+- A group's parent may be earlier or later in the list, and a family may be of any depth. A parent that doesn't exist is refused. So is a group that's its own ancestor, and the earliest one that's on a loop is named.
+- A parent's members are its own and all its descendants', in every rule. Its other members are outsiders to a child. A child with no members changes nothing.
+- A child's routes are its parent's too. The parent adds routes only to join what's still apart.
+- In the open, a parent's line runs one spacing outside its child's, or farther where another group's line lies between them.
+- On a grid of cards whose gaps are eight steps or more, with up to four groups and the default spacing, a child's line never touches its parent's.
+- A child's name goes inside its parent, which swells around it, if any spot gives a box that covers no item or name and is three margins from the parent's outsiders. Otherwise it may lie across the parent's line.
+- A parent's name stays outside its own edge, and clear of its children's names.
+- A board with parents takes no more than about twice as long as one with the members spelled out.
