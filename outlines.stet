@@ -10,6 +10,7 @@ part promises, proofs/outlines
 
 import ./core/border { Border }
 import ./core/bundles
+import ./core/family
 import ./core/grid
 import ./core/labels { Labeler }
 import ./core/layers
@@ -26,12 +27,15 @@ pub data Point { x: F64, y: F64 }
 pub data Rect { x: F64, y: F64, width: F64, height: F64 }
 
 pub data Group {
-  // Positions in the list of items.
+  // Positions in the list of items. A parent has all its descendants' members as well.
   members: List<Int>,
 
   // The room that the group's name needs. It's four margins wide and one high unless you give it.
   label_width: F64? = none,
   label_height: F64? = none,
+
+  // The position of the group that this one is inside, which may be earlier or later in the list.
+  parent: Int? = none,
 }
 
 pub data Options {
@@ -82,6 +86,8 @@ pub type Problem =
   | item_too_far(Int)
   | no_such_item(UnknownMember)
   | bad_label_size(Int)
+  | no_such_parent(Int)
+  | own_ancestor(Int)
 
 pub data UnknownMember { group: Int, member: Int }
 
@@ -95,6 +101,8 @@ pub Problem is Shown {
       :item_too_far(item) => "item {item} is over a billion steps of the resolution from the origin"
       :no_such_item(at) => "group {at.group} names item {at.member}, which doesn't exist"
       :bad_label_size(group) => "group {group}'s label must be from 0 to a billion steps in size"
+      :no_such_parent(group) => "group {group} names a parent that doesn't exist"
+      :own_ancestor(group) => "group {group} is its own ancestor"
     }
   }
 }
@@ -158,7 +166,9 @@ pub fn draw(
     }
   }
 
-  scenes = groups.map(group => Scene(board, group.members))
+  parents = parents_of(groups)
+  members = family.with_inherited(groups.map(group => group.members), parents)
+  scenes = members.map(ids => Scene(board, ids))
   prove every i, scene in scenes { is_scene_of(scene, items, groups[i].members, step) }
   terrains = scenes.map(scene => Terrain { scene, berth: 2.0 * scale.margin })
   paths = bundles.bundled(terrains, routes.routes_of(terrains))
@@ -230,6 +240,18 @@ fn label_size(groups: [Group], group: Int, scale: Scale) -> Vec fails Problem {
   height = groups[group].label_height.map(given => given / scale.step) else scale.margin
   if not (0.0 <= width <= max_steps and 0.0 <= height <= max_steps) { fail :bad_label_size(group) }
   vec(width, height)
+}
+
+fn parents_of(groups: [Group]) -> List<Int?> fails Problem {
+  for position, group in groups {
+    if group.parent is some(parent) and not (0 <= parent < groups.size) {
+      fail :no_such_parent(position)
+    }
+  }
+
+  parents = groups.map(group => group.parent)
+  if family.first_on_loop(parents) is some(group) { fail :own_ancestor(group) }
+  parents
 }
 
 fn Scale.point(self, at: Vec) -> Point { Point { x: at.x * @step, y: at.y * @step } }

@@ -44,6 +44,53 @@ test "a bad label size is named" {
   expect draw([card], [Group { ..good, label_height: bad }], 5.0) fails :bad_label_size(0)
 }
 
+fn with_parents(parents: [Int?]) -> List<Group> {
+  parents.map(parent => Group { members: [], parent })
+}
+
+test "a group whose parent doesn't exist is named" {
+  parent = each(2, -1, Int.max_value(), Int.min_value())
+  expect draw([card], with_parents([none, parent]), 5.0) fails :no_such_parent(1)
+}
+
+test "the earliest group that's on a loop is named" {
+  expect draw([card], with_parents([0]), 5.0) fails :own_ancestor(0)
+  expect draw([card], with_parents([2, 2, 1]), 5.0) fails :own_ancestor(1)
+
+  // The first group leads to the later of two loops.
+  expect draw([card], with_parents([4, 2, 1, 4, 3]), 5.0) fails :own_ancestor(1)
+}
+
+test "every way to give four groups parents is drawn, or refused for its earliest loop" {
+  for code in 0..625 {
+    parents = [1, 5, 25, 125].map(place => Size.of(code / place % 5 - 1).map(size => Int(size)))
+    looped = [0, 1, 2, 3].first_where(group => {
+      var next = parents[group]
+      for _ in 0..4 {
+        if next is some(other) and other != group { next = parents[other] }
+      }
+
+      next == group
+    })
+
+    groups = with_parents(parents)
+    if looped is some(group) {
+      expect draw([], groups, 5.0) fails :own_ancestor(named) and named == group
+    } else {
+      expect draw([], groups, 5.0).size == 4
+    }
+  }
+}
+
+test "a chain of 100,000 groups with no members has no pieces" {
+  set_time_limit(120s)
+  (count, to_parent) = (100_000, each(1, -1))
+  parents =
+    List<Int?>.filled_by(count, i => if 0 <= i + to_parent < count { i + to_parent } else { none })
+  drawn = draw([card], with_parents(parents), 12.0)
+  expect drawn.size == count and drawn.all(outline => outline.pieces.is_empty())
+}
+
 test "nothing to draw is no problem" {
   expect draw([], [], 5.0).is_empty()
   expect draw([card], [Group { members: [] }], 5.0)[0].pieces.is_empty()
@@ -67,4 +114,6 @@ test "each problem has a message that says where it is" {
   expect "{Problem.bad_item(3)}".starts_with("item 3 has a negative size")
   expect "{Problem.item_too_far(4)}".starts_with("item 4 is over a billion steps")
   expect "{Problem.bad_label_size(5)}".starts_with("group 5's label must be ")
+  expect "{Problem.no_such_parent(6)}" == "group 6 names a parent that doesn't exist"
+  expect "{Problem.own_ancestor(7)}" == "group 7 is its own ancestor"
 }

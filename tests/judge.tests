@@ -122,11 +122,22 @@ pub fn draw_and_judge_groups(
   expect drawn.size == groups.size
   resolution = options.resolution else (margin / 6.0)
   for i, outline in drawn {
-    judge(items, groups[i].members, outline, resolution)
+    judge(items, all_members(groups, i), outline, resolution)
     for piece in outline.pieces { judge_label(piece, groups[i], margin, resolution * 1e-5) }
   }
 
   drawn
+}
+
+// The members that a group lists, and those of all its descendants.
+pub fn all_members(groups: [Group], position: Int) -> List<Int> {
+  var members = copy groups[position].members
+  for child, group in groups {
+    // allow(may-not-terminate): no test asks this of a group that's its own ancestor.
+    if group.parent == position { members.extend(all_members(groups, child)) }
+  }
+
+  members
 }
 
 // A label's box has the size that was asked for, and stands just outside the edge at its spot.
