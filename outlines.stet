@@ -9,8 +9,7 @@ pub module
 part promises, proofs/outlines
 
 import ./core/border { Border }
-import ./core/bundles
-import ./core/family
+import ./core/family { Family }
 import ./core/grid
 import ./core/labels { Labeler }
 import ./core/layers
@@ -170,9 +169,10 @@ pub fn draw(
   members = family.with_inherited(groups.map(group => group.members), parents)
   scenes = members.map(ids => Scene(board, ids))
   prove every i, scene in scenes { is_scene_of(scene, items, groups[i].members, step) }
+  kin = Family(parents, members)
   terrains = scenes.map(scene => Terrain { scene, berth: 2.0 * scale.margin })
-  paths = bundles.bundled(terrains, routes.routes_of(terrains))
-  shapes = layers.shapes_of(scenes, paths, scale.margin, scale.spacing)
+  paths = routes.routes_of(terrains, kin)
+  shapes = layers.shapes_of(scenes, paths, kin, scale.margin, scale.spacing)
   patches = List.filled_by(groups.size, i => tracing.patches_of(scenes[i], shapes[i], scale.margin))
 
   borders = Border(patches.flat_map(each => tracing.polygons(each)))

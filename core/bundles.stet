@@ -5,41 +5,41 @@
 import ./box_tree { BoxTree }
 import ./centering { centered }
 import ./plane { Segment, Vec, vec }
+import ./routes { Route }
 import ./terrain { Terrain }
 
 // Nodes within 0.71 steps of a route form a chain, and the region keeps those within 0.75. A route
 // may stray by less than the difference.
 const tolerance = 0.03
 
-// Takes each group's routes, and returns them with the same ends.
-pub fn bundled(terrains: [Terrain], routes: [List<List<Vec>>]) -> List<List<List<Vec>>> {
-  var owners = List<(Int, Int)>(), legs = List<Segment>()
-  for group, paths in routes {
-    for position, path in paths {
-      legs.extend(plane.legs(path))
-      owners.grow_to(legs.size, (group, position))
-    }
+// Draws the routes from `first` on onto the earlier ones of other groups. They keep their ends.
+pub fn bundle(terrains: [Terrain], edit routes: List<Route>, first: Int) {
+  if first == routes.size { return }
+  var route_ids = List<Int>(), legs = List<Segment>()
+  for id, route in routes {
+    legs.extend(plane.legs(route.path))
+    route_ids.grow_to(legs.size, id)
   }
 
   tree = BoxTree(legs.map(leg => leg.bounds()))
-  var done = List<List<List<Vec>>>()
-  for group, terrain in terrains {
-    paths = routes[group].map(path => {
-      var neighbors = Set<(Int, Int)>()
-      for leg in plane.legs(path) {
-        tree.each_along(leg, 2.0 * grip(terrain), (id, _) => {
-          if owners[id].0 < group and leg.is_aligned_with(legs[id]) { neighbors.add(owners[id]) }
-        })
-      }
+  for position in first..routes.size {
+    Route { owner, path } = routes[position]
+    terrain = terrains[owner]
+    var neighbors = Set<Int>()
+    for leg in plane.legs(path) {
+      tree.each_along(leg, 2.0 * grip(terrain), (id, _) => {
+        other = route_ids[id]
+        if other < position and routes[other].owner != owner and leg.is_aligned_with(legs[id]) {
+          neighbors.add(other)
+        }
+      })
+    }
 
-      guides = neighbors.keys().flat_map(((other, position)) => plane.legs(done[other][position]))
-      if guides.is_empty() { path } else { centered(terrain, drawn_onto(guides, path, terrain)) }
-    })
-
-    done.push(paths)
+    guides = neighbors.keys().flat_map(other => plane.legs(routes[other].path))
+    if not guides.is_empty() {
+      routes[position].path = centered(terrain, drawn_onto(guides, path, terrain))
+    }
   }
-
-  done
 }
 
 // Routes that are farther apart than this have room for their outlines side by side.

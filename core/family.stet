@@ -1,11 +1,5 @@
 // Which groups are inside which. `parents` has each group's parent, if it has one.
 
-pub spec fn are_in_range(parents: [Int?]) -> Bool {
-  every given in parents {
-    if given is some(parent) { 0 <= parent < parents.size }
-  }
-}
-
 // The earliest group that's its own ancestor, if there is one.
 pub fn first_on_loop(parents: [Int?]) -> Int? {
   var first: Int? = none, is_seen = List.filled(parents.size, false)
@@ -41,4 +35,46 @@ pub fn with_inherited(listed: [List<Int>], parents: [Int?]) -> List<List<Int>> {
   }
 
   members.map(each => each.keys())
+}
+
+// A group's height is 0 if it has no children, and otherwise one more than its tallest child's.
+// `generations` has the groups of each height in order, so a child comes before its parent.
+pub type Family {
+  pub readonly parents: List<Int?>,
+  pub readonly heights: List<Int>,
+  pub readonly generations: List<List<Int>>,
+}
+
+// No group may be its own ancestor. One with no members is nobody's child, so it changes nothing.
+pub fn Family.new(given: [Int?], members: [List<Int>]) -> Family {
+  parents = List.filled_by(given.size, i => if members[i].is_empty() { none } else { given[i] })
+  var children_left = List.filled(parents.size, 0), heights = List.filled(parents.size, 0)
+  for parent in parents.filter_map(each => each) { children_left[parent] += 1 }
+
+  var generations = List<List<Int>>()
+  var ready =
+    List.filled_by(parents.size, group => group).filter(group => children_left[group] == 0)
+  while not ready.is_empty() {
+    var next = List<Int>()
+    for group in ready {
+      heights[group] = generations.size
+      parent = parents[group] else continue
+      children_left[parent] -= 1
+      if children_left[parent] == 0 { next.push(parent) }
+    }
+
+    generations.push(replace(edit ready, next.sorted()))
+  }
+
+  Family { parents, heights, generations }
+}
+
+pub fn Family.is_ancestor(self, group: Int, of: Int) -> Bool {
+  var below = of
+  while @heights[below] < @heights[group] and @parents[below] is some(parent) {
+    if parent == group { return true }
+    below = parent
+  }
+
+  false
 }

@@ -2,37 +2,49 @@
 //
 // Each member and each route is a strand. A strand is one layer outside any earlier one of another
 // group that it runs with, so a group only widens where it has to. Smaller groups come first, which
-// puts a subgroup inside the group that contains it.
+// puts a subgroup inside the group that contains it, and a child always comes before its parent.
 import ./box_tree { BoxTree }
+import ./family { Family }
 import ./plane { Bounds, Segment, Vec, vec }
 import ./region { Core, Shape }
+import ./routes { Route }
 import ./scene { Item, Scene }
 
 // Routes that stay within this many steps of each other, for as many, always run together.
 const narrow = 6.0
 
-type Strand { group: Int, cores: List<Core> }
+// `owner` is the group itself, unless the strand is a route that it has from a descendant.
+type Strand { group: Int, owner: Int, cores: List<Core> }
 
 // One core of a strand.
-type Part { strand: Int, group: Int, core: Core }
+type Part { strand: Int, group: Int, owner: Int, core: Core }
+
+// Leaves out an inherited leg, which is in the same place as its owner's.
+fn Part.own_leg(self) -> Segment? {
+  if @core is :leg(leg) and @owner == @group { leg } else { none }
+}
 
 // The shapes of each group, given each one's scene and routes.
 pub fn shapes_of(
   scenes: [Scene],
-  routes: [List<List<Vec>>],
+  routes: [List<Route>],
+  family: Family,
   margin: F64,
   spacing: F64,
 ) -> List<List<Shape>> {
-  strands = strands_of(scenes, routes)
+  strands = strands_of(scenes, routes, family)
   var parts = List<Part>()
   for id, strand in strands {
-    for core in strand.cores { parts.push(Part { strand: id, group: strand.group, core }) }
+    for core in strand.cores {
+      parts.push(Part { strand: id, group: strand.group, owner: strand.owner, core })
+    }
   }
 
   tree = BoxTree(parts.map(part => part.core.bounds()))
   var stacks = Stacks {}
   for id, strand in strands {
-    stacks.add(strands_beneath(id, strand, stacks.layers, parts, tree, margin, spacing))
+    lower = strands_beneath(id, strand, stacks.layers, parts, tree, margin, spacing)
+    stacks.add(lower.filter(other => not is_covered_anyway(strands[other], strand, family)))
   }
 
   Stacks { beneath, layers } = stacks
@@ -102,7 +114,7 @@ fn legs_passing(
 ) -> List<Segment> {
   area = item.box.grown(reach)
   tree.meeting(area).filter_map(id => {
-    :leg(leg) = parts[id].core else return none
+    leg = try parts[id].own_leg()
     if leg.meets(area) and scenes[parts[id].group].is_obstacle(item) { leg } else { none }
   })
 }
@@ -119,7 +131,7 @@ fn legs_beside(
 ) -> List<Segment> {
   var beside = List<Segment>()
   tree.each_along(leg, reach, (id, _) => {
-    :leg(other) = parts[id].core else return
+    other = parts[id].own_leg() else return
     if length_alongside(leg, other, reach) > 0.0 and length_alongside(leg, other, margin) == 0.0 {
       beside.push(other)
     }
@@ -128,18 +140,39 @@ fn legs_beside(
   beside
 }
 
-// A group's place in the order from the inside out.
-fn rank(scenes: [Scene], group: Int) -> (Int, Int) { (scenes[group].members.size, group) }
+// Whether a route is a descendant's that another of the outer group's strands goes around. Going
+// around it with this one too would widen all of this one, and not just where they run together.
+fn is_covered_anyway(inner: Strand, outer: Strand, family: Family) -> Bool {
+  inner.cores[0] is :leg(_)
+    and inner.owner != outer.owner
+    and family.is_ancestor(outer.group, of: inner.group)
+}
 
-fn strands_of(scenes: [Scene], routes: [List<List<Vec>>]) -> List<Strand> {
+// The groups from the inside out. A parent with no more members than its child comes just after it,
+// if it would have come before.
+fn ranked(scenes: [Scene], family: Family) -> List<Int> {
+  var ranks = List.filled_by(scenes.size, group => (scenes[group].members.size, group, 0))
+  for generation in family.generations {
+    for group in generation {
+      parent = family.parents[group] else continue
+      (size, position, delay) = ranks[group]
+      if ranks[parent] <= ranks[group] { ranks[parent] = (size, position, delay + 1) }
+    }
+  }
+
+  List.filled_by(scenes.size, group => group).sorted_by(group => ranks[group])
+}
+
+fn strands_of(scenes: [Scene], routes: [List<Route>], family: Family) -> List<Strand> {
   var strands = List<Strand>()
-  for group in List.filled_by(scenes.size, group => group).sorted_by(group => rank(scenes, group)) {
+  for group in ranked(scenes, family) {
     for item in scenes[group].uncovered_members() {
-      strands.push(Strand { group, cores: [:member(item)] })
+      strands.push(Strand { group, owner: group, cores: [:member(item)] })
     }
 
     for route in routes[group] {
-      strands.push(Strand { group, cores: plane.legs(route).map(leg => Core.leg(leg)) })
+      cores = plane.legs(route.path).map(leg => Core.leg(leg))
+      strands.push(Strand { group, owner: route.owner, cores })
     }
   }
 

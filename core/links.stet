@@ -5,14 +5,18 @@
 import graph { UnionFind }
 import ./box_tree { BoxTree }
 import ./grid { Block }
-import ./plane { Vec }
+import ./plane { Bounds, Segment, Vec }
 import ./rooms { Plan }
 import ./terrain { Terrain }
+
+// Routes that come this near each other have nodes that are neighbors, so they're in one piece.
+const meeting_gap = 0.5
 
 // `from` and `to` are positions in the list of members. The path starts and ends in their blocks.
 pub data Link { from: Int, to: Int, path: List<Vec> }
 
-pub fn link_members(terrain: Terrain) -> List<Link> {
+// `inherited` has the routes of the group's descendants. Links only join what those leave apart.
+pub fn link_members(terrain: Terrain, inherited: [List<Vec>]) -> List<Link> {
   scene = terrain.scene
   members = scene.member_items().map(item => item.block)
   tree = BoxTree(members.map(block => block.bounds()))
@@ -23,6 +27,8 @@ pub fn link_members(terrain: Terrain) -> List<Link> {
   for position, block in members {
     for other in tree.meeting(block.bounds().grown(1.0)) { _ = forest.join(position, other) }
   }
+
+  forest.join_along(inherited, tree)
 
   // A wider search can only help if two trees both reach the edge of this one. Once that edge is
   // beyond all the obstacles, it links any that do, so the widening comes to an end.
@@ -46,6 +52,33 @@ fn Forest.join(edit self, a: Int, b: Int) -> Bool {
   is_new = @sets.union(a, b)
   if is_new { @tree_count -= 1 }
   is_new
+}
+
+// Joins the members at the ends of each route, and those of any two routes that meet. `members` has
+// their blocks.
+fn Forest.join_along(edit self, routes: [List<Vec>], members: BoxTree) {
+  var legs = List<Segment>(), starts = List<Int>()
+  for route in routes {
+    start = member_at(route[0], members)
+    _ = @join(start, member_at(route[route.size - 1], members))
+    legs.extend(plane.legs(route))
+    starts.grow_to(legs.size, start)
+  }
+
+  if @tree_count == 1 { return }
+  tree = BoxTree(legs.map(leg => leg.bounds()))
+  for id, leg in legs {
+    tree.each_along(leg, meeting_gap, (other, _) => {
+      if other < id and leg.gap_to(legs[other]) <= meeting_gap {
+        _ = @join(starts[id], starts[other])
+      }
+    })
+  }
+}
+
+fn member_at(end: Vec, members: BoxTree) -> Int {
+  members.meeting(Bounds { low: end, high: end }.grown(plane.rounding)).first()
+    else panic("a route ends in a member")
 }
 
 // The best known way from any member to a door, whose last part crosses `room` from `previous`.

@@ -122,6 +122,21 @@ pub fn Segment.gap(self, box: Bounds) -> F64 {
   gap
 }
 
+// The shortest distance between two segments.
+pub fn Segment.gap_to(self, other: Segment) -> F64 {
+  if @divides(other) and other.divides(self) and @bounds().meets(other.bounds()) { return 0.0 }
+  min(
+    min(@distance(other.from), @distance(other.to)),
+    min(other.distance(@from), other.distance(@to)),
+  )
+}
+
+// Whether another segment's ends are on opposite sides of this one's line.
+fn Segment.divides(self, other: Segment) -> Bool {
+  along = @to - @from
+  along.cross(other.from - @from) * along.cross(other.to - @from) < 0.0
+}
+
 // The length of the part of the segment that's in the box.
 pub fn Segment.length_within(self, box: Bounds) -> F64 {
   if not @meets(box) { return 0.0 }

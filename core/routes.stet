@@ -1,7 +1,9 @@
 // Turns a link's zigzag through the rooms into a route that's taut, and curves around obstacles.
 //
 // A change is only made if its new legs are clear of obstacles, so a route never stops being one.
+import ./bundles
 import ./centering { centered }
+import ./family { Family }
 import ./links { Link }
 import ./plane { Bounds, Segment, Vec, vec }
 import ./terrain { Terrain }
@@ -9,29 +11,50 @@ import ./terrain { Terrain }
 // How many failed shortcuts in a row end the search for a longer one.
 const patience = 6
 
-// The routes that link each group's members.
-pub fn routes_of(terrains: [Terrain]) -> List<List<List<Vec>>> {
-  var routes = List<List<List<Vec>>>(), earlier = Map<(Int, Int), List<Vec>>()
-  for terrain in terrains {
-    routes.push(links.link_members(terrain).map(link => {
-      (from, to) = (terrain.scene.members[link.from], terrain.scene.members[link.to])
-      pair = (min(from, to), max(from, to))
-      own = route_of(terrain, link)
+// `owner` is the group that the route was found for. Its ancestors have the route too.
+pub data Route { owner: Int, path: List<Vec> }
 
-      // Groups that link the same two items share a route if it suits both, so that their outlines
-      // nest instead of weaving across each other.
-      if earlier.get(pair) is some(shared)
-          and terrain.total_cost(shared) < 1.2 * terrain.total_cost(own) {
-        // It may run close to an item that's only an obstacle to this group.
-        return centered(terrain, shared)
+// The routes that link each group's members, including those that it has from its descendants.
+pub fn routes_of(terrains: [Terrain], family: Family) -> List<List<Route>> {
+  var routes = List.filled(terrains.size, List<Route>())
+  var found = List<Route>(), earlier = Map<(Int, Int), List<Vec>>()
+  for generation in family.generations {
+    first = found.size
+    for owner in generation {
+      for link in links.link_members(terrains[owner], routes[owner].map(route => route.path)) {
+        found.push(Route { owner, path: shared_route_of(terrains[owner], link, edit earlier) })
       }
+    }
 
-      earlier[pair] = own
-      own
-    }))
+    // A parent relies on where its children's routes meet, so those have to be settled first.
+    bundles.bundle(terrains, edit found, first)
+    for route in found[first..] { routes[route.owner].push(route) }
+    for group in generation {
+      if family.parents[group] is some(parent) { routes[parent].append(copy routes[group]) }
+    }
   }
 
   routes
+}
+
+// Groups that link the same two items share a route if it suits both, so that their outlines nest
+// instead of weaving across each other. `earlier` has the route for each pair so far.
+fn shared_route_of(
+  terrain: Terrain,
+  link: Link,
+  edit earlier: Map<(Int, Int), List<Vec>>,
+) -> List<Vec> {
+  (from, to) = (terrain.scene.members[link.from], terrain.scene.members[link.to])
+  pair = (min(from, to), max(from, to))
+  own = route_of(terrain, link)
+  if earlier.get(pair) is some(shared)
+      and terrain.total_cost(shared) < 1.2 * terrain.total_cost(own) {
+    // It may run close to an item that's only an obstacle to this group.
+    return centered(terrain, shared)
+  }
+
+  earlier[pair] = own
+  own
 }
 
 // A route runs from the spine of one member to the spine of the other.
