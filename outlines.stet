@@ -9,6 +9,7 @@ pub module
 part promises, proofs/outlines
 
 import ./core/border { Border }
+import ./core/drawing
 import ./core/family { Family }
 import ./core/grid
 import ./core/labels { Labeler }
@@ -173,7 +174,7 @@ pub fn draw(
   terrains = scenes.map(scene => Terrain { scene, berth: 2.0 * scale.margin })
   paths = routes.routes_of(terrains, kin)
   shapes = layers.shapes_of(scenes, paths, kin, scale.margin, scale.spacing)
-  patches = List.filled_by(groups.size, i => tracing.patches_of(scenes[i], shapes[i], scale.margin))
+  patches = drawing.patches_of(scenes, shapes, kin, scale.margin, scale.spacing)
 
   borders = Border(patches.flat_map(each => tracing.polygons(each)))
   var labeler = Labeler(board.tree, borders, scale.margin)

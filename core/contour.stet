@@ -37,6 +37,8 @@ fn step(node: Node, heading: Heading) -> Node {
 // The grid line from a node that's inside to its neighbor that's outside.
 pub data Exit { node: Node, heading: Heading }
 
+pub fn Exit.outer_node(self) -> Node { step(@node, @heading) }
+
 // Whether both of an exit's nodes are in a block.
 pub spec fn Exit.is_within(self, block: Block) -> Bool {
   block.has_point(@node.x, @node.y)

@@ -38,10 +38,12 @@ pub fn with_inherited(listed: [List<Int>], parents: [Int?]) -> List<List<Int>> {
 }
 
 // A group's height is 0 if it has no children, and otherwise one more than its tallest child's.
-// `generations` has the groups of each height in order, so a child comes before its parent.
+// Its depth is how many ancestors it has. `generations` has the groups of each height in order, so
+// a child comes before its parent.
 pub type Family {
   pub readonly parents: List<Int?>,
   pub readonly heights: List<Int>,
+  pub readonly depths: List<Int>,
   pub readonly generations: List<List<Int>>,
 }
 
@@ -66,7 +68,14 @@ pub fn Family.new(given: [Int?], members: [List<Int>]) -> Family {
     generations.push(replace(edit ready, next.sorted()))
   }
 
-  Family { parents, heights, generations }
+  var depths = List.filled(parents.size, 0)
+  for generation in reverse generations {
+    for group in generation {
+      if parents[group] is some(parent) { depths[group] = depths[parent] + 1 }
+    }
+  }
+
+  Family { parents, heights, depths, generations }
 }
 
 pub fn Family.is_ancestor(self, group: Int, of: Int) -> Bool {

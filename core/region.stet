@@ -145,8 +145,9 @@ fn threaded(node: Node, soft_depth: F64, shapes: [Shape], pins: Pins) -> F64 {
   if is_on_route and not pins.outside.any(block => block.has(node)) { barely } else { soft_depth }
 }
 
-// Traces the region around some shapes, which keeps clear of the scene's obstacles.
-pub fn trace_region(scene: Scene, shapes: [Shape], margin: F64) -> List<Ring> {
+// Traces the region around some shapes, which keeps clear of the scene's obstacles. It has all the
+// other nodes of `held`, which are parts of rows that don't touch.
+pub fn trace_region(scene: Scene, shapes: [Shape], held: [Block], margin: F64) -> List<Ring> {
   claim every ring in result {
     every crossing in ring { scene.allows(crossing.exit) }
   }
@@ -158,13 +159,22 @@ pub fn trace_region(scene: Scene, shapes: [Shape], margin: F64) -> List<Ring> {
     bounds = bounds.union(shape.core.bounds().grown(field.extent(shape)))
   }
 
+  for row in held { bounds = bounds.union(row.bounds().grown(1.0)) }
+
   var tracer = Tracer()
-  field.trace_block(Block.around(bounds), shapes, scene, edit tracer)
+  field.trace_block(Block.around(bounds), shapes, held, scene, edit tracer)
   tracer.rings()
 }
 
 // Halves a block until it's a tile, skipping the parts that are all outside or all inside.
-fn Field.trace_block(self, block: Block, candidates: [Shape], scene: Scene, edit tracer: Tracer) {
+fn Field.trace_block(
+  self,
+  block: Block,
+  candidates: [Shape],
+  rows: [Block],
+  scene: Scene,
+  edit tracer: Tracer,
+) {
   claim every exit: Exit {
     if tracer.has(exit) { (old tracer).has(exit) or scene.allows(exit) }
   }
@@ -175,15 +185,20 @@ fn Field.trace_block(self, block: Block, candidates: [Shape], scene: Scene, edit
     if shape.core.is_near(area, @influence(shape) + 1.0) { shape.seen_from(area) } else { none }
   })
 
-  if not shapes.any(shape => shape.core.is_near(area, @extent(shape))) { return }
+  held = rows.filter(row => row.meets(sampled))
+  if held.is_empty() and not shapes.any(shape => shape.core.is_near(area, @extent(shape))) {
+    return
+  }
+
   if shapes.any(shape => shape.core is :member(item) and item.block.covers(sampled)) { return }
+  if is_filled(sampled, held) and scene.obstacles_in(area).is_empty() { return }
 
   if block.width() > tile_size or block.height() > tile_size {
     (first, second) = block.split(block.halving())
 
     // allow(may-not-terminate): each call has half the block of its caller.
-    @trace_block(first, shapes, scene, edit tracer)
-    @trace_block(second, shapes, scene, edit tracer)
+    @trace_block(first, shapes, held, scene, edit tracer)
+    @trace_block(second, shapes, held, scene, edit tracer)
     return
   }
 
@@ -191,6 +206,14 @@ fn Field.trace_block(self, block: Block, candidates: [Shape], scene: Scene, edit
   var surfaces = List<Surface>()
   pins = scene.pins_in(sampled)
   tracer.add_tile(block, node => {
-    threaded(node, @soft_depth(node.position(), shapes, obstacles, edit surfaces), shapes, pins)
+    depth = @soft_depth(node.position(), shapes, obstacles, edit surfaces)
+    if depth < barely and held.any(row => row.has(node)) { return barely }
+    threaded(node, depth, shapes, pins)
   }, pins)
+}
+
+// Whether the parts of rows that meet a block have all its nodes.
+fn is_filled(block: Block, rows: [Block]) -> Bool {
+  rows.size == block.height()
+    and rows.all(row => row.left <= block.left and block.right <= row.right)
 }

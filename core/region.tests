@@ -4,7 +4,7 @@ import ./scene { Board }
 fn distances(boxes: [Bounds]) -> List<F64> {
   board = Board(boxes)
   shapes = [Shape { core: :member(board.items[0]), radius: 6.0, innermost: 6.0, outermost: 6.0 }]
-  rings = trace_region(Scene(board, [0]), shapes, 6.0)
+  rings = trace_region(Scene(board, [0]), shapes, [], 6.0)
   rings.flat_map(ring => ring.map(crossing => boxes[0].distance(crossing.position())))
 }
 

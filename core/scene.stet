@@ -113,6 +113,12 @@ pub fn Scene.obstacles_in(self, area: Bounds) -> List<Item> {
     .filter_map(id => if @role(id) == :obstacle { @board.items[id] } else { none })
 }
 
+// The members that share a node with an item.
+pub fn Scene.members_beside(self, item: Item) -> List<Item> {
+  @board.tree.meeting(item.block.bounds())
+    .filter_map(id => if @role(id) == :member { @board.items[id] } else { none })
+}
+
 // Whether an outline has to stay off an item. That's a member, or an outsider that crowds none.
 pub spec fn Scene.must_stay_off(self, id: Int) -> Bool {
   0 <= id < @board.items.size and not @is_crowding(id)

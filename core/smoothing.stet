@@ -22,10 +22,10 @@ pub spec fn is_on_exit_of(ring: Ring, point: Vec) -> Bool {
 pub fn polygon_of(ring: Ring) -> List<Vec> {
   claim every corner in result { is_on_exit_of(ring, corner) }
 
-  thinned(smoothed(ring).map(crossing => crossing.position()))
+  thinned(ring.map(crossing => crossing.position()))
 }
 
-fn smoothed(ring: Ring) -> Ring {
+pub fn smoothed(ring: Ring) -> Ring {
   claim result.size == ring.size and every i in 0..ring.size { result[i].exit == ring[i].exit }
 
   // Each pass that pulls is followed by one that pushes, so curves don't shrink (Taubin's method).

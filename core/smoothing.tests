@@ -21,11 +21,11 @@ test "a staircase is smoothed to nearly the circle that it stands for" {
   ring = ring_around(point => (20.3 - point.length()).sign())
   circle = 6.2832 * 20.3
   expect perimeter(ring.map(crossing => crossing.position())) > 1.04 * circle
-  expect perimeter(polygon_of(ring)) < 1.02 * circle
+  expect perimeter(polygon_of(smoothed(ring))) < 1.02 * circle
 }
 
 test "a curve that's already smooth doesn't shrink" {
-  polygon = polygon_of(ring_around(point => 6.5 - point.length()))
+  polygon = polygon_of(smoothed(ring_around(point => 6.5 - point.length())))
   expect polygon.all(point => point.length().is_near(6.5, 0.1))
 }
 
@@ -75,9 +75,9 @@ test "dropping points never carries a line across a node or a ring, however tigh
   )
 
   rings = tracer.rings()
-  expect_same_sides(rings.map(ring => polygon_of(ring)), depths)
+  expect_same_sides(rings.map(ring => polygon_of(smoothed(ring))), depths)
 
   // Smoothing eases the tightest places, so they're tried without it too.
-  unsmoothed = rings.map(ring => thinned(ring.map(crossing => crossing.position())))
+  unsmoothed = rings.map(ring => polygon_of(ring))
   expect_same_sides(unsmoothed, depths)
 }

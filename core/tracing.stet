@@ -1,7 +1,8 @@
 // Turns a group's shapes into polygons, and finds the outsiders that they couldn't leave out.
 import ./border { Border }
 import ./contour { Crossing, Ring }
-import ./nesting
+import ./footprint { Footprint }
+import ./nesting { Island }
 import ./plane { Vec, rounding }
 import ./region { Shape }
 import ./scene { Scene, is_rising }
@@ -16,11 +17,15 @@ pub spec fn Patch.has_clear_corners(self, scene: Scene) -> Bool {
   }
 }
 
-pub fn patches_of(scene: Scene, shapes: [Shape], margin: F64) -> List<Patch> {
-  claim nesting.is_partition(result.map(patch => patch.members), scene.members)
-  claim every patch in result { patch.has_clear_corners(scene) }
+// The islands of a group's region, which surround `inner`. Their rings are smooth.
+pub fn islands_of(scene: Scene, shapes: [Shape], inner: Footprint, margin: F64) -> List<Island> {
+  claim nesting.is_partition(
+    result.map(island => island.members),
+    range_list(0, scene.members.size),
+  )
+  claim every island in result { is_allowed_island(scene, island) }
 
-  rings = region.trace_region(scene, shapes, margin)
+  rings = region.trace_region(scene, shapes, inner.rows(), margin)
   obstacles = if contour.bounds_of(rings) is some(area) { scene.obstacles_in(area) } else { [] }
   islands = nesting.islands(
     rings,
@@ -28,15 +33,42 @@ pub fn patches_of(scene: Scene, shapes: [Shape], margin: F64) -> List<Patch> {
     obstacles.map(item => item.block.middle()),
   )
 
-  prove every island in islands {
-    is_allowed(scene, island.edge) and every hole in island.holes { is_allowed(scene, hole) }
-  }
+  prove every island in islands { is_allowed_island(scene, island) }
+
+  islands.map(island => Island {
+    edge: finished(island.edge, inner, scene),
+    holes: island.holes.map(hole => finished(hole, inner, scene)),
+    members: island.members,
+  })
+}
+
+fn finished(ring: Ring, inner: Footprint, scene: Scene) -> Ring {
+  claim if is_allowed(scene, ring) { is_allowed(scene, result) }
+
+  var smooth = smoothing.smoothed(ring)
+  inner.push_out(edit smooth, scene)
+  smooth
+}
+
+pub fn patches_of(scene: Scene, islands: [Island]) -> List<Patch> {
+  proved require nesting.is_partition(
+    islands.map(island => island.members),
+    range_list(0, scene.members.size),
+  )
+  proved require every island in islands { is_allowed_island(scene, island) }
+
+  claim nesting.is_partition(result.map(patch => patch.members), scene.members)
+  claim every patch in result { patch.has_clear_corners(scene) }
 
   islands.map(island => Patch {
     edge: polygon_of(island.edge),
     holes: island.holes.map(hole => polygon_of(hole)),
     members: island.members.map(position => scene.members[position]),
   })
+}
+
+pub spec fn is_allowed_island(scene: Scene, island: Island) -> Bool {
+  is_allowed(scene, island.edge) and every hole in island.holes { is_allowed(scene, hole) }
 }
 
 spec fn is_allowed(scene: Scene, ring: Ring) -> Bool {

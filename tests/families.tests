@@ -1,14 +1,24 @@
 // Groups inside groups. The margin is 12, so a step is 2 and the spacing is 4, unless a test says
 // otherwise.
 import outlines { Group, Options, Outline, Piece, Rect, draw }
-import ./judge { draw_and_judge_groups, flipped_rings, lines_at, place_of, rect, Place }
+import random
+import ./judge {
+  draw_and_judge_groups, flipped_rings, is_untangled, lines_at, place_of, rect, rings,
+  with_random_parents, Place,
+}
 
 fn card(x: Int, y: Int) -> Rect { rect(x, y, 80, 60) }
 
 fn group(take members: List<Int>, parent: Int? = none) -> Group { Group { members, parent } }
 
-fn judged(items: [Rect], groups: [Group]) -> List<Outline> {
-  draw_and_judge_groups(items, groups, 12.0, Options {})
+// Besides the judge's rules, no child's line may touch its parent's.
+fn judged(items: [Rect], groups: [Group], margin: F64 = 12.0) -> List<Outline> {
+  drawn = draw_and_judge_groups(items, groups, margin, Options { resolution: 2.0 })
+  for i, child in groups {
+    if child.parent is some(parent) { expect is_untangled(rings(drawn[i]) + rings(drawn[parent])) }
+  }
+
+  drawn
 }
 
 test "a parent has the members of all its descendants, and listing one again changes nothing" {
@@ -115,4 +125,48 @@ test "a parent is split by the same outsiders as its child" {
   for outline in judged(walled_in, [group([0, 1], 1), group([])]) {
     expect outline.pieces.map(piece => piece.members) == [[0], [1]]
   }
+}
+
+test "on a grid, two children stay inside their parent without touching it" {
+  cards = List.filled_by(48, i => card(100 * (i % 8), 80 * (i / 8)))
+  groups = [group([20, 30, 35, 42]), group([16, 17, 18, 31], 0), group([0, 11, 21, 37], 0)]
+  expect pieces(cards, groups)[0].members == [0, 11, 16, 17, 18, 20, 21, 30, 31, 35, 37, 42]
+}
+
+test "on any grid, with up to four groups, no child touches its parent" (seed: u64) {
+  set_time_limit(120s)
+  var rng = random.new(seed)
+  [width, height] =
+    List.filled_by(2, _ => [10.0, 80.0][rng.below(2)] * rng.float()) else panic("there are two")
+  [across, down] = List.filled_by(2, _ => 16.0 + [0.0, 4.0, 40.0][rng.below(3)] * rng.float())
+    else panic("there are two")
+  (columns, shift) = (2 + rng.below(4), F64(rng.below(2)) * rng.float())
+  cards = List.filled_by(columns * (1 + rng.below(4)), i => Rect {
+    x: shift + F64(i % columns) * (width + across),
+    y: shift + F64(i / columns) * (height + down),
+    width,
+    height,
+  })
+
+  groups = List.filled_by(2 + rng.below(3), _ => {
+    group(List.filled_by(rng.below(5), _ => rng.below(cards.size)))
+  })
+
+  _ = judged(
+    cards,
+    with_random_parents(edit rng, groups),
+    [0.1, 1.0, 3.0, 12.0, 12.0, 30.0][rng.below(6)],
+  )
+}
+
+// A thin route passes a card by so little that its line is within a step of the card's nodes.
+test "a parent finds room between its child and an outsider that's under two steps away" {
+  items = [rect(0, 0, 0, 0), rect(60, 0, 0, 0), rect(20, -90, 20, 87), rect(20, 3, 20, 87)]
+  _ = judged(items, [group([0, 1], 1), group([])], margin: 0.5)
+}
+
+test "with no spacing, a parent's line is on its child's" {
+  groups = [group([]), group([0, 1], 0)]
+  drawn = draw_and_judge_groups([card(0, 0), card(280, 0)], groups, 12.0, Options { spacing: 0.0 })
+  expect lines_at(rings(drawn[0]), 50.0) == lines_at(rings(drawn[1]), 50.0)
 }

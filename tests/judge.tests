@@ -1,6 +1,7 @@
 // Judges a drawing by the rules in NOTES.md, with plain geometry that shares no code with the
 // package.
 import outlines { Group, Label, Options, Outline, Piece, Point, Rect }
+import random
 
 pub fn rect(x: Int, y: Int, width: Int, height: Int) -> Rect {
   Rect { x: F64(x), y: F64(y), width: F64(width), height: F64(height) }
@@ -124,9 +125,48 @@ pub fn draw_and_judge_groups(
   for i, outline in drawn {
     judge(items, all_members(groups, i), outline, resolution)
     for piece in outline.pieces { judge_label(piece, groups[i], margin, resolution * 1e-5) }
+    if groups[i].parent is some(parent) {
+      expect is_within(outline, drawn[parent], resolution / 10.0)
+    }
   }
 
   drawn
+}
+
+pub fn rings(outline: Outline) -> List<List<Point>> {
+  outline.pieces.flat_map(piece => piece.holes + [piece.edge])
+}
+
+// Whether no part of one outline is over `slack` outside another. The inner one's lines mustn't
+// leave the outer, and the outer one's mustn't enter the inner, as a hole in it would.
+pub fn is_within(inner: Outline, outer: Outline, slack: F64) -> Bool {
+  inner_sides = rings(inner).flat_map(ring => sides(ring))
+  outer_sides = rings(outer).flat_map(ring => sides(ring))
+  stays_on_side(inner_sides, outer_sides, 1, slack)
+    and stays_on_side(outer_sides, inner_sides, 0, slack)
+}
+
+// Whether a line is all inside a border, for 1, or all outside, for 0, but for `slack`. It's tried
+// at each corner, and halfway between the places where a side meets the border.
+fn stays_on_side(line: [Side], border: [Side], turns: Int, slack: F64) -> Bool {
+  line.all(side => {
+    var cuts: List<F64> = [0.0, 0.0, 1.0]
+    for other in border {
+      if not do_meet(side, other) { continue }
+      (from, to) = (turn(other, side.a), turn(other, side.b))
+      if from != to { cuts.push(from / (from - to)) }
+    }
+
+    cuts.sort()
+    every i in 1..cuts.size {
+      p = side.at((cuts[i - 1] + cuts[i]) / 2.0)
+      winding(border, p) == turns or border.any(other => other.distance(p) <= slack)
+    }
+  })
+}
+
+fn Side.at(self, along: F64) -> Point {
+  Point { x: @a.x + along * (@b.x - @a.x), y: @a.y + along * (@b.y - @a.y) }
 }
 
 // The members that a group lists, and those of all its descendants.
@@ -138,6 +178,19 @@ pub fn all_members(groups: [Group], position: Int) -> List<Int> {
   }
 
   members
+}
+
+// Puts the groups in a random order, and makes most of them the child of one that's earlier in it.
+pub fn with_random_parents(edit rng: random.Rng, take groups: List<Group>) -> List<Group> {
+  var order = List.filled_by(groups.size, i => i)
+  rng.shuffle(edit order)
+  for i in 1..order.size {
+    if rng.below(6) > 0 {
+      groups[order[i]].parent = order[max(rng.below(i), rng.below(i))]
+    }
+  }
+
+  groups
 }
 
 // A label's box has the size that was asked for, and stands just outside the edge at its spot.
@@ -159,7 +212,7 @@ fn is_rising(ids: [Int]) -> Bool {
 
 fn judge(items: [Rect], members: [Int], outline: Outline, resolution: F64) {
   pieces = outline.pieces
-  expect is_untangled(pieces.flat_map(piece => piece.holes + [piece.edge]))
+  expect is_untangled(rings(outline))
   expect pieces.flat_map(piece => piece.members).sorted() == Set.of(members).keys().sorted()
   expect is_rising(outline.enclosed) and outline.enclosed.all(id => 0 <= id < items.size)
   for piece in pieces {
@@ -294,4 +347,19 @@ test "the judge sees rings that cross, touch or double back" {
   expect not is_untangled([ring([(0, 0), (4, 4), (4, 0), (0, 4)])])
   expect not is_untangled([ring([(0, 0), (4, 0), (2, 0)])])
   expect not is_untangled([square, ring([(4, 2), (6, 0), (6, 4)])])
+}
+
+fn outline_of(edge: [(Int, Int)], holes: [List<Point>] = []) -> Outline {
+  label = Label { at: Point { x: 0.0, y: 0.0 }, box: rect(0, 0, 0, 0) }
+  Outline { pieces: [Piece { edge: ring(edge), holes, members: [], label }], enclosed: [] }
+}
+
+test "the judge sees a child that leaves its parent by a corner, a side or a hole" {
+  child = outline_of([(2, 2), (18, 2), (18, 8), (2, 8)])
+  square = [(0, 0), (20, 0), (20, 20), (0, 20)]
+  expect is_within(child, outline_of(square), 0.1) and is_within(child, child, 0.1)
+  expect not is_within(child, outline_of([(3, 0), (20, 0), (20, 20), (3, 20)]), 0.1)
+  notched = [(0, 0), (4, 0), (4, 12), (6, 12), (6, 0), (20, 0), (20, 20), (0, 20)]
+  expect not is_within(child, outline_of(notched), 0.1)
+  expect not is_within(child, outline_of(square, [ring([(4, 4), (4, 6), (6, 6), (6, 4)])]), 0.1)
 }

@@ -1,7 +1,7 @@
 // The rules, on boards that are made at random.
 import outlines { Group, Options, Rect }
 import random
-import ./judge { draw_and_judge, draw_and_judge_groups, rect }
+import ./judge { draw_and_judge, draw_and_judge_groups, rect, with_random_parents }
 
 // Coordinates are in quarters, so that sides often touch each other and the grid's lines. Among the
 // cards are points, lines and long walls.
@@ -92,6 +92,40 @@ test "a tightly tiled board keeps the rules" (seed: u64) {
   items = List.filled_by(49, i => rect(i % 7 * pitch, i / 7 * pitch, pitch - gap, pitch - gap))
   members = List.filled_by(49, id => id).filter(_ => rng.below(2) == 0)
   _ = draw_and_judge(items, [members], [0.5, 3.0][rng.below(2)], 1.0)
+}
+
+// Cards that overlap, tiny items in a heap, or tiles, with any options and labels of any size.
+test "families keep the rules on any board" (seed: u64) {
+  set_time_limit(120s)
+  var rng = random.new(seed)
+  (count, side, unit) = (1 + rng.below(24), 4 + rng.below(30), [1.0, 0.5, 1.0 / 3.0][rng.below(3)])
+  items = match rng.below(3) {
+    0 => List.filled_by(count, _ => random_item(edit rng, 20 + side))
+    1 => List.filled_by(count, _ => Rect {
+      x: unit * F64(rng.below(side)),
+      y: unit * F64(rng.below(side)),
+      width: unit * F64(rng.below(8) * rng.below(3)),
+      height: unit * F64(rng.below(8) * rng.below(3)),
+    })
+
+    else => List.filled_by(25, i => rect(i % 5 * 7, i / 5 * 7, 7 - side % 4, 7 - side % 4))
+  }
+
+  sizes: List<F64?> = [none, none, 0.0, 0.3, 5.0, 30.0]
+  groups = List.filled_by(2 + rng.below(4), _ => Group {
+    members: List.filled_by(rng.below(6), _ => rng.below(items.size)),
+    label_width: sizes[rng.below(6)],
+    label_height: sizes[rng.below(6)],
+  })
+
+  spacings: List<F64?> = [none, none, 0.0, 1e-300, 0.1, 5.0]
+  options = Options {
+    resolution: [1.0, 1.0, 0.7, 3.0][rng.below(4)],
+    spacing: spacings[rng.below(6)],
+  }
+
+  margin = [1e-4, 0.5, 1.0, 2.0, 3.3, 6.0][rng.below(6)]
+  _ = draw_and_judge_groups(items, with_random_parents(edit rng, groups), margin, options)
 }
 
 test "the unit of length makes no difference" {
