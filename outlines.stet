@@ -8,11 +8,10 @@ pub module
 
 part promises, proofs/outlines
 
-import ./core/border { Border }
-import ./core/drawing
+import ./core/drawing { Figure }
 import ./core/family { Family }
 import ./core/grid
-import ./core/labels { Labeler }
+import ./core/labels
 import ./core/layers
 import ./core/nesting { is_partition }
 import ./core/plane { Bounds, Vec, vec }
@@ -174,10 +173,8 @@ pub fn draw(
   terrains = scenes.map(scene => Terrain { scene, berth: 2.0 * scale.margin })
   paths = routes.routes_of(terrains, kin)
   shapes = layers.shapes_of(scenes, paths, kin, scale.margin, scale.spacing)
-  patches = drawing.patches_of(scenes, shapes, kin, scale.margin, scale.spacing)
+  figures = drawing.figures_of(board, scenes, shapes, label_sizes, kin, scale.margin, scale.spacing)
 
-  borders = Border(patches.flat_map(each => tracing.polygons(each)))
-  var labeler = Labeler(board.tree, borders, scale.margin)
   var drawn = List<Outline>()
   for i, scene in scenes {
     invariant every done, earlier in drawn {
@@ -185,11 +182,11 @@ pub fn draw(
     }
 
     outline = Outline {
-      pieces: scale.pieces(patches[i], label_sizes[i], edit labeler),
-      enclosed: tracing.enclosed(scene, patches[i]),
+      pieces: scale.pieces(figures[i]),
+      enclosed: tracing.enclosed(scene, figures[i].patches),
     }
 
-    proof scaling_keeps_promises(outline, patches[i], scene, items, groups[i].members, step)
+    proof scaling_keeps_promises(outline, figures[i].patches, scene, items, groups[i].members, step)
     drawn.push(outline)
   }
 
@@ -257,16 +254,15 @@ fn parents_of(groups: [Group]) -> List<Int?> fails Problem {
 
 fn Scale.point(self, at: Vec) -> Point { Point { x: at.x * @step, y: at.y * @step } }
 
-fn Scale.pieces(self, patches: [Patch], size: Vec, edit labeler: Labeler) -> List<Piece> {
-  claim result.map(piece => piece.members) == patches.map(patch => patch.members)
+fn Scale.pieces(self, figure: Figure) -> List<Piece> {
+  proved require figure.is_labeled()
+
+  claim result.map(piece => piece.members) == figure.patches.map(patch => patch.members)
   claim every piece in result { has_label_on_edge(piece, @step) }
-  claim result.size == patches.size
-    and every i, piece in result { is_scaled_patch(piece, patches[i], @step) }
+  claim result.size == figure.patches.size
+    and every i, piece in result { is_scaled_patch(piece, figure.patches[i], @step) }
 
-  var pieces = List<Piece>()
-  for patch in patches { pieces.push(@piece(patch, labeler.place(patch.edge, size))) }
-
-  pieces
+  List.filled_by(figure.patches.size, i => @piece(figure.patches[i], figure.spots[i]))
 }
 
 fn Scale.piece(self, patch: Patch, spot: labels.Spot) -> Piece {

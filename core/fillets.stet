@@ -1,7 +1,7 @@
 // Rounds the joints between a group's shapes, by rolling a disc around the outside of them all.
 // Whatever the disc can't reach is filled in. That rounds corners and closes slits, and adds
 // nothing where the edge is straight or curves away.
-import ./plane { Vec, vec }
+import ./plane { Bounds, Vec, vec }
 import ./region { Core }
 
 // A node that's over this far from the edge has no neighbor on the other side, so its depth needn't
@@ -134,13 +134,9 @@ fn Surface.each_track(self, disc_radius: F64, visit: fn(Track)) {
 // The corners in clockwise order. A leg counts as a box with no width. Only a point has its first
 // and third in one place, and it has no sides.
 fn corners_of(core: Core) -> [Vec; 4] {
-  match core {
-    :member(item) => {
-      (low, high) = (item.box.low, item.box.high)
-      [low, vec(high.x, low.y), high, vec(low.x, high.y)]
-    }
-    :leg(leg) => [leg.from, leg.to, leg.to, leg.from]
-  }
+  if core is :leg(leg) { return [leg.from, leg.to, leg.to, leg.from] }
+  Bounds { low, high } = core.bounds()
+  [low, vec(high.x, low.y), high, vec(low.x, high.y)]
 }
 
 fn Track.nearest(self, point: Vec) -> Vec {

@@ -1,6 +1,6 @@
 import math { tau }
 import random
-import ./plane { Bounds, Segment }
+import ./plane { Segment }
 import ./scene { Board }
 
 // A box or a leg near the origin. Whole numbers make sides that are flush, and legs that are level

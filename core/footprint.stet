@@ -35,6 +35,11 @@ pub fn Footprint.add_child(edit self, rings: [Ring], gap: F64) {
   for pair in ends.chunks(2) { @add_run(pair[0], right: pair[1].x) }
 }
 
+pub fn Footprint.add_box(edit self, box: Bounds) {
+  block = Block.around(box)
+  for y in block.top..=block.bottom { @add_run(Node { x: block.left, y }, right: block.right) }
+}
+
 // `room` is the distance from the child's line to the node that's just outside a crossing.
 fn Footprint.add_crossing(edit self, crossing: Crossing, room: F64, gap: F64) {
   along = F64(crossing.offset) / 1000.0

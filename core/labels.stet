@@ -2,6 +2,7 @@
 import ./border { Border }
 import ./box_tree { BoxTree }
 import ./plane { Bounds, Segment, Vec, vec }
+import ./scene { Board, Scene }
 
 // `at` is on the outline, and `box` is just outside it.
 pub data Spot { at: Vec, box: Bounds }
@@ -20,44 +21,89 @@ pub spec fn is_on(point: Vec, edge: [Vec]) -> Bool {
   }
 }
 
-// Knows what a label shouldn't cover: the items, the outlines and the labels placed so far.
-pub type Labeler { items: read BoxTree, outlines: Border, margin: F64, placed: List<Bounds> }
+// The box with the space between it and its spot.
+pub fn Spot.span(self) -> Bounds { @box.union(Bounds { low: @at, high: @at }) }
 
-pub fn Labeler.new(items: read BoxTree, take outlines: Border, margin: F64) -> Labeler {
-  Labeler { items, outlines, margin, placed: [] }
+// Knows what a label shouldn't cover: the items, and the outlines and the labels so far.
+pub type Labeler { board: read Board, margin: F64, outlines: List<Border>, placed: List<Bounds> }
+
+pub fn Labeler.new(board: read Board, margin: F64) -> Labeler {
+  Labeler { board, margin, outlines: [], placed: [] }
 }
+
+pub fn Labeler.avoid(edit self, take outlines: Border) { @outlines.push(outlines) }
+
+// A label to be placed. `parent` is the scene of its group's parent, if there is one.
+pub data Request { size: Vec, parent: read Scene?, has_children: Bool }
 
 // Lower ranks are preferred.
 type Candidate { spot: Spot, rank: (Bool, F64) }
 
-// Picks the least cluttered spot for a label of some size along a clockwise edge.
-pub fn Labeler.place(edit self, edge: [Vec], size: Vec) -> Spot {
+// What's wrong with a box, from the worst harm to the least. `is_on_own_edge` only counts for a
+// parent, whose name would look like a child's, and `is_cramped` only counts for a child.
+type Clutter { labels: Int, is_on_own_edge: Bool, items: Int, is_cramped: Bool, is_on_line: Bool }
+
+Clutter is Ordered
+
+const no_clutter = Clutter {
+  labels: 0,
+  is_on_own_edge: false,
+  items: 0,
+  is_cramped: false,
+  is_on_line: false,
+}
+
+// Picks the least cluttered spot for a label along a clockwise edge.
+pub fn Labeler.place(edit self, edge: [Vec], request: Request) -> Spot {
   claim is_on(result.at, edge)
 
   sides = border.sides(edge)
-  candidates = sides.flat_map(side => @candidates_on(side, size)).sorted_by(each => each.rank)
+  candidates =
+    sides.flat_map(side => @candidates_on(side, request.size)).sorted_by(each => each.rank)
   prove every candidate in candidates { is_on(candidate.spot.at, edge) }
   var area = candidates[0].spot.box
   for candidate in candidates { area = area.union(candidate.spot.box) }
   labels = BoxTree(@placed.filter(box => box.meets(area)))
+  own = Border(if request.has_children { [edge] } else { [] })
 
-  var best = candidates[0].spot, least = (Int.max_value(), 0, false)
+  var best = candidates[0].spot, least = Clutter { ..no_clutter, labels: Int.max_value() }
   for candidate in candidates {
-    // Hiding another name is worst, and lying across a line does the least harm.
     box = candidate.spot.box
-    clutter = (labels.meeting(box).size, @items.meeting(box).size, @outlines.touches(box))
+    clutter = @clutter(box, request, labels, own)
 
     // A box can reach across a narrow slit, and end up inside the outline that it names.
     if clutter < least and not border.holds(sides, box) {
       (best, least) = (candidate.spot, clutter)
     }
 
-    if least == (0, 0, false) { break }
+    if least == no_clutter { break }
   }
 
   @placed.push(best.box)
   best
 }
+
+fn Labeler.clutter(self, box: Bounds, request: Request, labels: BoxTree, own: Border) -> Clutter {
+  // A child's name has room if it misses the items themselves, however narrowly.
+  items =
+    @board.tree.meeting(box).count(id => request.parent is none or @board.items[id].box.meets(box))
+  Clutter {
+    labels: labels.meeting(box).size,
+    is_on_own_edge: own.touches(box),
+    items,
+    is_cramped: request.parent is some(parent) and not @has_room(box, parent),
+    is_on_line: @outlines.any(outlines => outlines.touches(box)),
+  }
+}
+
+// Whether a parent can swell around a box without coming near its obstacles.
+pub fn Labeler.has_room(self, box: Bounds, parent: Scene) -> Bool {
+  not parent.obstacles_in(box.grown(@berth())).any(item => item.box.grown(@berth()).meets(box))
+}
+
+// The room that a name needs, across or down. On the slant it's still under three margins, unless
+// the steps are so coarse that it takes more to keep the name's nodes apart from an obstacle's.
+fn Labeler.berth(self) -> F64 { max(2.0 * @margin, @margin / 4.0 + 2.0) }
 
 // Spots along one side. Those that face up come first, and then the highest, with a bonus for
 // being on a long side and near its middle.

@@ -69,6 +69,7 @@ pub fn shapes_of(
           boxes_avoided(item, reach, scenes, part.group, outer_groups[part.strand], margin)
       }
       :leg(leg) => shape.passing = legs_beside(leg, reach, parts, tree, margin)
+      :name(_) => panic("no name is placed yet")
     }
 
     shapes[part.group].push(shape)

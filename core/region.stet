@@ -17,13 +17,14 @@ const tile_size = 12
 // chain, and keeping them in the region keeps the route's ends in one piece.
 pub const thread_radius = 0.75
 
-// What the region grows from: a member, or one leg of a route.
-pub type Core = member(Item) | leg(Segment)
+// What the region grows from: a member, one leg of a route, or the box of a descendant's name.
+pub type Core = member(Item) | leg(Segment) | name(Bounds)
 
 pub fn Core.nearest(self, point: Vec) -> Vec {
   match self {
     :member(item) => item.box.nearest(point)
     :leg(leg) => leg.nearest(point)
+    :name(box) => box.nearest(point)
   }
 }
 
@@ -33,6 +34,7 @@ pub fn Core.bounds(self) -> Bounds {
   match self {
     :member(item) => item.box
     :leg(leg) => leg.bounds()
+    :name(box) => box
   }
 }
 
@@ -41,12 +43,13 @@ pub fn Core.is_near(self, area: Bounds, reach: F64) -> Bool {
   match self {
     :member(item) => item.box.meets(area.grown(reach))
     :leg(leg) => leg.meets(area.grown(reach))
+    :name(box) => box.meets(area.grown(reach))
   }
 }
 
 // Nodes up to this far from the core may be kept in the region, whatever its radius.
 fn Core.least_radius(self) -> F64 {
-  if self is :member(_) { 1.0 } else { thread_radius }
+  if self is :leg(_) { thread_radius } else { 1.0 }
 }
 
 // `radius` is how far the region reaches from the core, where there's room. `innermost` and

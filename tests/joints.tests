@@ -151,6 +151,33 @@ test "any two members have a smooth, snug outline, and so does a second group" (
   expect_smooth_and_nested(shared[0], shared[1])
 }
 
+fn expect_smooth_family(items: [Rect], child: Group, resolution: F64? = none) {
+  groups = [Group { members: [] }, Group { ..child, parent: 0 }]
+  drawn = draw_and_judge_groups(items, groups, margin, Options { resolution })
+  expect_smooth_and_nested(drawn[1].pieces[0].edge, drawn[0].pieces[0].edge)
+}
+
+test "a parent swells softly around its child's name" {
+  expect_smooth_family([card(0, 0), card(280, 0)], Group { members: [0, 1] })
+}
+
+test "a child of any two members and its parent are smooth, whatever its name" (seed: u64) {
+  set_time_limit(120s)
+  var rng = random.new(seed)
+  sizes: List<F64?> = [none, none, 0.0, 20.0 * rng.float(), 150.0 * rng.float()]
+  child = Group {
+    members: [0, 1],
+    label_width: sizes[rng.below(5)],
+    label_height: sizes[rng.below(4)],
+  }
+
+  expect_smooth_family(
+    random_pair(edit rng),
+    child,
+    [2.0, 2.0, 0.5 + 1.5 * rng.float()][rng.below(3)],
+  )
+}
+
 // A gap of 48 leaves the first group's margins exactly a fillet's disc apart, and 56 the second's.
 test "a slit is either round at its end or shut, however nearly a fillet fits in it" {
   set_time_limit(120s)

@@ -1,0 +1,128 @@
+// The names of groups inside groups. The margin is 12 unless a test says otherwise.
+import outlines { Group, Options, Outline, Piece, Rect }
+import random
+import ./judge {
+  all_members, draw_and_judge_groups, gap, place_of, rect, sides, with_random_parents,
+}
+
+fn card(x: Int, y: Int) -> Rect { rect(x, y, 80, 60) }
+
+// A parent that lists nothing, and then its child.
+fn parent_and_child(
+  take members: List<Int>,
+  width: F64? = none,
+  height: F64? = none,
+) -> List<Group> {
+  [Group { members: [] }, Group { members, label_width: width, label_height: height, parent: 0 }]
+}
+
+fn pieces(items: [Rect], groups: [Group]) -> List<Piece> {
+  draw_and_judge_groups(items, groups, 12.0, Options {}).map(outline => {
+    expect outline.pieces.size == 1 and outline.enclosed.is_empty()
+    outline.pieces[0]
+  })
+}
+
+test "a child's name is inside its parent, and the parent's is outside" {
+  drawn = pieces([card(0, 0), card(280, 0)], parent_and_child([0, 1]))
+  expect place_of(drawn[1].label.box, drawn[0], slack: 4.0) == :inside
+  expect drawn.all(piece => place_of(piece.label.box, piece) == :outside)
+}
+
+test "each of three generations has its name inside the next, and no names overlap" {
+  drawn = pieces([card(0, 0)], parent_and_child([]) + [Group { members: [0], parent: 1 }])
+  for i in 1..3 {
+    expect place_of(drawn[i].label.box, drawn[i - 1]) == :inside
+    expect drawn[..i].all(outer => gap(outer.label.box, drawn[i].label.box) > 0.0)
+  }
+
+  // The grandparent's line is a spacing outside the parent's around a name too.
+  expect place_of(drawn[2].label.box, drawn[0], slack: 7.0) == :inside
+}
+
+test "a child's name moves away from an outsider, to where its parent has room" {
+  items = [card(0, 0), card(0, -80)]
+  drawn = pieces(items, parent_and_child([0], 90.0, 16.0))
+  expect place_of(drawn[1].label.box, drawn[0]) == :inside
+  expect items.all(item => gap(item, drawn[1].label.box) > 0.0)
+}
+
+// The judge checks that the name's spot is on its edge, and that all the neighbors are outside.
+test "a child's name with no room lies across its parent's line" {
+  items = List.filled_by(9, i => card(100 * (i % 3), 80 * (i / 3)))
+  drawn = pieces(items, parent_and_child([4], 90.0, 16.0))
+  expect place_of(drawn[1].label.box, drawn[0]) != :inside
+}
+
+fn distance_between(a: Rect, b: Rect) -> F64 {
+  across = max(max(a.x - b.x - b.width, b.x - a.x - a.width), 0.0)
+  across.hypot(max(max(a.y - b.y - b.height, b.y - a.y - a.height), 0.0))
+}
+
+// The boxes that a piece's name could have, at `count` spots along each side. A box stands squarely
+// on a side that's nearly level or upright, and otherwise on its corner.
+fn possible_boxes(piece: Piece, margin: F64, count: Int) -> List<Rect> {
+  Rect { width, height, .. } = piece.label.box
+  sides(piece.edge).flat_map(side => {
+    (dx, dy) = (side.b.x - side.a.x, side.b.y - side.a.y)
+    (out_x, out_y) = (dy / dx.hypot(dy), -dx / dx.hypot(dy))
+    List.filled_by(count, i => {
+      along = (F64(i) + 0.5) / F64(count)
+      x = side.a.x
+        + along * dx
+        + out_x * margin / 4.0
+        + ((4.0 * out_x).clamp(-1.0, 1.0) - 1.0) * width / 2.0
+      y = side.a.y
+        + along * dy
+        + out_y * margin / 4.0
+        + ((4.0 * out_y).clamp(-1.0, 1.0) - 1.0) * height / 2.0
+      Rect { x, y, width, height }
+    })
+  })
+}
+
+// Expects each child's name to be inside its parent, unless it has no room.
+fn expect_names_inside(items: [Rect], groups: [Group], drawn: [Outline], margin: F64) {
+  names = drawn.flat_map(outline => outline.pieces.map(piece => piece.label.box))
+  for i, child in groups {
+    parent = child.parent else continue
+    members = all_members(groups, parent)
+    outsiders = List.filled_by(items.size, id => id).filter(id => not members.has(id))
+    for piece in drawn[i].pieces {
+      taken = names.filter(name => name != piece.label.box) + items
+      is_inside = drawn[parent].pieces.any(outer => place_of(piece.label.box, outer) == :inside)
+      if is_inside and items.all(item => gap(item, piece.label.box) > 0.0) { continue }
+      expect not possible_boxes(piece, margin, 5).any(box => {
+        taken.all(other => gap(box, other) > 0.0)
+          and outsiders.all(id => distance_between(box, items[id]) >= 3.0 * margin)
+          and place_of(box, piece) == :outside
+      })
+    }
+  }
+}
+
+test "on any board, a child's name that has room is inside its parent" (seed: u64) {
+  set_time_limit(120s)
+  var rng = random.new(seed)
+  items = List.filled_by(1 + rng.below(16), _ => {
+    rect(rng.below(240), rng.below(180), rng.below(60), rng.below(40))
+  })
+
+  sizes: List<F64?> = [none, none, 0.0, 16.0, 90.0]
+  unrelated = List.filled_by(2 + rng.below(3), _ => Group {
+    members: List.filled_by(rng.below(4), _ => rng.below(items.size)),
+    label_width: sizes[rng.below(5)],
+    label_height: sizes[rng.below(4)],
+  })
+
+  spacings: List<F64?> = [none, none, 0.0, 20.0]
+  options = Options { resolution: [2.0, 2.0, 5.0][rng.below(3)], spacing: spacings[rng.below(4)] }
+  (groups, margin) = (with_random_parents(edit rng, unrelated), [6.0, 12.0][rng.below(2)])
+  expect_names_inside(items, groups, draw_and_judge_groups(items, groups, margin, options), margin)
+}
+
+test "a name is inside the parent when the steps dwarf the margin" {
+  groups = parent_and_child([0], each(0.0, 90.0), 16.0)
+  drawn = draw_and_judge_groups([card(3, 7)], groups, 1.0, Options { resolution: each(5.0, 50.0) })
+  expect place_of(drawn[1].pieces[0].label.box, drawn[0].pieces[0]) == :inside
+}
