@@ -53,45 +53,78 @@ const no_clutter = Clutter {
   is_on_line: false,
 }
 
+// Whether a child's name is on nothing but lines, and its parent can swell around it.
+fn Clutter.has_room(self) -> Bool { Clutter { ..self, is_on_line: false } == no_clutter }
+
+// The edge that's being labeled. `labels` has those that are near it, and `own` has the edge itself
+// if its group has children.
+type Site { request: Request, sides: List<Segment>, labels: BoxTree, own: Border }
+
 // Picks the least cluttered spot for a label along a clockwise edge.
 pub fn Labeler.place(edit self, edge: [Vec], request: Request) -> Spot {
   claim is_on(result.at, edge)
 
   sides = border.sides(edge)
-  candidates =
-    sides.flat_map(side => @candidates_on(side, request.size)).sorted_by(each => each.rank)
+  candidates = sides.flat_map(side => @candidates_on(side, request.size))
   prove every candidate in candidates { is_on(candidate.spot.at, edge) }
   var area = candidates[0].spot.box
   for candidate in candidates { area = area.union(candidate.spot.box) }
-  labels = BoxTree(@placed.filter(box => box.meets(area)))
-  own = Border(if request.has_children { [edge] } else { [] })
-
-  var best = candidates[0].spot, least = Clutter { ..no_clutter, labels: Int.max_value() }
-  for candidate in candidates {
-    box = candidate.spot.box
-    clutter = @clutter(box, request, labels, own)
-
-    // A box can reach across a narrow slit, and end up inside the outline that it names.
-    if clutter < least and not border.holds(sides, box) {
-      (best, least) = (candidate.spot, clutter)
-    }
-
-    if least == no_clutter { break }
+  labels = BoxTree(@placed.filter(box => box.meets(area.grown(@stride()))))
+  site = Site {
+    request,
+    sides,
+    labels,
+    own: Border(if request.has_children { [edge] } else { [] }),
   }
 
-  @placed.push(best.box)
+  var best = @least_cluttered(candidates, site)
+  if request.parent is some(parent) and not best.clutter.has_room() {
+    // There may still be room between two of those spots.
+    openings = sides.flat_map(side => @openings_on(side, site, parent))
+    prove every candidate in openings { is_on(candidate.spot.at, edge) }
+    if not openings.is_empty() {
+      other = @least_cluttered(openings, site)
+      if other.clutter < best.clutter { best = other }
+    }
+  }
+
+  @placed.push(best.spot.box)
+  best.spot
+}
+
+type Choice { spot: Spot, clutter: Clutter }
+
+fn Labeler.least_cluttered(self, candidates: [Candidate], site: Site) -> Choice {
+  claim any candidate in candidates { identical(result.spot, candidate.spot) }
+
+  ranked = candidates.sorted_by(each => each.rank)
+  var best = Choice {
+    spot: ranked[0].spot,
+    clutter: Clutter { ..no_clutter, labels: Int.max_value() },
+  }
+
+  for candidate in ranked {
+    // A box can reach across a narrow slit, and end up inside the outline that it names.
+    clutter = @clutter(candidate.spot.box, site)
+    if clutter < best.clutter and not border.holds(site.sides, candidate.spot.box) {
+      best = Choice { spot: candidate.spot, clutter }
+    }
+
+    if best.clutter == no_clutter { break }
+  }
+
   best
 }
 
-fn Labeler.clutter(self, box: Bounds, request: Request, labels: BoxTree, own: Border) -> Clutter {
+fn Labeler.clutter(self, box: Bounds, site: Site) -> Clutter {
   // A child's name has room if it misses the items themselves, however narrowly.
-  items =
-    @board.tree.meeting(box).count(id => request.parent is none or @board.items[id].box.meets(box))
+  items = @board.tree.meeting(box)
+    .count(id => site.request.parent is none or @board.items[id].box.meets(box))
   Clutter {
-    labels: labels.meeting(box).size,
-    is_on_own_edge: own.touches(box),
+    labels: site.labels.meeting(box).size,
+    is_on_own_edge: site.own.touches(box),
     items,
-    is_cramped: request.parent is some(parent) and not @has_room(box, parent),
+    is_cramped: site.request.parent is some(parent) and not @has_room(box, parent),
     is_on_line: @outlines.any(outlines => outlines.touches(box)),
   }
 }
@@ -105,25 +138,64 @@ pub fn Labeler.has_room(self, box: Bounds, parent: Scene) -> Bool {
 // the steps are so coarse that it takes more to keep the name's nodes apart from an obstacle's.
 fn Labeler.berth(self) -> F64 { max(2.0 * @margin, @margin / 4.0 + 2.0) }
 
-// Spots along one side. Those that face up come first, and then the highest, with a bonus for
-// being on a long side and near its middle.
+// No two of a side's candidates are farther apart than this.
+fn Labeler.stride(self) -> F64 { max(2.0 * @margin, 4.0) }
+
+// Spots that are spread evenly along one side.
 fn Labeler.candidates_on(self, side: Segment, size: Vec) -> List<Candidate> {
   claim every candidate in result { is_along(candidate.spot.at, side) }
+
+  count = 2 * (side.length() / @stride()).to_int_clamped() + 1
+  List.filled_by(count, i => @candidate_at(side, middle_of_part(i, count), size))
+}
+
+// The middle of each stretch of a side along which a child's name has room.
+fn Labeler.openings_on(self, side: Segment, site: Site, parent: Scene) -> List<Candidate> {
+  claim every candidate in result { is_along(candidate.spot.at, side) }
+
+  size = site.request.size
+  track = Segment {
+    from: @candidate_at(side, 0.0, size).spot.box.center(),
+    to: @candidate_at(side, 1.0, size).spot.box.center(),
+  }
+
+  var taken = List<Bounds>()
+  reach = size.max_abs_component() / 2.0 + @berth()
+  site.labels.each_along(track, reach, (_, box) => taken.push(box))
+  @board.tree.each_along(track, reach, (id, _) => {
+    item = @board.items[id]
+    taken.push(if parent.is_obstacle(item) { item.box.grown(@berth()) } else { item.box })
+  })
+
+  blocked = taken.filter_map(box => {
+    track.span_within(Bounds { low: box.low - size / 2, high: box.high + size / 2 })
+  })
+
+  var openings = List<Candidate>(), start = 0.0
+  for (enter, leave) in blocked.sorted() + [(1.0, 1.0)] {
+    middle = (start + enter) / 2.0
+    if 0.0 <= start < middle < 1.0 { openings.push(@candidate_at(side, middle, size)) }
+    start = max(start, leave)
+  }
+
+  openings
+}
+
+// The spot at some fraction of the way along a side. Those that face up come first, and then the
+// highest, with a bonus for being on a long side and near its middle.
+fn Labeler.candidate_at(self, side: Segment, along: F64, size: Vec) -> Candidate {
+  claim identical(result.spot.at, side.from.mix(side.to, along))
 
   outward = -side.direction().perpendicular()
 
   // The box stands squarely on a side that's nearly level or upright, and otherwise on its corner.
   lean = (outward * 4.0).max(vec(-1.0, -1.0)).min(vec(1.0, 1.0))
-  count = 2 * (side.length() / max(2.0 * @margin, 4.0)).to_int_clamped() + 1
-  List.filled_by(count, i => {
-    along = middle_of_part(i, count)
-    at = side.from.mix(side.to, along)
-    center = at + outward * (@margin / 4.0) + lean.times(size) / 2
-    Candidate {
-      spot: Spot { at, box: Bounds { low: center - size / 2, high: center + size / 2 } },
-      rank: (outward.y > -0.9, at.y - min(side.length(), 2.0 * @margin) + (along - 0.5).abs()),
-    }
-  })
+  at = side.from.mix(side.to, along)
+  center = at + outward * (@margin / 4.0) + lean.times(size) / 2
+  Candidate {
+    spot: Spot { at, box: Bounds { low: center - size / 2, high: center + size / 2 } },
+    rank: (outward.y > -0.9, at.y - min(side.length(), 2.0 * @margin) + (along - 0.5).abs()),
+  }
 }
 
 // How far along a side the middle of one of its equal parts is.

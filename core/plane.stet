@@ -139,7 +139,13 @@ fn Segment.divides(self, other: Segment) -> Bool {
 
 // The length of the part of the segment that's in the box.
 pub fn Segment.length_within(self, box: Bounds) -> F64 {
-  if not @meets(box) { return 0.0 }
+  (enter, leave) = @span_within(box) else return 0.0
+  (leave - enter) * @length()
+}
+
+// How far along the segment it enters and leaves the box, as fractions of its length.
+pub fn Segment.span_within(self, box: Bounds) -> (F64, F64)? {
+  if not @meets(box) { return none }
   var enter = 0.0, leave = 1.0
   for axis in 0..2 {
     along = (@to - @from).component(axis)
@@ -150,7 +156,7 @@ pub fn Segment.length_within(self, box: Bounds) -> F64 {
     leave = min(leave, max(at_low, at_high))
   }
 
-  (leave - enter) * @length()
+  (enter, leave)
 }
 
 // The segments of an open path.

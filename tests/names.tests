@@ -54,6 +54,22 @@ test "a child's name with no room lies across its parent's line" {
   expect place_of(drawn[1].label.box, drawn[0]) != :inside
 }
 
+// The parent's own members are in the way of the tall name, but for a window that's 49 wide.
+test "a child's name finds the one narrow stretch of edge that has room" {
+  left = each(5..25) * 3
+  items = [
+    rect(0, 0, 200, 40),
+    rect(-99, -70, 99 + left, 10),
+    rect(left + 49, -70, 250, 10),
+    rect(-99, 100, 500, 10),
+  ]
+
+  groups = [Group { members: [1, 2, 3] }, Group { members: [0], label_height: 240.0, parent: 0 }]
+  drawn = draw_and_judge_groups(items, groups, 12.0, Options {})
+  name = drawn[1].pieces[0].label.box
+  expect items.all(item => gap(item, name) > 0.0) and place_of(name, drawn[0].pieces[0]) == :inside
+}
+
 fn distance_between(a: Rect, b: Rect) -> F64 {
   across = max(max(a.x - b.x - b.width, b.x - a.x - a.width), 0.0)
   across.hypot(max(max(a.y - b.y - b.height, b.y - a.y - a.height), 0.0))
