@@ -3,7 +3,7 @@
 import ./border { Border }
 import ./family { Family }
 import ./footprint { Footprint }
-import ./labels { Labeler, Request, Spot }
+import ./labels { Labeler, Spot }
 import ./plane { Bounds, Vec }
 import ./region { Shape }
 import ./scene { Board, Scene }
@@ -30,7 +30,7 @@ pub fn figures_of(
   var spots = List.filled(scenes.size, List<Spot>())
   var footprints = List.filled(scenes.size, Footprint())
   var swells = List.filled(scenes.size, List<Shape>())
-  var labeler = Labeler(board, margin)
+  var labeler = Labeler(board, scenes, family, shapes, margin)
   for generation in family.generations {
     for group in generation {
       inner = replace(edit footprints[group], Footprint())
@@ -41,16 +41,11 @@ pub fn figures_of(
       footprints[parent].add_child(islands.flat_map(island => [island.edge] + island.holes), gap)
     }
 
-    labeler.avoid(Border(generation.flat_map(group => tracing.polygons(patches[group]))))
+    labeler.add_generation(Border(generation.flat_map(group => tracing.polygons(patches[group]))))
     for group in generation {
       parent = family.parents[group] else continue
-      request = Request {
-        size: label_sizes[group],
-        parent: scenes[parent],
-        has_children: family.heights[group] > 0,
-      }
-
-      spots[group] = patches[group].map(patch => labeler.place(patch.edge, request))
+      spots[group] =
+        patches[group].map(patch => labeler.place(group, patch.edge, label_sizes[group]))
       swells[parent].append(swells[group].map(swell => Shape {
         ..swell,
         radius: swell.radius + spacing,
@@ -66,22 +61,15 @@ pub fn figures_of(
   // The other names change no outline, so they wait until all the lines are known.
   for group, parent in family.parents {
     if parent is not none { continue }
-    request = Request {
-      size: label_sizes[group],
-      parent: none,
-      has_children: family.heights[group] > 0,
-    }
-
-    spots[group] = patches[group].map(patch => labeler.place(patch.edge, request))
+    spots[group] = patches[group].map(patch => labeler.place(group, patch.edge, label_sizes[group]))
   }
 
   List.filled_by(scenes.size, group => Figure { patches: patches[group], spots: spots[group] })
 }
 
-// A parent's line would bend too sharply at a name's corners if it were as close as it is to a
-// route. Each of the parent's ancestors adds a layer.
+// A parent's shape around a name. Each of the parent's ancestors will add a layer.
 fn swell_around(box: Bounds, ancestor_count: Int, margin: F64, spacing: F64) -> Shape {
-  radius = 0.75 * margin
+  radius = labels.swell_radius(margin)
   Shape {
     core: :name(box),
     radius,

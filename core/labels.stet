@@ -1,7 +1,10 @@
 // Finds a spot on each outline for its group's name.
 import ./border { Border }
 import ./box_tree { BoxTree }
+import ./family { Family }
+import ./forecast { Forecast }
 import ./plane { Bounds, Segment, Vec, vec }
+import ./region { Shape }
 import ./scene { Board, Scene }
 
 // `at` is on the outline, and `box` is just outside it.
@@ -24,17 +27,41 @@ pub spec fn is_on(point: Vec, edge: [Vec]) -> Bool {
 // The box with the space between it and its spot.
 pub fn Spot.span(self) -> Bounds { @box.union(Bounds { low: @at, high: @at }) }
 
-// Knows what a label shouldn't cover: the items, and the outlines and the labels so far.
-pub type Labeler { board: read Board, margin: F64, outlines: List<Border>, placed: List<Bounds> }
+// How far a parent's line is from a child's name. It would bend too sharply at the name's corners
+// if it were as close as it is to a route.
+pub fn swell_radius(margin: F64) -> F64 { 0.75 * margin }
 
-pub fn Labeler.new(board: read Board, margin: F64) -> Labeler {
-  Labeler { board, margin, outlines: [], placed: [] }
+// Knows what a label shouldn't cover: the items, the outlines and the labels placed so far.
+// `outlines` has a border for each generation that's been traced, and `forecast` has the rest.
+pub type Labeler {
+  board: read Board,
+  scenes: [Scene],
+  family: read Family,
+  margin: F64,
+  forecast: Forecast,
+  outlines: List<Border>,
+  placed: List<Bounds>,
 }
 
-pub fn Labeler.avoid(edit self, take outlines: Border) { @outlines.push(outlines) }
+pub fn Labeler.new(
+  board: read Board,
+  scenes: [Scene],
+  family: read Family,
+  shapes: [List<Shape>],
+  margin: F64,
+) -> Labeler {
+  Labeler {
+    board,
+    scenes,
+    family,
+    margin,
+    forecast: Forecast(shapes, family),
+    outlines: [],
+    placed: [],
+  }
+}
 
-// A label to be placed. `parent` is the scene of its group's parent, if there is one.
-pub data Request { size: Vec, parent: read Scene?, has_children: Bool }
+pub fn Labeler.add_generation(edit self, take outlines: Border) { @outlines.push(outlines) }
 
 // Lower ranks are preferred.
 type Candidate { spot: Spot, rank: (Bool, F64) }
@@ -58,29 +85,25 @@ fn Clutter.has_room(self) -> Bool { Clutter { ..self, is_on_line: false } == no_
 
 // The edge that's being labeled. `labels` has those that are near it, and `own` has the edge itself
 // if its group has children.
-type Site { request: Request, sides: List<Segment>, labels: BoxTree, own: Border }
+type Site { group: Int, size: Vec, sides: List<Segment>, labels: BoxTree, own: Border }
 
-// Picks the least cluttered spot for a label along a clockwise edge.
-pub fn Labeler.place(edit self, edge: [Vec], request: Request) -> Spot {
+// Picks the least cluttered spot for a group's label of some size along a clockwise edge.
+pub fn Labeler.place(edit self, group: Int, edge: [Vec], size: Vec) -> Spot {
   claim is_on(result.at, edge)
 
   sides = border.sides(edge)
-  candidates = sides.flat_map(side => @candidates_on(side, request.size))
+  candidates = sides.flat_map(side => @candidates_on(side, size))
   prove every candidate in candidates { is_on(candidate.spot.at, edge) }
   var area = candidates[0].spot.box
   for candidate in candidates { area = area.union(candidate.spot.box) }
   labels = BoxTree(@placed.filter(box => box.meets(area.grown(@stride()))))
-  site = Site {
-    request,
-    sides,
-    labels,
-    own: Border(if request.has_children { [edge] } else { [] }),
-  }
+  own = Border(if @family.heights[group] > 0 { [edge] } else { [] })
+  site = Site { group, size, sides, labels, own }
 
   var best = @least_cluttered(candidates, site)
-  if request.parent is some(parent) and not best.clutter.has_room() {
+  if @family.parents[group] is some(parent) and not best.clutter.has_room() {
     // There may still be room between two of those spots.
-    openings = sides.flat_map(side => @openings_on(side, site, parent))
+    openings = sides.flat_map(side => @openings_on(side, site, @scenes[parent]))
     prove every candidate in openings { is_on(candidate.spot.at, edge) }
     if not openings.is_empty() {
       other = @least_cluttered(openings, site)
@@ -117,16 +140,32 @@ fn Labeler.least_cluttered(self, candidates: [Candidate], site: Site) -> Choice 
 }
 
 fn Labeler.clutter(self, box: Bounds, site: Site) -> Clutter {
-  // A child's name has room if it misses the items themselves, however narrowly.
   items = @board.tree.meeting(box)
-    .count(id => site.request.parent is none or @board.items[id].box.meets(box))
-  Clutter {
+  var clutter = Clutter {
     labels: site.labels.meeting(box).size,
     is_on_own_edge: site.own.touches(box),
-    items,
-    is_cramped: site.request.parent is some(parent) and not @has_room(box, parent),
+    items: items.size,
+    is_cramped: false,
     is_on_line: @outlines.any(outlines => outlines.touches(box)),
   }
+
+  if @family.parents[site.group] is some(parent) {
+    // A child's name has room if it misses the items themselves, however narrowly.
+    clutter.items = items.count(id => @board.items[id].box.meets(box))
+    clutter.is_cramped = not @has_room(box, @scenes[parent])
+    clutter.is_on_line = clutter.is_on_line or @may_be_crossed(box, site)
+  }
+
+  clutter
+}
+
+// Whether a line that's still to be traced is likely to cross a child's name. Its own ancestors'
+// won't, since they swell, but they may swell across another name that's close by.
+fn Labeler.may_be_crossed(self, box: Bounds, site: Site) -> Bool {
+  not site.labels.meeting(box.grown(swell_radius(@margin))).is_empty()
+    or @forecast.reaches(box, other => {
+      @family.heights[other] >= @outlines.size and not @family.is_ancestor(other, of: site.group)
+    })
 }
 
 // Whether a parent can swell around a box without coming near its obstacles.
@@ -153,7 +192,7 @@ fn Labeler.candidates_on(self, side: Segment, size: Vec) -> List<Candidate> {
 fn Labeler.openings_on(self, side: Segment, site: Site, parent: Scene) -> List<Candidate> {
   claim every candidate in result { is_along(candidate.spot.at, side) }
 
-  size = site.request.size
+  size = site.size
   track = Segment {
     from: @candidate_at(side, 0.0, size).spot.box.center(),
     to: @candidate_at(side, 1.0, size).spot.box.center(),

@@ -70,6 +70,23 @@ test "a child's name finds the one narrow stretch of edge that has room" {
   expect items.all(item => gap(item, name) > 0.0) and place_of(name, drawn[0].pieces[0]) == :inside
 }
 
+test "a child's name keeps off the line of another family's parent, which is traced later" {
+  items = [card(0, 0), rect(-300, -27, 0, 0), rect(400, -27, 0, 0)]
+  groups = parent_and_child([0]) + [Group { members: [1] }, Group { members: [2], parent: 2 }]
+  drawn = pieces(items, groups)
+  expect place_of(drawn[1].label.box, drawn[0]) == :inside
+  expect drawn.all(piece => place_of(drawn[1].label.box, piece) != :across)
+}
+
+test "no parent swells across the name of another's child" {
+  groups = parent_and_child([0], 120.0)
+    + [Group { members: [] }, Group { members: [1], label_width: 120.0, parent: 2 }]
+  drawn = pieces([card(0, 0), card(124, 0)], groups)
+  for named in drawn {
+    expect drawn.all(piece => place_of(named.label.box, piece) != :across)
+  }
+}
+
 fn distance_between(a: Rect, b: Rect) -> F64 {
   across = max(max(a.x - b.x - b.width, b.x - a.x - a.width), 0.0)
   across.hypot(max(max(a.y - b.y - b.height, b.y - a.y - a.height), 0.0))
