@@ -7,6 +7,7 @@ import ./labels { Labeler, Spot }
 import ./plane { Bounds, Vec }
 import ./region { Shape }
 import ./scene { Board, Scene }
+import ./sparing { Spared }
 import ./tracing { Patch }
 
 // A group's patches, and the spot for the name on each.
@@ -34,7 +35,10 @@ pub fn figures_of(
   for generation in family.generations {
     for group in generation {
       inner = replace(edit footprints[group], Footprint())
-      islands = tracing.islands_of(scenes[group], swells[group] + shapes[group], inner, margin)
+      is_alone = family.heights[group] == 0 and family.depths[group] == 0
+      spared = Spared(if is_alone { [] } else { sparing.near_misses(scenes[group]) })
+      islands =
+        tracing.islands_of(scenes[group], swells[group] + shapes[group], inner, spared, margin)
       patches[group] = tracing.patches_of(scenes[group], islands)
       parent = family.parents[group] else continue
       gap = least_gap(family.heights[group] + family.depths[group], margin, spacing)

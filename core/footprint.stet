@@ -94,12 +94,8 @@ pub fn Footprint.push_out(self, edit ring: Ring, scene: Scene) {
   }
 }
 
-// The line goes no more than halfway from the child's to an obstacle's node. If the obstacle shares
-// a node with a member, it may be just beyond the child's line, so going any farther could enclose
-// it.
+// The line goes no more than halfway from the child's to an obstacle's node.
 fn Limit.toward(self, node: Node, scene: Scene) -> Offset {
-  obstacles = scene.obstacles_in(Bounds { low: node.position(), high: node.position() })
-  if obstacles.is_empty() { return @apart }
-  if obstacles.any(item => not scene.members_beside(item).is_empty()) { return @touching }
-  min(@apart, (@touching + nearest_offset(1.0)) / 2)
+  is_open = scene.obstacles_in(Bounds { low: node.position(), high: node.position() }).is_empty()
+  if is_open { @apart } else { min(@apart, (@touching + nearest_offset(1.0)) / 2) }
 }

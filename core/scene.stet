@@ -103,6 +103,8 @@ pub fn Scene.uncovered_members(self) -> List<Item> {
   }))
 }
 
+pub fn Scene.is_member(self, item: Item) -> Bool { @role(item.id) == :member }
+
 pub fn Scene.is_obstacle(self, item: Item) -> Bool { @role(item.id) == :obstacle }
 
 pub fn Scene.is_nested(self, item: Item) -> Bool { @role(item.id) == :nested }
@@ -111,12 +113,6 @@ pub fn Scene.is_nested(self, item: Item) -> Bool { @role(item.id) == :nested }
 pub fn Scene.obstacles_in(self, area: Bounds) -> List<Item> {
   @board.tree.meeting(area)
     .filter_map(id => if @role(id) == :obstacle { @board.items[id] } else { none })
-}
-
-// The members that share a node with an item.
-pub fn Scene.members_beside(self, item: Item) -> List<Item> {
-  @board.tree.meeting(item.block.bounds())
-    .filter_map(id => if @role(id) == :member { @board.items[id] } else { none })
 }
 
 // Whether an outline has to stay off an item. That's a member, or an outsider that crowds none.

@@ -7,6 +7,7 @@ import ./plane { Vec, rounding }
 import ./region { Shape }
 import ./scene { Scene, is_rising }
 import ./smoothing { polygon_of }
+import ./sparing { Spared }
 
 // One connected part of a group's outline. `members` are the items' ids.
 pub data Patch { edge: List<Vec>, holes: List<List<Vec>>, members: List<Int> }
@@ -18,7 +19,13 @@ pub spec fn Patch.has_clear_corners(self, scene: Scene) -> Bool {
 }
 
 // The islands of a group's region, which surround `inner`. Their rings are smooth.
-pub fn islands_of(scene: Scene, shapes: [Shape], inner: Footprint, margin: F64) -> List<Island> {
+pub fn islands_of(
+  scene: Scene,
+  shapes: [Shape],
+  inner: Footprint,
+  spared: Spared,
+  margin: F64,
+) -> List<Island> {
   claim nesting.is_partition(
     result.map(island => island.members),
     range_list(0, scene.members.size),
@@ -30,23 +37,24 @@ pub fn islands_of(scene: Scene, shapes: [Shape], inner: Footprint, margin: F64) 
   islands = nesting.islands(
     rings,
     scene.member_items().map(item => item.block.middle()),
-    obstacles.map(item => item.block.middle()),
+    obstacles.map(item => item.block.middle()) + spared.corners(),
   )
 
   prove every island in islands { is_allowed_island(scene, island) }
 
   islands.map(island => Island {
-    edge: finished(island.edge, inner, scene),
-    holes: island.holes.map(hole => finished(hole, inner, scene)),
+    edge: finished(island.edge, inner, spared, scene),
+    holes: island.holes.map(hole => finished(hole, inner, spared, scene)),
     members: island.members,
   })
 }
 
-fn finished(ring: Ring, inner: Footprint, scene: Scene) -> Ring {
+fn finished(ring: Ring, inner: Footprint, spared: Spared, scene: Scene) -> Ring {
   claim if is_allowed(scene, ring) { is_allowed(scene, result) }
 
   var smooth = smoothing.smoothed(ring)
   inner.push_out(edit smooth, scene)
+  spared.draw_back(edit smooth)
   smooth
 }
 
