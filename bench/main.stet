@@ -21,6 +21,13 @@ fn random_groups(count: Int, size: Int, item_count: Int) -> List<Group> {
   List.filled_by(count, _ => Group { members: List.filled_by(size, _ => rng.below(item_count)) })
 }
 
+// Shares some groups among new parents, which all have one parent in turn.
+fn in_family(teams: [Group], parent_count: Int) -> List<Group> {
+  List.filled_by(teams.size, i => Group { ..teams[i], parent: teams.size + i % parent_count })
+    + List.filled(parent_count, Group { members: [], parent: teams.size + parent_count })
+    + [Group { members: [] }]
+}
+
 fn time(name: Str, items: [Rect], groups: [Group], options: Options = Options {}) {
   start = Clock.monotonic()
   pieces = outlines.draw(items, groups, 12.0, options).flat_map(outline => outline.pieces)
@@ -37,6 +44,11 @@ fn main() {
   })
 
   time("1,000 cards, 20 groups of 20", scattered_cards(1000), random_groups(20, 20, 1000))
+  time(
+    "the same, in 4 parents and a grandparent",
+    scattered_cards(1000),
+    in_family(random_groups(20, 20, 1000), 4),
+  )
   time("10,000 cards, 50 groups of 50", scattered_cards(10_000), random_groups(50, 50, 10_000))
   time("10,000 cards, one group of 5,000", scattered_cards(10_000), random_groups(1, 5000, 10_000))
   time("100 cards, 100 groups of 8", scattered_cards(100), random_groups(100, 8, 100))

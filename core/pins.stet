@@ -28,3 +28,13 @@ pub fn Pins.settle(self, node: Node, depth: F64) -> F64 {
     depth
   }
 }
+
+// Whether a node and all its neighbors are pinned to one side by the same block.
+pub fn Pins.surround(self, node: Node) -> Bool {
+  around = Block { left: node.x - 1, top: node.y - 1, right: node.x + 1, bottom: node.y + 1 }
+  if @inside.any(block => block.meets(around)) {
+    @inside.any(block => block.covers(around))
+  } else {
+    @outside.any(block => block.covers(around))
+  }
+}

@@ -209,6 +209,8 @@ fn Field.trace_block(
   var surfaces = List<Surface>()
   pins = scene.pins_in(sampled)
   tracer.add_tile(block, node => {
+    // The edge can't pass next to such a node, so its depth needn't be worked out.
+    if pins.surround(node) { return 0.0 }
     depth = @soft_depth(node.position(), shapes, obstacles, edit surfaces)
     if depth < barely and held.any(row => row.has(node)) { return barely }
     threaded(node, depth, shapes, pins)

@@ -1,6 +1,7 @@
 // Checks that the time to draw grows no faster than README.md says. Each check compares two times
 // on this machine, and has three tries, so that a busy moment doesn't fail it.
 import outlines { Group, Options, Rect }
+import random
 
 data Drawing { items: List<Rect>, groups: List<Group>, margin: F64 = 12.0 }
 
@@ -87,8 +88,45 @@ fn row(count: Int) -> Drawing {
   Drawing { items, groups: [Group { members: List.filled_by(count, id => id) }], margin: 4.0 }
 }
 
+// The same groups with no parents, each listing its descendants' members.
+fn Drawing.spelled_out(self) -> Drawing {
+  var groups = @groups.map(group => Group { ..group, parent: none })
+  for group in @groups.filter(group => not group.members.is_empty()) {
+    var next = group.parent
+    while next is some(ancestor) {
+      groups[ancestor].members.extend(group.members)
+      next = @groups[ancestor].parent
+    }
+  }
+
+  Drawing { ..self, groups }
+}
+
+// Groups in which each but the first has an earlier parent, and each parent has `fan` children. The
+// ones with no children have `size` members each, from all over a grid of 225 cards.
+fn family(count: Int, fan: Int, size: Int) -> Drawing {
+  var rng = random.new(1)
+  groups = List.filled_by(count, i => Group {
+    members: List.filled_by(if i * fan + 1 < count { 0 } else { size }, _ => rng.below(225)),
+    parent: if i == 0 { none } else { (i - 1) / fan },
+  })
+
+  Drawing { items: List.filled_by(225, i => rect(i % 15 * 90, i / 15 * 70, 60, 40)), groups }
+}
+
+// A family may take about twice as long as its groups would without parents. This fails at 2.4.
+fn is_quick_enough(name: Str, nested: Drawing) -> Bool {
+  plain = nested.spelled_out()
+  is_in_proportion(name, nested, () => 0.8 * plain.seconds())
+}
+
 fn main() -> u8 {
   var has_passed = grows_with_length("a row of cards", count => row(count), 1000)
+  for (count, fan, size) in [(11, 10, 8), (13, 3, 6), (6, 1, 12), (100_000, 1, 0)] {
+    name = "a family of {count}, with {fan} to a parent"
+    if not is_quick_enough(name, family(count, fan, size)) { has_passed = false }
+  }
+
   for (across, down) in [(2, 0), (2, 1), (2, 2), (1, 3)] {
     for margin in [0.5, 2.0] {
       name = "a route of slope {down}/{across} and margin {margin}"
