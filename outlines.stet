@@ -8,6 +8,7 @@ pub module
 
 part promises, proofs/outlines
 
+import ./core/ancestry
 import ./core/drawing { Figure }
 import ./core/family { Family }
 import ./core/grid
@@ -130,7 +131,7 @@ pub fn draw(
   // over two steps from every member. Which side of the outline each item is on is only tested.
   claim if succeeds {
     every i, outline in result {
-      every piece in outline.pieces { has_clear_corners(piece, items, groups[i].members, step) }
+      every piece in outline.pieces { has_clear_corners(piece, items, members_of(groups, i), step) }
     }
   }
 
@@ -138,14 +139,15 @@ pub fn draw(
   claim if succeeds {
     every i, outline in result {
       is_rising(outline.enclosed)
-        and every id in outline.enclosed { is_too_close(items, groups[i].members, id, step) }
+        and every id in outline.enclosed { is_too_close(items, members_of(groups, i), id, step) }
     }
   }
 
-  // Each member is listed in exactly one piece. Every piece has a member, and lists nothing else.
+  // Each member, inherited or not, is listed in exactly one piece. Every piece has a member, and
+  // lists nothing else.
   claim if succeeds {
     every i, outline in result {
-      is_partition(outline.pieces.map(piece => piece.members), groups[i].members)
+      is_partition(outline.pieces.map(piece => piece.members), members_of(groups, i))
     }
   }
 
@@ -166,28 +168,33 @@ pub fn draw(
   }
 
   parents = parents_of(groups)
-  members = family.with_inherited(groups.map(group => group.members), parents)
+  members = all_members(groups, parents)
   scenes = members.map(ids => Scene(board, ids))
-  prove every i, scene in scenes { is_scene_of(scene, items, groups[i].members, step) }
-  kin = Family(parents, members)
+  prove every i, scene in scenes { is_scene_of(scene, items, members[i], step) }
+  family = Family(parents, members)
   terrains = scenes.map(scene => Terrain { scene, berth: 2.0 * scale.margin })
-  paths = routes.routes_of(terrains, kin)
-  shapes = layers.shapes_of(scenes, paths, kin, scale.margin, scale.spacing)
-  figures = drawing.figures_of(board, scenes, shapes, label_sizes, kin, scale.margin, scale.spacing)
+  paths = routes.routes_of(terrains, family)
+  shapes = layers.shapes_of(scenes, paths, family, scale.margin, scale.spacing)
+  figures =
+    drawing.figures_of(board, scenes, shapes, label_sizes, family, scale.margin, scale.spacing)
 
   var drawn = List<Outline>()
   for i, scene in scenes {
-    invariant every done, earlier in drawn {
-      keeps_promises(earlier, items, groups[done].members, step)
-    }
+    invariant every done, earlier in drawn { keeps_promises(earlier, items, members[done], step) }
 
     outline = Outline {
       pieces: scale.pieces(figures[i]),
       enclosed: tracing.enclosed(scene, figures[i].patches),
     }
 
-    proof scaling_keeps_promises(outline, figures[i].patches, scene, items, groups[i].members, step)
+    proof scaling_keeps_promises(outline, figures[i].patches, scene, items, members[i], step)
     drawn.push(outline)
+  }
+
+  prove every i, outline in drawn {
+    keeps_promises(outline, items, members_of(groups, i), step)
+  } by {
+    keeps_promises_to_all_members(outline, items, members[i], groups, i, step)
   }
 
   drawn
@@ -241,6 +248,9 @@ fn label_size(groups: [Group], group: Int, scale: Scale) -> Vec fails Problem {
 }
 
 fn parents_of(groups: [Group]) -> List<Int?> fails Problem {
+  claim succeeds == has_usable_parents(groups)
+  claim if succeeds { result == groups.map(group => group.parent) }
+
   for position, group in groups {
     if group.parent is some(parent) and not (0 <= parent < groups.size) {
       fail :no_such_parent(position)
@@ -248,8 +258,19 @@ fn parents_of(groups: [Group]) -> List<Int?> fails Problem {
   }
 
   parents = groups.map(group => group.parent)
-  if family.first_on_loop(parents) is some(group) { fail :own_ancestor(group) }
+  if ancestry.first_on_loop(parents) is some(group) { fail :own_ancestor(group) }
   parents
+}
+
+fn all_members(groups: [Group], parents: [Int?]) -> List<List<Int>> {
+  proved require has_usable_parents(groups), parents == groups.map(group => group.parent)
+
+  claim result.size == groups.size and every i, ids in result {
+    every id: Int { ids.has(id) == members_of(groups, i).has(id) }
+  }
+
+  listed = groups.map(group => group.members)
+  ancestry.with_inherited(listed, parents)
 }
 
 fn Scale.point(self, at: Vec) -> Point { Point { x: at.x * @step, y: at.y * @step } }

@@ -8,9 +8,34 @@ spec fn is_drawable(items: [Rect], groups: [Group], margin: F64, options: Option
     and 0.0 <= (options.spacing else (margin / 3.0)) / step <= 1e9
     and (every item in items { is_usable(item, step) })
     and (every group in groups { has_usable_label(group, margin / step, step) })
+    and has_usable_parents(groups)
     and every group in groups {
       every member in group.members { 0 <= member < items.size }
     }
+}
+
+// Whether every parent exists, and no group is its own ancestor.
+spec fn has_usable_parents(groups: [Group]) -> Bool {
+  parents = groups.map(group => group.parent)
+  ancestry.are_in_range(parents)
+    and every group in 0..groups.size { not ancestry.is_own_ancestor(parents, group) }
+}
+
+// The members that a group lists, and those of all its descendants.
+spec fn members_of(groups: [Group], outer: Int) -> [Int] {
+  claim every id: Int {
+    result.has(id) == ancestry.is_listed_within(
+      groups.map(group => group.members),
+      groups.map(group => group.parent),
+      outer,
+      id,
+    )
+  }
+
+  parents = groups.map(group => group.parent)
+  range_list(0, groups.size)
+    .filter(group => ancestry.is_within(parents, group, outer))
+    .flat_map(group => groups[group].members)
 }
 
 spec fn is_usable(item: Rect, step: F64) -> Bool {

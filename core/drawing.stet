@@ -18,6 +18,7 @@ pub spec fn Figure.is_labeled(self) -> Bool {
     and every i, spot in @spots { labels.is_on(spot.at, @patches[i].edge) }
 }
 
+// `scenes`, `shapes` and `label_sizes` have each group's.
 pub fn figures_of(
   board: Board,
   scenes: [Scene],
@@ -27,48 +28,112 @@ pub fn figures_of(
   margin: F64,
   spacing: F64,
 ) -> List<Figure> {
-  var patches = List.filled(scenes.size, List<Patch>())
-  var spots = List.filled(scenes.size, List<Spot>())
-  var footprints = List.filled(scenes.size, Footprint())
-  var swells = List.filled(scenes.size, List<Shape>())
-  var labeler = Labeler(board, scenes, family, shapes, margin)
+  claim result.size == scenes.size
+  claim every group, figure in result {
+    tracing.are_patches_of(figure.patches, scenes[group]) and figure.is_labeled()
+  }
+
+  var drawing = Drawing {
+    scenes,
+    family,
+    margin,
+    spacing,
+    labeler: Labeler(board, scenes, family, shapes, margin),
+    footprints: List.filled(scenes.size, Footprint()),
+    swells: List.filled(scenes.size, List<Shape>()),
+    traced: List.filled(scenes.size, none),
+    figures: List.filled(scenes.size, none),
+  }
+
   for generation in family.generations {
-    for group in generation {
-      inner = replace(edit footprints[group], Footprint())
-      is_alone = family.heights[group] == 0 and family.depths[group] == 0
-      spared = Spared(if is_alone { [] } else { sparing.near_misses(scenes[group]) })
-      islands =
-        tracing.islands_of(scenes[group], swells[group] + shapes[group], inner, spared, margin)
-      patches[group] = tracing.patches_of(scenes[group], islands)
-      parent = family.parents[group] else continue
-      gap = least_gap(family.heights[group] + family.depths[group], margin, spacing)
-      footprints[parent].add_child(islands.flat_map(island => [island.edge] + island.holes), gap)
-    }
+    invariant identical(drawing.scenes, scenes)
 
-    labeler.add_generation(Border(generation.flat_map(group => tracing.polygons(patches[group]))))
+    var lines = List<List<Vec>>()
+    for group in generation { lines.append(drawing.trace_group(group, shapes[group])) }
+    drawing.labeler.add_generation(Border(lines))
     for group in generation {
-      parent = family.parents[group] else continue
-      spots[group] =
-        patches[group].map(patch => labeler.place(group, patch.edge, label_sizes[group]))
-      swells[parent].append(swells[group].map(swell => Shape {
-        ..swell,
-        radius: swell.radius + spacing,
-      }))
-
-      for spot in spots[group].filter(spot => labeler.has_room(spot.box, scenes[parent])) {
-        footprints[parent].add_box(spot.span())
-        swells[parent].push(swell_around(spot.box, family.depths[parent], margin, spacing))
-      }
+      if family.parents[group] is not none { drawing.label(group, label_sizes[group]) }
     }
   }
 
   // The other names change no outline, so they wait until all the lines are known.
   for group, parent in family.parents {
-    if parent is not none { continue }
-    spots[group] = patches[group].map(patch => labeler.place(group, patch.edge, label_sizes[group]))
+    if parent is none { drawing.label(group, label_sizes[group]) }
   }
 
-  List.filled_by(scenes.size, group => Figure { patches: patches[group], spots: spots[group] })
+  drawing.figures.map(figure => figure else panic("every group is labeled"))
+}
+
+// Each list has an entry for each group. `footprints` and `swells` are what its children have given
+// it to surround. Its patches are in `traced` until they're labeled, and then in `figures`.
+type Drawing {
+  scenes: [Scene],
+  family: read Family,
+  margin: F64,
+  spacing: F64,
+  labeler: Labeler,
+  footprints: List<Footprint>,
+  swells: List<List<Shape>>,
+  traced: List<List<Patch>?>,
+  figures: List<Figure?>,
+}
+  claim @traced.size == @scenes.size and @figures.size == @scenes.size
+  claim every group, entry in @traced {
+    if entry is some(patches) { tracing.are_patches_of(patches, @scenes[group]) }
+  }
+  claim every group, entry in @figures {
+    if entry is some(figure) {
+      tracing.are_patches_of(figure.patches, @scenes[group]) and figure.is_labeled()
+    }
+  }
+
+// Traces a group whose children are done, and returns its lines.
+fn Drawing.trace_group(edit self, group: Int, shapes: [Shape]) -> List<List<Vec>> {
+  claim identical(@scenes, old @scenes)
+
+  scene = @scenes[group]
+
+  // This many generations lie above and below the group.
+  kin_count = @family.heights[group] + @family.depths[group]
+  spared = Spared(if kin_count == 0 { [] } else { sparing.near_misses(scene) })
+  inner = replace(edit @footprints[group], Footprint())
+  islands = tracing.islands_of(scene, @swells[group] + shapes, inner, spared, @margin)
+  if @family.parents[group] is some(parent) {
+    rings = islands.flat_map(island => [island.edge] + island.holes)
+    @footprints[parent].add_child(rings, least_gap(kin_count, @margin, @spacing))
+  }
+
+  patches = tracing.patches_of(scene, islands)
+  lines = tracing.polygons(patches)
+  @traced[group] = patches
+  lines
+}
+
+// Places a group's names, and has its parent swell around those that have room.
+fn Drawing.label(edit self, group: Int, size: Vec) {
+  claim identical(@scenes, old @scenes)
+
+  patches = @traced[group].take() else panic("a group is traced before it's labeled")
+  var spots = List<Spot>()
+  for at, patch in patches {
+    invariant spots.size == at and every i, spot in spots { labels.is_on(spot.at, patches[i].edge) }
+
+    spots.push(@labeler.place(group, patch.edge, size))
+  }
+
+  if @family.parents[group] is some(parent) {
+    for swell in replace(edit @swells[group], []) {
+      @swells[parent].push(Shape { ..swell, radius: swell.radius + @spacing })
+    }
+
+    for spot in spots {
+      if not @labeler.has_room(spot.box, @scenes[parent]) { continue }
+      @footprints[parent].add_box(spot.span())
+      @swells[parent].push(swell_around(spot.box, @family.depths[parent], @margin, @spacing))
+    }
+  }
+
+  @figures[group] = Figure { patches, spots }
 }
 
 // A parent's shape around a name. Each of the parent's ancestors will add a layer.
@@ -85,6 +150,6 @@ fn swell_around(box: Bounds, ancestor_count: Int, margin: F64, spacing: F64) -> 
 // However squeezed they are, a parent's line stays this far from its child's, unless an obstacle is
 // in the way. It's an eighth of a step, but the lines of over four generations share three eighths.
 // A spacing that's both tiny and less than the default narrows it too.
-fn least_gap(ancestor_count: Int, margin: F64, spacing: F64) -> F64 {
-  0.375 / F64(max(ancestor_count, 3)) * min(spacing / min(margin / 3.0, 0.25), 1.0)
+fn least_gap(kin_count: Int, margin: F64, spacing: F64) -> F64 {
+  0.375 / F64(max(kin_count, 3)) * min(spacing / min(margin / 3.0, 0.25), 1.0)
 }

@@ -18,6 +18,11 @@ pub spec fn Patch.has_clear_corners(self, scene: Scene) -> Bool {
   }
 }
 
+pub spec fn are_patches_of(patches: [Patch], scene: Scene) -> Bool {
+  nesting.is_partition(patches.map(patch => patch.members), scene.members)
+    and every patch in patches { patch.has_clear_corners(scene) }
+}
+
 // The islands of a group's region, which surround `inner`. Their rings are smooth.
 pub fn islands_of(
   scene: Scene,
@@ -65,8 +70,7 @@ pub fn patches_of(scene: Scene, islands: [Island]) -> List<Patch> {
   )
   proved require every island in islands { is_allowed_island(scene, island) }
 
-  claim nesting.is_partition(result.map(patch => patch.members), scene.members)
-  claim every patch in result { patch.has_clear_corners(scene) }
+  claim are_patches_of(result, scene)
 
   islands.map(island => Patch {
     edge: polygon_of(island.edge),

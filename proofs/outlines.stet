@@ -10,6 +10,33 @@ spec fn keeps_promises(outline: Outline, items: [Rect], members: [Int], step: F6
     and every piece in outline.pieces { has_label_on_edge(piece, step) }
 }
 
+// The promises depend on which items are members, and not on their order or repeats.
+proof fn keeps_promises_to_all_members(
+  outline: Outline,
+  items: [Rect],
+  members: [Int],
+  groups: [Group],
+  i: Int,
+  step: F64,
+) {
+  require keeps_promises(outline, items, members, step)
+  require every id: Int { members.has(id) == members_of(groups, i).has(id) }
+
+  claim keeps_promises(outline, items, members_of(groups, i), step)
+
+  spec all = members_of(groups, i)
+  prove every id in all { Int.min_value() <= id <= Int.max_value() }
+  prove every id in all { members.has(id) }
+  prove every id in members { all.has(id) }
+  prove every id in 0..items.size {
+    is_too_close(items, members, id, step) == is_too_close(items, all, id, step)
+  }
+
+  prove every point: Point {
+    if is_clear(point, items, members, step) { is_clear(point, items, all, step) }
+  }
+}
+
 proof fn scaling_keeps_promises(
   outline: Outline,
   patches: [Patch],
