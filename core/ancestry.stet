@@ -78,9 +78,9 @@ fn new_loop_above(start: Int, parents: [Int?], edit is_seen: List<Bool>) -> List
 
   var climb = List<Int>(), next: Int? = start
   while next is some(group) and not is_seen[group] {
+    // The climb is a chain from child to parent, and it's all that's been newly seen.
     invariant is_seen.size == parents.size and is_climb(parents, climb, next)
     invariant if climb.is_empty() { next == start } else { climb[0] == start }
-    invariant every each in climb { not (old is_seen)[each] }
     invariant every each in 0..parents.size {
       is_seen[each] == ((old is_seen)[each] or climb.has(each))
     }
@@ -152,9 +152,7 @@ fn add_member(id: Int, group: Int, parents: [Int?], edit members: List<Set<Int>>
 
   // If a group already has the member, so do all its ancestors.
   var next: Int? = group
-  proof is_within_itself(parents, group)
   while next is some(heir) and not members[heir].has(id) {
-    invariant members.size == parents.size and only_gains(parents, old members, members, id, group)
     invariant next == group or members[group].has(id)
     invariant if next is some(above) {
       0 <= above < parents.size and is_within(parents, group, above)

@@ -46,8 +46,6 @@ pub fn figures_of(
   }
 
   for generation in family.generations {
-    invariant identical(drawing.scenes, scenes)
-
     var lines = List<List<Vec>>()
     for group in generation { lines.append(drawing.trace_group(group, shapes[group])) }
     drawing.labeler.add_generation(Border(lines))

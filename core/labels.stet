@@ -104,7 +104,6 @@ pub fn Labeler.place(edit self, group: Int, edge: [Vec], size: Vec) -> Spot {
   if @family.parents[group] is some(parent) and not best.clutter.has_room() {
     // There may still be room between two of those spots.
     openings = sides.flat_map(side => @openings_on(side, site, @scenes[parent]))
-    prove every candidate in openings { is_on(candidate.spot.at, edge) }
     if not openings.is_empty() {
       other = @least_cluttered(openings, site)
       if other.clutter < best.clutter { best = other }

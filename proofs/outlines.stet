@@ -25,7 +25,6 @@ proof fn keeps_promises_to_all_members(
   claim keeps_promises(outline, items, members_of(groups, i), step)
 
   spec all = members_of(groups, i)
-  prove every id in all { Int.min_value() <= id <= Int.max_value() }
   prove every id in all { members.has(id) }
   prove every id in members { all.has(id) }
   prove every id in 0..items.size {

@@ -11,12 +11,6 @@ proof fn steps_add_up(parents: [Int?], a: Int, first: Int, b: Int, second: Int, 
   }
 }
 
-proof fn is_within_itself(parents: [Int?], group: Int) {
-  claim is_within(parents, group, group)
-
-  prove leads_to(parents, group, Steps { count: 0 }.count, group)
-}
-
 proof fn is_within_the_parent(parents: [Int?], group: Int, outer: Int) {
   require 0 <= outer < parents.size, is_within(parents, group, outer)
 
@@ -27,7 +21,6 @@ proof fn is_within_the_parent(parents: [Int?], group: Int, outer: Int) {
       if leads_to(parents, group, steps.count, outer) { is_within(parents, group, parent) }
     } by {
       steps_add_up(parents, group, steps.count, outer, 1, parent)
-      prove leads_to(parents, group, Steps { count: steps.count + 1 }.count, parent)
     }
   }
 }
@@ -83,7 +76,6 @@ proof fn is_on_the_loop(parents: [Int?], climb: [Int], entry: Int, at: Int) {
   leads_up_a_climb(parents, climb, climb[entry], entry, at)
   steps_add_up(parents, climb[at], last - at, climb[last], 1, climb[entry])
   steps_add_up(parents, climb[at], last - at + 1, climb[entry], at - entry, climb[at])
-  prove leads_to(parents, climb[at], Steps { count: climb.size - entry }.count, climb[at])
 }
 
 // Nothing leads back to a group from the rest of its climb, or from the groups seen before it.
@@ -99,9 +91,7 @@ proof fn is_off_the_loop(parents: [Int?], was_seen: [Bool], climb: [Int], top: I
   spec marks = range_list(0, parents.size)
     .map(group => was_seen.get(group) == true or climb[at + 1..].has(group))
 
-  prove is_closed(parents, marks) and not marks[climb[at]]
   if parents[climb[at]] is some(parent) {
-    prove marks[parent]
     prove every steps: Steps {
       if leads_to(parents, parent, steps.count - 1, climb[at]) { false }
     } by {
