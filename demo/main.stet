@@ -2,11 +2,13 @@
 import markup
 import outlines { Group, Rect }
 
-data Team { name: Text, color: Text, notes: List<Int> }
+data Team { name: Text, color: Text, notes: List<Int>, parent: Int? = none }
 
+// A parent comes before its children, so that it's painted first.
 const teams: List<Team> = [
-  Team { name: "Launch", color: "#2563eb", notes: [0, 1, 5, 8, 14] },
-  Team { name: "Design", color: "#db2777", notes: [1, 5] },
+  Team { name: "Launch", color: "#2563eb", notes: [0, 8] },
+  Team { name: "Design", color: "#db2777", notes: [1, 5], parent: 0 },
+  Team { name: "Sales", color: "#7c3aed", notes: [13, 14], parent: 0 },
   Team { name: "Research", color: "#059669", notes: [3, 8, 10, 12] },
   Team { name: "Later", color: "#d97706", notes: [4, 9, 15] },
 ]
@@ -37,6 +39,7 @@ fn whiteboard() -> Html {
     members: team.notes,
     label_width: 7.5 * F64(team.name.char_count()),
     label_height: 14.0,
+    parent: team.parent,
   })
 
   var shapes = List<Html>()
