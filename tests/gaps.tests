@@ -1,8 +1,9 @@
 // Routes that run along the gaps between cards.
-import outlines { Point, Rect }
+import outlines { Group, Options, Point, Rect }
 import random
 import ./judge {
-  distance_to, distance_to_rect, draw_and_judge, flipped, flipped_rings, lines_at, rect,
+  all_members, distance_to, distance_to_rect, draw_and_judge, draw_and_judge_groups, flipped,
+  flipped_rings, lines_at, rect, with_random_parents,
 }
 
 // Cards in rows. `gap` is between columns, and between rows too unless `row_gap` is given.
@@ -387,6 +388,22 @@ test "on any grid, three or four groups in one gap have separate lines" (seed: u
       // The offsets share 1.6 in the narrowest gap, and either route may be 0.4 from its middle.
       offset = least_offset(grid, [groups[a], groups[b]], [drawn[a], drawn[b]])
       expect offset >= 1.6 / F64(groups.size - 1) - 0.4
+    }
+  }
+}
+
+test "on any grid, relatives and strangers in one gap have separate lines" (seed: u64) {
+  set_time_limit(120s)
+  var rng = random.new(seed)
+  grid = Grid { ..random_grid(edit rng, 30.0, 30.0), columns: 6, rows: 6 }
+  unrelated = similar_groups(edit rng, grid, 3 + rng.below(2)).map(members => Group { members })
+  groups = with_random_parents(edit rng, unrelated)
+  drawn = draw_and_judge_groups(grid.cards(), groups, 12.0, Options {})
+    .map(outline => judge.rings(outline))
+  for b in 1..groups.size {
+    for a in 0..b {
+      members = [all_members(groups, a), all_members(groups, b)]
+      expect least_offset(grid, members, [drawn[a], drawn[b]]) >= 1.6 / F64(groups.size - 1) - 0.4
     }
   }
 }
