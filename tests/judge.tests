@@ -284,15 +284,17 @@ fn covers(a: Rect, b: Rect) -> Bool {
   a.x <= b.x and a.y <= b.y and a.x + a.width >= b.x + b.width and a.y + a.height >= b.y + b.height
 }
 
-// The nodes that are less than a step from an item, both across and down.
+// The nodes that are less than a step from an item, both across and down. It's measured in steps,
+// since scaling a node that's just one step away could round it to less.
 fn nodes_near(item: Rect, step: F64) -> List<(Int, Int)> {
+  (left, right) = (item.x / step, (item.x + item.width) / step)
+  (top, bottom) = (item.y / step, (item.y + item.height) / step)
   var nodes = List<(Int, Int)>()
-  for x in (item.x / step).to_int_clamped() - 2
-      ..((item.x + item.width) / step).to_int_clamped() + 3 {
-    for y in (item.y / step).to_int_clamped() - 2
-        ..((item.y + item.height) / step).to_int_clamped() + 3 {
-      spot = Rect { x: F64(x) * step, y: F64(y) * step, width: 0.0, height: 0.0 }
-      if gap(spot, item) < step { nodes.push((x, y)) }
+  for x in left.to_int_clamped() - 2..right.to_int_clamped() + 3 {
+    for y in top.to_int_clamped() - 2..bottom.to_int_clamped() + 3 {
+      if F64(x - 1) < right and left < F64(x + 1) and F64(y - 1) < bottom and top < F64(y + 1) {
+        nodes.push((x, y))
+      }
     }
   }
 

@@ -128,6 +128,17 @@ test "families keep the rules on any board" (seed: u64) {
   _ = draw_and_judge_groups(items, with_random_parents(edit rng, groups), margin, options)
 }
 
+// Eleven steps of 0.7 round to a little under 7.7, which once showed the judge a way out.
+test "a member that's walled in by one row of nodes is a piece of its own" {
+  items = [
+    rect(-7, 0, 0, 0),
+    rect(-20, 0, 0, 0),
+    Rect { x: -7.5, y: -3.0, width: 0.4, height: 6.0 },
+  ]
+  walls: List<Rect> = [rect(-7, -3, 3, 2), rect(-7, 1, 3, 2), rect(-5, -3, 1, 6)]
+  expect draw_and_judge(walls + items, [[3, 4]], 0.1, 0.7)[0].pieces.size == 2
+}
+
 test "the unit of length makes no difference" {
   unit = each(2.0.powi(-330), 2.0.powi(320))
   items = [rect(0, 0, 30, 20), rect(120, 10, 30, 20), rect(60, 0, 20, 50)]
