@@ -3,7 +3,7 @@
 import outlines { Group, Options, Outline, Piece, Rect, draw }
 import random
 import ./judge {
-  draw_and_judge_groups, flipped_rings, gap, is_untangled, lines_at, place_of, rect, rings,
+  draw_and_judge_groups, expect_children_apart, flipped_rings, gap, lines_at, place_of, rect, rings,
   with_random_parents, Place,
 }
 
@@ -14,10 +14,7 @@ fn group(take members: List<Int>, parent: Int? = none) -> Group { Group { member
 // Besides the judge's rules, no child's line may touch its parent's.
 fn judged(items: [Rect], groups: [Group], margin: F64 = 12.0) -> List<Outline> {
   drawn = draw_and_judge_groups(items, groups, margin, Options { resolution: 2.0 })
-  for i, child in groups {
-    if child.parent is some(parent) { expect is_untangled(rings(drawn[i]) + rings(drawn[parent])) }
-  }
-
+  expect_children_apart(groups, drawn)
   drawn
 }
 
@@ -165,11 +162,12 @@ test "a parent joins its child's pieces if the walls between them are its own" {
   drawn = judged(walled_in, [group([0, 1], 1), group([2, 3, 4, 5])])
   expect drawn[0].pieces.map(piece => piece.members) == [[0], [1]]
   expect drawn[1].pieces.map(piece => piece.members) == [[0, 1, 2, 3, 4, 5]]
+  expect drawn.all(outline => outline.enclosed.is_empty())
 }
 
 test "a parent is split by the same outsiders as its child" {
   for outline in judged(walled_in, [group([0, 1], 1), group([])]) {
-    expect outline.pieces.map(piece => piece.members) == [[0], [1]]
+    expect outline.pieces.map(piece => piece.members) == [[0], [1]] and outline.enclosed.is_empty()
   }
 }
 
@@ -209,6 +207,27 @@ test "on any grid, with up to four groups, no child touches its parent" (seed: u
 test "a parent finds room between its child and an outsider that's under two steps away" {
   items = [rect(0, 0, 0, 0), rect(60, 0, 0, 0), rect(20, -90, 20, 87), rect(20, 3, 20, 87)]
   _ = judged(items, [group([0, 1], 1), group([])], margin: 0.5)
+}
+
+test "a family keeps the rules at the edge of the allowed range" {
+  far = each(1_999_999_000, -1_999_999_000)
+  items = [card(far, far), rect(far + 150, far, 0, 0), rect(far + 90, far + 170, 33, 0)]
+  _ = pieces(items, [group([2]), group([], 0), group([0, 1], 1)])
+}
+
+test "sixty generations each surround the last" {
+  set_time_limit(120s)
+  groups = List.filled_by(60, i => Group {
+    members: [i / 59],
+    label_width: 0.0,
+    label_height: 0.0,
+    parent: if i == 0 { none } else { i - 1 },
+  })
+
+  _ = draw_and_judge_groups([card(0, 0), card(96, 0), card(0, 76)], groups, 4.0, Options {
+    resolution: 2.0,
+    spacing: 0.5,
+  })
 }
 
 test "with no spacing, a parent's line is on its child's" {

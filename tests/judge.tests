@@ -137,6 +137,13 @@ pub fn rings(outline: Outline) -> List<List<Point>> {
   outline.pieces.flat_map(piece => piece.holes + [piece.edge])
 }
 
+// Expects no child's line to touch its parent's.
+pub fn expect_children_apart(groups: [Group], drawn: [Outline]) {
+  for i, child in groups {
+    if child.parent is some(parent) { expect is_untangled(rings(drawn[i]) + rings(drawn[parent])) }
+  }
+}
+
 // Whether no part of one outline is over `slack` outside another. The inner one's lines mustn't
 // leave the outer, and the outer one's mustn't enter the inner, as a hole in it would.
 pub fn is_within(inner: Outline, outer: Outline, slack: F64) -> Bool {

@@ -2,7 +2,8 @@
 import outlines { Group, Options, Outline, Piece, Rect }
 import random
 import ./judge {
-  all_members, draw_and_judge_groups, gap, place_of, rect, sides, with_random_parents,
+  all_members, draw_and_judge_groups, expect_children_apart, gap, place_of, rect, sides,
+  with_random_parents,
 }
 
 fn card(x: Int, y: Int) -> Rect { rect(x, y, 80, 60) }
@@ -17,7 +18,9 @@ fn parent_and_child(
 }
 
 fn pieces(items: [Rect], groups: [Group]) -> List<Piece> {
-  draw_and_judge_groups(items, groups, 12.0, Options {}).map(outline => {
+  drawn = draw_and_judge_groups(items, groups, 12.0, Options {})
+  expect_children_apart(groups, drawn)
+  drawn.map(outline => {
     expect outline.pieces.size == 1 and outline.enclosed.is_empty()
     outline.pieces[0]
   })
@@ -134,7 +137,7 @@ fn expect_names_inside(items: [Rect], groups: [Group], drawn: [Outline], margin:
   }
 }
 
-test "on any board, a child's name that has room is inside its parent" (seed: u64) {
+test "on any board, a parent holds a child's name that has room, and not its own" (seed: u64) {
   set_time_limit(120s)
   var rng = random.new(seed)
   items = List.filled_by(1 + rng.below(16), _ => {
@@ -151,7 +154,18 @@ test "on any board, a child's name that has room is inside its parent" (seed: u6
   spacings: List<F64?> = [none, none, 0.0, 20.0]
   options = Options { resolution: [2.0, 2.0, 5.0][rng.below(3)], spacing: spacings[rng.below(4)] }
   (groups, margin) = (with_random_parents(edit rng, unrelated), [6.0, 12.0][rng.below(2)])
-  expect_names_inside(items, groups, draw_and_judge_groups(items, groups, margin, options), margin)
+  drawn = draw_and_judge_groups(items, groups, margin, options)
+  expect_names_inside(items, groups, drawn, margin)
+
+  for i, child in groups {
+    parent = child.parent else continue
+    for outer in drawn[parent].pieces {
+      for piece in drawn[i].pieces {
+        expect place_of(outer.label.box, outer) == :outside
+          and gap(outer.label.box, piece.label.box) > 0.0
+      }
+    }
+  }
 }
 
 test "a name is inside the parent when the steps dwarf the margin" {
