@@ -39,7 +39,14 @@ pub fn depth(point: Vec, surfaces: [Surface], fillet: F64) -> F64 {
   // In a gap that stays open, the edge can be half as far again from a disc's center as its rim is.
   center = disc.nearest_fit(point, 1.5 * fillet + band) else return band
   rounded = (center - point).length() - fillet
-  if rounded > -band and disc.is_met_from_beyond(center) { unrounded } else { rounded }
+  if rounded <= -band or not disc.is_met_from_beyond(center) { return rounded }
+
+  // A name makes a joint on one side of the gap, which is rounded as if the other weren't there.
+  if not surfaces.any(surface => surface.core is :name(_)) { return unrounded }
+  this_side = surfaces.filter(surface => surface.excess < fillet)
+
+  // allow(may-not-terminate): each call has fewer surfaces than its caller.
+  if this_side.size < surfaces.size { depth(point, this_side, fillet) } else { unrounded }
 }
 
 // A disc that has to stay outside some surfaces.

@@ -178,6 +178,20 @@ test "a child of any two members and its parent are smooth, whatever its name" (
   )
 }
 
+test "a name's joint is round beside the mouth of a bay that stays open" {
+  items: List<Rect> = [
+    Rect { x: 0.0, y: 0.0, width: 16.155, height: 11.638 },
+    Rect { x: 66.889, y: -25.052, width: 0.351, height: 28.162 },
+  ]
+
+  children = [
+    Group { members: [0], label_width: 0.0, parent: 2 },
+    Group { members: [1], parent: 2 },
+  ]
+  drawn = draw_and_judge_groups(items, children[..] + [Group { members: [] }], margin, Options {})
+  expect sharpest(drawn[2].pieces[0].edge) <= 30.0
+}
+
 // A gap of 48 leaves the first group's margins exactly a fillet's disc apart, and 56 the second's.
 test "a slit is either round at its end or shut, however nearly a fillet fits in it" {
   set_time_limit(120s)
