@@ -1,5 +1,9 @@
 # Notes
 
+## Open questions
+- Is it all right for a deep family to take over twice as long as the same groups spelled out? Each ancestor has to go around all its descendants' routes and names. Six generations of 63 scattered groups take about 2.5 times as long, and a chain of 30 on one card about 3.
+- A group can be both a child and a parent. If its only boxes with room lie across its own edge, should its name use one? For now it stays outside its own edge, and so may cross its parent's line.
+
 ## Rules that must always hold
 1. Every member of my group lies wholly inside its outline.
 2. An item that isn't in my group is wholly outside its outline, or else I'm told that it's enclosed.
@@ -30,23 +34,26 @@
 - For rule 9, lines may meet where routes cross or part, or where a margin that's longer than a card reaches into the gap from a member.
 - In a gap of eight steps, two groups' lines are half a step apart or more. Others that run with them anywhere along the route take a share of that, so eight groups' lines are about an eighth of a step apart.
 - A card is on a grid if it spans the same rows or columns as its nearest neighbor, to within a step. So a single row is a grid too.
-- Where groups share an item or a route, the group with fewer members is inside, and the earlier one wins a tie. But a child is always inside its parent. The outer one widens only around that item, or along that whole route.
+- Where groups share an item or a route, the group with fewer members is inside, and the earlier one wins a tie. But a child is always inside its parent, and a parent that's no larger than its child comes just after it, if it would have come before. The outer one widens only around that item, or along that whole route.
 - Where one group's member lies in another's, as a card does in a frame, the frame's line is the outer one, whichever group has fewer members.
 - Routes run together if they stay within a margin of each other for over a margin, or within six steps for over six steps.
 - Routes that run side by side but farther apart leave room for each other, as they do for an outsider.
 - Where room is short, offsets shrink in proportion, until the innermost line is about a step from its member or route. The others then share what's left. Offsets can vanish in a gap of a few steps, or if the margin is under a step.
 - Outlines of different groups may cross, unless one is the other's ancestor. So siblings may cross, and a subgroup that gives no parent may leave the larger group's outline.
 - A space that a group surrounds is filled in, unless there's an outsider in it.
-- A label prefers the highest stretch of edge that faces up and has a clear box. If there's no clear box, it takes the least cluttered, avoiding other labels most, then items, then lines. Earlier groups choose first.
+- A label prefers the highest stretch of edge that faces up and has a clear box. If there's no clear box, it takes the least cluttered, avoiding other labels most, then items, then lines. Earlier groups choose first, but children choose before all others, from the innermost out.
 - Repeating a member, or listing members in another order, changes nothing.
 - Nothing limits the work, so one huge item or a very fine resolution can use up the memory.
 
 ## Other rules for families
 - A group's parent may be earlier or later in the list, and a family may be of any depth. A parent that doesn't exist is refused. So is a group that's its own ancestor, and the earliest one that's on a loop is named.
 - A parent's members are its own and all its descendants', in every rule. Its other members are outsiders to a child. A child with no members changes nothing.
-- A child's routes are its parent's too. The parent adds routes only to join what's still apart.
-- In the open, a parent's line runs one spacing outside its child's, or farther where another group's line lies between them.
+- A child's routes are its parent's too. The parent adds routes only to join what's still apart, and they run from member to member. Children whose routes cross or meet aren't apart.
+- In the open, a parent's line runs one spacing outside its child's, or farther where another group's line lies between them. If that group isn't the parent's descendant, the parent widens along the whole route.
+- However squeezed, a parent's line stays about an eighth of a step from its child's, unless an outsider is in the way. Over four generations share three eighths, and a spacing that's under both the default and a quarter of a step narrows it.
+- In a family, a line draws back as far as the grid allows from an outsider that all but touches a member. So a family may leave out one that a lone group would enclose.
 - On a grid of cards whose gaps are eight steps or more, with up to four groups and the default spacing, a child's line never touches its parent's.
 - A child's name goes inside its parent, which swells around it, if any spot gives a box that covers no item or name and is three margins from the parent's outsiders. Otherwise it may lie across the parent's line.
-- A parent's name stays outside its own edge, and clear of its children's names.
-- A board with parents takes no more than about twice as long as one with the members spelled out.
+- Two margins from outsiders, across or down, is room enough for a name, and frames don't count. At a very coarse resolution, it takes two steps and a quarter of a margin. The parent's line is three quarters of a margin from the name's box.
+- A parent's name stays outside its own edge, and clear of its children's names. It covers an item rather than lie across its own edge.
+- A board with parents should take no more than about twice as long as one with the members spelled out.

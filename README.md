@@ -32,14 +32,14 @@ Lengths are in any one unit, and y grows downward.
 | | |
 |-|-|
 | `items` | Rectangles, which may overlap, or be lines or points. |
-| `groups` | Each has `members`, which are positions in `items`, and may give its name's `label_width` and `label_height`. Groups may share items. |
+| `groups` | Each has `members`, which are positions in `items`, and may give its name's `label_width` and `label_height`. Groups may share items. One that's inside another gives that one's position as its `parent`. |
 | `margin` | The space between a member and its outline, where there's room. |
 | `Options { resolution }` | The step of the grid that outlines are traced on. The default is a sixth of the margin. |
 | `Options { spacing }` | The offset between outlines that run together. The default is a third of the margin. |
 
 Leave lanes and other backdrops out of `items` if cards may straddle them. An outsider that only partly covers a member blocks its routes, so such a card can end up as a piece of its own.
 
-`draw` fails with a `Problem` that names what's wrong, such as a negative size, a member that doesn't exist, or an item over a billion steps from the origin, where floats are too coarse.
+`draw` fails with a `Problem` that names what's wrong, such as a negative size, a member or a parent that doesn't exist, a group that's its own ancestor, or an item over a billion steps from the origin, where floats are too coarse.
 
 ## What you get
 There's an `Outline` for each group, in order.
@@ -60,7 +60,34 @@ Where members and routes meet, the joint is rounded to a radius of one margin. W
 
 A route keeps to the middle of a gap of up to four margins. On a grid of cards whose gaps are eight steps or more, a lone group's outline stays at least a sixth of the gap from the middle of each side of every outsider, and two groups whose routes run along one gap each show their own lines. That covers up to four groups, or eight that link the same two items, and lines may still meet where routes cross or part.
 
-Where items partly overlap, a line hugs its member, and may hide another. Each group takes its own routes, so a subgroup's may leave the larger group's outline.
+Where items partly overlap, a line hugs its member, and may hide another. Unrelated groups take their own routes, so give a subgroup a `parent` to keep it inside the larger group's outline.
+
+## Groups inside groups
+A group's `parent` is another group's position in the list, earlier or later. Families may be of any depth.
+
+```stet
+groups = [
+  Group { members: [4] },                // A department, which has items 0 to 3 as well.
+  Group { members: [0, 1], parent: 0 },  // Two teams in it.
+  Group { members: [2, 3], parent: 0 },
+]
+
+drawn = outlines.draw(items, groups, margin: 12.0)
+```
+
+**Paint parents first,** or a parent's fill will cover its children. Outlines come back in the order of the groups, so that's easiest if each parent is listed before its children.
+
+- A parent has the members that it lists and those of all its descendants. Its other members are outsiders to a child. Siblings may share items, and may cross.
+- A parent surrounds the whole of each child, routes included, and only adds routes to join what's still apart. In the open, its line is one spacing outside the child's.
+- A child's name is inside its parent, which swells around it. That takes a spot whose box covers no item or name, and is three margins from the parent's outsiders. With no such spot, as in the middle of a tight grid, the name may lie across the parent's line.
+- A parent's own name is outside its edge, and clear of its children's names.
+
+The limits are these:
+- Where there's no room, a child's line may coincide with its parent's, to within a tenth of a step. On a grid of cards whose gaps are eight steps or more, with up to four groups and the default spacing, they never touch.
+- If another group runs between a child and its parent for part of a route, the parent is wider along all of that route.
+- If a step is about as long as the margin, or longer, a name needs a little over two steps from the parent's outsiders, across or down, even if that's more than three margins.
+- Children's names are placed before their parents are traced. So they choose before other names, and another family's line can still cross one.
+- A parent has to go around a child's name, so a huge name costs as much as a huge item.
 
 ## Speed
 Time and memory grow with the outlines' length in steps, and not with the board's area or with the items that are far from a group. Halving the step takes up to four times as long, and nothing limits the work, so bound the coordinates and the resolution if they come from strangers. Time also grows with the square of the number of items in one pile, of groups on one item and, once there are tens of thousands, of pieces or of items in a row that one route passes.
@@ -76,26 +103,29 @@ These times are from bench/main.stet, on one core, with each group scattered ove
 | A grid of 900 cards, 20 groups of 20 | 1.4 s |
 | 2 cards, 500,000 steps apart | 1.3 s |
 
+A board with parents mostly takes one to two times as long as it would with the members spelled out. Each ancestor goes around all its descendants' routes and names, so deep families can take more: about 2.5 times for 63 groups in six generations that are scattered over a grid, and about 3 for a chain of 30 on one card. Groups with no members cost next to nothing, however deep.
+
 ## What's proved, and what's tested
 The numbers are those of the rules in NOTES.md.
 
 ### Proved of `draw`
-These hold for every call that ends. That it ends, without a panic, is only tested. Distances are measured in steps, so scaling back to your unit can round them a little.
-- It refuses exactly the input that a `Problem` describes, and otherwise returns an outline for each group. Which problem it names is only tested.
+These hold for every call that ends. That it ends, without a panic, is only tested. Distances are measured in steps, so scaling back to your unit can round them a little. A group's members include all its descendants'.
+- It refuses exactly the input that a `Problem` describes, including missing parents and loops, and otherwise returns an outline for each group. Which problem it names is only tested.
 - **Rule 3.** An item in `enclosed` is an outsider that's within two steps of a member, both across and down. The list is in order, with no repeats.
 - **Rule 7.** Each piece's `label.at` is on that piece's edge. The label's box is only tested.
 - **Part of rules 1 and 2.** No corner of an edge or a hole touches a member, or an outsider that's over two steps from every member. The proof stops at the corners: that the lines between them are clear too, that members are inside and outsiders outside, and that `enclosed` misses nothing are only tested.
 - Each member is listed in exactly one piece, and a piece lists members only, and at least one. That it's the piece around that member is only tested.
 
 ### Proved of the steps along the way
+- The search for loops finds the earliest group that's its own ancestor, if there is one.
 - An item's block of grid nodes reaches to its sides, and no more than a step beyond.
 - A search for the boxes that meet an area finds all of them and no others. Searches along a route, for the nearest item or for the doors between parts of the space use other code, which is only tested.
 - A traced ring never passes between two nodes of a member, or of an outsider that's over two steps from every member.
 - Following the edge of any set of nodes never comes to a dead end, and two parts of the edge never merge.
-- Smoothing only slides each point along its own grid line.
+- Smoothing only slides each point along its own grid line. So does moving a line clear of a child's, or back from an outsider.
 - Dropping needless points keeps the rest in order, once around the ring, and each dropped point is within a hundredth of a step of the side that replaces it. That's less than 0.7 of a point's least distance from a node. That such a small move can't carry a line across an item or a ring is only tested, on rings that are as tight as they can be.
 - Each cut that splits the space for routes loses no node. Given the items near a part, it's only called open if no obstacle meets it, and only called blocked if an obstacle covers it and no member meets it. That all the parts are kept, and the search through them, are only tested.
-- Members and routes that were found to run together get different layers, and one that runs with nothing earlier gets the innermost. Finding them, and turning layers into lines, are only tested.
+- Members and routes that were found to run together get different layers, and one that runs with nothing earlier gets the innermost. Finding them, leaving out a descendant's route that the parent goes around anyway, and turning layers into lines, are only tested.
 
 ### Only tested
 | Rules | How |
@@ -105,7 +135,10 @@ These hold for every call that ends. That it ends, without a panic, is only test
 | 8 | Random grids, at many resolutions and margins, and with different gaps across and down. |
 | 9 | Two to four groups on random grids, and up to eight on one route through a gap. Also two shared routes side by side, at any distance. |
 | 10 and 11 | Random pairs of any size from points to frames, a card at 1,736 places near another, and slits that a joint's curve only just fits. Margins and routes are checked for their widths too. Larger groups are tested on bays and on 400 boards of ten cards. |
+| 12 | The judge checks every child against its parent, along both their lines, on random families with any options. Lines that mustn't touch are tested on random grids, with margins from a twentieth of a step to 15 steps. |
+| 13 | Random families with tiny outsiders all around their cards only enclose those that reach a member's own grid nodes. |
+| Families | Rules 1 to 5, 7, 9 and 11 are tested on random families too. A dense search of each child's edge finds no room for a name that's outside its parent. Which routes a parent adds is tested on simple scenes. |
 | The rest | The order of members, repeats, the defaults and a label's choice of spot are tested on random boards. The `spacing` is tested on simple scenes. |
-| Speed | test/growth.stet times long outlines against short ones, and boards with and without 100,000 distant items. |
+| Speed | test/growth.stet times long outlines against short ones, boards with and without 100,000 distant items, and families against the same groups spelled out. |
 
 No finished outline is checked at run time.
