@@ -1,10 +1,11 @@
 # Notes
 
 ## Open questions
-- Is it all right for a deep family to take over twice as long as the same groups spelled out? Each ancestor has to go around all its descendants' routes and names. Six generations of 63 scattered groups take about 2.5 times as long, and a chain of 30 on one card about 3.
-- A group can be both a child and a parent. If its only boxes with room lie across its own edge, should its name use one? For now it stays outside its own edge, and so may cross its parent's line.
+None.
 
 ## Rules that must always hold
+A margin is the board's, here and below, unless it's called a group's own. That's the one that the group gives, or else the board's.
+
 1. Every member of my group lies wholly inside its outline.
 2. An item that isn't in my group is wholly outside its outline, or else I'm told that it's enclosed.
 3. An item is only enclosed if it's too close to a member to be told apart at my resolution.
@@ -18,6 +19,8 @@
 11. The same goes for both outlines when two groups share those two members, at the default spacing.
 12. No part of a child's outline is outside its parent's, on any board and with any options. Where there's no room, the lines may coincide, to within a tenth of a step.
 13. An outsider is never enclosed just to fit a child or a name.
+14. In the open, my group's outline is at least its own margin from each of its members, to within a tenth of a step.
+15. A board on which no group gives a margin, or each gives the board's, is drawn exactly as it was before groups could give one, and as fast.
 
 ## Other rules
 - A joint's radius is the margin, or half its distance from an outsider if that's less. A slit or a pocket that's too narrow for that curve is filled in. A mouth that's only a little too narrow stays open, if there's room behind it.
@@ -27,8 +30,8 @@
 - An outsider that lies wholly in one member, as a card in a frame does, is listed as enclosed too, and the outline doesn't draw back from it. For both, sides that are within a millionth of a step count as flush.
 - An outsider that only partly covers a member still blocks a route. So a card that straddles two adjoining frames is walled in, and is a piece of its own.
 - The grid is fixed to the origin, so moving a whole board by part of a step can change which narrow gaps are passable.
-- Near an outsider, or another group's route, an outline takes about two fifths of the gap at most, instead of its margin. Against an outsider that partly overlaps a member, it hugs the member, even along a side that the outsider doesn't cross, and even if that hides another line.
-- A route is one margin wide, and tries to stay two margins from outsiders. It takes a detour to avoid a narrow gap, if the detour isn't long.
+- Near an outsider, or another group's route, an outline takes about two fifths of the gap at most, instead of its own margin. Against an outsider that partly overlaps a member, it hugs the member, even along a side that the outsider doesn't cross, and even if that hides another line.
+- A route is as wide as its group's own margin, and tries to stay two margins from outsiders. It takes a detour to avoid a narrow gap, if the detour isn't long.
 - In a gap of up to four margins, a route keeps to the middle, if the gap is a few steps wide or more. In a wider gap on a grid, it stays two margins from the side, or as much more as rule 8 needs. Any other wide gap counts as open space.
 - For rule 8, a route doesn't run along a gap if it's shorter than the gap is wide, or if the card beside it is under half that long. It may then keep only a sixth of the smaller gap.
 - For rule 9, lines may meet where routes cross or part, or where a margin that's longer than a card reaches into the gap from a member.
@@ -45,15 +48,19 @@
 - Repeating a member, or listing members in another order, changes nothing.
 - Nothing limits the work, so one huge item or a very fine resolution can use up the memory.
 
+## Other rules for a group's own margin
+- It must be from half to four times the board's, even if the group has no members. The earliest group whose margin isn't is named.
+- It isn't inherited, and doesn't change which line is inside. An outer line lies at its own margin, or one spacing outside the inner line if that's farther.
+
 ## Other rules for families
 - A group's parent may be earlier or later in the list, and a family may be of any depth. A parent that doesn't exist is refused. So is a group that's its own ancestor, and the earliest one that's on a loop is named.
 - A parent's members are its own and all its descendants', in every rule. Its other members are outsiders to a child. A child with no members changes nothing.
 - A child's routes are its parent's too. The parent adds routes only to join what's still apart, and they run from member to member. Children whose routes cross or meet aren't apart.
-- In the open, a parent's line runs one spacing outside its child's, or farther where another group's line lies between them. If that group isn't the parent's descendant, the parent widens along the whole route.
+- In the open, a parent's line runs one spacing outside its child's, or farther where its own margin is wider or another group's line lies between them. If that group isn't the parent's descendant, the parent widens along the whole route.
 - However squeezed, a parent's line stays about an eighth of a step from its child's, unless an outsider is in the way. Over four generations share three eighths, and a spacing that's under both the default and a quarter of a step narrows it.
 - In a family, a line draws back as far as the grid allows from an outsider that all but touches a member. So a family may leave out one that a lone group would enclose.
 - On a grid of cards whose gaps are eight steps or more, with up to four groups and the default spacing, a child's line never touches its parent's.
 - A child's name goes inside its parent, which swells around it, if any spot gives a box that covers no item or name and is three margins from the parent's outsiders. Otherwise it may lie across the parent's line.
 - Two margins from outsiders, across or down, is room enough for a name, and frames don't count. At a very coarse resolution, it takes two steps and a quarter of a margin. The parent's line is three quarters of a margin from the name's box.
-- A parent's name stays outside its own edge, and clear of its children's names. It covers an item rather than lie across its own edge.
-- A board with parents should take no more than about twice as long as one with the members spelled out.
+- A parent's name stays outside its own edge, and clear of its children's names. It covers an item, or crosses its own parent's line, rather than lie across its own edge.
+- A board with parents should take no more than about twice as long as one with the members spelled out, but a deep family may.
