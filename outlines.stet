@@ -36,6 +36,10 @@ pub data Group {
 
   // The position of the group that this one is inside, which may be earlier or later in the list.
   parent: Int? = none,
+
+  // Takes the place of the board's margin around this group's members, and as the width of its
+  // routes. It must be from half to four times the board's.
+  margin: F64? = none,
 }
 
 pub data Options {
@@ -88,6 +92,7 @@ pub type Problem =
   | bad_label_size(Int)
   | no_such_parent(Int)
   | own_ancestor(Int)
+  | bad_group_margin(Int)
 
 pub data UnknownMember { group: Int, member: Int }
 
@@ -103,6 +108,8 @@ pub Problem is Shown {
       :bad_label_size(group) => "group {group}'s label must be from 0 to a billion steps in size"
       :no_such_parent(group) => "group {group} names a parent that doesn't exist"
       :own_ancestor(group) => "group {group} is its own ancestor"
+      :bad_group_margin(group) =>
+        "group {group}'s margin must be from half to four times the board's"
     }
   }
 }
@@ -112,7 +119,8 @@ pub Problem is Shown {
 const max_steps = 1e9
 
 // Returns an outline for each group, in the same order. A group with no members has no pieces.
-// `margin` is the space between a member and its outline, where there's room for it.
+// `margin` is the space between a member and its outline, where there's room for it and the group
+// gives none of its own. All else that's measured in margins goes by this one.
 //
 // The terms that its claims use are in promises.stet.
 pub fn draw(
@@ -168,13 +176,14 @@ pub fn draw(
   }
 
   parents = parents_of(groups)
+  own_margins = own_margins_of(groups, margin, scale.step)
   members = all_members(groups, parents)
   scenes = members.map(ids => Scene(board, ids))
   prove every i, scene in scenes { is_scene_of(scene, items, members[i], step) }
   family = Family(parents, members)
   terrains = scenes.map(scene => Terrain { scene, berth: 2.0 * scale.margin })
   paths = routes.routes_of(terrains, family)
-  shapes = layers.shapes_of(scenes, paths, family, scale.margin, scale.spacing)
+  shapes = layers.shapes_of(scenes, paths, family, own_margins, scale.margin, scale.spacing)
   figures =
     drawing.figures_of(board, scenes, shapes, label_sizes, family, scale.margin, scale.spacing)
 
@@ -245,6 +254,19 @@ fn label_size(groups: [Group], group: Int, scale: Scale) -> Vec fails Problem {
   height = groups[group].label_height.map(given => given / scale.step) else scale.margin
   if not (0.0 <= width <= max_steps and 0.0 <= height <= max_steps) { fail :bad_label_size(group) }
   vec(width, height)
+}
+
+// Each group's own margin, in steps.
+fn own_margins_of(groups: [Group], margin: F64, step: F64) -> List<F64> fails Problem {
+  claim succeeds == every group in groups { has_usable_margin(group, margin) }
+
+  for position, group in groups {
+    if group.margin is some(own) and not (margin / 2.0 <= own <= 4.0 * margin) {
+      fail :bad_group_margin(position)
+    }
+  }
+
+  groups.map(group => (group.margin else margin) / step)
 }
 
 fn parents_of(groups: [Group]) -> List<Int?> fails Problem {

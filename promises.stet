@@ -9,6 +9,7 @@ spec fn is_drawable(items: [Rect], groups: [Group], margin: F64, options: Option
     and (every item in items { is_usable(item, step) })
     and (every group in groups { has_usable_label(group, margin / step, step) })
     and has_usable_parents(groups)
+    and (every group in groups { has_usable_margin(group, margin) })
     and every group in groups {
       every member in group.members { 0 <= member < items.size }
     }
@@ -56,6 +57,10 @@ spec fn has_usable_label(group: Group, margin_in_steps: F64, step: F64) -> Bool 
   width = if group.label_width is some(given) { given / step } else { 4.0 * margin_in_steps }
   height = if group.label_height is some(given) { given / step } else { margin_in_steps }
   0.0 <= width <= 1e9 and 0.0 <= height <= 1e9
+}
+
+spec fn has_usable_margin(group: Group, margin: F64) -> Bool {
+  if group.margin is some(given) { margin / 2.0 <= given <= 4.0 * margin } else { true }
 }
 
 // Whether an item is an outsider that's within two steps of a member, both across and down.

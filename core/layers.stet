@@ -24,11 +24,12 @@ fn Part.own_leg(self) -> Segment? {
   if @core is :leg(leg) and @owner == @group { leg } else { none }
 }
 
-// The shapes of each group, given each one's scene and routes.
+// The shapes of each group, given each one's scene, routes and own margin.
 pub fn shapes_of(
   scenes: [Scene],
   routes: [List<Route>],
   family: Family,
+  own_margins: [F64],
   margin: F64,
   spacing: F64,
 ) -> List<List<Shape>> {
@@ -57,7 +58,8 @@ pub fn shapes_of(
 
   var shapes = List.filled(scenes.size, List<Shape>())
   for part in parts {
-    base = if part.core is :member(_) { margin } else { margin / 2.0 }
+    own = own_margins[part.group]
+    base = if part.core is :member(_) { own } else { own / 2.0 }
     radius = base + spacing * F64(layers[part.strand])
     outermost = base + spacing * F64(tops[part.strand])
     var shape = Shape { core: part.core, radius, innermost: base, outermost }

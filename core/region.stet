@@ -156,7 +156,9 @@ pub fn trace_region(scene: Scene, shapes: [Shape], held: [Block], margin: F64) -
   }
 
   widest = shapes.map(shape => shape.outermost).max() else return []
-  field = Field { fillet: margin, sight: ample_room(widest) }
+
+  // However thin the shapes are, a joint only has its full radius if it can see that there's room.
+  field = Field { fillet: margin, sight: ample_room(max(widest, margin)) }
   var bounds = shapes[0].core.bounds()
   for shape in shapes {
     bounds = bounds.union(shape.core.bounds().grown(field.extent(shape)))

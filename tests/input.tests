@@ -44,6 +44,23 @@ test "a bad label size is named" {
   expect draw([card], [Group { ..good, label_height: bad }], 5.0) fails :bad_label_size(0)
 }
 
+fn with_margins(margins: [F64?]) -> List<Group> {
+  [Group { members: [0] }] + margins.map(margin => Group { members: [], margin })
+}
+
+test "a group's margin may be half or four times the board's" {
+  (board, share) = (each(12.0, 0.1, 1e-100, 1e100), each(0.5, 4.0))
+  drawn = draw([rect(0, 0, 0, 0)], with_margins([board * share, board * share]), board)
+  expect drawn.map(outline => outline.pieces.size) == [1, 0, 0]
+}
+
+test "the earliest group with any other margin is named, though it has no members" {
+  bad = each(5.9, 48.1, 0.0, -12.0, F64.infinity(), F64.nan())
+  expect draw([card], with_margins([bad, bad]), 12.0) fails :bad_group_margin(1)
+  expect draw([card], with_margins([6.0, none, bad, 1.0]), 12.0) fails :bad_group_margin(3)
+  expect draw([card], [Group { members: [0], margin: bad }], 12.0) fails :bad_group_margin(0)
+}
+
 fn with_parents(parents: [Int?]) -> List<Group> {
   parents.map(parent => Group { members: [], parent })
 }
@@ -116,4 +133,6 @@ test "each problem has a message that says where it is" {
   expect "{Problem.bad_label_size(5)}".starts_with("group 5's label must be ")
   expect "{Problem.no_such_parent(6)}" == "group 6 names a parent that doesn't exist"
   expect "{Problem.own_ancestor(7)}" == "group 7 is its own ancestor"
+  expect "{Problem.bad_group_margin(8)}"
+    == "group 8's margin must be from half to four times the board's"
 }
