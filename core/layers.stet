@@ -3,6 +3,9 @@
 // Each member and each route is a strand. A strand is one layer outside any earlier one of another
 // group that it runs with, so a group only widens where it has to. Smaller groups come first, which
 // puts a subgroup inside the group that contains it, and a child always comes before its parent.
+//
+// Layers are counted from the board's margin. A strand's surplus is how much farther out than its
+// layer it lies, because of its group's own margin or one beneath it. It's negative for a thin one.
 import ./box_tree { BoxTree }
 import ./family { Family }
 import ./plane { Bounds, Segment, Vec, vec }
@@ -15,6 +18,11 @@ const narrow = 6.0
 
 // `owner` is the group itself, unless the strand is a route that it has from a descendant.
 type Strand { group: Int, owner: Int, cores: List<Core> }
+
+// How far a margin reaches from a core. It's a route's whole width.
+fn radius_for(margin: F64, core: Core) -> F64 {
+  if core is :member(_) { margin } else { margin / 2.0 }
+}
 
 // One core of a strand.
 type Part { strand: Int, group: Int, owner: Int, core: Core }
@@ -44,11 +52,16 @@ pub fn shapes_of(
   tree = BoxTree(parts.map(part => part.core.bounds()))
   var stacks = Stacks {}
   for id, strand in strands {
+    own_surplus = radius_for(own_margins[strand.group] - margin, strand.cores[0])
     lower = strands_beneath(id, strand, stacks.layers, parts, tree, margin, spacing)
-    stacks.add(lower.filter(other => not is_covered_anyway(strands[other], strand, family)))
+    stacks.add(
+      lower.filter(other => not is_covered_anyway(strands[other], strand, family)),
+      own_surplus,
+      spacing,
+    )
   }
 
-  Stacks { beneath, layers } = stacks
+  Stacks { beneath, layers, surpluses } = stacks
   tops = tops_of(beneath, layers)
 
   var outer_groups = List.filled(strands.size, List<Int>())
@@ -58,11 +71,10 @@ pub fn shapes_of(
 
   var shapes = List.filled(scenes.size, List<Shape>())
   for part in parts {
-    own = own_margins[part.group]
-    base = if part.core is :member(_) { own } else { own / 2.0 }
-    radius = base + spacing * F64(layers[part.strand])
-    outermost = base + spacing * F64(tops[part.strand])
-    var shape = Shape { core: part.core, radius, innermost: base, outermost }
+    (base, surplus) = (radius_for(margin, part.core), surpluses[part.strand])
+    radius = base + spacing * F64(layers[part.strand]) + surplus
+    outermost = base + spacing * F64(tops[part.strand]) + surplus
+    var shape = Shape { core: part.core, radius, innermost: base, outermost, surplus }
     reach = region.ample_room(outermost)
     match part.core {
       :member(item) => {
@@ -250,8 +262,8 @@ fn length_alongside(leg: Segment, other: Segment, width: F64) -> F64 {
   turned.length_within(Bounds { low: vec(0.0, -width), high: vec(leg.length(), width) })
 }
 
-// For each strand so far, the earlier ones that it runs with, and its layer.
-type Stacks { beneath: List<List<Int>> = [], layers: List<Int> = [] }
+// For each strand so far, the earlier ones that it runs with, its layer and its surplus.
+type Stacks { beneath: List<List<Int>> = [], layers: List<Int> = [], surpluses: List<F64> = [] }
   // Strands that run together never share a layer, and one that runs alone isn't widened.
   claim @layers.size == @beneath.size
   claim every i, lower in @beneath {
@@ -261,13 +273,22 @@ type Stacks { beneath: List<List<Int>> = [], layers: List<Int> = [] }
     if lower.is_empty() { @layers[i] == 0 }
   }
 
-fn Stacks.add(edit self, take lower: List<Int>) {
+// `own_surplus` is what the strand would have if it ran alone.
+fn Stacks.add(edit self, take lower: List<Int>, own_surplus: F64, spacing: F64) {
   require every j in lower { 0 <= j < @layers.size }
 
   claim @beneath == old @beneath + [old lower]
 
   var layer = 0
   for j in lower { layer = max(layer, @layers[j] + 1) }
+
+  // It lies at its own margin, or a spacing outside the widest strand beneath it if that's farther.
+  var surplus = own_surplus - spacing * F64(layer)
+  for j in lower {
+    surplus = max(surplus, @surpluses[j] - spacing * F64(layer - @layers[j] - 1))
+  }
+
+  @surpluses.push(surplus)
   @layers.push(layer)
   @beneath.push(lower)
 }

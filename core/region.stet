@@ -56,11 +56,14 @@ fn Core.least_radius(self) -> F64 {
 // `outermost` are the radii of the first and last layers of its stack. `passing` has the legs of
 // other routes that go by, and `avoided` has the items that squeeze a layer outside it. It
 // leaves room for both as it does for an obstacle.
+//
+// `surplus` is how much groups' own margins have added to both `radius` and `outermost`.
 pub data Shape {
   core: Core,
   radius: F64,
   innermost: F64,
   outermost: F64,
+  surplus: F64 = 0.0,
   passing: List<Segment> = [],
   avoided: List<Bounds> = [],
 }
@@ -68,18 +71,34 @@ pub data Shape {
 // With this much room, a shape that has some outermost radius isn't squeezed.
 pub fn ample_room(outermost: F64) -> F64 { 1.25 * outermost / share_of_gap }
 
-// The radius where `room` separates the core from an outsider. It eases in, to leave no corner.
+// How much of an outermost radius is left where `room` separates its core from an outsider. It
+// eases in, to leave no corner.
+fn squeeze_of(outermost: F64, room: F64) -> F64 {
+  fit = share_of_gap * room / outermost
+  if fit >= 1.25 { 1.0 } else if fit <= 0.75 { fit } else { 1.0 - (1.25 - fit).powi(2) }
+}
+
+// The radius where `room` separates the core from an outsider. The surplus only gets the room that
+// the layers leave, so in a narrow gap they're as far apart as with the board's margin.
 fn Shape.radius_within(self, room: F64) -> F64 {
-  fit = share_of_gap * room / @outermost
-  if fit >= 1.25 { return @radius }
-  squeeze = if fit <= 0.75 { fit } else { 1.0 - (1.25 - fit).powi(2) }
+  if @surplus == 0.0 { return @layer_within(room) }
+  plain = @outermost - @surplus
+  surplus = @outermost * squeeze_of(@outermost, room) - plain * squeeze_of(plain, room)
+  min(@layer_within(room) + surplus, @radius)
+}
+
+// The same without the surplus.
+fn Shape.layer_within(self, room: F64) -> F64 {
+  (radius, outermost) = (@radius - @surplus, @outermost - @surplus)
+  squeeze = squeeze_of(outermost, room)
+  if squeeze == 1.0 { return radius }
 
   // Layers that shrank below the least radius would all be drawn in one place. So the innermost
   // stops there, and the others share what's left.
-  outer = @outermost * squeeze
+  outer = outermost * squeeze
   inner = min(min(@core.least_radius(), @innermost), 0.8 * outer)
-  if @innermost * squeeze >= inner { return @radius * squeeze }
-  inner + (outer - inner) * (@radius - @innermost) / (@outermost - @innermost)
+  if @innermost * squeeze >= inner { return radius * squeeze }
+  inner + (outer - inner) * (radius - @innermost) / (outermost - @innermost)
 }
 
 // The radius near a point that's `distance` from the core, and `clearance` from any obstacle.

@@ -200,6 +200,14 @@ pub fn with_random_parents(edit rng: random.Rng, take groups: List<Group>) -> Li
   groups
 }
 
+// Gives most of the groups a margin of their own, which is often the least or the most allowed.
+pub fn with_random_margins(edit rng: random.Rng, groups: [Group], margin: F64) -> List<Group> {
+  groups.map(group => {
+    shares: List<F64?> = [none, 0.5, 4.0, 0.5 + rng.float(), 0.5 + 3.5 * rng.float()]
+    Group { ..group, margin: shares[rng.below(5)].map(share => share * margin) }
+  })
+}
+
 // A label's box has the size that was asked for, and stands just outside the edge at its spot.
 fn judge_label(piece: Piece, group: Group, margin: F64, rounding: F64) {
   Label { at, box } = piece.label

@@ -1,8 +1,9 @@
 // Groups that give a margin of their own. The board's is 12, so a step is 2 and the spacing is 4.
 import outlines { Group, Options, Piece, Point, Rect, draw }
+import random
 import ./judge {
   distance_to, draw_and_judge_groups, expect_children_apart, flipped_rings, lines_at, place_of,
-  rect,
+  rect, with_random_margins,
 }
 
 fn card(x: Int, y: Int) -> Rect { rect(x, y, 80, 60) }
@@ -71,5 +72,70 @@ test "a joint's radius is the board's margin, whatever the group's" {
     angle = F64(degrees).to_radians()
     on_arc = Point { x: center.x - 12.0 * angle.cos(), y: center.y + 12.0 * angle.sin() }
     expect distance_to(piece.edge, on_arc) < 0.2
+  }
+}
+
+test "an outer line is at its own margin, or a spacing outside the inner one if that's farther" {
+  (inner, outer, around_card, around_route) = each(
+    (24.0, 12.0, 28.0, 16.0),
+    (12.0, 14.0, 16.0, 10.0),
+    (12.0, 30.0, 30.0, 15.0),
+    (6.0, 12.0, 12.0, 7.0),
+    (6.0, 6.0, 10.0, 7.0),
+    (48.0, 6.0, 52.0, 28.0),
+  )
+
+  parent: Int? = each(none, 1)
+  drawn = pieces([card(0, 0), card(600, 0)], [group([0, 1], inner, parent), group([0, 1], outer)])
+  expect_span(drawn[0], 340.0, 30.0 - inner / 2.0, 30.0 + inner / 2.0)
+  expect_span(drawn[1], 340.0, 30.0 - around_route, 30.0 + around_route)
+  expect lines_at([drawn[0].edge], 30.0)[0].is_near(-inner, 0.2)
+  expect lines_at([drawn[1].edge], 30.0)[0].is_near(-around_card, 0.2)
+}
+
+test "a margin isn't inherited, and a parent only widens around a wide child" {
+  items = [card(0, 0), card(600, 0)]
+  drawn = pieces(items, [group([1]), group([0], 36.0, 0)])
+  expect lines_at([drawn[0].edge], 30.0) is [left, right]
+    and left.is_near(-40.0, 0.2)
+    and right.is_near(692.0, 0.2)
+  expect_span(drawn[0], 340.0, 24.0, 36.0)
+  expect_span(pieces(items, [group([1], 36.0), group([0], none, 0)])[1], 40.0, -12.0, 72.0)
+}
+
+test "any number of groups on one route each lie as near as their margins allow" (seed: u64) {
+  set_time_limit(120s)
+  var rng = random.new(seed)
+  groups = with_random_margins(edit rng, List.filled(2 + rng.below(4), group([0, 1])), 12.0)
+  spacing = [4.0, 4.0, 0.0, 9.0 * rng.float()][rng.below(4)]
+  var around_card = -spacing, around_route = -spacing
+  for i, outline in draw([card(0, 0), card(400, 0)], groups, 12.0, Options { spacing }) {
+    own = groups[i].margin else 12.0
+    around_card = max(own, around_card + spacing)
+    around_route = max(own / 2.0, around_route + spacing)
+    expect_span(outline.pieces[0], 10.0, -around_card, 60.0 + around_card)
+    expect_span(outline.pieces[0], 240.0, 30.0 - around_route, 30.0 + around_route)
+  }
+}
+
+test "a thin line keeps its margin while a wide one around it is squeezed" {
+  drawn = pieces([card(0, 0), card(140, 0)], [group([0], 6.0), group([0]), group([0], 48.0)])
+  lines = drawn.map(piece => lines_at([piece.edge], 30.0)[1])
+  expect lines[0].is_near(86.0, 0.2) and lines[1].is_near(92.0, 0.2)
+  expect lines[2].is_near(80.0 + 0.42 * 60.0, 0.2)
+}
+
+test "in a narrow gap, lines are as far apart as with the board's margin" (seed: u64) {
+  set_time_limit(120s)
+  var rng = random.new(seed)
+  side = 32.0 + 2.0 * rng.float()
+  walls = [side - 900.0, side + 16.0].map(x => Rect { x, y: 0.0, width: 900.0, height: 100.0 })
+  items = [card(0, -200), card(0, 240)] + walls
+  plain = List.filled(2 + rng.below(7), group([0, 1]))
+  expected = draw(items, plain, 12.0).map(outline => lines_at([outline.pieces[0].edge], 50.0))
+  for i, outline in draw(items, with_random_margins(edit rng, plain, 12.0), 12.0) {
+    [left, right] =
+      lines_at([outline.pieces[0].edge], 50.0) else panic("one route crosses the line")
+    expect left.is_near(expected[i][0], 0.2) and right.is_near(expected[i][1], 0.2)
   }
 }
