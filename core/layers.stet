@@ -53,7 +53,7 @@ pub fn shapes_of(
   var stacks = Stacks {}
   for id, strand in strands {
     own_surplus = radius_for(own_margins[strand.group] - margin, strand.cores[0])
-    lower = strands_beneath(id, strand, stacks.layers, parts, tree, margin, spacing)
+    lower = strands_beneath(id, strand, own_surplus, stacks, parts, tree, margin, spacing)
     stacks.add(
       lower.filter(other => not is_covered_anyway(strands[other], strand, family)),
       own_surplus,
@@ -79,8 +79,8 @@ pub fn shapes_of(
     match part.core {
       :member(item) => {
         shape.passing = legs_passing(item, reach, scenes, parts, tree)
-        shape.avoided =
-          boxes_avoided(item, reach, scenes, part.group, outer_groups[part.strand], margin)
+        (outer, own) = (outer_groups[part.strand], own_margins[part.group])
+        shape.avoided = boxes_avoided(item, reach, scenes, part.group, outer, own, margin)
       }
       :leg(leg) => shape.passing = legs_beside(leg, reach, parts, tree, margin)
       :name(_) => panic("no name is placed yet")
@@ -100,6 +100,7 @@ fn boxes_avoided(
   scenes: [Scene],
   group: Int,
   outer_groups: [Int],
+  own_margin: F64,
   margin: F64,
 ) -> List<Bounds> {
   if outer_groups.is_empty() { return [] }
@@ -109,8 +110,9 @@ fn boxes_avoided(
     if scene.is_obstacle(other) { return none }
 
     // Any nearer, a frame squeezes the outer line well inside the inner, and a member's outline
-    // merges with the item's.
-    is_apart = other.box.gap(item.box) > if scene.is_nested(other) { margin } else { 4.0 * margin }
+    // merges with the item's, since a joint's curve doesn't fit between them.
+    is_apart = other.box.gap(item.box)
+      > if scene.is_nested(other) { own_margin } else { 2.0 * (own_margin + margin) }
     if is_apart and outer_groups.any(outer => scenes[outer].is_obstacle(other)) {
       other.box
     } else {
@@ -199,11 +201,12 @@ fn strands_of(scenes: [Scene], routes: [List<Route>], family: Family) -> List<St
   strands
 }
 
-// The earlier strands of other groups that the one at some position runs with. `layers` has theirs.
+// The earlier strands of other groups that the one at some position runs with. `stacks` has those.
 fn strands_beneath(
   position: Int,
   strand: Strand,
-  layers: [Int],
+  own_surplus: F64,
+  stacks: Stacks,
   parts: [Part],
   tree: BoxTree,
   margin: F64,
@@ -216,7 +219,8 @@ fn strands_beneath(
       (id, _) => {
         other = parts[id]
         if other.strand < position and other.group != strand.group {
-          inset = max(margin, spacing * F64(layers[other.strand] + 1))
+          surplus = stacks.surpluses[other.strand] - own_surplus
+          inset = max(margin, spacing * F64(stacks.layers[other.strand] + 1) + surplus)
           length = shared_length(core, other.core, margin, inset)
           shared_lengths.get_or_insert(other.strand, 0.0) += length
         }

@@ -1,8 +1,11 @@
 // Rule 6: groups that share an item don't hide each other around it. The first item is the shared
 // one, the margin is 12 and a step is 2.
-import outlines { Outline, Point, Rect }
+import outlines { Group, Options, Outline, Point, Rect }
 import random
-import ./judge { distance_to, draw_and_judge, flipped, flipped_rings, lines_at, rect }
+import ./judge {
+  distance_to, draw_and_judge, draw_and_judge_groups, flipped, flipped_rings, lines_at, rect,
+  with_random_margins,
+}
 
 // Walks along each side of an item, a unit at a time. For each place, this has how far out each
 // group's first line is.
@@ -89,9 +92,8 @@ test "among outsiders, layers keep their order and shrink in proportion" (seed: 
   }
 }
 
-test "whatever a shared item's neighbors are to each group, no line hides another" (seed: u64) {
-  set_time_limit(120s)
-  var rng = random.new(seed)
+// Groups that share the first item. Each of its neighbors may be a member, a frame or an outsider.
+fn groups_among_neighbors(edit rng: random.Rng) -> (List<Rect>, List<List<Int>>) {
   var items = card_with_neighbors(edit rng, 16.0)
   groups = List.filled_by(2 + rng.below(3), _ => {
     neighbor = 1 + rng.below(4)
@@ -103,8 +105,33 @@ test "whatever a shared item's neighbors are to each group, no line hides anothe
     [0] + [items.size - 2, items.size - 1, neighbor].filter(_ => rng.below(5) < 2)
   })
 
+  (items, groups)
+}
+
+test "whatever a shared item's neighbors are to each group, no line hides another" (seed: u64) {
+  set_time_limit(120s)
+  var rng = random.new(seed)
+  (items, groups) = groups_among_neighbors(edit rng)
   expect longest_hidden(items[0], draw_and_judge(items, groups, 12.0, 2.0, 4.0 + 4.0 * rng.float()))
     <= 12
+}
+
+fn draw_with_margins(
+  edit rng: random.Rng,
+  items: [Rect],
+  listed: [List<Int>],
+  spacing: F64,
+) -> List<Outline> {
+  groups = with_random_margins(edit rng, listed.map(members => Group { members }), 12.0)
+  draw_and_judge_groups(items, groups, 12.0, Options { spacing })
+}
+
+test "nor when the groups have margins of their own" (seed: u64) {
+  set_time_limit(120s)
+  var rng = random.new(seed)
+  (items, groups) = groups_among_neighbors(edit rng)
+  spacing = 4.0 + 4.0 * rng.float()
+  expect longest_hidden(items[0], draw_with_margins(edit rng, items, groups, spacing), 84.0) <= 12
 }
 
 test "a frame that only the outer group avoids doesn't push its line onto the inner one's" {
@@ -115,11 +142,27 @@ test "a frame that only the outer group avoids doesn't push its line onto the in
   expect longest_hidden(items[0], drawn) <= 2
 }
 
+test "nor does it when the inner group's margin is thin or wide" {
+  set_time_limit(120s)
+  own = each(6.0, 48.0)
+  frame = rect(100 + each(0..40).pow(2) / 10, -150, 500, 600)
+  items = [rect(0, 0, 100, 200), frame, rect(480, 400, 30, 30), rect(-300, 0, 30, 30)]
+  groups = [Group { members: [0, 2], margin: own }, Group { members: [0, 3] }]
+  expect longest_hidden(items[0], draw_and_judge_groups(items, groups, 12.0, Options {}), 84.0) <= 2
+}
+
 test "nor does a member of the inner group, when the spacing is wide" {
   gap = each(60..=75)
   items = [rect(0, 0, 100, 200), rect(100 + gap, -50, 100, 300), rect(-300, 0, 30, 30)]
   drawn = draw_and_judge(items, [[0], [0, 1], [0, 2]], 12.0, 2.0, 16.0)
   expect longest_hidden(items[0], drawn) <= 2
+}
+
+test "a wide inner line doesn't draw back from a member that it merges with" {
+  items = [rect(0, 0, 100, 200), rect(190, 150, 100, 300), rect(-400, 0, 30, 30)]
+  groups = [Group { members: [0, 1], margin: 48.0 }, Group { members: [0, 2] }]
+  edge = draw_and_judge_groups(items, groups, 12.0, Options {})[0].pieces[0].edge
+  expect lines_at([edge], 90.0) is [_, right] and right.is_near(148.0, 0.2)
 }
 
 test "ten groups on one item each have a line, eight steps from an outsider" {
@@ -176,6 +219,23 @@ test "whichever of a card and its frames each group has, no line hides another" 
 
   drawn = draw_and_judge(items, groups, 12.0, 2.0, spacing)
   expect longest_hidden(items[0], drawn, farthest: F64.infinity()) == 0
+}
+
+test "nor does a card's line hide a frame's, whatever their margins" (seed: u64) {
+  set_time_limit(120s)
+  var rng = random.new(seed)
+  items = card_in_frames(edit rng, [4.0, 6.0, 12.0][rng.below(3)])
+  groups = List<List<Int>>.filled_by(2 + rng.below(4), _ => [rng.below(items.size)])
+  drawn = draw_with_margins(edit rng, items, groups, 4.0)
+  expect longest_hidden(items[0], drawn, farthest: F64.infinity()) == 0
+}
+
+test "a frame's line only widens for a wide card's that would come near it" {
+  (padding, outer) = each((24, 40.0), (28, 12.0))
+  items = [rect(0, 0, 80, 60), rect(-padding, -100, 400, 400)]
+  groups = [Group { members: [0], margin: 36.0 }, Group { members: [1] }]
+  edge = draw_and_judge_groups(items, groups, 12.0, Options {})[1].pieces[0].edge
+  expect lines_at([edge], 30.0)[0].is_near(items[1].x - outer, 0.2)
 }
 
 // No padding is a whole number of these margins or spacings, where either layer would be right.
