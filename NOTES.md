@@ -52,6 +52,7 @@ A margin is the board's, here and below, unless it's called a group's own. That'
 - It must be from half to four times the board's, even if the group has no members. The earliest group whose margin isn't is named.
 - It isn't inherited, and doesn't change which line is inside. An outer line lies at its own margin, or one spacing outside the inner line if that's farther.
 - Where room is short, what a wide margin adds is given up first. So in a narrow gap, lines are as far apart as with the board's margin. A thin line only comes nearer once there's no room for its own margin and the layers outside it.
+- In a wide gap on a grid, a wide route moves out as far as rule 8 needs. One that runs with an earlier group's stays with it instead, and is narrower there.
 
 ## Other rules for families
 - A group's parent may be earlier or later in the list, and a family may be of any depth. A parent that doesn't exist is refused. So is a group that's its own ancestor, and the earliest one that's on a loop is named.

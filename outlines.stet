@@ -181,7 +181,12 @@ pub fn draw(
   scenes = members.map(ids => Scene(board, ids))
   prove every i, scene in scenes { is_scene_of(scene, items, members[i], step) }
   family = Family(parents, members)
-  terrains = scenes.map(scene => Terrain { scene, berth: 2.0 * scale.margin })
+  terrains = List.filled_by(scenes.size, i => Terrain {
+    scene: scenes[i],
+    berth: 2.0 * scale.margin,
+    surplus: max(own_margins[i] - scale.margin, 0.0) / 2.0,
+  })
+
   paths = routes.routes_of(terrains, family)
   shapes = layers.shapes_of(scenes, paths, family, own_margins, scale.margin, scale.spacing)
   figures =

@@ -37,7 +37,7 @@ pub fn bundle(terrains: [Terrain], edit routes: List<Route>, first: Int) {
 
     guides = neighbors.keys().flat_map(other => plane.legs(routes[other].path))
     if not guides.is_empty() {
-      routes[position].path = centered(terrain, drawn_onto(guides, path, terrain))
+      routes[position].path = centered(terrain.in_company(), drawn_onto(guides, path, terrain))
     }
   }
 }

@@ -124,9 +124,9 @@ fn Surveyor.grid_gap(self, item: Item) -> F64? {
 }
 
 // Enough to keep a route's outline a sixth of a gap away, with a step to spare. A route's radius
-// is a quarter of its berth.
+// is a quarter of its berth, and its surplus.
 fn Surveyor.grid_share(self, gap: F64) -> F64 {
-  min(gap / 2.0, (gap / 6.0 + @terrain.berth / 4.0 + 1.0) / near_enough)
+  min(gap / 2.0, (gap / 6.0 + @terrain.berth / 4.0 + @terrain.surplus + 1.0) / near_enough)
 }
 
 // Whether two boxes span the same rows or the same columns, to within a step.

@@ -50,7 +50,7 @@ fn shared_route_of(
   if earlier.get(pair) is some(shared)
       and terrain.total_cost(shared) < 1.2 * terrain.total_cost(own) {
     // It may run close to an item that's only an obstacle to this group.
-    return centered(terrain, shared)
+    return centered(terrain.in_company(), shared)
   }
 
   earlier[pair] = own

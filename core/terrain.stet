@@ -3,8 +3,13 @@ import ./plane { Segment, Vec }
 import ./region { thread_radius }
 import ./scene { Scene }
 
-// `berth` is how far from obstacles a route would like to stay.
-pub data Terrain { scene: read Scene, berth: F64 }
+// `berth` is how far from obstacles a route would like to stay. `surplus` is how much a wide margin
+// of the group's own adds to each side of a route.
+pub data Terrain { scene: read Scene, berth: F64, surplus: F64 = 0.0 }
+
+// The terrain for a route that runs with another group's. Making room for its own width would take
+// it off their common center line, and could put its line on the other's.
+pub fn Terrain.in_company(self) -> Terrain { Terrain { ..self, surplus: 0.0 } }
 
 // What an obstacle at some distance adds to the cost of each step.
 fn Terrain.crowding(self, distance: F64) -> F64 {

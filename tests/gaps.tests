@@ -3,7 +3,7 @@ import outlines { Group, Options, Point, Rect }
 import random
 import ./judge {
   all_members, distance_to, distance_to_rect, draw_and_judge, draw_and_judge_groups, flipped,
-  flipped_rings, lines_at, rect, with_random_parents,
+  flipped_rings, lines_at, rect, with_random_margins, with_random_parents,
 }
 
 // Cards in rows. `gap` is between columns, and between rows too unless `row_gap` is given.
@@ -35,7 +35,16 @@ fn rings_of(
   margin: F64 = 12.0,
   resolution: F64 = 2.0,
 ) -> List<List<List<Point>>> {
-  draw_and_judge(cards, groups, margin, resolution).map(outline => {
+  rings_of_groups(cards, groups.map(members => Group { members }), margin, resolution)
+}
+
+fn rings_of_groups(
+  cards: [Rect],
+  groups: [Group],
+  margin: F64 = 12.0,
+  resolution: F64 = 2.0,
+) -> List<List<List<Point>>> {
+  draw_and_judge_groups(cards, groups, margin, Options { resolution }).map(outline => {
     expect outline.pieces.size == 1 and outline.enclosed.is_empty()
     outline.pieces[0].holes + [outline.pieces[0].edge]
   })
@@ -431,4 +440,47 @@ test "groups that link the same two items pass an outsider on the same side" {
   third = rect(each(-400, 0, 400), each(-500, 900), 40, 40)
   items = [rect(0, 0, 40, 40), rect(0, 400, 40, 40), rect(each(-20..=-18), 180, 78, 80), third]
   expect nested_offset(rings_of(items, [[0, 1], [0, 1, 3]]), 220.0) > 3.0
+}
+
+test "a wide route moves out to keep both its width and a sixth of the gap" {
+  cards = Grid { gap: 200.0 }.cards()
+  rings = rings_of_groups(cards, [Group { members: [2, 10], margin: 48.0 }])[0]
+  expect least_clearance(cards, [2, 10], rings) >= 200.0 / 6.0
+  expect lines_at(rings, 290.0) is [left, right] and right - left > 45.0
+}
+
+test "with any margin of its own, a lone group keeps a sixth of the gap" (seed: u64) {
+  set_time_limit(120s)
+  var rng = random.new(seed)
+  step = random_step(edit rng)
+  grid = uneven_grid(edit rng, step)
+  (cards, margin) = (grid.cards(), step * (0.5 + 12.0 * rng.float()))
+  members = List.filled_by(2 + rng.below(3), _ => rng.below(cards.size))
+  groups = with_random_margins(edit rng, [Group { members }], margin)
+  rings = rings_of_groups(cards, groups, margin, step)[0]
+  expect least_clearance(cards, members, rings) >= min(grid.gap, grid.gap_down()) / 6.0
+}
+
+test "a wide route and a thin one have separate lines in a gap of any width" {
+  set_time_limit(120s)
+  cards = Grid { columns: 3, gap: 16.0 * 1.25.powi(each(0..14)), height: 200.0 }.cards()
+  (first, second) = each((48.0, 12.0), (12.0, 48.0), (6.0, 30.0))
+  groups = [Group { members: [1, 7], margin: first }, Group { members: [1, 7], margin: second }]
+  expect nested_offset(rings_of_groups(cards, groups), cards[4].y + 100.0) >= 1.0
+}
+
+test "on any grid, groups with margins of their own have separate lines in one gap" (seed: u64) {
+  set_time_limit(120s)
+  var rng = random.new(seed)
+  grid = Grid { ..random_grid(edit rng, 30.0, 30.0), columns: 6, rows: 6 }
+  members = similar_groups(edit rng, grid, 2 + rng.below(3))
+  groups = with_random_margins(edit rng, members.map(each => Group { members: each }), 12.0)
+  drawn = rings_of_groups(grid.cards(), groups)
+  for b in 1..groups.size {
+    for a in 0..b {
+      // These are the bounds for groups that give no margin.
+      offset = least_offset(grid, [members[a], members[b]], [drawn[a], drawn[b]])
+      expect offset >= if groups.size == 2 { 1.0 } else { 1.6 / F64(groups.size - 1) - 0.4 }
+    }
+  }
 }
