@@ -1,7 +1,7 @@
 # Notes
 
 ## Open questions
-None.
+- Rules 14 and 15 clash at a coarse resolution. A margin of under five steps has always lost over a tenth of a step around a member's corners, and rule 15 forbids changing that. For now rule 14 holds at the default resolution or a finer one, and on a coarser grid where a group's own margin is five steps or more, or three if it isn't the board's. Is that enough?
 
 ## Rules that must always hold
 A margin is the board's, here and below, unless it's called a group's own. That's the one that the group gives, or else the board's.

@@ -189,8 +189,9 @@ pub fn draw(
 
   paths = routes.routes_of(terrains, family)
   shapes = layers.shapes_of(scenes, paths, family, own_margins, scale.margin, scale.spacing)
-  figures =
-    drawing.figures_of(board, scenes, shapes, label_sizes, family, scale.margin, scale.spacing)
+  figures = drawing.figures_of(
+    board, scenes, shapes, label_sizes, family, own_margins, scale.margin, scale.spacing,
+  )
 
   var drawn = List<Outline>()
   for i, scene in scenes {

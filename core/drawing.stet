@@ -18,13 +18,14 @@ pub spec fn Figure.is_labeled(self) -> Bool {
     and every i, spot in @spots { labels.is_on(spot.at, @patches[i].edge) }
 }
 
-// `scenes`, `shapes` and `label_sizes` have each group's.
+// `scenes`, `shapes`, `label_sizes` and `own_margins` have each group's.
 pub fn figures_of(
   board: Board,
   scenes: [Scene],
   shapes: [List<Shape>],
   label_sizes: [Vec],
   family: Family,
+  own_margins: [F64],
   margin: F64,
   spacing: F64,
 ) -> List<Figure> {
@@ -36,6 +37,7 @@ pub fn figures_of(
   var drawing = Drawing {
     scenes,
     family,
+    own_margins,
     margin,
     spacing,
     labeler: Labeler(board, scenes, family, shapes, margin),
@@ -67,6 +69,7 @@ pub fn figures_of(
 type Drawing {
   scenes: [Scene],
   family: read Family,
+  own_margins: [F64],
   margin: F64,
   spacing: F64,
   labeler: Labeler,
@@ -95,7 +98,8 @@ fn Drawing.trace_group(edit self, group: Int, shapes: [Shape]) -> List<List<Vec>
   kin_count = @family.heights[group] + @family.depths[group]
   spared = Spared(if kin_count == 0 { [] } else { sparing.near_misses(scene) })
   inner = replace(edit @footprints[group], Footprint())
-  islands = tracing.islands_of(scene, @swells[group] + shapes, inner, spared, @margin)
+  islands =
+    tracing.islands_of(scene, @swells[group] + shapes, inner, spared, @own_margins[group], @margin)
   if @family.parents[group] is some(parent) {
     rings = islands.flat_map(island => [island.edge] + island.holes)
     @footprints[parent].add_child(rings, least_gap(kin_count, @margin, @spacing))

@@ -34,6 +34,18 @@ pub fn smoothed(ring: Ring) -> Ring {
   smooth
 }
 
+// Smoothing flattens and kinks a curve whose radius is only a few steps. This leaves one as it was
+// traced, by moving no point inward.
+pub fn smoothed_outward(ring: Ring) -> Ring {
+  claim result.size == ring.size and every i in 0..ring.size { result[i].exit == ring[i].exit }
+
+  smooth = smoothed(ring)
+  List.filled_by(ring.size, i => Crossing {
+    ..ring[i],
+    offset: max(ring[i].offset, smooth[i].offset),
+  })
+}
+
 // Slides each point along its own grid line, toward the line between its neighbors.
 fn slide(edit ring: Ring, strength: F64) {
   // No point leaves its grid line, so the ring passes between the same nodes.

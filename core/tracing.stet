@@ -9,6 +9,10 @@ import ./scene { Scene, is_rising }
 import ./smoothing { polygon_of }
 import ./sparing { Spared }
 
+// Around a corner whose radius is under this many steps, smoothing could cost a group a tenth of a
+// step of its own margin. Rule 15 keeps a group that has the board's margin as it is.
+const tight_radius = 6.0
+
 // One connected part of a group's outline. `members` are the items' ids.
 pub data Patch { edge: List<Vec>, holes: List<List<Vec>>, members: List<Int> }
 
@@ -29,6 +33,7 @@ pub fn islands_of(
   shapes: [Shape],
   inner: Footprint,
   spared: Spared,
+  own_margin: F64,
   margin: F64,
 ) -> List<Island> {
   claim nesting.is_partition(
@@ -47,17 +52,18 @@ pub fn islands_of(
 
   prove every island in islands { is_allowed_island(scene, island) }
 
+  is_tight = own_margin != margin and own_margin < tight_radius
   islands.map(island => Island {
-    edge: finished(island.edge, inner, spared, scene),
-    holes: island.holes.map(hole => finished(hole, inner, spared, scene)),
+    edge: finished(island.edge, is_tight, inner, spared, scene),
+    holes: island.holes.map(hole => finished(hole, is_tight, inner, spared, scene)),
     members: island.members,
   })
 }
 
-fn finished(ring: Ring, inner: Footprint, spared: Spared, scene: Scene) -> Ring {
+fn finished(ring: Ring, is_tight: Bool, inner: Footprint, spared: Spared, scene: Scene) -> Ring {
   claim if is_allowed(scene, ring) { is_allowed(scene, result) }
 
-  var smooth = smoothing.smoothed(ring)
+  var smooth = if is_tight { smoothing.smoothed_outward(ring) } else { smoothing.smoothed(ring) }
   inner.push_out(edit smooth, scene)
   spared.draw_back(edit smooth)
   smooth

@@ -4,7 +4,7 @@ import outlines { Group, Options, Point, Rect }
 import random
 import ./judge {
   distance_to, distance_to_rect, gap, is_untangled, draw_and_judge_groups, lines_at, flipped_rings,
-  rect, sides,
+  rect, sides, with_random_margins,
 }
 
 const margin = 12.0
@@ -149,6 +149,19 @@ test "any two members have a smooth, snug outline, and so does a second group" (
 
   shared = edges(items, [[0, 1], [0, 1]], resolution)
   expect_smooth_and_nested(shared[0], shared[1])
+}
+
+test "two members are smooth with any margins, in one group, two or a family" (seed: u64) {
+  set_time_limit(120s)
+  var rng = random.new(seed)
+  items = random_pair(edit rng)
+  plain = List.filled(1 + rng.below(2), Group { members: [0, 1] })
+  var groups = with_random_margins(edit rng, plain, margin)
+  if groups.size == 2 and rng.below(2) == 0 { groups[0].parent = 1 }
+  options = Options { resolution: [2.0, 2.0, 1.0 + rng.float()][rng.below(3)] }
+  drawn = draw_and_judge_groups(items, groups, margin, options).map(each => each.pieces[0].edge)
+  expect sharpest(drawn[0]) <= 30.0
+  if drawn.size == 2 { expect_smooth_and_nested(drawn[0], drawn[1]) }
 }
 
 fn expect_smooth_family(items: [Rect], child: Group, resolution: F64? = none) {

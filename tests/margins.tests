@@ -2,8 +2,8 @@
 import outlines { Group, Options, Piece, Point, Rect, draw }
 import random
 import ./judge {
-  distance_to, draw_and_judge_groups, expect_children_apart, flipped_rings, lines_at, place_of,
-  rect, with_random_margins,
+  distance_to, distance_to_rect, draw_and_judge_groups, expect_children_apart, flipped_rings,
+  lines_at, place_of, rect, with_random_margins, with_random_parents,
 }
 
 fn card(x: Int, y: Int) -> Rect { rect(x, y, 80, 60) }
@@ -137,5 +137,42 @@ test "in a narrow gap, lines are as far apart as with the board's margin" (seed:
     [left, right] =
       lines_at([outline.pieces[0].edge], 50.0) else panic("one route crosses the line")
     expect left.is_near(expected[i][0], 0.2) and right.is_near(expected[i][1], 0.2)
+  }
+}
+
+// The least distance from an item to an edge that's around it.
+fn clearance(item: Rect, edge: [Point]) -> F64 {
+  (right, bottom) = (item.x + item.width, item.y + item.height)
+  corners = [(item.x, item.y), (right, item.y), (item.x, bottom), (right, bottom)]
+  distances = corners.map(((x, y)) => distance_to(edge, Point { x, y }))
+    + edge.map(point => distance_to_rect(item, point))
+
+  distances.min() else panic("an edge has points")
+}
+
+test "the thinnest margin is kept around a corner, wherever that is on the grid" {
+  item = Rect { ..card(0, 0), x: F64(each(0..16)) / 8.0, y: F64(each(0..16)) / 8.0 }
+  expect clearance(item, pieces([item], [group([0], 6.0)])[0].edge) >= 5.8
+}
+
+fn random_cards(edit rng: random.Rng, count: Int, side: F64) -> List<Rect> {
+  List.filled_by(count, _ => Rect {
+    x: side * rng.float(),
+    y: side * rng.float(),
+    width: F64(rng.below(3)) * 40.0 * rng.float(),
+    height: F64(rng.below(3)) * 30.0 * rng.float(),
+  })
+}
+
+test "groups with no outsiders each keep their own margin from every member" (seed: u64) {
+  set_time_limit(120s)
+  var rng = random.new(seed)
+  items = random_cards(edit rng, 1 + rng.below(4), 250.0)
+  plain = List.filled(1 + rng.below(3), group(List.filled_by(items.size, id => id)))
+  groups = with_random_parents(edit rng, with_random_margins(edit rng, plain, 12.0))
+  step = [2.0, 2.0, 1.0 + rng.float()][rng.below(3)]
+  for i, outline in draw_and_judge_groups(items, groups, 12.0, Options { resolution: step }) {
+    least = (groups[i].margin else 12.0) - step / 10.0
+    expect items.all(item => clearance(item, outline.pieces[0].edge) >= least)
   }
 }
