@@ -2,6 +2,7 @@
 
 ## Open questions
 - Rules 14 and 15 clash at a coarse resolution. A margin of under five steps has always lost over a tenth of a step around a member's corners, and rule 15 forbids changing that. For now rule 14 holds at the default resolution or a finer one, and on a coarser grid where a group's own margin is five steps or more, or three if it isn't the board's. Is that enough?
+- They clash too where a child's route passes close to its parent's other member. If both groups have the board's margin, the parent draws back there as it always has, and can end up inside its margin. For now that doesn't count as the open.
 
 ## Rules that must always hold
 A margin is the board's, here and below, unless it's called a group's own. That's the one that the group gives, or else the board's.
@@ -53,6 +54,7 @@ A margin is the board's, here and below, unless it's called a group's own. That'
 - It isn't inherited, and doesn't change which line is inside. An outer line lies at its own margin, or one spacing outside the inner line if that's farther.
 - Where room is short, what a wide margin adds is given up first. So in a narrow gap, lines are as far apart as with the board's margin. A thin line only comes nearer once there's no room for its own margin and the layers outside it.
 - In a wide gap on a grid, a wide route moves out as far as rule 8 needs. One that runs with an earlier group's stays with it instead, and is narrower there.
+- Unless both have the board's margin, a parent doesn't draw back from a descendant's route, and neither does a line that's outside it around the same item.
 
 ## Other rules for families
 - A group's parent may be earlier or later in the list, and a family may be of any depth. A parent that doesn't exist is refused. So is a group that's its own ancestor, and the earliest one that's on a loop is named.

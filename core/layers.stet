@@ -78,7 +78,11 @@ pub fn shapes_of(
     reach = region.ample_room(outermost)
     match part.core {
       :member(item) => {
-        shape.passing = legs_passing(item, reach, scenes, parts, tree)
+        stacked = [part.group] + beneath[part.strand].map(id => strands[id].group)
+        shape.passing = legs_passing(item, reach, scenes, parts, tree, passer => {
+          stacked.any(group => takes_in(group, passer, family, own_margins, margin))
+        })
+
         (outer, own) = (outer_groups[part.strand], own_margins[part.group])
         shape.avoided = boxes_avoided(item, reach, scenes, part.group, outer, own, margin)
       }
@@ -121,18 +125,28 @@ fn boxes_avoided(
   })
 }
 
-// The legs that are near an item, of the groups that are avoiding it.
+// Whether a group keeps its own margin beside another's route, since that's its route too. No line
+// that's outside it draws back either. Rule 15 leaves out two that both have the board's margin.
+fn takes_in(group: Int, passer: Int, family: Family, own_margins: [F64], margin: F64) -> Bool {
+  (own_margins[group] != margin or own_margins[passer] != margin)
+    and family.is_ancestor(group, of: passer)
+}
+
+// The legs that are near an item, of the groups that are avoiding it and aren't taken in.
 fn legs_passing(
   item: Item,
   reach: F64,
   scenes: [Scene],
   parts: [Part],
   tree: BoxTree,
+  is_taken_in: fn(Int) -> Bool,
 ) -> List<Segment> {
   area = item.box.grown(reach)
   tree.meeting(area).filter_map(id => {
     leg = try parts[id].own_leg()
-    if leg.meets(area) and scenes[parts[id].group].is_obstacle(item) { leg } else { none }
+    group = parts[id].group
+    is_passing = leg.meets(area) and scenes[group].is_obstacle(item)
+    if is_passing and not is_taken_in(group) { leg } else { none }
   })
 }
 

@@ -176,3 +176,31 @@ test "groups with no outsiders each keep their own margin from every member" (se
     expect items.all(item => clearance(item, outline.pieces[0].edge) >= least)
   }
 }
+
+test "a wide parent keeps its margin from a member that its child's route passes" {
+  items = [card(-600, 0), card(600, 0), card(0, 10 * each(7..=20))]
+    + List.filled_by(3, i => card(0, 600 + 100 * i))
+
+  // The first group is no relative, and has the most members, so it's the outer one on their card.
+  drawn = pieces(items, [group([2, 3, 4, 5]), group([2], 48.0), group([0, 1], none, 1)])
+  expect clearance(items[2], drawn[1].edge) >= 47.8 and clearance(items[2], drawn[0].edge) >= 51.8
+}
+
+// A parent and a child that both have the board's margin are drawn as they always were.
+test "a parent of all the other groups keeps its own margin from every member" (seed: u64) {
+  set_time_limit(120s)
+  var rng = random.new(seed)
+  items = random_cards(edit rng, 3 + rng.below(4), 400.0)
+  descendants = List.filled_by(1 + rng.below(3), i => {
+    group(List.filled_by(2, _ => rng.below(items.size)), none, rng.below(i + 1))
+  })
+
+  plain = [group(List.filled_by(items.size, id => id))] + descendants
+  var groups = with_random_margins(edit rng, plain, 12.0)
+  if groups[0].margin is none {
+    for edit descendant in groups[1..] { descendant.margin = descendant.margin else 6.0 }
+  }
+
+  edge = draw_and_judge_groups(items, groups, 12.0, Options {})[0].pieces[0].edge
+  expect items.all(item => clearance(item, edge) >= (groups[0].margin else 12.0) - 0.2)
+}
