@@ -4,7 +4,7 @@ import outlines { Group, Options, Outline, Piece, Rect, draw }
 import random
 import ./judge {
   draw_and_judge_groups, expect_children_apart, flipped_rings, gap, lines_at, place_of, rect, rings,
-  with_random_parents, Place,
+  with_random_margins, with_random_parents, Place,
 }
 
 fn card(x: Int, y: Int) -> Rect { rect(x, y, 80, 60) }
@@ -112,8 +112,7 @@ test "a hole is kept for a pin that shares its nodes with a card" {
 }
 
 // A line stays a fiftieth of a step from a member's nodes, and may move by a hundredth more.
-test "a family only encloses an outsider that reaches a member's nodes" (seed: u64) {
-  set_time_limit(120s)
+fn judge_family_among_crumbs(seed: u64, has_margins: Bool) {
   var rng = random.new(seed)
   cards = List.filled_by(4, i => Rect {
     ..card(0, 0),
@@ -133,13 +132,24 @@ test "a family only encloses an outsider that reaches a member's nodes" (seed: u
     Rect { x: near.x + x, y: near.y + y, width: size, height: size }
   })
 
-  groups = [group([rng.below(4)])]
+  var groups = [group([rng.below(4)])]
     + List.filled_by(3, i => group([rng.below(4), rng.below(4)], rng.below(i + 1)))
+  if has_margins { groups = with_random_margins(edit rng, groups, 12.0) }
   for outline in draw_and_judge_groups(cards + crumbs, groups, 12.0, Options {}) {
     for id in outline.enclosed {
       expect cards.any(member => gap(on_grid(member), crumbs[id - 4]) < 0.07)
     }
   }
+}
+
+test "a family only encloses an outsider that reaches a member's nodes" (seed: u64) {
+  set_time_limit(120s)
+  judge_family_among_crumbs(seed, has_margins: false)
+}
+
+test "nor do margins of their own make a family enclose any more" (seed: u64) {
+  set_time_limit(120s)
+  judge_family_among_crumbs(seed, has_margins: true)
 }
 
 // The least box around a card whose sides are on the grid's lines.
@@ -177,8 +187,7 @@ test "on a grid, two children stay inside their parent without touching it" {
   expect pieces(cards, groups)[0].members == [0, 11, 16, 17, 18, 20, 21, 30, 31, 35, 37, 42]
 }
 
-test "on any grid, with up to four groups, no child touches its parent" (seed: u64) {
-  set_time_limit(120s)
+fn judge_family_on_grid(seed: u64, has_margins: Bool) {
   var rng = random.new(seed)
   [width, height] =
     List.filled_by(2, _ => [10.0, 80.0][rng.below(2)] * rng.float()) else panic("there are two")
@@ -192,15 +201,24 @@ test "on any grid, with up to four groups, no child touches its parent" (seed: u
     height,
   })
 
-  groups = List.filled_by(2 + rng.below(3), _ => {
+  unrelated = List.filled_by(2 + rng.below(3), _ => {
     group(List.filled_by(rng.below(5), _ => rng.below(cards.size)))
   })
 
-  _ = judged(
-    cards,
-    with_random_parents(edit rng, groups),
-    [0.1, 1.0, 3.0, 12.0, 12.0, 30.0][rng.below(6)],
-  )
+  var groups = with_random_parents(edit rng, unrelated)
+  margin = [0.1, 1.0, 3.0, 12.0, 12.0, 30.0][rng.below(6)]
+  if has_margins { groups = with_random_margins(edit rng, groups, margin) }
+  _ = judged(cards, groups, margin)
+}
+
+test "on any grid, with up to four groups, no child touches its parent" (seed: u64) {
+  set_time_limit(120s)
+  judge_family_on_grid(seed, has_margins: false)
+}
+
+test "nor does a child touch its parent on a grid, with margins of their own" (seed: u64) {
+  set_time_limit(120s)
+  judge_family_on_grid(seed, has_margins: true)
 }
 
 // A thin route passes a card by so little that its line is within a step of the card's nodes.

@@ -3,7 +3,7 @@ import outlines { Group, Options, Outline, Piece, Rect }
 import random
 import ./judge {
   all_members, draw_and_judge_groups, expect_children_apart, gap, place_of, rect, sides,
-  with_random_parents,
+  with_random_margins, with_random_parents,
 }
 
 fn card(x: Int, y: Int) -> Rect { rect(x, y, 80, 60) }
@@ -137,8 +137,7 @@ fn expect_names_inside(items: [Rect], groups: [Group], drawn: [Outline], margin:
   }
 }
 
-test "on any board, a parent holds a child's name that has room, and not its own" (seed: u64) {
-  set_time_limit(120s)
+fn judge_random_names(seed: u64, has_margins: Bool) {
   var rng = random.new(seed)
   items = List.filled_by(1 + rng.below(16), _ => {
     rect(rng.below(240), rng.below(180), rng.below(60), rng.below(40))
@@ -153,7 +152,9 @@ test "on any board, a parent holds a child's name that has room, and not its own
 
   spacings: List<F64?> = [none, none, 0.0, 20.0]
   options = Options { resolution: [2.0, 2.0, 5.0][rng.below(3)], spacing: spacings[rng.below(4)] }
-  (groups, margin) = (with_random_parents(edit rng, unrelated), [6.0, 12.0][rng.below(2)])
+  var groups = with_random_parents(edit rng, unrelated)
+  margin = [6.0, 12.0][rng.below(2)]
+  if has_margins { groups = with_random_margins(edit rng, groups, margin) }
   drawn = draw_and_judge_groups(items, groups, margin, options)
   expect_names_inside(items, groups, drawn, margin)
 
@@ -166,6 +167,16 @@ test "on any board, a parent holds a child's name that has room, and not its own
       }
     }
   }
+}
+
+test "on any board, a parent holds a child's name that has room, and not its own" (seed: u64) {
+  set_time_limit(120s)
+  judge_random_names(seed, has_margins: false)
+}
+
+test "names go by the board's margin when groups have margins of their own" (seed: u64) {
+  set_time_limit(120s)
+  judge_random_names(seed, has_margins: true)
 }
 
 test "a name is inside the parent when the steps dwarf the margin" {

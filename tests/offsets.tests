@@ -1,7 +1,10 @@
 // Groups that run together. The margin is 12, so the spacing is 4 unless a test sets it.
-import outlines { Outline, Point, Rect }
+import outlines { Group, Options, Outline, Point, Rect }
 import random
-import ./judge { distance_to, draw_and_judge, is_untangled, lines_at, rect }
+import ./judge {
+  distance_to, draw_and_judge, draw_and_judge_groups, is_untangled, lines_at, rect,
+  with_random_margins,
+}
 
 fn edge(outline: Outline) -> List<Point> { outline.pieces[0].edge }
 
@@ -129,9 +132,23 @@ test "however far apart two shared routes run, every group has its own lines" (s
   (apart, spacing) = (2 * rng.below(30), [4.0, 8.0, 12.0][rng.below(3)])
   pins = [rect(0, 0, 0, 0), rect(0, 900, 0, 0), rect(apart, 200, 0, 0), rect(apart, 1100, 0, 0)]
   groups = List<List<Int>>.filled(1 + rng.below(3), [0, 1]) + List.filled(1 + rng.below(3), [2, 3])
-  drawn = draw_and_judge(pins, groups, 12.0, 2.0, spacing)
+  expect_own_lines(draw_and_judge(pins, groups, 12.0, 2.0, spacing))
+}
 
-  // Lines have to cross where routes meet or part, but they mustn't stay together.
+test "so it has with margins of their own" (seed: u64) {
+  set_time_limit(120s)
+  var rng = random.new(seed)
+  apart = rng.below([30, 100][rng.below(2)])
+  pins = [rect(0, 0, 0, 0), rect(0, 1100, 0, 0), rect(apart, 150, 0, 0), rect(apart, 950, 0, 0)]
+  plain = List.filled(1 + rng.below(2), Group { members: [0, 1] })
+    + List.filled(1 + rng.below(2), Group { members: [2, 3] })
+
+  groups = with_random_margins(edit rng, plain, 12.0)
+  expect_own_lines(draw_and_judge_groups(pins, groups, 12.0, Options {}))
+}
+
+// Lines have to cross where routes meet or part, but they mustn't stay together.
+fn expect_own_lines(drawn: [Outline]) {
   for b in 1..drawn.size {
     for a in 0..b {
       offsets =

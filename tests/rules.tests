@@ -1,7 +1,9 @@
 // The rules, on boards that are made at random.
 import outlines { Group, Options, Rect }
 import random
-import ./judge { draw_and_judge, draw_and_judge_groups, rect, with_random_parents }
+import ./judge {
+  draw_and_judge, draw_and_judge_groups, rect, with_random_margins, with_random_parents,
+}
 
 // Coordinates are in quarters, so that sides often touch each other and the grid's lines. Among the
 // cards are points, lines and long walls.
@@ -95,8 +97,7 @@ test "a tightly tiled board keeps the rules" (seed: u64) {
 }
 
 // Cards that overlap, tiny items in a heap, or tiles, with any options and labels of any size.
-test "families keep the rules on any board" (seed: u64) {
-  set_time_limit(120s)
+fn judge_random_family(seed: u64, has_margins: Bool) {
   var rng = random.new(seed)
   (count, side, unit) = (1 + rng.below(24), 4 + rng.below(30), [1.0, 0.5, 1.0 / 3.0][rng.below(3)])
   items = match rng.below(3) {
@@ -112,7 +113,7 @@ test "families keep the rules on any board" (seed: u64) {
   }
 
   sizes: List<F64?> = [none, none, 0.0, 0.3, 5.0, 30.0]
-  groups = List.filled_by(2 + rng.below(4), _ => Group {
+  var groups = List.filled_by(2 + rng.below(4), _ => Group {
     members: List.filled_by(rng.below(6), _ => rng.below(items.size)),
     label_width: sizes[rng.below(6)],
     label_height: sizes[rng.below(6)],
@@ -125,7 +126,18 @@ test "families keep the rules on any board" (seed: u64) {
   }
 
   margin = [1e-4, 0.5, 1.0, 2.0, 3.3, 6.0][rng.below(6)]
+  if has_margins { groups = with_random_margins(edit rng, groups, margin) }
   _ = draw_and_judge_groups(items, with_random_parents(edit rng, groups), margin, options)
+}
+
+test "families keep the rules on any board" (seed: u64) {
+  set_time_limit(120s)
+  judge_random_family(seed, has_margins: false)
+}
+
+test "families with margins of their own keep the rules on any board" (seed: u64) {
+  set_time_limit(120s)
+  judge_random_family(seed, has_margins: true)
 }
 
 // Eleven steps of 0.7 round to a little under 7.7, which once showed the judge a way out.
