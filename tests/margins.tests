@@ -204,3 +204,16 @@ test "a parent of all the other groups keeps its own margin from every member" (
   edge = draw_and_judge_groups(items, groups, 12.0, Options {})[0].pieces[0].edge
   expect items.all(item => clearance(item, edge) >= (groups[0].margin else 12.0) - 0.2)
 }
+
+test "on any board, groups that give the board's margin are drawn as if they gave none" (
+  seed: u64,
+) {
+  set_time_limit(120s)
+  var rng = random.new(seed)
+  items = random_cards(edit rng, 2 + rng.below(6), 200.0)
+  unrelated = List.filled_by(3, _ => group(List.filled_by(2, _ => rng.below(items.size))))
+  (groups, margin) = (with_random_parents(edit rng, unrelated), 1.0 + 15.0 * rng.float())
+  options = Options { resolution: 2.0 + 2.0 * rng.float() }
+  expect draw(items, groups.map(each => Group { ..each, margin }), margin, options)
+    == draw(items, groups, margin, options)
+}
