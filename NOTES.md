@@ -52,7 +52,9 @@ A margin is the board's, here and below, unless it's called a group's own. That'
 ## Other rules for a group's own margin
 - It must be from half to four times the board's, even if the group has no members. The earliest group whose margin isn't is named.
 - It isn't inherited, and doesn't change which line is inside. An outer line lies at its own margin, or one spacing outside the inner line if that's farther.
+- A member is in the open if no outsider or other group's route is within three times its line's distance, counting any layers outside it.
 - Where room is short, what a wide margin adds is given up first. So in a narrow gap, lines are as far apart as with the board's margin. A thin line only comes nearer once there's no room for its own margin and the layers outside it.
+- If a wide card's line would come within a spacing of a frame's, the frame's line widens all around, to a spacing more than the card's.
 - In a wide gap on a grid, a wide route moves out as far as rule 8 needs. One that runs with an earlier group's stays with it instead, and is narrower there.
 - Unless both have the board's margin, a parent doesn't draw back from a descendant's route, and neither does a line that's outside it around the same item.
 

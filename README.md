@@ -32,14 +32,14 @@ Lengths are in any one unit, and y grows downward.
 | | |
 |-|-|
 | `items` | Rectangles, which may overlap, or be lines or points. |
-| `groups` | Each has `members`, which are positions in `items`, and may give its name's `label_width` and `label_height`. Groups may share items. One that's inside another gives that one's position as its `parent`. |
-| `margin` | The space between a member and its outline, where there's room. |
+| `groups` | Each has `members`, which are positions in `items`, and may give its name's `label_width` and `label_height`. Groups may share items. One that's inside another gives that one's position as its `parent`. One that should be fatter or thinner gives its own `margin`. |
+| `margin` | The space between a member and its outline, where there's room. Below, "a margin" is this one, the board's. |
 | `Options { resolution }` | The step of the grid that outlines are traced on. The default is a sixth of the margin. |
 | `Options { spacing }` | The offset between outlines that run together. The default is a third of the margin. |
 
 Leave lanes and other backdrops out of `items` if cards may straddle them. An outsider that only partly covers a member blocks its routes, so such a card can end up as a piece of its own.
 
-`draw` fails with a `Problem` that names what's wrong, such as a negative size, a member or a parent that doesn't exist, a group that's its own ancestor, or an item over a billion steps from the origin, where floats are too coarse.
+`draw` fails with a `Problem` that names what's wrong, such as a negative size, a member or a parent that doesn't exist, a group that's its own ancestor, a group's margin that's out of range, or an item over a billion steps from the origin, where floats are too coarse.
 
 ## What you get
 There's an `Outline` for each group, in order.
@@ -55,7 +55,7 @@ There's an `Outline` for each group, in order.
 
 Where members and routes meet, the joint is rounded to a radius of one margin. With just two members on the board, neither one group's outline nor two groups' bends by more than 30 degrees, measured over a sixth of the margin on each side of a spot. That's at the default spacing, and the default resolution or a finer one. On fuller boards, these places can still be sharp:
 - The mouth of a bay that's just under two margins wide, where three or more members or routes make its sides. About 1 in 20,000 boards of ten scattered cards has one.
-- A joint within about three margins of an outsider, since keeping that out comes first.
+- A joint within about three margins of an outsider, or a wide group's line within three of its own, since keeping that out comes first.
 - A joint that's squeezed to make room for another group, as where its route passes between two members.
 
 A route keeps to the middle of a gap of up to four margins. On a grid of cards whose gaps are eight steps or more, a lone group's outline stays at least a sixth of the gap from the middle of each side of every outsider, and two groups whose routes run along one gap each show their own lines. That covers up to four groups, or eight that link the same two items, and lines may still meet where routes cross or part.
@@ -78,7 +78,7 @@ drawn = outlines.draw(items, groups, margin: 12.0)
 **Paint parents first,** or a parent's fill will cover its children. Outlines come back in the order of the groups, so that's easiest if each parent is listed before its children.
 
 - A parent has the members that it lists and those of all its descendants. Its other members are outsiders to a child. Siblings may share items, and may cross.
-- A parent surrounds the whole of each child, routes included, and only adds routes to join what's still apart. In the open, its line is one spacing outside the child's.
+- A parent surrounds the whole of each child, routes included, and only adds routes to join what's still apart. In the open, its line is one spacing outside the child's, or at its own margin if that's farther.
 - A child's name is inside its parent, which swells around it. That takes a spot whose box covers no item or name, and is three margins from the parent's outsiders. With no such spot, as in the middle of a tight grid, the name may lie across the parent's line.
 - A parent's own name is outside its edge, and clear of its children's names.
 
@@ -88,6 +88,26 @@ The limits are these:
 - If a step is about as long as the margin, or longer, a name needs a little over two steps from the parent's outsiders, across or down, even if that's more than three margins.
 - Children's names are placed before their parents are traced. So they choose before other names, and another family's line can still cross one.
 - A parent has to go around a child's name, so a huge name costs as much as a huge item.
+
+## A margin of its own for one group
+Give a group a `margin` to make it stand out, or to play it down.
+
+```stet
+groups = [
+  Group { members: [0, 1], margin: 24.0 },  // Fatter, as when it's selected.
+  Group { members: [2, 3], margin: 6.0 },   // Thinner.
+  Group { members: [4] },                   // The board's 12.
+]
+
+drawn = outlines.draw(items, groups, margin: 12.0)
+```
+
+It must be from half to four times the board's margin. Otherwise `draw` fails with `bad_group_margin`, which names the earliest such group, even if it has no members.
+
+- It sets the space between the group's members and its outline, and the width of its routes. All else goes by the board's margin, including the default resolution and spacing, the size of a name and the radius of a joint.
+- It isn't inherited, and doesn't change which line is inside. An outer line lies at its own margin, or one spacing outside the inner line if that's farther. So a fat group pushes out its parent, and any larger group, around the items and along the routes that they share.
+- A line comes nearer where room is short, which starts at about three times its own distance from an outsider or another group's route. In a narrow gap, a fat group looks like any other.
+- In the open, the outline is at least the group's own margin from each member, to within a tenth of a step. That's at the default resolution or a finer one. On a coarser grid, a margin of under five steps can lose more around a corner.
 
 ## Speed
 Time and memory grow with the outlines' length in steps, and not with the board's area or with the items that are far from a group. Halving the step takes up to four times as long, and nothing limits the work, so bound the coordinates and the resolution if they come from strangers. Time also grows with the square of the number of items in one pile, of groups on one item and, once there are tens of thousands, of pieces or of items in a row that one route passes.
@@ -105,12 +125,14 @@ These times are from bench/main.stet, on one core, with each group scattered ove
 
 A board with parents mostly takes one to two times as long as it would with the members spelled out. Each ancestor goes around all its descendants' routes and names, so deep families can take more: about 2.5 times for 63 groups in six generations that are scattered over a grid, and about 3 for a chain of 30 on one card. Groups with no members cost next to nothing, however deep.
 
+If every group has four times the board's margin, most of these boards take one to two times as long. A fine resolution or a pile of cards can make that three to five.
+
 ## What's proved, and what's tested
 The numbers are those of the rules in NOTES.md.
 
 ### Proved of `draw`
 These hold for every call that ends. That it ends, without a panic, is only tested. Distances are measured in steps, so scaling back to your unit can round them a little. A group's members include all its descendants'.
-- It refuses exactly the input that a `Problem` describes, including missing parents and loops, and otherwise returns an outline for each group. Which problem it names is only tested.
+- It refuses exactly the input that a `Problem` describes, including missing parents, loops and a group's margin that's out of range, and otherwise returns an outline for each group. Which problem it names is only tested.
 - **Rule 3.** An item in `enclosed` is an outsider that's within two steps of a member, both across and down. The list is in order, with no repeats.
 - **Rule 7.** Each piece's `label.at` is on that piece's edge. The label's box is only tested.
 - **Part of rules 1 and 2.** No corner of an edge or a hole touches a member, or an outsider that's over two steps from every member. The proof stops at the corners: that the lines between them are clear too, that members are inside and outsiders outside, and that `enclosed` misses nothing are only tested.
@@ -138,6 +160,9 @@ These hold for every call that ends. That it ends, without a panic, is only test
 | 12 | The judge checks every child against its parent, along both their lines, on random families with any options. Lines that mustn't touch are tested on random grids, with margins from a twentieth of a step to 15 steps. |
 | 13 | Random families with tiny outsiders all around their cards only enclose those that reach a member's own grid nodes. |
 | Families | Rules 1 to 5, 7, 9 and 11 are tested on random families too. A dense search of each child's edge finds no room for a name that's outside its parent. Which routes a parent adds is tested on simple scenes. |
+| 14 | Random boards with no outsiders, whose groups share all their members or are one family. Also the thinnest margin at 256 places on the grid. |
+| 15 | Giving the board's margin is compared with giving none, on random boards. That the drawing and its speed are what they were before was compared by hand. |
+| Own margins | Rules 1 to 13 are tested with random margins too, and so are the places of lines that share a card and a route. |
 | The rest | The order of members, repeats, the defaults and a label's choice of spot are tested on random boards. The `spacing` is tested on simple scenes. |
 | Speed | test/growth.stet times long outlines against short ones, boards with and without 100,000 distant items, and families against the same groups spelled out. |
 
