@@ -132,28 +132,31 @@ The numbers are those of the rules in NOTES.md.
 
 ### Proved of `draw`
 These hold for every call that ends. That it ends, without a panic, is only tested. Distances are measured in steps, so scaling back to your unit can round them a little. A group's members include all its descendants'.
-- It refuses exactly the input that a `Problem` describes, including missing parents, loops and a group's margin that's out of range, and otherwise returns an outline for each group. Which problem it names is only tested.
-- **Rule 3.** An item in `enclosed` is an outsider that's within two steps of a member, both across and down. The list is in order, with no repeats.
+- It refuses exactly the input that a `Problem` describes, and otherwise returns an outline for each group. That covers missing parents, loops and a group's margin that's out of range. Which problem it names is only tested.
+- **Part of rules 1 and 2.** No corner of an edge or a hole touches a member, or an outsider that's over two steps from every member.
+- **Part of rule 3.** `enclosed` lists only outsiders that are within two steps of a member, both across and down. The list is in order, with no repeats.
 - **Rule 7.** Each piece's `label.at` is on that piece's edge. The label's box is only tested.
-- **Part of rules 1 and 2.** No corner of an edge or a hole touches a member, or an outsider that's over two steps from every member. The proof stops at the corners: that the lines between them are clear too, that members are inside and outsiders outside, and that `enclosed` misses nothing are only tested.
-- Each member is listed in exactly one piece, and a piece lists members only, and at least one. That it's the piece around that member is only tested.
+- Each member is listed in exactly one piece. A piece lists at least one member, and nothing else.
 
-### Proved of the steps along the way
-- The search for loops finds the earliest group that's its own ancestor, if there is one.
-- An item's block of grid nodes reaches to its sides, and no more than a step beyond.
-- A search for the boxes that meet an area finds all of them and no others. Searches along a route, for the nearest item or for the doors between parts of the space use other code, which is only tested.
-- A traced ring never passes between two nodes of a member, or of an outsider that's over two steps from every member.
-- Following the edge of any set of nodes never comes to a dead end, and two parts of the edge never merge.
+**Which side of an outline an item is on isn't proved.** So it's only tested that each member is inside the piece that lists it, that `enclosed` names just the outsiders that are wholly or partly inside, and that the lines between corners touch no other item. How far a line is from its members, with any margin, is only tested too.
+
+### Proved of its parts
+An outline is traced on a grid, whose points are called nodes. An item's nodes are the smallest rectangle of them that covers it. The traced line is then smoothed, and its needless points are dropped.
+- The search for loops among parents finds the earliest group that's its own ancestor, if there is one.
+- An item's nodes reach to its sides, and no more than a step beyond.
+- A search for the rectangles that meet an area finds all of them and no others. The other searches, such as along a route or for the nearest item, are only tested.
+- A traced line never passes between two neighboring nodes of one member, or of one outsider that's over two steps from every member.
+- Following the edge of any set of nodes never comes to a dead end, and two parts of the edge never merge. That tracing finds the whole of that edge is only tested.
 - Smoothing only slides each point along its own grid line. So does moving a line clear of a child's, or back from an outsider.
-- Dropping needless points keeps the rest in order, once around the ring, and each dropped point is within a hundredth of a step of the side that replaces it. That's less than 0.7 of a point's least distance from a node. That such a small move can't carry a line across an item or a ring is only tested, on rings that are as tight as they can be.
-- Each cut that splits the space for routes loses no node. Given the items near a part, it's only called open if no obstacle meets it, and only called blocked if an obstacle covers it and no member meets it. That all the parts are kept, and the search through them, are only tested.
-- Members and routes that were found to run together get different layers, and one that runs with nothing earlier gets the innermost. Finding them, leaving out a descendant's route that the parent goes around anyway, and turning layers into lines, are only tested.
+- Dropping points keeps the rest in order, and each dropped point is within a hundredth of a step of the side that replaces it. That such a small move can't carry a line across an item or another line is only tested.
+- To find routes, the board is cut into rectangles, and no cut loses a node. One only counts as open if none of the outsiders to avoid meets it, and as blocked if such an outsider covers it and no member meets it. Gathering the items near each rectangle, keeping all the rectangles and finding a way through them are only tested.
+- Members and routes that were found to run together are put in different layers, counted from the inside out. One that runs with nothing earlier is in the innermost. Finding which run together, and how far out each layer's line is drawn, are only tested.
 
 ### Only tested
 | Rules | How |
 |-|-|
-| 1, 2, 4 and 5 | A judge that shares no code with the package checks them on random boards. Members are inside, outsiders are outside or rightly listed, a flood fill finds no way between two pieces, and no ring crosses or touches itself or another of its group. It also checks that each hole has an outsider, and each label's box has its size and stands just outside the edge. |
-| 6 | Lines are measured along a shared item's sides, with two to four groups, and random neighbors eight steps away or more. Those may be outsiders, members or frames. Also with up to six groups on a card in nested frames. Items that partly overlap aren't covered. |
+| 1, 2, 4 and 5 | A judge that shares no code with the package checks them on random boards. Members are inside, outsiders are outside or rightly listed, a flood fill finds no way between two pieces, and no ring crosses or touches itself or another of its group. It also checks that each hole has an outsider, and each label's box has its size and stands just outside the edge at its spot. The box may still cross the edge elsewhere. |
+| 6 | Lines are measured along a shared item's sides, with two to four groups, and random neighbors eight steps away or more. Those may be outsiders, members or frames. Also with up to six groups on a card in nested frames. Items that partly overlap aren't covered, and neither is a parent's line around a child's name. |
 | 8 | Random grids, at many resolutions and margins, and with different gaps across and down. |
 | 9 | Two to four groups on random grids, and up to eight on one route through a gap. Also two shared routes side by side, at any distance. |
 | 10 and 11 | Random pairs of any size from points to frames, a card at 1,736 places near another, and slits that a joint's curve only just fits. Margins and routes are checked for their widths too. Larger groups are tested on bays and on 400 boards of ten cards. |
