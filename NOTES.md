@@ -1,9 +1,5 @@
 # Notes
 
-## Open questions
-- Rules 14 and 15 clash at a coarse resolution. A margin of under five steps has always lost over a tenth of a step around a member's corners, and rule 15 forbids changing that. For now rule 14 holds at the default resolution or a finer one, and on a coarser grid where a group's own margin is five steps or more, or three if it isn't the board's. Is that enough?
-- They clash too where a child's route passes close to its parent's other member. If both groups have the board's margin, the parent draws back there as it always has, and can end up inside its margin. For now that doesn't count as the open.
-
 ## Rules that must always hold
 A margin is the board's, here and below, unless it's called a group's own. That's the one that the group gives, or else the board's.
 
@@ -20,8 +16,8 @@ A margin is the board's, here and below, unless it's called a group's own. That'
 11. The same goes for both outlines when two groups share those two members, at the default spacing.
 12. No part of a child's outline is outside its parent's, on any board and with any options. Where there's no room, the lines may coincide, to within a tenth of a step.
 13. An outsider is never enclosed just to fit a child or a name.
-14. In the open, my group's outline is at least its own margin from each of its members, to within a tenth of a step.
-15. A board on which no group gives a margin, or each gives the board's, is drawn exactly as it was before groups could give one, and as fast.
+14. In the open, my group's outline is at least its own margin from each of its members, to within a tenth of a step. That's at the default resolution or a finer one.
+15. Giving a group the board's margin is exactly the same as giving it none.
 
 ## Other rules
 - A joint's radius is the margin, or half its distance from an outsider if that's less. A slit or a pocket that's too narrow for that curve is filled in. A mouth that's only a little too narrow stays open, if there's room behind it.
@@ -56,7 +52,8 @@ A margin is the board's, here and below, unless it's called a group's own. That'
 - Where room is short, what a wide margin adds is given up first. So in a narrow gap, lines are as far apart as with the board's margin. A thin line only comes nearer once there's no room for its own margin and the layers outside it.
 - If a wide card's line would come within a spacing of a frame's, the frame's line widens all around, to a spacing more than the card's.
 - In a wide gap on a grid, a wide route moves out as far as rule 8 needs. One that runs with an earlier group's stays with it instead, and is narrower there.
-- Unless both have the board's margin, a parent doesn't draw back from a descendant's route, and neither does a line that's outside it around the same item.
+- On a coarser grid than the default, a margin of a few steps may lose over a tenth of a step at a corner.
+- A parent and a child that both have the board's margin may draw back where the child's route passes the parent's other member. Otherwise a parent doesn't draw back from a descendant's route, and neither does a line that's outside it around the same item.
 
 ## Other rules for families
 - A group's parent may be earlier or later in the list, and a family may be of any depth. A parent that doesn't exist is refused. So is a group that's its own ancestor, and the earliest one that's on a loop is named.

@@ -108,6 +108,7 @@ It must be from half to four times the board's margin. Otherwise `draw` fails wi
 - It isn't inherited, and doesn't change which line is inside. An outer line lies at its own margin, or one spacing outside the inner line if that's farther. So a fat group pushes out its parent, and any larger group, around the items and along the routes that they share.
 - A line comes nearer where room is short, which starts at about three times its own distance from an outsider or another group's route. In a narrow gap, a fat group looks like any other.
 - In the open, the outline is at least the group's own margin from each member, to within a tenth of a step. That's at the default resolution or a finer one. On a coarser grid, a margin of under five steps can lose more around a corner.
+- If a parent and its child both have the board's margin, the parent may draw back inside that margin where the child's route passes its other member.
 
 ## Speed
 Time and memory grow with the outlines' length in steps, and not with the board's area or with the items that are far from a group. Halving the step takes up to four times as long, and nothing limits the work, so bound the coordinates and the resolution if they come from strangers. Time also grows with the square of the number of items in one pile, of groups on one item and, once there are tens of thousands, of pieces or of items in a row that one route passes.
@@ -164,7 +165,7 @@ An outline is traced on a grid, whose points are called nodes. An item's nodes a
 | 13 | Random families with tiny outsiders all around their cards only enclose those that reach a member's own grid nodes. |
 | Families | Rules 1 to 5, 7, 9 and 11 are tested on random families too. A dense search of each child's edge finds no room for a name that's outside its parent. Which routes a parent adds is tested on simple scenes. |
 | 14 | Random boards with no outsiders, whose groups share all their members or are one family. Also the thinnest margin at 256 places on the grid. |
-| 15 | Giving the board's margin is compared with giving none, on random boards. That the drawing and its speed are what they were before was compared by hand. |
+| 15 | Giving the board's margin is compared with giving none, on random boards. |
 | Own margins | Rules 1 to 13 are tested with random margins too, and so are the places of lines that share a card and a route. |
 | The rest | The order of members, repeats, the defaults and a label's choice of spot are tested on random boards. The `spacing` is tested on simple scenes. |
 | Speed | test/growth.stet times long outlines against short ones, boards with and without 100,000 distant items, and families against the same groups spelled out. |

@@ -126,7 +126,7 @@ fn boxes_avoided(
 }
 
 // Whether a group keeps its own margin beside another's route, since that's its route too. No line
-// that's outside it draws back either. Rule 15 leaves out two that both have the board's margin.
+// that's outside it draws back either. NOTES.md leaves out two that both have the board's margin.
 fn takes_in(group: Int, passer: Int, family: Family, own_margins: [F64], margin: F64) -> Bool {
   (own_margins[group] != margin or own_margins[passer] != margin)
     and family.is_ancestor(group, of: passer)

@@ -10,7 +10,7 @@ import ./smoothing { polygon_of }
 import ./sparing { Spared }
 
 // Around a corner whose radius is under this many steps, smoothing could cost a group a tenth of a
-// step of its own margin. Rule 15 keeps a group that has the board's margin as it is.
+// step of its own margin. For the board's margin on a coarse grid, NOTES.md allows that.
 const tight_radius = 6.0
 
 // One connected part of a group's outline. `members` are the items' ids.

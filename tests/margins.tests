@@ -186,7 +186,7 @@ test "a wide parent keeps its margin from a member that its child's route passes
   expect clearance(items[2], drawn[1].edge) >= 47.8 and clearance(items[2], drawn[0].edge) >= 51.8
 }
 
-// A parent and a child that both have the board's margin are drawn as they always were.
+// A parent and a child that both have the board's margin may draw back, so that's left out.
 test "a parent of all the other groups keeps its own margin from every member" (seed: u64) {
   set_time_limit(120s)
   var rng = random.new(seed)
