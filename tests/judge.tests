@@ -50,6 +50,8 @@ fn winding(border: [Side], p: Point) -> Int {
     - border.count(side => side.b.y <= p.y < side.a.y and turn(side, p) < 0.0)
 }
 
+pub fn is_inside(edge: [Point], p: Point) -> Bool { winding(sides(edge), p) == 1 }
+
 pub type Place = inside | outside | across
 
 // Where a rectangle is, once it's been grown by `slack`.
