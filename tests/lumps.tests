@@ -1,5 +1,6 @@
 // A route is a smooth band, with no lumps or horns. The board's margin is 12.
 import outlines { Group, Options, Point, Rect }
+import random
 import ./judge { distance_to, distance_to_rect, draw_and_judge_groups, is_inside, lines_at, rect }
 
 fn card(x: Int, y: Int) -> Rect { rect(x, y, 80, 60) }
@@ -63,6 +64,31 @@ test "no pair of cards has a lump, on a grid with two taken out" {
   cards = cells.map(i => card(100 * (i % 8), 80 * (i / 8)))
   first = each(0..45)
   for second in first + 1..46 {
+    expect lump_in(edge_of(cards, first, second), [cards[first], cards[second]]) is none
+  }
+}
+
+// Cards of any size, with any gaps that let a route through. Up to half the cells are empty.
+fn random_grid(edit rng: random.Rng) -> List<Rect> {
+  sizes = List.filled_by(2, _ => 4.0 + [36.0, 100.0, 240.0][rng.below(3)] * rng.float())
+  gaps = List.filled_by(2, _ => 6.0 + [14.0, 24.0, 54.0, 240.0][rng.below(4)] * rng.float())
+  (across, down) = (sizes[0] + gaps[0], sizes[1] + gaps[rng.below(2)])
+  (columns, shift, empty_share) = (3 + rng.below(6), 2.0 * rng.float(), F64(rng.below(6)) / 10.0)
+  cells = List.filled_by(columns * (3 + rng.below(5)), i => i)
+  cells.filter(i => i == 0 or i == cells.size - 1 or rng.float() >= empty_share).map(i => Rect {
+    x: shift + F64(i % columns) * across,
+    y: shift + F64(i / columns) * down,
+    width: sizes[0],
+    height: sizes[1],
+  })
+}
+
+test "on any grid, with or without empty cells, no route has a lump" (seed: u64) {
+  set_time_limit(120s)
+  var rng = random.new(seed)
+  for _ in 0..12 {
+    cards = random_grid(edit rng)
+    (first, second) = (rng.below(cards.size), rng.below(cards.size))
     expect lump_in(edge_of(cards, first, second), [cards[first], cards[second]]) is none
   }
 }
