@@ -18,6 +18,7 @@ A margin is the board's, here and below, unless it's called a group's own. That'
 13. An outsider is never enclosed just to fit a child or a name.
 14. In the open, my group's outline is at least its own margin from each of its members, to within a tenth of a step. That's at the default resolution or a finer one.
 15. Giving a group the board's margin is exactly the same as giving it none.
+16. On a grid of cards, with or without empty cells, the route of a lone group of two has no lump. At the default resolution, no circle that's over one and a half margins across fits in its outline, if its center is over four margins from both members.
 
 ## Other rules
 - A joint's radius is the margin, or half its distance from an outsider if that's less. A slit or a pocket that's too narrow for that curve is filled in. A mouth that's only a little too narrow stays open, if there's room behind it.
@@ -29,7 +30,7 @@ A margin is the board's, here and below, unless it's called a group's own. That'
 - The grid is fixed to the origin, so moving a whole board by part of a step can change which narrow gaps are passable.
 - Near an outsider, or another group's route, an outline takes about two fifths of the gap at most, instead of its own margin. Against an outsider that partly overlaps a member, it hugs the member, even along a side that the outsider doesn't cross, and even if that hides another line.
 - A route is as wide as its group's own margin, and tries to stay two margins from outsiders. It takes a detour to avoid a narrow gap, if the detour isn't long.
-- In a gap of up to four margins, a route keeps to the middle, if the gap is a few steps wide or more. In a wider gap on a grid, it stays two margins from the side, or as much more as rule 8 needs. Any other wide gap counts as open space.
+- In a gap of up to four margins, a route keeps to the middle, if the gap is a few steps wide or more. In a wider gap on a grid, such as an empty cell, it stays two margins from the middle of a card's side, or as much more as rule 8 needs. It may come nearer toward the card's corners, or if the card is short. Any other wide gap counts as open space.
 - For rule 8, a route doesn't run along a gap if it's shorter than the gap is wide, or if the card beside it is under half that long. It may then keep only a sixth of the smaller gap.
 - For rule 9, lines may meet where routes cross or part, or where a margin that's longer than a card reaches into the gap from a member.
 - In a gap of eight steps, two groups' lines are half a step apart or more. Others that run with them anywhere along the route take a share of that, so eight groups' lines are about an eighth of a step apart.

@@ -3,6 +3,7 @@
 // Costs alone don't do that. They hardly vary across a narrow gap, and a leg along one only gets
 // farther from the side if both its ends move at once. So each place near an obstacle has a
 // clearance that's due there, and a route that has less is pushed straight out to it.
+import ./kinks { without_kinks }
 import ./plane { Bounds, Segment, Vec }
 import ./scene { Item }
 import ./terrain { Terrain }
@@ -30,7 +31,7 @@ pub fn centered(terrain: Terrain, route: [Vec]) -> List<Vec> {
   }
 
   surveyor.extend(edit path, route[route.size - 1])
-  path
+  without_kinks(terrain, path)
 }
 
 // Continues a path to `end`, bending it wherever it's too close to an obstacle.
@@ -104,13 +105,32 @@ fn Surveyor.due(self, near: Item, spot: Bounds, outward: Vec) -> F64 {
     // Around a corner, an ellipse joins the middle of one gap to the middle of the next.
     if is_beside { gap / 2.0 } else { 0.5 / outward.over(near.box.separation(far.box)).length() }
   } else if is_beside and grid_gap is not none and are_lined_up(near.box, far.box) {
-    max(berth, @grid_share(gap))
+    @due_in_wide_gap(near.box, spot.low, outward, gap, all_around)
   } else {
     // Among scattered items, a wider gap is open space. Its middle would be a needless detour.
     0.0
   }
 
   max(in_gap, all_around)
+}
+
+// A wide gap's share is due at the middle of a box's side, and falls to `at_ends` toward its
+// corners, so that a route swings out and back. A short side is due less, or the swing would be a
+// spike.
+fn Surveyor.due_in_wide_gap(
+  self,
+  box: Bounds,
+  point: Vec,
+  outward: Vec,
+  gap: F64,
+  at_ends: F64,
+) -> F64 {
+  along = outward.perpendicular()
+  side = box.size().dot(along).abs()
+  if side == 0.0 { return at_ends }
+  at_middle = max(min(@terrain.berth, side), @grid_share(min(gap, 4.0 * side)))
+  off_middle = (point - box.center()).dot(along) / (side / 2.0)
+  at_middle + (at_ends - at_middle) * off_middle.powi(2)
 }
 
 // The gap from an item to its nearest neighbor, if they're in a row or a column, as on a grid.

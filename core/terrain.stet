@@ -46,3 +46,13 @@ pub fn Terrain.cost(self, from: Vec, to: Vec) -> F64 {
 pub fn Terrain.total_cost(self, path: [Vec]) -> F64 {
   plane.legs(path).map(leg => @cost(leg.from, leg.to)).sum()
 }
+
+// How near a leg comes to an obstacle, or the berth if that's less.
+pub fn Terrain.clearance(self, leg: Segment) -> F64 {
+  var clearance = @berth
+  @scene.each_obstacle_along(leg, @berth, obstacle => {
+    clearance = min(clearance, leg.gap(obstacle))
+  })
+
+  clearance
+}
