@@ -1,0 +1,75 @@
+// No group's line hides another's, where there's room. The board's margin is 12 and a step is 2.
+import outlines { Group, Options, Outline, Point, Rect }
+import ./judge { distance_to, draw_and_judge_groups, flipped_rings, lines_at, rect, rings, sides }
+
+fn card(x: Int, y: Int) -> Rect { rect(x, y, 80, 60) }
+
+fn group(take members: List<Int>, margin: F64? = none, parent: Int? = none) -> Group {
+  Group { members, margin, parent }
+}
+
+// A place where a ring has stayed within a quarter of a step of some others for over two margins.
+fn hidden_spot(ring: [Point], others: [List<Point>]) -> Point? {
+  var length_near = 0.0
+
+  // A stretch may pass the ring's first point, so the walk goes on until it's clear of the others.
+  for i, side in sides(ring) + sides(ring) {
+    if i >= ring.size and length_near == 0.0 { break }
+    (dx, dy) = (side.b.x - side.a.x, side.b.y - side.a.y)
+    var along = 0.0
+    while along < dx.hypot(dy) {
+      share = along / dx.hypot(dy)
+      spot = Point { x: side.a.x + share * dx, y: side.a.y + share * dy }
+      distance = others.map(other => distance_to(other, spot)).min() else F64.infinity()
+      stride = max(distance - 0.5, 0.5)
+      length_near = if distance <= 0.5 {
+        length_near + min(stride, dx.hypot(dy) - along)
+      } else {
+        0.0
+      }
+
+      if length_near > 24.0 { return spot }
+      along += stride
+    }
+  }
+
+  none
+}
+
+test "the measure sees lines that stay together for over two margins, and not ones that cross" {
+  square = [(0.0, 0.0), (99.0, 0.0), (99.0, 99.0), (0.0, 99.0)].map(((x, y)) => Point { x, y })
+  (width, gap) = each((26.0, 0.4), (26.0, 0.6), (22.0, 0.4), (26.0, -30.0))
+  above = [(9.0, -50.0), (9.0 + width, -50.0), (9.0 + width, -gap), (9.0, -gap)].map(
+    ((x, y)) => Point { x, y }
+  )
+
+  expect (hidden_spot(square, [above]) is not none) == (width > 24.0 and gap == 0.4)
+}
+
+// Draws groups that each have to be one piece, and expects no line to be hidden.
+fn draw_apart(items: [Rect], groups: [Group]) -> List<Outline> {
+  drawn = draw_and_judge_groups(items, groups, 12.0, Options {})
+  for i, outline in drawn {
+    expect outline.pieces.size == 1
+    for other in drawn[..i] {
+      for ring in rings(outline) { expect hidden_spot(ring, rings(other)) is none }
+    }
+  }
+
+  drawn
+}
+
+// Where an outline crosses the upright line at `x`, from top to bottom.
+fn lines_down(outline: Outline, x: F64) -> List<F64> { lines_at(flipped_rings(rings(outline)), x) }
+
+test "a frame's line is apart from that of a group with a card in it, and a frame beside it" {
+  items = [rect(0, 0, 300, 200), rect(0, 200 + each(16..=30), 300, 200), card(20, 20)]
+  drawn = draw_apart(items, [group([0]), group([1, 2])])
+  expect lines_down(drawn[0], 200.0)[1] + 1.0 <= lines_down(drawn[1], 200.0)[0]
+  expect drawn[0].enclosed == [2] and drawn[1].enclosed == [0]
+}
+
+test "a frame's line is apart from that of a group with a card in it, and a card beside it" {
+  items = [rect(0, 0, 300, 200), card(300 + each(16..=30), 120), card(20, 20)]
+  _ = draw_apart(items, [group([0]), group([1, 2])])
+}
