@@ -1,6 +1,10 @@
 // No group's line hides another's, where there's room. The board's margin is 12 and a step is 2.
 import outlines { Group, Options, Outline, Point, Rect }
-import ./judge { distance_to, draw_and_judge_groups, flipped_rings, lines_at, rect, rings, sides }
+import random
+import ./judge {
+  distance_to, draw_and_judge_groups, flipped, flipped_rings, lines_at, rect, rings, sides,
+  with_random_margins,
+}
 
 fn card(x: Int, y: Int) -> Rect { rect(x, y, 80, 60) }
 
@@ -72,4 +76,38 @@ test "a frame's line is apart from that of a group with a card in it, and a fram
 test "a frame's line is apart from that of a group with a card in it, and a card beside it" {
   items = [rect(0, 0, 300, 200), card(300 + each(16..=30), 120), card(20, 20)]
   _ = draw_apart(items, [group([0]), group([1, 2])])
+}
+
+// Half the boards have no margins of the groups' own.
+fn with_any_margins(edit rng: random.Rng, groups: [Group]) -> List<Group> {
+  if rng.below(2) == 0 { groups } else { with_random_margins(edit rng, groups, 12.0) }
+}
+
+// A frame with an item below it. Each holds a small item, and each is in a group that may have the
+// other's small one.
+test "in the gap beside a frame, each line is nearer its own item, whatever's in them" (seed: u64) {
+  set_time_limit(120s)
+  var rng = random.new(seed)
+  gap = 16 + rng.below([16, 110][rng.below(2)])
+  items = [
+    rect(0, 0, 400, 240),
+    rect(0, 240 + gap, 400, 60 + rng.below(180)),
+    card(rng.below(40), rng.below(100)),
+    rect(rng.below(40), 260 + gap, 30, 20),
+  ]
+
+  choices: List<List<Int>> = [[0], [1], [1, 2]]
+  listed = [group(if rng.below(2) == 0 { [0] } else { [0, 3] }), group([1, 2])]
+    + List.filled_by(rng.below(3), _ => group(choices[rng.below(3)]))
+  var groups = with_any_margins(edit rng, listed)
+  rng.shuffle(edit groups)
+  is_flipped = rng.below(2) == 0
+  middle = 240.0 + F64(gap) / 2.0
+  for i, outline in draw_apart(
+    items.map(item => if is_flipped { flipped(item) } else { item }),
+    groups,
+  ) {
+    lines = if is_flipped { lines_at(rings(outline), 330.0) } else { lines_down(outline, 330.0) }
+    expect if groups[i].members.has(0) { lines[1] < middle } else { lines[0] > middle }
+  }
 }
