@@ -8,7 +8,7 @@ A margin is the board's, here and below, unless it's called a group's own. That'
 3. An item is only enclosed if it's too close to a member to be told apart at my resolution.
 4. My group is in one piece, unless outsiders leave no way through.
 5. An outline is closed, and never crosses or touches itself.
-6. Groups that share an item don't hide each other's outlines around it, where there's room. There's none where items partly overlap.
+6. Where there's room, no group's line hides another's around an item that they share, or between a frame and a member beside it. There's none where items partly overlap. Two lines are hidden if they stay within a quarter of a step of each other for over two margins of their length.
 7. Each piece has a spot for its name, and that spot is on its outline.
 8. On a grid of cards whose gaps are eight steps or more, a lone group's outline stays at least a sixth of the gap from the middle of each side of every outsider. If rows and columns have different gaps, the smaller holds all around a card, and a gap's own width holds for a route that runs along it.
 9. Two groups whose routes both run along such a gap show two separate lines on each side. That covers up to four groups, or eight that link the same two items.
@@ -24,7 +24,7 @@ A margin is the board's, here and below, unless it's called a group's own. That'
 - A joint's radius is the margin, or half its distance from an outsider if that's less. A slit or a pocket that's too narrow for that curve is filled in. A mouth that's only a little too narrow stays open, if there's room behind it.
 - Of boards with ten scattered cards in one group, at most 1 in 50 has a bend over 45 degrees.
 - An outline may have holes, so that an outsider that's ringed by members is still left outside.
-- An outsider that wholly covers a member, as a frame does, is listed as enclosed. It doesn't block that group's routes. It only narrows its margin around a nearby item that's shared with an outer group, which has to avoid it.
+- An outsider that wholly covers a member, as a frame does, is listed as enclosed. It doesn't block that group's routes. But if another group has a line around that frame, a member that's over two steps outside it leaves room as it would for any outsider. A frame with no line only narrows the margin around a nearby item that's shared with an outer group, which has to avoid it.
 - An outsider that lies wholly in one member, as a card in a frame does, is listed as enclosed too, and the outline doesn't draw back from it. For both, sides that are within a millionth of a step count as flush.
 - An outsider that only partly covers a member still blocks a route. So a card that straddles two adjoining frames is walled in, and is a piece of its own.
 - The grid is fixed to the origin, so moving a whole board by part of a step can change which narrow gaps are passable.

@@ -16,6 +16,9 @@ import ./scene { Item, Scene }
 // Routes that stay within this many steps of each other, for as many, always run together.
 const narrow = 6.0
 
+// A frame that's within this many steps of a member leaves no room for two lines between them.
+const narrowest = 2.0
+
 // `owner` is the group itself, unless the strand is a route that it has from a descendant.
 type Strand { group: Int, owner: Int, cores: List<Core> }
 
@@ -69,6 +72,8 @@ pub fn shapes_of(
     for inner in lower { outer_groups[inner].push(strands[id].group) }
   }
 
+  outlined =
+    Set.of(parts.filter_map(part => if part.core is :member(item) { item.id } else { none }))
   var shapes = List.filled(scenes.size, List<Shape>())
   for part in parts {
     (base, surplus) = (radius_for(margin, part.core), surpluses[part.strand])
@@ -84,7 +89,7 @@ pub fn shapes_of(
         })
 
         (outer, own) = (outer_groups[part.strand], own_margins[part.group])
-        shape.avoided = boxes_avoided(item, reach, scenes, part.group, outer, own, margin)
+        shape.avoided = boxes_avoided(item, reach, scenes, outlined, part.group, outer, own, margin)
       }
       :leg(leg) => shape.passing = legs_beside(leg, reach, parts, tree, margin)
       :name(_) => panic("no name is placed yet")
@@ -96,33 +101,41 @@ pub fn shapes_of(
   shapes
 }
 
-// What's near an item that an outer group avoids, and its own group doesn't. Unless the inner line
-// draws back from these too, the outer one can be squeezed right onto it.
+// What's near an item and isn't its group's obstacle, but has to be left room anyway. That's a
+// frame with a line of its own, and whatever an outer group avoids. Unless the inner line draws
+// back from those too, the outer one can be squeezed right onto it.
 fn boxes_avoided(
   item: Item,
   reach: F64,
   scenes: [Scene],
+  outlined: Set<Int>,
   group: Int,
   outer_groups: [Int],
   own_margin: F64,
   margin: F64,
 ) -> List<Bounds> {
-  if outer_groups.is_empty() { return [] }
   scene = scenes[group]
+  if outer_groups.is_empty() and not scene.has_frames { return [] }
   scene.board.tree.meeting(item.box.grown(reach)).filter_map(id => {
     other = scene.board.items[id]
     if scene.is_obstacle(other) { return none }
+    gap = other.box.gap(item.box)
+    if avoids(scene, other, gap, outlined) { return other.box }
 
     // Any nearer, a frame squeezes the outer line well inside the inner, and a member's outline
     // merges with the item's, since a joint's curve doesn't fit between them.
-    is_apart = other.box.gap(item.box)
-      > if scene.is_nested(other) { own_margin } else { 2.0 * (own_margin + margin) }
-    if is_apart and outer_groups.any(outer => scenes[outer].is_obstacle(other)) {
+    is_apart = gap > if scene.is_nested(other) { own_margin } else { 2.0 * (own_margin + margin) }
+    if is_apart and outer_groups.any(outer => avoids(scenes[outer], other, gap, outlined)) {
       other.box
     } else {
       none
     }
   })
+}
+
+// Whether a group draws back from an item on its own account. A frame counts if it has a line.
+fn avoids(scene: Scene, item: Item, gap: F64, outlined: Set<Int>) -> Bool {
+  scene.is_obstacle(item) or (scene.is_frame(item) and outlined.has(item.id) and gap > narrowest)
 }
 
 // Whether a group keeps its own margin beside another's route, since that's its route too. No line

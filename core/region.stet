@@ -54,7 +54,7 @@ fn Core.least_radius(self) -> F64 {
 
 // `radius` is how far the region reaches from the core, where there's room. `innermost` and
 // `outermost` are the radii of the first and last layers of its stack. `passing` has the legs of
-// other routes that go by, and `avoided` has the items that squeeze a layer outside it. It
+// other routes that go by, and `avoided` has the items that other lines need room beside. It
 // leaves room for both as it does for an obstacle.
 //
 // `surplus` is how much groups' own margins have added to both `radius` and `outermost`.

@@ -44,22 +44,23 @@ pub fn Board.nearest(self, to: Bounds, area: Bounds, is_wanted: fn(Item) -> Bool
   @items[id]
 }
 
-// An outsider is nested if it wholly covers a member, as a frame does, or lies wholly in one. It
-// can't be left outside, and avoiding it would cut that member off or take its margin. Every other
-// outsider is an obstacle.
-type Role = member | nested | obstacle
+// An outsider is nested if it lies wholly in a member, as its content, or else wholly covers one,
+// as its frame. It can't be left outside, and avoiding it would cut that member off or take its
+// margin. Every other outsider is an obstacle.
+type Role = member | content | frame | obstacle
 
 // The board as one group sees it. `roles` leaves out the obstacles, so that its size depends on the
 // group and not on the board.
 pub type Scene {
   pub readonly board: read Board,
   pub readonly members: List<Int>,
+  pub readonly has_frames: Bool,
   roles: Map<Int, Role>,
 }
   claim is_rising(@members) and every id in @members { 0 <= id < @board.items.size }
   claim every id: Int { (@roles.get(id) == :member) == @members.has(id) }
   claim every id in 0..@board.items.size {
-    if @roles.get(id) == :nested {
+    if @roles.get(id) == :content or @roles.get(id) == :frame {
       any member in @members { @board.do_blocks_meet(id, member) }
     }
   }
@@ -83,12 +84,16 @@ pub fn Scene.new(board: read Board, members: [Int]) -> Scene {
     Item { box, block, .. } = board.items[member]
     for id in board.tree.meeting(block.bounds()) {
       other = board.items[id].box
-      if other.holds(box) or box.holds(other) { roles[id] = :nested }
+      if box.holds(other) {
+        roles[id] = :content
+      } else if other.holds(box) and not roles.has(id) {
+        roles[id] = :frame
+      }
     }
   }
 
   for member in distinct { roles[member] = :member }
-  Scene { board, members: distinct, roles }
+  Scene { board, members: distinct, has_frames: roles.any((_, role) => role == :frame), roles }
 }
 
 pub fn Scene.member_items(self) -> List<Item> { @members.map(id => @board.items[id]) }
@@ -107,7 +112,9 @@ pub fn Scene.is_member(self, item: Item) -> Bool { @role(item.id) == :member }
 
 pub fn Scene.is_obstacle(self, item: Item) -> Bool { @role(item.id) == :obstacle }
 
-pub fn Scene.is_nested(self, item: Item) -> Bool { @role(item.id) == :nested }
+pub fn Scene.is_nested(self, item: Item) -> Bool { @role(item.id) is :content | :frame }
+
+pub fn Scene.is_frame(self, item: Item) -> Bool { @role(item.id) == :frame }
 
 // The obstacles whose blocks meet an area.
 pub fn Scene.obstacles_in(self, area: Bounds) -> List<Item> {
