@@ -2,8 +2,8 @@
 import outlines { Group, Options, Outline, Point, Rect }
 import random
 import ./judge {
-  distance_to, draw_and_judge_groups, flipped, flipped_rings, lines_at, rect, rings, sides,
-  with_random_margins,
+  distance_to, draw_and_judge_groups, flipped, flipped_rings, lines_at, place_of, rect, rings,
+  sides, with_random_margins,
 }
 
 fn card(x: Int, y: Int) -> Rect { rect(x, y, 80, 60) }
@@ -110,4 +110,20 @@ test "in the gap beside a frame, each line is nearer its own item, whatever's in
     lines = if is_flipped { lines_at(rings(outline), 330.0) } else { lines_down(outline, 330.0) }
     expect if groups[i].members.has(0) { lines[1] < middle } else { lines[0] > middle }
   }
+}
+
+fn expect_name_inside(child: Outline, parent: Outline) {
+  expect place_of(child.pieces[0].label.box, parent.pieces[0]) == :inside
+}
+
+test "a parent's line around its child's name is apart from a wide group's" {
+  child = Group { members: [0], label_width: 80.0, parent: 1 }
+  drawn = draw_apart([card(0, 0)], [child, group([]), group([0], F64(each(12..=48)))])
+  expect_name_inside(drawn[0], drawn[1])
+}
+
+test "a parent's line around its child's name is apart from another around their frame" {
+  items = [rect(0, 0, 400, 200), card(120, each(10..=30))]
+  drawn = draw_apart(items, [group([0]), group([1], none, 0), group([0, 1])])
+  expect_name_inside(drawn[1], drawn[0])
 }
