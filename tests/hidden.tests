@@ -127,3 +127,33 @@ test "a parent's line around its child's name is apart from another around their
   drawn = draw_apart(items, [group([0]), group([1], none, 0), group([0, 1])])
   expect_name_inside(drawn[1], drawn[0])
 }
+
+// The first group's name is of any size. Its card may be near the top of a frame, and below another
+// card. The other groups share it, and may be the first one's ancestors or a family of their own.
+test "no line is hidden around a child's name, whoever shares its card" (seed: u64) {
+  set_time_limit(120s)
+  var rng = random.new(seed)
+  for _ in 0..3 {
+    others = [rect(-rng.below(120), -rng.below(40), 300, 160), card(0, -160 - rng.below(80))]
+    items = [card(0, 0)] + others.filter(_ => rng.below(3) == 0)
+    var groups = with_any_margins(edit rng, List.filled_by(3 + rng.below(4), i => {
+      group(
+        List.filled_by(items.size, id => id).filter(id => id == 0 or (i > 0 and rng.below(2) == 0))
+      )
+    }))
+
+    sizes: List<F64?> = [none, 30.0 * rng.float(), 120.0 * rng.float()]
+    groups[0] = Group {
+      ..groups[0],
+      label_width: sizes[rng.below(3)],
+      label_height: sizes[rng.below(2)],
+    }
+
+    for i in 0..groups.size - 1 {
+      if i == 0 or rng.below(4) == 0 { groups[i].parent = i + 1 + rng.below(groups.size - i - 1) }
+    }
+
+    drawn = draw_apart(items, groups)
+    expect_name_inside(drawn[0], drawn[groups[0].parent else panic("it has a parent")])
+  }
+}
