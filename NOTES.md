@@ -8,7 +8,7 @@ A margin is the board's, here and below, unless it's called a group's own. That'
 3. An item is only enclosed if it's too close to a member to be told apart at my resolution.
 4. My group is in one piece, unless outsiders leave no way through.
 5. An outline is closed, and never crosses or touches itself.
-6. Where there's room, no group's line hides another's around an item that they share, or between a frame and a member beside it. There's none where items partly overlap. Two lines are hidden if they stay within a quarter of a step of each other for over two margins of their length.
+6. Where there's room, no group's line hides another's around an item that they share, around a child's name there, or between a frame and a member beside it. There's none where items partly overlap. Two lines are hidden if they stay within a quarter of a step of each other for over two margins of their length.
 7. Each piece has a spot for its name, and that spot is on its outline.
 8. On a grid of cards whose gaps are eight steps or more, a lone group's outline stays at least a sixth of the gap from the middle of each side of every outsider. If rows and columns have different gaps, the smaller holds all around a card, and a gap's own width holds for a route that runs along it.
 9. Two groups whose routes both run along such a gap show two separate lines on each side. That covers up to four groups, or eight that link the same two items.
@@ -65,6 +65,6 @@ A margin is the board's, here and below, unless it's called a group's own. That'
 - In a family, a line draws back as far as the grid allows from an outsider that all but touches a member. So a family may leave out one that a lone group would enclose.
 - On a grid of cards whose gaps are eight steps or more, with up to four groups and the default spacing, a child's line never touches its parent's.
 - A child's name goes inside its parent, which swells around it, if any spot gives a box that covers no item or name and is three margins from the parent's outsiders. Otherwise it may lie across the parent's line.
-- Two margins from outsiders, across or down, is room enough for a name, and frames don't count. At a very coarse resolution, it takes two steps and a quarter of a margin. The parent's line is three quarters of a margin from the name's box.
+- Two margins from outsiders, across or down, is room enough for a name, and frames don't count. At a very coarse resolution, it takes two steps and a quarter of a margin. The parent's line is three quarters of a margin from the name's box. Where it would run along another group's line, it's up to one and a half spacings farther, and so may each ancestor's be.
 - A parent's name stays outside its own edge, and clear of its children's names. It covers an item, or crosses its own parent's line, rather than lie across its own edge.
 - A board with parents should take no more than about twice as long as one with the members spelled out, but a deep family may.

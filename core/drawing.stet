@@ -4,10 +4,11 @@ import ./border { Border }
 import ./family { Family }
 import ./footprint { Footprint }
 import ./labels { Labeler, Spot }
-import ./plane { Bounds, Vec }
+import ./plane { Vec }
 import ./region { Shape }
 import ./scene { Board, Scene }
 import ./sparing { Spared }
+import ./swells { Swells }
 import ./tracing { Patch }
 
 // A group's patches, and the spot for the name on each.
@@ -42,7 +43,7 @@ pub fn figures_of(
     spacing,
     labeler: Labeler(board, scenes, family, shapes, margin),
     footprints: List.filled(scenes.size, Footprint()),
-    swells: List.filled(scenes.size, List<Shape>()),
+    swells: Swells(scenes, family, shapes, margin, spacing),
     traced: List.filled(scenes.size, none),
     figures: List.filled(scenes.size, none),
   }
@@ -74,7 +75,7 @@ type Drawing {
   spacing: F64,
   labeler: Labeler,
   footprints: List<Footprint>,
-  swells: List<List<Shape>>,
+  swells: Swells,
   traced: List<List<Patch>?>,
   figures: List<Figure?>,
 }
@@ -98,8 +99,14 @@ fn Drawing.trace_group(edit self, group: Int, shapes: [Shape]) -> List<List<Vec>
   kin_count = @family.heights[group] + @family.depths[group]
   spared = Spared(if kin_count == 0 { [] } else { sparing.near_misses(scene) })
   inner = replace(edit @footprints[group], Footprint())
-  islands =
-    tracing.islands_of(scene, @swells[group] + shapes, inner, spared, @own_margins[group], @margin)
+  islands = tracing.islands_of(
+    scene,
+    @swells.pending[group] + shapes,
+    inner,
+    spared,
+    @own_margins[group],
+    @margin,
+  )
   if @family.parents[group] is some(parent) {
     rings = islands.flat_map(island => [island.edge] + island.holes)
     @footprints[parent].add_child(rings, least_gap(kin_count, @margin, @spacing))
@@ -124,29 +131,15 @@ fn Drawing.label(edit self, group: Int, size: Vec) {
   }
 
   if @family.parents[group] is some(parent) {
-    for swell in replace(edit @swells[group], []) {
-      @swells[parent].push(Shape { ..swell, radius: swell.radius + @spacing })
-    }
-
+    @swells.inherit(parent, child: group)
     for spot in spots {
       if not @labeler.has_room(spot.box, @scenes[parent]) { continue }
       @footprints[parent].add_box(spot.span())
-      @swells[parent].push(swell_around(spot.box, @family.depths[parent], @margin, @spacing))
+      @swells.add_name(parent, spot.box)
     }
   }
 
   @figures[group] = Figure { patches, spots }
-}
-
-// A parent's shape around a name. Each of the parent's ancestors will add a layer.
-fn swell_around(box: Bounds, ancestor_count: Int, margin: F64, spacing: F64) -> Shape {
-  radius = labels.swell_radius(margin)
-  Shape {
-    core: :name(box),
-    radius,
-    innermost: radius,
-    outermost: radius + spacing * F64(ancestor_count),
-  }
 }
 
 // However squeezed they are, a parent's line stays this far from its child's, unless an obstacle is

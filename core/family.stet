@@ -50,3 +50,8 @@ pub fn Family.is_ancestor(self, group: Int, of: Int) -> Bool {
 
   false
 }
+
+// Whether two groups are the same, or one is the other's ancestor.
+pub fn Family.are_in_line(self, a: Int, b: Int) -> Bool {
+  a == b or @is_ancestor(a, of: b) or @is_ancestor(b, of: a)
+}

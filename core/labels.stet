@@ -27,8 +27,8 @@ pub spec fn is_on(point: Vec, edge: [Vec]) -> Bool {
 // The box with the space between it and its spot.
 pub fn Spot.span(self) -> Bounds { @box.union(Bounds { low: @at, high: @at }) }
 
-// How far a parent's line is from a child's name. It would bend too sharply at the name's corners
-// if it were as close as it is to a route.
+// The least that a parent's line is from a child's name. It would bend too sharply at the name's
+// corners if it were as close as it is to a route.
 pub fn swell_radius(margin: F64) -> F64 { 0.75 * margin }
 
 // Knows what a label shouldn't cover: the items, the outlines and the labels placed so far.

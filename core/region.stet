@@ -119,6 +119,27 @@ fn Shape.seen_from(self, area: Bounds) -> Shape {
   Shape { ..self, passing: @passing.filter(leg => leg.distance(center) <= farthest) }
 }
 
+// Some of a group's shapes, to say where their edge is in one area without tracing it. It leaves
+// out the curves of their joints.
+pub type Sketch { shapes: List<Shape>, obstacles: List<Item> }
+
+pub fn Sketch.new(scene: Scene, take shapes: List<Shape>, area: Bounds) -> Sketch {
+  widest = shapes.map(shape => shape.outermost).max() else 0.0
+  Sketch { shapes, obstacles: scene.obstacles_in(area.grown(ample_room(widest))) }
+}
+
+// How far a point is beyond the edge. It's negative inside.
+pub fn Sketch.excess_at(self, point: Vec) -> F64 {
+  var clearance = F64.infinity(), excess = F64.infinity()
+  for obstacle in @obstacles { clearance = min(clearance, obstacle.box.distance(point)) }
+  for shape in @shapes {
+    distance = shape.core.distance(point)
+    excess = min(excess, distance - shape.radius_at(point, distance, clearance))
+  }
+
+  excess
+}
+
 // `fillet` is the radius to which the corners between shapes are rounded. Obstacles that are
 // farther than `sight` from a node make no difference to it.
 type Field { fillet: F64, sight: F64 }

@@ -1,0 +1,149 @@
+// The shapes by which parents go around their descendants' names.
+//
+// Names are placed after the layers are settled, so a swell has no layer of its own. Instead it
+// widens a little if its edge would run along the line of a stranger, which is a group that's
+// neither an ancestor nor a descendant.
+import ./border
+import ./box_tree { BoxTree }
+import ./family { Family }
+import ./labels
+import ./plane { Bounds, Vec, vec }
+import ./region { Shape, Sketch }
+import ./scene { Scene }
+
+// A swell may widen by up to this many eighths of the spacing.
+const most_eighths = 12
+
+// How much farther from other lines a swell has to get, for each step that it widens.
+const least_gain = 0.25
+
+// Lines run together if they're near at this many probes in a row.
+const probes_in_run = 4
+
+type Entry { group: Int, shape: read Shape }
+
+// `entries` has the groups' members and routes, and `tree` has the area that each of those covers.
+// `added` has every swell so far with its group, and `pending` has each group's until its parent
+// takes them on.
+pub type Swells {
+  scenes: [Scene],
+  family: read Family,
+  margin: F64,
+  spacing: F64,
+  entries: List<Entry>,
+  tree: BoxTree,
+  added: List<(Int, Shape)>,
+  pub readonly pending: List<List<Shape>>,
+}
+
+// `scenes` and `shapes` have each group's.
+pub fn Swells.new(
+  scenes: [Scene],
+  family: read Family,
+  shapes: [List<Shape>],
+  margin: F64,
+  spacing: F64,
+) -> Swells {
+  // With no parents, nothing will swell.
+  var entries = List<Entry>()
+  if family.generations.size > 1 {
+    for group, own in shapes {
+      for shape in own { entries.push(Entry { group, shape }) }
+    }
+  }
+
+  tree = BoxTree(entries.map(entry => entry.shape.core.bounds().grown(entry.shape.radius)))
+  pending = List.filled(scenes.size, List<Shape>())
+  Swells { scenes, family, margin, spacing, entries, tree, added: [], pending }
+}
+
+// Has a parent go around its child's name. Each of the parent's ancestors will add a layer.
+pub fn Swells.add_name(edit self, parent: Int, box: Bounds) {
+  radius = labels.swell_radius(@margin)
+  outermost = radius + @spacing * F64(@family.depths[parent])
+  @add(parent, Shape { core: :name(box), radius, innermost: radius, outermost })
+}
+
+// Has a parent go around its child's swells.
+pub fn Swells.inherit(edit self, parent: Int, child: Int) {
+  for swell in replace(edit @pending[child], []) {
+    @add(parent, Shape { ..swell, radius: swell.radius + @spacing })
+  }
+}
+
+fn Swells.add(edit self, group: Int, swell: Shape) {
+  fitted = @kept_apart(group, swell)
+  @added.push((group, fitted))
+  @pending[group].push(fitted)
+}
+
+// The swell at the width that best keeps its edge off strangers' lines.
+fn Swells.kept_apart(self, group: Int, swell: Shape) -> Shape {
+  area = swell.core.bounds().grown(swell.radius + @spacing * (F64(most_eighths) / 8.0 + 1.0))
+  near = @shapes_near(area)
+  strangers = near.filter_map((other, shapes) => {
+    if @family.are_in_line(group, other) { none } else { Sketch(@scenes[other], shapes, area) }
+  })
+
+  if strangers.is_empty() { return swell }
+  own = Sketch(@scenes[group], near.get(group) else [], area)
+  var best = copy swell, best_score = -F64.infinity()
+  for eighths in 0..=most_eighths {
+    extra = @spacing * F64(eighths) / 8.0
+    if @spacing - least_gain * extra <= best_score { break }
+    wider = Shape { ..swell, radius: swell.radius + extra, outermost: swell.outermost + extra }
+    probes = @probes_around(wider, Sketch(@scenes[group], [wider], area))
+    score = @separation(probes, own, strangers) - least_gain * extra
+    if score > best_score { (best, best_score) = (wider, score) }
+  }
+
+  best
+}
+
+// Each group's shapes that reach into an area.
+fn Swells.shapes_near(self, area: Bounds) -> Map<Int, List<Shape>> {
+  var near = Map<Int, List<Shape>>()
+  for id in @tree.meeting(area) {
+    Entry { group, shape } = @entries[id]
+    if shape.core.is_near(area, shape.radius) { near.get_or_insert(group, []).push(shape) }
+  }
+
+  for (group, swell) in @added {
+    if swell.core.is_near(area, swell.radius) { near.get_or_insert(group, []).push(swell) }
+  }
+
+  near
+}
+
+// Points all around a swell's edge, in order and about half a margin apart. `alone` has just the
+// swell.
+fn Swells.probes_around(self, swell: Shape, alone: Sketch) -> List<Vec> {
+  Bounds { low, high } = swell.core.bounds().grown(swell.radius)
+  border.sides([low, vec(high.x, low.y), high, vec(low.x, high.y)]).flat_map(side => {
+    count = (side.length() / max(@margin / 2.0, 1.0)).ceil().to_int_clamped(low: 1)
+    List.filled_by(count, i => {
+      point = side.from.mix(side.to, F64(i) / F64(count))
+      point - (point - swell.core.nearest(point)).normalize_or_zero() * alone.excess_at(point)
+    })
+  })
+}
+
+// How near a stranger's line stays to a whole run of probes, or the spacing if that's less. A probe
+// that's inside the group's other shapes isn't on its line, and doesn't count.
+fn Swells.separation(self, probes: [Vec], own: Sketch, strangers: [Sketch]) -> F64 {
+  is_covered = probes.map(probe => own.excess_at(probe) < 0.0)
+  var least = @spacing
+  for stranger in strangers {
+    gaps = List.filled_by(probes.size, i => {
+      if is_covered[i] { @spacing } else { stranger.excess_at(probes[i]).abs() }
+    })
+
+    for first in 0..gaps.size {
+      var widest = 0.0
+      for i in first..first + probes_in_run { widest = max(widest, gaps[i % gaps.size]) }
+      least = min(least, widest)
+    }
+  }
+
+  least
+}
