@@ -2,8 +2,8 @@
 import outlines { Group, Options, Outline, Point, Rect }
 import random
 import ./judge {
-  distance_to, draw_and_judge_groups, flipped, flipped_rings, lines_at, place_of, rect, rings,
-  sides, with_random_margins,
+  clearance, distance_to, draw_and_judge_groups, flipped, flipped_rings, lines_at, place_of, rect,
+  rings, sides, with_random_margins,
 }
 
 fn card(x: Int, y: Int) -> Rect { rect(x, y, 80, 60) }
@@ -156,4 +156,19 @@ test "no line is hidden around a child's name, whoever shares its card" (seed: u
     drawn = draw_apart(items, groups)
     expect_name_inside(drawn[0], drawn[groups[0].parent else panic("it has a parent")])
   }
+}
+
+test "a line keeps its margin toward its other member, inside three groups that avoid it" {
+  (x, own) = each((202, 48.0), (129, 12.0))
+  items = [card(0, 0), card(x, 0), rect(-240, 0, 240, 60), card(-320, 0)]
+  drawn = draw_apart(items, [group([0, 1, 2], own)] + List.filled(3, group([0, 2, 3])))
+  expect clearance(items[0], drawn[0].pieces[0].edge) >= own - 0.2
+  expect drawn[1..].all(outer => clearance(items[0], outer.pieces[0].edge) >= own + 2.0)
+}
+
+test "a line keeps its margin toward its other member, inside a group that leaves the far side" {
+  items = [card(0, 0), card(202, 0), card(-600, 0)]
+  drawn = draw_apart(items, [group([0, 1], 48.0), group([0, 2])])
+  expect clearance(items[0], drawn[0].pieces[0].edge) >= 47.8
+  expect clearance(items[0], drawn[1].pieces[0].edge) >= 50.0
 }

@@ -336,6 +336,16 @@ pub fn distance_to_rect(box: Rect, p: Point) -> F64 {
   across.hypot(max(max(box.y - p.y, p.y - box.y - box.height), 0.0))
 }
 
+// The least distance from an item to an edge that's around it.
+pub fn clearance(item: Rect, edge: [Point]) -> F64 {
+  (right, bottom) = (item.x + item.width, item.y + item.height)
+  corners = [(item.x, item.y), (right, item.y), (item.x, bottom), (right, bottom)]
+  distances = corners.map(((x, y)) => distance_to(edge, Point { x, y }))
+    + edge.map(point => distance_to_rect(item, point))
+
+  distances.min() else panic("an edge has points")
+}
+
 // Where some rings cross the line at `y`, from left to right.
 pub fn lines_at(rings: [List<Point>], y: F64) -> List<F64> {
   rings

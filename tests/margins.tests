@@ -2,7 +2,7 @@
 import outlines { Group, Options, Piece, Point, Rect, draw }
 import random
 import ./judge {
-  distance_to, distance_to_rect, draw_and_judge_groups, expect_children_apart, flipped_rings,
+  clearance, distance_to, draw_and_judge_groups, expect_children_apart, flipped_rings,
   lines_at, place_of, rect, with_random_margins, with_random_parents,
 }
 
@@ -138,16 +138,6 @@ test "in a narrow gap, lines are as far apart as with the board's margin" (seed:
       lines_at([outline.pieces[0].edge], 50.0) else panic("one route crosses the line")
     expect left.is_near(expected[i][0], 0.2) and right.is_near(expected[i][1], 0.2)
   }
-}
-
-// The least distance from an item to an edge that's around it.
-fn clearance(item: Rect, edge: [Point]) -> F64 {
-  (right, bottom) = (item.x + item.width, item.y + item.height)
-  corners = [(item.x, item.y), (right, item.y), (item.x, bottom), (right, bottom)]
-  distances = corners.map(((x, y)) => distance_to(edge, Point { x, y }))
-    + edge.map(point => distance_to_rect(item, point))
-
-  distances.min() else panic("an edge has points")
 }
 
 test "the thinnest margin is kept around a corner, wherever that is on the grid" {
