@@ -172,3 +172,30 @@ test "a line keeps its margin toward its other member, inside a group that leave
   expect clearance(items[0], drawn[0].pieces[0].edge) >= 47.8
   expect clearance(items[0], drawn[1].pieces[0].edge) >= 50.0
 }
+
+// Two tall items face each other, and the second may have a pin in it. Each group has either or
+// both. It may also have far cards behind them, which make it an outer group.
+fn expect_apart_across_gap(edit rng: random.Rng, gap: Int, first_margin: F64, margins: [F64?]) {
+  facing: List<Rect> = [rect(0, 0, 80, 200), rect(80 + gap, rng.below(2) * rng.below(200), 80, 200)]
+  items = facing
+    + [-500, -700, 800, 1000].map(x => card(x, 0))
+    + List.filled(rng.below(2), rect(82 + gap, 200, 0, 0))
+
+  choices: List<List<Int>> = [[0], [1], [0, 1], [0, 2, 3], [0, 2, 3], [1, 4, 5], [0, 1, 2, 3]]
+  groups = [group([0, 1], first_margin)] + margins.map(own => group(choices[rng.below(7)], own))
+  for i, outline in draw_apart(items, groups) {
+    if groups[i].members.has(0) and groups[i].members.has(1) {
+      least = (groups[i].margin else 12.0) - 0.2
+      expect facing.all(item => clearance(item, outline.pieces[0].edge) >= least)
+    }
+  }
+}
+
+test "a group keeps its margin between two of its members, whoever shares them" (seed: u64) {
+  set_time_limit(120s)
+  var rng = random.new(seed)
+  margins =
+    with_any_margins(edit rng, List.filled(2 + rng.below(5), group([]))).map(each => each.margin)
+  own = margins[0] else 12.0
+  expect_apart_across_gap(edit rng, 24 + rng.below((4.0 * own).to_int_clamped()), own, margins[1..])
+}
