@@ -16,7 +16,7 @@ A margin is the board's, here and below, unless it's called a group's own. That'
 11. The same goes for both outlines when two groups share those two members, at the default spacing.
 12. No part of a child's outline is outside its parent's, on any board and with any options. Where there's no room, the lines may coincide, to within a tenth of a step.
 13. An outsider is never enclosed just to fit a child or a name.
-14. In the open, my group's outline is at least its own margin from each of its members, to within a tenth of a step. That's at the default resolution or a finer one.
+14. In the open, my group's outline is at least its own margin from each of its members, to within a tenth of a step, whatever other groups share that member. That's at the default resolution or a finer one.
 15. Giving a group the board's margin is exactly the same as giving it none.
 16. On a grid of cards, with or without empty cells, the route of a lone group of two has no lump. At the default resolution, no circle that's over one and a half margins across fits in its outline, if its center is over four margins from both members.
 
@@ -28,7 +28,7 @@ A margin is the board's, here and below, unless it's called a group's own. That'
 - An outsider that lies wholly in one member, as a card in a frame does, is listed as enclosed too, and the outline doesn't draw back from it. For both, sides that are within a millionth of a step count as flush.
 - An outsider that only partly covers a member still blocks a route. So a card that straddles two adjoining frames is walled in, and is a piece of its own.
 - The grid is fixed to the origin, so moving a whole board by part of a step can change which narrow gaps are passable.
-- Near an outsider, or another group's route, an outline takes about two fifths of the gap at most, instead of its own margin. Against an outsider that partly overlaps a member, it hugs the member, even along a side that the outsider doesn't cross, and even if that hides another line.
+- Near an outsider, or another group's route, an outline takes about two fifths of the gap at most, instead of its own margin, unless it has to stay outside another line that keeps its margin there. Against an outsider that partly overlaps a member, it hugs the member, even along a side that the outsider doesn't cross, and even if that hides another line.
 - A route is as wide as its group's own margin, and tries to stay two margins from outsiders. It takes a detour to avoid a narrow gap, if the detour isn't long.
 - In a gap of up to four margins, a route keeps to the middle, if the gap is a few steps wide or more. In a wider gap on a grid, such as an empty cell, it stays two margins from the middle of a card's side, or as much more as rule 8 needs. It may come nearer toward the card's corners, or if the card is short. Any other wide gap counts as open space.
 - For rule 8, a route doesn't run along a gap if it's shorter than the gap is wide, or if the card beside it is under half that long. It may then keep only a sixth of the smaller gap.
@@ -51,6 +51,7 @@ A margin is the board's, here and below, unless it's called a group's own. That'
 - It isn't inherited, and doesn't change which line is inside. An outer line lies at its own margin, or one spacing outside the inner line if that's farther.
 - A member is in the open if no outsider or other group's route is within three times its line's distance, counting any layers outside it.
 - Where room is short, what a wide margin adds is given up first. So in a narrow gap, lines are as far apart as with the board's margin. A thin line only comes nearer once there's no room for its own margin and the layers outside it.
+- Between two of its own members, a line draws back with the lines outside it, but never inside its own margin. Those then stay outside it, and may take up to half the gap.
 - If a wide card's line would come within a spacing of a frame's, the frame's line widens all around, to a spacing more than the card's.
 - In a wide gap on a grid, a wide route moves out as far as rule 8 needs. One that runs with an earlier group's stays with it instead, and is narrower there.
 - On a coarser grid than the default, a margin of a few steps may lose over a tenth of a step at a corner.

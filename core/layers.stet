@@ -8,6 +8,7 @@
 // layer it lies, because of its group's own margin or one beneath it. It's negative for a thin one.
 import ./box_tree { BoxTree }
 import ./family { Family }
+import ./neighbors { Line }
 import ./plane { Bounds, Segment, Vec, vec }
 import ./region { Core, Shape }
 import ./routes { Route }
@@ -15,9 +16,6 @@ import ./scene { Item, Scene }
 
 // Routes that stay within this many steps of each other, for as many, always run together.
 const narrow = 6.0
-
-// A frame that's within this many steps of a member leaves no room for two lines between them.
-const narrowest = 2.0
 
 // `owner` is the group itself, unless the strand is a route that it has from a descendant.
 type Strand { group: Int, owner: Int, cores: List<Core> }
@@ -67,14 +65,8 @@ pub fn shapes_of(
   Stacks { beneath, layers, surpluses } = stacks
   tops = tops_of(beneath, layers)
 
-  var outer_groups = List.filled(strands.size, List<Int>())
-  for id, lower in beneath {
-    for inner in lower { outer_groups[inner].push(strands[id].group) }
-  }
-
-  outlined =
-    Set.of(parts.filter_map(part => if part.core is :member(item) { item.id } else { none }))
-  var shapes = List.filled(scenes.size, List<Shape>())
+  var member_lines = Map<Int, Line>()
+  var shapes = List<Shape>()
   for part in parts {
     (base, surplus) = (radius_for(margin, part.core), surpluses[part.strand])
     radius = base + spacing * F64(layers[part.strand]) + surplus
@@ -88,54 +80,28 @@ pub fn shapes_of(
           stacked.any(group => takes_in(group, passer, family, own_margins, margin))
         })
 
-        (outer, own) = (outer_groups[part.strand], own_margins[part.group])
-        shape.avoided = boxes_avoided(item, reach, scenes, outlined, part.group, outer, own, margin)
+        member_lines[part.strand] = Line {
+          item,
+          group: part.group,
+          reach,
+          inner: beneath[part.strand],
+          layers_outside: tops[part.strand] - layers[part.strand],
+        }
       }
       :leg(leg) => shape.passing = legs_beside(leg, reach, parts, tree, margin)
       :name(_) => panic("no name is placed yet")
     }
 
-    shapes[part.group].push(shape)
+    shapes.push(shape)
   }
 
-  shapes
-}
+  avoided = neighbors.avoided_by(member_lines, scenes, own_margins, margin, spacing)
+  var by_group = List.filled(scenes.size, List<Shape>())
+  for i, part in parts {
+    by_group[part.group].push(Shape { ..shapes[i], avoided: avoided.get(part.strand) else [] })
+  }
 
-// What's near an item and isn't its group's obstacle, but has to be left room anyway. That's a
-// frame with a line of its own, and whatever an outer group avoids. Unless the inner line draws
-// back from those too, the outer one can be squeezed right onto it.
-fn boxes_avoided(
-  item: Item,
-  reach: F64,
-  scenes: [Scene],
-  outlined: Set<Int>,
-  group: Int,
-  outer_groups: [Int],
-  own_margin: F64,
-  margin: F64,
-) -> List<Bounds> {
-  scene = scenes[group]
-  if outer_groups.is_empty() and not scene.has_frames { return [] }
-  scene.board.tree.meeting(item.box.grown(reach)).filter_map(id => {
-    other = scene.board.items[id]
-    if scene.is_obstacle(other) { return none }
-    gap = other.box.gap(item.box)
-    if avoids(scene, other, gap, outlined) { return other.box }
-
-    // Any nearer, a frame squeezes the outer line well inside the inner, and a member's outline
-    // merges with the item's, since a joint's curve doesn't fit between them.
-    is_apart = gap > if scene.is_nested(other) { own_margin } else { 2.0 * (own_margin + margin) }
-    if is_apart and outer_groups.any(outer => avoids(scenes[outer], other, gap, outlined)) {
-      other.box
-    } else {
-      none
-    }
-  })
-}
-
-// Whether a group draws back from an item on its own account. A frame counts if it has a line.
-fn avoids(scene: Scene, item: Item, gap: F64, outlined: Set<Int>) -> Bool {
-  scene.is_obstacle(item) or (scene.is_frame(item) and outlined.has(item.id) and gap > narrowest)
+  by_group
 }
 
 // Whether a group keeps its own margin beside another's route, since that's its route too. No line

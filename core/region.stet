@@ -65,8 +65,11 @@ pub data Shape {
   outermost: F64,
   surplus: F64 = 0.0,
   passing: List<Segment> = [],
-  avoided: List<Bounds> = [],
+  avoided: List<Avoided> = [],
 }
+
+// An item that squeezes a shape's radius to no less than `least`, even if it's an obstacle.
+pub data Avoided { id: Int, box: Bounds, least: F64 }
 
 // With this much room, a shape that has some outermost radius isn't squeezed.
 pub fn ample_room(outermost: F64) -> F64 { 1.25 * outermost / share_of_gap }
@@ -101,13 +104,58 @@ fn Shape.layer_within(self, room: F64) -> F64 {
   inner + (outer - inner) * (radius - @innermost) / (outermost - @innermost)
 }
 
-// The radius near a point that's `distance` from the core, and `clearance` from any obstacle.
-inline fn Shape.radius_at(self, point: Vec, distance: F64, clearance: F64) -> F64 {
-  if distance >= ample_room(@outermost) { return @radius }
-  var beyond = clearance
+// How far a point is from the nearest of some obstacles, and that one's id.
+type Clearance { length: F64, from: Int? }
+
+// Looks no farther than `sight`, and only at the obstacles that pass `counts`.
+inline fn clearance_of(
+  point: Vec,
+  obstacles: [Item],
+  sight: F64,
+  counts: fn(Int) -> Bool,
+) -> Clearance {
+  var clearance = Clearance { length: sight, from: none }
+  for obstacle in obstacles {
+    length = obstacle.box.distance(point)
+    if length < clearance.length and counts(obstacle.id) {
+      clearance = Clearance { length, from: obstacle.id }
+    }
+  }
+
+  clearance
+}
+
+fn Shape.lists(self, id: Int) -> Bool { @avoided.any(each => each.id == id) }
+
+// The radius near a point that's `distance` from the core, and has some clearance from `obstacles`.
+inline fn Shape.radius_at(
+  self,
+  point: Vec,
+  distance: F64,
+  clearance: Clearance,
+  obstacles: [Item],
+) -> F64 {
+  reach = ample_room(@outermost)
+  if distance >= reach { return @radius }
+
+  // An obstacle that the shape lists only counts as its entry says.
+  var beyond = if clearance.from is some(nearest) and @lists(nearest) {
+    clearance_of(point, obstacles, reach, id => not @lists(id)).length
+  } else {
+    clearance.length
+  }
+
   for leg in @passing { beyond = min(beyond, leg.distance(point)) }
-  for box in @avoided { beyond = min(beyond, box.distance(point)) }
-  @radius_within(distance + beyond)
+  var radius = @radius_within(distance + beyond)
+  for each in @avoided {
+    if each.least >= radius { continue }
+    gap = each.box.distance(point)
+    if gap < beyond {
+      radius = min(radius, max(@radius_within(distance + gap), each.least))
+    }
+  }
+
+  radius
 }
 
 // The shape without the passing legs that aren't the nearest to any point of an area. It has the
@@ -130,11 +178,11 @@ pub fn Sketch.new(scene: Scene, take shapes: List<Shape>, area: Bounds) -> Sketc
 
 // How far a point is beyond the edge. It's negative inside.
 pub fn Sketch.excess_at(self, point: Vec) -> F64 {
-  var clearance = F64.infinity(), excess = F64.infinity()
-  for obstacle in @obstacles { clearance = min(clearance, obstacle.box.distance(point)) }
+  clearance = clearance_of(point, @obstacles, F64.infinity(), _ => true)
+  var excess = F64.infinity()
   for shape in @shapes {
     distance = shape.core.distance(point)
-    excess = min(excess, distance - shape.radius_at(point, distance, clearance))
+    excess = min(excess, distance - shape.radius_at(point, distance, clearance, @obstacles))
   }
 
   excess
@@ -158,16 +206,15 @@ fn Field.soft_depth(
   obstacles: [Item],
   edit surfaces: List<Surface>,
 ) -> F64 {
-  var clearance = @sight
-  for obstacle in obstacles { clearance = min(clearance, obstacle.box.distance(point)) }
-  fillet = min(@fillet, clearance / 2.0)
+  clearance = clearance_of(point, obstacles, @sight, _ => true)
+  fillet = min(@fillet, clearance.length / 2.0)
 
   // Members come last, and it's mostly they that have nodes deep inside.
   surfaces.clear()
   for shape in reverse shapes {
     distance = shape.core.distance(point)
     if distance < shape.radius + fillets.reach(fillet) {
-      radius = shape.radius_at(point, distance, clearance)
+      radius = shape.radius_at(point, distance, clearance, obstacles)
 
       // This far inside one shape, the others make no difference to the edge.
       if radius - distance >= fillets.band { return radius - distance }

@@ -114,6 +114,9 @@ pub fn Scene.is_obstacle(self, item: Item) -> Bool { @role(item.id) == :obstacle
 
 pub fn Scene.is_nested(self, item: Item) -> Bool { @role(item.id) is :content | :frame }
 
+// Whether an item is a member, or lies wholly in one.
+pub fn Scene.holds(self, item: Item) -> Bool { @role(item.id) is :member | :content }
+
 pub fn Scene.is_frame(self, item: Item) -> Bool { @role(item.id) == :frame }
 
 // The obstacles whose blocks meet an area.

@@ -2,8 +2,8 @@
 import outlines { Group, Options, Piece, Point, Rect, draw }
 import random
 import ./judge {
-  clearance, distance_to, draw_and_judge_groups, expect_children_apart, flipped_rings,
-  lines_at, place_of, rect, with_random_margins, with_random_parents,
+  clearance, distance_to, draw_and_judge_groups, expect_children_apart, flipped_rings, lines_at,
+  place_of, rect, with_random_margins, with_random_parents,
 }
 
 fn card(x: Int, y: Int) -> Rect { rect(x, y, 80, 60) }
