@@ -199,3 +199,9 @@ test "a group keeps its margin between two of its members, whoever shares them" 
   own = margins[0] else 12.0
   expect_apart_across_gap(edit rng, 24 + rng.below((4.0 * own).to_int_clamped()), own, margins[1..])
 }
+
+test "a line keeps its margin though another group's route leaves the far side of its next member" {
+  items = [rect(0, 20, 20, 20), card(each(5..=14) * 10, 0), card(-600, 0)]
+  edge = draw_apart(items, [group([0, 1], 48.0), group([0, 2])])[0].pieces[0].edge
+  expect items[..2].all(item => clearance(item, edge) >= 47.8)
+}
