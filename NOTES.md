@@ -49,7 +49,7 @@ A margin is the board's, here and below, unless it's called a group's own. That'
 ## Other rules for a group's own margin
 - It must be from half to four times the board's, even if the group has no members. The earliest group whose margin isn't is named.
 - It isn't inherited, and doesn't change which line is inside. An outer line lies at its own margin, or one spacing outside the inner line if that's farther.
-- A member is in the open if no outsider or other group's route is within three times its line's distance, counting any layers outside it.
+- A member is in the open if no outsider or other group's route is within three times its line's distance, counting any layers outside it. A route that starts in another item and leads straight away doesn't count.
 - Where room is short, what a wide margin adds is given up first. So in a narrow gap, lines are as far apart as with the board's margin. A thin line only comes nearer once there's no room for its own margin and the layers outside it.
 - Between two of its own members, a line draws back with the lines outside it, but never inside its own margin. Those then stay outside it, and may take up to half the gap.
 - If a wide card's line would come within a spacing of a frame's, the frame's line widens all around, to a spacing more than the card's.

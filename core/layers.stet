@@ -125,7 +125,23 @@ fn legs_passing(
     leg = try parts[id].own_leg()
     group = parts[id].group
     is_passing = leg.meets(area) and scenes[group].is_obstacle(item)
-    if is_passing and not is_taken_in(group) { leg } else { none }
+    if is_passing and not is_taken_in(group) and not is_screened(leg, item, scenes[group]) {
+      leg
+    } else {
+      none
+    }
+  })
+}
+
+// Whether one of its group's members is between a leg and an item, so that the leg needs no room
+// from the item's line. It starts in that member, and stays there or heads within 45 degrees of
+// straight away.
+fn is_screened(leg: Segment, item: Item, scene: Scene) -> Bool {
+  [leg, Segment { from: leg.to, to: leg.from }].any(way => {
+    member = scene.member_at(way.from) else return false
+    facing = member.box.nearest(item.box.center())
+    away = (facing - item.box.nearest(facing)).normalize_or_zero()
+    member.box.covers(leg.bounds()) or way.direction().dot(away) > 0.7
   })
 }
 

@@ -110,6 +110,11 @@ pub fn Scene.uncovered_members(self) -> List<Item> {
 
 pub fn Scene.is_member(self, item: Item) -> Bool { @role(item.id) == :member }
 
+pub fn Scene.member_at(self, point: Vec) -> Item? {
+  near = @board.tree.meeting(Bounds { low: point, high: point })
+  @board.items[try near.first_where(id => @role(id) == :member)]
+}
+
 pub fn Scene.is_obstacle(self, item: Item) -> Bool { @role(item.id) == :obstacle }
 
 pub fn Scene.is_nested(self, item: Item) -> Bool { @role(item.id) is :content | :frame }
