@@ -205,3 +205,16 @@ test "a line keeps its margin though another group's route leaves the far side o
   edge = draw_apart(items, [group([0, 1], 48.0), group([0, 2])])[0].pieces[0].edge
   expect items[..2].all(item => clearance(item, edge) >= 47.8)
 }
+
+test "a wide line keeps its margin and stays apart, whether or not it closes the gap" {
+  set_time_limit(120s)
+  items = [
+    card(0, 0),
+    card(each(190..=240), 0),
+    rect(0, 140, 280, 60),
+    card(0, 400),
+    card(200, 400),
+  ]
+  drawn = draw_apart(items, [group([0, 1, 2], 48.0), group([0, 2, 3, 4])])
+  expect clearance(items[0], drawn[0].pieces[0].edge) >= 47.8
+}
