@@ -218,3 +218,19 @@ test "a wide line keeps its margin and stays apart, whether or not it closes the
   drawn = draw_apart(items, [group([0, 1, 2], 48.0), group([0, 2, 3, 4])])
   expect clearance(items[0], drawn[0].pieces[0].edge) >= 47.8
 }
+
+// A joint's curve is 24 across. Which way a line goes changes where that only just fits between two
+// margins, and a random gap would hardly ever be there.
+test "no line is hidden where a joint only just fits between two margins" (seed: u64) {
+  set_time_limit(120s)
+  var rng = random.new(seed)
+  (own, outer_count) = (6 + rng.below(43), 1 + rng.below(5))
+  for spare in [0, 1 + rng.below(6), -1 - rng.below(9)] {
+    expect_apart_across_gap(
+      edit rng,
+      2 * own + 24 + spare,
+      F64(own),
+      List.filled(outer_count, none),
+    )
+  }
+}
