@@ -89,10 +89,10 @@ fn Neighbors.avoids(self, group: Int, item: Item, gap: F64) -> Bool {
   scene.is_obstacle(item) or (scene.is_frame(item) and gap > narrowest and @groups_on.has(item.id))
 }
 
-// Whether a line merges with its group's around another item, since a joint's curve doesn't fit
-// between them.
+// Whether a line surely merges with its group's around another item. A joint's curve is two margins
+// across, but a mouth that's a little narrower than that may stay open.
 fn Neighbors.merges(self, line: Line, item: Item) -> Bool {
-  item.box.gap(line.item.box) <= 2.0 * (@own_margins[line.group] + @margin)
+  item.box.gap(line.item.box) <= 2.0 * @own_margins[line.group] + 1.5 * @margin
     and @scenes[line.group].holds(item)
 }
 
