@@ -234,3 +234,8 @@ test "no line is hidden where a joint only just fits between two margins" (seed:
     )
   }
 }
+
+test "a parent's line isn't squeezed onto its wide child's, where that closes a gap" {
+  items = [rect(0, 0, 80, 200), rect(each(12..20) * 10, 0, 80, 200), card(-500, 0), card(-700, 0)]
+  _ = draw_apart(items, [group([0, 1], 48.0, 1), group([]), group([0, 2, 3])])
+}
