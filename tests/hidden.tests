@@ -173,16 +173,14 @@ test "a line keeps its margin toward its other member, inside a group that leave
   expect clearance(items[0], drawn[1].pieces[0].edge) >= 50.0
 }
 
-// Two tall items face each other, and the second may have a pin in it. Each group has either or
-// both. It may also have far cards behind them, which make it an outer group.
-fn expect_apart_across_gap(edit rng: random.Rng, gap: Int, first_margin: F64, margins: [F64?]) {
+// Items 0 and 1 are tall and face each other, and the second may have a pin in it. Cards 2 and 3
+// are far behind the first, and 4 and 5 are far behind the second.
+fn expect_apart_across_gap(edit rng: random.Rng, gap: Int, groups: [Group]) {
   facing: List<Rect> = [rect(0, 0, 80, 200), rect(80 + gap, rng.below(2) * rng.below(200), 80, 200)]
   items = facing
     + [-500, -700, 800, 1000].map(x => card(x, 0))
     + List.filled(rng.below(2), rect(82 + gap, 200, 0, 0))
 
-  choices: List<List<Int>> = [[0], [1], [0, 1], [0, 2, 3], [0, 2, 3], [1, 4, 5], [0, 1, 2, 3]]
-  groups = [group([0, 1], first_margin)] + margins.map(own => group(choices[rng.below(7)], own))
   for i, outline in draw_apart(items, groups) {
     if groups[i].members.has(0) and groups[i].members.has(1) {
       least = (groups[i].margin else 12.0) - 0.2
@@ -191,13 +189,20 @@ fn expect_apart_across_gap(edit rng: random.Rng, gap: Int, first_margin: F64, ma
   }
 }
 
+// Groups that have either of those two items or both. One with far cards is an outer group.
+fn any_sharers(edit rng: random.Rng, margins: [F64?]) -> List<Group> {
+  choices: List<List<Int>> = [[0], [1], [0, 1], [0, 2, 3], [0, 2, 3], [1, 4, 5], [0, 1, 2, 3]]
+  margins.map(own => group(choices[rng.below(7)], own))
+}
+
 test "a group keeps its margin between two of its members, whoever shares them" (seed: u64) {
   set_time_limit(120s)
   var rng = random.new(seed)
   margins =
     with_any_margins(edit rng, List.filled(2 + rng.below(5), group([]))).map(each => each.margin)
   own = margins[0] else 12.0
-  expect_apart_across_gap(edit rng, 24 + rng.below((4.0 * own).to_int_clamped()), own, margins[1..])
+  groups = [group([0, 1], own)] + any_sharers(edit rng, margins[1..])
+  expect_apart_across_gap(edit rng, 24 + rng.below((4.0 * own).to_int_clamped()), groups)
 }
 
 test "a line keeps its margin though another group's route leaves the far side of its next member" {
@@ -226,16 +231,20 @@ test "no line is hidden where a joint only just fits between two margins" (seed:
   var rng = random.new(seed)
   (own, outer_count) = (6 + rng.below(43), 1 + rng.below(5))
   for spare in [0, 1 + rng.below(6), -1 - rng.below(9)] {
-    expect_apart_across_gap(
-      edit rng,
-      2 * own + 24 + spare,
-      F64(own),
-      List.filled(outer_count, none),
-    )
+    groups = [group([0, 1], F64(own))] + any_sharers(edit rng, List.filled(outer_count, none))
+    expect_apart_across_gap(edit rng, 2 * own + 24 + spare, groups)
   }
 }
 
 test "a parent's line isn't squeezed onto its wide child's, where that closes a gap" {
   items = [rect(0, 0, 80, 200), rect(each(12..20) * 10, 0, 80, 200), card(-500, 0), card(-700, 0)]
   _ = draw_apart(items, [group([0, 1], 48.0, 1), group([]), group([0, 2, 3])])
+}
+
+test "no line is hidden between the members of a child that other groups share" (seed: u64) {
+  set_time_limit(120s)
+  var rng = random.new(seed)
+  family = with_random_margins(edit rng, [group([0, 1], none, 1), group([])], 12.0)
+  groups = family + any_sharers(edit rng, List.filled(1 + rng.below(2), none))
+  expect_apart_across_gap(edit rng, 24 + rng.below(110), groups)
 }
