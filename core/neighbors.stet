@@ -80,7 +80,8 @@ fn Neighbors.draws_back(self, line: Line, item: Item, squeezes_outer: Bool) -> B
   // Any nearer, a frame squeezes the outer line well inside this one.
   if @scenes[line.group].is_frame(item) { return squeezes_outer and gap > @own_margins[line.group] }
 
-  squeezes_outer and not @merges(line, item)
+  // A line that merges doesn't draw back, so one that's outside it would land on it by doing so.
+  squeezes_outer and not @merges(line, item) and not line.inner.any(key => @merges(@lines[key], item))
 }
 
 // Whether a group draws back from an item on its own account. A frame counts if it has a line.
