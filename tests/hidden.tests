@@ -248,3 +248,8 @@ test "no line is hidden between the members of a child that other groups share" 
   groups = family + any_sharers(edit rng, List.filled(1 + rng.below(2), none))
   expect_apart_across_gap(edit rng, 24 + rng.below(110), groups)
 }
+
+test "a line that a wide one pushes out is apart from another across the gap" {
+  items = [rect(0, 0, 80, 200), rect(each(160..=180), 0, 80, 200), card(-500, 0), card(-700, 0)]
+  _ = draw_apart(items, [group([1], 48.0), group([0, 1], 6.0), group([0, 2, 3], 48.0)])
+}
