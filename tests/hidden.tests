@@ -253,3 +253,22 @@ test "a line that a wide one pushes out is apart from another across the gap" {
   items = [rect(0, 0, 80, 200), rect(each(160..=180), 0, 80, 200), card(-500, 0), card(-700, 0)]
   _ = draw_apart(items, [group([1], 48.0), group([0, 1], 6.0), group([0, 2, 3], 48.0)])
 }
+
+// Lines that each keep to their own half of a gap can't meet in it, however wide it is.
+test "a line that leaves a gap open takes under half, if an outer group's is across it" (
+  seed: u64,
+) {
+  set_time_limit(120s)
+  var rng = random.new(seed)
+  gap = 60 + rng.below(80)
+  items = [rect(0, 0, 80, 400), rect(80 + gap, 0, 80, 400), card(-500, 0), card(-700, 0)]
+  listed = List.filled(1 + rng.below(3), group([1])) + [group([0, 1]), group([0, 2, 3])]
+  middle = 80.0 + F64(gap) / 2.0
+  for outline in draw_apart(items, with_random_margins(edit rng, listed, 12.0)) {
+    // A route across the gap, with its joints, is near one of these levels at most.
+    levels = [60.0, 200.0, 340.0].map(
+      y => lines_at(rings(outline), y).filter(x => 80.0 < x < 80.0 + F64(gap))
+    )
+    expect levels.count(lines => lines is [left, right] and not (left < middle < right)) <= 1
+  }
+}
