@@ -51,7 +51,7 @@ A margin is the board's, here and below, unless it's called a group's own. That'
 - It isn't inherited, and doesn't change which line is inside. An outer line lies at its own margin, or one spacing outside the inner line if that's farther.
 - A member is in the open if no outsider or other group's route is within three times its line's distance, counting any layers outside it. A route that starts in another item and leads straight away doesn't count.
 - Where room is short, what a wide margin adds is given up first. So in a narrow gap, lines are as far apart as with the board's margin. A thin line only comes nearer once there's no room for its own margin and the layers outside it.
-- Between two of its own members, a line draws back with the lines outside it, but never inside its own margin. Those then stay outside it, and may take up to half the gap.
+- Between two of its own members, a line draws back if an outer group on either one avoids the other, but never inside its own margin. The outer lines then stay outside it, and may take up to half the gap.
 - If a wide card's line would come within a spacing of a frame's, the frame's line widens all around, to a spacing more than the card's.
 - In a wide gap on a grid, a wide route moves out as far as rule 8 needs. One that runs with an earlier group's stays with it instead, and is narrower there.
 - On a coarser grid than the default, a margin of a few steps may lose over a tenth of a step at a corner.

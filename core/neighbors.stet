@@ -81,7 +81,16 @@ fn Neighbors.draws_back(self, line: Line, item: Item, squeezes_outer: Bool) -> B
   if @scenes[line.group].is_frame(item) { return squeezes_outer and gap > @own_margins[line.group] }
 
   // A line that merges doesn't draw back, so one that's outside it would land on it by doing so.
-  squeezes_outer and not @merges(line, item) and not line.inner.any(key => @merges(@lines[key], item))
+  not @merges(line, item)
+    and (squeezes_outer or @is_contested(line, item, gap))
+    and not line.inner.any(key => @merges(@lines[key], item))
+}
+
+// Whether the group's other member has an outer line, which takes its share of the gap from there.
+fn Neighbors.is_contested(self, line: Line, member: Item, gap: F64) -> Bool {
+  groups = @groups_on.get(member.id) else return false
+  position = groups.find(line.group) else return false
+  groups[position + 1..].any(outer => @avoids(outer, line.item, gap))
 }
 
 // Whether a group draws back from an item on its own account. A frame counts if it has a line.
