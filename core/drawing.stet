@@ -101,7 +101,7 @@ fn Drawing.trace_group(edit self, group: Int, shapes: [Shape]) -> List<List<Vec>
   inner = replace(edit @footprints[group], Footprint())
   islands = tracing.islands_of(
     scene,
-    @swells.pending[group] + shapes,
+    @swells.of(group) + shapes,
     inner,
     spared,
     @own_margins[group],
@@ -131,12 +131,9 @@ fn Drawing.label(edit self, group: Int, size: Vec) {
   }
 
   if @family.parents[group] is some(parent) {
-    @swells.inherit(parent, child: group)
-    for spot in spots {
-      if not @labeler.has_room(spot.box, @scenes[parent]) { continue }
-      @footprints[parent].add_box(spot.span())
-      @swells.add_name(parent, spot.box)
-    }
+    roomy = spots.filter(spot => @labeler.has_room(spot.box, @scenes[parent]))
+    for spot in roomy { @footprints[parent].add_box(spot.span()) }
+    @swells.add(parent, child: group, names: roomy.map(spot => spot.box))
   }
 
   @figures[group] = Figure { patches, spots }

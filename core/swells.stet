@@ -23,8 +23,7 @@ const probes_in_run = 4
 type Entry { group: Int, shape: read Shape }
 
 // `entries` has the groups' members and routes, and `tree` has the area that each of those covers.
-// `added` has every swell so far with its group, and `pending` has each group's until its parent
-// takes them on.
+// `by_group` has the swells so far.
 pub type Swells {
   scenes: [Scene],
   family: read Family,
@@ -32,8 +31,7 @@ pub type Swells {
   spacing: F64,
   entries: List<Entry>,
   tree: BoxTree,
-  added: List<(Int, Shape)>,
-  pub readonly pending: List<List<Shape>>,
+  by_group: Map<Int, List<Shape>>,
 }
 
 // `scenes` and `shapes` have each group's.
@@ -53,34 +51,32 @@ pub fn Swells.new(
   }
 
   tree = BoxTree(entries.map(entry => entry.shape.core.bounds().grown(entry.shape.radius)))
-  pending = List.filled(scenes.size, List<Shape>())
-  Swells { scenes, family, margin, spacing, entries, tree, added: [], pending }
+  Swells { scenes, family, margin, spacing, entries, tree, by_group: Map() }
 }
 
-// Has a parent go around its child's name. Each of the parent's ancestors will add a layer.
-pub fn Swells.add_name(edit self, parent: Int, box: Bounds) {
+pub fn Swells.of(self, group: Int) -> [Shape] { @by_group.get(group) else [] }
+
+// Has a parent go around its child's swells, and the boxes of its names.
+pub fn Swells.add(edit self, parent: Int, child: Int, names: [Bounds]) {
+  inherited = @of(child).map(swell => Shape { ..swell, radius: swell.radius + @spacing })
+
+  // Each of the parent's ancestors will add a layer.
   radius = labels.swell_radius(@margin)
   outermost = radius + @spacing * F64(@family.depths[parent])
-  @add(parent, Shape { core: :name(box), radius, innermost: radius, outermost })
-}
+  direct = names.map(box => Shape { core: :name(box), radius, innermost: radius, outermost })
 
-// Has a parent go around its child's swells.
-pub fn Swells.inherit(edit self, parent: Int, child: Int) {
-  for swell in replace(edit @pending[child], []) {
-    @add(parent, Shape { ..swell, radius: swell.radius + @spacing })
+  rivals = @by_group.keys().filter(other => not @family.are_in_line(parent, other))
+  for swell in inherited + direct {
+    fitted = @kept_apart(parent, swell, rivals)
+    @by_group.get_or_insert(parent, []).push(fitted)
   }
 }
 
-fn Swells.add(edit self, group: Int, swell: Shape) {
-  fitted = @kept_apart(group, swell)
-  @added.push((group, fitted))
-  @pending[group].push(fitted)
-}
-
-// The swell at the width that best keeps its edge off strangers' lines.
-fn Swells.kept_apart(self, group: Int, swell: Shape) -> Shape {
+// The swell at the width that best keeps its edge off strangers' lines. `rivals` are the strangers
+// that have swells.
+fn Swells.kept_apart(self, group: Int, swell: Shape, rivals: [Int]) -> Shape {
   area = swell.core.bounds().grown(swell.radius + @spacing * (F64(most_eighths) / 8.0 + 1.0))
-  near = @shapes_near(area)
+  near = @shapes_near(area, [group] + rivals)
   strangers = near.filter_map((other, shapes) => {
     if @family.are_in_line(group, other) { none } else { Sketch(@scenes[other], shapes, area) }
   })
@@ -100,16 +96,18 @@ fn Swells.kept_apart(self, group: Int, swell: Shape) -> Shape {
   best
 }
 
-// Each group's shapes that reach into an area.
-fn Swells.shapes_near(self, area: Bounds) -> Map<Int, List<Shape>> {
+// Each group's members and routes that reach into an area, and those of the swells of `swollen`.
+fn Swells.shapes_near(self, area: Bounds, swollen: [Int]) -> Map<Int, List<Shape>> {
   var near = Map<Int, List<Shape>>()
   for id in @tree.meeting(area) {
     Entry { group, shape } = @entries[id]
     if shape.core.is_near(area, shape.radius) { near.get_or_insert(group, []).push(shape) }
   }
 
-  for (group, swell) in @added {
-    if swell.core.is_near(area, swell.radius) { near.get_or_insert(group, []).push(swell) }
+  for group in swollen {
+    for swell in @of(group) {
+      if swell.core.is_near(area, swell.radius) { near.get_or_insert(group, []).push(swell) }
+    }
   }
 
   near
