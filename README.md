@@ -60,7 +60,9 @@ Where members and routes meet, the joint is rounded to a radius of one margin. W
 
 A route keeps to the middle of a gap of up to four margins. On a grid of cards whose gaps are eight steps or more, a lone group's outline stays at least a sixth of the gap from the middle of each side of every outsider, and two groups whose routes run along one gap each show their own lines. That covers up to four groups, or eight that link the same two items, and lines may still meet where routes cross or part.
 
-Where items partly overlap, a line hugs its member, and may hide another. Unrelated groups take their own routes, so give a subgroup a `parent` to keep it inside the larger group's outline.
+On a grid, with or without empty cells, a route is a smooth band, though it may swing out into an empty cell. At the default resolution, that of a lone group of two is nowhere over one and a half margins wide, once it's four margins from both members.
+
+Where there's room, no group's line hides another's around an item that they share, around a child's name there, or between a frame and a member beside it. Lines may cross, and two that cross at a very shallow angle stay close for a while. Where items partly overlap, a line hugs its member, and may hide another. Unrelated groups take their own routes, so give a subgroup a `parent` to keep it inside the larger group's outline.
 
 ## Groups inside groups
 A group's `parent` is another group's position in the list, earlier or later. Families may be of any depth.
@@ -79,7 +81,7 @@ drawn = outlines.draw(items, groups, margin: 12.0)
 
 - A parent has the members that it lists and those of all its descendants. Its other members are outsiders to a child. Siblings may share items, and may cross.
 - A parent surrounds the whole of each child, routes included, and only adds routes to join what's still apart. In the open, its line is one spacing outside the child's, or at its own margin if that's farther.
-- A child's name is inside its parent, which swells around it. That takes a spot whose box covers no item or name, and is three margins from the parent's outsiders. With no such spot, as in the middle of a tight grid, the name may lie across the parent's line.
+- A child's name is inside its parent, which swells around it, and a little farther if it would run along another group's line. That takes a spot whose box covers no item or name, and is three margins from the parent's outsiders. With no such spot, as in the middle of a tight grid, the name may lie across the parent's line.
 - A parent's own name is outside its edge, and clear of its children's names.
 
 The limits are these:
@@ -107,7 +109,7 @@ It must be from half to four times the board's margin. Otherwise `draw` fails wi
 - It sets the space between the group's members and its outline, and the width of its routes. All else goes by the board's margin, including the default resolution and spacing, the size of a name and the radius of a joint.
 - It isn't inherited, and doesn't change which line is inside. An outer line lies at its own margin, or one spacing outside the inner line if that's farther. So a fat group pushes out its parent, and any larger group, around the items and along the routes that they share.
 - A line comes nearer where room is short, which starts at about three times its own distance from an outsider or another group's route. In a narrow gap, a fat group looks like any other.
-- In the open, the outline is at least the group's own margin from each member, to within a tenth of a step. That's at the default resolution or a finer one. On a coarser grid, a margin of under five steps can lose more around a corner.
+- In the open, the outline is at least the group's own margin from each member, to within a tenth of a step, whatever other groups share that member. Their lines go outside it, even if that takes up to half of a gap. That's at the default resolution or a finer one. On a coarser grid, a margin of a few steps can lose more around a corner.
 - If a parent and its child both have the board's margin, the parent may draw back inside that margin where the child's route passes its other member.
 
 ## Speed
@@ -157,15 +159,16 @@ An outline is traced on a grid, whose points are called nodes. An item's nodes a
 | Rules | How |
 |-|-|
 | 1, 2, 4 and 5 | A judge that shares no code with the package checks them on random boards. Members are inside, outsiders are outside or rightly listed, a flood fill finds no way between two pieces, and no ring crosses or touches itself or another of its group. It also checks that each hole has an outsider, and each label's box has its size and stands just outside the edge at its spot. The box may still cross the edge elsewhere. |
-| 6 | Lines are measured along a shared item's sides, with two to four groups, and random neighbors eight steps away or more. Those may be outsiders, members or frames. Also with up to six groups on a card in nested frames. Items that partly overlap aren't covered, and neither is a parent's line around a child's name. |
+| 6 | Lines are measured along a shared item's sides, with two to four groups, and random neighbors eight steps away or more. Those may be outsiders, members or frames. Also with up to six groups on a card in nested frames. Whole outlines are searched for hidden lines beside a frame, around a child's name and between two items that random groups share. Items that partly overlap aren't covered. |
 | 8 | Random grids, at many resolutions and margins, and with different gaps across and down. |
 | 9 | Two to four groups on random grids, and up to eight on one route through a gap. Also two shared routes side by side, at any distance. |
 | 10 and 11 | Random pairs of any size from points to frames, a card at 1,736 places near another, and slits that a joint's curve only just fits. Margins and routes are checked for their widths too. Larger groups are tested on bays and on 400 boards of ten cards. |
 | 12 | The judge checks every child against its parent, along both their lines, on random families with any options. Lines that mustn't touch are tested on random grids, with margins from a twentieth of a step to 15 steps. |
 | 13 | Random families with tiny outsiders all around their cards only enclose those that reach a member's own grid nodes. |
 | Families | Rules 1 to 5, 7, 9 and 11 are tested on random families too. A dense search of each child's edge finds no room for a name that's outside its parent. Which routes a parent adds is tested on simple scenes. |
-| 14 | Random boards with no outsiders, whose groups share all their members or are one family. Also the thinnest margin at 256 places on the grid. |
+| 14 | Random boards with no outsiders, whose groups share all their members or are one family. Also two members at any distance, with random groups on either or both, and the thinnest margin at 256 places on the grid. |
 | 15 | Giving the board's margin is compared with giving none, on random boards. |
+| 16 | Every pair of cards on one grid with two empty cells, and random grids with cards and gaps of any size, with up to half their cells empty. |
 | Own margins | Rules 1 to 13 are tested with random margins too, and so are the places of lines that share a card and a route. |
 | The rest | The order of members, repeats, the defaults and a label's choice of spot are tested on random boards. The `spacing` is tested on simple scenes. |
 | Speed | test/growth.stet times long outlines against short ones, boards with and without 100,000 distant items, and families against the same groups spelled out. |
