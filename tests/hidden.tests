@@ -272,3 +272,11 @@ test "a line that leaves a gap open takes under half, if an outer group's is acr
     expect levels.count(lines => lines is [left, right] and not (left < middle < right)) <= 1
   }
 }
+
+test "a parent's line around a long name is apart from routes that are nearly level with it" {
+  set_time_limit(120s)
+  items = [card(0, 0), card(700, each(-8..=8) * 3), card(0, -130)]
+  child = Group { members: [0], label_width: 200.0, parent: 1 }
+  drawn = draw_apart(items, [child, group([])] + List.filled(2, group([0, 1], each(24.0, 28.0))))
+  expect_name_inside(drawn[0], drawn[1])
+}
