@@ -66,6 +66,6 @@ A margin is the board's, here and below, unless it's called a group's own. That'
 - In a family, a line draws back as far as the grid allows from an outsider that all but touches a member. So a family may leave out one that a lone group would enclose.
 - On a grid of cards whose gaps are eight steps or more, with up to four groups and the default spacing, a child's line never touches its parent's.
 - A child's name goes inside its parent, which swells around it, if any spot gives a box that covers no item or name and is three margins from the parent's outsiders. Otherwise it may lie across the parent's line.
-- Two margins from outsiders, across or down, is room enough for a name, and frames don't count. At a very coarse resolution, it takes two steps and a quarter of a margin. The parent's line is three quarters of a margin from the name's box. Where it would run along another group's line, it's up to one and a half spacings farther, and so may each ancestor's be.
+- Two margins from outsiders, across or down, is room enough for a name, and frames don't count. At a very coarse resolution, it takes two steps and a quarter of a margin. The parent's line is three quarters of a margin from the name's box. Where it would run along another group's line, it's farther, by about a spacing and at most four, and so may each ancestor's be.
 - A parent's name stays outside its own edge, and clear of its children's names. It covers an item, or crosses its own parent's line, rather than lie across its own edge.
 - A board with parents should take no more than about twice as long as one with the members spelled out, but a deep family may.

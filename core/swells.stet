@@ -1,7 +1,7 @@
 // The shapes by which parents go around their descendants' names.
 //
 // Names are placed after the layers are settled, so a swell has no layer of its own. Instead it
-// widens a little if its edge would run along the line of a stranger, which is a group that's
+// widens if its edge would run along the line of a stranger, which is a group that's
 // neither an ancestor nor a descendant.
 import ./border
 import ./box_tree { BoxTree }
@@ -12,10 +12,11 @@ import ./region { Shape, Sketch }
 import ./scene { Scene }
 
 // A swell may widen by up to this many eighths of the spacing.
-const most_eighths = 12
+const most_eighths = 32
 
-// How much farther from other lines a swell has to get, for each step that it widens.
-const least_gain = 0.25
+// What widening by a whole spacing takes off a swell's score, which is 1 if it's clear of all
+// lines.
+const widening_cost = 0.15
 
 // Lines run together if they're near at this many probes in a row.
 const probes_in_run = 4
@@ -81,15 +82,17 @@ fn Swells.kept_apart(self, group: Int, swell: Shape, rivals: [Int]) -> Shape {
     if @family.are_in_line(group, other) { none } else { Sketch(@scenes[other], shapes, area) }
   })
 
-  if strangers.is_empty() { return swell }
+  if strangers.is_empty() or @spacing == 0.0 { return swell }
   own = Sketch(@scenes[group], near.get(group) else [], area)
   var best = copy swell, best_score = -F64.infinity()
   for eighths in 0..=most_eighths {
-    extra = @spacing * F64(eighths) / 8.0
-    if @spacing - least_gain * extra <= best_score { break }
+    (extra, cost) = (@spacing * F64(eighths) / 8.0, widening_cost * F64(eighths) / 8.0)
+    if 1.0 - cost <= best_score { break }
     wider = Shape { ..swell, radius: swell.radius + extra, outermost: swell.outermost + extra }
     probes = @probes_around(wider, Sketch(@scenes[group], [wider], area))
-    score = @separation(probes, own, strangers) - least_gain * extra
+
+    // Getting off a line at all counts for more than getting a whole spacing from it.
+    score = (@separation(probes, own, strangers) / @spacing).sqrt() - cost
     if score > best_score { (best, best_score) = (wider, score) }
   }
 
