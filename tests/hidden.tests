@@ -280,3 +280,18 @@ test "a parent's line around a long name is apart from routes that are nearly le
   drawn = draw_apart(items, [child, group([])] + List.filled(2, group([0, 1], each(24.0, 28.0))))
   expect_name_inside(drawn[0], drawn[1])
 }
+
+test "a line keeps its margin though a route that leads away from its next member has a slight bend" {
+  facing: List<Rect> = [rect(0, 0, 80, 200), rect(110, each(95..=125), 80, 200)]
+  items = facing + [-500, -700, 800, 1000].map(x => card(x, 0))
+  groups = [
+    group([0, 1], 48.0),
+    group([0, 2, 3]),
+    group([0, 1]),
+    group([0, 1]),
+    group([1, 4, 5]),
+    group([1, 4, 5]),
+  ]
+  edge = draw_apart(items, groups)[0].pieces[0].edge
+  expect facing.all(item => clearance(item, edge) >= 47.8)
+}
