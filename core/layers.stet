@@ -76,7 +76,7 @@ pub fn shapes_of(
     match part.core {
       :member(item) => {
         stacked = [part.group] + beneath[part.strand].map(id => strands[id].group)
-        shape.passing = legs_passing(item, reach, scenes, parts, tree, passer => {
+        shape.passing = legs_passing(item, reach, scenes, strands, parts, tree, passer => {
           stacked.any(group => takes_in(group, passer, family, own_margins, margin))
         })
 
@@ -116,6 +116,7 @@ fn legs_passing(
   item: Item,
   reach: F64,
   scenes: [Scene],
+  strands: [Strand],
   parts: [Part],
   tree: BoxTree,
   is_taken_in: fn(Int) -> Bool,
@@ -125,7 +126,9 @@ fn legs_passing(
     leg = try parts[id].own_leg()
     group = parts[id].group
     is_passing = leg.meets(area) and scenes[group].is_obstacle(item)
-    if is_passing and not is_taken_in(group) and not is_screened(leg, item, scenes[group]) {
+    if is_passing
+        and not is_taken_in(group)
+        and not is_screened(leg, strands[parts[id].strand], item, scenes[group]) {
       leg
     } else {
       none
@@ -133,15 +136,18 @@ fn legs_passing(
   })
 }
 
-// Whether one of its group's members is between a leg and an item, so that the leg needs no room
-// from the item's line. It starts in that member, and stays there or heads within 45 degrees of
-// straight away.
-fn is_screened(leg: Segment, item: Item, scene: Scene) -> Bool {
-  [leg, Segment { from: leg.to, to: leg.from }].any(way => {
-    member = scene.member_at(way.from) else return false
+// Whether the member at one end of a route is between one of its legs and an item, so that the leg
+// needs no room from the item's line. The leg is in that member, or is behind its near side and
+// within 45 degrees of heading straight away.
+fn is_screened(leg: Segment, route: Strand, item: Item, scene: Scene) -> Bool {
+  (:leg(first), :leg(last)) =
+    (route.cores[0], route.cores[route.cores.size - 1]) else panic("a route has only legs")
+  [first.from, last.to].any(end => {
+    member = scene.member_at(end) else return false
     facing = member.box.nearest(item.box.center())
     away = (facing - item.box.nearest(facing)).normalize_or_zero()
-    member.box.covers(leg.bounds()) or way.direction().dot(away) > 0.7
+    is_behind = [leg.from, leg.to].all(point => (point - facing).dot(away) >= 0.0)
+    member.box.covers(leg.bounds()) or (is_behind and leg.direction().dot(away).abs() > 0.7)
   })
 }
 
