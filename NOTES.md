@@ -1,5 +1,8 @@
 # Notes
 
+## Open questions
+- Two lines that cross at under about two and a half degrees stay within a quarter of a step for over two margins. A long name beside several nearly level routes can do that, if its parent can't get clear by widening. Is that hidden, under rule 6? For now it counts as only crossing.
+
 ## Rules that must always hold
 A margin is the board's, here and below, unless it's called a group's own. That's the one that the group gives, or else the board's.
 

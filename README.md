@@ -62,7 +62,9 @@ A route keeps to the middle of a gap of up to four margins. On a grid of cards w
 
 On a grid, with or without empty cells, a route is a smooth band, though it may swing out into an empty cell. At the default resolution, that of a lone group of two is nowhere over one and a half margins wide, once it's four margins from both members.
 
-Where there's room, no group's line hides another's around an item that they share, around a child's name there, or between a frame and a member beside it. Lines may cross, and two that cross at a very shallow angle stay close for a while. Where items partly overlap, a line hugs its member, and may hide another. Unrelated groups take their own routes, so give a subgroup a `parent` to keep it inside the larger group's outline.
+Where there's room, no group's line hides another's around an item that they share, around a child's name there, or between a frame and a member beside it. Lines may cross, and two that cross at a very shallow angle stay close for a while. There's one known exception: if two wide groups with different margins both have two members, and only the wider closes the gap between them, another group's line can lie on its line for a few margins.
+
+Where items partly overlap, a line hugs its member, and may hide another. Unrelated groups take their own routes, so give a subgroup a `parent` to keep it inside the larger group's outline.
 
 ## Groups inside groups
 A group's `parent` is another group's position in the list, earlier or later. Families may be of any depth.
