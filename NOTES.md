@@ -1,8 +1,5 @@
 # Notes
 
-## Open questions
-- Two lines that cross at under about two and a half degrees stay within a quarter of a step for over two margins. A long name beside several nearly level routes can do that, if its parent can't get clear by widening. Is that hidden, under rule 6? For now it counts as only crossing.
-
 ## Rules that must always hold
 A margin is the board's, here and below, unless it's called a group's own. That's the one that the group gives, or else the board's.
 
@@ -11,17 +8,16 @@ A margin is the board's, here and below, unless it's called a group's own. That'
 3. An item is only enclosed if it's too close to a member to be told apart at my resolution.
 4. My group is in one piece, unless outsiders leave no way through.
 5. An outline is closed, and never crosses or touches itself.
-6. Where there's room, no group's line hides another's around an item that they share, around a child's name there, or between a frame and a member beside it. There's none where items partly overlap. Two lines are hidden if they stay within a quarter of a step of each other for over two margins of their length.
+6. Where there's room, no group's line hides another's around an item that they share, around a child's name there, or between a frame and a member beside it. There's none where items partly overlap. Two lines are hidden if they stay within a quarter of a step of each other for over two margins of their length. Lines that cross at a shallow angle only cross. README.md lists three exceptions among its limits.
 7. Each piece has a spot for its name, and that spot is on its outline.
 8. On a grid of cards whose gaps are eight steps or more, a lone group's outline stays at least a sixth of the gap from the middle of each side of every outsider. If rows and columns have different gaps, the smaller holds all around a card, and a gap's own width holds for a route that runs along it.
 9. Two groups whose routes both run along such a gap show two separate lines on each side. That covers up to four groups, or eight that link the same two items.
-10. When my group's two members are the only items on the board, its outline nowhere bends by more than 30 degrees, whatever their sizes and places, at the default resolution or a finer one. A bend is the turn between the chords to a spot from a sixth of the margin before it, and from it to as far after.
-11. The same goes for both outlines when two groups share those two members, at the default spacing.
+10. When my group's two members are the only items on the board, its outline nowhere bends by more than 30 degrees, whatever their sizes and places, at the default resolution or a finer one. The same goes for both outlines when two groups share those two members, at the default spacing. A bend is the turn between the chords to a spot from a sixth of the margin before it, and from it to as far after.
+11. On a grid of cards, with or without empty cells, the route of a lone group of two has no lump. At the default resolution, no circle that's over one and a half margins across fits in its outline, if its center is over four margins from both members.
 12. No part of a child's outline is outside its parent's, on any board and with any options. Where there's no room, the lines may coincide, to within a tenth of a step.
 13. An outsider is never enclosed just to fit a child or a name.
 14. In the open, my group's outline is at least its own margin from each of its members, to within a tenth of a step, whatever other groups share that member. That's at the default resolution or a finer one.
 15. Giving a group the board's margin is exactly the same as giving it none.
-16. On a grid of cards, with or without empty cells, the route of a lone group of two has no lump. At the default resolution, no circle that's over one and a half margins across fits in its outline, if its center is over four margins from both members.
 
 ## Other rules
 - A joint's radius is the margin, or half its distance from an outsider if that's less. A slit or a pocket that's too narrow for that curve is filled in. A mouth that's only a little too narrow stays open, if there's room behind it.

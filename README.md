@@ -62,7 +62,10 @@ A route keeps to the middle of a gap of up to four margins. On a grid of cards w
 
 On a grid, with or without empty cells, a route is a smooth band, though it may swing out into an empty cell. At the default resolution, that of a lone group of two is nowhere over one and a half margins wide, once it's four margins from both members.
 
-Where there's room, no group's line hides another's around an item that they share, around a child's name there, or between a frame and a member beside it. Lines may cross, and two that cross at a very shallow angle stay close for a while. There's one known exception: if two wide groups with different margins both have two members, and only the wider closes the gap between them, another group's line can lie on its line for a few margins.
+Where there's room, no group's line hides another's around an item that they share, around a child's name there, or between a frame and a member beside it. Lines may cross, and two that cross at a very shallow angle stay close for a while. These are the known limits:
+- If two wide groups with different margins both have two members, and only the wider closes the gap between them, another group's line can lie on its line for a few margins.
+- A parent's line can lie on its child's, where the child's margin reaches from a shared member into a frame that holds another of its members, and an outer group on that member avoids the frame.
+- A route that passes between two members of another group can lie on that group's line.
 
 Where items partly overlap, a line hugs its member, and may hide another. Unrelated groups take their own routes, so give a subgroup a `parent` to keep it inside the larger group's outline.
 
@@ -164,14 +167,14 @@ An outline is traced on a grid, whose points are called nodes. An item's nodes a
 | 6 | Lines are measured along a shared item's sides, with two to four groups, and random neighbors eight steps away or more. Those may be outsiders, members or frames. Also with up to six groups on a card in nested frames. Whole outlines are searched for hidden lines beside a frame, around a child's name and between two items that random groups share. Items that partly overlap aren't covered. |
 | 8 | Random grids, at many resolutions and margins, and with different gaps across and down. |
 | 9 | Two to four groups on random grids, and up to eight on one route through a gap. Also two shared routes side by side, at any distance. |
-| 10 and 11 | Random pairs of any size from points to frames, a card at 1,736 places near another, and slits that a joint's curve only just fits. Margins and routes are checked for their widths too. Larger groups are tested on bays and on 400 boards of ten cards. |
+| 10 | Random pairs of any size from points to frames, a card at 1,736 places near another, and slits that a joint's curve only just fits. Margins and routes are checked for their widths too. Larger groups are tested on bays and on 400 boards of ten cards. |
+| 11 | Every pair of cards on one grid with two empty cells, and random grids with cards and gaps of any size, with up to half their cells empty. |
 | 12 | The judge checks every child against its parent, along both their lines, on random families with any options. Lines that mustn't touch are tested on random grids, with margins from a twentieth of a step to 15 steps. |
 | 13 | Random families with tiny outsiders all around their cards only enclose those that reach a member's own grid nodes. |
-| Families | Rules 1 to 5, 7, 9 and 11 are tested on random families too. A dense search of each child's edge finds no room for a name that's outside its parent. Which routes a parent adds is tested on simple scenes. |
+| Families | Rules 1 to 5, 7, 9 and 10 are tested on random families too. A dense search of each child's edge finds no room for a name that's outside its parent. Which routes a parent adds is tested on simple scenes. |
 | 14 | Random boards with no outsiders, whose groups share all their members or are one family. Also two members at any distance, with random groups on either or both, and the thinnest margin at 256 places on the grid. |
 | 15 | Giving the board's margin is compared with giving none, on random boards. |
-| 16 | Every pair of cards on one grid with two empty cells, and random grids with cards and gaps of any size, with up to half their cells empty. |
-| Own margins | Rules 1 to 13 are tested with random margins too, and so are the places of lines that share a card and a route. |
+| Own margins | Rules 1 to 10, 12 and 13 are tested with random margins too, and so are the places of lines that share a card and a route. |
 | The rest | The order of members, repeats, the defaults and a label's choice of spot are tested on random boards. The `spacing` is tested on simple scenes. |
 | Speed | test/growth.stet times long outlines against short ones, boards with and without 100,000 distant items, and families against the same groups spelled out. |
 
