@@ -1,6 +1,7 @@
 import outlines { Label, Piece, Point }
 import random
-import ../tests/judge { is_untangled, place_of, rect }
+import ../tests/support/boards { rect }
+import ../tests/support/geometry { is_untangled, place_of }
 import ./border
 import ./contour { Tracer }
 import ./grid { Block }

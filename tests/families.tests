@@ -2,10 +2,10 @@
 // otherwise.
 import outlines { Group, Options, Outline, Piece, Rect, draw }
 import random
-import ./judge {
-  draw_and_judge_groups, expect_children_apart, flipped_rings, gap, lines_at, place_of, rect, rings,
-  with_random_margins, with_random_parents, Place,
-}
+import ./support/boards { rect, with_random_margins, with_random_parents }
+import ./support/geometry { Place, gap, place_of, rings }
+import ./support/judge { draw_and_judge_groups, expect_children_apart }
+import ./support/measuring { flipped_rings, lines_at }
 
 fn card(x: Int, y: Int) -> Rect { rect(x, y, 80, 60) }
 

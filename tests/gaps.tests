@@ -1,10 +1,10 @@
 // Routes that run along the gaps between cards.
 import outlines { Group, Options, Point, Rect }
 import random
-import ./judge {
-  all_members, distance_to, distance_to_rect, draw_and_judge, draw_and_judge_groups, flipped,
-  flipped_rings, lines_at, rect, with_random_margins, with_random_parents,
-}
+import ./support/boards { flipped, rect, with_random_margins, with_random_parents }
+import ./support/geometry { distance_to, distance_to_rect }
+import ./support/judge { all_members, draw_and_judge, draw_and_judge_groups }
+import ./support/measuring { flipped_rings, lines_at }
 
 // Cards in rows. `gap` is between columns, and between rows too unless `row_gap` is given.
 data Grid {
@@ -408,7 +408,7 @@ test "on any grid, relatives and strangers in one gap have separate lines" (seed
   unrelated = similar_groups(edit rng, grid, 3 + rng.below(2)).map(members => Group { members })
   groups = with_random_parents(edit rng, unrelated)
   drawn = draw_and_judge_groups(grid.cards(), groups, 12.0, Options {})
-    .map(outline => judge.rings(outline))
+    .map(outline => geometry.rings(outline))
   for b in 1..groups.size {
     for a in 0..b {
       members = [all_members(groups, a), all_members(groups, b)]

@@ -1,10 +1,10 @@
 // No group's line hides another's, where there's room. The board's margin is 12 and a step is 2.
 import outlines { Group, Options, Outline, Point, Rect }
 import random
-import ./judge {
-  clearance, distance_to, draw_and_judge_groups, flipped, flipped_rings, lines_at, place_of, rect,
-  rings, sides, with_random_margins,
-}
+import ./support/boards { flipped, rect, with_random_margins }
+import ./support/geometry { distance_to, place_of, rings, sides }
+import ./support/judge { draw_and_judge_groups }
+import ./support/measuring { clearance, flipped_rings, lines_at }
 
 fn card(x: Int, y: Int) -> Rect { rect(x, y, 80, 60) }
 

@@ -1,6 +1,7 @@
 // What's refused, and odd input that isn't.
 import outlines { Group, Options, Problem, Rect, draw }
-import ./judge { draw_and_judge, rect }
+import ./support/boards { rect }
+import ./support/judge { draw_and_judge }
 
 const card = Rect { x: 0.0, y: 0.0, width: 10.0, height: 10.0 }
 

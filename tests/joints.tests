@@ -2,10 +2,10 @@
 // otherwise.
 import outlines { Group, Options, Point, Rect }
 import random
-import ./judge {
-  distance_to, distance_to_rect, gap, is_untangled, draw_and_judge_groups, lines_at, flipped_rings,
-  rect, sides, with_random_margins,
-}
+import ./support/boards { rect, with_random_margins }
+import ./support/geometry { distance_to, distance_to_rect, gap, is_untangled, sides }
+import ./support/judge { draw_and_judge_groups }
+import ./support/measuring { flipped_rings, lines_at }
 
 const margin = 12.0
 

@@ -1,6 +1,8 @@
 import outlines { Group, Options, Piece, Rect, draw }
 import random
-import ./judge { draw_and_judge, draw_and_judge_groups, gap, place_of, rect, sides }
+import ./support/boards { rect }
+import ./support/geometry { gap, place_of, sides }
+import ./support/judge { draw_and_judge, draw_and_judge_groups }
 
 test "a label is centered above its outline, at the size that was asked for" {
   group = Group { members: [0], label_width: 50.0, label_height: 14.0 }

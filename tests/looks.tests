@@ -1,5 +1,7 @@
 // Outlines are snug and soft.
-import ./judge { draw_and_judge, place_of, rect, sides }
+import ./support/boards { rect }
+import ./support/geometry { place_of, sides }
+import ./support/judge { draw_and_judge }
 
 test "there's no slit or keyhole between two members, whatever their gap" {
   gap = each(0..=30) * 3

@@ -1,7 +1,10 @@
 // A route is a smooth band, with no lumps or horns. The board's margin is 12.
 import outlines { Group, Options, Point, Rect }
 import random
-import ./judge { distance_to, distance_to_rect, draw_and_judge_groups, is_inside, lines_at, rect }
+import ./support/boards { rect }
+import ./support/geometry { distance_to, distance_to_rect, is_inside }
+import ./support/judge { draw_and_judge_groups }
+import ./support/measuring { lines_at }
 
 fn card(x: Int, y: Int) -> Rect { rect(x, y, 80, 60) }
 

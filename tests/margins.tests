@@ -1,10 +1,10 @@
 // Groups that give a margin of their own. The board's is 12, so a step is 2 and the spacing is 4.
 import outlines { Group, Options, Piece, Point, Rect, draw }
 import random
-import ./judge {
-  clearance, distance_to, draw_and_judge_groups, expect_children_apart, flipped_rings, lines_at,
-  place_of, rect, with_random_margins, with_random_parents,
-}
+import ./support/boards { rect, with_random_margins, with_random_parents }
+import ./support/geometry { distance_to, place_of }
+import ./support/judge { draw_and_judge_groups, expect_children_apart }
+import ./support/measuring { clearance, flipped_rings, lines_at }
 
 fn card(x: Int, y: Int) -> Rect { rect(x, y, 80, 60) }
 

@@ -1,10 +1,9 @@
 // The names of groups inside groups. The margin is 12 unless a test says otherwise.
 import outlines { Group, Options, Outline, Piece, Rect }
 import random
-import ./judge {
-  all_members, draw_and_judge_groups, expect_children_apart, gap, place_of, rect, sides,
-  with_random_margins, with_random_parents,
-}
+import ./support/boards { rect, with_random_margins, with_random_parents }
+import ./support/geometry { gap, place_of, sides }
+import ./support/judge { all_members, draw_and_judge_groups, expect_children_apart }
 
 fn card(x: Int, y: Int) -> Rect { rect(x, y, 80, 60) }
 

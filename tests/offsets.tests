@@ -1,10 +1,10 @@
 // Groups that run together. The margin is 12, so the spacing is 4 unless a test sets it.
 import outlines { Group, Options, Outline, Point, Rect }
 import random
-import ./judge {
-  distance_to, draw_and_judge, draw_and_judge_groups, is_untangled, lines_at, rect,
-  with_random_margins,
-}
+import ./support/boards { rect, with_random_margins }
+import ./support/geometry { distance_to, is_untangled }
+import ./support/judge { draw_and_judge, draw_and_judge_groups }
+import ./support/measuring { lines_at }
 
 fn edge(outline: Outline) -> List<Point> { outline.pieces[0].edge }
 

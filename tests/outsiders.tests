@@ -1,6 +1,8 @@
 import outlines { Rect }
 import random
-import ./judge { distance_to_rect, draw_and_judge, rect }
+import ./support/boards { rect }
+import ./support/geometry { distance_to_rect }
+import ./support/judge { draw_and_judge }
 
 test "an outsider two steps from a member is left outside" {
   outline = draw_and_judge([rect(0, 0, 21, 21), rect(25, 5, 10, 10)], [[0]], 12.0, 2.0)[0]

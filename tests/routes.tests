@@ -1,6 +1,7 @@
 import outlines { Group, Rect }
 import random
-import ./judge { draw_and_judge, flipped, rect }
+import ./support/boards { flipped, rect }
+import ./support/judge { draw_and_judge }
 
 // The members of each piece, when the first two items are a group.
 fn pieces_of(items: [Rect], margin: F64 = 6.0) -> List<List<Int>> {

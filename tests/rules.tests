@@ -1,9 +1,8 @@
 // The rules, on boards that are made at random.
 import outlines { Group, Options, Rect }
 import random
-import ./judge {
-  draw_and_judge, draw_and_judge_groups, rect, with_random_margins, with_random_parents,
-}
+import ./support/boards { rect, with_random_margins, with_random_parents }
+import ./support/judge { draw_and_judge, draw_and_judge_groups }
 
 // Coordinates are in quarters, so that sides often touch each other and the grid's lines. Among the
 // cards are points, lines and long walls.

@@ -2,10 +2,10 @@
 // one, the margin is 12 and a step is 2.
 import outlines { Group, Options, Outline, Point, Rect }
 import random
-import ./judge {
-  distance_to, draw_and_judge, draw_and_judge_groups, flipped, flipped_rings, lines_at, rect,
-  with_random_margins,
-}
+import ./support/boards { flipped, rect, with_random_margins }
+import ./support/geometry { distance_to }
+import ./support/judge { draw_and_judge, draw_and_judge_groups }
+import ./support/measuring { flipped_rings, lines_at }
 
 // Walks along each side of an item, a unit at a time. For each place, this has how far out each
 // group's first line is.

@@ -1,0 +1,33 @@
+// Makes the items and groups that tests draw.
+import outlines { Group, Rect }
+import random
+
+pub fn rect(x: Int, y: Int, width: Int, height: Int) -> Rect {
+  Rect { x: F64(x), y: F64(y), width: F64(width), height: F64(height) }
+}
+
+// An item with x and y swapped.
+pub fn flipped(card: Rect) -> Rect {
+  Rect { x: card.y, y: card.x, width: card.height, height: card.width }
+}
+
+// Puts the groups in a random order, and makes most of them the child of one that's earlier in it.
+pub fn with_random_parents(edit rng: random.Rng, take groups: List<Group>) -> List<Group> {
+  var order = List.filled_by(groups.size, i => i)
+  rng.shuffle(edit order)
+  for i in 1..order.size {
+    if rng.below(6) > 0 {
+      groups[order[i]].parent = order[max(rng.below(i), rng.below(i))]
+    }
+  }
+
+  groups
+}
+
+// Gives most of the groups a margin of their own, which is often the least or the most allowed.
+pub fn with_random_margins(edit rng: random.Rng, groups: [Group], margin: F64) -> List<Group> {
+  groups.map(group => {
+    shares: List<F64?> = [none, 0.5, 4.0, 0.5 + rng.float(), 0.5 + 3.5 * rng.float()]
+    Group { ..group, margin: shares[rng.below(5)].map(share => share * margin) }
+  })
+}
