@@ -1,7 +1,8 @@
 // Routes that run along the gaps between cards.
 import outlines { Group, Options, Point, Rect }
 import random
-import ./support/boards { flipped, rect, with_random_margins, with_random_parents }
+import ./support/boards { flipped, plain_groups, rect, with_random_margins, with_random_parents }
+import ./support/expecting { draw_whole }
 import ./support/geometry { distance_to, distance_to_rect }
 import ./support/judge { all_members, draw_and_judge, draw_and_judge_groups }
 import ./support/measuring { flipped_rings, lines_at }
@@ -35,7 +36,7 @@ fn rings_of(
   margin: F64 = 12.0,
   resolution: F64 = 2.0,
 ) -> List<List<List<Point>>> {
-  rings_of_groups(cards, groups.map(members => Group { members }), margin, resolution)
+  rings_of_groups(cards, plain_groups(groups), margin, resolution)
 }
 
 fn rings_of_groups(
@@ -44,10 +45,7 @@ fn rings_of_groups(
   margin: F64 = 12.0,
   resolution: F64 = 2.0,
 ) -> List<List<List<Point>>> {
-  draw_and_judge_groups(cards, groups, margin, Options { resolution }).map(outline => {
-    expect outline.pieces.size == 1 and outline.enclosed.is_empty()
-    outline.pieces[0].holes + [outline.pieces[0].edge]
-  })
+  draw_whole(cards, groups, margin, resolution).map(piece => piece.holes + [piece.edge])
 }
 
 // How near the one route that crosses the line at `y` comes to a card there.
@@ -405,7 +403,7 @@ test "on any grid, relatives and strangers in one gap have separate lines" (seed
   set_time_limit(120s)
   var rng = random.new(seed)
   grid = Grid { ..random_grid(edit rng, 30.0, 30.0), columns: 6, rows: 6 }
-  unrelated = similar_groups(edit rng, grid, 3 + rng.below(2)).map(members => Group { members })
+  unrelated = plain_groups(similar_groups(edit rng, grid, 3 + rng.below(2)))
   groups = with_random_parents(edit rng, unrelated)
   drawn = draw_and_judge_groups(grid.cards(), groups, 12.0, Options {})
     .map(outline => geometry.rings(outline))
@@ -474,7 +472,7 @@ test "on any grid, groups with margins of their own have separate lines in one g
   var rng = random.new(seed)
   grid = Grid { ..random_grid(edit rng, 30.0, 30.0), columns: 6, rows: 6 }
   members = similar_groups(edit rng, grid, 2 + rng.below(3))
-  groups = with_random_margins(edit rng, members.map(each => Group { members: each }), 12.0)
+  groups = with_random_margins(edit rng, plain_groups(members), 12.0)
   drawn = rings_of_groups(grid.cards(), groups)
   for b in 1..groups.size {
     for a in 0..b {

@@ -1,16 +1,10 @@
 // No group's line hides another's, where there's room. The board's margin is 12 and a step is 2.
 import outlines { Group, Options, Outline, Point, Rect }
 import random
-import ./support/boards { flipped, rect, with_random_margins }
+import ./support/boards { card, flipped, group, rect, with_random_margins }
 import ./support/geometry { distance_to, place_of, rings, sides }
 import ./support/judge { draw_and_judge_groups }
-import ./support/measuring { clearance, flipped_rings, lines_at }
-
-fn card(x: Int, y: Int) -> Rect { rect(x, y, 80, 60) }
-
-fn group(take members: List<Int>, margin: F64? = none, parent: Int? = none) -> Group {
-  Group { members, margin, parent }
-}
+import ./support/measuring { clearance, lines_at, lines_down }
 
 // A place where a ring has stayed within a quarter of a step of some others for over two margins.
 fn hidden_spot(ring: [Point], others: [List<Point>]) -> Point? {
@@ -63,13 +57,10 @@ fn draw_apart(items: [Rect], groups: [Group]) -> List<Outline> {
   drawn
 }
 
-// Where an outline crosses the upright line at `x`, from top to bottom.
-fn lines_down(outline: Outline, x: F64) -> List<F64> { lines_at(flipped_rings(rings(outline)), x) }
-
 test "a frame's line is apart from that of a group with a card in it, and a frame beside it" {
   items = [rect(0, 0, 300, 200), rect(0, 200 + each(16..=30), 300, 200), card(20, 20)]
   drawn = draw_apart(items, [group([0]), group([1, 2])])
-  expect lines_down(drawn[0], 200.0)[1] + 1.0 <= lines_down(drawn[1], 200.0)[0]
+  expect lines_down(rings(drawn[0]), 200.0)[1] + 1.0 <= lines_down(rings(drawn[1]), 200.0)[0]
   expect drawn[0].enclosed == [2] and drawn[1].enclosed == [0]
 }
 
@@ -107,7 +98,12 @@ test "in the gap beside a frame, each line is nearer its own item, whatever's in
     items.map(item => if is_flipped { flipped(item) } else { item }),
     groups,
   ) {
-    lines = if is_flipped { lines_at(rings(outline), 330.0) } else { lines_down(outline, 330.0) }
+    lines = if is_flipped {
+      lines_at(rings(outline), 330.0)
+    } else {
+      lines_down(rings(outline), 330.0)
+    }
+
     expect if groups[i].members.has(0) { lines[1] < middle } else { lines[0] > middle }
   }
 }
@@ -118,13 +114,13 @@ fn expect_name_inside(child: Outline, parent: Outline) {
 
 test "a parent's line around its child's name is apart from a wide group's" {
   child = Group { members: [0], label_width: 80.0, parent: 1 }
-  drawn = draw_apart([card(0, 0)], [child, group([]), group([0], F64(each(12..=48)))])
+  drawn = draw_apart([card(0, 0)], [child, group([]), group([0], margin: F64(each(12..=48)))])
   expect_name_inside(drawn[0], drawn[1])
 }
 
 test "a parent's line around its child's name is apart from another around their frame" {
   items = [rect(0, 0, 400, 200), card(120, each(10..=30))]
-  drawn = draw_apart(items, [group([0]), group([1], none, 0), group([0, 1])])
+  drawn = draw_apart(items, [group([0]), group([1], parent: 0), group([0, 1])])
   expect_name_inside(drawn[1], drawn[0])
 }
 
@@ -161,14 +157,14 @@ test "no line is hidden around a child's name, whoever shares its card" (seed: u
 test "a line keeps its margin toward its other member, inside three groups that avoid it" {
   (x, own) = each((202, 48.0), (129, 12.0))
   items = [card(0, 0), card(x, 0), rect(-240, 0, 240, 60), card(-320, 0)]
-  drawn = draw_apart(items, [group([0, 1, 2], own)] + List.filled(3, group([0, 2, 3])))
+  drawn = draw_apart(items, [group([0, 1, 2], margin: own)] + List.filled(3, group([0, 2, 3])))
   expect clearance(items[0], drawn[0].pieces[0].edge) >= own - 0.2
   expect drawn[1..].all(outer => clearance(items[0], outer.pieces[0].edge) >= own + 2.0)
 }
 
 test "a line keeps its margin toward its other member, inside a group that leaves the far side" {
   items = [card(0, 0), card(202, 0), card(-600, 0)]
-  drawn = draw_apart(items, [group([0, 1], 48.0), group([0, 2])])
+  drawn = draw_apart(items, [group([0, 1], margin: 48.0), group([0, 2])])
   expect clearance(items[0], drawn[0].pieces[0].edge) >= 47.8
   expect clearance(items[0], drawn[1].pieces[0].edge) >= 50.0
 }
@@ -192,7 +188,7 @@ fn expect_apart_across_gap(edit rng: random.Rng, gap: Int, groups: [Group]) {
 // Groups that have either of those two items or both. One with far cards is an outer group.
 fn any_sharers(edit rng: random.Rng, margins: [F64?]) -> List<Group> {
   choices: List<List<Int>> = [[0], [1], [0, 1], [0, 2, 3], [0, 2, 3], [1, 4, 5], [0, 1, 2, 3]]
-  margins.map(own => group(choices[rng.below(7)], own))
+  margins.map(own => group(choices[rng.below(7)], margin: own))
 }
 
 test "a group keeps its margin between two of its members, whoever shares them" (seed: u64) {
@@ -201,13 +197,13 @@ test "a group keeps its margin between two of its members, whoever shares them" 
   margins =
     with_any_margins(edit rng, List.filled(2 + rng.below(5), group([]))).map(each => each.margin)
   own = margins[0] else 12.0
-  groups = [group([0, 1], own)] + any_sharers(edit rng, margins[1..])
+  groups = [group([0, 1], margin: own)] + any_sharers(edit rng, margins[1..])
   expect_apart_across_gap(edit rng, 24 + rng.below((4.0 * own).to_int_clamped()), groups)
 }
 
 test "a line keeps its margin though another group's route leaves the far side of its next member" {
   items = [rect(0, 20, 20, 20), card(each(5..=14) * 10, 0), card(-600, 0)]
-  edge = draw_apart(items, [group([0, 1], 48.0), group([0, 2])])[0].pieces[0].edge
+  edge = draw_apart(items, [group([0, 1], margin: 48.0), group([0, 2])])[0].pieces[0].edge
   expect items[..2].all(item => clearance(item, edge) >= 47.8)
 }
 
@@ -220,7 +216,7 @@ test "a wide line keeps its margin and stays apart, whether or not it closes the
     card(0, 400),
     card(200, 400),
   ]
-  drawn = draw_apart(items, [group([0, 1, 2], 48.0), group([0, 2, 3, 4])])
+  drawn = draw_apart(items, [group([0, 1, 2], margin: 48.0), group([0, 2, 3, 4])])
   expect clearance(items[0], drawn[0].pieces[0].edge) >= 47.8
 }
 
@@ -231,27 +227,32 @@ test "no line is hidden where a joint only just fits between two margins" (seed:
   var rng = random.new(seed)
   (own, outer_count) = (6 + rng.below(43), 1 + rng.below(5))
   for spare in [0, 1 + rng.below(6), -1 - rng.below(9)] {
-    groups = [group([0, 1], F64(own))] + any_sharers(edit rng, List.filled(outer_count, none))
+    groups =
+      [group([0, 1], margin: F64(own))] + any_sharers(edit rng, List.filled(outer_count, none))
     expect_apart_across_gap(edit rng, 2 * own + 24 + spare, groups)
   }
 }
 
 test "a parent's line isn't squeezed onto its wide child's, where that closes a gap" {
   items = [rect(0, 0, 80, 200), rect(each(12..20) * 10, 0, 80, 200), card(-500, 0), card(-700, 0)]
-  _ = draw_apart(items, [group([0, 1], 48.0, 1), group([]), group([0, 2, 3])])
+  _ = draw_apart(items, [group([0, 1], margin: 48.0, parent: 1), group([]), group([0, 2, 3])])
 }
 
 test "no line is hidden between the members of a child that other groups share" (seed: u64) {
   set_time_limit(120s)
   var rng = random.new(seed)
-  family = with_random_margins(edit rng, [group([0, 1], none, 1), group([])], 12.0)
+  family = with_random_margins(edit rng, [group([0, 1], parent: 1), group([])], 12.0)
   groups = family + any_sharers(edit rng, List.filled(1 + rng.below(2), none))
   expect_apart_across_gap(edit rng, 24 + rng.below(110), groups)
 }
 
 test "a line that a wide one pushes out is apart from another across the gap" {
   items = [rect(0, 0, 80, 200), rect(each(160..=180), 0, 80, 200), card(-500, 0), card(-700, 0)]
-  _ = draw_apart(items, [group([1], 48.0), group([0, 1], 6.0), group([0, 2, 3], 48.0)])
+  _ = draw_apart(items, [
+    group([1], margin: 48.0),
+    group([0, 1], margin: 6.0),
+    group([0, 2, 3], margin: 48.0),
+  ])
 }
 
 // Lines that each keep to their own half of a gap can't meet in it, however wide it is.
@@ -277,7 +278,8 @@ test "a parent's line around a long name is apart from routes that are nearly le
   set_time_limit(120s)
   items = [card(0, 0), card(700, each(-8..=8) * 3), card(0, -130)]
   child = Group { members: [0], label_width: 200.0, parent: 1 }
-  drawn = draw_apart(items, [child, group([])] + List.filled(2, group([0, 1], each(24.0, 28.0))))
+  drawn =
+    draw_apart(items, [child, group([])] + List.filled(2, group([0, 1], margin: each(24.0, 28.0))))
   expect_name_inside(drawn[0], drawn[1])
 }
 
@@ -285,7 +287,7 @@ test "a line keeps its margin though a route that leads away from its next membe
   facing: List<Rect> = [rect(0, 0, 80, 200), rect(110, each(95..=125), 80, 200)]
   items = facing + [-500, -700, 800, 1000].map(x => card(x, 0))
   groups = [
-    group([0, 1], 48.0),
+    group([0, 1], margin: 48.0),
     group([0, 2, 3]),
     group([0, 1]),
     group([0, 1]),

@@ -3,34 +3,34 @@ import outlines { Group, Options, Problem, Rect, draw }
 import ./support/boards { rect }
 import ./support/judge { draw_and_judge }
 
-const card = Rect { x: 0.0, y: 0.0, width: 10.0, height: 10.0 }
+const square = Rect { x: 0.0, y: 0.0, width: 10.0, height: 10.0 }
 
 test "a margin and a resolution must be positive numbers" {
   bad = each(0.0, -1.0, F64.nan(), F64.infinity(), 1e-300, 1e300)
-  expect draw([card], [], bad) fails :bad_margin
-  expect draw([card], [], 5.0, Options { resolution: bad }) fails :bad_resolution
+  expect draw([square], [], bad) fails :bad_margin
+  expect draw([square], [], 5.0, Options { resolution: bad }) fails :bad_resolution
 }
 
 test "a spacing can be 0, but no less" {
-  expect draw([card], [], 5.0, Options { spacing: 0.0 }).is_empty()
+  expect draw([square], [], 5.0, Options { spacing: 0.0 }).is_empty()
   bad = each(-1.0, F64.nan(), F64.infinity())
-  expect draw([card], [], 5.0, Options { spacing: bad }) fails :bad_spacing
+  expect draw([square], [], 5.0, Options { spacing: bad }) fails :bad_spacing
 }
 
 test "a bad item is named" {
   bad = each(
-    Rect { ..card, width: -1.0 },
-    Rect { ..card, height: F64.nan() },
-    Rect { ..card, x: F64.infinity() },
+    Rect { ..square, width: -1.0 },
+    Rect { ..square, height: F64.nan() },
+    Rect { ..square, x: F64.infinity() },
   )
-  expect draw([card, bad], [], 5.0) fails :bad_item(1)
-  expect draw([Rect { ..card, x: 1.7e308, width: 1.7e308 }], [], 6.0) fails :item_too_far(0)
-  expect draw([Rect { ..card, y: -1.1e9 }], [], 6.0) fails :item_too_far(0)
+  expect draw([square, bad], [], 5.0) fails :bad_item(1)
+  expect draw([Rect { ..square, x: 1.7e308, width: 1.7e308 }], [], 6.0) fails :item_too_far(0)
+  expect draw([Rect { ..square, y: -1.1e9 }], [], 6.0) fails :item_too_far(0)
 }
 
 test "a member that doesn't exist is named" {
   member = each(-1, 1)
-  _ = draw([card], [Group { members: [0] }, Group { members: [0, member] }], 5.0) catch problem {
+  _ = draw([square], [Group { members: [0] }, Group { members: [0, member] }], 5.0) catch problem {
     expect "{problem}" == "group 1 names item {member}, which doesn't exist"
     return
   }
@@ -41,8 +41,8 @@ test "a member that doesn't exist is named" {
 test "a bad label size is named" {
   bad = each(-1.0, F64.nan(), F64.infinity())
   good = Group { members: [0], label_width: 0.0, label_height: 0.0 }
-  expect draw([card], [good, Group { ..good, label_width: bad }], 5.0) fails :bad_label_size(1)
-  expect draw([card], [Group { ..good, label_height: bad }], 5.0) fails :bad_label_size(0)
+  expect draw([square], [good, Group { ..good, label_width: bad }], 5.0) fails :bad_label_size(1)
+  expect draw([square], [Group { ..good, label_height: bad }], 5.0) fails :bad_label_size(0)
 }
 
 fn with_margins(margins: [F64?]) -> List<Group> {
@@ -57,9 +57,9 @@ test "a group's margin may be half or four times the board's" {
 
 test "the earliest group with any other margin is named, though it has no members" {
   bad = each(5.9, 48.1, 0.0, -12.0, F64.infinity(), F64.nan())
-  expect draw([card], with_margins([bad, bad]), 12.0) fails :bad_group_margin(1)
-  expect draw([card], with_margins([6.0, none, bad, 1.0]), 12.0) fails :bad_group_margin(3)
-  expect draw([card], [Group { members: [0], margin: bad }], 12.0) fails :bad_group_margin(0)
+  expect draw([square], with_margins([bad, bad]), 12.0) fails :bad_group_margin(1)
+  expect draw([square], with_margins([6.0, none, bad, 1.0]), 12.0) fails :bad_group_margin(3)
+  expect draw([square], [Group { members: [0], margin: bad }], 12.0) fails :bad_group_margin(0)
 }
 
 fn with_parents(parents: [Int?]) -> List<Group> {
@@ -68,15 +68,15 @@ fn with_parents(parents: [Int?]) -> List<Group> {
 
 test "a group whose parent doesn't exist is named" {
   parent = each(2, -1, Int.max_value(), Int.min_value())
-  expect draw([card], with_parents([none, parent]), 5.0) fails :no_such_parent(1)
+  expect draw([square], with_parents([none, parent]), 5.0) fails :no_such_parent(1)
 }
 
 test "the earliest group that's on a loop is named" {
-  expect draw([card], with_parents([0]), 5.0) fails :own_ancestor(0)
-  expect draw([card], with_parents([2, 2, 1]), 5.0) fails :own_ancestor(1)
+  expect draw([square], with_parents([0]), 5.0) fails :own_ancestor(0)
+  expect draw([square], with_parents([2, 2, 1]), 5.0) fails :own_ancestor(1)
 
   // The first group leads to the later of two loops.
-  expect draw([card], with_parents([4, 2, 1, 4, 3]), 5.0) fails :own_ancestor(1)
+  expect draw([square], with_parents([4, 2, 1, 4, 3]), 5.0) fails :own_ancestor(1)
 }
 
 test "every way to give four groups parents is drawn, or refused for its earliest loop" {
@@ -105,13 +105,13 @@ test "a chain of 100,000 groups with no members has no pieces" {
   (count, to_parent) = (100_000, each(1, -1))
   parents =
     List<Int?>.filled_by(count, i => if 0 <= i + to_parent < count { i + to_parent } else { none })
-  drawn = draw([card], with_parents(parents), 12.0)
+  drawn = draw([square], with_parents(parents), 12.0)
   expect drawn.size == count and drawn.all(outline => outline.pieces.is_empty())
 }
 
 test "nothing to draw is no problem" {
   expect draw([], [], 5.0).is_empty()
-  expect draw([card], [Group { members: [] }], 5.0)[0].pieces.is_empty()
+  expect draw([square], [Group { members: [] }], 5.0)[0].pieces.is_empty()
 }
 
 test "the rules hold at the edge of the allowed range" {

@@ -2,10 +2,10 @@
 // otherwise.
 import outlines { Group, Options, Point, Rect }
 import random
-import ./support/boards { rect, with_random_margins }
+import ./support/boards { card, plain_groups, rect, with_random_margins }
+import ./support/expecting { draw_whole, expect_span }
 import ./support/geometry { distance_to, distance_to_rect, gap, is_untangled, sides }
 import ./support/judge { draw_and_judge_groups }
-import ./support/measuring { flipped_rings, lines_at }
 
 const margin = 12.0
 
@@ -49,21 +49,8 @@ fn sharpest(ring: [Point]) -> F64 {
   bends(ring).map(bend => bend.degrees).max() else panic("a ring has points")
 }
 
-fn card(x: Int, y: Int) -> Rect { rect(x, y, 80, 60) }
-
-// The edge of each group, which has to keep the rules, be in one piece and enclose nothing.
-fn edges(items: [Rect], groups: [List<Int>], resolution: F64? = none) -> List<List<Point>> {
-  listed = groups.map(members => Group { members })
-  draw_and_judge_groups(items, listed, margin, Options { resolution }).map(outline => {
-    expect outline.pieces.size == 1 and outline.enclosed.is_empty()
-    outline.pieces[0].edge
-  })
-}
-
-// Expects a ring to cross the upright line at `x` just twice, at `top` and `bottom`.
-fn expect_span(ring: List<Point>, x: F64, top: F64, bottom: F64) {
-  lines = lines_at(flipped_rings([ring]), x)
-  expect lines.size == 2 and lines[0].is_near(top, 0.2) and lines[1].is_near(bottom, 0.2)
+fn edges(items: [Rect], groups: [List<Int>], resolution: F64 = 2.0) -> List<List<Point>> {
+  draw_whole(items, plain_groups(groups), margin, resolution).map(piece => piece.edge)
 }
 
 test "the measure sees a bend either way, and finds little in a lone card's corners" {
@@ -78,7 +65,7 @@ test "the measure sees a bend either way, and finds little in a lone card's corn
 }
 
 test "the neck between two nearby cards has no keyholes" {
-  edge = edges([card(0, 0), card(122, 38)], [[0, 1]], each(none, 1.0))[0]
+  edge = edges([card(0, 0), card(122, 38)], [[0, 1]], each(2.0, 1.0))[0]
   expect sharpest(edge) <= 30.0
   expect_span(edge, 30.0, -12.0, 72.0)
 }

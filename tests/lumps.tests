@@ -1,18 +1,14 @@
 // A route is a smooth band, with no lumps or horns. The board's margin is 12.
-import outlines { Group, Options, Point, Rect }
+import outlines { Point, Rect }
 import random
-import ./support/boards { rect }
+import ./support/boards { card, group, rect }
+import ./support/expecting { draw_whole }
 import ./support/geometry { distance_to, distance_to_rect, is_inside }
-import ./support/judge { draw_and_judge_groups }
 import ./support/measuring { lines_at }
 
-fn card(x: Int, y: Int) -> Rect { rect(x, y, 80, 60) }
-
-// The edge of a lone group of two, which has to be one piece that encloses nothing.
+// The edge of a lone group of two.
 fn edge_of(items: [Rect], first: Int, second: Int) -> List<Point> {
-  drawn = draw_and_judge_groups(items, [Group { members: [first, second] }], 12.0, Options {})[0]
-  expect drawn.pieces.size == 1 and drawn.enclosed.is_empty()
-  drawn.pieces[0].edge
+  draw_whole(items, [group([first, second])])[0].edge
 }
 
 // The center of a circle that's over 18 across and fits in an edge, if there's one that's over 48

@@ -1,56 +1,35 @@
 // Groups that give a margin of their own. The board's is 12, so a step is 2 and the spacing is 4.
-import outlines { Group, Options, Piece, Point, Rect, draw }
+import outlines { Group, Options, Point, Rect, draw }
 import random
-import ./support/boards { rect, with_random_margins, with_random_parents }
+import ./support/boards { card, group, rect, with_random_margins, with_random_parents }
+import ./support/expecting { draw_whole, expect_span }
 import ./support/geometry { distance_to, place_of }
-import ./support/judge { draw_and_judge_groups, expect_children_apart }
-import ./support/measuring { clearance, flipped_rings, lines_at }
-
-fn card(x: Int, y: Int) -> Rect { rect(x, y, 80, 60) }
-
-fn group(take members: List<Int>, margin: F64? = none, parent: Int? = none) -> Group {
-  Group { members, margin, parent }
-}
-
-// Draws groups that each have to be one piece that encloses nothing.
-fn pieces(items: [Rect], groups: [Group]) -> List<Piece> {
-  drawn = draw_and_judge_groups(items, groups, 12.0, Options {})
-  expect_children_apart(groups, drawn)
-  drawn.map(outline => {
-    expect outline.pieces.size == 1 and outline.enclosed.is_empty()
-    outline.pieces[0]
-  })
-}
-
-// Expects an edge to cross the upright line at `x` just twice, at `top` and `bottom`.
-fn expect_span(piece: Piece, x: F64, top: F64, bottom: F64) {
-  lines = lines_at(flipped_rings([piece.edge]), x)
-  expect lines.size == 2 and lines[0].is_near(top, 0.2) and lines[1].is_near(bottom, 0.2)
-}
+import ./support/judge { draw_and_judge_groups }
+import ./support/measuring { clearance, lines_at, lines_down }
 
 test "a group's own margin sets its lines, and not the size of its name" {
-  piece = pieces([card(0, 0)], [group([0], 24.0)])[0]
-  expect_span(piece, 40.0, -24.0, 84.0)
+  piece = draw_whole([card(0, 0)], [group([0], margin: 24.0)])[0]
+  expect_span(piece.edge, 40.0, -24.0, 84.0)
   expect piece.label.box.width.is_near(48.0, 1e-9) and piece.label.box.height.is_near(12.0, 1e-9)
 }
 
 test "a route is as wide as its group's own margin" {
   items = [card(0, 0), card(280, 0)]
-  expect_span(pieces(items, [group([0, 1], 24.0)])[0], 180.0, 18.0, 42.0)
+  expect_span(draw_whole(items, [group([0, 1], margin: 24.0)])[0].edge, 180.0, 18.0, 42.0)
 
-  thin = pieces(items, [group([0, 1], 6.0)])[0]
-  expect_span(thin, 180.0, 27.0, 33.0)
-  expect_span(thin, 40.0, -6.0, 66.0)
+  thin = draw_whole(items, [group([0, 1], margin: 6.0)])[0]
+  expect_span(thin.edge, 180.0, 27.0, 33.0)
+  expect_span(thin.edge, 40.0, -6.0, 66.0)
 }
 
 test "a group that gives no margin has the board's" {
-  drawn = pieces([card(0, 0), card(600, 0)], [group([0], 30.0), group([1])])
-  expect_span(drawn[0], 40.0, -30.0, 90.0)
-  expect_span(drawn[1], 640.0, -12.0, 72.0)
+  drawn = draw_whole([card(0, 0), card(600, 0)], [group([0], margin: 30.0), group([1])])
+  expect_span(drawn[0].edge, 40.0, -30.0, 90.0)
+  expect_span(drawn[1].edge, 640.0, -12.0, 72.0)
 }
 
 test "a wide margin comes nearer beside an outsider" {
-  piece = pieces([card(0, 0), card(100, 0)], [group([0], 36.0)])[0]
+  piece = draw_whole([card(0, 0), card(100, 0)], [group([0], margin: 36.0)])[0]
   [left, right] = lines_at([piece.edge], 30.0) else panic("the edge crosses the line twice")
   expect left.is_near(-36.0, 0.2) and 80.0 < right < 100.0
   expect place_of(card(100, 0), piece) == :outside
@@ -59,15 +38,16 @@ test "a wide margin comes nearer beside an outsider" {
 test "giving the board's margin changes nothing" {
   cards = List.filled_by(48, i => card(100 * (i % 8), 80 * (i / 8)))
   groups = [group([20, 30, 35, 42]), group([16, 17, 18, 31])]
-  expect pieces(cards, groups.map(each => Group { ..each, margin: 12.0 })) == pieces(cards, groups)
+  expect draw_whole(cards, groups.map(each => Group { ..each, margin: 12.0 }))
+    == draw_whole(cards, groups)
 }
 
 // The joint is between a tall card's right side and the top of its route, which may lean a little.
 test "a joint's radius is the board's margin, whatever the group's" {
   own = each(6.0, 9.0, 24.0, 48.0)
-  piece = pieces([rect(0, -200, 80, 400), rect(600, 0, 0, 0)], [group([0, 1], own)])[0]
+  piece = draw_whole([rect(0, -200, 80, 400), rect(600, 0, 0, 0)], [group([0, 1], margin: own)])[0]
   x = 80.0 + own + 12.0
-  center = Point { x, y: lines_at(flipped_rings([piece.edge]), x)[0] - 12.0 }
+  center = Point { x, y: lines_down([piece.edge], x)[0] - 12.0 }
   for degrees in 0..=90 by 15 {
     angle = F64(degrees).to_radians()
     on_arc = Point { x: center.x - 12.0 * angle.cos(), y: center.y + 12.0 * angle.sin() }
@@ -86,21 +66,26 @@ test "an outer line is at its own margin, or a spacing outside the inner one if 
   )
 
   parent: Int? = each(none, 1)
-  drawn = pieces([card(0, 0), card(600, 0)], [group([0, 1], inner, parent), group([0, 1], outer)])
-  expect_span(drawn[0], 340.0, 30.0 - inner / 2.0, 30.0 + inner / 2.0)
-  expect_span(drawn[1], 340.0, 30.0 - around_route, 30.0 + around_route)
+  drawn = draw_whole(
+    [card(0, 0), card(600, 0)],
+    [group([0, 1], margin: inner, parent), group([0, 1], margin: outer)],
+  )
+  expect_span(drawn[0].edge, 340.0, 30.0 - inner / 2.0, 30.0 + inner / 2.0)
+  expect_span(drawn[1].edge, 340.0, 30.0 - around_route, 30.0 + around_route)
   expect lines_at([drawn[0].edge], 30.0)[0].is_near(-inner, 0.2)
   expect lines_at([drawn[1].edge], 30.0)[0].is_near(-around_card, 0.2)
 }
 
 test "a margin isn't inherited, and a parent only widens around a wide child" {
   items = [card(0, 0), card(600, 0)]
-  drawn = pieces(items, [group([1]), group([0], 36.0, 0)])
+  drawn = draw_whole(items, [group([1]), group([0], margin: 36.0, parent: 0)])
   expect lines_at([drawn[0].edge], 30.0) is [left, right]
     and left.is_near(-40.0, 0.2)
     and right.is_near(692.0, 0.2)
-  expect_span(drawn[0], 340.0, 24.0, 36.0)
-  expect_span(pieces(items, [group([1], 36.0), group([0], none, 0)])[1], 40.0, -12.0, 72.0)
+  expect_span(drawn[0].edge, 340.0, 24.0, 36.0)
+
+  child = draw_whole(items, [group([1], margin: 36.0), group([0], parent: 0)])[1]
+  expect_span(child.edge, 40.0, -12.0, 72.0)
 }
 
 test "any number of groups on one route each lie as near as their margins allow" (seed: u64) {
@@ -113,13 +98,16 @@ test "any number of groups on one route each lie as near as their margins allow"
     own = groups[i].margin else 12.0
     around_card = max(own, around_card + spacing)
     around_route = max(own / 2.0, around_route + spacing)
-    expect_span(outline.pieces[0], 10.0, -around_card, 60.0 + around_card)
-    expect_span(outline.pieces[0], 240.0, 30.0 - around_route, 30.0 + around_route)
+    expect_span(outline.pieces[0].edge, 10.0, -around_card, 60.0 + around_card)
+    expect_span(outline.pieces[0].edge, 240.0, 30.0 - around_route, 30.0 + around_route)
   }
 }
 
 test "a thin line keeps its margin while a wide one around it is squeezed" {
-  drawn = pieces([card(0, 0), card(140, 0)], [group([0], 6.0), group([0]), group([0], 48.0)])
+  drawn = draw_whole(
+    [card(0, 0), card(140, 0)],
+    [group([0], margin: 6.0), group([0]), group([0], margin: 48.0)],
+  )
   lines = drawn.map(piece => lines_at([piece.edge], 30.0)[1])
   expect lines[0].is_near(86.0, 0.2) and lines[1].is_near(92.0, 0.2)
   expect lines[2].is_near(80.0 + 0.42 * 60.0, 0.2)
@@ -142,7 +130,7 @@ test "in a narrow gap, lines are as far apart as with the board's margin" (seed:
 
 test "the thinnest margin is kept around a corner, wherever that is on the grid" {
   item = Rect { ..card(0, 0), x: F64(each(0..16)) / 8.0, y: F64(each(0..16)) / 8.0 }
-  expect clearance(item, pieces([item], [group([0], 6.0)])[0].edge) >= 5.8
+  expect clearance(item, draw_whole([item], [group([0], margin: 6.0)])[0].edge) >= 5.8
 }
 
 fn random_cards(edit rng: random.Rng, count: Int, side: F64) -> List<Rect> {
@@ -172,7 +160,8 @@ test "a wide parent keeps its margin from a member that its child's route passes
     + List.filled_by(3, i => card(0, 600 + 100 * i))
 
   // The first group is no relative, and has the most members, so it's the outer one on their card.
-  drawn = pieces(items, [group([2, 3, 4, 5]), group([2], 48.0), group([0, 1], none, 1)])
+  drawn =
+    draw_whole(items, [group([2, 3, 4, 5]), group([2], margin: 48.0), group([0, 1], parent: 1)])
   expect clearance(items[2], drawn[1].edge) >= 47.8 and clearance(items[2], drawn[0].edge) >= 51.8
 }
 
@@ -182,7 +171,7 @@ test "a parent of all the other groups keeps its own margin from every member" (
   var rng = random.new(seed)
   items = random_cards(edit rng, 3 + rng.below(4), 400.0)
   descendants = List.filled_by(1 + rng.below(3), i => {
-    group(List.filled_by(2, _ => rng.below(items.size)), none, rng.below(i + 1))
+    group(List.filled_by(2, _ => rng.below(items.size)), parent: rng.below(i + 1))
   })
 
   plain = [group(List.filled_by(items.size, id => id))] + descendants

@@ -1,11 +1,10 @@
 // The names of groups inside groups. The margin is 12 unless a test says otherwise.
 import outlines { Group, Options, Outline, Piece, Rect }
 import random
-import ./support/boards { rect, with_random_margins, with_random_parents }
+import ./support/boards { card, rect, with_random_margins, with_random_parents }
+import ./support/expecting { draw_whole }
 import ./support/geometry { gap, place_of, sides }
-import ./support/judge { all_members, draw_and_judge_groups, expect_children_apart }
-
-fn card(x: Int, y: Int) -> Rect { rect(x, y, 80, 60) }
+import ./support/judge { all_members, draw_and_judge_groups }
 
 // A parent that lists nothing, and then its child.
 fn parent_and_child(
@@ -16,23 +15,14 @@ fn parent_and_child(
   [Group { members: [] }, Group { members, label_width: width, label_height: height, parent: 0 }]
 }
 
-fn pieces(items: [Rect], groups: [Group]) -> List<Piece> {
-  drawn = draw_and_judge_groups(items, groups, 12.0, Options {})
-  expect_children_apart(groups, drawn)
-  drawn.map(outline => {
-    expect outline.pieces.size == 1 and outline.enclosed.is_empty()
-    outline.pieces[0]
-  })
-}
-
 test "a child's name is inside its parent, and the parent's is outside" {
-  drawn = pieces([card(0, 0), card(280, 0)], parent_and_child([0, 1]))
+  drawn = draw_whole([card(0, 0), card(280, 0)], parent_and_child([0, 1]))
   expect place_of(drawn[1].label.box, drawn[0], slack: 4.0) == :inside
   expect drawn.all(piece => place_of(piece.label.box, piece) == :outside)
 }
 
 test "each of three generations has its name inside the next, and no names overlap" {
-  drawn = pieces([card(0, 0)], parent_and_child([]) + [Group { members: [0], parent: 1 }])
+  drawn = draw_whole([card(0, 0)], parent_and_child([]) + [Group { members: [0], parent: 1 }])
   for i in 1..3 {
     expect place_of(drawn[i].label.box, drawn[i - 1]) == :inside
     expect drawn[..i].all(outer => gap(outer.label.box, drawn[i].label.box) > 0.0)
@@ -44,7 +34,7 @@ test "each of three generations has its name inside the next, and no names overl
 
 test "a child's name moves away from an outsider, to where its parent has room" {
   items = [card(0, 0), card(0, -80)]
-  drawn = pieces(items, parent_and_child([0], 90.0, 16.0))
+  drawn = draw_whole(items, parent_and_child([0], 90.0, 16.0))
   expect place_of(drawn[1].label.box, drawn[0]) == :inside
   expect items.all(item => gap(item, drawn[1].label.box) > 0.0)
 }
@@ -52,7 +42,7 @@ test "a child's name moves away from an outsider, to where its parent has room" 
 // The judge checks that the name's spot is on its edge, and that all the neighbors are outside.
 test "a child's name with no room lies across its parent's line" {
   items = List.filled_by(9, i => card(100 * (i % 3), 80 * (i / 3)))
-  drawn = pieces(items, parent_and_child([4], 90.0, 16.0))
+  drawn = draw_whole(items, parent_and_child([4], 90.0, 16.0))
   expect place_of(drawn[1].label.box, drawn[0]) != :inside
 }
 
@@ -75,7 +65,7 @@ test "a child's name finds the one narrow stretch of edge that has room" {
 test "a child's name keeps off the line of another family's parent, which is traced later" {
   items = [card(0, 0), rect(-300, -27, 0, 0), rect(400, -27, 0, 0)]
   groups = parent_and_child([0]) + [Group { members: [1] }, Group { members: [2], parent: 2 }]
-  drawn = pieces(items, groups)
+  drawn = draw_whole(items, groups)
   expect place_of(drawn[1].label.box, drawn[0]) == :inside
   expect drawn.all(piece => place_of(drawn[1].label.box, piece) != :across)
 }
@@ -83,7 +73,7 @@ test "a child's name keeps off the line of another family's parent, which is tra
 test "no parent swells across the name of another's child" {
   groups = parent_and_child([0], 120.0)
     + [Group { members: [] }, Group { members: [1], label_width: 120.0, parent: 2 }]
-  drawn = pieces([card(0, 0), card(124, 0)], groups)
+  drawn = draw_whole([card(0, 0), card(124, 0)], groups)
   for named in drawn {
     expect drawn.all(piece => place_of(named.label.box, piece) != :across)
   }

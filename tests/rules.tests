@@ -1,7 +1,7 @@
 // The rules, on boards that are made at random.
 import outlines { Group, Options, Rect }
 import random
-import ./support/boards { rect, with_random_margins, with_random_parents }
+import ./support/boards { plain_groups, rect, with_random_margins, with_random_parents }
 import ./support/judge { draw_and_judge, draw_and_judge_groups }
 
 // Coordinates are in quarters, so that sides often touch each other and the grid's lines. Among the
@@ -179,15 +179,14 @@ test "repeating members, or listing them in another order, changes nothing" (see
     Group { members: listed }
   })
 
-  expect outlines.draw(items, jumbled, 6.0)
-    == outlines.draw(items, groups.map(members => Group { members }), 6.0)
+  expect outlines.draw(items, jumbled, 6.0) == outlines.draw(items, plain_groups(groups), 6.0)
 }
 
 test "the defaults are the documented shares of the margin" (seed: u64) {
   set_time_limit(120s)
   var rng = random.new(seed)
   items = List.filled_by(1 + rng.below(8), _ => random_item(edit rng, 60))
-  groups = random_groups(edit rng, items.size).map(members => Group { members })
+  groups = plain_groups(random_groups(edit rng, items.size))
   spelled_out = groups.map(group => Group { ..group, label_width: 48.0, label_height: 12.0 })
   expect outlines.draw(items, groups, 12.0)
     == outlines.draw(items, spelled_out, 12.0, Options { resolution: 2.0, spacing: 4.0 })

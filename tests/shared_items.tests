@@ -2,22 +2,22 @@
 // one, the margin is 12 and a step is 2.
 import outlines { Group, Options, Outline, Point, Rect }
 import random
-import ./support/boards { flipped, rect, with_random_margins }
-import ./support/geometry { distance_to }
+import ./support/boards { flipped, plain_groups, rect, with_random_margins }
+import ./support/geometry { distance_to, rings }
 import ./support/judge { draw_and_judge, draw_and_judge_groups }
 import ./support/measuring { flipped_rings, lines_at }
 
 // Walks along each side of an item, a unit at a time. For each place, this has how far out each
 // group's first line is.
 fn reaches_around(item: Rect, drawn: [Outline]) -> List<List<List<F64>>> {
-  rings = drawn.map(outline => outline.pieces.flat_map(piece => piece.holes + [piece.edge]))
-  reaches_across(item, rings)
-    + reaches_across(flipped(item), rings.map(each => flipped_rings(each)))
+  lines = drawn.map(outline => rings(outline))
+  reaches_across(item, lines)
+    + reaches_across(flipped(item), lines.map(each => flipped_rings(each)))
 }
 
 fn reaches_across(item: Rect, groups: [List<List<Point>>]) -> List<List<List<F64>>> {
   rows = List.filled_by(item.height.to_int_clamped(), i => {
-    groups.map(rings => lines_at(rings, item.y + F64(i)))
+    groups.map(own => lines_at(own, item.y + F64(i)))
   })
 
   [
@@ -122,7 +122,7 @@ fn draw_with_margins(
   listed: [List<Int>],
   spacing: F64,
 ) -> List<Outline> {
-  groups = with_random_margins(edit rng, listed.map(members => Group { members }), 12.0)
+  groups = with_random_margins(edit rng, plain_groups(listed), 12.0)
   draw_and_judge_groups(items, groups, 12.0, Options { spacing })
 }
 

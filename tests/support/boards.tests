@@ -6,6 +6,15 @@ pub fn rect(x: Int, y: Int, width: Int, height: Int) -> Rect {
   Rect { x: F64(x), y: F64(y), width: F64(width), height: F64(height) }
 }
 
+pub fn card(x: Int, y: Int) -> Rect { rect(x, y, 80, 60) }
+
+pub fn group(take members: List<Int>, margin: F64? = none, parent: Int? = none) -> Group {
+  Group { members, margin, parent }
+}
+
+// Groups that give nothing but their members.
+pub fn plain_groups(members: [List<Int>]) -> List<Group> { members.map(ids => group(ids)) }
+
 // An item with x and y swapped.
 pub fn flipped(card: Rect) -> Rect {
   Rect { x: card.y, y: card.x, width: card.height, height: card.width }

@@ -37,13 +37,6 @@ pub fn draw_and_judge_groups(
   drawn
 }
 
-// Expects no child's line to touch its parent's.
-pub fn expect_children_apart(groups: [Group], drawn: [Outline]) {
-  for i, child in groups {
-    if child.parent is some(parent) { expect is_untangled(rings(drawn[i]) + rings(drawn[parent])) }
-  }
-}
-
 // The members that a group lists, and those of all its descendants.
 pub fn all_members(groups: [Group], position: Int) -> List<Int> {
   var members = copy groups[position].members

@@ -23,6 +23,9 @@ pub fn lines_at(rings: [List<Point>], y: F64) -> List<F64> {
     .sorted()
 }
 
+// Where some rings cross the upright line at `x`, from top to bottom.
+pub fn lines_down(rings: [List<Point>], x: F64) -> List<F64> { lines_at(flipped_rings(rings), x) }
+
 // The rings with x and y swapped, so that what measures across can also measure down.
 pub fn flipped_rings(rings: [List<Point>]) -> List<List<Point>> {
   rings.map(ring => ring.map(p => Point { x: p.y, y: p.x }))
