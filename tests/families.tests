@@ -5,6 +5,7 @@ import random
 import ./support/boards { card, group, rect, with_random_margins, with_random_parents }
 import ./support/expecting { draw_untouching, draw_whole }
 import ./support/geometry { Place, gap, place_of, rings }
+import ./support/grids { Grid, tight_grid }
 import ./support/judge { draw_and_judge_groups }
 import ./support/measuring { lines_at, lines_down }
 
@@ -175,7 +176,7 @@ test "a parent is split by the same outsiders as its child" {
 }
 
 test "on a grid, two children stay inside their parent without touching it" {
-  cards = List.filled_by(48, i => card(100 * (i % 8), 80 * (i / 8)))
+  cards = Grid { columns: 8, rows: 6 }.cards()
   groups = [
     group([20, 30, 35, 42]),
     group([16, 17, 18, 31], parent: 0),
@@ -186,18 +187,7 @@ test "on a grid, two children stay inside their parent without touching it" {
 
 fn judge_family_on_grid(seed: u64, has_margins: Bool) {
   var rng = random.new(seed)
-  [width, height] =
-    List.filled_by(2, _ => [10.0, 80.0][rng.below(2)] * rng.float()) else panic("there are two")
-  [across, down] = List.filled_by(2, _ => 16.0 + [0.0, 4.0, 40.0][rng.below(3)] * rng.float())
-    else panic("there are two")
-  (columns, shift) = (2 + rng.below(4), F64(rng.below(2)) * rng.float())
-  cards = List.filled_by(columns * (1 + rng.below(4)), i => Rect {
-    x: shift + F64(i % columns) * (width + across),
-    y: shift + F64(i / columns) * (height + down),
-    width,
-    height,
-  })
-
+  cards = tight_grid(edit rng).cards()
   unrelated = List.filled_by(2 + rng.below(3), _ => {
     group(List.filled_by(rng.below(5), _ => rng.below(cards.size)))
   })

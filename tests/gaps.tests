@@ -4,30 +4,9 @@ import random
 import ./support/boards { flipped, plain_groups, rect, with_random_margins, with_random_parents }
 import ./support/expecting { draw_whole }
 import ./support/geometry { distance_to, distance_to_rect }
+import ./support/grids { Grid, even_grid, random_step, similar_groups, uneven_grid }
 import ./support/judge { all_members, draw_and_judge, draw_and_judge_groups }
 import ./support/measuring { flipped_rings, lines_at }
-
-// Cards in rows. `gap` is between columns, and between rows too unless `row_gap` is given.
-data Grid {
-  columns: Int = 4,
-  rows: Int = 3,
-  width: F64 = 80.0,
-  height: F64 = 60.0,
-  gap: F64 = 20.0,
-  row_gap: F64? = none,
-  origin: Point = Point { x: 0.0, y: 0.0 },
-}
-
-fn Grid.gap_down(self) -> F64 { @row_gap else @gap }
-
-fn Grid.cards(self) -> List<Rect> {
-  List.filled_by(@columns * @rows, i => Rect {
-    x: @origin.x + F64(i % @columns) * (@width + @gap),
-    y: @origin.y + F64(i / @columns) * (@height + @gap_down()),
-    width: @width,
-    height: @height,
-  })
-}
 
 // The rings of each group, which has to be one piece that encloses nothing.
 fn rings_of(
@@ -118,33 +97,10 @@ test "a route keeps a sixth of the gap from a card when the gaps are wide" {
   expect least_clearance(cards, members, rings_of(cards, [members])[0]) >= 200.0 / 6.0
 }
 
-// Any grid whose gaps are from eight steps of 2 up to `widest`.
-fn random_grid(edit rng: random.Rng, smallest_card: F64, widest: F64) -> Grid {
-  largest_card = [30.0, 80.0, 200.0][rng.below(3)]
-  Grid {
-    columns: 2 + rng.below(5),
-    rows: 2 + rng.below(4),
-    width: (smallest_card + (largest_card - smallest_card) * rng.float()).round(),
-    height: (smallest_card + (largest_card - smallest_card) * rng.float()).round(),
-    gap: [16.0, 16.0 + F64(rng.below(9)), 16.0 + (widest - 16.0) * rng.float()][rng.below(3)],
-    origin: Point { x: [0.0, 99.0 * rng.float()][rng.below(2)], y: -F64(rng.below(99)) },
-  }
-}
-
-// Groups of a few cards each. They're alike, so that their routes often run together.
-fn similar_groups(edit rng: random.Rng, grid: Grid, group_count: Int = 2) -> List<List<Int>> {
-  count = grid.columns * grid.rows
-  first = List.filled_by(2 + rng.below(2), _ => rng.below(count))
-  moves = [0, 0, 1, -1, grid.columns, -grid.columns]
-  [first] + List.filled_by(group_count - 1, _ => {
-    first.map(member => (member + moves[rng.below(6)]).floor_mod(count))
-  })
-}
-
 test "on any grid, a lone group keeps a sixth of the gap from every outsider" (seed: u64) {
   set_time_limit(120s)
   var rng = random.new(seed)
-  grid = Grid { ..random_grid(edit rng, 0.0, 250.0), rows: 1 + rng.below(5) }
+  grid = Grid { ..even_grid(edit rng, 0.0, 250.0), rows: 1 + rng.below(5) }
   cards = grid.cards()
   members = List.filled_by(2 + rng.below(4), _ => rng.below(cards.size))
   margin = [1.0, 6.0, 12.0, 12.0, 24.0, 60.0][rng.below(6)]
@@ -155,25 +111,6 @@ test "on any grid, a lone group keeps a sixth of the gap from every outsider" (s
     else panic("the group is one piece")
 
   expect least_clearance(cards, members, piece.holes + [piece.edge]) >= grid.gap / 6.0
-}
-
-fn random_step(edit rng: random.Rng) -> F64 {
-  [0.1, 0.5, 1.0, 3.0, 7.0, 0.3 + 6.0 * rng.float()][rng.below(6)]
-}
-
-// A grid whose two gaps are chosen separately, from eight steps up.
-fn uneven_grid(edit rng: random.Rng, step: F64) -> Grid {
-  gaps = List.filled_by(2, _ => step * (8.0 + [0.0, 4.0, 32.0, 117.0][rng.below(4)] * rng.float()))
-  largest_card = step * [15.0, 40.0, 100.0][rng.below(3)]
-  Grid {
-    columns: 1 + rng.below(6),
-    rows: 2 + rng.below(4),
-    width: largest_card * rng.float(),
-    height: largest_card * rng.float(),
-    gap: gaps[0],
-    row_gap: gaps[1],
-    origin: Point { x: 99.0 * rng.float(), y: -99.0 * rng.float() },
-  }
 }
 
 test "at any resolution, a lone group keeps a sixth of the smaller of two gaps" (seed: u64) {
@@ -213,7 +150,7 @@ test "at any resolution, a route down a column keeps a sixth of that gap's own w
 test "on any grid, a group that runs with another keeps its distance too" (seed: u64) {
   set_time_limit(120s)
   var rng = random.new(seed)
-  grid = random_grid(edit rng, 20.0, 48.0)
+  grid = even_grid(edit rng, 20.0, 48.0)
   groups = similar_groups(edit rng, grid)
   for i, rings in rings_of(grid.cards(), groups) {
     expect least_clearance(grid.cards(), groups[i], rings) >= grid.gap / 6.0
@@ -248,7 +185,7 @@ fn offset_beside(card: Rect, gap: F64, a: [List<Point>], b: [List<Point>]) -> F6
 test "on any grid, two groups in one gap have separate lines" (seed: u64) {
   set_time_limit(120s)
   var rng = random.new(seed)
-  grid = Grid { ..random_grid(edit rng, 30.0, 30.0), columns: 6, rows: 6 }
+  grid = Grid { ..even_grid(edit rng, 30.0, 30.0), columns: 6, rows: 6 }
   for _ in 0..4 {
     groups = similar_groups(edit rng, grid)
     expect least_offset(grid, groups, rings_of(grid.cards(), groups)) >= 1.0
@@ -293,9 +230,9 @@ test "off a grid, a route keeps near the middle of a gap of up to four margins" 
 }
 
 test "between columns that stand far apart, a route keeps a sixth of their gap" {
-  gap = each(70, 120, 200)
-  cards = List.filled_by(15, i => rect(i % 3 * (80 + gap), i / 3 * 80, 80, 60))
-  expect clearance_at(cards, rings_of(cards, [[1, 13]])[0], 190.0) >= F64(gap) / 6.0
+  gap = each(70.0, 120.0, 200.0)
+  cards = Grid { columns: 3, rows: 5, gap, row_gap: 20.0 }.cards()
+  expect clearance_at(cards, rings_of(cards, [[1, 13]])[0], 190.0) >= gap / 6.0
 }
 
 test "off a grid, a route isn't drawn out into a wide space" {
@@ -329,7 +266,7 @@ test "two groups have separate lines in a gap that's shorter than the margin" {
 test "with any margin, two groups that swap sides in one gap have separate lines" (seed: u64) {
   set_time_limit(120s)
   var rng = random.new(seed)
-  grid = Grid { ..random_grid(edit rng, 30.0, 24.0), columns: 7, rows: 7 }
+  grid = Grid { ..even_grid(edit rng, 30.0, 24.0), columns: 7, rows: 7 }
   groups: List<List<Int>> = if rng.below(2) == 0 {
     [[23, 32], [30, 25]]
   } else {
@@ -386,7 +323,7 @@ test "two groups have separate lines in a gap, though others run with them elsew
 test "on any grid, three or four groups in one gap have separate lines" (seed: u64) {
   set_time_limit(120s)
   var rng = random.new(seed)
-  any_grid = random_grid(edit rng, 30.0, 30.0)
+  any_grid = even_grid(edit rng, 30.0, 30.0)
   grid = Grid { ..any_grid, columns: 6, rows: 6, row_gap: 16.0 + 14.0 * rng.float() }
   groups = similar_groups(edit rng, grid, 3 + rng.below(2))
   drawn = rings_of(grid.cards(), groups)
@@ -402,7 +339,7 @@ test "on any grid, three or four groups in one gap have separate lines" (seed: u
 test "on any grid, relatives and strangers in one gap have separate lines" (seed: u64) {
   set_time_limit(120s)
   var rng = random.new(seed)
-  grid = Grid { ..random_grid(edit rng, 30.0, 30.0), columns: 6, rows: 6 }
+  grid = Grid { ..even_grid(edit rng, 30.0, 30.0), columns: 6, rows: 6 }
   unrelated = plain_groups(similar_groups(edit rng, grid, 3 + rng.below(2)))
   groups = with_random_parents(edit rng, unrelated)
   drawn = draw_and_judge_groups(grid.cards(), groups, 12.0, Options {})
@@ -470,7 +407,7 @@ test "a wide route and a thin one have separate lines in a gap of any width" {
 test "on any grid, groups with margins of their own have separate lines in one gap" (seed: u64) {
   set_time_limit(120s)
   var rng = random.new(seed)
-  grid = Grid { ..random_grid(edit rng, 30.0, 30.0), columns: 6, rows: 6 }
+  grid = Grid { ..even_grid(edit rng, 30.0, 30.0), columns: 6, rows: 6 }
   members = similar_groups(edit rng, grid, 2 + rng.below(3))
   groups = with_random_margins(edit rng, plain_groups(members), 12.0)
   drawn = rings_of_groups(grid.cards(), groups)

@@ -4,6 +4,7 @@ import random
 import ./support/boards { card, group, rect }
 import ./support/expecting { draw_whole }
 import ./support/geometry { distance_to, distance_to_rect, is_inside }
+import ./support/grids { Grid, passable_grid }
 import ./support/measuring { lines_at }
 
 // The edge of a lone group of two.
@@ -59,34 +60,20 @@ test "a route that slants across an empty cell grows no horn" {
 
 test "no pair of cards has a lump, on a grid with two taken out" {
   set_time_limit(120s)
-  cells = List.filled_by(48, i => i).filter(i => i != 27 and i != 28)
-  cards = cells.map(i => card(100 * (i % 8), 80 * (i / 8)))
+  full = Grid { columns: 8, rows: 6 }.cards()
+  cards = full[..27] + full[29..]
   first = each(0..45)
   for second in first + 1..46 {
     expect lump_in(edge_of(cards, first, second), [cards[first], cards[second]]) is none
   }
 }
 
-// Cards of any size, with any gaps that let a route through. Up to half the cells are empty.
-fn random_grid(edit rng: random.Rng) -> List<Rect> {
-  sizes = List.filled_by(2, _ => 4.0 + [36.0, 100.0, 240.0][rng.below(3)] * rng.float())
-  gaps = List.filled_by(2, _ => 6.0 + [14.0, 24.0, 54.0, 240.0][rng.below(4)] * rng.float())
-  (across, down) = (sizes[0] + gaps[0], sizes[1] + gaps[rng.below(2)])
-  (columns, shift, empty_share) = (3 + rng.below(6), 2.0 * rng.float(), F64(rng.below(6)) / 10.0)
-  cells = List.filled_by(columns * (3 + rng.below(5)), i => i)
-  cells.filter(i => i == 0 or i == cells.size - 1 or rng.float() >= empty_share).map(i => Rect {
-    x: shift + F64(i % columns) * across,
-    y: shift + F64(i / columns) * down,
-    width: sizes[0],
-    height: sizes[1],
-  })
-}
-
 test "on any grid, with or without empty cells, no route has a lump" (seed: u64) {
   set_time_limit(120s)
   var rng = random.new(seed)
   for _ in 0..12 {
-    cards = random_grid(edit rng)
+    empty_share = F64(rng.below(6)) / 10.0
+    cards = passable_grid(edit rng).cards_with_empty_cells(edit rng, empty_share)
     (first, second) = (rng.below(cards.size), rng.below(cards.size))
     expect lump_in(edge_of(cards, first, second), [cards[first], cards[second]]) is none
   }

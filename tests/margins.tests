@@ -4,6 +4,7 @@ import random
 import ./support/boards { card, group, rect, with_random_margins, with_random_parents }
 import ./support/expecting { draw_whole, expect_span }
 import ./support/geometry { distance_to, place_of }
+import ./support/grids { Grid }
 import ./support/judge { draw_and_judge_groups }
 import ./support/measuring { clearance, lines_at, lines_down }
 
@@ -36,7 +37,7 @@ test "a wide margin comes nearer beside an outsider" {
 }
 
 test "giving the board's margin changes nothing" {
-  cards = List.filled_by(48, i => card(100 * (i % 8), 80 * (i / 8)))
+  cards = Grid { columns: 8, rows: 6 }.cards()
   groups = [group([20, 30, 35, 42]), group([16, 17, 18, 31])]
   expect draw_whole(cards, groups.map(each => Group { ..each, margin: 12.0 }))
     == draw_whole(cards, groups)

@@ -4,6 +4,7 @@ import random
 import ./support/boards { card, rect, with_random_margins, with_random_parents }
 import ./support/expecting { draw_whole }
 import ./support/geometry { gap, place_of, sides }
+import ./support/grids { Grid }
 import ./support/judge { all_members, draw_and_judge_groups }
 
 // A parent that lists nothing, and then its child.
@@ -41,7 +42,7 @@ test "a child's name moves away from an outsider, to where its parent has room" 
 
 // The judge checks that the name's spot is on its edge, and that all the neighbors are outside.
 test "a child's name with no room lies across its parent's line" {
-  items = List.filled_by(9, i => card(100 * (i % 3), 80 * (i / 3)))
+  items = Grid { columns: 3, rows: 3 }.cards()
   drawn = draw_whole(items, parent_and_child([4], 90.0, 16.0))
   expect place_of(drawn[1].label.box, drawn[0]) != :inside
 }
