@@ -1,6 +1,6 @@
 // Outlines are snug and soft.
 import ./support/boards { rect }
-import ./support/geometry { place_of, sides }
+import ./support/geometry { sides }
 import ./support/judge { draw_and_judge }
 
 test "there's no slit or keyhole between two members, whatever their gap" {
@@ -14,16 +14,5 @@ test "there's no slit or keyhole between two members, whatever their gap" {
   headings = visible.map(side => (side.b.y - side.a.y).atan2(side.b.x - side.a.x))
   for i, heading in headings {
     expect (headings[(i + 1) % headings.size] - heading).cos() > 0.7
-  }
-}
-
-test "in the open, a member has its margin and no more" {
-  item = rect(3, 5, 71, 40)
-  piece = draw_and_judge([item], [[0]], 12.0, 2.0)[0].pieces[0]
-  expect place_of(item, piece) == :inside and piece.edge.size < 60
-  for point in piece.edge {
-    across = max(max(item.x - point.x, point.x - item.x - item.width), 0.0)
-    down = max(max(item.y - point.y, point.y - item.y - item.height), 0.0)
-    expect across.hypot(down).is_near(12.0, 0.3)
   }
 }

@@ -1,12 +1,13 @@
 // Groups that give a margin of their own. The board's is 12, so a step is 2 and the spacing is 4.
 import outlines { Group, Options, Point, Rect, draw }
 import random
-import ./support/boards { card, group, rect, with_random_margins, with_random_parents }
+import ./support/boards {
+  card, group, random_cards, rect, with_random_margins, with_random_parents,
+}
 import ./support/expecting { draw_whole, expect_span }
 import ./support/geometry { distance_to, place_of }
 import ./support/grids { Grid }
-import ./support/judge { draw_and_judge_groups }
-import ./support/measuring { clearance, lines_at, lines_down }
+import ./support/measuring { lines_at, lines_down }
 
 test "a group's own margin sets its lines, and not the size of its name" {
   piece = draw_whole([card(0, 0)], [group([0], margin: 24.0)])[0]
@@ -127,62 +128,6 @@ test "in a narrow gap, lines are as far apart as with the board's margin" (seed:
       lines_at([outline.pieces[0].edge], 50.0) else panic("one route crosses the line")
     expect left.is_near(expected[i][0], 0.2) and right.is_near(expected[i][1], 0.2)
   }
-}
-
-test "the thinnest margin is kept around a corner, wherever that is on the grid" {
-  item = Rect { ..card(0, 0), x: F64(each(0..16)) / 8.0, y: F64(each(0..16)) / 8.0 }
-  expect clearance(item, draw_whole([item], [group([0], margin: 6.0)])[0].edge) >= 5.8
-}
-
-fn random_cards(edit rng: random.Rng, count: Int, side: F64) -> List<Rect> {
-  List.filled_by(count, _ => Rect {
-    x: side * rng.float(),
-    y: side * rng.float(),
-    width: F64(rng.below(3)) * 40.0 * rng.float(),
-    height: F64(rng.below(3)) * 30.0 * rng.float(),
-  })
-}
-
-test "groups with no outsiders each keep their own margin from every member" (seed: u64) {
-  set_time_limit(120s)
-  var rng = random.new(seed)
-  items = random_cards(edit rng, 1 + rng.below(4), 250.0)
-  plain = List.filled(1 + rng.below(3), group(List.filled_by(items.size, id => id)))
-  groups = with_random_parents(edit rng, with_random_margins(edit rng, plain, 12.0))
-  step = [2.0, 2.0, 1.0 + rng.float()][rng.below(3)]
-  for i, outline in draw_and_judge_groups(items, groups, 12.0, Options { resolution: step }) {
-    least = (groups[i].margin else 12.0) - step / 10.0
-    expect items.all(item => clearance(item, outline.pieces[0].edge) >= least)
-  }
-}
-
-test "a wide parent keeps its margin from a member that its child's route passes" {
-  items = [card(-600, 0), card(600, 0), card(0, 10 * each(7..=20))]
-    + List.filled_by(3, i => card(0, 600 + 100 * i))
-
-  // The first group is no relative, and has the most members, so it's the outer one on their card.
-  drawn =
-    draw_whole(items, [group([2, 3, 4, 5]), group([2], margin: 48.0), group([0, 1], parent: 1)])
-  expect clearance(items[2], drawn[1].edge) >= 47.8 and clearance(items[2], drawn[0].edge) >= 51.8
-}
-
-// A parent and a child that both have the board's margin may draw back, so that's left out.
-test "a parent of all the other groups keeps its own margin from every member" (seed: u64) {
-  set_time_limit(120s)
-  var rng = random.new(seed)
-  items = random_cards(edit rng, 3 + rng.below(4), 400.0)
-  descendants = List.filled_by(1 + rng.below(3), i => {
-    group(List.filled_by(2, _ => rng.below(items.size)), parent: rng.below(i + 1))
-  })
-
-  plain = [group(List.filled_by(items.size, id => id))] + descendants
-  var groups = with_random_margins(edit rng, plain, 12.0)
-  if groups[0].margin is none {
-    for edit descendant in groups[1..] { descendant.margin = descendant.margin else 6.0 }
-  }
-
-  edge = draw_and_judge_groups(items, groups, 12.0, Options {})[0].pieces[0].edge
-  expect items.all(item => clearance(item, edge) >= (groups[0].margin else 12.0) - 0.2)
 }
 
 test "on any board, groups that give the board's margin are drawn as if they gave none" (

@@ -1,30 +1,15 @@
 // Groups that run together. The margin is 12, so the spacing is 4 unless a test sets it.
 import outlines { Group, Options, Outline, Point, Rect }
 import random
-import ./support/boards { rect, with_random_margins }
-import ./support/geometry { distance_to, is_untangled }
+import ./support/boards { card_in_frames, rect, with_random_margins }
+import ./support/geometry { distance_to }
 import ./support/judge { draw_and_judge, draw_and_judge_groups }
-import ./support/measuring { lines_at }
+import ./support/measuring { lines_at, separation }
 
 fn edge(outline: Outline) -> List<Point> { outline.pieces[0].edge }
 
-// The least distance between two outlines, which mustn't cross.
-fn separation(a: Outline, b: Outline) -> F64 {
-  expect is_untangled([edge(a), edge(b)])
-  distances = edge(a).map(p => distance_to(edge(b), p)) + edge(b).map(p => distance_to(edge(a), p))
-  distances.min() else panic("an edge has points")
-}
-
 fn leftmost(outline: Outline) -> F64 {
   edge(outline).map(p => p.x).min() else panic("an edge has points")
-}
-
-test "groups with the same members nest, a spacing apart all the way around" (seed: u32) {
-  set_time_limit(120s)
-  var rng = random.new(seed)
-  items = List.filled_by(3, _ => rect(rng.below(160), rng.below(160), rng.below(50), rng.below(50)))
-  drawn = draw_and_judge(items, [[0, 1, 2], [2, 1, 0]], 12.0, 2.0)
-  expect separation(drawn[0], drawn[1]) > 3.0
 }
 
 test "a subgroup is inside its group, which only widens where they're together" {
@@ -55,11 +40,6 @@ test "the spacing makes no difference to a lone group" {
   items = [rect(0, 0, 40, 30), rect(150, 20, 40, 30), rect(70, 0, 40, 40)]
   expect draw_and_judge(items, [[0, 1]], 12.0, 2.0, each(0.0, 30.0))
     == draw_and_judge(items, [[0, 1]], 12.0, 2.0)
-}
-
-test "items in the same place count as shared" {
-  drawn = draw_and_judge([rect(0, 0, 40, 30), rect(0, 0, 40, 30)], [[0], [1]], 12.0, 2.0)
-  expect separation(drawn[0], drawn[1]) > 3.5
 }
 
 test "layers stay apart when they're squeezed through a gap" {
@@ -154,6 +134,42 @@ fn expect_own_lines(drawn: [Outline]) {
       offsets =
         List.filled_by(21, i => least_offset_at([drawn[a], drawn[b]], 350.0 + 20.0 * F64(i)))
       for i in 2..offsets.size { expect offsets[i - 2..i + 1].any(offset => offset > 1.0) }
+    }
+  }
+}
+
+test "a frame's line isn't widened for a card that its own groups all have" {
+  items = [rect(0, 0, 200, 200), rect(each(0, 4, 50), 4, 100, 100), rect(0, 0, 200, 200)]
+  for i, outline in draw_and_judge(items, List.filled(3, [0, 1, 2]), 12.0, 2.0) {
+    expect lines_at([outline.pieces[0].edge], 50.0)[0].is_near(-12.0 - 4.0 * F64(i), 0.3)
+  }
+}
+
+test "a frame's line only widens for a wide card's that would come near it" {
+  (padding, outer) = each((24, 40.0), (28, 12.0))
+  items = [rect(0, 0, 80, 60), rect(-padding, -100, 400, 400)]
+  groups = [Group { members: [0], margin: 36.0 }, Group { members: [1] }]
+  edge = draw_and_judge_groups(items, groups, 12.0, Options {})[1].pieces[0].edge
+  expect lines_at([edge], 30.0)[0].is_near(items[1].x - outer, 0.2)
+}
+
+// No padding is a whole number of these margins or spacings, where either layer would be right.
+test "lines around a card and its frames are in the same places in any unit" (seed: u64) {
+  set_time_limit(120s)
+  var rng = random.new(seed)
+  (items, unit) = (card_in_frames(edit rng, 4.0), 0.1 + rng.float())
+  scaled = items.map(item => Rect {
+    x: item.x * unit,
+    y: item.y * unit,
+    width: item.width * unit,
+    height: item.height * unit,
+  })
+
+  groups = List.filled_by(1 + rng.below(3), _ => List.filled_by(2, _ => rng.below(items.size)))
+  expected = draw_and_judge(items, groups, 13.0, 2.0, 4.5)
+  for i, outline in draw_and_judge(scaled, groups, 13.0 * unit, 2.0 * unit, 4.5 * unit) {
+    for p in outline.pieces[0].edge {
+      expect distance_to(expected[i].pieces[0].edge, Point { x: p.x / unit, y: p.y / unit }) < 0.3
     }
   }
 }

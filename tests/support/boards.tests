@@ -40,3 +40,36 @@ pub fn with_random_margins(edit rng: random.Rng, groups: [Group], margin: F64) -
     Group { ..group, margin: shares[rng.below(5)].map(share => share * margin) }
   })
 }
+
+// Half the boards have no margins of the groups' own. The board's is 12.
+pub fn with_any_margins(edit rng: random.Rng, groups: [Group]) -> List<Group> {
+  if rng.below(2) == 0 { groups } else { with_random_margins(edit rng, groups, 12.0) }
+}
+
+// Cards in a square that's `side` across. Many are lines or points.
+pub fn random_cards(edit rng: random.Rng, count: Int, side: F64) -> List<Rect> {
+  List.filled_by(count, _ => Rect {
+    x: side * rng.float(),
+    y: side * rng.float(),
+    width: F64(rng.below(3)) * 40.0 * rng.float(),
+    height: F64(rng.below(3)) * 30.0 * rng.float(),
+  })
+}
+
+// A card, and after it frames that each hold the one before. Their paddings are often a whole
+// number of spacings.
+pub fn card_in_frames(edit rng: random.Rng, spacing: F64) -> List<Rect> {
+  var items: List<Rect> = [rect(rng.below(9), rng.below(9), 60, 40)]
+  for i in 0..1 + rng.below(3) {
+    pads = List.filled_by(4, _ => spacing * [F64(rng.below(6)), 6.0 * rng.float()][rng.below(2)])
+    Rect { x, y, width, height } = items[i]
+    items.push(Rect {
+      x: x - pads[0],
+      y: y - pads[1],
+      width: width + pads[0] + pads[2],
+      height: height + pads[1] + pads[3],
+    })
+  }
+
+  items
+}

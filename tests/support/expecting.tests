@@ -1,6 +1,7 @@
 // What many tests expect of a drawing, beyond what the judge does.
 import outlines { Group, Options, Outline, Piece, Point, Rect }
 import ./geometry { is_untangled, rings }
+import ./hiding { hidden_spot }
 import ./judge { draw_and_judge_groups }
 import ./measuring { lines_down }
 
@@ -36,4 +37,17 @@ pub fn draw_whole(
 pub fn expect_span(edge: List<Point>, x: F64, top: F64, bottom: F64) {
   lines = lines_down([edge], x)
   expect lines.size == 2 and lines[0].is_near(top, 0.2) and lines[1].is_near(bottom, 0.2)
+}
+
+// Draws groups that each have to be one piece, and expects no line to be hidden.
+pub fn draw_apart(items: [Rect], groups: [Group]) -> List<Outline> {
+  drawn = draw_and_judge_groups(items, groups, 12.0, Options {})
+  for i, outline in drawn {
+    expect outline.pieces.size == 1
+    for other in drawn[..i] {
+      for ring in rings(outline) { expect hidden_spot(ring, rings(other)) is none }
+    }
+  }
+
+  drawn
 }

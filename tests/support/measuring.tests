@@ -1,6 +1,6 @@
 // Measures where the lines of a drawing are.
-import outlines { Point, Rect }
-import ./geometry { distance_to, distance_to_rect, sides }
+import outlines { Outline, Point, Rect }
+import ./geometry { distance_to, distance_to_rect, is_untangled, sides }
 
 // The least distance from an item to an edge that's around it.
 pub fn clearance(item: Rect, edge: [Point]) -> F64 {
@@ -29,4 +29,12 @@ pub fn lines_down(rings: [List<Point>], x: F64) -> List<F64> { lines_at(flipped_
 // The rings with x and y swapped, so that what measures across can also measure down.
 pub fn flipped_rings(rings: [List<Point>]) -> List<List<Point>> {
   rings.map(ring => ring.map(p => Point { x: p.y, y: p.x }))
+}
+
+// The least distance between two outlines' edges, which mustn't cross.
+pub fn separation(a: Outline, b: Outline) -> F64 {
+  (one, other) = (a.pieces[0].edge, b.pieces[0].edge)
+  expect is_untangled([one, other])
+  distances = one.map(p => distance_to(other, p)) + other.map(p => distance_to(one, p))
+  distances.min() else panic("an edge has points")
 }
