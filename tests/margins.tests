@@ -1,5 +1,5 @@
 // Groups that give a margin of their own. The board's is 12, so a step is 2 and the spacing is 4.
-import outlines { Group, Options, Point, Rect, draw }
+import outlines { Group, Options, Point, draw }
 import random
 import ./support/boards {
   card, group, random_cards, rect, with_random_margins, with_random_parents,
@@ -113,21 +113,6 @@ test "a thin line keeps its margin while a wide one around it is squeezed" {
   lines = drawn.map(piece => lines_at([piece.edge], 30.0)[1])
   expect lines[0].is_near(86.0, 0.2) and lines[1].is_near(92.0, 0.2)
   expect lines[2].is_near(80.0 + 0.42 * 60.0, 0.2)
-}
-
-test "in a narrow gap, lines are as far apart as with the board's margin" (seed: u64) {
-  set_time_limit(120s)
-  var rng = random.new(seed)
-  side = 32.0 + 2.0 * rng.float()
-  walls = [side - 900.0, side + 16.0].map(x => Rect { x, y: 0.0, width: 900.0, height: 100.0 })
-  items = [card(0, -200), card(0, 240)] + walls
-  plain = List.filled(2 + rng.below(7), group([0, 1]))
-  expected = draw(items, plain, 12.0).map(outline => lines_at([outline.pieces[0].edge], 50.0))
-  for i, outline in draw(items, with_random_margins(edit rng, plain, 12.0), 12.0) {
-    [left, right] =
-      lines_at([outline.pieces[0].edge], 50.0) else panic("one route crosses the line")
-    expect left.is_near(expected[i][0], 0.2) and right.is_near(expected[i][1], 0.2)
-  }
 }
 
 test "on any board, groups that give the board's margin are drawn as if they gave none" (

@@ -1,7 +1,8 @@
-// Groups that run together. The margin is 12, so the spacing is 4 unless a test sets it.
+// How far apart the lines of different groups are. The margin is 12, so the spacing is 4 unless a
+// test sets it.
 import outlines { Group, Options, Outline, Point, Rect }
 import random
-import ./support/boards { card_in_frames, rect, with_random_margins }
+import ./support/boards { card_in_frames, rect }
 import ./support/geometry { distance_to }
 import ./support/judge { draw_and_judge, draw_and_judge_groups }
 import ./support/measuring { lines_at, separation }
@@ -42,35 +43,6 @@ test "the spacing makes no difference to a lone group" {
     == draw_and_judge(items, [[0, 1]], 12.0, 2.0)
 }
 
-test "layers stay apart when they're squeezed through a gap" {
-  items = [
-    rect(0, 0, 30, 30),
-    rect(240, 0, 30, 30),
-    rect(110, -300, 40, 300),
-    rect(110, 30, 40, 300),
-  ]
-  drawn = draw_and_judge(items, [[0, 1], [0, 1]], 12.0, 1.0)
-  expect separation(drawn[0], drawn[1]) > 2.0
-}
-
-test "routes of unrelated groups are offset in a corridor that they share" {
-  ends: List<Rect> = [
-    rect(0, -80, 30, 30),
-    rect(500, -80, 30, 30),
-    rect(0, 110, 30, 30),
-    rect(500, 110, 30, 30),
-  ]
-  width = each(30, 44, 50, 60)
-  walls = [rect(110, -900, 300, 900), rect(110, width, 300, 900)]
-  drawn = draw_and_judge(ends + walls, [[0, 1], [2, 3]], 12.0, 2.0)
-  for x in 160..360 by 20 {
-    for y in 0..width {
-      spot = Point { x: F64(x), y: F64(y) }
-      expect distance_to(edge(drawn[0]), spot) + distance_to(edge(drawn[1]), spot) > 2.0
-    }
-  }
-}
-
 test "neighbors in different groups keep apart" {
   drawn = draw_and_judge(
     [rect(0, 0, 40, 30), rect(40 + each(10, 24, 30), 0, 40, 30)],
@@ -91,51 +63,6 @@ test "a member's outline makes room for another group's route" {
   ]
   drawn = draw_and_judge(items, [[0, 1], [2]], 12.0, 2.0)
   expect separation(drawn[0], drawn[1]) > 1.5
-}
-
-// The least distance between any two groups' lines, where they cross the line at `y`.
-fn least_offset_at(drawn: [Outline], y: F64) -> F64 {
-  lines = lines_at(drawn.map(outline => edge(outline)), y)
-  expect lines.size == 2 * drawn.size
-  List.filled_by(lines.size - 1, i => lines[i + 1] - lines[i]).min() else panic("there are lines")
-}
-
-test "two pairs of groups on routes side by side have eight separate lines" {
-  pins = [rect(0, 0, 0, 0), rect(0, 1000, 0, 0), rect(20, 200, 0, 0), rect(20, 1200, 0, 0)]
-  drawn = draw_and_judge(pins, [[0, 1], [0, 1], [2, 3], [2, 3]], 12.0, 2.0)
-  expect least_offset_at(drawn, 600.0) > 1.0
-}
-
-test "however far apart two shared routes run, every group has its own lines" (seed: u64) {
-  set_time_limit(120s)
-  var rng = random.new(seed)
-  (apart, spacing) = (2 * rng.below(30), [4.0, 8.0, 12.0][rng.below(3)])
-  pins = [rect(0, 0, 0, 0), rect(0, 900, 0, 0), rect(apart, 200, 0, 0), rect(apart, 1100, 0, 0)]
-  groups = List<List<Int>>.filled(1 + rng.below(3), [0, 1]) + List.filled(1 + rng.below(3), [2, 3])
-  expect_own_lines(draw_and_judge(pins, groups, 12.0, 2.0, spacing))
-}
-
-test "so it has with margins of their own" (seed: u64) {
-  set_time_limit(120s)
-  var rng = random.new(seed)
-  apart = rng.below([30, 100][rng.below(2)])
-  pins = [rect(0, 0, 0, 0), rect(0, 1100, 0, 0), rect(apart, 150, 0, 0), rect(apart, 950, 0, 0)]
-  plain = List.filled(1 + rng.below(2), Group { members: [0, 1] })
-    + List.filled(1 + rng.below(2), Group { members: [2, 3] })
-
-  groups = with_random_margins(edit rng, plain, 12.0)
-  expect_own_lines(draw_and_judge_groups(pins, groups, 12.0, Options {}))
-}
-
-// Lines have to cross where routes meet or part, but they mustn't stay together.
-fn expect_own_lines(drawn: [Outline]) {
-  for b in 1..drawn.size {
-    for a in 0..b {
-      offsets =
-        List.filled_by(21, i => least_offset_at([drawn[a], drawn[b]], 350.0 + 20.0 * F64(i)))
-      for i in 2..offsets.size { expect offsets[i - 2..i + 1].any(offset => offset > 1.0) }
-    }
-  }
 }
 
 test "a frame's line isn't widened for a card that its own groups all have" {

@@ -1,5 +1,6 @@
 // What many tests expect of a drawing, beyond what the judge does.
 import outlines { Group, Options, Outline, Piece, Point, Rect }
+import ./boards { plain_groups }
 import ./geometry { is_untangled, rings }
 import ./hiding { hidden_spot }
 import ./judge { draw_and_judge_groups }
@@ -31,6 +32,26 @@ pub fn draw_whole(
     expect outline.pieces.size == 1 and outline.enclosed.is_empty()
     outline.pieces[0]
   })
+}
+
+// The same, but it returns each group's rings.
+pub fn rings_of_groups(
+  cards: [Rect],
+  groups: [Group],
+  margin: F64 = 12.0,
+  resolution: F64 = 2.0,
+) -> List<List<List<Point>>> {
+  draw_whole(cards, groups, margin, resolution).map(piece => piece.holes + [piece.edge])
+}
+
+// The same, for groups that give nothing but their members.
+pub fn rings_of(
+  cards: [Rect],
+  groups: [List<Int>],
+  margin: F64 = 12.0,
+  resolution: F64 = 2.0,
+) -> List<List<List<Point>>> {
+  rings_of_groups(cards, plain_groups(groups), margin, resolution)
 }
 
 // Expects an edge to cross the upright line at `x` just twice, at `top` and `bottom`.
