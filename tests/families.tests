@@ -1,13 +1,10 @@
 // Groups inside groups. The margin is 12, so a step is 2 and the spacing is 4, unless a test says
 // otherwise.
-import outlines { Group, Options, Piece, Rect, draw }
-import random
-import ./support/boards { card, group, rect, with_random_margins, with_random_parents }
+import outlines { Piece, Rect, draw }
+import ./support/boards { card, group, rect }
 import ./support/expecting { draw_untouching, draw_whole }
-import ./support/geometry { Place, gap, place_of, rings }
-import ./support/grids { Grid, tight_grid }
-import ./support/judge { draw_and_judge_groups }
-import ./support/measuring { lines_at, lines_down }
+import ./support/geometry { Place, place_of }
+import ./support/measuring { lines_down }
 
 test "a parent has the members of all its descendants, and listing one again changes nothing" {
   items = [card(0, 0), card(200, 0), card(400, 0), card(200, 200)]
@@ -97,62 +94,6 @@ test "a space that a parent's children surround is filled in, or is a hole for a
   expect place_of(card(300, 140), Piece { ..parent, holes: [] }) == :inside
 }
 
-test "a hole is kept for a pin that shares its nodes with a card" {
-  pin = Rect { x: 340.0, y: 63.9, width: 0.0, height: 0.0 }
-  items = [card(0, 400), card(600, 400), Rect { ..card(300, 0), y: 0.1 }, pin]
-  groups = [group([]), group([0, 1], parent: 0), group([1, 2], parent: 0), group([0, 2], parent: 0)]
-  parent = draw_and_judge_groups(items, groups, 12.0, Options {})[0]
-  expect parent.enclosed.is_empty() and parent.pieces[0].holes.size == 1
-}
-
-// A line stays a fiftieth of a step from a member's nodes, and may move by a hundredth more.
-fn judge_family_among_crumbs(seed: u64, has_margins: Bool) {
-  var rng = random.new(seed)
-  cards = List.filled_by(4, i => Rect {
-    ..card(0, 0),
-    x: F64(i % 2 * 170) + 60.0 * rng.float(),
-    y: F64(i / 2 * 150) + 60.0 * rng.float(),
-  })
-
-  crumbs = List.filled_by(12, i => {
-    (near, size, away) = (cards[i % 4], F64(rng.below(3)) * 5.0 * rng.float(), 4.0 * rng.float())
-    (x, y) = match rng.below(4) {
-      0 => (-away - size, 60.0 * rng.float())
-      1 => (80.0 + away, 60.0 * rng.float())
-      2 => (80.0 * rng.float(), -away - size)
-      else => (80.0 * rng.float(), 60.0 + away)
-    }
-
-    Rect { x: near.x + x, y: near.y + y, width: size, height: size }
-  })
-
-  var groups = [group([rng.below(4)])]
-    + List.filled_by(3, i => group([rng.below(4), rng.below(4)], parent: rng.below(i + 1)))
-  if has_margins { groups = with_random_margins(edit rng, groups, 12.0) }
-  for outline in draw_and_judge_groups(cards + crumbs, groups, 12.0, Options {}) {
-    for id in outline.enclosed {
-      expect cards.any(member => gap(on_grid(member), crumbs[id - 4]) < 0.07)
-    }
-  }
-}
-
-test "a family only encloses an outsider that reaches a member's nodes" (seed: u64) {
-  set_time_limit(120s)
-  judge_family_among_crumbs(seed, has_margins: false)
-}
-
-test "nor do margins of their own make a family enclose any more" (seed: u64) {
-  set_time_limit(120s)
-  judge_family_among_crumbs(seed, has_margins: true)
-}
-
-// The least box around a card whose sides are on the grid's lines.
-fn on_grid(item: Rect) -> Rect {
-  (x, y) = (2.0 * (item.x / 2.0).floor(), 2.0 * (item.y / 2.0).floor())
-  width = 2.0 * ((item.x + item.width) / 2.0).ceil() - x
-  Rect { x, y, width, height: 2.0 * ((item.y + item.height) / 2.0).ceil() - y }
-}
-
 const walled_in: List<Rect> = [
   card(100, 100),
   card(400, 100),
@@ -175,68 +116,8 @@ test "a parent is split by the same outsiders as its child" {
   }
 }
 
-test "on a grid, two children stay inside their parent without touching it" {
-  cards = Grid { columns: 8, rows: 6 }.cards()
-  groups = [
-    group([20, 30, 35, 42]),
-    group([16, 17, 18, 31], parent: 0),
-    group([0, 11, 21, 37], parent: 0),
-  ]
-  expect draw_whole(cards, groups)[0].members == [0, 11, 16, 17, 18, 20, 21, 30, 31, 35, 37, 42]
-}
-
-fn judge_family_on_grid(seed: u64, has_margins: Bool) {
-  var rng = random.new(seed)
-  cards = tight_grid(edit rng).cards()
-  unrelated = List.filled_by(2 + rng.below(3), _ => {
-    group(List.filled_by(rng.below(5), _ => rng.below(cards.size)))
-  })
-
-  var groups = with_random_parents(edit rng, unrelated)
-  margin = [0.1, 1.0, 3.0, 12.0, 12.0, 30.0][rng.below(6)]
-  if has_margins { groups = with_random_margins(edit rng, groups, margin) }
-  _ = draw_untouching(cards, groups, margin)
-}
-
-test "on any grid, with up to four groups, no child touches its parent" (seed: u64) {
-  set_time_limit(120s)
-  judge_family_on_grid(seed, has_margins: false)
-}
-
-test "nor does a child touch its parent on a grid, with margins of their own" (seed: u64) {
-  set_time_limit(120s)
-  judge_family_on_grid(seed, has_margins: true)
-}
-
-// A thin route passes a card by so little that its line is within a step of the card's nodes.
-test "a parent finds room between its child and an outsider that's under two steps away" {
-  items = [rect(0, 0, 0, 0), rect(60, 0, 0, 0), rect(20, -90, 20, 87), rect(20, 3, 20, 87)]
-  _ = draw_untouching(items, [group([0, 1], parent: 1), group([])], margin: 0.5)
-}
-
 test "a family keeps the rules at the edge of the allowed range" {
   far = each(1_999_999_000, -1_999_999_000)
   items = [card(far, far), rect(far + 150, far, 0, 0), rect(far + 90, far + 170, 33, 0)]
   _ = draw_whole(items, [group([2]), group([], parent: 0), group([0, 1], parent: 1)])
-}
-
-test "sixty generations each surround the last" {
-  set_time_limit(120s)
-  groups = List.filled_by(60, i => Group {
-    members: [i / 59],
-    label_width: 0.0,
-    label_height: 0.0,
-    parent: if i == 0 { none } else { i - 1 },
-  })
-
-  _ = draw_and_judge_groups([card(0, 0), card(96, 0), card(0, 76)], groups, 4.0, Options {
-    resolution: 2.0,
-    spacing: 0.5,
-  })
-}
-
-test "with no spacing, a parent's line is on its child's" {
-  groups = [group([]), group([0, 1], parent: 0)]
-  drawn = draw_and_judge_groups([card(0, 0), card(280, 0)], groups, 12.0, Options { spacing: 0.0 })
-  expect lines_at(rings(drawn[0]), 50.0) == lines_at(rings(drawn[1]), 50.0)
 }

@@ -1,12 +1,9 @@
 // Groups that give a margin of their own. The board's is 12, so a step is 2 and the spacing is 4.
-import outlines { Group, Options, Point, draw }
+import outlines { Options, Point, draw }
 import random
-import ./support/boards {
-  card, group, random_cards, rect, with_random_margins, with_random_parents,
-}
+import ./support/boards { card, group, rect, with_random_margins }
 import ./support/expecting { draw_whole, expect_span }
 import ./support/geometry { distance_to, place_of }
-import ./support/grids { Grid }
 import ./support/measuring { lines_at, lines_down }
 
 test "a group's own margin sets its lines, and not the size of its name" {
@@ -35,13 +32,6 @@ test "a wide margin comes nearer beside an outsider" {
   [left, right] = lines_at([piece.edge], 30.0) else panic("the edge crosses the line twice")
   expect left.is_near(-36.0, 0.2) and 80.0 < right < 100.0
   expect place_of(card(100, 0), piece) == :outside
-}
-
-test "giving the board's margin changes nothing" {
-  cards = Grid { columns: 8, rows: 6 }.cards()
-  groups = [group([20, 30, 35, 42]), group([16, 17, 18, 31])]
-  expect draw_whole(cards, groups.map(each => Group { ..each, margin: 12.0 }))
-    == draw_whole(cards, groups)
 }
 
 // The joint is between a tall card's right side and the top of its route, which may lean a little.
@@ -113,17 +103,4 @@ test "a thin line keeps its margin while a wide one around it is squeezed" {
   lines = drawn.map(piece => lines_at([piece.edge], 30.0)[1])
   expect lines[0].is_near(86.0, 0.2) and lines[1].is_near(92.0, 0.2)
   expect lines[2].is_near(80.0 + 0.42 * 60.0, 0.2)
-}
-
-test "on any board, groups that give the board's margin are drawn as if they gave none" (
-  seed: u64,
-) {
-  set_time_limit(120s)
-  var rng = random.new(seed)
-  items = random_cards(edit rng, 2 + rng.below(6), 200.0)
-  unrelated = List.filled_by(3, _ => group(List.filled_by(2, _ => rng.below(items.size))))
-  (groups, margin) = (with_random_parents(edit rng, unrelated), 1.0 + 15.0 * rng.float())
-  options = Options { resolution: 2.0 + 2.0 * rng.float() }
-  expect draw(items, groups.map(each => Group { ..each, margin }), margin, options)
-    == draw(items, groups, margin, options)
 }

@@ -1,8 +1,9 @@
-// Where a route runs in a gap, on boards that rule 8 says nothing of.
-import outlines { Rect }
+// How wide a route is, and where it runs off a grid. The margin is 12.
+import outlines { Point, Rect }
 import random
-import ./support/boards { flipped, rect }
-import ./support/expecting { rings_of }
+import ./support/boards { card, flipped, group, rect }
+import ./support/expecting { draw_whole, expect_span, rings_of }
+import ./support/geometry { distance_to }
 import ./support/measuring { flipped_rings, lines_at }
 
 test "off a grid, a route keeps near the middle of a gap of up to four margins" (seed: u64) {
@@ -47,4 +48,21 @@ test "off a grid, a route isn't drawn out into a wide space" {
   [left, right] =
     lines_at(rings_of(items, [[0, 1]])[0], 315.0) else panic("one route crosses the line")
   expect left.is_near(14.0, 0.1) and right.is_near(26.0, 0.1)
+}
+
+test "a route between level cards is one margin wide" {
+  expect_span(draw_whole([card(0, 0), card(280, 0)], [group([0, 1])])[0].edge, 180.0, 24.0, 36.0)
+}
+
+test "a slanting route is one margin wide, but for its ends" {
+  angle = F64(each(0..24) * 15 + 4).to_radians()
+  pins = [0.0, 200.0].map(along => {
+    Rect { x: along * angle.cos(), y: along * angle.sin(), width: 0.0, height: 0.0 }
+  })
+
+  edge = draw_whole(pins, [group([0, 1])])[0].edge
+  for along in 18..=182 by 4 {
+    middle = Point { x: F64(along) * angle.cos(), y: F64(along) * angle.sin() }
+    expect distance_to(edge, middle).is_near(6.0, 0.2)
+  }
 }

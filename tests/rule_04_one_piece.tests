@@ -76,3 +76,14 @@ test "a frame under a member doesn't cut it off" {
   outline = draw_and_judge(items, [[0, 1]], 6.0, 1.0)[0]
   expect outline.pieces.size == 1 and outline.enclosed == [2]
 }
+
+// Eleven steps of 0.7 round to a little under 7.7, which once showed the judge a way out.
+test "a member that's walled in by one row of nodes is a piece of its own" {
+  items = [
+    rect(-7, 0, 0, 0),
+    rect(-20, 0, 0, 0),
+    Rect { x: -7.5, y: -3.0, width: 0.4, height: 6.0 },
+  ]
+  walls: List<Rect> = [rect(-7, -3, 3, 2), rect(-7, 1, 3, 2), rect(-5, -3, 1, 6)]
+  expect draw_and_judge(walls + items, [[3, 4]], 0.1, 0.7)[0].pieces.size == 2
+}

@@ -73,3 +73,25 @@ pub fn card_in_frames(edit rng: random.Rng, spacing: F64) -> List<Rect> {
 
   items
 }
+
+// Coordinates are in quarters, so that sides often touch each other and the grid's lines. Among the
+// cards are points, lines and long walls.
+pub fn random_item(edit rng: random.Rng, board_size: Int) -> Rect {
+  (width, height) = match rng.below(8) {
+    0 => (0, 0)
+    1 => (rng.below(4 * board_size), rng.below(3))
+    2 => (rng.below(3), rng.below(4 * board_size))
+    else => (rng.below(48), rng.below(48))
+  }
+
+  Rect {
+    x: F64(rng.below(4 * board_size) - 2 * board_size - width / 2) / 4.0,
+    y: F64(rng.below(4 * board_size) - 2 * board_size - height / 2) / 4.0,
+    width: F64(width) / 4.0,
+    height: F64(height) / 4.0,
+  }
+}
+
+pub fn random_groups(edit rng: random.Rng, item_count: Int) -> List<List<Int>> {
+  List.filled_by(1 + rng.below(3), _ => List.filled_by(rng.below(7), _ => rng.below(item_count)))
+}

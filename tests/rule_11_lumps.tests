@@ -1,4 +1,4 @@
-// A route is a smooth band, with no lumps or horns. The board's margin is 12.
+// Rule 11: a route on a grid is a smooth band, with no lumps or horns. The board's margin is 12.
 import outlines { Point, Rect }
 import random
 import ./support/boards { card, group, rect }

@@ -1,11 +1,11 @@
-// The joints between a group's members and routes are rounded. The margin is 12 unless a test says
-// otherwise.
+// Rule 10: the outline of two members has no sharp bend, and larger groups' seldom do. The margin
+// is 12 unless a test says otherwise.
 import outlines { Group, Options, Point, Rect }
 import random
 import ./support/boards { card, plain_groups, rect, with_random_margins }
 import ./support/expecting { draw_whole, expect_span }
 import ./support/geometry { distance_to, distance_to_rect, gap, is_untangled, sides }
-import ./support/judge { draw_and_judge_groups }
+import ./support/judge { draw_and_judge, draw_and_judge_groups }
 
 const margin = 12.0
 
@@ -79,6 +79,20 @@ test "a second card anywhere nearby leaves no sharp bend" {
   x = 2 * each(40..=70)
   for y in 0..=110 by 2 {
     expect sharpest(edges([card(0, 0), card(x, y)], [[0, 1]])[0]) <= 30.0
+  }
+}
+
+test "there's no slit or keyhole between two members, whatever their gap" {
+  gap = each(0..=30) * 3
+  items = [rect(0, 0, 60, 60), rect(60 + gap, 0, 60, 60)]
+  piece = draw_and_judge(items, [[0, 1]], 12.0, 2.0)[0].pieces[0]
+
+  // Going around, the outline never turns by more than 45 degrees at once. Where it grazes a
+  // node, it steps around that by a side that's too short to see, which doesn't count.
+  visible = sides(piece.edge).filter(side => (side.b.x - side.a.x).hypot(side.b.y - side.a.y) > 0.1)
+  headings = visible.map(side => (side.b.y - side.a.y).atan2(side.b.x - side.a.x))
+  for i, heading in headings {
+    expect (headings[(i + 1) % headings.size] - heading).cos() > 0.7
   }
 }
 
@@ -204,23 +218,6 @@ test "a slit is either round at its end or shut, however nearly a fillet fits in
     left = Rect { ..card(0, 0), x: share * short }
     right = Rect { ..card(0, top), x: left.x + 80.0 + fitting - short }
     for edge in edges([left, right], [[0, 1], [0, 1]]) { expect sharpest(edge) <= 30.0 }
-  }
-}
-
-test "a route between level cards is one margin wide" {
-  expect_span(edges([card(0, 0), card(280, 0)], [[0, 1]])[0], 180.0, 24.0, 36.0)
-}
-
-test "a slanting route is one margin wide, but for its ends" {
-  angle = F64(each(0..24) * 15 + 4).to_radians()
-  pins = [0.0, 200.0].map(along => {
-    Rect { x: along * angle.cos(), y: along * angle.sin(), width: 0.0, height: 0.0 }
-  })
-
-  edge = edges(pins, [[0, 1]])[0]
-  for along in 18..=182 by 4 {
-    middle = Point { x: F64(along) * angle.cos(), y: F64(along) * angle.sin() }
-    expect distance_to(edge, middle).is_near(margin / 2.0, 0.2)
   }
 }
 

@@ -1,3 +1,5 @@
+// Rules 2 and 3: an outsider is left outside, unless it's too close to a member, and then it's
+// listed.
 import outlines { Rect }
 import random
 import ./support/boards { rect }

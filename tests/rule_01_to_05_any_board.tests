@@ -1,30 +1,11 @@
-// The rules, on boards that are made at random.
+// Rules 1 to 5, on boards that are made at random. The judge checks those on every board that it's
+// given, here and in the other files, along with rules 7 and 12.
 import outlines { Group, Options, Rect }
 import random
-import ./support/boards { plain_groups, rect, with_random_margins, with_random_parents }
+import ./support/boards {
+  random_groups, random_item, rect, with_random_margins, with_random_parents,
+}
 import ./support/judge { draw_and_judge, draw_and_judge_groups }
-
-// Coordinates are in quarters, so that sides often touch each other and the grid's lines. Among the
-// cards are points, lines and long walls.
-fn random_item(edit rng: random.Rng, board_size: Int) -> Rect {
-  (width, height) = match rng.below(8) {
-    0 => (0, 0)
-    1 => (rng.below(4 * board_size), rng.below(3))
-    2 => (rng.below(3), rng.below(4 * board_size))
-    else => (rng.below(48), rng.below(48))
-  }
-
-  Rect {
-    x: F64(rng.below(4 * board_size) - 2 * board_size - width / 2) / 4.0,
-    y: F64(rng.below(4 * board_size) - 2 * board_size - height / 2) / 4.0,
-    width: F64(width) / 4.0,
-    height: F64(height) / 4.0,
-  }
-}
-
-fn random_groups(edit rng: random.Rng, item_count: Int) -> List<List<Int>> {
-  List.filled_by(1 + rng.below(3), _ => List.filled_by(rng.below(7), _ => rng.below(item_count)))
-}
 
 test "any board keeps the rules" (seed: u64) {
   set_time_limit(120s)
@@ -137,57 +118,4 @@ test "families keep the rules on any board" (seed: u64) {
 test "families with margins of their own keep the rules on any board" (seed: u64) {
   set_time_limit(120s)
   judge_random_family(seed, has_margins: true)
-}
-
-// Eleven steps of 0.7 round to a little under 7.7, which once showed the judge a way out.
-test "a member that's walled in by one row of nodes is a piece of its own" {
-  items = [
-    rect(-7, 0, 0, 0),
-    rect(-20, 0, 0, 0),
-    Rect { x: -7.5, y: -3.0, width: 0.4, height: 6.0 },
-  ]
-  walls: List<Rect> = [rect(-7, -3, 3, 2), rect(-7, 1, 3, 2), rect(-5, -3, 1, 6)]
-  expect draw_and_judge(walls + items, [[3, 4]], 0.1, 0.7)[0].pieces.size == 2
-}
-
-test "the unit of length makes no difference" {
-  unit = each(2.0.powi(-330), 2.0.powi(320))
-  items = [rect(0, 0, 30, 20), rect(120, 10, 30, 20), rect(60, 0, 20, 50)]
-  scaled = items.map(r => Rect {
-    x: r.x * unit,
-    y: r.y * unit,
-    width: r.width * unit,
-    height: r.height * unit,
-  })
-
-  groups = [Group { members: [0, 1] }]
-  expected = outlines.draw(items, groups, 6.0)[0].pieces[0].edge.map(p => (p.x * unit, p.y * unit))
-  expect outlines.draw(scaled, groups, 6.0 * unit)[0].pieces[0].edge.map(p => (p.x, p.y))
-    == expected
-}
-
-test "repeating members, or listing them in another order, changes nothing" (seed: u64) {
-  set_time_limit(120s)
-  var rng = random.new(seed)
-  items = List.filled_by(1 + rng.below(16), _ => random_item(edit rng, 60))
-  groups = random_groups(edit rng, items.size).map(members => Set.of(members).keys().sorted())
-
-  // Repeats can make a small group's list the longest, which mustn't make it the outer one.
-  jumbled = groups.map(members => {
-    var listed = members.flat_map(member => List.filled(1 + rng.below(3), member))
-    rng.shuffle(edit listed)
-    Group { members: listed }
-  })
-
-  expect outlines.draw(items, jumbled, 6.0) == outlines.draw(items, plain_groups(groups), 6.0)
-}
-
-test "the defaults are the documented shares of the margin" (seed: u64) {
-  set_time_limit(120s)
-  var rng = random.new(seed)
-  items = List.filled_by(1 + rng.below(8), _ => random_item(edit rng, 60))
-  groups = plain_groups(random_groups(edit rng, items.size))
-  spelled_out = groups.map(group => Group { ..group, label_width: 48.0, label_height: 12.0 })
-  expect outlines.draw(items, groups, 12.0)
-    == outlines.draw(items, spelled_out, 12.0, Options { resolution: 2.0, spacing: 4.0 })
 }

@@ -1,3 +1,5 @@
+// Rule 7: each piece has a spot for its name on its outline. These also test which spot is chosen,
+// and names.tests does that for families.
 import outlines { Group, Options, Piece, Rect, draw }
 import random
 import ./support/boards { rect }
