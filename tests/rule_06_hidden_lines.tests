@@ -101,7 +101,7 @@ fn draw_with_margins(
   draw_and_judge_groups(items, groups, 12.0, Options { spacing })
 }
 
-test "nor when the groups have margins of their own" (seed: u64) {
+test "among a shared item's neighbors, no line hides another, whatever their margins" (seed: u64) {
   set_time_limit(120s)
   var rng = random.new(seed)
   (items, groups) = groups_among_neighbors(edit rng)
@@ -117,7 +117,7 @@ test "a frame that only the outer group avoids doesn't push its line onto the in
   expect longest_overlap(items[0], drawn) <= 2
 }
 
-test "nor does it when the inner group's margin is thin or wide" {
+test "a frame that only the outer group avoids doesn't push its line onto a thin or wide one" {
   set_time_limit(120s)
   own = each(6.0, 48.0)
   frame = rect(100 + each(0..40).pow(2) / 10, -150, 500, 600)
@@ -127,7 +127,7 @@ test "nor does it when the inner group's margin is thin or wide" {
     <= 2
 }
 
-test "nor does a member of the inner group, when the spacing is wide" {
+test "with a wide spacing, an inner group's member doesn't push an outer line onto its line" {
   gap = each(60..=75)
   items = [rect(0, 0, 100, 200), rect(100 + gap, -50, 100, 300), rect(-300, 0, 30, 30)]
   drawn = draw_and_judge(items, [[0], [0, 1], [0, 2]], 12.0, 2.0, 16.0)
@@ -165,7 +165,7 @@ test "whichever of a card and its frames each group has, no line hides another" 
   expect longest_overlap(items[0], drawn, farthest: F64.infinity()) == 0
 }
 
-test "nor does a card's line hide a frame's, whatever their margins" (seed: u64) {
+test "a card's line doesn't hide a frame's, whatever their margins" (seed: u64) {
   set_time_limit(120s)
   var rng = random.new(seed)
   items = card_in_frames(edit rng, [4.0, 6.0, 12.0][rng.below(3)])

@@ -276,7 +276,7 @@ test "however far apart two shared routes run, every group has its own lines" (s
   expect_own_lines(draw_and_judge(pins, groups, 12.0, 2.0, spacing))
 }
 
-test "so it has with margins of their own" (seed: u64) {
+test "on two shared routes side by side, groups with any margins have their own lines" (seed: u64) {
   set_time_limit(120s)
   var rng = random.new(seed)
   apart = rng.below([30, 100][rng.below(2)])

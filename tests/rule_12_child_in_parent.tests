@@ -37,7 +37,7 @@ test "on any grid, with up to four groups, no child touches its parent" (seed: u
   judge_family_on_grid(seed, has_margins: false)
 }
 
-test "nor does a child touch its parent on a grid, with margins of their own" (seed: u64) {
+test "on any grid, no child touches its parent when they have margins of their own" (seed: u64) {
   set_time_limit(120s)
   judge_family_on_grid(seed, has_margins: true)
 }

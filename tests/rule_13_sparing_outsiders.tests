@@ -57,7 +57,9 @@ test "a family only encloses an outsider that reaches a member's nodes" (seed: u
   judge_family_among_crumbs(seed, has_margins: false)
 }
 
-test "nor do margins of their own make a family enclose any more" (seed: u64) {
+test "with any margins, a family only encloses an outsider that reaches a member's nodes" (
+  seed: u64,
+) {
   set_time_limit(120s)
   judge_family_among_crumbs(seed, has_margins: true)
 }
