@@ -1,6 +1,6 @@
 // What's refused, and odd input that isn't.
-import outlines { Group, Options, Problem, Rect, draw }
-import ./support/boards { rect }
+import outlines { Group, Options, Problem, Rect, UnknownMember, draw }
+import ./support/boards { group, rect }
 import ./support/judge { draw_and_judge }
 
 const square = Rect { x: 0.0, y: 0.0, width: 10.0, height: 10.0 }
@@ -98,6 +98,35 @@ test "every way to give four groups parents is drawn, or refused for its earlies
       expect draw([], groups, 5.0).size == 4
     }
   }
+}
+
+test "when several things are wrong, they're named in a fixed order" {
+  var items: List<Rect> = [Rect { ..square, width: -1.0 }]
+  var groups: List<Group> = [
+    group([], margin: 1.0),
+    group([], parent: 1),
+    group([], parent: 9),
+    group([7]),
+    Group { members: [], label_width: -1.0 },
+  ]
+
+  options = Options { resolution: 0.0, spacing: -1.0 }
+  expect draw(items, groups, 0.0, options) fails :bad_margin
+  expect draw(items, groups, 12.0, options) fails :bad_resolution
+  expect draw(items, groups, 12.0, Options { spacing: -1.0 }) fails :bad_spacing
+  expect draw(items, groups, 12.0) fails :bad_item(0)
+  items[0] = square
+  expect draw(items, groups, 12.0) fails :bad_label_size(4)
+  groups[4].label_width = none
+  expect draw(items, groups, 12.0) fails :no_such_item(UnknownMember { group: 3, member: 7 })
+  groups[3].members = [0]
+  expect draw(items, groups, 12.0) fails :no_such_parent(2)
+  groups[2].parent = none
+  expect draw(items, groups, 12.0) fails :own_ancestor(1)
+  groups[1].parent = none
+  expect draw(items, groups, 12.0) fails :bad_group_margin(0)
+  groups[0].margin = none
+  expect draw(items, groups, 12.0).size == 5
 }
 
 test "a chain of 100,000 groups with no members has no pieces" {

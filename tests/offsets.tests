@@ -2,8 +2,8 @@
 // test sets it.
 import outlines { Group, Options, Outline, Point, Rect }
 import random
-import ./support/boards { card_in_frames, rect }
-import ./support/geometry { distance_to }
+import ./support/boards { card, card_in_frames, group, rect }
+import ./support/geometry { distance_to, rings }
 import ./support/judge { draw_and_judge, draw_and_judge_groups }
 import ./support/measuring { lines_at, separation }
 
@@ -78,6 +78,17 @@ test "a frame's line only widens for a wide card's that would come near it" {
   groups = [Group { members: [0], margin: 36.0 }, Group { members: [1] }]
   edge = draw_and_judge_groups(items, groups, 12.0, Options {})[1].pieces[0].edge
   expect lines_at([edge], 30.0)[0].is_near(items[1].x - outer, 0.2)
+}
+
+test "a thin frame's line widens all around for a wide card's" {
+  groups = [group([0], margin: 6.0), group([1], margin: 48.0)]
+  drawn = draw_and_judge_groups([rect(0, 0, 300, 200), card(40, 40)], groups, 12.0, Options {})
+  for (i, left, right) in [(0, -52.0, 352.0), (1, -8.0, 168.0)] {
+    lines = lines_at(rings(drawn[i]), 70.0)
+    expect lines.size == 2 and lines[0].is_near(left, 0.2) and lines[1].is_near(right, 0.2)
+  }
+
+  expect drawn[0].enclosed == [1] and drawn[1].enclosed == [0]
 }
 
 // No padding is a whole number of these margins or spacings, where either layer would be right.

@@ -1,7 +1,7 @@
 // Rule 4: a group is in one piece, unless outsiders leave no way through.
 import outlines { Group, Rect }
 import random
-import ./support/boards { flipped, rect }
+import ./support/boards { card, flipped, rect }
 import ./support/judge { draw_and_judge }
 
 // The members of each piece, when the first two items are a group.
@@ -86,4 +86,15 @@ test "a member that's walled in by one row of nodes is a piece of its own" {
   ]
   walls: List<Rect> = [rect(-7, -3, 3, 2), rect(-7, 1, 3, 2), rect(-5, -3, 1, 6)]
   expect draw_and_judge(walls + items, [[3, 4]], 0.1, 0.7)[0].pieces.size == 2
+}
+
+test "a card that straddles two frames is a piece of its own, and one in a frame isn't" {
+  frames: List<Rect> = [rect(0, 0, 300, 200), rect(300, 0, 300, 200)]
+  drawn = draw_and_judge(frames + [card(260, 70), card(700, 70)], [[2, 3], []], 12.0, 2.0)
+  expect drawn[0].pieces.map(piece => piece.members) == [[2], [3]] and drawn[0].enclosed == [0, 1]
+  expect drawn[0].svg_path().count("M") == 2 and drawn[0].svg_path().count("Z") == 2
+  expect drawn[1].svg_path() == ""
+
+  moved = draw_and_judge(frames + [card(200, 70), card(700, 70)], [[2, 3], []], 12.0, 2.0)[0]
+  expect moved.pieces.size == 1 and moved.enclosed == [0]
 }

@@ -188,6 +188,15 @@ test "a frame's line is apart from that of a group with a card in it, and a card
   _ = draw_apart(items, [group([0]), group([1, 2])])
 }
 
+test "a member only makes room for a frame that has a line, and is over two steps away" {
+  (gap, has_line, y) =
+    each((20, false, 208.0), (20, true, 211.6), (6, true, 203.5), (4, true, 192.0))
+  items = [rect(0, 0, 300, 200), rect(0, 200 + gap, 300, 200), card(20, 20)]
+  groups = List.filled(Int(has_line), group([0])) + [group([1, 2])]
+  outline = draw_and_judge_groups(items, groups, 12.0, Options {})[groups.size - 1]
+  expect lines_down(rings(outline), 200.0) is [top, _] and top.is_near(y, 0.2)
+}
+
 // A frame with an item below it. Each holds a small item, and each is in a group that may have the
 // other's small one.
 test "in the gap beside a frame, each line is nearer its own item, whatever's in them" (seed: u64) {

@@ -7,9 +7,9 @@ import ./support/boards {
 }
 import ./support/expecting { draw_apart, draw_whole }
 import ./support/facing { any_sharers, expect_apart_across_gap }
-import ./support/geometry { place_of }
+import ./support/geometry { place_of, rings }
 import ./support/judge { draw_and_judge, draw_and_judge_groups }
-import ./support/measuring { clearance, lines_at }
+import ./support/measuring { clearance, lines_at, lines_down }
 
 test "in the open, a member has its margin and no more" {
   item = rect(3, 5, 71, 40)
@@ -25,6 +25,12 @@ test "in the open, a member has its margin and no more" {
 test "the thinnest margin is kept around a corner, wherever that is on the grid" {
   item = Rect { ..card(0, 0), x: F64(each(0..16)) / 8.0, y: F64(each(0..16)) / 8.0 }
   expect clearance(item, draw_whole([item], [group([0], margin: 6.0)])[0].edge) >= 5.8
+}
+
+test "on a coarse grid, the board's margin loses more around a corner than any other" {
+  (own, least) = each((none, 10.75), (some(12.0), 10.75), (some(13.0), 12.4))
+  edge = draw_whole([card(0, 0)], [group([0], margin: own)], resolution: 6.0)[0].edge
+  expect clearance(card(0, 0), edge).is_near(least, 0.2)
 }
 
 test "groups with no outsiders each keep their own margin from every member" (seed: u64) {
@@ -48,6 +54,15 @@ test "a wide parent keeps its margin from a member that its child's route passes
   drawn =
     draw_whole(items, [group([2, 3, 4, 5]), group([2], margin: 48.0), group([0, 1], parent: 1)])
   expect clearance(items[2], drawn[1].edge) >= 47.8 and clearance(items[2], drawn[0].edge) >= 51.8
+}
+
+test "a parent only draws back from its child's route if both have the board's margin" {
+  (own, y) = each((none, 60.7), (some(13.0), 57.0))
+  items = [card(-600, 0), card(600, 0), card(0, 70), card(0, 600), card(0, 700), card(0, 800)]
+  groups = [group([2], margin: own), group([0, 1], parent: 0)] + List.filled(3, group([2, 3, 4, 5]))
+  parent = draw_and_judge_groups(items, groups, 12.0, Options { spacing: 12.0 })[0]
+  expect lines_down(rings(parent), 40.0).last_where(line => line < 70.0) is some(above)
+    and above.is_near(y, 0.2)
 }
 
 // A parent and a child that both have the board's margin may draw back, so that's left out.
