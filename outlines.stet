@@ -12,9 +12,9 @@ import ./core/ancestry
 import ./core/drawing { Figure }
 import ./core/family { Family }
 import ./core/grid
+import ./core/islands { is_partition }
 import ./core/labels
 import ./core/layers
-import ./core/nesting { is_partition }
 import ./core/plane { Bounds, Vec, vec }
 import ./core/routes
 import ./core/scene { Board, Item, Scene, is_rising }

@@ -97,7 +97,8 @@ fn Surveyor.due(self, near: Item, spot: Bounds, outward: Vec) -> F64 {
 
   // This is a line straight out from a side, or a box out from a corner.
   beyond = Segment { from: spot.low, to: spot.low + outward * @sight }.bounds()
-  far = scene.board.nearest(spot, beyond, item => not scene.is_nested(item)) else return all_around
+  far = scene.board.nearest(spot, beyond, item => not scene.is_frame_or_content(item))
+    else return all_around
 
   gap = near.box.gap(far.box)
   is_beside = outward.x == 0.0 or outward.y == 0.0
@@ -137,7 +138,7 @@ fn Surveyor.due_in_wide_gap(
 fn Surveyor.grid_gap(self, item: Item) -> F64? {
   scene = @terrain.scene
   next = try scene.board.nearest(item.box, item.box.grown(@sight), other => {
-    other.id != item.id and not scene.is_nested(other)
+    other.id != item.id and not scene.is_frame_or_content(other)
   })
 
   if are_lined_up(item.box, next.box) { item.box.gap(next.box) } else { none }

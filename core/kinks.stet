@@ -22,7 +22,7 @@ pub fn without_kinks(terrain: Terrain, route: [Vec]) -> List<Vec> {
         and Arm.along(ahead, corner, reach) is some(on)
         and (on.tip - back.tip).length() < straight_enough * 2.0 * reach {
       skipped = behind[back.beyond..] + [corner] + ahead[on.beyond..].reversed()
-      if can_skip(terrain, back.tip, skipped, on.tip) {
+      if is_safe_shortcut(terrain, back.tip, skipped, on.tip) {
         behind.truncate(back.beyond)
         ahead.truncate(on.beyond)
         ahead.extend([on.tip, back.tip])
@@ -55,7 +55,7 @@ fn Arm.along(points: [Vec], corner: Vec, length: F64) -> Arm? {
 }
 
 // Whether a straight leg is clear, and about as far from obstacles as the way by some points.
-fn can_skip(terrain: Terrain, from: Vec, skipped: [Vec], to: Vec) -> Bool {
+fn is_safe_shortcut(terrain: Terrain, from: Vec, skipped: [Vec], to: Vec) -> Bool {
   clearance = terrain.clearance(Segment { from, to })
   terrain.cost(from, to).is_finite()
     and plane.legs([from] + skipped + [to]).any(leg => terrain.clearance(leg) <= clearance + 0.01)

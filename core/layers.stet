@@ -251,7 +251,8 @@ fn strands_beneath(
 fn shared_length(a: Core, b: Core, margin: F64, inset: F64) -> F64 {
   match (a, b) {
     (:member(one), :member(other)) => {
-      is_stacked = lines(one.box, other.box, inset) or lines(other.box, one.box, inset)
+      is_stacked =
+        is_just_inside(one.box, other.box, inset) or is_just_inside(other.box, one.box, inset)
       if is_stacked { F64.infinity() } else { 0.0 }
     }
     (:leg(one), :leg(other)) => {
@@ -263,8 +264,8 @@ fn shared_length(a: Core, b: Core, margin: F64, inset: F64) -> F64 {
   }
 }
 
-// Whether one box lies in another, and near its side. A box lines itself.
-fn lines(inner: Bounds, outer: Bounds, inset: F64) -> Bool {
+// Whether one box lies in another, and within `inset` of its side. That holds of a box and itself.
+fn is_just_inside(inner: Bounds, outer: Bounds, inset: F64) -> Bool {
   outer.holds(inner) and not outer.covers(inner.grown(inset))
 }
 

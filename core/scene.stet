@@ -44,9 +44,9 @@ pub fn Board.nearest(self, to: Bounds, area: Bounds, is_wanted: fn(Item) -> Bool
   @items[id]
 }
 
-// An outsider is nested if it lies wholly in a member, as its content, or else wholly covers one,
-// as its frame. It can't be left outside, and avoiding it would cut that member off or take its
-// margin. Every other outsider is an obstacle.
+// An outsider that lies wholly in a member is content, and one that wholly covers a member is a
+// frame. Neither can be left outside, and avoiding it would cut that member off or take its margin.
+// Every other outsider is an obstacle.
 type Role = member | content | frame | obstacle
 
 // The board as one group sees it. `roles` leaves out the obstacles, so that its size depends on the
@@ -117,7 +117,7 @@ pub fn Scene.member_at(self, point: Vec) -> Item? {
 
 pub fn Scene.is_obstacle(self, item: Item) -> Bool { @role(item.id) == :obstacle }
 
-pub fn Scene.is_nested(self, item: Item) -> Bool { @role(item.id) is :content | :frame }
+pub fn Scene.is_frame_or_content(self, item: Item) -> Bool { @role(item.id) is :content | :frame }
 
 // Whether an item is a member, or lies wholly in one.
 pub fn Scene.holds(self, item: Item) -> Bool { @role(item.id) is :member | :content }

@@ -2,7 +2,7 @@
 import ./border { Border }
 import ./contour { Crossing, Ring }
 import ./footprint { Footprint }
-import ./nesting { Island }
+import ./islands { Island, is_partition, sort_into_islands }
 import ./plane { Vec, rounding }
 import ./region { Shape }
 import ./scene { Scene, is_rising }
@@ -23,7 +23,7 @@ pub spec fn Patch.has_clear_corners(self, scene: Scene) -> Bool {
 }
 
 pub spec fn are_patches_of(patches: [Patch], scene: Scene) -> Bool {
-  nesting.is_partition(patches.map(patch => patch.members), scene.members)
+  is_partition(patches.map(patch => patch.members), scene.members)
     and every patch in patches { patch.has_clear_corners(scene) }
 }
 
@@ -36,15 +36,12 @@ pub fn islands_of(
   own_margin: F64,
   margin: F64,
 ) -> List<Island> {
-  claim nesting.is_partition(
-    result.map(island => island.members),
-    range_list(0, scene.members.size),
-  )
+  claim is_partition(result.map(island => island.members), range_list(0, scene.members.size))
   claim every island in result { is_allowed_island(scene, island) }
 
   rings = region.trace_region(scene, shapes, inner.rows(), margin)
   obstacles = if contour.bounds_of(rings) is some(area) { scene.obstacles_in(area) } else { [] }
-  islands = nesting.islands(
+  islands = sort_into_islands(
     rings,
     scene.member_items().map(item => item.block.middle()),
     obstacles.map(item => item.block.middle()) + spared.corners(),
@@ -70,7 +67,7 @@ fn finished(ring: Ring, is_tight: Bool, inner: Footprint, spared: Spared, scene:
 }
 
 pub fn patches_of(scene: Scene, islands: [Island]) -> List<Patch> {
-  proved require nesting.is_partition(
+  proved require is_partition(
     islands.map(island => island.members),
     range_list(0, scene.members.size),
   )

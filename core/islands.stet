@@ -1,4 +1,4 @@
-// Works out which rings lie inside which, and keeps those that a group needs.
+// Sorts one group's rings into islands, by working out which lie inside which.
 import ./contour { Ring }
 import ./grid { Node }
 
@@ -9,7 +9,7 @@ pub data Island { edge: Ring, holes: List<Ring>, members: List<Int> }
 type Passage { place: (Int, Int), ring: Int }
 
 // A face is the area just inside a ring, and has that ring's number. The outside of all is none.
-type Nesting {
+type Faces {
   passages: List<Passage>,
   face_after: List<Int?>,
   parents: List<Int?>,
@@ -18,7 +18,7 @@ type Nesting {
 }
 
 // Reads the rows from left to right. Each passage enters a ring, or leaves the latest one entered.
-fn Nesting.new(rings: [Ring]) -> Nesting {
+fn Faces.new(rings: [Ring]) -> Faces {
   var passages = List<Passage>()
   for ring, crossings in rings {
     for crossing in crossings {
@@ -46,41 +46,41 @@ fn Nesting.new(rings: [Ring]) -> Nesting {
     face_after.push(face)
   }
 
-  Nesting { passages, face_after, parents, is_hole, outermost_first: entered.keys() }
+  Faces { passages, face_after, parents, is_hole, outermost_first: entered.keys() }
 }
 
-fn Nesting.face_of(self, node: Node) -> Int? {
+fn Faces.face_of(self, node: Node) -> Int? {
   passed = @passages.partition_point(passage => passage.place < (node.y, 2 * node.x))
   if passed == 0 { none } else { @face_after[passed - 1] }
 }
 
 // Sorts rings into islands, in the order of their first members. It drops any island that has no
 // member, and fills any hole that has no outsider. Each member's node must be in the region.
-pub fn islands(rings: [Ring], members: [Node], outsiders: [Node]) -> List<Island> {
+pub fn sort_into_islands(rings: [Ring], members: [Node], outsiders: [Node]) -> List<Island> {
   claim is_partition(result.map(island => island.members), range_list(0, members.size))
   claim every island in result {
     rings.has(island.edge) and every hole in island.holes { rings.has(hole) }
   }
 
-  nesting = Nesting(rings)
-  homes = members.map(node => nesting.face_of(node) else panic("a member is in the region"))
+  faces = Faces(rings)
+  homes = members.map(node => faces.face_of(node) else panic("a member is in the region"))
   var is_needed = List.filled(rings.size, false)
   for face in homes { is_needed[face] = true }
   for node in outsiders {
-    if nesting.face_of(node) is some(face) and nesting.is_hole[face] { is_needed[face] = true }
+    if faces.face_of(node) is some(face) and faces.is_hole[face] { is_needed[face] = true }
   }
 
   // For each face, the ring around the island that it ends up part of, if it does.
   var owners = List<Int?>.filled(rings.size, none), holes = List.filled(rings.size, List<Ring>())
-  for ring in nesting.outermost_first {
+  for ring in faces.outermost_first {
     invariant every kept in holes {
       every hole in kept { rings.has(hole) }
     }
 
-    surrounding = if nesting.parents[ring] is some(parent) { owners[parent] } else { none }
+    surrounding = if faces.parents[ring] is some(parent) { owners[parent] } else { none }
     if not is_needed[ring] {
       owners[ring] = surrounding
-    } else if not nesting.is_hole[ring] {
+    } else if not faces.is_hole[ring] {
       owners[ring] = surrounding else ring
     } else if surrounding is some(owner) {
       holes[owner].push(rings[ring])

@@ -17,7 +17,7 @@ fn summary(rows: [Str]) -> List<(Int, List<Int>, List<Int>)> {
     }
   }
 
-  islands(tracer.rings(), members, outsiders)
+  sort_into_islands(tracer.rings(), members, outsiders)
     .map(island => (island.edge.size, island.holes.map(hole => hole.size), island.members))
 }
 
