@@ -15,6 +15,7 @@ import ./core/grid
 import ./core/islands { is_partition }
 import ./core/labels
 import ./core/layers
+import ./core/measures { Measures }
 import ./core/plane { Bounds, Vec, vec }
 import ./core/routes
 import ./core/scene { Board, Item, Scene, is_rising }
@@ -177,21 +178,15 @@ pub fn draw(
 
   parents = parents_of(groups)
   own_margins = own_margins_of(groups, margin, scale.step)
+  measures = Measures { margin: scale.margin, spacing: scale.spacing, own_margins }
   members = all_members(groups, parents)
   scenes = members.map(ids => Scene(board, ids))
   prove every i, scene in scenes { is_scene_of(scene, items, members[i], step) }
   family = Family(parents, members)
-  terrains = List.filled_by(scenes.size, i => Terrain {
-    scene: scenes[i],
-    berth: 2.0 * scale.margin,
-    surplus: max(own_margins[i] - scale.margin, 0.0) / 2.0,
-  })
-
+  terrains = List.filled_by(scenes.size, group => Terrain(scenes[group], measures, group))
   paths = routes.routes_of(terrains, family)
-  shapes = layers.shapes_of(scenes, paths, family, own_margins, scale.margin, scale.spacing)
-  figures = drawing.figures_of(
-    board, scenes, shapes, label_sizes, family, own_margins, scale.margin, scale.spacing,
-  )
+  shapes = layers.shapes_of(scenes, paths, family, measures)
+  figures = drawing.figures_of(board, scenes, shapes, label_sizes, family, measures)
 
   var drawn = List<Outline>()
   for i, scene in scenes {

@@ -43,13 +43,13 @@ pub fn bundle(terrains: [Terrain], edit routes: List<Route>, first: Int) {
 }
 
 // Routes that are farther apart than this have room for their outlines side by side.
-fn grip(terrain: Terrain) -> F64 { 0.75 * terrain.berth }
+fn grip(terrain: Terrain) -> F64 { 0.75 * terrain.berth() }
 
 fn drawn_onto(guides: [Segment], path: [Vec], terrain: Terrain) -> List<Vec> {
   tree = BoxTree(guides.map(guide => guide.bounds()))
   var points: List<Vec> = [path[0]], pulls: List<Vec> = [vec(0.0, 0.0)]
   for leg in plane.legs(path) {
-    count = (leg.length() / max(terrain.berth / 3.0, 1.0)).ceil().to_int_clamped(low: 1)
+    count = (leg.length() / max(terrain.berth() / 3.0, 1.0)).ceil().to_int_clamped(low: 1)
     for i in 1..=count {
       point = leg.from.mix(leg.to, F64(i) / F64(count))
       points.push(point)

@@ -19,7 +19,7 @@ type Surveyor { terrain: Terrain, sight: F64 }
 // so the tightest gaps keep the route that they had.
 pub fn centered(terrain: Terrain, route: [Vec]) -> List<Vec> {
   length = plane.legs(route).map(leg => leg.length()).sum()
-  surveyor = Surveyor { terrain, sight: 2.0 * terrain.berth + length }
+  surveyor = Surveyor { terrain, sight: 2.0 * terrain.berth() + length }
   var path: List<Vec> = [route[0]]
   for i in 1..route.size - 1 {
     if surveyor.survey(route[i]).target is some(target)
@@ -91,7 +91,7 @@ fn Surveyor.survey(self, point: Vec) -> Survey {
 
 // The clearance that's due at a spot that lies `outward` from its nearest obstacle.
 fn Surveyor.due(self, near: Item, spot: Bounds, outward: Vec) -> F64 {
-  (scene, berth) = (@terrain.scene, @terrain.berth)
+  scene = @terrain.scene
   grid_gap = @grid_gap(near)
   all_around = if grid_gap is some(gap) { @grid_share(gap) } else { 0.0 }
 
@@ -102,7 +102,7 @@ fn Surveyor.due(self, near: Item, spot: Bounds, outward: Vec) -> F64 {
 
   gap = near.box.gap(far.box)
   is_beside = outward.x == 0.0 or outward.y == 0.0
-  in_gap = if gap <= 2.0 * berth {
+  in_gap = if gap <= 4.0 * @terrain.margin {
     // Around a corner, an ellipse joins the middle of one gap to the middle of the next.
     if is_beside { gap / 2.0 } else { 0.5 / outward.over(near.box.separation(far.box)).length() }
   } else if is_beside and grid_gap is not none and are_lined_up(near.box, far.box) {
@@ -129,7 +129,7 @@ fn Surveyor.due_in_wide_gap(
   along = outward.perpendicular()
   side = box.size().dot(along).abs()
   if side == 0.0 { return at_ends }
-  at_middle = max(min(@terrain.berth, side), @grid_share(min(gap, 4.0 * side)))
+  at_middle = max(min(@terrain.berth(), side), @grid_share(min(gap, 4.0 * side)))
   off_middle = (point - box.center()).dot(along) / (side / 2.0)
   at_middle + (at_ends - at_middle) * off_middle.powi(2)
 }
@@ -145,9 +145,9 @@ fn Surveyor.grid_gap(self, item: Item) -> F64? {
 }
 
 // Enough to keep a route's outline a sixth of a gap away, with a step to spare. A route's radius
-// is a quarter of its berth, and its surplus.
+// is half a margin, and any extra.
 fn Surveyor.grid_share(self, gap: F64) -> F64 {
-  min(gap / 2.0, (gap / 6.0 + @terrain.berth / 4.0 + @terrain.surplus + 1.0) / near_enough)
+  min(gap / 2.0, (gap / 6.0 + @terrain.margin / 2.0 + @terrain.extra_radius + 1.0) / near_enough)
 }
 
 // Whether two boxes span the same rows or the same columns, to within a step.

@@ -4,6 +4,7 @@ import ./border { Border }
 import ./family { Family }
 import ./footprint { Footprint }
 import ./labels { Labeler, Spot }
+import ./measures { Measures }
 import ./plane { Vec }
 import ./region { Shape }
 import ./scene { Board, Scene }
@@ -19,16 +20,14 @@ pub spec fn Figure.is_labeled(self) -> Bool {
     and every i, spot in @spots { labels.is_on(spot.at, @patches[i].edge) }
 }
 
-// `scenes`, `shapes`, `label_sizes` and `own_margins` have each group's.
+// `scenes`, `shapes` and `label_sizes` have each group's.
 pub fn figures_of(
   board: Board,
   scenes: [Scene],
   shapes: [List<Shape>],
   label_sizes: [Vec],
   family: Family,
-  own_margins: [F64],
-  margin: F64,
-  spacing: F64,
+  measures: Measures,
 ) -> List<Figure> {
   claim result.size == scenes.size
   claim every group, figure in result {
@@ -38,12 +37,10 @@ pub fn figures_of(
   var drawing = Drawing {
     scenes,
     family,
-    own_margins,
-    margin,
-    spacing,
-    labeler: Labeler(board, scenes, family, shapes, margin),
+    measures,
+    labeler: Labeler(board, scenes, family, shapes, measures),
     footprints: List.filled(scenes.size, Footprint()),
-    swells: Swells(scenes, family, shapes, margin, spacing),
+    swells: Swells(scenes, family, shapes, measures),
     traced: List.filled(scenes.size, none),
     figures: List.filled(scenes.size, none),
   }
@@ -70,9 +67,7 @@ pub fn figures_of(
 type Drawing {
   scenes: [Scene],
   family: read Family,
-  own_margins: [F64],
-  margin: F64,
-  spacing: F64,
+  measures: read Measures,
   labeler: Labeler,
   footprints: List<Footprint>,
   swells: Swells,
@@ -99,17 +94,10 @@ fn Drawing.trace_group(edit self, group: Int, shapes: [Shape]) -> List<List<Vec>
   kin_count = @family.heights[group] + @family.depths[group]
   spared = Spared(if kin_count == 0 { [] } else { sparing.near_misses(scene) })
   inner = replace(edit @footprints[group], Footprint())
-  islands = tracing.islands_of(
-    scene,
-    @swells.of(group) + shapes,
-    inner,
-    spared,
-    @own_margins[group],
-    @margin,
-  )
+  islands = tracing.islands_of(scene, @swells.of(group) + shapes, inner, spared, @measures, group)
   if @family.parents[group] is some(parent) {
     rings = islands.flat_map(island => [island.edge] + island.holes)
-    @footprints[parent].add_child(rings, least_gap(kin_count, @margin, @spacing))
+    @footprints[parent].add_child(rings, least_gap(kin_count, @measures))
   }
 
   patches = tracing.patches_of(scene, islands)
@@ -142,6 +130,6 @@ fn Drawing.label(edit self, group: Int, size: Vec) {
 // However squeezed they are, a parent's line stays this far from its child's, unless an obstacle is
 // in the way. It's an eighth of a step, but the lines of over four generations share three eighths.
 // A spacing that's both tiny and less than the default narrows it too.
-fn least_gap(kin_count: Int, margin: F64, spacing: F64) -> F64 {
-  0.375 / F64(max(kin_count, 3)) * min(spacing / min(margin / 3.0, 0.25), 1.0)
+fn least_gap(kin_count: Int, measures: Measures) -> F64 {
+  0.375 / F64(max(kin_count, 3)) * min(measures.spacing / min(measures.margin / 3.0, 0.25), 1.0)
 }

@@ -13,7 +13,7 @@ const straight_enough = 0.87
 // Cuts across each kink that's within a margin of a corner, unless that would be nearer to an
 // obstacle. The route keeps its ends.
 pub fn without_kinks(terrain: Terrain, route: [Vec]) -> List<Vec> {
-  reach = max(terrain.berth / 2.0, 1.0)
+  reach = max(terrain.margin, 1.0)
 
   // Each list starts at one end of the route. Every cut shortens it, so cutting comes to an end.
   var behind = List<Vec>(), ahead = route.reversed()

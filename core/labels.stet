@@ -3,6 +3,7 @@ import ./border { Border }
 import ./box_tree { BoxTree }
 import ./family { Family }
 import ./forecast { Forecast }
+import ./measures { Measures }
 import ./plane { Bounds, Segment, Vec, vec }
 import ./region { Shape }
 import ./scene { Board, Scene }
@@ -37,7 +38,7 @@ pub type Labeler {
   board: read Board,
   scenes: [Scene],
   family: read Family,
-  margin: F64,
+  measures: read Measures,
   forecast: Forecast,
   outlines: List<Border>,
   placed: List<Bounds>,
@@ -48,13 +49,13 @@ pub fn Labeler.new(
   scenes: [Scene],
   family: read Family,
   shapes: [List<Shape>],
-  margin: F64,
+  measures: read Measures,
 ) -> Labeler {
   Labeler {
     board,
     scenes,
     family,
-    margin,
+    measures,
     forecast: Forecast(shapes, family),
     outlines: [],
     placed: [],
@@ -161,7 +162,7 @@ fn Labeler.clutter(self, box: Bounds, site: Site) -> Clutter {
 // Whether a line that's still to be traced is likely to cross a child's name. Its own ancestors'
 // won't, since they swell, but they may swell across another name that's close by.
 fn Labeler.may_be_crossed(self, box: Bounds, site: Site) -> Bool {
-  not site.labels.meeting(box.grown(swell_radius(@margin))).is_empty()
+  not site.labels.meeting(box.grown(swell_radius(@measures.margin))).is_empty()
     or @forecast.reaches(box, other => {
       @family.heights[other] >= @outlines.size and not @family.is_ancestor(other, of: site.group)
     })
@@ -169,15 +170,16 @@ fn Labeler.may_be_crossed(self, box: Bounds, site: Site) -> Bool {
 
 // Whether a parent can swell around a box without coming near its obstacles.
 pub fn Labeler.has_room(self, box: Bounds, parent: Scene) -> Bool {
-  not parent.obstacles_in(box.grown(@berth())).any(item => item.box.grown(@berth()).meets(box))
+  clearance = @name_clearance()
+  not parent.obstacles_in(box.grown(clearance)).any(item => item.box.grown(clearance).meets(box))
 }
 
 // The room that a name needs, across or down. On the slant it's still under three margins, unless
 // the steps are so coarse that it takes more to keep the name's nodes apart from an obstacle's.
-fn Labeler.berth(self) -> F64 { max(2.0 * @margin, @margin / 4.0 + 2.0) }
+fn Labeler.name_clearance(self) -> F64 { max(2.0 * @measures.margin, @measures.margin / 4.0 + 2.0) }
 
 // No two of a side's candidates are farther apart than this.
-fn Labeler.stride(self) -> F64 { max(2.0 * @margin, 4.0) }
+fn Labeler.stride(self) -> F64 { max(2.0 * @measures.margin, 4.0) }
 
 // Spots that are spread evenly along one side.
 fn Labeler.candidates_on(self, side: Segment, size: Vec) -> List<Candidate> {
@@ -198,11 +200,11 @@ fn Labeler.openings_on(self, side: Segment, site: Site, parent: Scene) -> List<C
   }
 
   var taken = List<Bounds>()
-  reach = size.max_abs_component() / 2.0 + @berth()
+  reach = size.max_abs_component() / 2.0 + @name_clearance()
   site.labels.each_along(track, reach, (_, box) => taken.push(box))
   @board.tree.each_along(track, reach, (id, _) => {
     item = @board.items[id]
-    taken.push(if parent.is_obstacle(item) { item.box.grown(@berth()) } else { item.box })
+    taken.push(if parent.is_obstacle(item) { item.box.grown(@name_clearance()) } else { item.box })
   })
 
   blocked = taken.filter_map(box => {
@@ -229,10 +231,13 @@ fn Labeler.candidate_at(self, side: Segment, along: F64, size: Vec) -> Candidate
   // The box stands squarely on a side that's nearly level or upright, and otherwise on its corner.
   lean = (outward * 4.0).max(vec(-1.0, -1.0)).min(vec(1.0, 1.0))
   at = side.from.mix(side.to, along)
-  center = at + outward * (@margin / 4.0) + lean.times(size) / 2
+  center = at + outward * (@measures.margin / 4.0) + lean.times(size) / 2
   Candidate {
     spot: Spot { at, box: Bounds { low: center - size / 2, high: center + size / 2 } },
-    rank: (outward.y > -0.9, at.y - min(side.length(), 2.0 * @margin) + (along - 0.5).abs()),
+    rank: (
+      outward.y > -0.9,
+      at.y - min(side.length(), 2.0 * @measures.margin) + (along - 0.5).abs(),
+    ),
   }
 }
 

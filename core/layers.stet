@@ -8,6 +8,7 @@
 // layer it lies, because of its group's own margin or one beneath it. It's negative for a thin one.
 import ./box_tree { BoxTree }
 import ./family { Family }
+import ./measures { Measures }
 import ./neighbors { Line }
 import ./plane { Bounds, Segment, Vec, vec }
 import ./region { Core, Shape }
@@ -33,15 +34,14 @@ fn Part.own_leg(self) -> Segment? {
   if @core is :leg(leg) and @owner == @group { leg } else { none }
 }
 
-// The shapes of each group, given each one's scene, routes and own margin.
+// The shapes of each group, given each one's scene and routes.
 pub fn shapes_of(
   scenes: [Scene],
   routes: [List<Route>],
   family: Family,
-  own_margins: [F64],
-  margin: F64,
-  spacing: F64,
+  measures: Measures,
 ) -> List<List<Shape>> {
+  (margin, spacing) = (measures.margin, measures.spacing)
   strands = strands_of(scenes, routes, family)
   var parts = List<Part>()
   for id, strand in strands {
@@ -53,8 +53,8 @@ pub fn shapes_of(
   tree = BoxTree(parts.map(part => part.core.bounds()))
   var stacks = Stacks {}
   for id, strand in strands {
-    own_surplus = radius_for(own_margins[strand.group] - margin, strand.cores[0])
-    lower = strands_beneath(id, strand, own_surplus, stacks, parts, tree, margin, spacing)
+    own_surplus = radius_for(measures.extra_margin(strand.group), strand.cores[0])
+    lower = strands_beneath(id, strand, own_surplus, stacks, parts, tree, measures)
     stacks.add(
       lower.filter(other => not is_covered_anyway(strands[other], strand, family)),
       own_surplus,
@@ -77,7 +77,7 @@ pub fn shapes_of(
       :member(item) => {
         stacked = [part.group] + beneath[part.strand].map(id => strands[id].group)
         shape.passing = legs_passing(item, reach, scenes, strands, parts, tree, passer => {
-          stacked.any(group => takes_in(group, passer, family, own_margins, margin))
+          stacked.any(group => takes_in(group, passer, family, measures))
         })
 
         member_lines[part.strand] = Line {
@@ -95,7 +95,7 @@ pub fn shapes_of(
     shapes.push(shape)
   }
 
-  avoided = neighbors.avoided_by(member_lines, scenes, own_margins, margin, spacing)
+  avoided = neighbors.avoided_by(member_lines, scenes, measures)
   var by_group = List.filled(scenes.size, List<Shape>())
   for i, part in parts {
     by_group[part.group].push(Shape { ..shapes[i], avoided: avoided.get(part.strand) else [] })
@@ -106,8 +106,8 @@ pub fn shapes_of(
 
 // Whether a group keeps its own margin beside another's route, since that's its route too. No line
 // that's outside it draws back either. NOTES.md leaves out two that both have the board's margin.
-fn takes_in(group: Int, passer: Int, family: Family, own_margins: [F64], margin: F64) -> Bool {
-  (own_margins[group] != margin or own_margins[passer] != margin)
+fn takes_in(group: Int, passer: Int, family: Family, measures: Measures) -> Bool {
+  not (measures.has_boards_margin(group) and measures.has_boards_margin(passer))
     and family.is_ancestor(group, of: passer)
 }
 
@@ -224,9 +224,9 @@ fn strands_beneath(
   stacks: Stacks,
   parts: [Part],
   tree: BoxTree,
-  margin: F64,
-  spacing: F64,
+  measures: Measures,
 ) -> List<Int> {
+  (margin, spacing) = (measures.margin, measures.spacing)
   var shared_lengths = Map<Int, F64>()
   for core in strand.cores {
     tree.each(

@@ -32,11 +32,11 @@ pub fn link_members(terrain: Terrain, inherited: [List<Vec>]) -> List<Link> {
 
   // A wider search can only help if two trees both reach the edge of this one. Once that edge is
   // beyond all the obstacles, it links any that do, so the widening comes to an end.
-  var detour = max(3.0 * terrain.berth + 2.0, nearby.size().max_abs_component() / 4.0)
+  var detour = max(3.0 * terrain.berth() + 2.0, nearby.size().max_abs_component() / 4.0)
   while forest.tree_count > 1 {
     area = Block.around(nearby.grown(detour))
     obstacles = scene.obstacles_in(area.bounds()).map(item => item.block)
-    plan = Plan(area, members, obstacles, fine: (2.0 * terrain.berth).to_int_clamped(low: 4))
+    plan = Plan(area, members, obstacles, fine: (2.0 * terrain.berth()).to_int_clamped(low: 4))
     arrivals = forest.grow(plan, plan.doors.map(door => terrain.slowness(door.at)))
     if forest.count_at_edge(area, plan, arrivals) < 2 { break }
     detour *= 2.0

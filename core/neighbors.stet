@@ -3,6 +3,7 @@
 // A line draws back from its group's obstacles. The lines inside it have to draw back from those
 // too, or it could be squeezed right onto them. But no line gives up its own margin for an item
 // that its group holds, so there the lines outside it stay farther out.
+import ./measures { Measures }
 import ./region { Avoided }
 import ./scene { Item, Scene }
 
@@ -19,9 +20,7 @@ type Neighbors {
   lines: read Map<Int, Line>,
   groups_on: Map<Int, List<Int>>,
   scenes: [Scene],
-  own_margins: [F64],
-  margin: F64,
-  spacing: F64,
+  measures: read Measures,
 }
 
 // What lines draw back from, by their keys. It leaves out the obstacles that may squeeze a line
@@ -29,13 +28,11 @@ type Neighbors {
 pub fn avoided_by(
   lines: Map<Int, Line>,
   scenes: [Scene],
-  own_margins: [F64],
-  margin: F64,
-  spacing: F64,
+  measures: Measures,
 ) -> Map<Int, List<Avoided>> {
   var groups_on = Map<Int, List<Int>>()
   for _, line in lines { groups_on.get_or_insert(line.item.id, []).push(line.group) }
-  neighbors = Neighbors { lines, groups_on, scenes, own_margins, margin, spacing }
+  neighbors = Neighbors { lines, groups_on, scenes, measures }
 
   squeezers = neighbors.squeezers()
   var avoided = Map<Int, List<Avoided>>()
@@ -45,7 +42,7 @@ pub fn avoided_by(
     avoided[key] = ids.filter_map(id => {
       item = scene.board.items[id]
       var least = floors.get(id) else 0.0
-      if scene.holds(item) { least = max(least, own_margins[line.group]) }
+      if scene.holds(item) { least = max(least, measures.own_margins[line.group]) }
       if least == 0.0 and scene.is_obstacle(item) { return none }
       Avoided { id, box: item.box, least }
     })
@@ -78,7 +75,9 @@ fn Neighbors.draws_back(self, line: Line, item: Item, squeezes_outer: Bool) -> B
   if @avoids(line.group, item, gap) { return true }
 
   // Any nearer, a frame squeezes the outer line well inside this one.
-  if @scenes[line.group].is_frame(item) { return squeezes_outer and gap > @own_margins[line.group] }
+  if @scenes[line.group].is_frame(item) {
+    return squeezes_outer and gap > @measures.own_margins[line.group]
+  }
 
   // A line that merges doesn't draw back, so one that's outside it would land on it by doing so.
   not @merges(line, item)
@@ -102,7 +101,7 @@ fn Neighbors.avoids(self, group: Int, item: Item, gap: F64) -> Bool {
 // Whether a line surely merges with its group's around another item. A joint's curve is two margins
 // across, but a mouth that's a little narrower than that may stay open.
 fn Neighbors.merges(self, line: Line, item: Item) -> Bool {
-  item.box.gap(line.item.box) <= 2.0 * @own_margins[line.group] + 1.5 * @margin
+  item.box.gap(line.item.box) <= 2.0 * @measures.own_margins[line.group] + 1.5 * @measures.margin
     and @scenes[line.group].holds(item)
 }
 
@@ -115,7 +114,7 @@ fn Neighbors.floors_for(self, line: Line, avoided: Map<Int, List<Avoided>>) -> M
     for each in theirs {
       if each.least == 0.0 { continue }
       gap = each.box.gap(inner.item.box)
-      offset = min(@spacing, (gap / 2.0 - each.least) / (F64(inner.layers_outside) + 0.5))
+      offset = min(@measures.spacing, (gap / 2.0 - each.least) / (F64(inner.layers_outside) + 0.5))
 
       // A frame may be nearer to the item than a card in it is.
       inset = gap - each.box.gap(line.item.box)

@@ -102,7 +102,7 @@ fn relax(terrain: Terrain, edit path: List<Vec>, start: Bounds, end: Bounds) {
     var cost = cost_around(terrain, path, i, path[i])
     var stride =
       Segment { from: path[max(i - 1, 0)], to: path[min(i + 1, path.size - 1)] }.length() / 4.0
-    while stride > terrain.berth / 32.0 {
+    while stride > terrain.berth() / 32.0 {
       for direction in [vec(1.0, 0.0), vec(0.0, 1.0), vec(-1.0, 0.0), vec(0.0, -1.0)] {
         var moved = path[i] + direction * stride
         if i == 0 { moved = start.nearest(moved) }
@@ -129,12 +129,12 @@ fn with_corners_cut(terrain: Terrain, path: [Vec]) -> List<Vec> {
   for i in 1..path.size - 1 {
     (back, on) = (path[i - 1] - path[i], path[i + 1] - path[i])
     is_noticeable = back.normalize_or_zero().dot(on.normalize_or_zero()) > -0.995
-    size = min(min(back.length(), on.length()) * 0.3, terrain.berth)
+    size = min(min(back.length(), on.length()) * 0.3, terrain.berth())
     (from, to) =
       (path[i] + back.normalize_or_zero() * size, path[i] + on.normalize_or_zero() * size)
     if is_noticeable
         and terrain.cost(from, to)
-          < terrain.cost(from, path[i]) + terrain.cost(path[i], to) + terrain.berth / 2.0 {
+          < terrain.cost(from, path[i]) + terrain.cost(path[i], to) + terrain.margin {
       rounder.extend([from, to])
     } else {
       rounder.push(path[i])

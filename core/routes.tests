@@ -1,10 +1,12 @@
+import ./measures { Measures }
 import ./scene { Board, Scene }
 
 // The route between the first two boxes, which are each a left, top, right and bottom.
 fn route_among(boxes: [[F64; 4]]) -> List<Vec> {
   board = Board(boxes.map(box => Bounds { low: vec(box[0], box[1]), high: vec(box[2], box[3]) }))
   scene = Scene(board, [0, 1])
-  routes_of([Terrain { scene, berth: 12.0 }], Family([none], [scene.members]))[0][0].path
+  measures = Measures { margin: 6.0, spacing: 2.0, own_margins: [6.0] }
+  routes_of([Terrain(scene, measures, 0)], Family([none], [scene.members]))[0][0].path
 }
 
 test "in the open, a route is one straight leg between the centers" {

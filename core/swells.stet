@@ -7,6 +7,7 @@ import ./border
 import ./box_tree { BoxTree }
 import ./family { Family }
 import ./labels
+import ./measures { Measures }
 import ./plane { Bounds, Vec, vec }
 import ./region { Shape, Sketch }
 import ./scene { Scene }
@@ -28,8 +29,7 @@ type Entry { group: Int, shape: read Shape }
 pub type Swells {
   scenes: [Scene],
   family: read Family,
-  margin: F64,
-  spacing: F64,
+  measures: read Measures,
   entries: List<Entry>,
   tree: BoxTree,
   by_group: Map<Int, List<Shape>>,
@@ -40,8 +40,7 @@ pub fn Swells.new(
   scenes: [Scene],
   family: read Family,
   shapes: [List<Shape>],
-  margin: F64,
-  spacing: F64,
+  measures: read Measures,
 ) -> Swells {
   // With no parents, nothing will swell.
   var entries = List<Entry>()
@@ -52,18 +51,19 @@ pub fn Swells.new(
   }
 
   tree = BoxTree(entries.map(entry => entry.shape.core.bounds().grown(entry.shape.radius)))
-  Swells { scenes, family, margin, spacing, entries, tree, by_group: Map() }
+  Swells { scenes, family, measures, entries, tree, by_group: Map() }
 }
 
 pub fn Swells.of(self, group: Int) -> [Shape] { @by_group.get(group) else [] }
 
 // Has a parent go around its child's swells, and the boxes of its names.
 pub fn Swells.add(edit self, parent: Int, child: Int, names: [Bounds]) {
-  inherited = @of(child).map(swell => Shape { ..swell, radius: swell.radius + @spacing })
+  spacing = @measures.spacing
+  inherited = @of(child).map(swell => Shape { ..swell, radius: swell.radius + spacing })
 
   // Each of the parent's ancestors will add a layer.
-  radius = labels.swell_radius(@margin)
-  outermost = radius + @spacing * F64(@family.depths[parent])
+  radius = labels.swell_radius(@measures.margin)
+  outermost = radius + spacing * F64(@family.depths[parent])
   direct = names.map(box => Shape { core: :name(box), radius, innermost: radius, outermost })
 
   rivals = @by_group.keys().filter(other => not @family.are_in_line(parent, other))
@@ -76,23 +76,24 @@ pub fn Swells.add(edit self, parent: Int, child: Int, names: [Bounds]) {
 // The swell at the width that best keeps its edge off strangers' lines. `rivals` are the strangers
 // that have swells.
 fn Swells.kept_apart(self, group: Int, swell: Shape, rivals: [Int]) -> Shape {
-  area = swell.core.bounds().grown(swell.radius + @spacing * (F64(most_eighths) / 8.0 + 1.0))
+  spacing = @measures.spacing
+  area = swell.core.bounds().grown(swell.radius + spacing * (F64(most_eighths) / 8.0 + 1.0))
   near = @shapes_near(area, [group] + rivals)
   strangers = near.filter_map((other, shapes) => {
     if @family.are_in_line(group, other) { none } else { Sketch(@scenes[other], shapes, area) }
   })
 
-  if strangers.is_empty() or @spacing == 0.0 { return swell }
+  if strangers.is_empty() or spacing == 0.0 { return swell }
   own = Sketch(@scenes[group], near.get(group) else [], area)
   var best = copy swell, best_score = -F64.infinity()
   for eighths in 0..=most_eighths {
-    (extra, cost) = (@spacing * F64(eighths) / 8.0, widening_cost * F64(eighths) / 8.0)
+    (extra, cost) = (spacing * F64(eighths) / 8.0, widening_cost * F64(eighths) / 8.0)
     if 1.0 - cost <= best_score { break }
     wider = Shape { ..swell, radius: swell.radius + extra, outermost: swell.outermost + extra }
     probes = @probes_around(wider, Sketch(@scenes[group], [wider], area))
 
     // Getting off a line at all counts for more than getting a whole spacing from it.
-    score = (@separation(probes, own, strangers) / @spacing).sqrt() - cost
+    score = (@separation(probes, own, strangers) / spacing).sqrt() - cost
     if score > best_score { (best, best_score) = (wider, score) }
   }
 
@@ -121,7 +122,7 @@ fn Swells.shapes_near(self, area: Bounds, swollen: [Int]) -> Map<Int, List<Shape
 fn Swells.probes_around(self, swell: Shape, alone: Sketch) -> List<Vec> {
   Bounds { low, high } = swell.core.bounds().grown(swell.radius)
   border.sides([low, vec(high.x, low.y), high, vec(low.x, high.y)]).flat_map(side => {
-    count = (side.length() / max(@margin / 2.0, 1.0)).ceil().to_int_clamped(low: 1)
+    count = (side.length() / max(@measures.margin / 2.0, 1.0)).ceil().to_int_clamped(low: 1)
     List.filled_by(count, i => {
       point = side.from.mix(side.to, F64(i) / F64(count))
       point - (point - swell.core.nearest(point)).normalize_or_zero() * alone.excess_at(point)
@@ -132,11 +133,12 @@ fn Swells.probes_around(self, swell: Shape, alone: Sketch) -> List<Vec> {
 // How near a stranger's line stays to a whole run of probes, or the spacing if that's less. A probe
 // that's inside the group's other shapes isn't on its line, and doesn't count.
 fn Swells.separation(self, probes: [Vec], own: Sketch, strangers: [Sketch]) -> F64 {
+  spacing = @measures.spacing
   is_covered = probes.map(probe => own.excess_at(probe) < 0.0)
-  var least = @spacing
+  var least = spacing
   for stranger in strangers {
     gaps = List.filled_by(probes.size, i => {
-      if is_covered[i] { @spacing } else { stranger.excess_at(probes[i]).abs() }
+      if is_covered[i] { spacing } else { stranger.excess_at(probes[i]).abs() }
     })
 
     for first in 0..gaps.size {

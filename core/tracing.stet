@@ -3,6 +3,7 @@ import ./border { Border }
 import ./contour { Crossing, Ring }
 import ./footprint { Footprint }
 import ./islands { Island, is_partition, sort_into_islands }
+import ./measures { Measures }
 import ./plane { Vec, rounding }
 import ./region { Shape }
 import ./scene { Scene, is_rising }
@@ -33,13 +34,13 @@ pub fn islands_of(
   shapes: [Shape],
   inner: Footprint,
   spared: Spared,
-  own_margin: F64,
-  margin: F64,
+  measures: Measures,
+  group: Int,
 ) -> List<Island> {
   claim is_partition(result.map(island => island.members), range_list(0, scene.members.size))
   claim every island in result { is_allowed_island(scene, island) }
 
-  rings = region.trace_region(scene, shapes, inner.rows(), margin)
+  rings = region.trace_region(scene, shapes, inner.rows(), measures.margin)
   obstacles = if contour.bounds_of(rings) is some(area) { scene.obstacles_in(area) } else { [] }
   islands = sort_into_islands(
     rings,
@@ -49,7 +50,7 @@ pub fn islands_of(
 
   prove every island in islands { is_allowed_island(scene, island) }
 
-  is_tight = own_margin != margin and own_margin < tight_radius
+  is_tight = not measures.has_boards_margin(group) and measures.own_margins[group] < tight_radius
   islands.map(island => Island {
     edge: finished(island.edge, is_tight, inner, spared, scene),
     holes: island.holes.map(hole => finished(hole, is_tight, inner, spared, scene)),
