@@ -3,6 +3,7 @@
 import ./border { Border }
 import ./family { Family }
 import ./footprint { Footprint }
+import ./forecast { Forecast }
 import ./labels { Labeler, Spot }
 import ./measures { Measures }
 import ./plane { Vec }
@@ -34,13 +35,14 @@ pub fn figures_of(
     tracing.are_patches_of(figure.patches, scenes[group]) and figure.is_labeled()
   }
 
+  forecast = Forecast(shapes, family)
   var drawing = Drawing {
     scenes,
     family,
     measures,
-    labeler: Labeler(board, scenes, family, shapes, measures),
+    labeler: Labeler(board, scenes, family, measures, forecast),
     footprints: List.filled(scenes.size, Footprint()),
-    swells: Swells(scenes, family, shapes, measures),
+    swells: Swells(scenes, family, measures, forecast),
     traced: List.filled(scenes.size, none),
     figures: List.filled(scenes.size, none),
   }

@@ -1,28 +1,40 @@
-// Roughly where the parents' outlines will be. A child's name is placed before they're traced.
+// Roughly where the groups' outlines will be, from their members and routes. A child's name is
+// placed, and its parent swells around it, before all of those are traced.
 import ./box_tree { BoxTree }
 import ./family { Family }
 import ./plane { Bounds }
-import ./region { Core, Shape }
+import ./region { Shape }
 
-type Entry { group: Int, core: Core, radius: F64 }
+type Entry { group: Int, shape: read Shape }
 
+// `tree` has the area that each entry's shape covers.
 pub type Forecast { entries: List<Entry>, tree: BoxTree }
 
-// `shapes` has each group's.
+// `shapes` has each group's. With no parents nothing needs a forecast, so it's left empty.
 pub fn Forecast.new(shapes: [List<Shape>], family: Family) -> Forecast {
   var entries = List<Entry>()
-  for group, own in shapes {
-    if family.heights[group] == 0 { continue }
-    entries.extend(own.map(shape => Entry { group, core: shape.core, radius: shape.radius }))
+  if family.generations.size > 1 {
+    for group, own in shapes {
+      for shape in own { entries.push(Entry { group, shape }) }
+    }
   }
 
-  Forecast { tree: BoxTree(entries.map(entry => entry.core.bounds().grown(entry.radius))), entries }
+  tree = BoxTree(entries.map(entry => entry.shape.core.bounds().grown(entry.shape.radius)))
+  Forecast { entries, tree }
 }
 
-// Whether a box is within the radius of a shape, of any parent that passes `is_wanted`.
+// Whether a box is within the radius of a shape, of any group that passes `is_wanted`.
 pub fn Forecast.reaches(self, box: Bounds, is_wanted: fn(Int) -> Bool) -> Bool {
-  @tree.meeting(box).any(id => {
-    entry = @entries[id]
-    entry.core.is_near(box, entry.radius) and is_wanted(entry.group)
-  })
+  @tree.meeting(box).any(id => is_wanted(@entries[id].group) and @entries[id].shape.reaches(box))
+}
+
+// Each group's shapes that reach into an area.
+pub fn Forecast.shapes_near(self, area: Bounds) -> Map<Int, List<Shape>> {
+  var near = Map<Int, List<Shape>>()
+  for id in @tree.meeting(area) {
+    Entry { group, shape } = @entries[id]
+    if shape.reaches(area) { near.get_or_insert(group, []).push(shape) }
+  }
+
+  near
 }

@@ -5,7 +5,6 @@ import ./family { Family }
 import ./forecast { Forecast }
 import ./measures { Measures }
 import ./plane { Bounds, Segment, Vec, vec }
-import ./region { Shape }
 import ./scene { Board, Scene }
 
 // `at` is on the outline, and `box` is just outside it.
@@ -39,7 +38,7 @@ pub type Labeler {
   scenes: [Scene],
   family: read Family,
   measures: read Measures,
-  forecast: Forecast,
+  forecast: read Forecast,
   outlines: List<Border>,
   placed: List<Bounds>,
 }
@@ -48,18 +47,10 @@ pub fn Labeler.new(
   board: read Board,
   scenes: [Scene],
   family: read Family,
-  shapes: [List<Shape>],
   measures: read Measures,
+  forecast: read Forecast,
 ) -> Labeler {
-  Labeler {
-    board,
-    scenes,
-    family,
-    measures,
-    forecast: Forecast(shapes, family),
-    outlines: [],
-    placed: [],
-  }
+  Labeler { board, scenes, family, measures, forecast, outlines: [], placed: [] }
 }
 
 pub fn Labeler.add_generation(edit self, take outlines: Border) { @outlines.push(outlines) }

@@ -68,6 +68,8 @@ pub data Shape {
   avoided: List<Avoided> = [],
 }
 
+pub fn Shape.reaches(self, area: Bounds) -> Bool { @core.is_near(area, @radius) }
+
 // An item that squeezes a shape's radius to no less than `least`, even if it's an obstacle.
 pub data Avoided { id: Int, box: Bounds, least: F64 }
 

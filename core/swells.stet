@@ -4,8 +4,8 @@
 // widens if its edge would run along the line of a stranger, which is a group that's
 // neither an ancestor nor a descendant.
 import ./border
-import ./box_tree { BoxTree }
 import ./family { Family }
+import ./forecast { Forecast }
 import ./labels
 import ./measures { Measures }
 import ./plane { Bounds, Vec, vec }
@@ -22,36 +22,23 @@ const widening_cost = 0.15
 // Lines run together if they're near at this many probes in a row.
 const probes_in_run = 4
 
-type Entry { group: Int, shape: read Shape }
-
-// `entries` has the groups' members and routes, and `tree` has the area that each of those covers.
 // `by_group` has the swells so far.
 pub type Swells {
   scenes: [Scene],
   family: read Family,
   measures: read Measures,
-  entries: List<Entry>,
-  tree: BoxTree,
+  forecast: read Forecast,
   by_group: Map<Int, List<Shape>>,
 }
 
-// `scenes` and `shapes` have each group's.
+// `scenes` has each group's.
 pub fn Swells.new(
   scenes: [Scene],
   family: read Family,
-  shapes: [List<Shape>],
   measures: read Measures,
+  forecast: read Forecast,
 ) -> Swells {
-  // With no parents, nothing will swell.
-  var entries = List<Entry>()
-  if family.generations.size > 1 {
-    for group, own in shapes {
-      for shape in own { entries.push(Entry { group, shape }) }
-    }
-  }
-
-  tree = BoxTree(entries.map(entry => entry.shape.core.bounds().grown(entry.shape.radius)))
-  Swells { scenes, family, measures, entries, tree, by_group: Map() }
+  Swells { scenes, family, measures, forecast, by_group: Map() }
 }
 
 pub fn Swells.of(self, group: Int) -> [Shape] { @by_group.get(group) else [] }
@@ -102,15 +89,10 @@ fn Swells.kept_apart(self, group: Int, swell: Shape, rivals: [Int]) -> Shape {
 
 // Each group's members and routes that reach into an area, and those of the swells of `swollen`.
 fn Swells.shapes_near(self, area: Bounds, swollen: [Int]) -> Map<Int, List<Shape>> {
-  var near = Map<Int, List<Shape>>()
-  for id in @tree.meeting(area) {
-    Entry { group, shape } = @entries[id]
-    if shape.core.is_near(area, shape.radius) { near.get_or_insert(group, []).push(shape) }
-  }
-
+  var near = @forecast.shapes_near(area)
   for group in swollen {
     for swell in @of(group) {
-      if swell.core.is_near(area, swell.radius) { near.get_or_insert(group, []).push(swell) }
+      if swell.reaches(area) { near.get_or_insert(group, []).push(swell) }
     }
   }
 
