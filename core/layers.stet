@@ -4,14 +4,14 @@
 // group that it runs with, so a group only widens where it has to. Smaller groups come first, which
 // puts a subgroup inside the group that contains it, and a child always comes before its parent.
 //
-// Layers are counted from the board's margin. A strand's surplus is how much farther out than its
+// Layers are counted from the board's margin. A strand's shift is how much farther out than its
 // layer it lies, because of its group's own margin or one beneath it. It's negative for a thin one.
 import ./box_tree { BoxTree }
 import ./family { Family }
 import ./measures { Measures }
 import ./neighbors { Line }
 import ./plane { Bounds, Segment, Vec, vec }
-import ./region { Core, Shape }
+import ./region { Core, Layer, Shape }
 import ./routes { Route }
 import ./scene { Item, Scene }
 
@@ -53,26 +53,30 @@ pub fn shapes_of(
   tree = BoxTree(parts.map(part => part.core.bounds()))
   var stacks = Stacks {}
   for id, strand in strands {
-    own_surplus = radius_for(measures.extra_margin(strand.group), strand.cores[0])
-    lower = strands_beneath(id, strand, own_surplus, stacks, parts, tree, measures)
+    own_shift = radius_for(measures.extra_margin(strand.group), strand.cores[0])
+    lower = strands_beneath(id, strand, own_shift, stacks, parts, tree, measures)
     stacks.add(
       lower.filter(other => not is_covered_anyway(strands[other], strand, family)),
-      own_surplus,
+      own_shift,
       spacing,
     )
   }
 
-  Stacks { beneath, layers, surpluses } = stacks
+  Stacks { beneath, layers, shifts } = stacks
   tops = tops_of(beneath, layers)
 
   var member_lines = Map<Int, Line>()
   var shapes = List<Shape>()
   for part in parts {
-    (base, surplus) = (radius_for(margin, part.core), surpluses[part.strand])
-    radius = base + spacing * F64(layers[part.strand]) + surplus
-    outermost = base + spacing * F64(tops[part.strand]) + surplus
-    var shape = Shape { core: part.core, radius, innermost: base, outermost, surplus }
-    reach = region.ample_room(outermost)
+    innermost = radius_for(margin, part.core)
+    layer = Layer {
+      radius: innermost + spacing * F64(layers[part.strand]),
+      innermost,
+      outermost: innermost + spacing * F64(tops[part.strand]),
+    }
+
+    var shape = Shape(part.core, layer, shifts[part.strand])
+    reach = region.ample_room(shape.outermost)
     match part.core {
       :member(item) => {
         stacked = [part.group] + beneath[part.strand].map(id => strands[id].group)
@@ -220,7 +224,7 @@ fn strands_of(scenes: [Scene], routes: [List<Route>], family: Family) -> List<St
 fn strands_beneath(
   position: Int,
   strand: Strand,
-  own_surplus: F64,
+  own_shift: F64,
   stacks: Stacks,
   parts: [Part],
   tree: BoxTree,
@@ -234,8 +238,8 @@ fn strands_beneath(
       (id, _) => {
         other = parts[id]
         if other.strand < position and other.group != strand.group {
-          surplus = stacks.surpluses[other.strand] - own_surplus
-          inset = max(margin, spacing * F64(stacks.layers[other.strand] + 1) + surplus)
+          shift = stacks.shifts[other.strand] - own_shift
+          inset = max(margin, spacing * F64(stacks.layers[other.strand] + 1) + shift)
           length = shared_length(core, other.core, margin, inset)
           shared_lengths.get_or_insert(other.strand, 0.0) += length
         }
@@ -282,8 +286,8 @@ fn length_alongside(leg: Segment, other: Segment, width: F64) -> F64 {
   turned.length_within(Bounds { low: vec(0.0, -width), high: vec(leg.length(), width) })
 }
 
-// For each strand so far, the earlier ones that it runs with, its layer and its surplus.
-type Stacks { beneath: List<List<Int>> = [], layers: List<Int> = [], surpluses: List<F64> = [] }
+// For each strand so far, the earlier ones that it runs with, its layer and its shift.
+type Stacks { beneath: List<List<Int>> = [], layers: List<Int> = [], shifts: List<F64> = [] }
   // Strands that run together never share a layer, and one that runs alone isn't widened.
   claim @layers.size == @beneath.size
   claim every i, lower in @beneath {
@@ -293,8 +297,8 @@ type Stacks { beneath: List<List<Int>> = [], layers: List<Int> = [], surpluses: 
     if lower.is_empty() { @layers[i] == 0 }
   }
 
-// `own_surplus` is what the strand would have if it ran alone.
-fn Stacks.add(edit self, take lower: List<Int>, own_surplus: F64, spacing: F64) {
+// `own_shift` is what the strand would have if it ran alone.
+fn Stacks.add(edit self, take lower: List<Int>, own_shift: F64, spacing: F64) {
   require every j in lower { 0 <= j < @layers.size }
 
   claim @beneath == old @beneath + [old lower]
@@ -303,12 +307,12 @@ fn Stacks.add(edit self, take lower: List<Int>, own_surplus: F64, spacing: F64) 
   for j in lower { layer = max(layer, @layers[j] + 1) }
 
   // It lies at its own margin, or a spacing outside the widest strand beneath it if that's farther.
-  var surplus = own_surplus - spacing * F64(layer)
+  var shift = own_shift - spacing * F64(layer)
   for j in lower {
-    surplus = max(surplus, @surpluses[j] - spacing * F64(layer - @layers[j] - 1))
+    shift = max(shift, @shifts[j] - spacing * F64(layer - @layers[j] - 1))
   }
 
-  @surpluses.push(surplus)
+  @shifts.push(shift)
   @layers.push(layer)
   @beneath.push(lower)
 }

@@ -52,20 +52,38 @@ fn Core.least_radius(self) -> F64 {
   if self is :leg(_) { thread_radius } else { 1.0 }
 }
 
-// `radius` is how far the region reaches from the core, where there's room. `innermost` and
-// `outermost` are the radii of the first and last layers of its stack. `passing` has the legs of
-// other routes that go by, and `avoided` has the items that other lines need room beside. It
-// leaves room for both as it does for an obstacle.
+// The radius of one layer of a stack, and those of the stack's first and last layers.
+pub data Layer { radius: F64, innermost: F64, outermost: F64 }
+
+// `radius` is how far the region reaches from the core where there's room, and `outermost` is the
+// same for the last layer of its stack. `plain` is the layer that it would have if every group had
+// the board's margin.
 //
-// `surplus` is how much groups' own margins have added to both `radius` and `outermost`.
+// `passing` has the legs of other routes that go by, and `avoided` has the items that other lines
+// need room beside. It leaves room for both as it does for an obstacle.
 pub data Shape {
   core: Core,
   radius: F64,
-  innermost: F64,
   outermost: F64,
-  surplus: F64 = 0.0,
-  passing: List<Segment> = [],
-  avoided: List<Avoided> = [],
+  plain: Layer,
+  passing: List<Segment>,
+  avoided: List<Avoided>,
+}
+
+// Groups' own margins move the shape out from its layer by `shift`, or in if that's negative.
+pub fn Shape.new(
+  core: Core,
+  layer: Layer,
+  shift: F64 = 0.0,
+  take passing: List<Segment> = [],
+  take avoided: List<Avoided> = [],
+) -> Shape {
+  (radius, outermost) = (layer.radius + shift, layer.outermost + shift)
+
+  // This is `layer` but for rounding, which decides the side of a node that's right on the edge. So
+  // using `layer` itself would move some outlines' points.
+  plain = Layer { ..layer, radius: radius - shift, outermost: outermost - shift }
+  Shape { core, radius, outermost, plain, passing, avoided }
 }
 
 pub fn Shape.reaches(self, area: Bounds) -> Bool { @core.is_near(area, @radius) }
@@ -83,27 +101,29 @@ fn squeeze_of(outermost: F64, room: F64) -> F64 {
   if fit >= 1.25 { 1.0 } else if fit <= 0.75 { fit } else { 1.0 - (1.25 - fit).powi(2) }
 }
 
-// The radius where `room` separates the core from an outsider. The surplus only gets the room that
-// the layers leave, so in a narrow gap they're as far apart as with the board's margin.
+// The radius where `room` separates the core from an outsider. What own margins add only gets the
+// room that the layers leave, so in a narrow gap those are as far apart as with the board's margin.
 fn Shape.radius_within(self, room: F64) -> F64 {
-  if @surplus == 0.0 { return @layer_within(room) }
-  plain = @outermost - @surplus
-  surplus = @outermost * squeeze_of(@outermost, room) - plain * squeeze_of(plain, room)
-  min(@layer_within(room) + surplus, @radius)
+  plain = @layer_within(room)
+  if @radius == @plain.radius and @outermost == @plain.outermost { return plain }
+  added = @outermost * squeeze_of(@outermost, room)
+    - @plain.outermost * squeeze_of(@plain.outermost, room)
+
+  min(plain + added, @radius)
 }
 
-// The same without the surplus.
+// The same for the plain layer.
 fn Shape.layer_within(self, room: F64) -> F64 {
-  (radius, outermost) = (@radius - @surplus, @outermost - @surplus)
+  Layer { radius, innermost, outermost } = @plain
   squeeze = squeeze_of(outermost, room)
   if squeeze == 1.0 { return radius }
 
   // Layers that shrank below the least radius would all be drawn in one place. So the innermost
   // stops there, and the others share what's left.
   outer = outermost * squeeze
-  inner = min(min(@core.least_radius(), @innermost), 0.8 * outer)
-  if @innermost * squeeze >= inner { return radius * squeeze }
-  inner + (outer - inner) * (radius - @innermost) / (outermost - @innermost)
+  inner = min(min(@core.least_radius(), innermost), 0.8 * outer)
+  if innermost * squeeze >= inner { return radius * squeeze }
+  inner + (outer - inner) * (radius - innermost) / (outermost - innermost)
 }
 
 // How far a point is from the nearest of some obstacles, and that one's id.

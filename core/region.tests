@@ -3,7 +3,7 @@ import ./scene { Board }
 // The distances from the first box to the points of the rings around it, with a margin of 6.
 fn distances(boxes: [Bounds]) -> List<F64> {
   board = Board(boxes)
-  shapes = [Shape { core: :member(board.items[0]), radius: 6.0, innermost: 6.0, outermost: 6.0 }]
+  shapes = [Shape(:member(board.items[0]), Layer { radius: 6.0, innermost: 6.0, outermost: 6.0 })]
   rings = trace_region(Scene(board, [0]), shapes, [], 6.0)
   rings.flat_map(ring => ring.map(crossing => boxes[0].distance(crossing.position())))
 }

@@ -9,7 +9,7 @@ import ./forecast { Forecast }
 import ./labels
 import ./measures { Measures }
 import ./plane { Bounds, Vec, vec }
-import ./region { Shape, Sketch }
+import ./region { Layer, Shape, Sketch }
 import ./scene { Scene }
 
 // A swell may widen by up to this many eighths of the spacing.
@@ -46,12 +46,14 @@ pub fn Swells.of(self, group: Int) -> [Shape] { @by_group.get(group) else [] }
 // Has a parent go around its child's swells, and the boxes of its names.
 pub fn Swells.add(edit self, parent: Int, child: Int, names: [Bounds]) {
   spacing = @measures.spacing
-  inherited = @of(child).map(swell => Shape { ..swell, radius: swell.radius + spacing })
+  inherited = @of(child).map(swell => {
+    Shape(swell.core, Layer { ..swell.plain, radius: swell.radius + spacing })
+  })
 
   // Each of the parent's ancestors will add a layer.
   radius = labels.swell_radius(@measures.margin)
   outermost = radius + spacing * F64(@family.depths[parent])
-  direct = names.map(box => Shape { core: :name(box), radius, innermost: radius, outermost })
+  direct = names.map(box => Shape(:name(box), Layer { radius, innermost: radius, outermost }))
 
   rivals = @by_group.keys().filter(other => not @family.are_in_line(parent, other))
   for swell in inherited + direct {
@@ -76,7 +78,8 @@ fn Swells.kept_apart(self, group: Int, swell: Shape, rivals: [Int]) -> Shape {
   for eighths in 0..=most_eighths {
     (extra, cost) = (spacing * F64(eighths) / 8.0, widening_cost * F64(eighths) / 8.0)
     if 1.0 - cost <= best_score { break }
-    wider = Shape { ..swell, radius: swell.radius + extra, outermost: swell.outermost + extra }
+    (radius, outermost) = (swell.radius + extra, swell.outermost + extra)
+    wider = Shape(swell.core, Layer { ..swell.plain, radius, outermost })
     probes = @probes_around(wider, Sketch(@scenes[group], [wider], area))
 
     // Getting off a line at all counts for more than getting a whole spacing from it.
