@@ -1,12 +1,10 @@
 // Offsets outlines where groups run together, by giving their shapes different radii.
 //
-// Each member and each route is a strand. A strand is one layer outside any earlier one of another
-// group that it runs with, so a group only widens where it has to. Smaller groups come first, which
-// puts a subgroup inside the group that contains it, and a child always comes before its parent.
+// A strand is one layer outside any earlier one of another group that it runs with, so a group only
+// widens where it has to.
 //
 // Layers are counted from the board's margin. A strand's shift is how much farther out than its
 // layer it lies, because of its group's own margin or one beneath it. It's negative for a thin one.
-import ./box_tree { BoxTree }
 import ./family { Family }
 import ./measures { Measures }
 import ./neighbors { Line }
@@ -14,25 +12,10 @@ import ./plane { Bounds, Segment, Vec, vec }
 import ./region { Core, Layer, Shape }
 import ./routes { Route }
 import ./scene { Item, Scene }
+import ./strands { Part, Strand, StrandId, Strands }
 
 // Routes that stay within this many steps of each other, for as many, always run together.
 const narrow = 6.0
-
-// `owner` is the group itself, unless the strand is a route that it has from a descendant.
-type Strand { group: Int, owner: Int, cores: List<Core> }
-
-// How far a margin reaches from a core. It's a route's whole width.
-fn radius_for(margin: F64, core: Core) -> F64 {
-  if core is :member(_) { margin } else { margin / 2.0 }
-}
-
-// One core of a strand.
-type Part { strand: Int, group: Int, owner: Int, core: Core }
-
-// Leaves out an inherited leg, which is in the same place as its owner's.
-fn Part.own_leg(self) -> Segment? {
-  if @core is :leg(leg) and @owner == @group { leg } else { none }
-}
 
 // The shapes of each group, given each one's scene and routes.
 pub fn shapes_of(
@@ -42,21 +25,13 @@ pub fn shapes_of(
   measures: Measures,
 ) -> List<List<Shape>> {
   (margin, spacing) = (measures.margin, measures.spacing)
-  strands = strands_of(scenes, routes, family)
-  var parts = List<Part>()
-  for id, strand in strands {
-    for core in strand.cores {
-      parts.push(Part { strand: id, group: strand.group, owner: strand.owner, core })
-    }
-  }
-
-  tree = BoxTree(parts.map(part => part.core.bounds()))
+  strands = Strands(scenes, routes, family)
   var stacks = Stacks {}
-  for id, strand in strands {
-    own_shift = radius_for(measures.extra_margin(strand.group), strand.cores[0])
-    lower = strands_beneath(id, strand, own_shift, stacks, parts, tree, measures)
+  for id, strand in strands.all {
+    own_shift = strand.radius_for(measures.extra_margin(strand.group))
+    lower = strands_beneath(id, own_shift, strands, stacks, measures)
     stacks.add(
-      lower.filter(other => not is_covered_anyway(strands[other], strand, family)),
+      lower.filter(other => not is_covered_anyway(strands.all[other], strand, family)),
       own_shift,
       spacing,
     )
@@ -67,8 +42,8 @@ pub fn shapes_of(
 
   var member_lines = Map<Int, Line>()
   var shapes = List<Shape>()
-  for part in parts {
-    innermost = radius_for(margin, part.core)
+  for part in strands.parts {
+    innermost = strands.all[part.strand].radius_for(margin)
     layer = Layer {
       radius: innermost + spacing * F64(layers[part.strand]),
       innermost,
@@ -79,8 +54,8 @@ pub fn shapes_of(
     reach = region.ample_room(shape.outermost)
     match part.core {
       :member(item) => {
-        stacked = [part.group] + beneath[part.strand].map(id => strands[id].group)
-        shape.passing = legs_passing(item, reach, scenes, strands, parts, tree, passer => {
+        stacked = [part.group] + beneath[part.strand].map(id => strands.all[id].group)
+        shape.passing = legs_passing(item, reach, scenes, strands, passer => {
           stacked.any(group => takes_in(group, passer, family, measures))
         })
 
@@ -92,7 +67,7 @@ pub fn shapes_of(
           layers_outside: tops[part.strand] - layers[part.strand],
         }
       }
-      :leg(leg) => shape.passing = legs_beside(leg, reach, parts, tree, margin)
+      :leg(leg) => shape.passing = legs_beside(leg, reach, strands, margin)
       :name(_) => panic("no name is placed yet")
     }
 
@@ -101,7 +76,7 @@ pub fn shapes_of(
 
   avoided = neighbors.avoided_by(member_lines, scenes, measures)
   var by_group = List.filled(scenes.size, List<Shape>())
-  for i, part in parts {
+  for i, part in strands.parts {
     by_group[part.group].push(Shape { ..shapes[i], avoided: avoided.get(part.strand) else [] })
   }
 
@@ -120,19 +95,18 @@ fn legs_passing(
   item: Item,
   reach: F64,
   scenes: [Scene],
-  strands: [Strand],
-  parts: [Part],
-  tree: BoxTree,
+  strands: Strands,
   is_taken_in: fn(Int) -> Bool,
 ) -> List<Segment> {
   area = item.box.grown(reach)
-  tree.meeting(area).filter_map(id => {
-    leg = try parts[id].own_leg()
-    group = parts[id].group
-    is_passing = leg.meets(area) and scenes[group].is_obstacle(item)
-    if is_passing
+  strands.tree.meeting(area).filter_map(id => {
+    Part { strand, group, core } = strands.parts[id]
+    if core is :leg(leg)
+        and strands.all[strand].own_route() is some(route)
+        and leg.meets(area)
+        and scenes[group].is_obstacle(item)
         and not is_taken_in(group)
-        and not is_screened(leg, strands[parts[id].strand], item, scenes[group]) {
+        and not is_screened(leg, route, item, scenes[group]) {
       leg
     } else {
       none
@@ -143,10 +117,8 @@ fn legs_passing(
 // Whether the member at one end of a route is between one of its legs and an item, so that the leg
 // needs no room from the item's line. The leg is in that member, or is behind its near side and
 // within 45 degrees of heading straight away.
-fn is_screened(leg: Segment, route: Strand, item: Item, scene: Scene) -> Bool {
-  (:leg(first), :leg(last)) =
-    (route.cores[0], route.cores[route.cores.size - 1]) else panic("a route has only legs")
-  [first.from, last.to].any(end => {
+fn is_screened(leg: Segment, route: Route, item: Item, scene: Scene) -> Bool {
+  [route.path[0], route.path[route.path.size - 1]].any(end => {
     member = scene.member_at(end) else return false
     facing = member.box.nearest(item.box.center())
     away = (facing - item.box.nearest(facing)).normalize_or_zero()
@@ -158,16 +130,12 @@ fn is_screened(leg: Segment, route: Strand, item: Item, scene: Scene) -> Bool {
 // The legs that run alongside one, but too far off to nest with it. Without room for these, the
 // layers of two stacks can widen onto each other. It goes by place alone, and not by group, so that
 // all the layers of a stack draw back together.
-fn legs_beside(
-  leg: Segment,
-  reach: F64,
-  parts: [Part],
-  tree: BoxTree,
-  margin: F64,
-) -> List<Segment> {
+fn legs_beside(leg: Segment, reach: F64, strands: Strands, margin: F64) -> List<Segment> {
   var beside = List<Segment>()
-  tree.each_along(leg, reach, (id, _) => {
-    other = parts[id].own_leg() else return
+  strands.tree.each_along(leg, reach, (id, _) => {
+    part = strands.parts[id]
+    :leg(other) = part.core else return
+    if strands.all[part.strand].own_route() is none { return }
     if length_alongside(leg, other, reach) > 0.0 and length_alongside(leg, other, margin) == 0.0 {
       beside.push(other)
     }
@@ -179,65 +147,28 @@ fn legs_beside(
 // Whether a route is a descendant's that another of the outer group's strands goes around. Going
 // around it with this one too would widen all of this one, and not just where they run together.
 fn is_covered_anyway(inner: Strand, outer: Strand, family: Family) -> Bool {
-  inner.cores[0] is :leg(_)
-    and inner.owner != outer.owner
+  inner.course is :route(inner_route)
+    and outer.course is :route(outer_route)
+    and inner_route.owner != outer_route.owner
     and family.is_ancestor(outer.group, of: inner.group)
 }
 
-// The groups from the inside out. A parent with no more members than its child comes just after it,
-// if it would have come before.
-fn ranked(scenes: [Scene], family: Family) -> List<Int> {
-  var ranks = List.filled_by(scenes.size, group => (scenes[group].members.size, group, 0))
-  for generation in family.generations {
-    for group in generation {
-      parent = family.parents[group] else continue
-      (size, position, delay) = ranks[group]
-      if ranks[parent] <= ranks[group] { ranks[parent] = (size, position, delay + 1) }
-    }
-  }
-
-  List.filled_by(scenes.size, group => group).sorted_by(group => ranks[group])
-}
-
-fn strands_of(scenes: [Scene], routes: [List<Route>], family: Family) -> List<Strand> {
-  var strands = List<Strand>()
-  for group in ranked(scenes, family) {
-    for item in scenes[group].uncovered_members() {
-      strands.push(Strand { group, owner: group, cores: [:member(item)] })
-    }
-
-    for route in routes[group] {
-      cores = plane.legs(route.path).map(leg => Core.leg(leg))
-      strands.push(Strand { group, owner: route.owner, cores })
-    }
-  }
-
-  // A card comes before a frame around it, or widening the card's line could put it on the frame's.
-  strands.sort_by(strand => {
-    if strand.cores[0] is :member(item) { item.box.girth() } else { 0.0 }
-  })
-
-  strands
-}
-
-// The earlier strands of other groups that the one at some position runs with. `stacks` has those.
+// The earlier strands of other groups that one runs with. `stacks` has those.
 fn strands_beneath(
-  position: Int,
-  strand: Strand,
+  id: StrandId,
   own_shift: F64,
+  strands: Strands,
   stacks: Stacks,
-  parts: [Part],
-  tree: BoxTree,
   measures: Measures,
-) -> List<Int> {
-  (margin, spacing) = (measures.margin, measures.spacing)
-  var shared_lengths = Map<Int, F64>()
-  for core in strand.cores {
-    tree.each(
+) -> List<StrandId> {
+  (strand, margin, spacing) = (strands.all[id], measures.margin, measures.spacing)
+  var shared_lengths = Map<StrandId, F64>()
+  for core in strand.cores() {
+    strands.tree.each(
       box => core.is_near(box, margin),
-      (id, _) => {
-        other = parts[id]
-        if other.strand < position and other.group != strand.group {
+      (part, _) => {
+        other = strands.parts[part]
+        if other.strand < id and other.group != strand.group {
           shift = stacks.shifts[other.strand] - own_shift
           inset = max(margin, spacing * F64(stacks.layers[other.strand] + 1) + shift)
           length = shared_length(core, other.core, margin, inset)
@@ -247,7 +178,7 @@ fn strands_beneath(
     )
   }
 
-  shared_lengths.filter_map((id, length) => if length > margin { id } else { none })
+  shared_lengths.filter_map((other, length) => if length > margin { other } else { none })
 }
 
 // For how far the outlines of two cores would run together, without an offset. A member that's at
