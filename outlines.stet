@@ -14,11 +14,11 @@ import ./core/family { Family }
 import ./core/grid
 import ./core/islands { is_partition }
 import ./core/labels
-import ./core/layers
 import ./core/measures { Measures }
 import ./core/plane { Bounds, Vec, vec }
 import ./core/routes
 import ./core/scene { Board, Item, Scene, is_rising }
+import ./core/shapes { shapes_of }
 import ./core/terrain { Terrain }
 import ./core/tracing { Patch }
 
@@ -185,7 +185,7 @@ pub fn draw(
   family = Family(parents, members)
   terrains = List.filled_by(scenes.size, group => Terrain(scenes[group], measures, group))
   paths = routes.routes_of(terrains, family)
-  shapes = layers.shapes_of(scenes, paths, family, measures)
+  shapes = shapes_of(scenes, paths, family, measures)
   figures = drawing.figures_of(board, scenes, shapes, label_sizes, family, measures)
 
   var drawn = List<Outline>()

@@ -143,6 +143,19 @@ pub fn Segment.length_within(self, box: Bounds) -> F64 {
   (leave - enter) * @length()
 }
 
+// How much of the segment is within `width` of another. Segments that just cross don't count.
+pub fn Segment.length_alongside(self, other: Segment, width: F64) -> F64 {
+  if not @is_aligned_with(other) { return 0.0 }
+  along = @direction()
+  (from, to) = (other.from - @from, other.to - @from)
+  turned = Segment {
+    from: vec(along.dot(from), along.cross(from)),
+    to: vec(along.dot(to), along.cross(to)),
+  }
+
+  turned.length_within(Bounds { low: vec(0.0, -width), high: vec(@length(), width) })
+}
+
 // How far along the segment it enters and leaves the box, as fractions of its length.
 pub fn Segment.span_within(self, box: Bounds) -> (F64, F64)? {
   if not @meets(box) { return none }
