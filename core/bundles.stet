@@ -12,6 +12,11 @@ import ./terrain { Terrain }
 // may stray by less than the difference.
 const tolerance = 0.03
 
+// How much slower a guide's place may be than the one that a point leaves for it. Some slack lets
+// routes join where both are near obstacles. This much draws a point from the open to no nearer
+// than about a margin from one.
+const most_added_slowness = 0.3
+
 // Draws the routes from `first` on onto the earlier ones of other groups. They keep their ends.
 pub fn bundle(terrains: [Terrain], edit routes: List<Route>, first: Int) {
   if first == routes.size { return }
@@ -88,5 +93,9 @@ fn target_for(point: Vec, leg: Segment, guides: [Segment], tree: BoxTree, terrai
   )
 
   // A guide may be heading into one of this group's obstacles.
-  if terrain.slowness(target) > terrain.slowness(point) + 0.3 { point } else { target }
+  if terrain.slowness(target) > terrain.slowness(point) + most_added_slowness {
+    point
+  } else {
+    target
+  }
 }

@@ -70,11 +70,15 @@ pub fn Neighbors.legs_passing(self, member: StrandId) -> List<Segment> {
   })
 }
 
-// Whether a group keeps its own margin beside another's route, since that's its route too.
-// NOTES.md leaves out two that both have the board's margin.
+// Whether a group keeps its own margin beside another's route. An ancestor surrounds that route, so
+// drawing back from it would only cost the margin that rule 14 promises.
+//
+// The exception is deliberate. Boards that give no margins were drawn before that rule, with the
+// parent drawing back, and their outlines mustn't move. It goes by the margins' values, since
+// giving the board's is the same as giving none (rule 15).
 fn Neighbors.takes_in(self, group: Int, passer: Int) -> Bool {
-  not (@measures.has_boards_margin(group) and @measures.has_boards_margin(passer))
-    and @family.is_ancestor(group, of: passer)
+  are_both_plain = @measures.has_boards_margin(group) and @measures.has_boards_margin(passer)
+  not are_both_plain and @family.is_ancestor(group, of: passer)
 }
 
 // Whether the member at one end of a route is between one of its legs and an item, so that the leg
@@ -192,10 +196,11 @@ fn Neighbors.floors_for(self, line: Line, avoided: Map<StrandId, List<Avoided>>)
     for each in theirs {
       if each.least == 0.0 { continue }
       gap = each.box.gap(inner.item.box)
-      offset = min(
-        @measures.spacing,
-        (gap / 2.0 - each.least) / (F64(inner.placement.layers_outside) + 0.5),
-      )
+
+      // Each outer line takes one offset, and half of another is left before the gap's middle. So
+      // the last line is a whole offset from one that does the same on the other side.
+      offset_count = F64(inner.placement.layers_outside) + 0.5
+      offset = min(@measures.spacing, (gap / 2.0 - each.least) / offset_count)
 
       // A frame may be nearer to the item than a card in it is.
       inset = gap - each.box.gap(line.item.box)

@@ -10,6 +10,11 @@ import ./scene { Item, Scene }
 // own outline has room too.
 const share_of_gap = 0.42
 
+// In a gap that's too narrow for even a core's least radius, the innermost layer takes this share
+// of the outermost's radius. It's under 1, so that the other layers still have some room to be
+// apart.
+const innermost_share = 0.8
+
 // The region is sampled in tiles of at most this many nodes across.
 const tile_size = 12
 
@@ -121,7 +126,7 @@ fn Shape.layer_within(self, room: F64) -> F64 {
   // Layers that shrank below the least radius would all be drawn in one place. So the innermost
   // stops there, and the others share what's left.
   outer = outermost * squeeze
-  inner = min(min(@core.least_radius(), innermost), 0.8 * outer)
+  inner = min(min(@core.least_radius(), innermost), innermost_share * outer)
   if innermost * squeeze >= inner { return radius * squeeze }
   inner + (outer - inner) * (radius - innermost) / (outermost - innermost)
 }

@@ -11,6 +11,11 @@ import ./terrain { Terrain }
 // How many failed shortcuts in a row end the search for a longer one.
 const patience = 6
 
+// A group takes an earlier one's route if that costs under this many times as much as its own. Two
+// ways around one outsider often cost nearly the same, and nested lines are worth a slight detour,
+// but not one that would look needless.
+const most_shared_cost = 1.2
+
 // `owner` is the group that the route was found for. Its ancestors have the route too.
 pub data Route { owner: Int, path: List<Vec> }
 
@@ -48,7 +53,7 @@ fn shared_route_of(
   pair = (min(from, to), max(from, to))
   own = route_of(terrain, link)
   if earlier.get(pair) is some(shared)
-      and terrain.total_cost(shared) < 1.2 * terrain.total_cost(own) {
+      and terrain.total_cost(shared) < most_shared_cost * terrain.total_cost(own) {
     // It may run close to an item that's only an obstacle to this group.
     return centered(terrain.in_company(), shared)
   }

@@ -27,9 +27,8 @@ pub fn shapes_of(
     edit own = shapes[strand.group]
     match strand.course {
       :member(item) => {
-        own.push(
-          Shape(:member(item), layer, shift, neighbors.legs_passing(id), avoided.get(id) else [])
-        )
+        passing = neighbors.legs_passing(id)
+        own.push(Shape(:member(item), layer, shift, passing, avoided.get(id) else []))
       }
       :route(route) => for leg in plane.legs(route.path) {
         own.push(Shape(:leg(leg), layer, shift, neighbors.legs_beside(id, leg)))

@@ -11,7 +11,7 @@ import ./smoothing { polygon_of }
 import ./sparing { Spared }
 
 // Around a corner whose radius is under this many steps, smoothing could cost a group a tenth of a
-// step of its own margin. For the board's margin on a coarse grid, NOTES.md allows that.
+// step of its own margin.
 const tight_radius = 6.0
 
 // One connected part of a group's outline. `members` are the items' ids.
@@ -50,12 +50,22 @@ pub fn islands_of(
 
   prove every island in islands { is_allowed_island(scene, island) }
 
-  is_tight = not measures.has_boards_margin(group) and measures.own_margins[group] < tight_radius
+  is_tight = has_tight_corners(measures, group)
   islands.map(island => Island {
     edge: finished(island.edge, is_tight, inner, spared, scene),
     holes: island.holes.map(hole => finished(hole, is_tight, inner, spared, scene)),
     members: island.members,
   })
+}
+
+// Whether a group's rings are only smoothed outward, to keep its margin around corners (rule 14).
+//
+// The board's margin is left out on purpose. It's only this tight on a coarser grid than the
+// default, where that rule doesn't apply, and where the outlines of boards that give no margins
+// mustn't move from how they've always been drawn. It goes by the margin's value, since giving the
+// board's is the same as giving none (rule 15).
+fn has_tight_corners(measures: Measures, group: Int) -> Bool {
+  not measures.has_boards_margin(group) and measures.own_margins[group] < tight_radius
 }
 
 fn finished(ring: Ring, is_tight: Bool, inner: Footprint, spared: Spared, scene: Scene) -> Ring {
