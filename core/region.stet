@@ -10,9 +10,9 @@ import ./scene { Item, Scene }
 // own outline has room too.
 const share_of_gap = 0.42
 
-// In a gap that's too narrow for even a core's least radius, the innermost layer takes this share
-// of the outermost's radius. It's under 1, so that the other layers still have some room to be
-// apart.
+// In a gap that's too narrow for even a core's least radius, the innermost layer stops at this
+// share of the outermost's radius. It's under 1, so that the other layers still have some room to
+// be apart.
 const innermost_share = 0.8
 
 // The region is sampled in tiles of at most this many nodes across.
@@ -62,7 +62,7 @@ pub data Layer { radius: F64, innermost: F64, outermost: F64 }
 
 // `radius` is how far the region reaches from the core where there's room, and `outermost` is the
 // same for the last layer of its stack. `plain` is the layer that it would have if every group had
-// the board's margin.
+// the board's margin, and `is_shifted` says whether it's anywhere else.
 //
 // `passing` has the legs of other routes that go by, and `avoided` has the items that other lines
 // need room beside. It leaves room for both as it does for an obstacle.
@@ -71,6 +71,7 @@ pub data Shape {
   radius: F64,
   outermost: F64,
   plain: Layer,
+  is_shifted: Bool,
   passing: List<Segment>,
   avoided: List<Avoided>,
 }
@@ -88,7 +89,7 @@ pub fn Shape.new(
   // This is `layer` but for rounding, which decides the side of a node that's right on the edge. So
   // using `layer` itself would move some outlines' points.
   plain = Layer { ..layer, radius: radius - shift, outermost: outermost - shift }
-  Shape { core, radius, outermost, plain, passing, avoided }
+  Shape { core, radius, outermost, plain, is_shifted: shift != 0.0, passing, avoided }
 }
 
 pub fn Shape.reaches(self, area: Bounds) -> Bool { @core.is_near(area, @radius) }
@@ -110,7 +111,7 @@ fn squeeze_of(outermost: F64, room: F64) -> F64 {
 // room that the layers leave, so in a narrow gap those are as far apart as with the board's margin.
 fn Shape.radius_within(self, room: F64) -> F64 {
   plain = @layer_within(room)
-  if @radius == @plain.radius and @outermost == @plain.outermost { return plain }
+  if not @is_shifted { return plain }
   added = @outermost * squeeze_of(@outermost, room)
     - @plain.outermost * squeeze_of(@plain.outermost, room)
 
